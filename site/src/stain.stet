@@ -1,0 +1,72 @@
+// The specks that have dried on the paper, and the grip that they have on a drop's edge.
+import ./pigment { Pigment }
+import ./point { Point, paper_reach }
+import ./speck { Speck, tally }
+import ./water { Water }
+
+// The paper is divided into square cells, to keep track of where specks have piled up.
+const cell_width = 64
+const cells_across = 2 * paper_reach / cell_width
+const cell_count = cells_across * cells_across
+
+pub type Stain { pub readonly specks: List<Speck>, piles: List<Int> } where piles.size == cell_count
+  // Each pile is exactly the specks that lie in its cell, with their sizes added up.
+  claim every cell in 0..cell_count { @piles[cell] == pile_of(@specks, cell) }
+
+spec fn pile_of(specks: [Speck], cell: Int) -> Int {
+  specks.sum(speck => if cell_of(speck.at.x, speck.at.y) == cell { speck.size } else { 0 })
+}
+
+pub fn Stain.new() -> Stain {
+  claim result.specks.is_empty()
+
+  Stain { specks: [], piles: List.filled(cell_count, 0) }
+}
+
+// This is the only way for a speck to dry, so every caller has to show that the water it leaves is
+// at least as deep as the speck is large.
+pub fn Stain.settle(edit self, speck: Speck, water: Water) {
+  proved require water.depth_at(speck.at) >= speck.size
+  claim @specks == old @specks + [speck]
+
+  @specks.push(speck)
+  @piles[cell_of(speck.at.x, speck.at.y)] += speck.size
+}
+
+// Takes a speck off the paper. The last speck takes its place in the list.
+pub fn Stain.lift(edit self, index: Size) -> Speck {
+  require index < @specks.size
+  claim result == old @specks[index]
+  claim every pigment: Pigment {
+    tally(@specks, pigment) + tally([result], pigment) == tally(old @specks, pigment)
+  }
+
+  speck = @specks.swap_remove(index)
+  @piles[cell_of(speck.at.x, speck.at.y)] -= speck.size
+  speck
+}
+
+// The sizes of the specks in this point's cell, added up.
+pub fn Stain.pile_at(self, at: Point) -> Int { @piles[cell_of(at.x, at.y)] }
+
+// How hard the deposit holds an edge at this point. Each speck nearby adds less than the last did,
+// so that even a heavy ring lets go in the end.
+pub fn Stain.grip_at(self, at: Point) -> Int {
+  var nearby = 0
+  for row in -1..=1 {
+    for column in -1..=1 {
+      nearby += @piles[cell_of(at.x + column * cell_width, at.y + row * cell_width)]
+    }
+  }
+
+  greatest_grip * nearby / (nearby + half_grip_pile)
+}
+
+const greatest_grip = 200
+const half_grip_pile = 400
+
+fn cell_of(x: Int, y: Int) -> Int { line_of(y) * cells_across + line_of(x) }
+
+fn line_of(coordinate: Int) -> Int {
+  ((coordinate + paper_reach) / cell_width).clamp(0, cells_across - 1)
+}

@@ -1,0 +1,67 @@
+// How a drop's edge sticks and slips. As the water thins, the edge pulls inward harder and harder,
+// until it tears free of the deposit, slides, and catches again.
+import shading { noise }
+import ./point { Point }
+import ./stain { Stain }
+import ./water { Ray, Reach, Water, least_reach, most_reach, ray_count }
+
+// Forces are measured as the water's slope is, in thousandths. At this slope there's no pull.
+const restful_slope = 400
+
+// How hard the edge resists being bent.
+const tension = 2600
+
+// At each step, the edge moves by this many millionths of the radius for each unit of force.
+const mobility = 60
+const greatest_force = 160
+
+// How hard the water pulls its edge inward along this ray. It's negative where the water is steep
+// enough to push outward.
+pub fn pull(water: Water, ray: Ray) -> Int {
+  reach = water.edge[ray]
+  slope = 2000 * water.height / reach
+  restful_slope - slope + tension * bulge(water, ray) / reach
+}
+
+// How far the edge stands out from its neighbors, with most weight on the nearest.
+fn bulge(water: Water, ray: Ray) -> Int {
+  beyond(water, ray, 1) + beyond(water, ray, 3) / 4 + beyond(water, ray, 8) / 24
+}
+
+fn beyond(water: Water, ray: Ray, apart: Int) -> Int {
+  2 * water.edge[ray] - water.reach_of(ray - apart) - water.reach_of(ray + apart)
+}
+
+// Bare paper holds an edge too, unevenly, and hardly at all once it's sliding.
+pub fn paper_grip(at: Point, is_sliding: Bool) -> Int {
+  claim 0 <= result <= 100
+
+  tooth = noise(at.vector().to_f32() / 2300) * 0.75 + noise(at.vector().to_f32() / 600) * 0.25
+  (if is_sliding { tooth * 40 } else { 60 + tooth * 40 }).to_int_clamped(0, 100)
+}
+
+// Where the edge is along this ray after one more step.
+pub fn next_reach(water: Water, stain: Stain, ray: Ray, is_sliding: Bool) -> Reach {
+  spec deposit_grip = stain.grip_at(water.edge_point(ray))
+
+  // An edge retreats only when its pull exceeds the deposit's grip.
+  claim if result < water.edge[ray] { pull(water, ray) > deposit_grip }
+
+  // It does retreat, if it has room to, once the pull is more than any paper could add to that.
+  claim if pull(water, ray) > deposit_grip + 100 and water.edge[ray] > least_reach {
+    result < water.edge[ray]
+  }
+
+  (reach, at, inward) = (water.edge[ray], water.edge_point(ray), pull(water, ray))
+  grip = stain.grip_at(at) + paper_grip(at, is_sliding)
+  if inward > grip {
+    return max(reach - stride(water, inward - grip), least_reach)
+  }
+
+  outward = -inward - paper_grip(at, false) * 4 + 240
+  if outward > 0 { min(reach + stride(water, outward), most_reach) } else { reach }
+}
+
+fn stride(water: Water, force: Int) -> Int {
+  (water.radius * F64(min(force, greatest_force) * mobility) / 1e6).to_int_clamped(1, most_reach)
+}

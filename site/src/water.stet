@@ -2,6 +2,7 @@
 // from its center.
 import math { tau }
 import ./point { Point, Vector }
+import ./speck { Speck }
 
 pub const ray_count = 128
 pub const least_reach = 40
@@ -42,6 +43,8 @@ pub fn Water.depth_at(self, at: Point) -> Int {
   reach = @reach_at(F64(y).atan2(F64(x)))
   (F64(@height) * (1.0 - F64(x * x + y * y) / (reach * reach))).to_int_clamped(0, @height)
 }
+
+pub fn Water.covers(self, speck: Speck) -> Bool { @depth_at(speck.at) >= speck.size }
 
 // How far away the edge is at any angle, which may lie between two rays.
 pub fn Water.reach_at(self, angle: F64) -> F64 {

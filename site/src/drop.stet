@@ -1,0 +1,94 @@
+// A body of water, and the specks that float in it.
+import ./edge
+import ./pigment { Pigment }
+import ./point { Point }
+import ./speck { Speck, tally }
+import ./stain { Stain }
+import ./water { Reach, Water, ray_count }
+
+// `sliding` says which parts of the edge retreated at the last step, and `age` counts the steps.
+pub type Drop {
+  pub readonly water: Water,
+  pub readonly specks: List<Speck>,
+  pub readonly sliding: List<Bool>,
+  pub readonly age: Int = 0,
+} where sliding.size == ray_count
+  // Every speck is under water, so it may settle right where it is. None can be left stranded.
+  claim every speck in @specks { @water.depth_at(speck.at) >= speck.size }
+
+// What the currents would do with a speck. The drop has the last word.
+pub data Move { to: Point, settles: Bool = false }
+
+pub fn Drop.new(take water: Water) -> Drop {
+  claim result.specks.is_empty()
+
+  Drop { water, specks: [], sliding: List.filled(ray_count, false) }
+}
+
+// Sets a speck afloat, unless the water there is too shallow for it.
+pub fn Drop.take_in(edit self, speck: Speck) -> Bool {
+  claim result == (@water.depth_at(speck.at) >= speck.size)
+  claim @specks == if result { old @specks + [speck] } else { old @specks }
+  claim identical(@water, old @water)
+
+  if not @water.covers(speck) { return false }
+  @specks.push(speck)
+  true
+}
+
+// One step of drying: `loss` of the water evaporates, the edge moves, and so does each speck.
+pub fn Drop.dry(edit self, edit stain: Stain, loss: Size, moves: [Move]) {
+  require moves.size == @specks.size
+  claim keeps_count(old self, old stain, self, stain)
+  claim settled_under(old @water, old stain, stain)
+  claim @water.center == old @water.center and @water.volume == max(old @water.volume - loss, 0)
+  claim every ray in 0..ray_count {
+    if @water.edge[ray] < (old @water).edge[ray] {
+      edge.pull(old @water, ray) > (old stain).grip_at((old @water).edge_point(ray))
+    }
+  }
+
+  reaches: List<Reach> =
+    List.filled_by(ray_count, ray => edge.next_reach(@water, stain, ray, @sliding[ray]))
+  @sliding = List.filled_by(ray_count, ray => reaches[ray] < @water.edge[ray])
+  @age += 1
+  @become(edit stain, Water(@water.center, reaches, max(@water.volume - loss, 0)), moves)
+}
+
+// Gives the water a new shape. A speck whose move would leave it in the shallows settles instead,
+// where it was, while the old water still covers it.
+fn Drop.become(edit self, edit stain: Stain, take water: Water, moves: [Move]) {
+  require moves.size == @specks.size
+  claim keeps_count(old self, old stain, self, stain)
+  claim settled_under(old @water, old stain, stain)
+  claim identical(@water, water)
+
+  var afloat = List<Speck>()
+  for index, speck in @specks {
+    moved = Speck { ..speck, at: moves[index].to }
+    if not moves[index].settles and water.covers(moved) {
+      afloat.push(moved)
+    } else {
+      stain.settle(speck, @water)
+    }
+  }
+
+  (@water, @specks) = (water, afloat)
+}
+
+// Floating and dried together, there's as much of each pigment as there was.
+spec fn keeps_count(drop: Drop, stain: Stain, drop_after: Drop, stain_after: Stain) -> Bool {
+  every pigment: Pigment {
+    tally(drop_after.specks, pigment) + tally(stain_after.specks, pigment)
+      == tally(drop.specks, pigment) + tally(stain.specks, pigment)
+  }
+}
+
+// The stain has only gained specks, and this water was at least as deep as each is large.
+pub spec fn settled_under(water: Water, before: Stain, after: Stain) -> Bool {
+  after.specks.size >= before.specks.size
+    and after.specks[..before.specks.size] == before.specks
+    and every index in before.specks.size..after.specks.size {
+      water.depth_at(after.specks[index].at) >= after.specks[index].size
+    }
+}

@@ -1,0 +1,56 @@
+// A sheet of paper, with its drops, its stain and the jars beside it. Other modules can only change
+// a Sheet through these methods, so its rules hold whatever they do.
+import ./drop { Drop, Move, settled_under }
+import ./edge
+import ./pigment { Pigment }
+import ./speck { Speck, tally }
+import ./stain { Stain }
+import ./water { Water, ray_count }
+
+pub type Sheet { jars: List<Size>, pub readonly drops: List<Drop>, pub readonly stain: Stain }
+  where jars.size == Pigment.all.size
+  // No speck is ever made or lost. Each is in its jar, afloat or dried.
+  claim every pigment: Pigment {
+    @jars[Int(pigment)] + afloat_in(@drops, pigment) + tally(@stain.specks, pigment)
+      == pigment.supply
+  }
+
+spec fn afloat_in(drops: [Drop], pigment: Pigment) -> Int {
+  drops.sum(drop => tally(drop.specks, pigment))
+}
+
+pub fn Sheet.new() -> Sheet {
+  Sheet { jars: Pigment.all.map(pigment => pigment.supply), drops: [], stain: Stain() }
+}
+
+pub fn Sheet.in_jar(self, pigment: Pigment) -> Size { @jars[Int(pigment)] }
+
+// Places a drop, with as many of these specks as the jars have and the water covers.
+pub fn Sheet.place(edit self, take water: Water, wanted: [Speck]) {
+  claim @drops.size == old @drops.size + 1 and identical(@drops[..old @drops.size], old @drops[..])
+  claim identical(@stain, old @stain)
+
+  var drop = Drop(water)
+  for speck in wanted {
+    if @jars[Int(speck.pigment)] > 0 and drop.take_in(speck) { @jars[Int(speck.pigment)] -= 1 }
+  }
+
+  @drops.push(drop)
+}
+
+// Dries one drop by one step.
+pub fn Sheet.dry(edit self, index: Size, loss: Size, moves: [Move]) {
+  require index < @drops.size, moves.size == @drops[index].specks.size
+  spec before = old @drops[index].water
+  claim settled_under(before, old @stain, @stain)
+  claim every ray in 0..ray_count {
+    if @drops[index].water.edge[ray] < before.edge[ray] {
+      edge.pull(before, ray) > (old @stain).grip_at(before.edge_point(ray))
+    }
+  }
+
+  @drops[index].dry(edit @stain, loss, moves)
+}
+
+// A drop that has no depth left has no specks left either, so nothing is lost with it.
+pub fn Sheet.forget_dried_drops(edit self) { @drops.retain(drop => drop.water.height > 0) }

@@ -1,0 +1,34 @@
+import ./point { Point }
+
+const middle = Point { x: 0, y: 0 }
+const indigo = Speck { pigment: :indigo, size: 90, at: middle }
+
+test "a drop takes its specks from their own jar" {
+  var sheet = Sheet()
+  sheet.place(Water.round(middle, 4000, 800), [indigo, indigo, indigo])
+  expect sheet.in_jar(:indigo) == Pigment.indigo.supply - 3
+  expect sheet.in_jar(:rose) == Pigment.rose.supply
+  expect sheet.drops[0].specks.size == 3
+}
+
+test "a speck that the water wouldn't cover stays in its jar" {
+  var sheet = Sheet()
+  sheet.place(Water.round(middle, 4000, 89), [indigo])
+  expect sheet.in_jar(:indigo) == Pigment.indigo.supply and sheet.drops[0].specks.is_empty()
+}
+
+test "a jar gives no more than it has" {
+  var sheet = Sheet()
+  sheet.place(Water.round(middle, 4000, 800), List.filled(Pigment.indigo.supply + 5, indigo))
+  expect sheet.in_jar(:indigo) == 0 and sheet.drops[0].specks.size == Pigment.indigo.supply
+}
+
+test "a drop is forgotten only once it has dried" {
+  var sheet = Sheet()
+  sheet.place(Water.round(middle, 4000, 800), [indigo])
+  sheet.place(Water.round(Point { x: 9000, y: 0 }, 1000, 200), [])
+  sheet.dry(0, 99_000_000_000, [Move { to: middle }])
+  sheet.forget_dried_drops()
+  expect sheet.drops.map(drop => drop.water.center.x) == [9000]
+  expect sheet.stain.specks == [indigo]
+}

@@ -6,13 +6,14 @@ import ./speck { Speck, tally }
 import ./stain { Stain }
 import ./water { Reach, Water, ray_count }
 
-// `sliding` says which parts of the edge retreated at the last step, and `age` counts the steps.
+// `shifts` says how far outward each part of the edge moved at the last step, and `age` counts the
+// steps.
 pub type Drop {
   pub readonly water: Water,
   pub readonly specks: List<Speck>,
-  pub readonly sliding: List<Bool>,
+  pub readonly shifts: List<Int>,
   pub readonly age: Int = 0,
-} where sliding.size == ray_count
+} where shifts.size == ray_count
   // Every speck is under water, so it may settle right where it is. None can be left stranded.
   claim every speck in @specks { @water.depth_at(speck.at) >= speck.size }
 
@@ -22,7 +23,7 @@ pub data Move { to: Point, settles: Bool = false }
 pub fn Drop.new(take water: Water) -> Drop {
   claim result.specks.is_empty()
 
-  Drop { water, specks: [], sliding: List.filled(ray_count, false) }
+  Drop { water, specks: [], shifts: List.filled(ray_count, 0) }
 }
 
 // Sets a speck afloat, unless the water there is too shallow for it.
@@ -49,8 +50,8 @@ pub fn Drop.dry(edit self, edit stain: Stain, loss: Size, moves: [Move]) {
   }
 
   reaches: List<Reach> =
-    List.filled_by(ray_count, ray => edge.next_reach(@water, stain, ray, @sliding[ray]))
-  @sliding = List.filled_by(ray_count, ray => reaches[ray] < @water.edge[ray])
+    List.filled_by(ray_count, ray => edge.next_reach(@water, stain, ray, @shifts[ray] < 0))
+  @shifts = List.filled_by(ray_count, ray => reaches[ray] - @water.edge[ray])
   @age += 1
   @become(edit stain, Water(@water.center, reaches, max(@water.volume - loss, 0)), moves)
 }

@@ -60,3 +60,7 @@ pub fn Water.reach_of(self, ray: Int) -> Reach { @edge[ray.floor_mod(ray_count)]
 pub fn Water.edge_point(self, ray: Ray) -> Point {
   Point.nearest(@center.vector() + directions[ray] * F64(@edge[ray]))
 }
+
+pub fn nearest_ray(angle: F64) -> Ray {
+  (angle * (F64(ray_count) / tau) + 0.5).floor().to_int_clamped(-1000, 1000).floor_mod(ray_count)
+}

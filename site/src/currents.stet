@@ -1,0 +1,43 @@
+// The currents inside a drying drop. These only propose where each speck goes, so nothing here can
+// break the sheet's rules.
+import ./dice { Dice }
+import ./drop { Drop, Move }
+import ./point { Point }
+import ./speck { Speck }
+import ./stain { Stain }
+import ./water { Water, nearest_ray }
+
+// How many microns a drop would sink at each step, if its edge stayed put.
+const thinning = 1.1
+
+// The volume that evaporates in one step.
+pub fn evaporation(water: Water) -> Size {
+  (thinning * water.radius * water.radius).to_int_clamped(1, 1_000_000_000_000)
+}
+
+pub fn moves(drop: Drop, stain: Stain, edit dice: Dice) -> List<Move> {
+  drop.specks.map(speck => move_of(speck, drop, stain, edit dice))
+}
+
+fn move_of(speck: Speck, drop: Drop, stain: Stain, edit dice: Dice) -> Move {
+  center = drop.water.center.vector()
+  offset = speck.at.vector() - center + dice.jiggle(22.0 / F64(speck.size).sqrt())
+  (distance, angle) = (max(offset.length(), 1.0), offset.y.atan2(offset.x))
+  reach = drop.water.reach_at(angle)
+  shift = F64(drop.shifts[nearest_ray(angle)])
+
+  // Water flows outward to replace what the edge loses, and follows the edge when that moves.
+  out = distance / reach
+  wanted = distance + out * (shift + thinning * (1.6 + 1.6 * out * out))
+  limit = (reach + min(shift * 3.0, 0.0)) * wedge(speck, drop.water, stain)
+  is_wedged = wanted >= limit and shift == 0.0
+  to = Point.nearest(center + offset * (min(wanted, max(limit, 0.0)) / distance))
+  Move { to, settles: is_wedged or dice.roll() < 0.0002 }
+}
+
+// The share of the way to the edge at which a speck is wedged between the surface and what has
+// already piled up. That's why the finest reach farthest, and why a ring grows inward.
+fn wedge(speck: Speck, water: Water, stain: Stain) -> F64 {
+  needed = F64(speck.size + 2) + min(F64(stain.pile_at(speck.at)) * 0.03, 24.0)
+  max(1.0 - needed / F64(max(water.height, 1)), 0.0).sqrt()
+}

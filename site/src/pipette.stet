@@ -1,0 +1,39 @@
+// Mixes a drop, and lets it fall on the sheet.
+import math { tau }
+import ./dice { Dice }
+import ./pigment { Pigment }
+import ./point { Point }
+import ./sheet { Sheet }
+import ./speck { Speck }
+import ./water { Water }
+
+// About how far a drop will spread.
+pub type Radius = Int where 400 <= it <= 7000
+
+// A drop with no pigments is clear water.
+pub data Recipe { pigments: List<Pigment>, radius: Radius }
+
+const middling_radius = 4000
+
+pub fn Recipe.drip(self, edit sheet: Sheet, at: Point, edit dice: Dice) {
+  // It lands as a tall bead, which then spreads by itself.
+  bead = Water.round(at, @radius / 2, @radius * 9 / 10)
+  var specks = List<Speck>()
+  for pigment in @pigments {
+    for _ in 0..@dose_of(pigment) { specks.push(speck_in(bead, pigment, edit dice)) }
+  }
+
+  sheet.place(bead, specks)
+}
+
+// Each pigment's share shrinks as more are mixed in, so that a rich mixture doesn't turn black.
+fn Recipe.dose_of(self, pigment: Pigment) -> Int {
+  pigment.dose * @radius * @radius * 4 / (middling_radius * middling_radius * (@pigments.size + 2))
+}
+
+fn speck_in(bead: Water, pigment: Pigment, edit dice: Dice) -> Speck {
+  size = pigment.smallest + dice.below(pigment.largest - pigment.smallest + 1)
+  distance = dice.roll().sqrt() * bead.radius * 0.93
+  at = Point.nearest(bead.center.vector() + point.direction(dice.roll() * tau) * distance)
+  Speck { pigment, size, at }
+}

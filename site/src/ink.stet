@@ -1,0 +1,79 @@
+// Draws specks as the light that they absorb. That adds up, so they can be drawn in any order.
+import gpu
+import graphics { RenderPass }
+import shading { Quad, Rgb, Rgba, Vec2, black, exp, noise, round, rgb, smoothstep, sqrt, vec2 }
+import ./pigment { Pigment }
+import ./speck { Speck }
+
+// Each speck is drawn twice: as a sharp grain, and as a faint haze that tints what's around it.
+// The haze is so soft that it needs only one pixel for every few across.
+pub const haze_shrink = 5
+
+const levels: F32 = 200
+
+// A speck, as the GPU is given it.
+pub data Dot { x: F32, y: F32, size: F32, pigment: Pigment }
+
+table absorbance(pigment: Pigment) -> Rgb {
+  :azure     => rgb(1.9, 0.62, 0.16)
+  :rose      => rgb(0.12, 1.7, 0.7)
+  :gold      => rgb(0.02, 0.42, 2.1)
+  :viridian  => rgb(2.1, 0.55, 1.0)
+  :vermilion => rgb(0.12, 1.7, 2.3)
+  :indigo    => rgb(2.5, 2.3, 1.0)
+}
+
+pub fn dots(specks: [Speck]) -> gpu.Buffer<Dot> {
+  gpu.Buffer.of(specks.map(speck => Dot {
+    x: F32(speck.at.x),
+    y: F32(speck.at.y),
+    size: F32(speck.size),
+    pigment: speck.pigment,
+  }))
+}
+
+// `pixel_size` is in microns. A speck that's smaller than a pixel is drawn wider and fainter.
+pub fn draw_grains(edit pass: RenderPass, grains: gpu.Buffer<Dot>, pixel_size: F32, strength: F32) {
+  pass.draw_quads(
+    grains,
+    :sum,
+    dot => Quad.square(dot.at(), dot.radius() * 1.3 + pixel_size * 1.5),
+    (pixel, dot) => {
+      offset = pixel.position_2d() - dot.at()
+      radius = max(dot.radius(), pixel_size * 0.7)
+      outline = radius * (0.75 + noise(offset / dot.size * 1.8 + dot.at()) * 0.5)
+      cover = smoothstep(0.7, -0.7, (offset.length() - outline) / pixel_size)
+      dot.absorbs(cover * (dot.radius() / radius).powi(2) * (0.6 + dot.size * 0.008) * strength)
+    },
+  )
+}
+
+// `reach` is how far the haze spreads. Spreading it farther makes it fainter.
+pub fn draw_haze(edit pass: RenderPass, grains: gpu.Buffer<Dot>, reach: F32, strength: F32) {
+  pass.draw_quads(
+    grains,
+    :sum,
+    dot => Quad.square(dot.at(), reach),
+    (pixel, dot) => {
+      nearness = smoothstep(reach, 0, (pixel.position_2d() - dot.at()).length())
+      dot.absorbs(nearness * strength * 7000 / (reach * reach))
+    },
+  )
+}
+
+// The share of the light that comes back through what has been drawn. Specks scatter light as well
+// as absorbing it, so a thick layer deepens to its full color, and doesn't go on to black.
+pub fn transmitted(absorbed: Rgba) -> Rgb {
+  amounts = absorbed.rgb().max(black) / levels
+  thickness = (amounts.r + amounts.g + amounts.b) / 6.5
+  (amounts / sqrt(1 + thickness * thickness)).map(amount => exp(-amount))
+}
+
+fn Dot.at(self) -> Vec2 { vec2(@x, @y) }
+
+// The finest specks are drawn larger than life, or they couldn't be seen at all.
+fn Dot.radius(self) -> F32 { 13 + @size * 0.36 }
+
+fn Dot.absorbs(self, amount: F32) -> Rgba {
+  (absorbance(@pigment) * (amount * levels)).map(round).with_alpha(0)
+}

@@ -5,10 +5,10 @@ import ./drop { Drop, Move }
 import ./point { Point }
 import ./speck { Speck }
 import ./stain { Stain }
-import ./water { Water, nearest_ray }
+import ./water { Water, bearing_of, ray_before }
 
 // How many microns a drop would sink at each step, if its edge stayed put.
-const thinning = 1.1
+const thinning = 0.5
 
 // The volume that evaporates in one step.
 pub fn evaporation(water: Water) -> Size {
@@ -22,22 +22,22 @@ pub fn moves(drop: Drop, stain: Stain, edit dice: Dice) -> List<Move> {
 fn move_of(speck: Speck, drop: Drop, stain: Stain, edit dice: Dice) -> Move {
   center = drop.water.center.vector()
   offset = speck.at.vector() - center + dice.jiggle(22.0 / F64(speck.size).sqrt())
-  (distance, angle) = (max(offset.length(), 1.0), offset.y.atan2(offset.x))
-  reach = drop.water.reach_at(angle)
-  shift = F64(drop.shifts[nearest_ray(angle)])
+  (distance, bearing) = (max(offset.length(), 1.0), bearing_of(offset.x, offset.y))
+  reach = drop.water.reach_at(bearing)
+  shift = F64(drop.shifts[ray_before(bearing + 0.5)])
 
   // Water flows outward to replace what the edge loses, and follows the edge when that moves.
   out = distance / reach
-  wanted = distance + out * (shift + thinning * (1.6 + 1.6 * out * out))
+  wanted = distance + out * (shift + thinning * (3.5 + 3.5 * out * out))
   limit = (reach + min(shift * 3.0, 0.0)) * wedge(speck, drop.water, stain)
   is_wedged = wanted >= limit and shift == 0.0
   to = Point.nearest(center + offset * (min(wanted, max(limit, 0.0)) / distance))
-  Move { to, settles: is_wedged or dice.roll() < 0.0002 }
+  Move { to, settles: is_wedged or dice.roll() < 0.0001 }
 }
 
 // The share of the way to the edge at which a speck is wedged between the surface and what has
 // already piled up. That's why the finest reach farthest, and why a ring grows inward.
 fn wedge(speck: Speck, water: Water, stain: Stain) -> F64 {
-  needed = F64(speck.size + 2) + min(F64(stain.pile_at(speck.at)) * 0.03, 24.0)
+  needed = F64(speck.size + 2) + min(F64(stain.pile_at(speck.at)) * 0.012, 8.0)
   max(1.0 - needed / F64(max(water.height, 1)), 0.0).sqrt()
 }

@@ -8,14 +8,15 @@ const radius = 2000
 fn stain_of(pigments: List<Pigment>, steps: Int) -> Sheet {
   var sheet = Sheet(), dice = Dice(1)
   Recipe { pigments, radius }.drip(edit sheet, Point { x: 0, y: 0 }, edit dice)
-  for _ in 0..steps {
-    drop = sheet.drops.first() else break
-    (loss, proposed) = (evaporation(drop.water), moves(drop, sheet.stain, edit dice))
-    sheet.dry(0, loss, proposed)
-    sheet.forget_dried_drops()
-  }
-
+  for _ in 0..steps { step(edit sheet, edit dice) }
   sheet
+}
+
+fn step(edit sheet: Sheet, edit dice: Dice) {
+  drop = sheet.drops.first() else return
+  (loss, proposed) = (evaporation(drop.water), moves(drop, sheet.stain, edit dice))
+  sheet.dry(0, loss, proposed)
+  sheet.forget_dried_drops()
 }
 
 fn distances(sheet: Sheet, pigment: Pigment) -> List<F64> {
@@ -38,4 +39,16 @@ test "the finest specks reach farthest out" {
   expect farthest(sheet, :azure) > farthest(sheet, :gold) + 30.0
   expect farthest(sheet, :gold) > farthest(sheet, :indigo) + 30.0
   expect farthest(sheet, :indigo) > 1000.0
+}
+
+test "the edge sticks and snaps, so a drop leaves separate rings" {
+  var sheet = Sheet(), dice = Dice(1), pauses = 0, still_for = 0
+  Recipe { pigments: [:rose], radius: 3000 }.drip(edit sheet, Point { x: 0, y: 0 }, edit dice)
+  while not sheet.drops.is_empty() {
+    still_for = if sheet.drops[0].shifts.all(shift => shift == 0) { still_for + 1 } else { 0 }
+    if still_for == 60 { pauses += 1 }
+    step(edit sheet, edit dice)
+  }
+
+  expect 3 <= pauses <= 8
 }

@@ -6,6 +6,9 @@ import ./speck { Speck, tally }
 import ./stain { Stain }
 import ./water { Reach, Water, ray_count }
 
+// An edge that moves no more microns than this in a step is only creeping.
+const creep = 5
+
 // `shifts` says how far outward each part of the edge moved at the last step, and `age` counts the
 // steps.
 pub type Drop {
@@ -49,8 +52,11 @@ pub fn Drop.dry(edit self, edit stain: Stain, loss: Size, moves: [Move]) {
     }
   }
 
+  // A snap anywhere shakes the whole edge loose. It catches on the paper again once it has slowed
+  // to a creep, and the next ring starts there.
+  is_sliding = @shifts.any(shift => shift < -creep)
   reaches: List<Reach> =
-    List.filled_by(ray_count, ray => edge.next_reach(@water, stain, ray, @shifts[ray] < 0))
+    List.filled_by(ray_count, ray => edge.next_reach(@water, stain, ray, is_sliding))
   @shifts = List.filled_by(ray_count, ray => reaches[ray] - @water.edge[ray])
   @age += 1
   @become(edit stain, Water(@water.center, reaches, max(@water.volume - loss, 0)), moves)

@@ -5,22 +5,18 @@ import ./point { Point }
 import ./stain { Stain }
 import ./water { Ray, Reach, Water, least_reach, most_reach, ray_count }
 
-// Forces are measured as the water's slope is, in thousandths. At this slope there's no pull.
+// Forces are measured as the water's slope is, in parts of 2000. At this slope there's no pull.
 const restful_slope = 400
-
-// How hard the edge resists being bent.
-const tension = 2600
-
-// At each step, the edge moves by this many millionths of the radius for each unit of force.
-const mobility = 60
-const greatest_force = 160
 
 // How hard the water pulls its edge inward along this ray. It's negative where the water is steep
 // enough to push outward.
 pub fn pull(water: Water, ray: Ray) -> Int {
   reach = water.edge[ray]
-  slope = 2000 * water.height / reach
-  restful_slope - slope + tension * bulge(water, ray) / reach
+  slope = 4000 * water.height / reach
+
+  // A small drop pulls more weakly, so its rings are about as far apart as a large one's.
+  strength = water.radius.to_int_clamped(0, 4600) + 1000
+  (restful_slope - slope) * strength / 5000 + bulge(water, ray) * 2 / 3
 }
 
 // How far the edge stands out from its neighbors, with most weight on the nearest.
@@ -37,7 +33,7 @@ pub fn paper_grip(at: Point, is_sliding: Bool) -> Int {
   claim 0 <= result <= 100
 
   tooth = noise(at.vector().to_f32() / 2300) * 0.75 + noise(at.vector().to_f32() / 600) * 0.25
-  (if is_sliding { tooth * 40 } else { 60 + tooth * 40 }).to_int_clamped(0, 100)
+  (if is_sliding { tooth * 14 } else { 80 + tooth * 20 }).to_int_clamped(0, 100)
 }
 
 // Where the edge is along this ray after one more step.
@@ -53,15 +49,15 @@ pub fn next_reach(water: Water, stain: Stain, ray: Ray, is_sliding: Bool) -> Rea
   }
 
   (reach, at, inward) = (water.edge[ray], water.edge_point(ray), pull(water, ray))
-  grip = stain.grip_at(at) + paper_grip(at, is_sliding)
-  if inward > grip {
-    return max(reach - stride(water, inward - grip), least_reach)
-  }
+  (excess, drag) = (inward - stain.grip_at(at), paper_grip(at, true))
 
-  outward = -inward - paper_grip(at, false) * 4 + 240
-  if outward > 0 { min(reach + stride(water, outward), most_reach) } else { reach }
+  // Once the edge has broken free, only the paper's drag is left to slow it, so it snaps inward.
+  if excess > paper_grip(at, is_sliding) { return max(reach - stride(excess - drag), least_reach) }
+
+  // Dry paper is much harder to wet than to leave, which gives each drop its uneven outline.
+  outward = -inward - drag * 7
+  if outward > 0 { min(reach + stride(outward), most_reach) } else { reach }
 }
 
-fn stride(water: Water, force: Int) -> Int {
-  (water.radius * F64(min(force, greatest_force) * mobility) / 1e6).to_int_clamped(1, most_reach)
-}
+// How far a force moves the edge in one step.
+fn stride(force: Int) -> Int { (force * 2 / 5).clamp(1, 90) }

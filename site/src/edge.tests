@@ -17,34 +17,39 @@ fn deposit() -> Stain {
 }
 
 test "the thinner the water, the harder it pulls" {
-  expect [800, 600, 200].map(height => pull(drop_of(height), 0)) == [0, 100, 300]
+  expect [400, 300, 100].map(height => pull(drop_of(height), 0)) == [0, 100, 300]
 }
 
 test "an edge that has no pull stays where it is" {
-  expect next_reach(drop_of(800), Stain(), each(0, 50, 127), each(false, true)) == 4000
+  expect next_reach(drop_of(400), Stain(), each(0, 50, 127), each(false, true)) == 4000
 }
 
 test "a deposit pins the edge that touches it, while the far side retreats" {
-  expect next_reach(drop_of(500), deposit(), 0, each(false, true)) == 4000
-  expect next_reach(drop_of(500), deposit(), 64, false) < 4000
+  expect next_reach(drop_of(250), deposit(), 0, false) == 4000
+  expect next_reach(drop_of(250), deposit(), 64, false) < 4000
+}
+
+test "a deposit stops an edge that's already sliding" {
+  expect next_reach(drop_of(330), deposit(), 0, true) == 4000
+  expect next_reach(drop_of(330), deposit(), 64, true) < 4000
 }
 
 test "a pinned edge tears free once the water is thin enough" {
-  expect next_reach(drop_of(280), deposit(), 0, false) < 4000
+  expect next_reach(drop_of(200), deposit(), 0, false) < 4000
 }
 
 test "a pull that's too weak to start a slide keeps one going" {
-  expect next_reach(drop_of(700), Stain(), 0, false) == 4000
-  expect next_reach(drop_of(700), Stain(), 0, true) < 4000
+  expect next_reach(drop_of(350), Stain(), 0, false) == 4000
+  expect next_reach(drop_of(350), Stain(), 0, true) < 4000
 }
 
 test "steep water spreads, even over a deposit" {
-  expect next_reach(drop_of(1400), deposit(), 0, false) > 4000
+  expect next_reach(drop_of(700), deposit(), 0, false) > 4000
 }
 
 test "a part of the edge that's left behind is pulled harder than the rest" {
   var edge: List<Reach> = List.filled(ray_count, 4000)
   edge[10] = 4200
-  water = Water(middle, edge, drop_of(600).volume)
+  water = Water(middle, edge, drop_of(300).volume)
   expect pull(water, 10) > pull(water, 70) + 200
 }

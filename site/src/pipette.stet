@@ -17,7 +17,7 @@ const middling_radius = 4000
 
 pub fn Recipe.drip(self, edit sheet: Sheet, at: Point, edit dice: Dice) {
   // It lands as a tall bead, which then spreads by itself.
-  bead = Water.round(at, @radius / 2, @radius * 9 / 10)
+  bead = Water.round(at, @radius * 3 / 5, @radius / 3)
   var specks = List<Speck>()
   for pigment in @pigments {
     for _ in 0..@dose_of(pigment) { specks.push(speck_in(bead, pigment, edit dice)) }

@@ -5,7 +5,7 @@ import ./speck { Speck, tally }
 import ./water { Water }
 
 // The paper is divided into square cells, to keep track of where specks have piled up.
-const cell_width = 64
+const cell_width = 125
 const cells_across = 2 * paper_reach / cell_width
 const cell_count = cells_across * cells_across
 
@@ -62,8 +62,8 @@ pub fn Stain.grip_at(self, at: Point) -> Int {
   greatest_grip * nearby / (nearby + half_grip_pile)
 }
 
-const greatest_grip = 200
-const half_grip_pile = 400
+const greatest_grip = 90
+const half_grip_pile = 250
 
 fn cell_of(x: Int, y: Int) -> Int { line_of(y) * cells_across + line_of(x) }
 

@@ -11,18 +11,18 @@ fn heap_of(count: Int) -> Stain {
 }
 
 test "a deposit grips harder as it grows, but never without limit" {
-  expect [0, 2, 8, 24, 1000].map(count => heap_of(count).grip_at(here)) == [0, 40, 100, 150, 198]
+  expect [0, 1, 5, 20, 1000].map(count => heap_of(count).grip_at(here)) == [0, 15, 45, 72, 89]
 }
 
 test "a deposit grips only an edge that's beside it" {
-  stain = heap_of(8)
-  expect stain.grip_at(Point { x: 560, y: -760 }) == 100
-  expect stain.grip_at(Point { x: 700, y: -700 }) == 0
+  stain = heap_of(5)
+  expect stain.grip_at(Point { x: 560, y: -760 }) == 45
+  expect stain.grip_at(Point { x: 760, y: -700 }) == 0
   expect stain.grip_at(Point { x: -700, y: 500 }) == 0
 }
 
 test "a speck that's lifted takes its grip with it" {
   var stain = heap_of(3)
   expect stain.lift(0).at == here
-  expect stain.specks.size == 2 and stain.pile_at(here) == 100 and stain.grip_at(here) == 40
+  expect stain.specks.size == 2 and stain.pile_at(here) == 100 and stain.grip_at(here) == 25
 }

@@ -40,18 +40,17 @@ pub fn Water.depth_at(self, at: Point) -> Int {
   claim 0 <= result <= @height
 
   (x, y) = (at.x - @center.x, at.y - @center.y)
-  reach = @reach_at(F64(y).atan2(F64(x)))
+  reach = @reach_at(bearing_of(F64(x), F64(y)))
   (F64(@height) * (1.0 - F64(x * x + y * y) / (reach * reach))).to_int_clamped(0, @height)
 }
 
 pub fn Water.covers(self, speck: Speck) -> Bool { @depth_at(speck.at) >= speck.size }
 
-// How far away the edge is at any angle, which may lie between two rays.
-pub fn Water.reach_at(self, angle: F64) -> F64 {
-  rays = angle * (F64(ray_count) / tau)
-  before = rays.floor().to_int_clamped(-1000, 1000)
-  (near, far) = (F64(@reach_of(before)), F64(@reach_of(before + 1)))
-  near + (far - near) * (rays - rays.floor())
+// How far away the edge is on any bearing, which may lie between two rays.
+pub fn Water.reach_at(self, bearing: F64) -> F64 {
+  before = ray_before(bearing)
+  (near, far) = (F64(@edge[before]), F64(@reach_of(before + 1)))
+  near + (far - near) * (bearing - bearing.floor())
 }
 
 // Rays are counted round and round, so that each has neighbors on both sides.
@@ -61,6 +60,15 @@ pub fn Water.edge_point(self, ray: Ray) -> Point {
   Point.nearest(@center.vector() + directions[ray] * F64(@edge[ray]))
 }
 
-pub fn nearest_ray(angle: F64) -> Ray {
-  (angle * (F64(ray_count) / tau) + 0.5).floor().to_int_clamped(-1000, 1000).floor_mod(ray_count)
+// The direction of (x, y), counted in rays. Every speck needs this twice at each step, so it's a
+// polynomial, which is good to a fiftieth of a ray and far quicker than atan2.
+pub fn bearing_of(x: F64, y: F64) -> F64 {
+  quarter = F64(ray_count / 4)
+  lean = (y.abs() - x.abs()) / (y.abs() + x.abs() + 1e-9)
+  square = lean * lean
+  in_quarter = quarter * (0.5 + lean * (0.63345 - square * (0.18245 - square * 0.049)))
+  in_half = if x < 0.0 { 2.0 * quarter - in_quarter } else { in_quarter }
+  if y < 0.0 { 4.0 * quarter - in_half } else { in_half }
 }
+
+pub fn ray_before(bearing: F64) -> Ray { bearing.to_int_clamped(0, ray_count) % ray_count }

@@ -19,3 +19,10 @@ test "the water ends where its edge is, on every ray of a lopsided drop" {
   expect water.depth_at(Point.nearest(at - directions[ray] * 10.0)) > 0
   expect water.depth_at(Point.nearest(at + directions[ray] * 10.0)) == 0
 }
+
+test "a bearing is within a fiftieth of a ray of the true angle" {
+  for degrees in 0..360 {
+    way = point.direction(F64(degrees).to_radians()) * 500.0
+    expect bearing_of(way.x, way.y).is_near(F64(degrees * ray_count) / 360.0, 0.02)
+  }
+}

@@ -2,10 +2,14 @@
 import browser
 import gpu
 import graphics
+import site
 import ./picture { Picture }
 import ./pipette { Recipe }
 import ./point { Point }
 import ./world { World, steps_per_second }
+
+// Tens of thousands of specks move at every step, which Wasm does several times as quickly.
+const config = site.Config { wasm: ["site/src/world"] }
 
 var screen: HTMLCanvasElement? = none
 var has_gpu: Bool? = none
@@ -54,14 +58,9 @@ task play {
 
 fn draw(canvas: HTMLCanvasElement, edit world: World) {
   graphics.resize_to_display(canvas)
-  news = world.take_news()
-  if @picture is some(picture) and picture.fits(canvas) {
-    picture.catch_up(news)
-  } else {
-    @picture = Picture(canvas, world.sheet.stain.specks)
-  }
-
-  if @picture is some(picture) { picture.draw(canvas, world) }
+  is_fresh = @picture?.fits(canvas) != true
+  if is_fresh { @picture = Picture(canvas) }
+  if @picture is some(picture) { picture.draw(canvas, world.next_scene(is_fresh)) }
 }
 
 view Page() {

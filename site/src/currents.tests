@@ -6,15 +6,15 @@ const radius = 2000
 
 // The stain of one drop in the middle of the paper, after this many steps or once it has dried.
 fn stain_of(pigments: List<Pigment>, steps: Int) -> Sheet {
-  var sheet = Sheet(), dice = Dice(1)
-  Recipe { pigments, radius }.drip(edit sheet, Point { x: 0, y: 0 }, edit dice)
-  for _ in 0..steps { step(edit sheet, edit dice) }
+  var sheet = Sheet(), rng = random.new(1)
+  Recipe { pigments, radius }.drip(edit sheet, Point { x: 0, y: 0 }, edit rng)
+  for _ in 0..steps { step(edit sheet, edit rng) }
   sheet
 }
 
-fn step(edit sheet: Sheet, edit dice: Dice) {
+fn step(edit sheet: Sheet, edit rng: Rng) {
   drop = sheet.drops.first() else return
-  (loss, proposed) = (evaporation(drop.water), moves(drop, sheet.stain, edit dice))
+  (loss, proposed) = (evaporation(drop.water), moves(drop, sheet.stain, edit rng))
   sheet.dry(0, loss, proposed)
   sheet.forget_dried_drops()
 }
@@ -42,12 +42,12 @@ test "the finest specks reach farthest out" {
 }
 
 test "the edge sticks and snaps, so a drop leaves separate rings" {
-  var sheet = Sheet(), dice = Dice(1), pauses = 0, still_for = 0
-  Recipe { pigments: [:rose], radius: 3000 }.drip(edit sheet, Point { x: 0, y: 0 }, edit dice)
+  var sheet = Sheet(), rng = random.new(1), pauses = 0, still_for = 0
+  Recipe { pigments: [:rose], radius: 3000 }.drip(edit sheet, Point { x: 0, y: 0 }, edit rng)
   while not sheet.drops.is_empty() {
     still_for = if sheet.drops[0].shifts.all(shift => shift == 0) { still_for + 1 } else { 0 }
     if still_for == 60 { pauses += 1 }
-    step(edit sheet, edit dice)
+    step(edit sheet, edit rng)
   }
 
   expect 3 <= pauses <= 8

@@ -3,16 +3,13 @@ import gpu
 import graphics { RenderPass }
 import shading { Quad, Rgb, Rgba, Vec2, black, exp, noise, round, rgb, smoothstep, sqrt, vec2 }
 import ./pigment { Pigment }
-import ./speck { Speck }
+import ./scene { Dot, Unpacked, unpack }
 
 // Each speck is drawn twice: as a sharp grain, and as a faint haze that tints what's around it.
 // The haze is so soft that it needs only one pixel for every few across.
 pub const haze_shrink = 5
 
 const levels: F32 = 200
-
-// A speck, as the GPU is given it.
-pub data Dot { x: F32, y: F32, size: F32, pigment: Pigment }
 
 table absorbance(pigment: Pigment) -> Rgb {
   :azure     => rgb(1.9, 0.62, 0.16)
@@ -23,27 +20,24 @@ table absorbance(pigment: Pigment) -> Rgb {
   :indigo    => rgb(2.5, 2.3, 1.0)
 }
 
-pub fn dots(specks: [Speck]) -> gpu.Buffer<Dot> {
-  gpu.Buffer.of(specks.map(speck => Dot {
-    x: F32(speck.at.x),
-    y: F32(speck.at.y),
-    size: F32(speck.size),
-    pigment: speck.pigment,
-  }))
-}
+const absorbances: List<Rgb> = Pigment.all.map(absorbance)
 
 // `pixel_size` is in microns. A speck that's smaller than a pixel is drawn wider and fainter.
 pub fn draw_grains(edit pass: RenderPass, grains: gpu.Buffer<Dot>, pixel_size: F32, strength: F32) {
   pass.draw_quads(
     grains,
     :sum,
-    dot => Quad.square(dot.at(), dot.radius() * 1.3 + pixel_size * 1.5),
+    dot => Quad.square(unpack(dot).at, radius_of(unpack(dot)) * 1.3 + pixel_size * 1.5),
     (pixel, dot) => {
-      offset = pixel.position_2d() - dot.at()
-      radius = max(dot.radius(), pixel_size * 0.7)
-      outline = radius * (0.75 + noise(offset / dot.size * 1.8 + dot.at()) * 0.5)
+      speck = unpack(dot)
+      offset = pixel.position_2d() - speck.at
+      radius = max(radius_of(speck), pixel_size * 0.7)
+      outline = radius * (0.75 + noise(offset / speck.size * 1.8 + speck.at) * 0.5)
       cover = smoothstep(0.7, -0.7, (offset.length() - outline) / pixel_size)
-      dot.absorbs(cover * (dot.radius() / radius).powi(2) * (0.6 + dot.size * 0.008) * strength)
+      absorbed_by(
+        speck,
+        cover * (radius_of(speck) / radius).powi(2) * (0.6 + speck.size * 0.008) * strength,
+      )
     },
   )
 }
@@ -53,10 +47,11 @@ pub fn draw_haze(edit pass: RenderPass, grains: gpu.Buffer<Dot>, reach: F32, str
   pass.draw_quads(
     grains,
     :sum,
-    dot => Quad.square(dot.at(), reach),
+    dot => Quad.square(unpack(dot).at, reach),
     (pixel, dot) => {
-      nearness = smoothstep(reach, 0, (pixel.position_2d() - dot.at()).length())
-      dot.absorbs(nearness * strength * 7000 / (reach * reach))
+      speck = unpack(dot)
+      nearness = smoothstep(reach, 0, (pixel.position_2d() - speck.at).length())
+      absorbed_by(speck, nearness * strength * 7000 / (reach * reach))
     },
   )
 }
@@ -69,11 +64,9 @@ pub fn transmitted(absorbed: Rgba) -> Rgb {
   (amounts / sqrt(1 + thickness * thickness)).map(amount => exp(-amount))
 }
 
-fn Dot.at(self) -> Vec2 { vec2(@x, @y) }
-
 // The finest specks are drawn larger than life, or they couldn't be seen at all.
-fn Dot.radius(self) -> F32 { 13 + @size * 0.36 }
+fn radius_of(speck: Unpacked) -> F32 { 13 + speck.size * 0.28 }
 
-fn Dot.absorbs(self, amount: F32) -> Rgba {
-  (absorbance(@pigment) * (amount * levels)).map(round).with_alpha(0)
+fn absorbed_by(speck: Unpacked, amount: F32) -> Rgba {
+  (absorbances[min(speck.pigment, 5)] * (amount * levels)).map(round).with_alpha(0)
 }

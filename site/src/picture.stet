@@ -1,18 +1,18 @@
 // Draws the world. The paper and the stain are kept from frame to frame, since they change little.
 import browser
+import gpu
 import graphics { Extent, Frame, Sampler, Texture, create_texture_by_drawing }
 import shading { Camera2d, transparent, white }
 import ./camera
 import ./ink { haze_shrink }
 import ./paper
-import ./speck { Speck }
-import ./world { News, World }
+import ./scene { Dot, Scene }
 
 const plain = Sampler { repeats: false, mipmaps: false }
 
 pub type Picture { camera: Camera2d, paper: Texture, grains: Texture, haze: Texture }
 
-pub fn Picture.new(canvas: HTMLCanvasElement, stain: [Speck]) -> Picture {
+pub fn Picture.new(canvas: HTMLCanvasElement) -> Picture {
   (width, height) = (extent(canvas.width), extent(canvas.height))
   view = camera.for_window(F32(width) / F32(height))
   bare = create_texture_by_drawing(width, height, transparent, (edit pass) => {
@@ -20,26 +20,21 @@ pub fn Picture.new(canvas: HTMLCanvasElement, stain: [Speck]) -> Picture {
     pass.fill(pixel => paper.color_at(pixel.position_2d()))
   }, sampler: plain)
 
-  picture = Picture {
+  Picture {
     camera: view,
     paper: bare,
     grains: blank(width, height),
     haze: blank(extent(width / haze_shrink), extent(height / haze_shrink)),
   }
-
-  picture.stain(stain, 1)
-  picture
 }
 
 pub fn Picture.fits(self, canvas: HTMLCanvasElement) -> Bool {
   @paper.width == extent(canvas.width) and @paper.height == extent(canvas.height)
 }
 
-pub fn Picture.catch_up(self, news: News) { @stain(news.settled, 1) }
-
-fn Picture.stain(self, specks: [Speck], strength: F32) {
+fn Picture.stain(self, specks: [Dot], strength: F32) {
   if specks.is_empty() { return }
-  dots = ink.dots(specks)
+  dots = gpu.Buffer.of(specks)
   @grains.redraw(none, (edit pass) => {
     pass.camera = @camera
     ink.draw_grains(edit pass, dots, @pixel_size(), strength)
@@ -51,17 +46,18 @@ fn Picture.stain(self, specks: [Speck], strength: F32) {
   })
 }
 
-pub fn Picture.draw(self, canvas: HTMLCanvasElement, world: World) {
+pub fn Picture.draw(self, canvas: HTMLCanvasElement, scene: Scene) {
+  @stain(scene.settled, 1)
   var frame = Frame.new(canvas)
-  afloat = world.sheet.drops.map(drop => ink.dots(drop.specks))
+  afloat = gpu.Buffer.of(scene.afloat)
   wet_grains = frame.render_to_texture(frame.width, frame.height, transparent, (edit pass) => {
     pass.camera = @camera
-    for dots in afloat { ink.draw_grains(edit pass, dots, @pixel_size(), 0.7) }
+    ink.draw_grains(edit pass, afloat, @pixel_size(), 0.7)
   })
 
   wet_haze = frame.render_to_texture(@haze.width, @haze.height, transparent, (edit pass) => {
     pass.camera = @camera
-    for dots in afloat { ink.draw_haze(edit pass, dots, 520, 1) }
+    ink.draw_haze(edit pass, afloat, 520, 1)
   })
 
   frame.render_to_screen(white, (edit pass) => pass.fill(pixel => {

@@ -1,6 +1,6 @@
 // Mixes a drop, and lets it fall on the sheet.
 import math { tau }
-import ./dice { Dice }
+import random { Rng }
 import ./pigment { Pigment }
 import ./point { Point }
 import ./sheet { Sheet }
@@ -15,12 +15,12 @@ pub data Recipe { pigments: List<Pigment>, radius: Radius }
 
 const middling_radius = 4000
 
-pub fn Recipe.drip(self, edit sheet: Sheet, at: Point, edit dice: Dice) {
+pub fn Recipe.drip(self, edit sheet: Sheet, at: Point, edit rng: Rng) {
   // It lands as a tall bead, which then spreads by itself.
   bead = Water.round(at, @radius * 3 / 5, @radius / 3)
   var specks = List<Speck>()
   for pigment in @pigments {
-    for _ in 0..@dose_of(pigment) { specks.push(speck_in(bead, pigment, edit dice)) }
+    for _ in 0..@dose_of(pigment) { specks.push(speck_in(bead, pigment, edit rng)) }
   }
 
   sheet.place(bead, specks)
@@ -31,9 +31,9 @@ fn Recipe.dose_of(self, pigment: Pigment) -> Int {
   pigment.dose * @radius * @radius * 4 / (middling_radius * middling_radius * (@pigments.size + 2))
 }
 
-fn speck_in(bead: Water, pigment: Pigment, edit dice: Dice) -> Speck {
-  size = pigment.smallest + dice.below(pigment.largest - pigment.smallest + 1)
-  distance = dice.roll().sqrt() * bead.radius * 0.93
-  at = Point.nearest(bead.center.vector() + point.direction(dice.roll() * tau) * distance)
+fn speck_in(bead: Water, pigment: Pigment, edit rng: Rng) -> Speck {
+  size = pigment.smallest + rng.below(pigment.largest - pigment.smallest + 1)
+  distance = rng.float().sqrt() * bead.radius * 0.93
+  at = Point.nearest(bead.center.vector() + point.direction(rng.float() * tau) * distance)
   Speck { pigment, size, at }
 }

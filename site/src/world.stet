@@ -1,33 +1,40 @@
 // The sheet as time passes. Nothing here draws, so the painting outlives the GPU that shows it.
+import random { Rng }
 import ./currents
-import ./dice { Dice }
 import ./pipette { Recipe }
 import ./point { Point }
+import ./scene { Dot, Scene, pack }
 import ./sheet { Sheet }
-import ./speck { Speck }
 
 pub const steps_per_second = 60
 
-// How the stain has changed since it was last drawn.
-pub data News { settled: List<Speck> = [] }
+// `settled` has the specks that have dried since the last scene.
+pub unique type World { sheet: Sheet, rng: Rng, settled: List<Dot> = [] }
 
-pub type World { pub readonly sheet: Sheet, dice: Dice, news: News = News {} }
+export fn World.new(seed: Int) -> World { World { sheet: Sheet(), rng: random.new(seed) } }
 
-pub fn World.new(seed: Int) -> World { World { sheet: Sheet(), dice: Dice(seed) } }
+export fn World.drip(edit self, recipe: Recipe, at: Point) {
+  recipe.drip(edit @sheet, at, edit @rng)
+}
 
-pub fn World.drip(edit self, recipe: Recipe, at: Point) { recipe.drip(edit @sheet, at, edit @dice) }
+// If the picture `is_fresh`, it has only bare paper, and so it's given the whole stain.
+export fn World.next_scene(edit self, is_fresh: Bool) -> Scene {
+  if is_fresh { @settled = @sheet.stain.specks.map(pack) }
+  Scene {
+    settled: replace(edit @settled, []),
+    afloat: @sheet.drops.flat_map(drop => drop.specks.map(pack)),
+  }
+}
 
-pub fn World.take_news(edit self) -> News { replace(edit @news, News {}) }
-
-pub fn World.step(edit self) {
+export fn World.step(edit self) {
   for index in 0..@sheet.drops.size { @dry(index) }
   @sheet.forget_dried_drops()
 }
 
 fn World.dry(edit self, index: Size) {
   loss = currents.evaporation(@sheet.drops[index].water)
-  moves = currents.moves(@sheet.drops[index], @sheet.stain, edit @dice)
+  moves = currents.moves(@sheet.drops[index], @sheet.stain, edit @rng)
   dried_before = @sheet.stain.specks.size
   @sheet.dry(index, loss, moves)
-  @news.settled.extend(@sheet.stain.specks[dried_before..])
+  @settled.append(@sheet.stain.specks[dried_before..].map(pack))
 }

@@ -3,6 +3,8 @@
 import random { Rng }
 import vectors { vec2 }
 import ./drop { Drop, Move }
+import ./eddies { Eddies }
+import ./pigment { Habit }
 import ./point { Point, Vector }
 import ./speck { Speck }
 import ./stain { Stain }
@@ -16,24 +18,42 @@ pub fn evaporation(water: Water) -> Size {
   (thinning * water.radius * water.radius).to_int_clamped(1, 1_000_000_000_000)
 }
 
-pub fn moves(drop: Drop, stain: Stain, edit rng: Rng) -> List<Move> {
-  drop.specks.map(speck => move_of(speck, drop, stain, edit rng))
+// `sinking` is the chance that a speck drops to the paper in one step.
+table sinking(habit: Habit) -> F64 {
+  :rings  => 0.00015
+  :spokes => 0.0009
+  :spots  => 0.0016
 }
 
-fn move_of(speck: Speck, drop: Drop, stain: Stain, edit rng: Rng) -> Move {
+// A new drop is too stirred up for anything to sink.
+const stirred_steps = 200
+
+pub fn moves(drop: Drop, stain: Stain, edit rng: Rng) -> List<Move> {
+  pattern = Eddies.of(drop.water)
+  drop.specks.map(speck => move_of(speck, drop, stain, pattern, edit rng))
+}
+
+fn move_of(speck: Speck, drop: Drop, stain: Stain, pattern: Eddies, edit rng: Rng) -> Move {
   center = drop.water.center.vector()
   offset = speck.at.vector() - center + jiggle(speck, edit rng)
   (distance, bearing) = (max(offset.length(), 1.0), bearing_of(offset.x, offset.y))
-  reach = drop.water.reach_at(bearing)
-  shift = F64(drop.shifts[ray_before(bearing + 0.5)])
+  (reach, shift) = (drop.water.reach_at(bearing), F64(drop.shifts[ray_before(bearing + 0.5)]))
+  gathering = match speck.pigment.habit {
+    :rings => vec2(0.0, 0.0)
+    :spokes => vec2(0.0, pattern.to_spoke(distance, bearing) * 0.011)
+    :spots => pattern.to_spot(distance, bearing) * 0.006
+  }
 
   // Water flows outward to replace what the edge loses, and follows the edge when that moves.
   out = distance / reach
-  wanted = distance + out * (shift + thinning * (3.5 + 3.5 * out * out))
+  flow = if speck.pigment.habit == :spots { 0.9 } else { thinning * (3.5 + 3.5 * out * out) }
+  wanted = distance + out * (shift + flow) + gathering.x
   limit = (reach + min(shift * 3.0, 0.0)) * wedge(speck, drop.water, stain)
+  to = center + vec2(min(wanted, max(limit, 0.0)), gathering.y).rotate(offset / distance)
+
   is_wedged = wanted >= limit and shift == 0.0
-  to = Point.nearest(center + offset * (min(wanted, max(limit, 0.0)) / distance))
-  Move { to, settles: is_wedged or rng.float() < 0.0001 }
+  sinks = drop.age > stirred_steps and rng.chance(sinking(speck.pigment.habit))
+  Move { to: Point.nearest(to), settles: is_wedged or sinks }
 }
 
 // The share of the way to the edge at which a speck is wedged between the surface and what has
@@ -46,5 +66,5 @@ fn wedge(speck: Speck, water: Water, stain: Stain) -> F64 {
 // The smaller a speck is, the more it's jostled.
 fn jiggle(speck: Speck, edit rng: Rng) -> Vector {
   (x, y) = rng.float32_pair()
-  (vec2(F64(x), F64(y)) - 0.5) * (44.0 / F64(speck.size).sqrt())
+  (vec2(F64(x), F64(y)) - 0.5) * (15.0 - F64(speck.size) * 0.06)
 }

@@ -52,3 +52,21 @@ test "the edge sticks and snaps, so a drop leaves separate rings" {
 
   expect 3 <= pauses <= 8
 }
+
+// The share of a pigment's dried specks that lie within 90 microns of a spoke, and within 200 of a
+// spot. Specks that were spread evenly would give about a third, and a seventh.
+fn gathered(sheet: Sheet, pigment: Pigment) -> (F64, F64) {
+  pattern = Eddies.of(Water.round(Point { x: 0, y: 0 }, radius, 1))
+  places =
+    sheet.stain.specks.filter(speck => speck.pigment == pigment).map(speck => speck.at.vector())
+  on_spokes = places.count(at => pattern.to_spoke(at.length(), bearing_of(at.x, at.y)).abs() < 90.0)
+  on_spots =
+    places.count(at => pattern.to_spot(at.length(), bearing_of(at.x, at.y)).length() < 200.0)
+  (F64(on_spokes) / F64(places.size), F64(on_spots) / F64(places.size))
+}
+
+test "middling specks dry in spokes and coarse ones in spots, but fine ones do neither" {
+  sheet = stain_of([:azure, :viridian, :indigo], 3000)
+  expect gathered(sheet, :viridian).0 > 0.7 and gathered(sheet, :azure).0 < 0.5
+  expect gathered(sheet, :indigo).1 > 0.5 and gathered(sheet, :azure).1 < 0.25
+}

@@ -2,15 +2,27 @@ import test_tabs { BrowserTab, TestColor, css, open_blank_tab, open_tab, wait }
 
 with test_tabs
 
-// In this window a pixel is 50 microns, and the middle of the paper is at (320, 200).
+// In this window a pixel is 50 microns, and the middle of the paper is at (320, 200). Drawing is
+// slow in a test, so it's off until the test looks.
 fn open_page() -> BrowserTab {
   tab = open_blank_tab()
   tab.add_gpu()
   tab.resize(640, 400)
   tab.set_frame_rate(15)
   tab.visit("/")
+  tab.set_gpu_drawing(false)
   wait(200ms)
   tab
+}
+
+// Lets time pass unseen, and then draws. The change of size has the page draw everything afresh.
+fn look_after(tab: BrowserTab, time: Duration) {
+  tab.set_gpu_drawing(false)
+  tab.resize(648, 405)
+  wait(time)
+  tab.set_gpu_drawing(true)
+  tab.resize(640, 400)
+  wait(70ms)
 }
 
 fn color(tab: BrowserTab, x: Int, y: Int) -> TestColor {
@@ -32,9 +44,13 @@ fn is_paper(seen: TestColor) -> Bool { seen.r > 235 and seen.g > 230 and 215 < s
 test "the page opens on tinted drops, on cream paper" {
   set_time_limit(120s)
   tab = open_page()
+  look_after(tab, 2s)
   rose = tint(tab, 104, 140)
   expect rose.r > rose.g + 30
   expect is_paper(color(tab, 104, 300))
+
+  // The middle drop has a window's reflection at its upper left, and not across from there.
+  expect tint(tab, 268, 138).r > tint(tab, 372, 138).r + 25
 }
 
 test "a browser without WebGPU is told so" {

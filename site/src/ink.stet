@@ -7,7 +7,7 @@ import ./scene { Dot, Unpacked, unpack }
 
 // Each speck is drawn twice: as a sharp grain, and as a faint haze that tints what's around it.
 // The haze is so soft that it needs only one pixel for every few across.
-pub const haze_shrink = 5
+pub const haze_shrink = 4
 
 const levels: F32 = 200
 
@@ -36,7 +36,7 @@ pub fn draw_grains(edit pass: RenderPass, grains: gpu.Buffer<Dot>, pixel_size: F
       cover = smoothstep(0.7, -0.7, (offset.length() - outline) / pixel_size)
       absorbed_by(
         speck,
-        cover * (radius_of(speck) / radius).powi(2) * (0.6 + speck.size * 0.008) * strength,
+        cover * (radius_of(speck) / radius).powi(2) * (0.55 + speck.size * 0.007) * strength,
       )
     },
   )
@@ -51,7 +51,10 @@ pub fn draw_haze(edit pass: RenderPass, grains: gpu.Buffer<Dot>, reach: F32, str
     (pixel, dot) => {
       speck = unpack(dot)
       nearness = smoothstep(reach, 0, (pixel.position_2d() - speck.at).length())
-      absorbed_by(speck, nearness * strength * 7000 / (reach * reach))
+
+      // Fine specks tint the water, while coarse ones are seen one by one.
+      fineness = 0.2 + smoothstep(48, 30, speck.size) * 0.8
+      absorbed_by(speck, nearness * fineness * strength * 7000 / (reach * reach))
     },
   )
 }
@@ -60,7 +63,7 @@ pub fn draw_haze(edit pass: RenderPass, grains: gpu.Buffer<Dot>, reach: F32, str
 // as absorbing it, so a thick layer deepens to its full color, and doesn't go on to black.
 pub fn transmitted(absorbed: Rgba) -> Rgb {
   amounts = absorbed.rgb().max(black) / levels
-  thickness = (amounts.r + amounts.g + amounts.b) / 6.5
+  thickness = (amounts.r + amounts.g + amounts.b) / 7.5
   (amounts / sqrt(1 + thickness * thickness)).map(amount => exp(-amount))
 }
 

@@ -2,9 +2,10 @@
 import browser
 import gpu
 import graphics { Extent, Frame, Sampler, Texture, create_texture_by_drawing }
-import shading { Camera2d, transparent, white }
+import shading { Camera2d, Rgb, Rgba, Vec2, transparent, white }
 import ./camera
 import ./ink { haze_shrink }
+import ./lens
 import ./paper
 import ./scene { Dot, Scene }
 
@@ -42,7 +43,7 @@ fn Picture.stain(self, specks: [Dot], strength: F32) {
 
   @haze.redraw(none, (edit pass) => {
     pass.camera = @camera
-    ink.draw_haze(edit pass, dots, 260, strength * 0.3)
+    ink.draw_haze(edit pass, dots, 220, strength * 0.2)
   })
 }
 
@@ -52,19 +53,30 @@ pub fn Picture.draw(self, canvas: HTMLCanvasElement, scene: Scene) {
   afloat = gpu.Buffer.of(scene.afloat)
   wet_grains = frame.render_to_texture(frame.width, frame.height, transparent, (edit pass) => {
     pass.camera = @camera
-    ink.draw_grains(edit pass, afloat, @pixel_size(), 0.7)
+    ink.draw_grains(edit pass, afloat, @pixel_size(), 0.6)
   })
 
   wet_haze = frame.render_to_texture(@haze.width, @haze.height, transparent, (edit pass) => {
     pass.camera = @camera
-    ink.draw_haze(edit pass, afloat, 520, 1)
+    ink.draw_haze(edit pass, afloat, 520, 0.8)
   })
 
-  frame.render_to_screen(white, (edit pass) => pass.fill(pixel => {
-    dried = @grains.sample(pixel.uv) + @haze.sample(pixel.uv)
-    wet = wet_grains.sample(pixel.uv) + wet_haze.sample(pixel.uv)
-    @paper.sample(pixel.uv).rgb() * ink.transmitted(dried + wet)
-  }))
+  (pools, rims) = (gpu.Buffer.of(scene.pools), gpu.Buffer.of(scene.rims))
+  frame.render_to_screen(white, (edit pass) => {
+    pass.camera = @camera
+    pass.fill(pixel => @painted(pixel.uv, transparent))
+    pass.draw_quads(pools, :premultiplied, lens.quad, (pixel, pool) => {
+      surface = lens.surface(pool, rims, pixel.position_2d())
+      uv = (pixel.position_2d() - @camera.top_left) / @camera.size
+      afloat_here = wet_grains.sample(uv) + wet_haze.sample(uv) * surface.tinting()
+      surface.color(@painted(uv, afloat_here), @pixel_size())
+    })
+  })
+}
+
+// The paper's color under its stain, and under whatever floats above that.
+fn Picture.painted(self, uv: Vec2, afloat: Rgba) -> Rgb {
+  @paper.sample(uv).rgb() * ink.transmitted(@grains.sample(uv) + @haze.sample(uv) + afloat)
 }
 
 fn Picture.pixel_size(self) -> F32 { @camera.size.y / F32(@paper.height) }

@@ -1,10 +1,41 @@
 // What the world hands over to be drawn.
-import shading { Vec2, vec2 }
+import math { tau }
+import shading { Vec2, saturate, vec2 }
+import ./drop { Drop }
 import ./point { paper_reach }
 import ./speck { Speck }
+import ./water { ray_count }
 
 // `settled` has the specks that have dried since the last scene.
-pub data Scene { settled: List<Dot>, afloat: List<Dot> }
+pub data Scene {
+  settled: List<Dot>,
+  afloat: List<Dot> = [],
+  pools: List<Pool> = [],
+  rims: List<Rim> = [],
+}
+
+// A drop's water. Its edge is in the scene's rims, one for each ray, from `first_rim` on.
+pub data Pool { center: Vec2, radius: F32, farthest: F32, first_rim: u32 }
+
+// `lean` is how quickly the reach grows with the angle, and `flash` rises to 1 in a fast retreat.
+pub data Rim { reach: F32, lean: F32, flash: F32 }
+pub Rim is vector
+
+pub fn Scene.add(edit self, drop: Drop) {
+  for speck in drop.specks { @afloat.push(pack(speck)) }
+  @pools.push(Pool {
+    center: drop.water.center.vector().to_f32(),
+    radius: F32(drop.water.radius),
+    farthest: F32(drop.water.farthest()),
+    first_rim: u32(@rims.size),
+  })
+
+  for ray, reach in drop.water.edge {
+    growth = drop.water.reach_of(ray + 4) - drop.water.reach_of(ray - 4)
+    lean = F32(growth * ray_count) / (F32(8 * reach) * tau)
+    @rims.push(Rim { reach: F32(reach), lean, flash: saturate(F32(-drop.shifts[ray]) / 25) })
+  }
+}
 
 // A speck, packed into one word so that tens of thousands reach the GPU quickly.
 pub type Dot = u64

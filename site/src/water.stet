@@ -56,6 +56,8 @@ pub fn Water.reach_at(self, bearing: F64) -> F64 {
 // Rays are counted round and round, so that each has neighbors on both sides.
 pub fn Water.reach_of(self, ray: Int) -> Reach { @edge[ray.floor_mod(ray_count)] }
 
+pub fn Water.farthest(self) -> Reach { @edge.max() else panic("an edge has rays") }
+
 pub fn Water.edge_point(self, ray: Ray) -> Point {
   Point.nearest(@center.vector() + directions[ray] * F64(@edge[ray]))
 }

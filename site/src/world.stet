@@ -20,10 +20,9 @@ export fn World.drip(edit self, recipe: Recipe, at: Point) {
 // If the picture `is_fresh`, it has only bare paper, and so it's given the whole stain.
 export fn World.next_scene(edit self, is_fresh: Bool) -> Scene {
   if is_fresh { @settled = @sheet.stain.specks.map(pack) }
-  Scene {
-    settled: replace(edit @settled, []),
-    afloat: @sheet.drops.flat_map(drop => drop.specks.map(pack)),
-  }
+  var scene = Scene { settled: replace(edit @settled, []) }
+  for drop in @sheet.drops { scene.add(drop) }
+  scene
 }
 
 export fn World.step(edit self) {

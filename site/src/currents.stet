@@ -25,7 +25,7 @@ table sinking(habit: Habit) -> F64 {
   :spots  => 0.0016
 }
 
-// A new drop is too stirred up for anything to sink.
+// A new drop swirls for a while, and is too stirred up for anything to sink.
 const stirred_steps = 200
 
 pub fn moves(drop: Drop, stain: Stain, edit rng: Rng) -> List<Move> {
@@ -35,25 +35,31 @@ pub fn moves(drop: Drop, stain: Stain, edit rng: Rng) -> List<Move> {
 
 fn move_of(speck: Speck, drop: Drop, stain: Stain, pattern: Eddies, edit rng: Rng) -> Move {
   center = drop.water.center.vector()
-  offset = speck.at.vector() - center + jiggle(speck, edit rng)
+  offset = speck.at.vector() - center + jiggle(speck, edit rng) * (1.0 + stirring(drop) * 3.0)
   (distance, bearing) = (max(offset.length(), 1.0), bearing_of(offset.x, offset.y))
   (reach, shift) = (drop.water.reach_at(bearing), F64(drop.shifts[ray_before(bearing + 0.5)]))
-  gathering = match speck.pigment.habit {
-    :rings => vec2(0.0, 0.0)
+  out = distance / reach
+  eddy = match speck.pigment.habit {
+    :rings => vec2(0.0, pattern.swirl(out) * (1.0 + stirring(drop) * 9.0))
     :spokes => vec2(0.0, pattern.to_spoke(distance, bearing) * 0.011)
     :spots => pattern.to_spot(distance, bearing) * 0.006
   }
 
   // Water flows outward to replace what the edge loses, and follows the edge when that moves.
-  out = distance / reach
   flow = if speck.pigment.habit == :spots { 0.9 } else { thinning * (3.5 + 3.5 * out * out) }
-  wanted = distance + out * (shift + flow) + gathering.x
+  wanted = distance + out * (shift + flow) + eddy.x
   limit = (reach + min(shift * 3.0, 0.0)) * wedge(speck, drop.water, stain)
-  to = center + vec2(min(wanted, max(limit, 0.0)), gathering.y).rotate(offset / distance)
+  to = center + vec2(min(wanted, max(limit, 0.0)), eddy.y).rotate(offset / distance)
 
   is_wedged = wanted >= limit and shift == 0.0
   sinks = drop.age > stirred_steps and rng.chance(sinking(speck.pigment.habit))
   Move { to: Point.nearest(to), settles: is_wedged or sinks }
+}
+
+// This fades from 1 to 0 as a new drop calms down.
+fn stirring(drop: Drop) -> F64 {
+  left = F64(max(stirred_steps - drop.age, 0)) / F64(stirred_steps)
+  left * left
 }
 
 // The share of the way to the edge at which a speck is wedged between the surface and what has

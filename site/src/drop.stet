@@ -1,5 +1,6 @@
 // A body of water, and the specks that float in it.
 import ./edge
+import ./merging
 import ./pigment { Pigment }
 import ./point { Point }
 import ./speck { Speck, tally }
@@ -60,6 +61,21 @@ pub fn Drop.dry(edit self, edit stain: Stain, loss: Size, moves: [Move]) {
   @shifts = List.filled_by(ray_count, ray => reaches[ray] - @water.edge[ray])
   @age += 1
   @become(edit stain, Water(@water.center, reaches, max(@water.volume - loss, 0)), moves)
+}
+
+// Two drops become a new one. Any speck that its water wouldn't cover settles first.
+pub fn merge(take one: Drop, take other: Drop, edit stain: Stain) -> Drop {
+  claim every pigment: Pigment {
+    tally(result.specks, pigment) + tally(stain.specks, pigment)
+      == tally(old one.specks, pigment)
+        + tally(old other.specks, pigment)
+        + tally(old stain.specks, pigment)
+  }
+
+  water = merging.joined(one.water, other.water)
+  one.become(edit stain, water, one.specks.map(speck => Move { to: speck.at }))
+  other.become(edit stain, water, other.specks.map(speck => Move { to: speck.at }))
+  Drop { water, specks: one.specks + other.specks, shifts: List.filled(ray_count, 0) }
 }
 
 // Gives the water a new shape. A speck whose move would leave it in the shallows settles instead,

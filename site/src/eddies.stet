@@ -18,6 +18,11 @@ pub fn Eddies.of(water: Water) -> Eddies {
   }
 }
 
+// How far round a fine speck is carried in one step, at this share of the way out to the edge.
+pub fn Eddies.swirl(self, out: F64) -> F64 {
+  out * max(1.0 - out * out * out, 0.0) * 3.5.copysign(@twist)
+}
+
 // How far round it is to the nearest spoke, in microns. The rolls split as they fan out, so the
 // outer part of a drop has twice as many spokes.
 pub fn Eddies.to_spoke(self, distance: F64, bearing: F64) -> F64 {

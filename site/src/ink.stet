@@ -9,6 +9,8 @@ import ./scene { Dot, Unpacked, unpack }
 // The haze is so soft that it needs only one pixel for every few across.
 pub const haze_shrink = 4
 
+// What a speck absorbs is rounded to a whole number of levels. A texture adds those exactly, up to
+// a very dark color, so drawing a speck again with a negative strength rubs it out.
 const levels: F32 = 200
 
 table absorbance(pigment: Pigment) -> Rgb {

@@ -49,6 +49,8 @@ fn Picture.stain(self, specks: [Dot], strength: F32) {
 
 pub fn Picture.draw(self, canvas: HTMLCanvasElement, scene: Scene) {
   @stain(scene.settled, 1)
+  @stain(scene.lifted, -1)
+
   var frame = Frame.new(canvas)
   afloat = gpu.Buffer.of(scene.afloat)
   wet_grains = frame.render_to_texture(frame.width, frame.height, transparent, (edit pass) => {

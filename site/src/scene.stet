@@ -6,9 +6,10 @@ import ./point { paper_reach }
 import ./speck { Speck }
 import ./water { ray_count }
 
-// `settled` has the specks that have dried since the last scene.
+// `settled` and `lifted` have the specks that the stain has gained and lost since the last scene.
 pub data Scene {
-  settled: List<Dot>,
+  settled: List<Dot> = [],
+  lifted: List<Dot> = [],
   afloat: List<Dot> = [],
   pools: List<Pool> = [],
   rims: List<Rim> = [],

@@ -1,6 +1,6 @@
 // A sheet of paper, with its drops, its stain and the jars beside it. Other modules can only change
 // a Sheet through these methods, so its rules hold whatever they do.
-import ./drop { Drop, Move, settled_under }
+import ./drop { Drop, Move, merge, settled_under }
 import ./edge
 import ./pigment { Pigment }
 import ./speck { Speck, tally }
@@ -50,6 +50,24 @@ pub fn Sheet.dry(edit self, index: Size, loss: Size, moves: [Move]) {
   }
 
   @drops[index].dry(edit @stain, loss, moves)
+}
+
+// Sets a dried speck afloat again, if the drop's water covers it.
+pub fn Sheet.lift(edit self, dried: Size, index: Size) -> Bool {
+  require dried < @stain.specks.size, index < @drops.size
+
+  if not @drops[index].take_in(@stain.specks[dried]) { return false }
+  _ = @stain.lift(dried)
+  true
+}
+
+pub fn Sheet.join(edit self, earlier: Size, later: Size) {
+  require earlier < later < @drops.size
+  claim @drops.size == old @drops.size - 1
+
+  other = @drops.remove(later)
+  one = @drops.remove(earlier)
+  @drops.push(merge(one, other, edit @stain))
 }
 
 // A drop that has no depth left has no specks left either, so nothing is lost with it.

@@ -1,15 +1,17 @@
 // The sheet as time passes. Nothing here draws, so the painting outlives the GPU that shows it.
 import random { Rng }
 import ./currents
+import ./merging
 import ./pipette { Recipe }
 import ./point { Point }
-import ./scene { Dot, Scene, pack }
+import ./scene { Scene, pack }
 import ./sheet { Sheet }
+import ./soaking
 
 pub const steps_per_second = 60
 
-// `settled` has the specks that have dried since the last scene.
-pub unique type World { sheet: Sheet, rng: Rng, settled: List<Dot> = [] }
+// `unseen` collects the changes to the stain, for the next scene.
+pub unique type World { sheet: Sheet, rng: Rng, unseen: Scene = Scene {} }
 
 export fn World.new(seed: Int) -> World { World { sheet: Sheet(), rng: random.new(seed) } }
 
@@ -19,21 +21,36 @@ export fn World.drip(edit self, recipe: Recipe, at: Point) {
 
 // If the picture `is_fresh`, it has only bare paper, and so it's given the whole stain.
 export fn World.next_scene(edit self, is_fresh: Bool) -> Scene {
-  if is_fresh { @settled = @sheet.stain.specks.map(pack) }
-  var scene = Scene { settled: replace(edit @settled, []) }
+  if is_fresh { @unseen = Scene { settled: @sheet.stain.specks.map(pack) } }
+  var scene = replace(edit @unseen, Scene {})
   for drop in @sheet.drops { scene.add(drop) }
   scene
 }
 
 export fn World.step(edit self) {
+  for index in 0..@sheet.drops.size {
+    @unseen.lifted.append(soaking.soak(edit @sheet, index, edit @rng).map(pack))
+  }
+
+  dried_before = @sheet.stain.specks.size
+  while @touching_drops() is some((earlier, later)) { @sheet.join(earlier, later) }
   for index in 0..@sheet.drops.size { @dry(index) }
   @sheet.forget_dried_drops()
+  @unseen.settled.append(@sheet.stain.specks[dried_before..].map(pack))
+}
+
+fn World.touching_drops(self) -> (Size, Size)? {
+  for later, drop in @sheet.drops {
+    for earlier in 0..later {
+      if merging.are_touching(@sheet.drops[earlier].water, drop.water) { return (earlier, later) }
+    }
+  }
+
+  none
 }
 
 fn World.dry(edit self, index: Size) {
   loss = currents.evaporation(@sheet.drops[index].water)
   moves = currents.moves(@sheet.drops[index], @sheet.stain, edit @rng)
-  dried_before = @sheet.stain.specks.size
   @sheet.dry(index, loss, moves)
-  @settled.append(@sheet.stain.specks[dried_before..].map(pack))
 }

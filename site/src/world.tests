@@ -11,3 +11,33 @@ test "the scenes have each speck that settles, once" {
   expect early.size > 0
     and early + world.next_scene(false).settled == world.sheet.stain.specks.map(pack)
 }
+
+test "clear water lifts part of the stain under it, and lays it down somewhere else" {
+  var world = World(1)
+  world.drip(Recipe { pigments: [:rose], radius: 1500 }, Point { x: 0, y: 0 })
+  world.run(20)
+  before = copy world.sheet.stain.specks
+  under = before.count(speck => speck.at.x > 900)
+
+  world.drip(Recipe { pigments: [], radius: 2000 }, Point { x: 2200, y: 0 })
+  world.run(30)
+  after = world.sheet.stain.specks
+  stayed = before.count(speck => speck.at.x > 900 and after.has(speck))
+  expect after.size == before.size
+  expect under / 10 < stayed < under / 2
+  expect before.all(speck => speck.at.x > -100 or after.has(speck))
+  expect before.all(speck => speck.at.x < 1700) and after.any(speck => speck.at.x > 1700)
+}
+
+test "drops that spread into each other become one, with the specks of both" {
+  var world = World(1)
+  world.drip(Recipe { pigments: [:rose], radius: 1500 }, Point { x: -1200, y: 0 })
+  world.drip(Recipe { pigments: [:gold], radius: 1500 }, Point { x: 9000, y: 0 })
+  world.drip(Recipe { pigments: [:azure], radius: 1500 }, Point { x: 1200, y: 0 })
+  world.step()
+  expect world.sheet.drops.size == 3
+
+  world.run(1)
+  expect world.sheet.drops.map(drop => Set.of(drop.specks.map(speck => speck.pigment)).size)
+    == [1, 2]
+}

@@ -1,0 +1,29 @@
+type Radius = Int where 200 <= it <= 7000
+type Offset = Int where -7000 <= it <= 7000
+
+fn drop_at(x: Int, y: Int, radius: Reach) -> Water { Water.round(Point { x, y }, radius, 400) }
+
+test "drops touch if their edges cross or one is inside the other, and not if they're only near" {
+  large = drop_at(0, 0, 4000)
+  expect are_touching(large, drop_at(4900, 0, 1000))
+  expect are_touching(large, drop_at(500, 0, 1000)) and are_touching(drop_at(500, 0, 1000), large)
+  expect not are_touching(large, drop_at(5100, 0, 1000))
+}
+
+test "no edge retreats when drops join" (x: Offset, y: Offset, first: Radius, second: Radius) {
+  (one, other) = (drop_at(0, 0, first), drop_at(x, y, second))
+  both = joined(one, other)
+  for ray in 0..ray_count {
+    for at in [one.edge_point(ray), other.edge_point(ray)] {
+      offset = at.vector() - both.center.vector()
+      expect offset.length() <= both.reach_at(bearing_of(offset.x, offset.y))
+    }
+  }
+}
+
+test "two drops side by side join into a long shape with a narrow neck" {
+  both = joined(drop_at(-1950, 0, 2000), drop_at(1950, 0, 2000))
+  expect both.center == Point { x: 0, y: 0 }
+  expect both.edge[0] == 3950 and both.edge[ray_count / 2] == 3950
+  expect both.edge[ray_count / 4] < 700
+}

@@ -1,0 +1,39 @@
+// A new drop soaks the old stain under it, and lifts part of it back into the water.
+import random { Rng }
+import ./sheet { Sheet }
+import ./speck { Speck }
+import ./water { Water }
+
+const soaking_steps = 150
+
+// At each step the water tugs at one dried speck in this many, so a stain fades and doesn't vanish.
+const tugged = 100
+
+// Returns the specks that were lifted.
+pub fn soak(edit sheet: Sheet, index: Size, edit rng: Rng) -> List<Speck> {
+  var lifted = List<Speck>()
+  if sheet.drops[index].age >= soaking_steps { return lifted }
+
+  // Going backward, a lift never moves a speck that's still to be tried.
+  farthest = sheet.drops[index].water.farthest()
+  var dried = sheet.stain.specks.size - 1 - rng.below(tugged)
+  while dried >= 0 {
+    speck = sheet.stain.specks[dried]
+    if is_loosened(speck, sheet.drops[index].water, farthest, edit rng)
+        and sheet.lift(dried, index) {
+      lifted.push(speck)
+    }
+
+    dried -= tugged
+  }
+
+  lifted
+}
+
+// Fine specks come up more easily than coarse ones, and those wedged at the edge stay there.
+fn is_loosened(speck: Speck, water: Water, farthest: Int, edit rng: Rng) -> Bool {
+  (speck.at.x - water.center.x).abs() < farthest
+    and (speck.at.y - water.center.y).abs() < farthest
+    and water.depth_at(speck.at) > speck.size + 15
+    and rng.below(160) > speck.size
+}

@@ -3,6 +3,7 @@ import browser
 import gpu
 import graphics
 import site
+import ./breeze
 import ./picture { Picture }
 import ./pipette { Recipe }
 import ./point { Point }
@@ -48,7 +49,7 @@ task play {
     last_frame = now
     if @has_gpu != true { continue }
     while steps_due >= 1.0 {
-      world.step()
+      world.step(breeze.calm)
       steps_due -= 1.0
     }
 

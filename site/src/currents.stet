@@ -2,64 +2,78 @@
 // break the sheet's rules.
 import random { Rng }
 import vectors { vec2 }
+import ./breeze { Breeze }
 import ./drop { Drop, Move }
 import ./eddies { Eddies }
 import ./pigment { Habit }
 import ./point { Point, Vector }
 import ./speck { Speck }
 import ./stain { Stain }
-import ./water { Water, bearing_of, ray_before }
+import ./water { Water, bearing_of, directions, ray_before }
 
 // How many microns a drop would sink at each step, if its edge stayed put.
 const thinning = 0.5
 
-// The volume that evaporates in one step.
-pub fn evaporation(water: Water) -> Size {
-  (thinning * water.radius * water.radius).to_int_clamped(1, 1_000_000_000_000)
-}
+// Right under the warm air, water evaporates this many times as fast again.
+const warm_boost = 4.0
 
-// `sinking` is the chance that a speck drops to the paper in one step.
+// A new drop swirls for this long, and is too stirred up for anything to sink.
+const stirred_steps = 200
+
+// The chance that a speck drops to the paper in one step.
 table sinking(habit: Habit) -> F64 {
   :rings  => 0.00015
   :spokes => 0.0009
   :spots  => 0.0016
 }
 
-// A new drop swirls for a while, and is too stirred up for anything to sink.
-const stirred_steps = 200
-
-pub fn moves(drop: Drop, stain: Stain, edit rng: Rng) -> List<Move> {
-  pattern = Eddies.of(drop.water)
-  drop.specks.map(speck => move_of(speck, drop, stain, pattern, edit rng))
+// The volume that evaporates in one step.
+pub fn evaporation(water: Water, air: Breeze) -> Size {
+  center = water.center.vector()
+  warmth =
+    directions.sum(way => air.warmth_at(center + way * (water.radius * 0.7))) / F64(directions.size)
+  (thinning * (1.0 + warmth * warm_boost) * water.radius.powi(2)).to_int_clamped(1, 1 << 50)
 }
 
-fn move_of(speck: Speck, drop: Drop, stain: Stain, pattern: Eddies, edit rng: Rng) -> Move {
-  center = drop.water.center.vector()
-  offset = speck.at.vector() - center + jiggle(speck, edit rng) * (1.0 + stirring(drop) * 3.0)
-  (distance, bearing) = (max(offset.length(), 1.0), bearing_of(offset.x, offset.y))
-  (reach, shift) = (drop.water.reach_at(bearing), F64(drop.shifts[ray_before(bearing + 0.5)]))
-  out = distance / reach
-  eddy = match speck.pigment.habit {
-    :rings => vec2(0.0, pattern.swirl(out) * (1.0 + stirring(drop) * 9.0))
-    :spokes => vec2(0.0, pattern.to_spoke(distance, bearing) * 0.011)
-    :spots => pattern.to_spot(distance, bearing) * 0.006
-  }
+// What all of a drop's specks feel in one step. `stirring` fades from 1 to 0 as a new drop calms.
+type Currents { drop: read Drop, stain: read Stain, air: Breeze, pattern: Eddies, stirring: F64 }
 
-  // Water flows outward to replace what the edge loses, and follows the edge when that moves.
-  flow = if speck.pigment.habit == :spots { 0.9 } else { thinning * (3.5 + 3.5 * out * out) }
-  wanted = distance + out * (shift + flow) + eddy.x
-  limit = (reach + min(shift * 3.0, 0.0)) * wedge(speck, drop.water, stain)
-  to = center + vec2(min(wanted, max(limit, 0.0)), eddy.y).rotate(offset / distance)
+pub fn moves(drop: Drop, stain: Stain, air: Breeze, edit rng: Rng) -> List<Move> {
+  stirring = (F64(max(stirred_steps - drop.age, 0)) / F64(stirred_steps)).powi(2)
+  currents = Currents { drop, stain, air, pattern: Eddies.of(drop.water), stirring }
+  drop.specks.map(speck => currents.carry(speck, edit rng))
+}
+
+fn Currents.carry(self, speck: Speck, edit rng: Rng) -> Move {
+  (center, at, habit) = (@drop.water.center.vector(), speck.at.vector(), speck.pigment.habit)
+  warmth = @air.warmth_at(at)
+  var offset = at - center + jiggle(speck, edit rng) * (1.0 + @stirring * 3.0)
+  if warmth > 0.0 { offset += @air.drag_at(at) }
+
+  (distance, bearing) = (max(offset.length(), 1.0), bearing_of(offset.x, offset.y))
+  (reach, shift) = (@drop.water.reach_at(bearing), F64(@drop.shifts[ray_before(bearing + 0.5)]))
+  (out, pace) = (distance / reach, 1.0 + warmth * warm_boost)
+  flow = @flow(habit, distance, bearing, out) * pace
+
+  // The water follows its edge, and a retreating edge sweeps specks ahead of it.
+  wanted = distance + flow.x + out * shift
+  limit = max(reach + min(shift * 3.0, 0.0), 0.0) * wedge(speck, @drop.water, @stain)
+  to = center + vec2(min(wanted, limit), flow.y).rotate(offset / distance)
 
   is_wedged = wanted >= limit and shift == 0.0
-  sinks = drop.age > stirred_steps and rng.chance(sinking(speck.pigment.habit))
+  sinks = @stirring == 0.0 and rng.chance(sinking(habit) * pace)
   Move { to: Point.nearest(to), settles: is_wedged or sinks }
 }
 
-// This fades from 1 to 0 as a new drop calms down.
-fn stirring(drop: Drop) -> F64 {
-  left = F64(max(stirred_steps - drop.age, 0)) / F64(stirred_steps)
-  left * left
+// How far a speck is carried outward and round, when it's `out` of the way to the edge. Water flows
+// outward to replace what the edge loses, though the heaviest specks lag behind it.
+fn Currents.flow(self, habit: Habit, distance: F64, bearing: F64, out: F64) -> Vector {
+  outflow = thinning * 3.5 * out * (1.0 + out * out)
+  match habit {
+    :rings => vec2(outflow, @pattern.swirl(out) * (1.0 + @stirring * 16.0))
+    :spokes => vec2(outflow, @pattern.to_spoke(distance, bearing) * 0.011)
+    :spots => vec2(outflow * 0.3, 0.0) + @pattern.to_spot(distance, bearing) * 0.006
+  }
 }
 
 // The share of the way to the edge at which a speck is wedged between the surface and what has

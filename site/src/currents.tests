@@ -1,3 +1,4 @@
+import ./breeze { calm }
 import ./pigment { Pigment }
 import ./pipette { Recipe }
 import ./sheet { Sheet }
@@ -14,8 +15,8 @@ fn stain_of(pigments: List<Pigment>, steps: Int) -> Sheet {
 
 fn step(edit sheet: Sheet, edit rng: Rng) {
   drop = sheet.drops.first() else return
-  (loss, proposed) = (evaporation(drop.water), moves(drop, sheet.stain, edit rng))
-  sheet.dry(0, loss, proposed)
+  (loss, proposed) = (evaporation(drop.water, calm), moves(drop, sheet.stain, calm, edit rng))
+  sheet.dry(0, calm, loss, proposed)
   sheet.forget_dried_drops()
 }
 

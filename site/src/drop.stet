@@ -1,4 +1,5 @@
 // A body of water, and the specks that float in it.
+import ./breeze { Breeze }
 import ./edge
 import ./merging
 import ./pigment { Pigment }
@@ -42,14 +43,14 @@ pub fn Drop.take_in(edit self, speck: Speck) -> Bool {
 }
 
 // One step of drying: `loss` of the water evaporates, the edge moves, and so does each speck.
-pub fn Drop.dry(edit self, edit stain: Stain, loss: Size, moves: [Move]) {
+pub fn Drop.dry(edit self, edit stain: Stain, air: Breeze, loss: Size, moves: [Move]) {
   require moves.size == @specks.size
   claim keeps_count(old self, old stain, self, stain)
   claim settled_under(old @water, old stain, stain)
   claim @water.center == old @water.center and @water.volume == max(old @water.volume - loss, 0)
   claim every ray in 0..ray_count {
     if @water.edge[ray] < (old @water).edge[ray] {
-      edge.pull(old @water, ray) > (old stain).grip_at((old @water).edge_point(ray))
+      edge.pull(old @water, air, ray) > (old stain).grip_at((old @water).edge_point(ray))
     }
   }
 
@@ -57,7 +58,7 @@ pub fn Drop.dry(edit self, edit stain: Stain, loss: Size, moves: [Move]) {
   // to a creep, and the next ring starts there.
   is_sliding = @shifts.any(shift => shift < -creep)
   reaches: List<Reach> =
-    List.filled_by(ray_count, ray => edge.next_reach(@water, stain, ray, is_sliding))
+    List.filled_by(ray_count, ray => edge.next_reach(@water, stain, air, ray, is_sliding))
   @shifts = List.filled_by(ray_count, ray => reaches[ray] - @water.edge[ray])
   @age += 1
   @become(edit stain, Water(@water.center, reaches, max(@water.volume - loss, 0)), moves)

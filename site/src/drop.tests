@@ -1,3 +1,5 @@
+import ./breeze { calm }
+
 const middle = Point { x: 0, y: 0 }
 
 // The water is 39 microns deep here.
@@ -15,7 +17,7 @@ fn mixed_drop() -> Drop {
 
 test "a fine speck rides into shallows that stop a coarse one" {
   var drop = mixed_drop(), stain = Stain()
-  drop.dry(edit stain, 0, [Move { to: shallows }, Move { to: shallows }])
+  drop.dry(edit stain, calm, 0, [Move { to: shallows }, Move { to: shallows }])
   expect drop.specks == [Speck { ..fine, at: shallows }]
   expect stain.specks == [coarse]
 }
@@ -29,13 +31,13 @@ test "a drop takes in a speck that it just covers, and none larger" {
 
 test "a speck may sink in deep water" {
   var drop = mixed_drop(), stain = Stain()
-  drop.dry(edit stain, 0, [Move { to: middle, settles: true }, Move { to: middle }])
+  drop.dry(edit stain, calm, 0, [Move { to: middle, settles: true }, Move { to: middle }])
   expect stain.specks == [fine] and drop.specks == [coarse]
 }
 
 test "water that vanishes at once leaves all of its specks on the paper" {
   var drop = mixed_drop(), stain = Stain()
-  drop.dry(edit stain, 99_000_000_000, [Move { to: middle }, Move { to: middle }])
+  drop.dry(edit stain, calm, 99_000_000_000, [Move { to: middle }, Move { to: middle }])
   expect drop.water.height == 0 and drop.specks.is_empty()
   expect stain.specks == [fine, coarse]
 }

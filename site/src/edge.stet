@@ -1,22 +1,27 @@
 // How a drop's edge sticks and slips. As the water thins, the edge pulls inward harder and harder,
 // until it tears free of the deposit, slides, and catches again.
 import shading { noise }
+import ./breeze { Breeze }
 import ./point { Point }
 import ./stain { Stain }
-import ./water { Ray, Reach, Water, least_reach, most_reach, ray_count }
+import ./water { Ray, Reach, Water, directions, least_reach, most_reach }
 
 // Forces are measured as the water's slope is, in parts of 2000. At this slope there's no pull.
 const restful_slope = 400
 
 // How hard the water pulls its edge inward along this ray. It's negative where the water is steep
 // enough to push outward.
-pub fn pull(water: Water, ray: Ray) -> Int {
-  reach = water.edge[ray]
-  slope = 4000 * water.height / reach
+pub fn pull(water: Water, air: Breeze, ray: Ray) -> Int {
+  slope = (8000.0 * F64(water.height) / (F64(water.edge[ray]) + water.radius)).to_int_clamped(
+    0,
+    1_000_000,
+  )
+  headwind = -air.wind_at(water.edge_point(ray).vector()).dot(directions[ray])
+  tug = restful_slope - slope + (headwind * 170.0).to_int_clamped(-200, 200)
 
   // A small drop pulls more weakly, so its rings are about as far apart as a large one's.
   strength = water.radius.to_int_clamped(0, 4600) + 1000
-  (restful_slope - slope) * strength / 5000 + bulge(water, ray) * 2 / 3
+  tug * strength / 5000 + bulge(water, ray) * 2 / 3
 }
 
 // How far the edge stands out from its neighbors, with most weight on the nearest.
@@ -37,18 +42,18 @@ pub fn paper_grip(at: Point, is_sliding: Bool) -> Int {
 }
 
 // Where the edge is along this ray after one more step.
-pub fn next_reach(water: Water, stain: Stain, ray: Ray, is_sliding: Bool) -> Reach {
+pub fn next_reach(water: Water, stain: Stain, air: Breeze, ray: Ray, is_sliding: Bool) -> Reach {
   spec deposit_grip = stain.grip_at(water.edge_point(ray))
 
   // An edge retreats only when its pull exceeds the deposit's grip.
-  claim if result < water.edge[ray] { pull(water, ray) > deposit_grip }
+  claim if result < water.edge[ray] { pull(water, air, ray) > deposit_grip }
 
   // It does retreat, if it has room to, once the pull is more than any paper could add to that.
-  claim if pull(water, ray) > deposit_grip + 100 and water.edge[ray] > least_reach {
+  claim if pull(water, air, ray) > deposit_grip + 100 and water.edge[ray] > least_reach {
     result < water.edge[ray]
   }
 
-  (reach, at, inward) = (water.edge[ray], water.edge_point(ray), pull(water, ray))
+  (reach, at, inward) = (water.edge[ray], water.edge_point(ray), pull(water, air, ray))
   (excess, drag) = (inward - stain.grip_at(at), paper_grip(at, true))
 
   // Once the edge has broken free, only the paper's drag is left to slow it, so it snaps inward.

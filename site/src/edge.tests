@@ -1,4 +1,7 @@
+import vectors { vec2 }
+import ./breeze { calm }
 import ./speck { Speck }
+import ./water { ray_count }
 
 const middle = Point { x: 0, y: 0 }
 
@@ -17,39 +20,46 @@ fn deposit() -> Stain {
 }
 
 test "the thinner the water, the harder it pulls" {
-  expect [400, 300, 100].map(height => pull(drop_of(height), 0)) == [0, 100, 300]
+  expect [400, 300, 100].map(height => pull(drop_of(height), calm, 0)) == [0, 100, 300]
 }
 
 test "an edge that has no pull stays where it is" {
-  expect next_reach(drop_of(400), Stain(), each(0, 50, 127), each(false, true)) == 4000
+  expect next_reach(drop_of(400), Stain(), calm, each(0, 50, 127), each(false, true)) == 4000
 }
 
 test "a deposit pins the edge that touches it, while the far side retreats" {
-  expect next_reach(drop_of(250), deposit(), 0, false) == 4000
-  expect next_reach(drop_of(250), deposit(), 64, false) < 4000
+  expect next_reach(drop_of(250), deposit(), calm, 0, false) == 4000
+  expect next_reach(drop_of(250), deposit(), calm, 64, false) < 4000
 }
 
 test "a deposit stops an edge that's already sliding" {
-  expect next_reach(drop_of(330), deposit(), 0, true) == 4000
-  expect next_reach(drop_of(330), deposit(), 64, true) < 4000
+  expect next_reach(drop_of(330), deposit(), calm, 0, true) == 4000
+  expect next_reach(drop_of(330), deposit(), calm, 64, true) < 4000
 }
 
 test "a pinned edge tears free once the water is thin enough" {
-  expect next_reach(drop_of(200), deposit(), 0, false) < 4000
+  expect next_reach(drop_of(200), deposit(), calm, 0, false) < 4000
 }
 
 test "a pull that's too weak to start a slide keeps one going" {
-  expect next_reach(drop_of(350), Stain(), 0, false) == 4000
-  expect next_reach(drop_of(350), Stain(), 0, true) < 4000
+  expect next_reach(drop_of(350), Stain(), calm, 0, false) == 4000
+  expect next_reach(drop_of(350), Stain(), calm, 0, true) < 4000
 }
 
 test "steep water spreads, even over a deposit" {
-  expect next_reach(drop_of(700), deposit(), 0, false) > 4000
+  expect next_reach(drop_of(700), deposit(), calm, 0, false) > 4000
 }
 
 test "a part of the edge that's left behind is pulled harder than the rest" {
   var edge: List<Reach> = List.filled(ray_count, 4000)
   edge[10] = 4200
   water = Water(middle, edge, drop_of(300).volume)
-  expect pull(water, 10) > pull(water, 70) + 200
+  expect pull(water, calm, 10) > pull(water, calm, 70) + 200
+}
+
+test "wind drives back the edge that faces it, and not the far one" {
+  air = Breeze { at: vec2(5500.0, 0.0), strength: 1.0 }
+  expect next_reach(drop_of(400), Stain(), air, 0, false) < 4000
+  expect next_reach(drop_of(400), Stain(), air, 64, false) == 4000
+  expect next_reach(drop_of(400), deposit(), air, 0, false) == 4000
 }

@@ -1,5 +1,6 @@
 // A sheet of paper, with its drops, its stain and the jars beside it. Other modules can only change
 // a Sheet through these methods, so its rules hold whatever they do.
+import ./breeze { Breeze }
 import ./drop { Drop, Move, merge, settled_under }
 import ./edge
 import ./pigment { Pigment }
@@ -39,17 +40,17 @@ pub fn Sheet.place(edit self, take water: Water, wanted: [Speck]) {
 }
 
 // Dries one drop by one step.
-pub fn Sheet.dry(edit self, index: Size, loss: Size, moves: [Move]) {
+pub fn Sheet.dry(edit self, index: Size, air: Breeze, loss: Size, moves: [Move]) {
   require index < @drops.size, moves.size == @drops[index].specks.size
   spec before = old @drops[index].water
   claim settled_under(before, old @stain, @stain)
   claim every ray in 0..ray_count {
     if @drops[index].water.edge[ray] < before.edge[ray] {
-      edge.pull(before, ray) > (old @stain).grip_at(before.edge_point(ray))
+      edge.pull(before, air, ray) > (old @stain).grip_at(before.edge_point(ray))
     }
   }
 
-  @drops[index].dry(edit @stain, loss, moves)
+  @drops[index].dry(edit @stain, air, loss, moves)
 }
 
 // Sets a dried speck afloat again, if the drop's water covers it.

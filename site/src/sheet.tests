@@ -1,3 +1,4 @@
+import ./breeze { calm }
 import ./point { Point }
 
 const middle = Point { x: 0, y: 0 }
@@ -27,7 +28,7 @@ test "a drop is forgotten only once it has dried" {
   var sheet = Sheet()
   sheet.place(Water.round(middle, 4000, 800), [indigo])
   sheet.place(Water.round(Point { x: 9000, y: 0 }, 1000, 200), [])
-  sheet.dry(0, 99_000_000_000, [Move { to: middle }])
+  sheet.dry(0, calm, 99_000_000_000, [Move { to: middle }])
   sheet.forget_dried_drops()
   expect sheet.drops.map(drop => drop.water.center.x) == [9000]
   expect sheet.stain.specks == [indigo]

@@ -1,5 +1,6 @@
 // The sheet as time passes. Nothing here draws, so the painting outlives the GPU that shows it.
 import random { Rng }
+import ./breeze { Breeze }
 import ./currents
 import ./merging
 import ./pipette { Recipe }
@@ -27,14 +28,14 @@ export fn World.next_scene(edit self, is_fresh: Bool) -> Scene {
   scene
 }
 
-export fn World.step(edit self) {
+export fn World.step(edit self, air: Breeze) {
   for index in 0..@sheet.drops.size {
     @unseen.lifted.append(soaking.soak(edit @sheet, index, edit @rng).map(pack))
   }
 
   dried_before = @sheet.stain.specks.size
   while @touching_drops() is some((earlier, later)) { @sheet.join(earlier, later) }
-  for index in 0..@sheet.drops.size { @dry(index) }
+  for index in 0..@sheet.drops.size { @dry(index, air) }
   @sheet.forget_dried_drops()
   @unseen.settled.append(@sheet.stain.specks[dried_before..].map(pack))
 }
@@ -49,8 +50,8 @@ fn World.touching_drops(self) -> (Size, Size)? {
   none
 }
 
-fn World.dry(edit self, index: Size) {
-  loss = currents.evaporation(@sheet.drops[index].water)
-  moves = currents.moves(@sheet.drops[index], @sheet.stain, edit @rng)
-  @sheet.dry(index, loss, moves)
+fn World.dry(edit self, index: Size, air: Breeze) {
+  loss = currents.evaporation(@sheet.drops[index].water, air)
+  moves = currents.moves(@sheet.drops[index], @sheet.stain, air, edit @rng)
+  @sheet.dry(index, air, loss, moves)
 }

@@ -1,5 +1,8 @@
+import vectors { vec2 }
+import ./breeze { calm }
+
 fn World.run(edit self, seconds: Int) {
-  for _ in 0..seconds * steps_per_second { @step() }
+  for _ in 0..seconds * steps_per_second { @step(calm) }
 }
 
 test "the scenes have each speck that settles, once" {
@@ -34,10 +37,22 @@ test "drops that spread into each other become one, with the specks of both" {
   world.drip(Recipe { pigments: [:rose], radius: 1500 }, Point { x: -1200, y: 0 })
   world.drip(Recipe { pigments: [:gold], radius: 1500 }, Point { x: 9000, y: 0 })
   world.drip(Recipe { pigments: [:azure], radius: 1500 }, Point { x: 1200, y: 0 })
-  world.step()
+  world.step(calm)
   expect world.sheet.drops.size == 3
 
   world.run(1)
   expect world.sheet.drops.map(drop => Set.of(drop.specks.map(speck => speck.pigment)).size)
     == [1, 2]
+}
+
+test "warm air dries the drop under it long before its twin" {
+  var world = World(1)
+  for x in [-5000, 5000] {
+    world.drip(Recipe { pigments: [:gold], radius: 2000 }, Point { x, y: 0 })
+  }
+
+  for _ in 0..5 * steps_per_second { world.step(Breeze { at: vec2(5000.0, 0.0), strength: 1.0 }) }
+  expect world.sheet.drops.map(drop => drop.water.center.x) == [-5000]
+  world.run(5)
+  expect world.sheet.drops.size == 1
 }

@@ -3,7 +3,8 @@ import browser
 import gpu
 import graphics
 import site
-import ./breeze
+import ./cursor { Cursor }
+import ./easel { Easel }
 import ./picture { Picture }
 import ./pipette { Recipe }
 import ./point { Point }
@@ -12,8 +13,10 @@ import ./world { World, steps_per_second }
 // Tens of thousands of specks move at every step, which Wasm does several times as quickly.
 const config = site.Config { wasm: ["site/src/world"] }
 
-var screen: HTMLCanvasElement? = none
 var has_gpu: Bool? = none
+var picture: Picture? = none
+
+const recipe = Recipe { pigments: [:rose, :indigo], radius: 3200 }
 
 // A browser may take its GPU away, as after a long sleep, and then have none for a while.
 task find_gpu {
@@ -29,10 +32,8 @@ task find_gpu {
   }
 }
 
-var picture: Picture? = none
-
 task play {
-  run while @screen is some(canvas)
+  run while easel.canvas is some(canvas)
 
   var world = World(1)
   world.drip(Recipe { pigments: [:azure, :gold, :indigo], radius: 5500 }, Point { x: 0, y: 0 })
@@ -48,29 +49,40 @@ task play {
     steps_due = min(steps_due + (now - last_frame) / 1000.0 * F64(steps_per_second), 4.25)
     last_frame = now
     if @has_gpu != true { continue }
+    for at in easel.take_taps() { world.drip(recipe, at) }
     while steps_due >= 1.0 {
-      world.step(breeze.calm)
+      easel.step_hand()
+      world.step(easel.hand.air)
       steps_due -= 1.0
     }
 
-    draw(canvas, edit world)
+    draw(canvas, edit world, now)
   }
 }
 
-fn draw(canvas: HTMLCanvasElement, edit world: World) {
+fn draw(canvas: HTMLCanvasElement, edit world: World, now: F64) {
   graphics.resize_to_display(canvas)
   is_fresh = @picture?.fits(canvas) != true
   if is_fresh { @picture = Picture(canvas) }
-  if @picture is some(picture) { picture.draw(canvas, world.next_scene(is_fresh)) }
+  if @picture is some(picture) {
+    picture.draw(canvas, world.next_scene(is_fresh), cursor_at(now))
+  }
+}
+
+fn cursor_at(now: F64) -> Cursor {
+  Cursor {
+    at: easel.hand.at.to_f32(),
+    drop_radius: if easel.is_hovering { F32(recipe.radius) } else { 0 },
+    air_at: easel.hand.air.at.to_f32(),
+    air_strength: F32(easel.hand.air.strength),
+    // An F32 would grow too coarse for a clock that was never set back.
+    time: F32((now / 1000.0).floor_mod(100.0)),
+  }
 }
 
 view Page() {
   <main>
-    <canvas
-      role="img"
-      aria-label="Drops of tinted water, drying on paper into rings, spokes and spots."
-      on.mount={@screen = element}
-    ></canvas>
+    <Easel/>
     if @has_gpu == false { <p>"This page needs WebGPU."</p> }
   </main>
 }

@@ -41,6 +41,24 @@ fn tint(tab: BrowserTab, x: Int, y: Int) -> TestColor {
 
 fn is_paper(seen: TestColor) -> Bool { seen.r > 235 and seen.g > 230 and 215 < seen.b < seen.r }
 
+fn tap(tab: BrowserTab, x: Int, y: Int) {
+  tab.point_at(css("canvas"), F64(x), F64(y))
+  tab.pointer_down()
+  tab.pointer_up()
+}
+
+test "a tap places a drop there, and holding blows warm air instead" {
+  set_time_limit(120s)
+  tab = open_page()
+  tap(tab, 550, 80)
+  tab.point_at(css("canvas"), 100.0, 290.0)
+  tab.pointer_down()
+  look_after(tab, 1s)
+  (drop, air) = (tint(tab, 550, 80), tint(tab, 100, 290))
+  expect drop.r > drop.g + 40 and drop.b > drop.g
+  expect air.r > 240 and air.r > air.b + 30 and air.g > air.b
+}
+
 test "the page opens on tinted drops, on cream paper" {
   set_time_limit(120s)
   tab = open_page()

@@ -11,11 +11,11 @@ const widest_shadow: F32 = 420
 
 // The water above one pixel. `inside` is how far that is from the edge, and is negative beyond it.
 // `tilt` points downhill, and its length goes from 0 at the top to about 1 at the edge.
-pub data Surface { inside: F32, tilt: Vec2, flash: F32, radius: F32 }
+pub data Surface { inside: F32, tilt: Vec2, ripple: Vec2, flash: F32, radius: F32 }
 
 pub fn quad(pool: Pool) -> Quad { Quad.square(pool.center, pool.farthest + widest_shadow) }
 
-pub fn surface(pool: Pool, rims: gpu.Buffer<Rim>, at: Vec2) -> Surface {
+pub fn surface(pool: Pool, rims: gpu.Buffer<Rim>, at: Vec2, ripple: Vec2) -> Surface {
   offset = at - pool.center + vec2(0.01, 0)
   (distance, outward) = (offset.length(), offset.normalize_or_zero())
   rim = rim_at(pool, rims, (offset.y.atan2(offset.x) / tau + 1) * F32(ray_count))
@@ -25,7 +25,7 @@ pub fn surface(pool: Pool, rims: gpu.Buffer<Rim>, at: Vec2) -> Surface {
   steepness = min(distance / mix(pool.radius, rim.reach, near_edge), 1)
   tilt =
     (outward - outward.perpendicular() * (rim.lean * near_edge)).normalize_or_zero() * steepness
-  Surface { inside: rim.reach - distance, tilt, flash: rim.flash, radius: pool.radius }
+  Surface { inside: rim.reach - distance, tilt, ripple, flash: rim.flash, radius: pool.radius }
 }
 
 fn rim_at(pool: Pool, rims: gpu.Buffer<Rim>, bearing: F32) -> Rim {
@@ -52,12 +52,15 @@ pub fn Surface.tinting(self) -> F32 { 1.25 - @tilt.length_squared() * 0.65 }
 fn Surface.shade(self) -> F32 {
   (facing, steep) = (@tilt.dot(toward_light), @tilt.length_squared())
   outline = smoothstep(80, 0, @inside) * 0.7
-  min(0.1 + facing * steep * 0.45 + steep.powi(6) * 0.2 + outline, 1)
+  min(
+    0.1 + facing * steep * 0.45 + steep.powi(6) * 0.2 + outline - @ripple.dot(toward_light) * 0.3,
+    1,
+  )
 }
 
 fn Surface.gleam(self) -> F32 {
   // Reflections crowd together toward the edge, which curves the window's panes.
-  mirrored = @tilt * (1 + @tilt.length_squared() * 0.9)
+  mirrored = @tilt * (1 + @tilt.length_squared() * 0.9) + @ripple * 0.13
   in_window = (mirrored - toward_light * 1.05).rotate(toward_light * vec2(1, -1)).abs()
   panes = smoothstep(0.11, 0.06, (in_window - vec2(0.13, 0.2)).max(Vec2.zero()).length())
     * (0.4 + smoothstep(0.004, 0.025, min(in_window.x * 0.7, in_window.y)) * 0.6)
@@ -66,7 +69,8 @@ fn Surface.gleam(self) -> F32 {
 
   // The edge catches the light while it's snapping inward.
   snap = @flash * smoothstep(170, 40, @inside) * 0.6
-  saturate(panes * smoothstep(0.52, 0.86, @tilt.length()) + sheen + glint + snap)
+  crests = smoothstep(0.4, 1, @ripple.dot(toward_light)) * 0.25
+  saturate(crests + panes * smoothstep(0.52, 0.86, @tilt.length()) + sheen + glint + snap)
 }
 
 fn Surface.shadow(self) -> F32 {

@@ -1,9 +1,10 @@
 // Draws the world. The paper and the stain are kept from frame to frame, since they change little.
 import browser
 import gpu
-import graphics { Extent, Frame, Sampler, Texture, create_texture_by_drawing }
+import graphics { Extent, Frame, RenderPass, Sampler, Texture, create_texture_by_drawing }
 import shading { Camera2d, Rgb, Rgba, Vec2, transparent, white }
 import ./camera
+import ./cursor { Cursor }
 import ./ink { haze_shrink }
 import ./lens
 import ./paper
@@ -47,7 +48,7 @@ fn Picture.stain(self, specks: [Dot], strength: F32) {
   })
 }
 
-pub fn Picture.draw(self, canvas: HTMLCanvasElement, scene: Scene) {
+pub fn Picture.draw(self, canvas: HTMLCanvasElement, scene: Scene, cursor: Cursor) {
   @stain(scene.settled, 1)
   @stain(scene.lifted, -1)
 
@@ -68,12 +69,25 @@ pub fn Picture.draw(self, canvas: HTMLCanvasElement, scene: Scene) {
     pass.camera = @camera
     pass.fill(pixel => @painted(pixel.uv, transparent))
     pass.draw_quads(pools, :premultiplied, lens.quad, (pixel, pool) => {
-      surface = lens.surface(pool, rims, pixel.position_2d())
+      surface = lens.surface(pool, rims, pixel.position_2d(), cursor.ripple(pixel.position_2d()))
       uv = (pixel.position_2d() - @camera.top_left) / @camera.size
       afloat_here = wet_grains.sample(uv) + wet_haze.sample(uv) * surface.tinting()
       surface.color(@painted(uv, afloat_here), @pixel_size())
     })
+
+    @draw_cursor(edit pass, cursor)
   })
+}
+
+fn Picture.draw_cursor(self, edit pass: RenderPass, cursor: Cursor) {
+  one = gpu.Buffer.of([cursor])
+  pass.draw_quads(one, :alpha, it => it.air_quad(), (pixel, it) => it.air(pixel.position_2d()))
+  pass.draw_quads(
+    one,
+    :alpha,
+    it => it.outline_quad(),
+    (pixel, it) => it.outline(pixel.position_2d(), @pixel_size()),
+  )
 }
 
 // The paper's color under its stain, and under whatever floats above that.

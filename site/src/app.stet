@@ -3,11 +3,13 @@ import browser
 import gpu
 import graphics
 import site
+import widgets/tooltips { Tooltips }
 import ./cursor { Cursor }
 import ./easel { Easel }
 import ./picture { Picture }
 import ./pipette { Recipe }
 import ./point { Point }
+import ./tray { Tray }
 import ./world { World, steps_per_second }
 
 // Tens of thousands of specks move at every step, which Wasm does several times as quickly.
@@ -16,7 +18,8 @@ const config = site.Config { wasm: ["site/src/world"] }
 var has_gpu: Bool? = none
 var picture: Picture? = none
 
-const recipe = Recipe { pigments: [:rose, :indigo], radius: 3200 }
+// Counting every speck takes a while, and nobody could read the figures any faster than this.
+const counting_gap_ms = 250.0
 
 // A browser may take its GPU away, as after a long sleep, and then have none for a while.
 task find_gpu {
@@ -34,11 +37,21 @@ task find_gpu {
 
 task play {
   run while easel.canvas is some(canvas)
+  restart on tray.sheets_used
 
-  var world = World(1)
-  world.drip(Recipe { pigments: [:azure, :gold, :indigo], radius: 5500 }, Point { x: 0, y: 0 })
-  world.drip(Recipe { pigments: [:rose, :viridian], radius: 4000 }, Point { x: -10_800, y: -3000 })
-  world.drip(Recipe { pigments: [:azure, :vermilion], radius: 3000 }, Point { x: 10_500, y: 2500 })
+  @picture = none
+  var world = World(Random.below(1 << 30)), last_count = -counting_gap_ms
+  if tray.sheets_used == 0 {
+    world.drip(Recipe { pigments: [:azure, :gold, :indigo], radius: 5500 }, Point { x: 0, y: 0 })
+    world.drip(
+      Recipe { pigments: [:rose, :viridian], radius: 4000 },
+      Point { x: -10_800, y: -3000 },
+    )
+    world.drip(
+      Recipe { pigments: [:azure, :vermilion], radius: 3000 },
+      Point { x: 10_500, y: 2500 },
+    )
+  }
 
   // Starting with a fraction of a step keeps the frames from wavering between no steps and two.
   var last_frame = await Window.next_frame(), steps_due = 0.25
@@ -49,7 +62,8 @@ task play {
     steps_due = min(steps_due + (now - last_frame) / 1000.0 * F64(steps_per_second), 4.25)
     last_frame = now
     if @has_gpu != true { continue }
-    for at in easel.take_taps() { world.drip(recipe, at) }
+    taps = easel.take_taps()
+    for at in taps { world.drip(tray.recipe, at) }
     while steps_due >= 1.0 {
       easel.step_hand()
       world.step(easel.hand.air)
@@ -57,6 +71,10 @@ task play {
     }
 
     draw(canvas, edit world, now)
+    if not taps.is_empty() or now - last_count >= counting_gap_ms {
+      tray.show(world.counts())
+      last_count = now
+    }
   }
 }
 
@@ -72,7 +90,7 @@ fn draw(canvas: HTMLCanvasElement, edit world: World, now: F64) {
 fn cursor_at(now: F64) -> Cursor {
   Cursor {
     at: easel.hand.at.to_f32(),
-    drop_radius: if easel.is_hovering { F32(recipe.radius) } else { 0 },
+    drop_radius: if easel.is_hovering { F32(tray.recipe.radius) } else { 0 },
     air_at: easel.hand.air.at.to_f32(),
     air_strength: F32(easel.hand.air.strength),
     // An F32 would grow too coarse for a clock that was never set back.
@@ -81,8 +99,14 @@ fn cursor_at(now: F64) -> Cursor {
 }
 
 view Page() {
-  <main>
+  <main class="light">
     <Easel/>
-    if @has_gpu == false { <p>"This page needs WebGPU."</p> }
+    <hgroup class="caption">
+      <h1>"What the Drop Leaves"</h1>
+      <p>"Tap to place a drop. Hold or drag to blow warm air."</p>
+    </hgroup>
+    <Tray/>
+    <Tooltips/>
+    if @has_gpu == false { <p class="alert">"This page needs WebGPU."</p> }
   </main>
 }

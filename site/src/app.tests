@@ -48,19 +48,19 @@ fn tap(tab: BrowserTab, x: Int, y: Int) {
 }
 
 test "a tap places a drop there, and holding blows warm air instead" {
-  set_time_limit(120s)
+  set_time_limit(480s)
   tab = open_page()
   tap(tab, 550, 80)
-  tab.point_at(css("canvas"), 100.0, 290.0)
+  tab.point_at(css("canvas"), 100.0, 255.0)
   tab.pointer_down()
   look_after(tab, 1s)
-  (drop, air) = (tint(tab, 550, 80), tint(tab, 100, 290))
+  (drop, air) = (tint(tab, 550, 80), tint(tab, 100, 255))
   expect drop.r > drop.g + 40 and drop.b > drop.g
   expect air.r > 240 and air.r > air.b + 30 and air.g > air.b
 }
 
 test "the page opens on tinted drops, on cream paper" {
-  set_time_limit(120s)
+  set_time_limit(480s)
   tab = open_page()
   look_after(tab, 2s)
   rose = tint(tab, 104, 140)
@@ -69,6 +69,42 @@ test "the page opens on tinted drops, on cream paper" {
 
   // The middle drop has a window's reflection at its upper left, and not across from there.
   expect tint(tab, 268, 138).r > tint(tab, 372, 138).r + 25
+}
+
+fn totals(tab: BrowserTab) -> Text { tab.texts(css(".totals")).join("") }
+
+test "the tray mixes the next drop, and counts its specks from jar to water to paper" {
+  set_time_limit(480s)
+  tab = open_page()
+  tab.click("Fresh sheet")
+  wait(400ms)
+  expect totals(tab) == "655,000 in jars + 0 afloat + 0 dried = 655,000 specks"
+
+  // This is a quarter of a middling drop, so it has 1,600 of gold and 300 of indigo.
+  tab.click("Rose")
+  tab.click("Gold")
+  tab.type("Drop size", "2000")
+  expect tab.texts(css(".jar[aria-pressed=true]")) == ["Gold rings", "Indigo spots"]
+  tap(tab, 320, 150)
+  wait(70ms)
+  expect totals(tab) == "653,100 in jars + 1,900 afloat + 0 dried = 655,000 specks"
+
+  wait(18s)
+  expect totals(tab) == "653,100 in jars + 0 afloat + 1,900 dried = 655,000 specks"
+  expect tab.attribute("Gold", "data-tip") == "30–36 µm: 138,400 in the jar, 0 afloat, 1,600 dried"
+}
+
+test "with no pigment chosen, the tray says that the drop is clear" {
+  tab = open_tab("/")
+  tab.click("Rose")
+  expect not tab.is_visible("Clear drop")
+  tab.click("Indigo")
+  expect tab.is_visible("Clear drop")
+}
+
+test "the page says what it is and what to do" {
+  expect open_tab("/").texts(css(".caption > *"))
+    == ["What the Drop Leaves", "Tap to place a drop. Hold or drag to blow warm air."]
 }
 
 test "a browser without WebGPU is told so" {

@@ -10,14 +10,16 @@ import ./water { Reach, Water, ray_count }
 
 // An edge that moves no more microns than this in a step is only creeping.
 const creep = 5
+const longest_slide = 75
 
-// `shifts` says how far outward each part of the edge moved at the last step, and `age` counts the
-// steps.
+// `shifts` says how far outward each part of the edge moved at the last step. `age` and
+// `snapping_for` count steps.
 pub type Drop {
   pub readonly water: Water,
   pub readonly specks: List<Speck>,
   pub readonly shifts: List<Int>,
   pub readonly age: Int = 0,
+  snapping_for: Int = 0,
 } where shifts.size == ray_count
   // Every speck is under water, so it may settle right where it is. None can be left stranded.
   claim every speck in @specks { @water.depth_at(speck.at) >= speck.size }
@@ -54,9 +56,10 @@ pub fn Drop.dry(edit self, edit stain: Stain, air: Breeze, loss: Size, moves: [M
     }
   }
 
-  // A snap anywhere shakes the whole edge loose. It catches on the paper again once it has slowed
-  // to a creep, and the next ring starts there.
-  is_sliding = @shifts.any(shift => shift < -creep)
+  // A snap anywhere shakes the whole edge loose for a moment. Then it catches on the paper again,
+  // and the next ring starts there.
+  @snapping_for = if @shifts.any(shift => shift < -creep) { @snapping_for + 1 } else { 0 }
+  is_sliding = 0 < @snapping_for <= longest_slide
   reaches: List<Reach> =
     List.filled_by(ray_count, ray => edge.next_reach(@water, stain, air, ray, is_sliding))
   @shifts = List.filled_by(ray_count, ray => reaches[ray] - @water.edge[ray])

@@ -12,10 +12,8 @@ const restful_slope = 400
 // How hard the water pulls its edge inward along this ray. It's negative where the water is steep
 // enough to push outward.
 pub fn pull(water: Water, air: Breeze, ray: Ray) -> Int {
-  slope = (8000.0 * F64(water.height) / (F64(water.edge[ray]) + water.radius)).to_int_clamped(
-    0,
-    1_000_000,
-  )
+  run = F64(water.edge[ray]) * 0.75 + water.radius * 0.25
+  slope = (4000.0 * F64(water.height) / run).to_int_clamped(0, 1_000_000)
   headwind = -air.wind_at(water.edge_point(ray).vector()).dot(directions[ray])
   tug = restful_slope - slope + (headwind * 170.0).to_int_clamped(-200, 200)
 

@@ -33,7 +33,10 @@ fn Recipe.dose_of(self, pigment: Pigment) -> Int {
 
 fn speck_in(bead: Water, pigment: Pigment, edit rng: Rng) -> Speck {
   size = pigment.smallest + rng.below(pigment.largest - pigment.smallest + 1)
-  distance = rng.float().sqrt() * bead.radius * 0.93
+
+  // It starts well inside the part of the bead that's deep enough for it.
+  deep_share = 1.0 - F64(size) / F64(bead.height)
+  distance = (rng.float() * deep_share).sqrt() * bead.radius * 0.95
   at = Point.nearest(bead.center.vector() + point.direction(rng.float() * tau) * distance)
   Speck { pigment, size, at }
 }

@@ -26,6 +26,22 @@ pub fn Sheet.new() -> Sheet {
 
 pub fn Sheet.in_jar(self, pigment: Pigment) -> Size { @jars[Int(pigment)] }
 
+pub data Count { pigment: Pigment, in_jar: Int, afloat: Int, dried: Int }
+
+// Counts a pigment's specks one by one.
+pub fn Sheet.count(self, pigment: Pigment) -> Count {
+  claim result.in_jar + result.afloat + result.dried == pigment.supply
+  claim result.afloat == afloat_in(@drops, pigment)
+    and result.dried == tally(@stain.specks, pigment)
+
+  Count {
+    pigment,
+    in_jar: @in_jar(pigment),
+    afloat: @drops.sum(drop => drop.specks.count(speck => speck.pigment == pigment)),
+    dried: @stain.specks.count(speck => speck.pigment == pigment),
+  }
+}
+
 // Places a drop, with as many of these specks as the jars have and the water covers.
 pub fn Sheet.place(edit self, take water: Water, wanted: [Speck]) {
   claim @drops.size == old @drops.size + 1 and identical(@drops[..old @drops.size], old @drops[..])

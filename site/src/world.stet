@@ -3,10 +3,11 @@ import random { Rng }
 import ./breeze { Breeze }
 import ./currents
 import ./merging
+import ./pigment { Pigment }
 import ./pipette { Recipe }
 import ./point { Point }
 import ./scene { Scene, pack }
-import ./sheet { Sheet }
+import ./sheet { Count, Sheet }
 import ./soaking
 
 pub const steps_per_second = 60
@@ -19,6 +20,8 @@ export fn World.new(seed: Int) -> World { World { sheet: Sheet(), rng: random.ne
 export fn World.drip(edit self, recipe: Recipe, at: Point) {
   recipe.drip(edit @sheet, at, edit @rng)
 }
+
+export fn World.counts(self) -> List<Count> { Pigment.all.map(pigment => @sheet.count(pigment)) }
 
 // If the picture `is_fresh`, it has only bare paper, and so it's given the whole stain.
 export fn World.next_scene(edit self, is_fresh: Bool) -> Scene {

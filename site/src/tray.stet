@@ -1,0 +1,82 @@
+// The tray of jars and controls, where the painter mixes the next drop.
+import icons { Icon }
+import ./pigment { Pigment }
+import ./pipette { Radius, Recipe }
+import ./sheet { Count }
+
+var chosen: List<Pigment> = [:rose, :indigo]
+var radius: Radius = 3200
+pub live recipe = Recipe { pigments: @chosen, radius: @radius }
+
+var counts: List<Count> =
+  Pigment.all.map(pigment => Count { pigment, in_jar: pigment.supply, afloat: 0, dried: 0 })
+
+// The world starts over whenever this changes.
+pub var sheets_used = 0
+
+pub fn show(latest: List<Count>) { @counts = latest }
+
+fn toggle(pigment: Pigment) {
+  @chosen = Pigment.all.filter(other => @chosen.has(other) != (other == pigment))
+}
+
+pub view Tray() {
+  <section class="tray" aria-label="Paint box">
+    <div class="jars" role="group" aria-label="Pigments in the next drop, from fine to coarse">
+      for count in @counts key count.pigment {
+        <Jar count={count}/>
+      }
+    </div>
+    <div class="controls">
+      <label class="size">
+        <span>
+          if @chosen.is_empty() { "Clear drop" } else { "Drop size" }
+        </span>
+        <input
+          type="range"
+          aria-label="Drop size"
+          min="1200"
+          max="6400"
+          step="100"
+          value={edit @radius}
+        />
+      </label>
+      <button class="ghost small" on.click={@sheets_used += 1}>
+        <Icon name={icons.rotate_ccw}/>"Fresh sheet"
+      </button>
+    </div>
+    <Totals/>
+  </section>
+}
+
+view Jar(count: Count) {
+  live pigment = count.pigment
+
+  <button
+    class="plain jar jar-{@pigment.name}"
+    aria-label={@pigment.label}
+    aria-pressed={@chosen.has(@pigment)}
+    data-tip="{@pigment.smallest}–{@pigment.largest} µm: {count.in_jar.with_commas()} in the jar, {count.afloat.with_commas()} afloat, {count.dried.with_commas()} dried"
+    data-tip-side="top"
+    on.click={toggle(@pigment)}
+  >
+    <span class="glass">
+      <span class="powder" style.height="{(count.in_jar * 100).ceil_div(@pigment.supply)}%"></span>
+    </span>
+    <span>{@pigment.label}</span>
+    <small>
+      if count.in_jar == 0 { "empty" } else { "{@pigment.habit.name}" }
+    </small>
+  </button>
+}
+
+view Totals() {
+  live in_jars = @counts.sum(count => count.in_jar)
+  live afloat = @counts.sum(count => count.afloat)
+  live dried = @counts.sum(count => count.dried)
+
+  <p class="totals muted">
+    "{@in_jars.with_commas()} in jars + {@afloat.with_commas()} afloat + "
+    "{@dried.with_commas()} dried = {(@in_jars + @afloat + @dried).with_commas()} specks"
+  </p>
+}

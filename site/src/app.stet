@@ -7,10 +7,9 @@ import widgets/tooltips { Tooltips }
 import ./cursor { Cursor }
 import ./easel { Easel }
 import ./picture { Picture }
-import ./pipette { Recipe }
-import ./point { Point }
 import ./tray { Tray }
 import ./world { World, steps_per_second }
+import ./camera
 
 // Tens of thousands of specks move at every step, which Wasm does several times as quickly.
 const config = site.Config { wasm: ["site/src/world"] }
@@ -41,17 +40,7 @@ task play {
 
   @picture = none
   var world = World(Random.below(1 << 30)), last_count = -counting_gap_ms
-  if tray.sheets_used == 0 {
-    world.drip(Recipe { pigments: [:azure, :gold, :indigo], radius: 5500 }, Point { x: 0, y: 0 })
-    world.drip(
-      Recipe { pigments: [:rose, :viridian], radius: 4000 },
-      Point { x: -10_800, y: -3000 },
-    )
-    world.drip(
-      Recipe { pigments: [:azure, :vermilion], radius: 3000 },
-      Point { x: 10_500, y: 2500 },
-    )
-  }
+  if tray.sheets_used > 0 { world.hold_dripper() }
 
   // Starting with a fraction of a step keeps the frames from wavering between no steps and two.
   var last_frame = await Window.next_frame(), steps_due = 0.25
@@ -61,12 +50,12 @@ task play {
     // Steps are all the same length. A hidden tab gets no frames, so the gap is limited.
     steps_due = min(steps_due + (now - last_frame) / 1000.0 * F64(steps_per_second), 4.25)
     last_frame = now
-    if @has_gpu != true { continue }
     taps = easel.take_taps()
+    if @has_gpu != true { continue }
+
     for at in taps { world.drip(tray.recipe, at) }
     while steps_due >= 1.0 {
-      easel.step_hand()
-      world.step(easel.hand.air)
+      step(canvas, edit world)
       steps_due -= 1.0
     }
 
@@ -76,6 +65,16 @@ task play {
       last_count = now
     }
   }
+}
+
+fn step(canvas: HTMLCanvasElement, edit world: World) {
+  easel.step_hand()
+  if easel.hand.air.strength > 0.0 { world.hold_dripper() }
+  if tray.drips_by_itself {
+    world.leave_alone(camera.paper_shown(F64(max(canvas.width, 1)) / F64(max(canvas.height, 1))))
+  }
+
+  world.step(easel.hand.air)
 }
 
 fn draw(canvas: HTMLCanvasElement, edit world: World, now: F64) {

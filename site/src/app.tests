@@ -15,6 +15,14 @@ fn open_page() -> BrowserTab {
   tab
 }
 
+fn fresh_sheet() -> BrowserTab {
+  tab = open_page()
+  tab.click("Auto drip")
+  tab.click("Fresh sheet")
+  wait(400ms)
+  tab
+}
+
 // Lets time pass unseen, and then draws. The change of size has the page draw everything afresh.
 fn look_after(tab: BrowserTab, time: Duration) {
   tab.set_gpu_drawing(false)
@@ -49,7 +57,7 @@ fn tap(tab: BrowserTab, x: Int, y: Int) {
 
 test "a tap places a drop there, and holding blows warm air instead" {
   set_time_limit(480s)
-  tab = open_page()
+  tab = fresh_sheet()
   tap(tab, 550, 80)
   tab.point_at(css("canvas"), 100.0, 255.0)
   tab.pointer_down()
@@ -63,21 +71,16 @@ test "the page opens on tinted drops, on cream paper" {
   set_time_limit(480s)
   tab = open_page()
   look_after(tab, 2s)
-  rose = tint(tab, 104, 140)
-  expect rose.r > rose.g + 30
-  expect is_paper(color(tab, 104, 300))
-
-  // The middle drop has a window's reflection at its upper left, and not across from there.
-  expect tint(tab, 268, 138).r > tint(tab, 372, 138).r + 25
+  (azure, rose, gold) = (tint(tab, 320, 182), tint(tab, 114, 228), tint(tab, 530, 128))
+  expect azure.b > azure.r + 30 and rose.r > rose.g + 30 and gold.g > gold.b + 30
+  expect is_paper(color(tab, 60, 100))
 }
 
 fn totals(tab: BrowserTab) -> Text { tab.texts(css(".totals")).join("") }
 
 test "the tray mixes the next drop, and counts its specks from jar to water to paper" {
   set_time_limit(480s)
-  tab = open_page()
-  tab.click("Fresh sheet")
-  wait(400ms)
+  tab = fresh_sheet()
   expect totals(tab) == "655,000 in jars + 0 afloat + 0 dried = 655,000 specks"
 
   // This is a quarter of a middling drop, so it has 1,600 of gold and 300 of indigo.

@@ -19,7 +19,7 @@ pub fn step_hand() { @hand.step() }
 
 fn follow(event: PointerEvent) {
   window = vec2(max(event.width, 1.0), max(event.height, 1.0))
-  shown = camera.for_window(F32(window.x / window.y)).size.to_f64()
+  shown = camera.paper_shown(window.x / window.y)
   @hand.move_to((vec2(event.x, event.y) / window - 0.5) * shown)
   @is_hovering = not event.touch
 }

@@ -26,6 +26,8 @@ pub fn Sheet.new() -> Sheet {
 
 pub fn Sheet.in_jar(self, pigment: Pigment) -> Size { @jars[Int(pigment)] }
 
+pub fn Sheet.afloat(self) -> Int { @drops.sum(drop => drop.specks.size) }
+
 pub data Count { pigment: Pigment, in_jar: Int, afloat: Int, dried: Int }
 
 // Counts a pigment's specks one by one.

@@ -11,6 +11,8 @@ pub live recipe = Recipe { pigments: @chosen, radius: @radius }
 var counts: List<Count> =
   Pigment.all.map(pigment => Count { pigment, in_jar: pigment.supply, afloat: 0, dried: 0 })
 
+pub var drips_by_itself = true
+
 // The world starts over whenever this changes.
 pub var sheets_used = 0
 
@@ -40,6 +42,9 @@ pub view Tray() {
           step="100"
           value={edit @radius}
         />
+      </label>
+      <label>
+        <input type="checkbox" role="switch" checked={edit @drips_by_itself}/>"Auto drip"
       </label>
       <button class="ghost small" on.click={@sheets_used += 1}>
         <Icon name={icons.rotate_ccw}/>"Fresh sheet"

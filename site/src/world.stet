@@ -2,10 +2,11 @@
 import random { Rng }
 import ./breeze { Breeze }
 import ./currents
+import ./dripper { Dripper }
 import ./merging
 import ./pigment { Pigment }
 import ./pipette { Recipe }
-import ./point { Point }
+import ./point { Point, Vector }
 import ./scene { Scene, pack }
 import ./sheet { Count, Sheet }
 import ./soaking
@@ -13,13 +14,26 @@ import ./soaking
 pub const steps_per_second = 60
 
 // `unseen` collects the changes to the stain, for the next scene.
-pub unique type World { sheet: Sheet, rng: Rng, unseen: Scene = Scene {} }
+pub unique type World {
+  sheet: Sheet,
+  rng: Rng,
+  dripper: Dripper = Dripper(),
+  unseen: Scene = Scene {},
+}
 
 export fn World.new(seed: Int) -> World { World { sheet: Sheet(), rng: random.new(seed) } }
 
 export fn World.drip(edit self, recipe: Recipe, at: Point) {
   recipe.drip(edit @sheet, at, edit @rng)
+  @dripper.hold_off()
 }
+
+// Gives the dripper its turn. `shown` is the width and height of the paper that's in view.
+export fn World.leave_alone(edit self, shown: Vector) {
+  @dripper.step(edit @sheet, shown, edit @rng)
+}
+
+export fn World.hold_dripper(edit self) { @dripper.hold_off() }
 
 export fn World.counts(self) -> List<Count> { Pigment.all.map(pigment => @sheet.count(pigment)) }
 

@@ -1,15 +1,17 @@
 // Lets drops fall by themselves while the painter is only watching.
 import random { Rng }
 import vectors { vec2 }
+import ./drop { Drop }
 import ./pigment { Pigment }
 import ./pipette { Radius, Recipe }
 import ./point { Point, Vector }
 import ./sheet { Sheet }
+import ./soaking { soaking_steps }
 import ./water { directions }
 
 // These are in steps.
 const opening_gap = 20
-const usual_gap = 200
+const usual_gap = 260
 const patience = 900
 
 // The dripper waits while this many specks are afloat.
@@ -21,6 +23,8 @@ const mixtures: List<List<Pigment>> = [
   [:rose, :viridian], [:rose, :indigo], [:rose, :gold, :vermilion],
   [:gold, :vermilion], [:gold, :viridian], [:gold, :vermilion, :indigo],
 ]
+
+const rinse = Recipe { pigments: [], radius: 4600 }
 
 data Planned { recipe: Recipe, at: Vector }
 
@@ -37,12 +41,20 @@ fn planned(pigments: List<Pigment>, radius: Radius, x: F64, y: F64) -> Planned {
   Planned { recipe: Recipe { pigments, radius }, at: vec2(x, y) }
 }
 
-pub type Dripper { steps_to_wait: Int, opened: Size }
+// `rinses` has the centers of the clear drops that it means to take back.
+pub type Dripper { steps_to_wait: Int, opened: Size, rinses: List<Point> = [] }
 
 pub fn Dripper.new() -> Dripper { Dripper { steps_to_wait: 0, opened: 0 } }
 
 // Leaves the sheet to the painter for a while.
-pub fn Dripper.hold_off(edit self) { (@steps_to_wait, @opened) = (patience, opening.size) }
+pub fn Dripper.hold_off(edit self) {
+  self = Dripper { steps_to_wait: patience, opened: opening.size }
+}
+
+// Once a rinse has soaked, it's drawn back up, and what it has lifted goes back to the jars.
+pub fn Dripper.is_drawing_up(self, drop: Drop) -> Bool {
+  drop.age >= soaking_steps and @rinses.has(drop.water.center)
+}
 
 // `shown` is the width and height of the paper that's in view.
 pub fn Dripper.step(edit self, edit sheet: Sheet, shown: Vector, edit rng: Rng) {
@@ -55,27 +67,33 @@ pub fn Dripper.step(edit self, edit sheet: Sheet, shown: Vector, edit rng: Rng) 
     @opened += 1
   } else if sheet.afloat() < busy and plan(sheet, shown, edit rng) is some(next) {
     next.recipe.drip(edit sheet, Point.nearest(next.at), edit rng)
+    if next.recipe.pigments.is_empty() { @rinses.push(Point.nearest(next.at)) }
+    @rinses.retain(center => sheet.drops.any(drop => drop.water.center == center))
   }
 
   @steps_to_wait = if @opened < opening.size { opening_gap } else { usual_gap }
 }
 
-// Most of each jar is left for the painter. After that the dripper uses clear water, which goes on
-// rearranging the stain without making it any darker.
+// Most of each jar is left for the painter. When the dripper has used its share, it rinses the most
+// crowded place instead, so the sheet never turns to mud and the jars never run out.
 fn plan(sheet: Sheet, shown: Vector, edit rng: Rng) -> Planned? {
-  mixture = mixtures[rng.below(mixtures.size)]
-  has_spare = mixture.all(pigment => sheet.in_jar(pigment) > pigment.supply * 2 / 3)
-  radius = 1400 + rng.below(64) * rng.between(25, 64)
-  places = List.filled_by(30, _ => (vec2(rng.float(), rng.float()) - 0.5) * (shown - F64(radius)))
-  dry_places = places.filter(at => is_dry(sheet, at, F64(radius)))
-
-  // Paint goes where the paper is barest, and clear water anywhere.
-  if not has_spare {
-    return Planned { recipe: Recipe { pigments: [], radius }, at: try dry_places.first() }
+  spare = mixtures.filter(mixture => mixture.all(it => sheet.in_jar(it) > it.supply * 3 / 4))
+  pigments = rng.choice(spare) else {
+    at = try places_barest_first(sheet, shown, rinse.radius, edit rng).last()
+    return Planned { recipe: rinse, at }
   }
 
-  at = try dry_places.min_by(place => staining(sheet, place, F64(radius)))
-  Planned { recipe: Recipe { pigments: mixture, radius }, at }
+  radius = 1600 + rng.below(64) * rng.between(40, 64)
+  at = try places_barest_first(sheet, shown, radius, edit rng).first()
+  Planned { recipe: Recipe { pigments, radius }, at }
+}
+
+// A few places in view where a drop wouldn't touch another.
+fn places_barest_first(sheet: Sheet, shown: Vector, radius: Int, edit rng: Rng) -> List<Vector> {
+  List
+    .filled_by(30, _ => (vec2(rng.float(), rng.float()) - 0.5) * shown * 0.9)
+    .filter(at => is_dry(sheet, at, F64(radius)))
+    .sorted_by(at => staining(sheet, at, F64(radius)))
 }
 
 fn is_dry(sheet: Sheet, at: Vector, radius: F64) -> Bool {

@@ -25,10 +25,10 @@ test "the dripper holds off for fifteen seconds after the painter has acted" {
   expect sheet.drops.size == 1 and sheet.afloat() > 0
 }
 
-test "once a third of each jar is gone, it plans clear drops, in view and away from the wet" {
+test "once a quarter of each jar is gone, it plans clear drops, in view and away from the wet" {
   var sheet = Sheet(), rng = random.new(each(1, 2, 3))
   at = Point { x: 0, y: 0 }
-  used = Pigment.all.flat_map(pigment => List.filled(pigment.supply / 3 + 1, Speck {
+  used = Pigment.all.flat_map(pigment => List.filled(pigment.supply / 4 + 1, Speck {
     pigment,
     size: 9,
     at,

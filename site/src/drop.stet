@@ -44,6 +44,14 @@ pub fn Drop.take_in(edit self, speck: Speck) -> Bool {
   true
 }
 
+// Takes a floating speck out of the water, if there is one.
+pub fn Drop.give_up(edit self) -> Speck? {
+  claim old @specks == if result is some(speck) { @specks + [speck] } else { @specks }
+  claim identical(@water, old @water)
+
+  @specks.pop()
+}
+
 // One step of drying: `loss` of the water evaporates, the edge moves, and so does each speck.
 pub fn Drop.dry(edit self, edit stain: Stain, air: Breeze, loss: Size, moves: [Move]) {
   require moves.size == @specks.size

@@ -80,6 +80,16 @@ pub fn Sheet.lift(edit self, dried: Size, index: Size) -> Bool {
   true
 }
 
+// Returns up to this many of a drop's specks to their jars.
+pub fn Sheet.draw_up(edit self, index: Size, count: Size) {
+  require index < @drops.size
+
+  for _ in 0..count {
+    speck = @drops[index].give_up() else return
+    @jars[Int(speck.pigment)] += 1
+  }
+}
+
 pub fn Sheet.join(edit self, earlier: Size, later: Size) {
   require earlier < later < @drops.size
   claim @drops.size == old @drops.size - 1

@@ -4,10 +4,10 @@ import ./sheet { Sheet }
 import ./speck { Speck }
 import ./water { Water }
 
-const soaking_steps = 150
+pub const soaking_steps = 120
 
 // At each step the water tugs at one dried speck in this many, so a stain fades and doesn't vanish.
-const tugged = 100
+const tugged = 45
 
 // Returns the specks that were lifted.
 pub fn soak(edit sheet: Sheet, index: Size, edit rng: Rng) -> List<Speck> {
@@ -35,5 +35,5 @@ fn is_loosened(speck: Speck, water: Water, farthest: Int, edit rng: Rng) -> Bool
   (speck.at.x - water.center.x).abs() < farthest
     and (speck.at.y - water.center.y).abs() < farthest
     and water.depth_at(speck.at) > speck.size + 15
-    and rng.below(160) > speck.size
+    and rng.below(400) > speck.size
 }

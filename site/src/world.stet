@@ -68,7 +68,12 @@ fn World.touching_drops(self) -> (Size, Size)? {
 }
 
 fn World.dry(edit self, index: Size, air: Breeze) {
-  loss = currents.evaporation(@sheet.drops[index].water, air)
+  var loss = currents.evaporation(@sheet.drops[index].water, air)
+  if @dripper.is_drawing_up(@sheet.drops[index]) {
+    @sheet.draw_up(index, @sheet.drops[index].specks.size / 45 + 1)
+    loss *= 9
+  }
+
   moves = currents.moves(@sheet.drops[index], @sheet.stain, air, edit @rng)
   @sheet.dry(index, air, loss, moves)
 }

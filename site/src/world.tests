@@ -1,5 +1,7 @@
 import vectors { vec2 }
 import ./breeze { calm }
+import ./speck { Speck }
+import ./water { Water }
 
 fn World.run(edit self, seconds: Int) {
   for _ in 0..seconds * steps_per_second { @step(calm) }
@@ -27,7 +29,7 @@ test "clear water lifts part of the stain under it, and lays it down somewhere e
   after = world.sheet.stain.specks
   stayed = before.count(speck => speck.at.x > 900 and after.has(speck))
   expect after.size == before.size
-  expect under / 10 < stayed < under / 2
+  expect under / 20 < stayed < under / 4
   expect before.all(speck => speck.at.x > -100 or after.has(speck))
   expect before.all(speck => speck.at.x < 1700) and after.any(speck => speck.at.x > 1700)
 }
@@ -55,4 +57,21 @@ test "warm air dries the drop under it long before its twin" {
   expect world.sheet.drops.map(drop => drop.water.center.x) == [-5000]
   world.run(5)
   expect world.sheet.drops.size == 1
+}
+
+test "left alone with a crowded sheet, the dripper rinses it and refills the jars" {
+  var world = World(1)
+  heap = Pigment.all.flat_map(pigment => List.filled_by(pigment.supply / 3, k => {
+    Speck { pigment, size: 9, at: Point { x: k % 1000, y: k / 100 } }
+  }))
+
+  world.sheet.place(Water.round(Point { x: 0, y: 0 }, 8000, 10), heap)
+  world.run(1)
+  expect world.sheet.stain.specks.size == heap.size
+
+  world.hold_dripper()
+  while world.sheet.drops.is_empty() { world.leave_alone(vec2(4000.0, 4000.0)) }
+  world.run(9)
+  expect world.sheet.drops.is_empty()
+  expect world.counts().all(count => 0 < count.dried < count.pigment.supply / 10)
 }

@@ -40,7 +40,6 @@ task play {
 
   @picture = none
   var world = World(Random.below(1 << 30)), last_count = -counting_gap_ms
-  if tray.sheets_used > 0 { world.hold_dripper() }
 
   // Starting with a fraction of a step keeps the frames from wavering between no steps and two.
   var last_frame = await Window.next_frame(), steps_due = 0.25
@@ -53,7 +52,11 @@ task play {
     taps = easel.take_taps()
     if @has_gpu != true { continue }
 
-    for at in taps { world.drip(tray.recipe, at) }
+    for at in taps {
+      world.drip(tray.recipe, at)
+      tray.stop_dripping()
+    }
+
     while steps_due >= 1.0 {
       step(canvas, edit world)
       steps_due -= 1.0
@@ -69,7 +72,6 @@ task play {
 
 fn step(canvas: HTMLCanvasElement, edit world: World) {
   easel.step_hand()
-  if easel.hand.air.strength > 0.0 { world.hold_dripper() }
   if tray.drips_by_itself {
     world.leave_alone(camera.paper_shown(F64(max(canvas.width, 1)) / F64(max(canvas.height, 1))))
   }

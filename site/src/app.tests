@@ -78,6 +78,8 @@ test "the page opens on tinted drops, on cream paper" {
 
 fn totals(tab: BrowserTab) -> Text { tab.texts(css(".totals")).join("") }
 
+fn in_jars(tab: BrowserTab) -> Text { totals(tab).cut(' ').0 }
+
 test "the tray mixes the next drop, and counts its specks from jar to water to paper" {
   set_time_limit(480s)
   tab = fresh_sheet()
@@ -95,6 +97,22 @@ test "the tray mixes the next drop, and counts its specks from jar to water to p
   wait(18s)
   expect totals(tab) == "653,100 in jars + 0 afloat + 1,900 dried = 655,000 specks"
   expect tab.attribute("Gold", "data-tip") == "30–36 µm: 138,400 in the jar, 0 afloat, 1,600 dried"
+}
+
+test "a tap switches the dripper off, until the painter switches it on again" {
+  set_time_limit(480s)
+  tab = open_page()
+  expect tab.is_checked("Auto drip")
+  tap(tab, 550, 80)
+  wait(300ms)
+  expect not tab.is_checked("Auto drip")
+
+  left = in_jars(tab)
+  wait(1s)
+  expect in_jars(tab) == left
+  tab.click("Auto drip")
+  wait(400ms)
+  expect in_jars(tab) != left
 }
 
 test "with no pigment chosen, the tray says that the drop is clear" {

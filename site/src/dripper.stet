@@ -12,7 +12,6 @@ import ./water { directions }
 // These are in steps.
 const opening_gap = 20
 const usual_gap = 260
-const patience = 900
 
 // The dripper waits while this many specks are afloat.
 const busy = 26_000
@@ -46,10 +45,8 @@ pub type Dripper { steps_to_wait: Int, opened: Size, rinses: List<Point> = [] }
 
 pub fn Dripper.new() -> Dripper { Dripper { steps_to_wait: 0, opened: 0 } }
 
-// Leaves the sheet to the painter for a while.
-pub fn Dripper.hold_off(edit self) {
-  self = Dripper { steps_to_wait: patience, opened: opening.size }
-}
+// Skips the rest of the opening, and takes back nothing that the painter may have added to.
+pub fn Dripper.stand_aside(edit self) { self = Dripper { steps_to_wait: 0, opened: opening.size } }
 
 // Once a rinse has soaked, it's drawn back up, and what it has lifted goes back to the jars.
 pub fn Dripper.is_drawing_up(self, drop: Drop) -> Bool {

@@ -16,13 +16,13 @@ test "the opening drops fall in view, in a wide window or a tall one" {
   expect sheet.drops.all(drop => (drop.water.center.vector() / shown).max_abs_component() < 0.4)
 }
 
-test "the dripper holds off for fifteen seconds after the painter has acted" {
+test "after standing aside, the dripper skips its opening, and drips every few seconds" {
   var dripper = Dripper(), sheet = Sheet()
-  dripper.hold_off()
-  run(edit dripper, edit sheet, 899)
-  expect sheet.drops.is_empty()
-  run(edit dripper, edit sheet, 1)
+  dripper.stand_aside()
+  run(edit dripper, edit sheet, 260)
   expect sheet.drops.size == 1 and sheet.afloat() > 0
+  run(edit dripper, edit sheet, 1)
+  expect sheet.drops.size == 2
 }
 
 test "once a quarter of each jar is gone, it plans clear drops, in view and away from the wet" {

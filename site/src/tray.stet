@@ -18,6 +18,9 @@ pub var sheets_used = 0
 
 pub fn show(latest: List<Count>) { @counts = latest }
 
+// The painter's first drop calls this, so that their work is never rinsed away unasked.
+pub fn stop_dripping() { @drips_by_itself = false }
+
 fn toggle(pigment: Pigment) {
   @chosen = Pigment.all.filter(other => @chosen.has(other) != (other == pigment))
 }

@@ -25,15 +25,13 @@ export fn World.new(seed: Int) -> World { World { sheet: Sheet(), rng: random.ne
 
 export fn World.drip(edit self, recipe: Recipe, at: Point) {
   recipe.drip(edit @sheet, at, edit @rng)
-  @dripper.hold_off()
+  @dripper.stand_aside()
 }
 
 // Gives the dripper its turn. `shown` is the width and height of the paper that's in view.
 export fn World.leave_alone(edit self, shown: Vector) {
   @dripper.step(edit @sheet, shown, edit @rng)
 }
-
-export fn World.hold_dripper(edit self) { @dripper.hold_off() }
 
 export fn World.counts(self) -> List<Count> { Pigment.all.map(pigment => @sheet.count(pigment)) }
 

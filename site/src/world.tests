@@ -69,7 +69,7 @@ test "left alone with a crowded sheet, the dripper rinses it and refills the jar
   world.run(1)
   expect world.sheet.stain.specks.size == heap.size
 
-  world.hold_dripper()
+  world.dripper.stand_aside()
   while world.sheet.drops.is_empty() { world.leave_alone(vec2(4000.0, 4000.0)) }
   world.run(9)
   expect world.sheet.drops.is_empty()

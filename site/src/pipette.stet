@@ -8,7 +8,7 @@ import ./speck { Speck }
 import ./water { Water }
 
 // About how far a drop will spread.
-pub type Radius = Int where 400 <= it <= 7000
+pub type Radius = Int where 1200 <= it <= 6400
 
 // A drop with no pigments is clear water.
 pub data Recipe { pigments: List<Pigment>, radius: Radius }
@@ -18,9 +18,13 @@ const middling_radius = 4000
 pub fn Recipe.drip(self, edit sheet: Sheet, at: Point, edit rng: Rng) {
   // It lands as a tall bead, which then spreads by itself.
   bead = Water.round(at, @radius * 3 / 5, @radius / 3)
+
+  // On a very wet sheet, the drop comes out paler.
+  wanted = @pigments.sum(pigment => @dose_of(pigment))
+  allowed = min(wanted, sheet.room_afloat())
   var specks = List<Speck>()
   for pigment in @pigments {
-    for _ in 0..@dose_of(pigment) { specks.push(speck_in(bead, pigment, edit rng)) }
+    for _ in 0..@dose_of(pigment) * allowed / wanted { specks.push(speck_in(bead, pigment, edit rng)) }
   }
 
   sheet.place(bead, specks)

@@ -28,6 +28,9 @@ pub fn Sheet.in_jar(self, pigment: Pigment) -> Size { @jars[Int(pigment)] }
 
 pub fn Sheet.afloat(self) -> Int { @drops.sum(drop => drop.specks.size) }
 
+// Every floating speck costs time at each step, so no more are set afloat than this leaves room for.
+pub fn Sheet.room_afloat(self) -> Int { max(80_000 - @afloat(), 0) }
+
 pub data Count { pigment: Pigment, in_jar: Int, afloat: Int, dried: Int }
 
 // Counts a pigment's specks one by one.

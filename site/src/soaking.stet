@@ -15,16 +15,16 @@ pub fn soak(edit sheet: Sheet, index: Size, edit rng: Rng) -> List<Speck> {
   if sheet.drops[index].age >= soaking_steps { return lifted }
 
   // Going backward, a lift never moves a speck that's still to be tried.
-  farthest = sheet.drops[index].water.farthest()
+  (farthest, room) = (sheet.drops[index].water.farthest(), sheet.room_afloat())
   var dried = sheet.stain.specks.size - 1 - rng.below(tugged)
-  while dried >= 0 {
+  while dried >= 0 and lifted.size < room {
     speck = sheet.stain.specks[dried]
     if is_loosened(speck, sheet.drops[index].water, farthest, edit rng)
         and sheet.lift(dried, index) {
       lifted.push(speck)
     }
 
-    dried -= tugged
+    dried -= rng.between(1, 2 * tugged - 1)
   }
 
   lifted

@@ -3,6 +3,7 @@ import random { Rng }
 import ./breeze { Breeze }
 import ./currents
 import ./dripper { Dripper }
+import ./drop { Drop }
 import ./merging
 import ./pigment { Pigment }
 import ./pipette { Recipe }
@@ -12,6 +13,7 @@ import ./sheet { Count, Sheet }
 import ./soaking
 
 pub const steps_per_second = 60
+const blooming_steps = 22
 
 // `unseen` collects the changes to the stain, for the next scene.
 pub unique type World {
@@ -58,11 +60,17 @@ export fn World.step(edit self, air: Breeze) {
 fn World.touching_drops(self) -> (Size, Size)? {
   for later, drop in @sheet.drops {
     for earlier in 0..later {
-      if merging.are_touching(@sheet.drops[earlier].water, drop.water) { return (earlier, later) }
+      if are_ready_to_join(@sheet.drops[earlier], drop) { return (earlier, later) }
     }
   }
 
   none
+}
+
+// A drop that falls into another spreads through it first, so that its color blooms.
+fn are_ready_to_join(one: Drop, other: Drop) -> Bool {
+  smaller_age = if one.water.radius < other.water.radius { one.age } else { other.age }
+  smaller_age >= blooming_steps and merging.are_touching(one.water, other.water)
 }
 
 fn World.dry(edit self, index: Size, air: Breeze) {

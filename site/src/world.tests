@@ -73,5 +73,45 @@ test "left alone with a crowded sheet, the dripper rinses it and refills the jar
   while world.sheet.drops.is_empty() { world.leave_alone(vec2(4000.0, 4000.0)) }
   world.run(9)
   expect world.sheet.drops.is_empty()
-  expect world.counts().all(count => 0 < count.dried < count.pigment.supply / 10)
+
+  // The heap is more than can be afloat at once, so one rinse takes just about that limit.
+  expect 78_000 < heap.size - world.sheet.stain.specks.size <= 80_000
+  expect world.counts().all(count => count.in_jar > count.pigment.supply * 3 / 4)
+}
+
+test "a flurry of the largest drops keeps to the limit on floating specks" {
+  var world = World(1)
+  for _ in 0..6 {
+    world.drip(Recipe { pigments: Pigment.all, radius: 6400 }, Point { x: 0, y: 0 })
+  }
+
+  expect 79_990 < world.sheet.afloat() <= 80_000
+}
+
+// These are near enough together for drops to meet, and some are at the paper's corner.
+type Near = Int where -3 <= it <= 3
+type Act = drip(Pigment, Near, Near) | blow(Near, Near) | rest
+
+fn place(x: Near, y: Near) -> Point { Point { x: 29_299 + x * 900, y: 29_299 + y * 900 } }
+
+test "whatever the painter does, it all dries in the end" (acts: [Act; 6]) {
+  set_time_limit(120s)
+  var world = World(1)
+  for act in acts {
+    if act is :drip(pigment, x, y) {
+      world.drip(Recipe { pigments: [pigment], radius: 1200 }, place(x, y))
+    }
+
+    air = if act is :blow(x, y) {
+      Breeze { at: place(x, y).vector(), strength: 1.0, sweep: vec2(400.0, 0.0) }
+    } else {
+      calm
+    }
+
+    for _ in 0..25 { world.step(air) }
+  }
+
+  world.run(30)
+  expect world.sheet.drops.is_empty()
+  expect world.counts().all(count => count.in_jar + count.dried == count.pigment.supply)
 }

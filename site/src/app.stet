@@ -9,7 +9,6 @@ import ./easel { Easel }
 import ./picture { Picture }
 import ./tray { Tray }
 import ./world { World, steps_per_second }
-import ./camera
 
 // Tens of thousands of specks move at every step, which Wasm does several times as quickly.
 const config = site.Config { wasm: ["site/src/world"] }
@@ -58,7 +57,7 @@ task play {
     }
 
     while steps_due >= 1.0 {
-      step(canvas, edit world)
+      step(edit world)
       steps_due -= 1.0
     }
 
@@ -70,12 +69,9 @@ task play {
   }
 }
 
-fn step(canvas: HTMLCanvasElement, edit world: World) {
+fn step(edit world: World) {
   easel.step_hand()
-  if tray.drips_by_itself {
-    world.leave_alone(camera.paper_shown(F64(max(canvas.width, 1)) / F64(max(canvas.height, 1))))
-  }
-
+  if tray.drips_by_itself { world.leave_alone(easel.paper_shown()) }
   world.step(easel.hand.air)
 }
 

@@ -67,6 +67,18 @@ test "a tap places a drop there, and holding blows warm air instead" {
   expect air.r > 240 and air.r > air.b + 30 and air.g > air.b
 }
 
+test "the arrow keys aim, and the space bar places a drop" {
+  set_time_limit(480s)
+  tab = fresh_sheet()
+  tab.focus(css("canvas"))
+  for _ in 0..10 { tab.press("right") }
+  for _ in 0..5 { tab.press("up") }
+  tab.press("space")
+  look_after(tab, 1s)
+  drop = tint(tab, 480, 120)
+  expect drop.r > drop.g + 40 and is_paper(color(tab, 320, 200))
+}
+
 test "the page opens on tinted drops, on cream paper" {
   set_time_limit(480s)
   tab = open_page()

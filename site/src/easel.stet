@@ -3,7 +3,9 @@ import browser
 import vectors { vec2 }
 import ./camera
 import ./hand { Hand }
-import ./point { Point }
+import ./point { Point, Vector }
+
+const key_stride = 800.0
 
 pub var canvas: HTMLCanvasElement? = none
 pub var hand = Hand()
@@ -17,10 +19,15 @@ pub fn take_taps() -> List<Point> { replace(edit @taps, []) }
 
 pub fn step_hand() { @hand.step() }
 
+// The width and height of the paper that's in view. The canvas fills the window.
+pub fn paper_shown() -> Vector {
+  (width, height) = Window.size()
+  camera.for_window(F32(max(width, 1)) / F32(max(height, 1))).size.to_f64()
+}
+
 fn follow(event: PointerEvent) {
   window = vec2(max(event.width, 1.0), max(event.height, 1.0))
-  shown = camera.paper_shown(window.x / window.y)
-  @hand.move_to((vec2(event.x, event.y) / window - 0.5) * shown)
+  @hand.move_to((vec2(event.x, event.y) / window - 0.5) * paper_shown())
   @is_hovering = not event.touch
 }
 
@@ -33,15 +40,39 @@ fn release() {
   if @hand.let_go() is some(at) { @taps.push(at) }
 }
 
+// The arrow keys move the hand, and the space bar is its button.
+fn press_key(event: KeyEvent) {
+  match event.key {
+    "ArrowLeft" => nudge(-1.0, 0.0)
+    "ArrowRight" => nudge(1.0, 0.0)
+    "ArrowUp" => nudge(0.0, -1.0)
+    "ArrowDown" => nudge(0.0, 1.0)
+    " " => @hand.push()
+    else => return
+  }
+
+  @is_hovering = true
+  event.prevent_default()
+}
+
+fn nudge(x: F64, y: F64) {
+  corner = paper_shown() / 2.0
+  @hand.move_to((@hand.at + vec2(x, y) * key_stride).min(corner).max(corner * -1.0))
+}
+
 pub view Easel() {
   <canvas
-    role="img"
-    aria-label="Drops of tinted water, drying on paper into rings, spokes and spots."
+    role="application"
+    tabindex="0"
+    aria-label="Drops of tinted water, drying on paper into rings, spokes and spots. The arrow keys aim. Tap Space to place a drop, or hold it to blow."
     on.mount={@canvas = element}
     on.pointerdown={press(event)}
     on.pointermove={follow(event)}
     on.pointerup={release()}
     on.pointercancel={_ = @hand.let_go()}
+    on.keydown={press_key(event)}
+    on.keyup={if event.key == " " { release() }}
+    on.blur={_ = @hand.let_go()}
     on.pointerleave={@is_hovering = false}
   ></canvas>
 }

@@ -14,8 +14,8 @@ canvas { position: fixed; inset: 0; width: 100%; height: 100%; touch-action: non
   left: 0;
   padding: 0.8rem 1.1rem 0.4rem;
   border-radius: 0 0 2rem;
-  background: #f5f1e8d0;
-  box-shadow: 0 0 16px 14px #f5f1e8d0;
+  background: #f5f1e8e6;
+  box-shadow: 0 0 16px 14px #f5f1e8e6;
   pointer-events: none;
 }
 .caption h1 { margin: 0; font-size: 1.45rem; font-weight: 400; font-style: italic; }

@@ -88,7 +88,7 @@ fn plan(sheet: Sheet, shown: Vector, edit rng: Rng) -> Planned? {
 // A few places in view where a drop wouldn't touch another.
 fn places_barest_first(sheet: Sheet, shown: Vector, radius: Int, edit rng: Rng) -> List<Vector> {
   List
-    .filled_by(30, _ => (vec2(rng.float(), rng.float()) - 0.5) * shown * 0.9)
+    .filled_by(30, _ => (vec2(rng.float(), rng.float()) - 0.5) * shown * 0.84)
     .filter(at => is_dry(sheet, at, F64(radius)))
     .sorted_by(at => staining(sheet, at, F64(radius)))
 }

@@ -13,7 +13,7 @@ pub fn Eddies.of(water: Water) -> Eddies {
   seed = water.center.x * 7 + water.center.y * 1009
   Eddies {
     spokes: (11.0 + chance(seed) * 16.0).floor(),
-    twist: (chance(seed + 1) * 2.0 - 1.0).powi(3) * 0.0011,
+    twist: (chance(seed + 1) * 2.0 - 1.0).powi(3) * 0.000045,
     spacing: 800.0 + chance(seed + 2) * 400.0,
   }
 }
@@ -27,7 +27,7 @@ pub fn Eddies.swirl(self, out: F64) -> F64 {
 // outer part of a drop has twice as many spokes.
 pub fn Eddies.to_spoke(self, distance: F64, bearing: F64) -> F64 {
   forks = if distance > @spokes * 150.0 { 2.0 } else { 1.0 }
-  lane = (bearing / F64(ray_count) * @spokes + distance * @twist) * forks
+  lane = (bearing / F64(ray_count) + distance * @twist) * @spokes * forks
   to_whole(lane) * tau * distance / (@spokes * forks)
 }
 

@@ -41,7 +41,7 @@ pub fn Surface.color(self, beneath: Rgb, pixel_size: F32) -> Rgba {
 
   // Shade deepens the water's own color, where plain darkening would turn it gray.
   shade = @shade()
-  wet = (beneath * white.mix(beneath * 0.55, shade)).mix(white, @gleam())
+  wet = (beneath * white.mix(beneath * 0.64, shade)).mix(white, @gleam())
   (shadow_color.opaque() * @shadow()).mix(wet.opaque(), cover)
 }
 

@@ -57,6 +57,9 @@ pub fn Drop.dry(edit self, edit stain: Stain, air: Breeze, loss: Size, moves: [M
   require moves.size == @specks.size
   claim keeps_count(old self, old stain, self, stain)
   claim settled_under(old @water, old stain, stain)
+
+  // However suddenly the water goes, it takes no pigment with it.
+  claim if @water.height == 0 { @specks.is_empty() }
   claim @water.center == old @water.center and @water.volume == max(old @water.volume - loss, 0)
   claim every ray in 0..ray_count {
     if @water.edge[ray] < (old @water).edge[ray] {

@@ -24,7 +24,9 @@ pub fn Recipe.drip(self, edit sheet: Sheet, at: Point, edit rng: Rng) {
   allowed = min(wanted, sheet.room_afloat())
   var specks = List<Speck>()
   for pigment in @pigments {
-    for _ in 0..@dose_of(pigment) * allowed / wanted { specks.push(speck_in(bead, pigment, edit rng)) }
+    for _ in 0..@dose_of(pigment) * allowed / wanted {
+      specks.push(speck_in(bead, pigment, edit rng))
+    }
   }
 
   sheet.place(bead, specks)

@@ -28,7 +28,8 @@ pub fn Sheet.in_jar(self, pigment: Pigment) -> Size { @jars[Int(pigment)] }
 
 pub fn Sheet.afloat(self) -> Int { @drops.sum(drop => drop.specks.size) }
 
-// Every floating speck costs time at each step, so no more are set afloat than this leaves room for.
+// Every floating speck costs time at each step, so no more are set afloat than this leaves room
+// for.
 pub fn Sheet.room_afloat(self) -> Int { max(80_000 - @afloat(), 0) }
 
 pub data Count { pigment: Pigment, in_jar: Int, afloat: Int, dried: Int }
@@ -65,6 +66,11 @@ pub fn Sheet.dry(edit self, index: Size, air: Breeze, loss: Size, moves: [Move])
   require index < @drops.size, moves.size == @drops[index].specks.size
   spec before = old @drops[index].water
   claim settled_under(before, old @stain, @stain)
+  claim @drops.size == old @drops.size and @drops[index].water.center == before.center
+  claim every other in 0..@drops.size {
+    other == index or identical(@drops[other], (old @drops)[other])
+  }
+
   claim every ray in 0..ray_count {
     if @drops[index].water.edge[ray] < before.edge[ray] {
       edge.pull(before, air, ray) > (old @stain).grip_at(before.edge_point(ray))
@@ -77,6 +83,9 @@ pub fn Sheet.dry(edit self, index: Size, air: Breeze, loss: Size, moves: [Move])
 // Sets a dried speck afloat again, if the drop's water covers it.
 pub fn Sheet.lift(edit self, dried: Size, index: Size) -> Bool {
   require dried < @stain.specks.size, index < @drops.size
+  spec speck = old @stain.specks[dried]
+  claim result == (@drops[index].water.depth_at(speck.at) >= speck.size)
+  claim has_same_water(old @drops, @drops)
 
   if not @drops[index].take_in(@stain.specks[dried]) { return false }
   _ = @stain.lift(dried)
@@ -86,6 +95,7 @@ pub fn Sheet.lift(edit self, dried: Size, index: Size) -> Bool {
 // Returns up to this many of a drop's specks to their jars.
 pub fn Sheet.draw_up(edit self, index: Size, count: Size) {
   require index < @drops.size
+  claim has_same_water(old @drops, @drops)
 
   for _ in 0..count {
     speck = @drops[index].give_up() else return
@@ -103,4 +113,13 @@ pub fn Sheet.join(edit self, earlier: Size, later: Size) {
 }
 
 // A drop that has no depth left has no specks left either, so nothing is lost with it.
-pub fn Sheet.forget_dried_drops(edit self) { @drops.retain(drop => drop.water.height > 0) }
+pub fn Sheet.forget_dried_drops(edit self) {
+  claim identical(@drops, (old @drops).filter(drop => drop.water.height > 0))
+
+  @drops.retain(drop => drop.water.height > 0)
+}
+
+spec fn has_same_water(before: [Drop], after: [Drop]) -> Bool {
+  after.size == before.size
+    and every index in 0..after.size { identical(after[index].water, before[index].water) }
+}

@@ -1,59 +1,10 @@
-import test_tabs { BrowserTab, TestColor, css, open_blank_tab, open_tab, wait }
+import test_tabs { BrowserTab, css, open_tab, wait }
+import ./viewing {
+  bands, circle, color, drip, fresh_sheet, is_paper, look_after, move_away, open_page, row, tap,
+  tint,
+}
 
 with test_tabs
-
-// In this window a pixel is 50 microns, and the middle of the paper is at (320, 200). Drawing is
-// slow in a test, so it's off until the test looks.
-fn open_page() -> BrowserTab {
-  tab = open_blank_tab()
-  tab.add_gpu()
-  tab.resize(640, 400)
-  tab.set_frame_rate(15)
-  tab.visit("/")
-  tab.set_gpu_drawing(false)
-  wait(200ms)
-  tab
-}
-
-fn fresh_sheet() -> BrowserTab {
-  tab = open_page()
-  tab.click("Auto drip")
-  tab.click("Fresh sheet")
-  wait(400ms)
-  tab
-}
-
-// Lets time pass unseen, and then draws. The change of size has the page draw everything afresh.
-fn look_after(tab: BrowserTab, time: Duration) {
-  tab.set_gpu_drawing(false)
-  tab.resize(648, 405)
-  wait(time)
-  tab.set_gpu_drawing(true)
-  tab.resize(640, 400)
-  wait(70ms)
-}
-
-fn color(tab: BrowserTab, x: Int, y: Int) -> TestColor {
-  tab.color_at(css("canvas"), F64(x), F64(y))
-}
-
-// The mean color around a point, since any one pixel may fall on a speck.
-fn tint(tab: BrowserTab, x: Int, y: Int) -> TestColor {
-  seen = List.filled_by(9, k => color(tab, x + k % 3 * 2 - 2, y + k / 3 * 2 - 2))
-  TestColor {
-    r: seen.sum(it => it.r) / 9,
-    g: seen.sum(it => it.g) / 9,
-    b: seen.sum(it => it.b) / 9,
-  }
-}
-
-fn is_paper(seen: TestColor) -> Bool { seen.r > 235 and seen.g > 230 and 215 < seen.b < seen.r }
-
-fn tap(tab: BrowserTab, x: Int, y: Int) {
-  tab.point_at(css("canvas"), F64(x), F64(y))
-  tab.pointer_down()
-  tab.pointer_up()
-}
 
 test "a tap places a drop there, and holding blows warm air instead" {
   set_time_limit(480s)
@@ -86,6 +37,69 @@ test "the page opens on tinted drops, on cream paper" {
   (azure, rose, gold) = (tint(tab, 320, 182), tint(tab, 114, 228), tint(tab, 530, 128))
   expect azure.b > azure.r + 30 and rose.r > rose.g + 30 and gold.g > gold.b + 30
   expect is_paper(color(tab, 60, 100))
+}
+
+test "the next drop is outlined, and a wet one has a reflection, a shadow and floating specks" {
+  set_time_limit(480s)
+  tab = fresh_sheet()
+  drip(tab, ["Rose", "Indigo"], 3000, 200, 150)
+  tab.point_at(css("canvas"), 450.0, 150.0)
+  look_after(tab, 1s)
+  expect tint(tab, 175, 116).g > tint(tab, 225, 116).g + 20
+  expect row(tab, 255, 275, 150).count(seen => seen.r < 235 and (seen.r - seen.g).abs() < 12) >= 2
+  expect bands(circle(tab, 200.0, 150.0, 35.0), seen => seen.r < 170 and seen.b > seen.g) >= 3
+  expect bands(circle(tab, 450.0, 150.0, 60.0), seen => seen.r < 232) > 15
+  expect is_paper(color(tab, 450, 150))
+}
+
+test "drops dry as rings, spokes and spots" {
+  set_time_limit(480s)
+  tab = fresh_sheet()
+  drip(tab, ["Azure"], 4000, 110, 160)
+  drip(tab, ["Vermilion"], 3000, 320, 160)
+  drip(tab, ["Rose", "Indigo"], 3000, 520, 160)
+  move_away(tab)
+  look_after(tab, 36s)
+
+  expect 4 <= bands(row(tab, 110, 205, 160), seen => seen.b > seen.r + 50) <= 14
+
+  // Spokes are dotted near the middle, so they're counted farther out, where they're solid.
+  expect 11 <= bands(circle(tab, 320.0, 160.0, 48.0), seen => seen.r > seen.b + 70) <= 27
+
+  // The fine rose lies outside the coarse indigo, and there's bare paper beyond them.
+  across = row(tab, 520, 595, 160)
+  expect across.find_last_where(seen => seen.r > seen.g + 60) is some(57..=68)
+  expect across[56..].all(seen => seen.r > 170) and is_paper(across[74])
+  expect row(tab, 518, 523, 160).any(seen => seen.r < 120 and seen.b > seen.g)
+}
+
+test "a clear drop is seen to lift a rim, and the painting outlives a lost GPU" {
+  set_time_limit(480s)
+  tab = fresh_sheet()
+  drip(tab, ["Rose"], 2000, 320, 150)
+  move_away(tab)
+  look_after(tab, 18s)
+  rim = row(tab, 355, 367, 150).map(seen => seen.g).min() else 0
+
+  // Every frame is drawn from here on, so the stain changes a few specks at a time.
+  drip(tab, [], 1200, 361, 150)
+  wait(2s)
+  tab.pointer_down()
+  wait(2.5s)
+  tab.pointer_up()
+  move_away(tab)
+  wait(400ms)
+  expect totals(tab).contains(" 0 afloat")
+  patched = row(tab, 330, 390, 150)
+  expect rim < 130 and patched[27..34].sum(seen => seen.g) / 7 > rim + 50
+
+  tab.lose_gpu(missing_for: 1s)
+  wait(2.2s)
+  for k, redrawn in row(tab, 330, 390, 150) { expect (redrawn.g - patched[k].g).abs() <= 2 }
+
+  tab.click("Fresh sheet")
+  wait(300ms)
+  expect row(tab, 330, 390, 150).all(is_paper)
 }
 
 fn totals(tab: BrowserTab) -> Text { tab.texts(css(".totals")).join("") }

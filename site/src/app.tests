@@ -1,7 +1,7 @@
 import test_tabs { BrowserTab, css, open_tab, wait }
 import ./viewing {
-  bands, circle, color, drip, fresh_sheet, is_paper, look_after, move_away, open_page, row, tap,
-  tint,
+  bands, circle, color, drip, fresh_sheet, is_paper, look_after, move_away, open_page, regularity,
+  row, tap, tint,
 }
 
 with test_tabs
@@ -46,6 +46,7 @@ test "the next drop is outlined, and a wet one has a reflection, a shadow and fl
   tab.point_at(css("canvas"), 450.0, 150.0)
   look_after(tab, 1s)
   expect tint(tab, 175, 116).g > tint(tab, 225, 116).g + 20
+  expect tint(tab, 175, 116).g > 170
   expect row(tab, 255, 275, 150).count(seen => seen.r < 235 and (seen.r - seen.g).abs() < 12) >= 2
   expect bands(circle(tab, 200.0, 150.0, 35.0), seen => seen.r < 170 and seen.b > seen.g) >= 3
   expect bands(circle(tab, 450.0, 150.0, 60.0), seen => seen.r < 232) > 15
@@ -64,7 +65,9 @@ test "drops dry as rings, spokes and spots" {
   expect 4 <= bands(row(tab, 110, 205, 160), seen => seen.b > seen.r + 50) <= 14
 
   // Spokes are dotted near the middle, so they're counted farther out, where they're solid.
-  expect 11 <= bands(circle(tab, 320.0, 160.0, 48.0), seen => seen.r > seen.b + 70) <= 27
+  around = circle(tab, 320.0, 160.0, 48.0)
+  expect 11 <= bands(around, seen => seen.r > seen.b + 70) <= 27
+  expect List.filled_by(16, k => regularity(around, 11 + k)).any(share => share > 0.7)
 
   // The fine rose lies outside the coarse indigo, and there's bare paper beyond them.
   across = row(tab, 520, 595, 160)

@@ -88,3 +88,16 @@ pub fn bands(colors: [TestColor], is_painted: fn(TestColor) -> Bool) -> Int {
 
   count
 }
+
+// How nearly the red on a circle lies on this many evenly spaced spokes, from 0 to 1.
+pub fn regularity(colors: [TestColor], spokes: Int) -> F64 {
+  var across = 0.0, down = 0.0, total = 1.0
+  for k, seen in colors {
+    (redness, angle) = (F64(max(seen.r - seen.b - 30, 0)), (F64(k * spokes) * 3.75).to_radians())
+    across += redness * angle.cos()
+    down += redness * angle.sin()
+    total += redness
+  }
+
+  across.hypot(down) / total
+}

@@ -47,6 +47,6 @@ fn center_of(larger: Water, smaller: Water) -> Point {
 fn outline(water: Water) -> List<Vector> {
   List.filled_by(ray_count * points_per_ray, k => {
     (ray, part) = (k / points_per_ray, F64(k % points_per_ray) / F64(points_per_ray))
-    water.edge_point(ray).vector().mix(water.edge_point((ray + 1) % ray_count).vector(), part)
+    water.edge_at(ray).mix(water.edge_at((ray + 1) % ray_count), part)
   })
 }

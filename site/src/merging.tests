@@ -10,15 +10,22 @@ test "drops touch if their edges cross or one is inside the other, and not if th
   expect not are_touching(large, drop_at(5100, 0, 1000))
 }
 
-test "no edge retreats when drops join" (x: Offset, y: Offset, first: Radius, second: Radius) {
-  (one, other) = (drop_at(0, 0, first), drop_at(x, y, second))
+fn expect_no_retreat(one: Water, other: Water) {
   both = joined(one, other)
   for ray in 0..ray_count {
-    for at in [one.edge_point(ray), other.edge_point(ray)] {
-      offset = at.vector() - both.center.vector()
+    for at in [one.edge_at(ray), other.edge_at(ray)] {
+      offset = at - both.center.vector()
       expect offset.length() <= both.reach_at(bearing_of(offset.x, offset.y))
     }
   }
+}
+
+test "no edge retreats when drops join" (x: Offset, y: Offset, first: Radius, second: Radius) {
+  expect_no_retreat(drop_at(0, 0, first), drop_at(x, y, second))
+}
+
+test "nor does one that overhangs the paper" {
+  expect_no_retreat(drop_at(31_000, 0, 4000), drop_at(31_000, 5000, 3000))
 }
 
 test "two drops side by side join into a long shape with a narrow neck" {

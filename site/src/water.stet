@@ -58,9 +58,12 @@ pub fn Water.reach_of(self, ray: Int) -> Reach { @edge[ray.floor_mod(ray_count)]
 
 pub fn Water.farthest(self) -> Reach { @edge.max() else panic("an edge has rays") }
 
-pub fn Water.edge_point(self, ray: Ray) -> Point {
-  Point.nearest(@center.vector() + directions[ray] * F64(@edge[ray]))
+// This may be off the paper, where `edge_point` gives the nearest place that's on it.
+pub fn Water.edge_at(self, ray: Ray) -> Vector {
+  @center.vector() + directions[ray] * F64(@edge[ray])
 }
+
+pub fn Water.edge_point(self, ray: Ray) -> Point { Point.nearest(@edge_at(ray)) }
 
 // The direction of (x, y), counted in rays. Every speck needs this twice at each step, so it's a
 // polynomial, which is good to a fiftieth of a ray and far quicker than atan2.

@@ -28,7 +28,7 @@ These are proved, for every call that returns. It isn't proved that nothing pani
    to its supply, and so do the counts that are handed to the tray (`Sheet` and `Sheet.count`).
 2. **A speck never settles where the water is shallower than its own size.** A floating speck is
    always in water at least that deep, so a drop that has no depth left has no specks left. One that
-   settles was covered, at that place, by the water as it stood at the start of the step (`Drop`,
+   settles was covered, at that place, by the water as it stood just before (`Drop`,
    `Stain.settle` and `Sheet.dry`).
 3. **As a drop dries, its edge retreats only where its pull exceeds the deposit's grip.** That holds
    on each of the 128 rays along which an edge is measured (`edge.next_reach` and `Sheet.dry`). The

@@ -1,6 +1,6 @@
 // Drops that touch run together into one.
 import ./point { Point, Vector }
-import ./water { Reach, Water, bearing_of, least_reach, most_reach, ray_before, ray_count }
+import ./water { Ray, Reach, Water, bearing_of, least_reach, most_reach, ray_before, ray_count }
 
 // The joined edge is fitted to this many points between each two rays of the old ones.
 const points_per_ray = 8
@@ -27,13 +27,8 @@ pub fn joined(one: Water, other: Water) -> Water {
   center = if one.radius > other.radius { center_of(one, other) } else { center_of(other, one) }
   neck = (min(one.radius, other.radius) / 3.0).to_int_clamped(least_reach, most_reach)
   var edge: List<Reach> = List.filled(ray_count, neck)
-  for at in outline(one) + outline(other) {
-    offset = at - center.vector()
-    reach = offset.length().ceil().to_int_clamped(least_reach, most_reach)
-    before = ray_before(bearing_of(offset.x, offset.y))
-    for ray in [before, (before + 1) % ray_count] { edge[ray] = max(edge[ray], reach) }
-  }
-
+  widen(edit edge, outline(one, center))
+  widen(edit edge, outline(other, center))
   Water(center, edge, one.volume + other.volume)
 }
 
@@ -44,9 +39,30 @@ fn center_of(larger: Water, smaller: Water) -> Point {
   Point.nearest(larger.center.vector().mix(smaller.center.vector(), share))
 }
 
-fn outline(water: Water) -> List<Vector> {
+// A point of an old edge, as it's seen from the new center. It lies between `ray` and the next.
+type Sighting { ray: Ray, reach: Reach }
+
+fn outline(water: Water, center: Point) -> List<Sighting> {
   List.filled_by(ray_count * points_per_ray, k => {
-    (ray, part) = (k / points_per_ray, F64(k % points_per_ray) / F64(points_per_ray))
-    water.edge_at(ray).mix(water.edge_at((ray + 1) % ray_count), part)
+    offset = water.edge_toward(F64(k) / F64(points_per_ray)) - center.vector()
+    Sighting {
+      ray: ray_before(bearing_of(offset.x, offset.y)),
+      reach: offset.length().ceil().to_int_clamped(least_reach, most_reach),
+    }
   })
+}
+
+// Takes in each piece of an outline, on every ray that it crosses and the one on either side.
+fn widen(edit edge: List<Reach>, outline: [Sighting]) {
+  require edge.size == ray_count
+
+  for k, from in outline {
+    to = outline[(k + 1) % outline.size]
+    turn = (to.ray - from.ray).floor_mod(ray_count)
+    first = if turn <= ray_count / 2 { from.ray } else { to.ray }
+    for passed in 0..min(turn, ray_count - turn) + 2 {
+      ray = (first + passed) % ray_count
+      edge[ray] = max(edge[ray], max(from.reach, to.reach))
+    }
+  }
 }

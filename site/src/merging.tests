@@ -1,3 +1,5 @@
+import ./measuring { retreat }
+
 type Radius = Int where 200 <= it <= 7000
 type Offset = Int where -7000 <= it <= 7000
 
@@ -12,6 +14,7 @@ test "drops touch if their edges cross or one is inside the other, and not if th
 
 fn expect_no_retreat(one: Water, other: Water) {
   both = joined(one, other)
+  expect retreat(one, both) < 1.0 and retreat(other, both) < 1.0
   for ray in 0..ray_count {
     for at in [one.edge_at(ray), other.edge_at(ray)] {
       offset = at - both.center.vector()
@@ -26,6 +29,30 @@ test "no edge retreats when drops join" (x: Offset, y: Offset, first: Radius, se
 
 test "nor does one that overhangs the paper" {
   expect_no_retreat(drop_at(31_000, 0, 4000), drop_at(31_000, 5000, 3000))
+}
+
+// A drop whose edge jumps from each of these reaches to the next.
+fn lobed_drop_at(x: Int, y: Int, lobes: [Radius]) -> Water {
+  edge: List<Reach> = List.filled_by(ray_count, ray => lobes[ray * lobes.size / ray_count])
+  Water(Point { x, y }, edge, 9_000_000_000)
+}
+
+test "nor an uneven one" (x: Offset, y: Offset, first: [Radius; 5], second: [Radius; 48]) {
+  expect_no_retreat(lobed_drop_at(0, 0, first), lobed_drop_at(x, y, second))
+}
+
+test "nor one that has been joined before" (drops: [(Offset, Offset, Radius); 4]) {
+  var puddle = drop_at(0, 0, 3000)
+  for (x, y, radius) in drops {
+    expect_no_retreat(puddle, drop_at(x, y, radius))
+    puddle = joined(puddle, drop_at(x, y, radius))
+  }
+}
+
+// The side of a lobe runs almost straight at the old center. From the new one, a short piece of it
+// is seen to cross several rays.
+test "nor does the side of a lobe, when the center moves to face it" {
+  expect_no_retreat(lobed_drop_at(0, 0, [7000, 1000, 1000, 1000]), drop_at(3000, -1500, 2200))
 }
 
 test "two drops side by side join into a long shape with a narrow neck" {

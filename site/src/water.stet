@@ -63,6 +63,11 @@ pub fn Water.edge_at(self, ray: Ray) -> Vector {
   @center.vector() + directions[ray] * F64(@edge[ray])
 }
 
+// The same, on any bearing.
+pub fn Water.edge_toward(self, bearing: F64) -> Vector {
+  @center.vector() + point.direction(bearing * tau / F64(ray_count)) * @reach_at(bearing)
+}
+
 pub fn Water.edge_point(self, ray: Ray) -> Point { Point.nearest(@edge_at(ray)) }
 
 // The direction of (x, y), counted in rays. Every speck needs this twice at each step, so it's a

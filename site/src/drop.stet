@@ -87,10 +87,25 @@ pub fn merge(take one: Drop, take other: Drop, edit stain: Stain) -> Drop {
         + tally(old stain.specks, pigment)
   }
 
+  claim is_joined_from(result, old one, old other)
+  claim stain.specks
+    == old stain.specks
+      + stranded(old one.specks, result.water)
+      + stranded(old other.specks, result.water)
+
   water = merging.joined(one.water, other.water)
-  one.become(edit stain, water, one.specks.map(speck => Move { to: speck.at }))
-  other.become(edit stain, water, other.specks.map(speck => Move { to: speck.at }))
+  one.reshape(edit stain, water)
+  other.reshape(edit stain, water)
   Drop { water, specks: one.specks + other.specks, shifts: List.filled(ray_count, 0) }
+}
+
+// Gives the water a new shape, and moves no speck.
+fn Drop.reshape(edit self, edit stain: Stain, water: Water) {
+  claim keeps_count(old self, old stain, self, stain)
+  claim @specks == covered(old @specks, water)
+  claim stain.specks == old stain.specks + stranded(old @specks, water)
+
+  @become(edit stain, water, @specks.map(speck => Move { to: speck.at }))
 }
 
 // Gives the water a new shape. A speck whose move would leave it in the shallows settles instead,
@@ -100,6 +115,10 @@ fn Drop.become(edit self, edit stain: Stain, take water: Water, moves: [Move]) {
   claim keeps_count(old self, old stain, self, stain)
   claim settled_under(old @water, old stain, stain)
   claim identical(@water, water)
+  claim if every index in 0..moves.size { moves[index] == Move { to: (old @specks)[index].at } } {
+    @specks == covered(old @specks, water)
+      and stain.specks == old stain.specks + stranded(old @specks, water)
+  }
 
   var afloat = List<Speck>()
   for index, speck in @specks {
@@ -129,4 +148,23 @@ pub spec fn settled_under(water: Water, before: Stain, after: Stain) -> Bool {
     and every index in before.specks.size..after.specks.size {
       water.depth_at(after.specks[index].at) >= after.specks[index].size
     }
+}
+
+// It has all the water of both, inside an edge that takes in both of theirs. Each speck that it's
+// deep enough for floats on where it was.
+pub spec fn is_joined_from(both: Drop, one: Drop, other: Drop) -> Bool {
+  identical(both.water, merging.joined(one.water, other.water))
+    and both.water.volume == one.water.volume + other.water.volume
+    and merging.takes_in(both.water, one.water)
+    and merging.takes_in(both.water, other.water)
+    and both.specks == covered(one.specks, both.water) + covered(other.specks, both.water)
+}
+
+// The specks that this water is deep enough for, and the rest.
+pub spec fn covered(specks: [Speck], water: Water) -> [Speck] {
+  specks.filter(speck => water.depth_at(speck.at) >= speck.size)
+}
+
+pub spec fn stranded(specks: [Speck], water: Water) -> [Speck] {
+  specks.filter(speck => water.depth_at(speck.at) < speck.size)
 }

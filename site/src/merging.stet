@@ -23,6 +23,7 @@ fn dips_into(one: Water, other: Water) -> Bool {
 // its ends draw in if they can, by the rules of any other edge.
 pub fn joined(one: Water, other: Water) -> Water {
   claim result.volume == one.volume + other.volume
+  claim takes_in(result, one) and takes_in(result, other)
 
   center = if one.radius > other.radius { center_of(one, other) } else { center_of(other, one) }
   neck = (min(one.radius, other.radius) / 3.0).to_int_clamped(least_reach, most_reach)
@@ -30,6 +31,17 @@ pub fn joined(one: Water, other: Water) -> Water {
   widen(edit edge, outline(one, center))
   widen(edit edge, outline(other, center))
   Water(center, edge, one.volume + other.volume)
+}
+
+// Each of 1,024 points round the old edge lies between two rays of the new one that both reach at
+// least as far. No ray is longer than `most_reach`, which is beyond any corner of the paper.
+pub spec fn takes_in(after: Water, before: Water) -> Bool {
+  every k in 0..1024 {
+    offset = before.edge_toward(F64(k) / 8.0) - after.center.vector()
+    ray = ray_before(bearing_of(offset.x, offset.y))
+    distance = offset.length().ceil().to_int_clamped(least_reach, most_reach)
+    after.edge[ray] >= distance and after.edge[(ray + 1) % ray_count] >= distance
+  }
 }
 
 // A drop that falls inside a larger one doesn't move it.
@@ -55,14 +67,29 @@ fn outline(water: Water, center: Point) -> List<Sighting> {
 // Takes in each piece of an outline, on every ray that it crosses and the one on either side.
 fn widen(edit edge: List<Reach>, outline: [Sighting]) {
   require edge.size == ray_count
+  claim edge.size == ray_count and every ray in 0..ray_count { edge[ray] >= (old edge)[ray] }
+  claim every seen in outline { reaches(edge, seen) }
 
   for k, from in outline {
+    invariant every seen in outline[..k] { reaches(edge, seen) }
+
     to = outline[(k + 1) % outline.size]
     turn = (to.ray - from.ray).floor_mod(ray_count)
     first = if turn <= ray_count / 2 { from.ray } else { to.ray }
     for passed in 0..min(turn, ray_count - turn) + 2 {
+      invariant every seen in outline[..k] { reaches(edge, seen) }
+      invariant every done in 0..ray_count {
+        if (done - first).floor_mod(ray_count) < passed { edge[done] >= from.reach }
+      }
+
       ray = (first + passed) % ray_count
       edge[ray] = max(edge[ray], max(from.reach, to.reach))
     }
   }
+}
+
+spec fn reaches(edge: [Reach], seen: Sighting) -> Bool {
+  edge.size == ray_count
+    and edge[seen.ray] >= seen.reach
+    and edge[(seen.ray + 1) % ray_count] >= seen.reach
 }

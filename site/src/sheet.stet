@@ -1,7 +1,7 @@
 // A sheet of paper, with its drops, its stain and the jars beside it. Other modules can only change
 // a Sheet through these methods, so its rules hold whatever they do.
 import ./breeze { Breeze }
-import ./drop { Drop, Move, merge, settled_under }
+import ./drop { Drop, Move, is_joined_from, merge, settled_under, stranded }
 import ./edge
 import ./pigment { Pigment }
 import ./speck { Speck, tally }
@@ -103,9 +103,30 @@ pub fn Sheet.draw_up(edit self, index: Size, count: Size) {
   }
 }
 
+// Makes two drops into one, which goes last in the list.
 pub fn Sheet.join(edit self, earlier: Size, later: Size) {
   require earlier < later < @drops.size
+  spec before = old @drops
+  spec last = before.size - 2
   claim @drops.size == old @drops.size - 1
+  claim is_joined_from(@drops[last], before[earlier], before[later])
+
+  // The other drops are left alone.
+  claim identical(
+    @drops[..last],
+    before[..earlier] + before[earlier + 1..later] + before[later + 1..],
+  )
+
+  // The stain gains just the specks that the joined water is too shallow for.
+  claim @stain.specks
+    == old @stain.specks
+      + stranded(before[earlier].specks, @drops[last].water)
+      + stranded(before[later].specks, @drops[last].water)
+
+  // Each one that settles was under the water of its own drop.
+  claim every speck in @stain.specks[old @stain.specks.size..] {
+    was_under_water(speck, before[earlier]) or was_under_water(speck, before[later])
+  }
 
   other = @drops.remove(later)
   one = @drops.remove(earlier)
@@ -122,4 +143,8 @@ pub fn Sheet.forget_dried_drops(edit self) {
 spec fn has_same_water(before: [Drop], after: [Drop]) -> Bool {
   after.size == before.size
     and every index in 0..after.size { identical(after[index].water, before[index].water) }
+}
+
+spec fn was_under_water(speck: Speck, drop: Drop) -> Bool {
+  drop.specks.has(speck) and drop.water.depth_at(speck.at) >= speck.size
 }

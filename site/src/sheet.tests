@@ -33,3 +33,15 @@ test "a drop is forgotten only once it has dried" {
   expect sheet.drops.map(drop => drop.water.center.x) == [9000]
   expect sheet.stain.specks == [indigo]
 }
+
+test "a join settles a speck that its thinner water can't cover, and leaves other drops alone" {
+  var sheet = Sheet()
+  azure = Speck { pigment: :azure, size: 10, at: middle }
+  sheet.place(Water.round(middle, 1000, 300), [indigo, azure])
+  sheet.place(Water.round(Point { x: -9000, y: 0 }, 1000, 200), [])
+  sheet.place(Water.round(Point { x: 2000, y: 0 }, 4000, 40), [azure])
+  bystander = copy sheet.drops[1]
+  sheet.join(0, 2)
+  expect sheet.drops.size == 2 and sheet.drops[0] == bystander
+  expect sheet.drops[1].specks == [azure, azure] and sheet.stain.specks == [indigo]
+}

@@ -57,6 +57,7 @@ pub fn Drop.dry(edit self, edit stain: Stain, air: Breeze, loss: Size, moves: [M
   require moves.size == @specks.size
   claim keeps_count(old self, old stain, self, stain)
   claim settled_under(old @water, old stain, stain)
+  claim every speck in stain.specks[old stain.specks.size..] { (old @specks).has(speck) }
 
   // However suddenly the water goes, it takes no pigment with it.
   claim if @water.height == 0 { @specks.is_empty() }
@@ -114,6 +115,7 @@ fn Drop.become(edit self, edit stain: Stain, take water: Water, moves: [Move]) {
   require moves.size == @specks.size
   claim keeps_count(old self, old stain, self, stain)
   claim settled_under(old @water, old stain, stain)
+  claim every speck in stain.specks[old stain.specks.size..] { (old @specks).has(speck) }
   claim identical(@water, water)
   claim if every index in 0..moves.size { moves[index] == Move { to: (old @specks)[index].at } } {
     @specks == covered(old @specks, water)

@@ -15,6 +15,18 @@ pub type Sheet { jars: List<Size>, pub readonly drops: List<Drop>, pub readonly 
     @jars[Int(pigment)] + afloat_in(@drops, pigment) + tally(@stain.specks, pigment)
       == pigment.supply
   }
+  // Whichever method adds to the stain, each new speck was floating right there, in a drop that was
+  // deep enough for it. Only `lift` disturbs a speck that has dried.
+  claim every method except [lift] {
+    (old @stain.specks).is_prefix_of(@stain.specks)
+      and every speck in @stain.specks[old @stain.specks.size..] {
+        any drop in old @drops { was_under_water(speck, drop) }
+      }
+  }
+  // No other method moves an edge or takes a drop away.
+  claim every method except [dry, join, forget_dried_drops] {
+    @drops.size >= old @drops.size and has_same_water(old @drops, @drops[..old @drops.size])
+  }
 
 spec fn afloat_in(drops: [Drop], pigment: Pigment) -> Int {
   drops.sum(drop => tally(drop.specks, pigment))
@@ -52,6 +64,7 @@ pub fn Sheet.count(self, pigment: Pigment) -> Count {
 pub fn Sheet.place(edit self, take water: Water, wanted: [Speck]) {
   claim @drops.size == old @drops.size + 1 and identical(@drops[..old @drops.size], old @drops[..])
   claim identical(@stain, old @stain)
+  claim identical(@drops[old @drops.size].water, water)
 
   var drop = Drop(water)
   for speck in wanted {
@@ -67,8 +80,9 @@ pub fn Sheet.dry(edit self, index: Size, air: Breeze, loss: Size, moves: [Move])
   spec before = old @drops[index].water
   claim settled_under(before, old @stain, @stain)
   claim @drops.size == old @drops.size and @drops[index].water.center == before.center
-  claim every other in 0..@drops.size {
-    other == index or identical(@drops[other], (old @drops)[other])
+  claim changes_only(index, old @drops, @drops) and @jars == old @jars
+  claim every speck in @stain.specks[old @stain.specks.size..] {
+    was_under_water(speck, old @drops[index])
   }
 
   claim every ray in 0..ray_count {
@@ -86,6 +100,17 @@ pub fn Sheet.lift(edit self, dried: Size, index: Size) -> Bool {
   spec speck = old @stain.specks[dried]
   claim result == (@drops[index].water.depth_at(speck.at) >= speck.size)
   claim has_same_water(old @drops, @drops)
+  claim changes_only(index, old @drops, @drops) and @jars == old @jars
+  claim if not result { identical(self, old self) }
+
+  // That one speck goes from the paper to the water, and no other is moved, made or lost.
+  claim if result {
+    is_permutation(@stain.specks + [speck], old @stain.specks)
+      and @drops[index].specks == old @drops[index].specks + [speck]
+  }
+
+  // Soaking relies on this, as it works backward through the stain.
+  claim @stain.specks[..dried] == (old @stain.specks)[..dried]
 
   if not @drops[index].take_in(@stain.specks[dried]) { return false }
   _ = @stain.lift(dried)
@@ -95,7 +120,10 @@ pub fn Sheet.lift(edit self, dried: Size, index: Size) -> Bool {
 // Returns up to this many of a drop's specks to their jars.
 pub fn Sheet.draw_up(edit self, index: Size, count: Size) {
   require index < @drops.size
+  spec before = old @drops[index].specks
   claim has_same_water(old @drops, @drops)
+  claim identical(@stain, old @stain) and changes_only(index, old @drops, @drops)
+  claim @drops[index].specks == before[..max(before.size - count, 0)]
 
   for _ in 0..count {
     speck = @drops[index].give_up() else return
@@ -136,6 +164,7 @@ pub fn Sheet.join(edit self, earlier: Size, later: Size) {
 // A drop that has no depth left has no specks left either, so nothing is lost with it.
 pub fn Sheet.forget_dried_drops(edit self) {
   claim identical(@drops, (old @drops).filter(drop => drop.water.height > 0))
+  claim identical(@stain, old @stain)
 
   @drops.retain(drop => drop.water.height > 0)
 }
@@ -143,6 +172,11 @@ pub fn Sheet.forget_dried_drops(edit self) {
 spec fn has_same_water(before: [Drop], after: [Drop]) -> Bool {
   after.size == before.size
     and every index in 0..after.size { identical(after[index].water, before[index].water) }
+}
+
+spec fn changes_only(index: Int, before: [Drop], after: [Drop]) -> Bool {
+  after.size == before.size
+    and every other in 0..after.size { other == index or identical(after[other], before[other]) }
 }
 
 spec fn was_under_water(speck: Speck, drop: Drop) -> Bool {

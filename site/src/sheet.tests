@@ -45,3 +45,17 @@ test "a join settles a speck that its thinner water can't cover, and leaves othe
   expect sheet.drops.size == 2 and sheet.drops[0] == bystander
   expect sheet.drops[1].specks == [azure, azure] and sheet.stain.specks == [indigo]
 }
+
+test "a lifted speck floats where it lay, and drawing it up returns it to its jar" {
+  var sheet = Sheet()
+  far = Speck { ..indigo, at: Point { x: 3000, y: 0 } }
+  sheet.place(Water.round(middle, 4000, 800), [indigo, far])
+  sheet.dry(0, calm, 99_000_000_000, [Move { to: middle }, Move { to: middle }])
+  sheet.place(Water.round(middle, 1000, 200), [])
+  expect not sheet.lift(1, 1)
+  expect sheet.lift(0, 1)
+  expect sheet.drops[1].specks == [indigo] and sheet.stain.specks == [far]
+
+  sheet.draw_up(1, 5)
+  expect sheet.in_jar(:indigo) == Pigment.indigo.supply - 1 and sheet.stain.specks == [far]
+}

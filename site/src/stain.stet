@@ -37,6 +37,8 @@ pub fn Stain.settle(edit self, speck: Speck, water: Water) {
 pub fn Stain.lift(edit self, index: Size) -> Speck {
   require index < @specks.size
   claim result == old @specks[index]
+  claim is_permutation(@specks + [result], old @specks)
+  claim @specks[..index] == (old @specks)[..index]
   claim every pigment: Pigment {
     tally(@specks, pigment) + tally([result], pigment) == tally(old @specks, pigment)
   }

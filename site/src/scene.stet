@@ -23,6 +23,8 @@ pub data Rim { reach: F32, lean: F32, flash: F32 }
 pub Rim is vector
 
 pub fn Scene.add(edit self, drop: Drop) {
+  claim @afloat == old @afloat + drop.specks.map(pack)
+
   for speck in drop.specks { @afloat.push(pack(speck)) }
   @pools.push(Pool {
     center: drop.water.center.vector().to_f32(),

@@ -11,6 +11,8 @@ const tugged = 45
 
 // Returns the specks that were lifted.
 pub fn soak(edit sheet: Sheet, index: Size, edit rng: Rng) -> List<Speck> {
+  claim is_permutation(sheet.stain.specks + result, old sheet.stain.specks)
+
   var lifted = List<Speck>()
   if sheet.drops[index].age >= soaking_steps { return lifted }
 

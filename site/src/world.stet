@@ -8,19 +8,38 @@ import ./merging
 import ./pigment { Pigment }
 import ./pipette { Recipe }
 import ./point { Point, Vector }
-import ./scene { Scene, pack }
+import ./scene { Dot, Scene, pack }
 import ./sheet { Count, Sheet }
 import ./soaking
+import ./speck { Speck }
 
 pub const steps_per_second = 60
 const blooming_steps = 22
 
-// `unseen` collects the changes to the stain, for the next scene.
+// `unseen` collects the changes to the stain, for the next scene. `sent` is what the scenes so
+// far add up to.
 pub unique type World {
   sheet: Sheet,
   rng: Rng,
   dripper: Dripper = Dripper(),
   unseen: Scene = Scene {},
+  sent: ProofOnly<Patches> = proof_only(Patches {}),
+}
+  // No change to the stain goes unreported, and none is reported twice.
+  claim adds_up_to(patched(@sent, @unseen), @sheet.stain.specks)
+  claim @unseen.afloat.is_empty()
+
+// The specks that a picture has been told to draw and to rub out, since it was bare paper.
+spec data Patches { drawn: List<Dot> = [], rubbed_out: List<Dot> = [] }
+
+spec fn patched(patches: Patches, scene: Scene) -> Patches {
+  Patches { drawn: patches.drawn + scene.settled, rubbed_out: patches.rubbed_out + scene.lifted }
+}
+
+spec fn adds_up_to(patches: Patches, specks: [Speck]) -> Bool {
+  every dot: Dot {
+    patches.drawn.count_of(dot) - patches.rubbed_out.count_of(dot) == specks.map(pack).count_of(dot)
+  }
 }
 
 export fn World.new(seed: Int) -> World { World { sheet: Sheet(), rng: random.new(seed) } }
@@ -39,21 +58,36 @@ export fn World.counts(self) -> List<Count> { Pigment.all.map(pigment => @sheet.
 
 // If the picture `is_fresh`, it has only bare paper, and so it's given the whole stain.
 export fn World.next_scene(edit self, is_fresh: Bool) -> Scene {
-  if is_fresh { @unseen = Scene { settled: @sheet.stain.specks.map(pack) } }
+  claim @sent == patched(if is_fresh { Patches {} } else { old @sent }, result)
+  claim adds_up_to(@sent, @sheet.stain.specks)
+  claim result.afloat == @sheet.drops.flat_map(drop => drop.specks.map(pack))
+  claim identical(@sheet, old @sheet)
+
+  if is_fresh {
+    @sent = proof_only(Patches {})
+    @unseen = Scene { settled: @sheet.stain.specks.map(pack) }
+  }
+
   var scene = replace(edit @unseen, Scene {})
   for drop in @sheet.drops { scene.add(drop) }
+  @sent = proof_only(patched(@sent, scene))
   scene
 }
 
 export fn World.step(edit self, air: Breeze) {
-  for index in 0..@sheet.drops.size {
-    @unseen.lifted.append(soaking.soak(edit @sheet, index, edit @rng).map(pack))
-  }
-
-  dried_before = @sheet.stain.specks.size
-  while @touching_drops() is some((earlier, later)) { @sheet.join(earlier, later) }
+  for index in 0..@sheet.drops.size { @soak(index) }
+  while @touching_drops() is some((earlier, later)) { @join(earlier, later) }
   for index in 0..@sheet.drops.size { @dry(index, air) }
   @sheet.forget_dried_drops()
+}
+
+fn World.soak(edit self, index: Size) {
+  @unseen.lifted.append(soaking.soak(edit @sheet, index, edit @rng).map(pack))
+}
+
+fn World.join(edit self, earlier: Size, later: Size) {
+  dried_before = @sheet.stain.specks.size
+  @sheet.join(earlier, later)
   @unseen.settled.append(@sheet.stain.specks[dried_before..].map(pack))
 }
 
@@ -81,5 +115,7 @@ fn World.dry(edit self, index: Size, air: Breeze) {
   }
 
   moves = currents.moves(@sheet.drops[index], @sheet.stain, air, edit @rng)
+  dried_before = @sheet.stain.specks.size
   @sheet.dry(index, air, loss, moves)
+  @unseen.settled.append(@sheet.stain.specks[dried_before..].map(pack))
 }

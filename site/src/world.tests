@@ -1,7 +1,7 @@
 import vectors { vec2 }
 import ./breeze { calm }
 import ./speck { Speck }
-import ./water { Water }
+import ./water { Water, ray_count }
 
 fn World.run(edit self, seconds: Int) {
   for _ in 0..seconds * steps_per_second { @step(calm) }
@@ -15,6 +15,21 @@ test "the scenes have each speck that settles, once" {
   world.run(20)
   expect early.size > 0
     and early + world.next_scene(false).settled == world.sheet.stain.specks.map(pack)
+}
+
+test "a scene has each drop's own edge" {
+  var world = World(1)
+  world.drip(Recipe { pigments: [], radius: 1500 }, Point { x: -5000, y: 100 })
+  world.drip(Recipe { pigments: [], radius: 2500 }, Point { x: 5000, y: 200 })
+  world.run(1)
+  scene = world.next_scene(each(false, true))
+  expect scene.pools.map(pool => pool.center.to_f64())
+    == [vec2(-5000.0, 100.0), vec2(5000.0, 200.0)]
+  for index, pool in scene.pools {
+    rims = scene.rims[Int(pool.first_rim)..][..ray_count]
+    expect rims.map(rim => rim.reach)
+      == world.sheet.drops[index].water.edge.map(reach => F32(reach))
+  }
 }
 
 test "clear water lifts part of the stain under it, and lays it down somewhere else" {

@@ -3,7 +3,7 @@ import math { tau }
 import random { Rng }
 import ./pigment { Pigment }
 import ./point { Point }
-import ./sheet { Sheet }
+import ./sheet { Sheet, floating_on }
 import ./speck { Speck }
 import ./water { Water }
 
@@ -11,11 +11,13 @@ import ./water { Water }
 pub type Radius = Int where 1200 <= it <= 6400
 
 // A drop with no pigments is clear water.
-pub data Recipe { pigments: List<Pigment>, radius: Radius }
+pub data Recipe { pigments: List<Pigment>, radius: Radius } where pigments.size <= Pigment.all.size
 
 const middling_radius = 4000
 
 pub fn Recipe.drip(self, edit sheet: Sheet, at: Point, edit rng: Rng) {
+  claim floating_on(sheet) <= floating_on(old sheet) + (old sheet).room_afloat()
+
   // It lands as a tall bead, which then spreads by itself.
   bead = Water.round(at, @radius * 3 / 5, @radius / 3)
 
@@ -23,17 +25,24 @@ pub fn Recipe.drip(self, edit sheet: Sheet, at: Point, edit rng: Rng) {
   wanted = @pigments.sum(pigment => @dose_of(pigment))
   allowed = min(wanted, sheet.room_afloat())
   var specks = List<Speck>()
-  for pigment in @pigments {
+  for index, pigment in @pigments {
+    invariant specks.size * wanted <= @pigments[..index].sum(it => @dose_of(it)) * allowed
+    invariant wanted > 0 or specks.is_empty()
+
     for _ in 0..@dose_of(pigment) * allowed / wanted {
       specks.push(speck_in(bead, pigment, edit rng))
     }
   }
 
+  prove specks.size * wanted <= wanted * allowed
+  prove specks.size <= allowed
   sheet.place(bead, specks)
 }
 
 // Each pigment's share shrinks as more are mixed in, so that a rich mixture doesn't turn black.
 fn Recipe.dose_of(self, pigment: Pigment) -> Int {
+  claim 1 <= result <= 50_000
+
   pigment.dose * @radius * @radius * 4 / (middling_radius * middling_radius * (@pigments.size + 2))
 }
 

@@ -32,6 +32,8 @@ spec fn afloat_in(drops: [Drop], pigment: Pigment) -> Int {
   drops.sum(drop => tally(drop.specks, pigment))
 }
 
+pub spec fn floating_on(sheet: Sheet) -> Int { sheet.drops.sum(drop => drop.specks.size) }
+
 pub fn Sheet.new() -> Sheet {
   Sheet { jars: Pigment.all.map(pigment => pigment.supply), drops: [], stain: Stain() }
 }
@@ -65,6 +67,7 @@ pub fn Sheet.place(edit self, take water: Water, wanted: [Speck]) {
   claim @drops.size == old @drops.size + 1 and identical(@drops[..old @drops.size], old @drops[..])
   claim identical(@stain, old @stain)
   claim identical(@drops[old @drops.size].water, water)
+  claim floating_on(self) <= floating_on(old self) + wanted.size
 
   var drop = Drop(water)
   for speck in wanted {
@@ -80,6 +83,7 @@ pub fn Sheet.dry(edit self, index: Size, air: Breeze, loss: Size, moves: [Move])
   spec before = old @drops[index].water
   claim settled_under(before, old @stain, @stain)
   claim @drops.size == old @drops.size and @drops[index].water.center == before.center
+  claim floating_on(self) <= floating_on(old self)
   claim changes_only(index, old @drops, @drops) and @jars == old @jars
   claim every speck in @stain.specks[old @stain.specks.size..] {
     was_under_water(speck, old @drops[index])
@@ -101,6 +105,7 @@ pub fn Sheet.lift(edit self, dried: Size, index: Size) -> Bool {
   claim result == (@drops[index].water.depth_at(speck.at) >= speck.size)
   claim has_same_water(old @drops, @drops)
   claim changes_only(index, old @drops, @drops) and @jars == old @jars
+  claim floating_on(self) <= floating_on(old self) + 1
   claim if not result { identical(self, old self) }
 
   // That one speck goes from the paper to the water, and no other is moved, made or lost.
@@ -124,6 +129,7 @@ pub fn Sheet.draw_up(edit self, index: Size, count: Size) {
   claim has_same_water(old @drops, @drops)
   claim identical(@stain, old @stain) and changes_only(index, old @drops, @drops)
   claim @drops[index].specks == before[..max(before.size - count, 0)]
+  claim floating_on(self) <= floating_on(old self)
 
   for _ in 0..count {
     speck = @drops[index].give_up() else return
@@ -137,6 +143,7 @@ pub fn Sheet.join(edit self, earlier: Size, later: Size) {
   spec before = old @drops
   spec last = before.size - 2
   claim @drops.size == old @drops.size - 1
+  claim floating_on(self) <= floating_on(old self)
   claim is_joined_from(@drops[last], before[earlier], before[later])
 
   // The other drops are left alone.
@@ -165,6 +172,7 @@ pub fn Sheet.join(edit self, earlier: Size, later: Size) {
 pub fn Sheet.forget_dried_drops(edit self) {
   claim identical(@drops, (old @drops).filter(drop => drop.water.height > 0))
   claim identical(@stain, old @stain)
+  claim floating_on(self) <= floating_on(old self)
 
   @drops.retain(drop => drop.water.height > 0)
 }

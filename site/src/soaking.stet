@@ -1,6 +1,6 @@
 // A new drop soaks the old stain under it, and lifts part of it back into the water.
 import random { Rng }
-import ./sheet { Sheet }
+import ./sheet { Sheet, floating_on }
 import ./speck { Speck }
 import ./water { Water }
 
@@ -12,6 +12,7 @@ const tugged = 45
 // Returns the specks that were lifted.
 pub fn soak(edit sheet: Sheet, index: Size, edit rng: Rng) -> List<Speck> {
   claim is_permutation(sheet.stain.specks + result, old sheet.stain.specks)
+  claim floating_on(sheet) <= floating_on(old sheet) + (old sheet).room_afloat()
 
   var lifted = List<Speck>()
   if sheet.drops[index].age >= soaking_steps { return lifted }

@@ -9,7 +9,7 @@ import ./pigment { Pigment }
 import ./pipette { Recipe }
 import ./point { Point, Vector }
 import ./scene { Dot, Scene, pack }
-import ./sheet { Count, Sheet }
+import ./sheet { Count, Sheet, floating_on }
 import ./soaking
 import ./speck { Speck }
 
@@ -28,6 +28,8 @@ pub unique type World {
   // No change to the stain goes unreported, and none is reported twice.
   claim adds_up_to(patched(@sent, @unseen), @sheet.stain.specks)
   claim @unseen.afloat.is_empty()
+  // This limits the work in a frame.
+  claim floating_on(@sheet) <= 80_000
 
 // The specks that a picture has been told to draw and to rub out, since it was bare paper.
 spec data Patches { drawn: List<Dot> = [], rubbed_out: List<Dot> = [] }

@@ -41,7 +41,7 @@ fn planned(pigments: List<Pigment>, radius: Radius, x: F64, y: F64) -> Planned {
 }
 
 // `rinses` has the centers of the clear drops that it means to take back.
-pub type Dripper { steps_to_wait: Int, opened: Size, rinses: List<Point> = [] }
+pub type Dripper { steps_to_wait: Size, opened: Size, rinses: List<Point> = [] }
 
 pub fn Dripper.new() -> Dripper { Dripper { steps_to_wait: 0, opened: 0 } }
 
@@ -55,7 +55,7 @@ pub fn Dripper.is_drawing_up(self, drop: Drop) -> Bool {
 
 // `shown` is the width and height of the paper that's in view.
 pub fn Dripper.step(edit self, edit sheet: Sheet, shown: Vector, edit rng: Rng) {
-  @steps_to_wait -= 1
+  @steps_to_wait = max(@steps_to_wait - 1, 0)
   if @steps_to_wait > 0 { return }
 
   if opening.get(@opened) is some(next) {

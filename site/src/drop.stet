@@ -6,20 +6,22 @@ import ./pigment { Pigment }
 import ./point { Point }
 import ./speck { Speck, tally }
 import ./stain { Stain }
-import ./water { Reach, Water, ray_count }
+import ./water { Reach, Water, most_reach, ray_count }
 
 // An edge that moves no more microns than this in a step is only creeping.
 const creep = 5
 const longest_slide = 75
+
+pub type Shift = Int where -most_reach <= it <= most_reach
 
 // `shifts` says how far outward each part of the edge moved at the last step. `age` and
 // `snapping_for` count steps.
 pub type Drop {
   pub readonly water: Water,
   pub readonly specks: List<Speck>,
-  pub readonly shifts: List<Int>,
-  pub readonly age: Int = 0,
-  snapping_for: Int = 0,
+  pub readonly shifts: List<Shift>,
+  pub readonly age: Size = 0,
+  snapping_for: Size = 0,
 } where shifts.size == ray_count
   // Every speck is under water, so it may settle right where it is. None can be left stranded.
   claim every speck in @specks { @water.depth_at(speck.at) >= speck.size }
@@ -58,6 +60,7 @@ pub fn Drop.dry(edit self, edit stain: Stain, air: Breeze, loss: Size, moves: [M
   claim keeps_count(old self, old stain, self, stain)
   claim settled_under(old @water, old stain, stain)
   claim every speck in stain.specks[old stain.specks.size..] { (old @specks).has(speck) }
+  claim @specks.size <= old @specks.size
 
   // However suddenly the water goes, it takes no pigment with it.
   claim if @water.height == 0 { @specks.is_empty() }
@@ -70,14 +73,23 @@ pub fn Drop.dry(edit self, edit stain: Stain, air: Breeze, loss: Size, moves: [M
 
   // A snap anywhere shakes the whole edge loose for a moment. Then it catches on the paper again,
   // and the next ring starts there.
-  @snapping_for = if @shifts.any(shift => shift < -creep) { @snapping_for + 1 } else { 0 }
+  @snapping_for = if @shifts.any(shift => shift < -creep) {
+    one_step_more(@snapping_for)
+  } else {
+    0
+  }
+
   is_sliding = 0 < @snapping_for <= longest_slide
   reaches: List<Reach> =
     List.filled_by(ray_count, ray => edge.next_reach(@water, stain, air, ray, is_sliding))
   @shifts = List.filled_by(ray_count, ray => reaches[ray] - @water.edge[ray])
-  @age += 1
+  @age = one_step_more(@age)
   @become(edit stain, Water(@water.center, reaches, max(@water.volume - loss, 0)), moves)
 }
+
+fn one_step_more(steps: Size) -> Size { Size.of(steps + 1) else too_old() }
+
+pub fn too_old() -> never { panic("a drop has been wet for 38 million years") }
 
 // Two drops become a new one. Any speck that its water wouldn't cover settles first.
 pub fn merge(take one: Drop, take other: Drop, edit stain: Stain) -> Drop {
@@ -116,6 +128,7 @@ fn Drop.become(edit self, edit stain: Stain, take water: Water, moves: [Move]) {
   claim keeps_count(old self, old stain, self, stain)
   claim settled_under(old @water, old stain, stain)
   claim every speck in stain.specks[old stain.specks.size..] { (old @specks).has(speck) }
+  claim @specks.size <= old @specks.size
   claim identical(@water, water)
   claim if every index in 0..moves.size { moves[index] == Move { to: (old @specks)[index].at } } {
     @specks == covered(old @specks, water)

@@ -27,7 +27,7 @@ fn bulge(water: Water, ray: Ray) -> Int {
   beyond(water, ray, 1) + beyond(water, ray, 3) / 4 + beyond(water, ray, 8) / 24
 }
 
-fn beyond(water: Water, ray: Ray, apart: Int) -> Int {
+fn beyond(water: Water, ray: Ray, apart: Size) -> Int {
   2 * water.edge[ray] - water.reach_of(ray - apart) - water.reach_of(ray + apart)
 }
 

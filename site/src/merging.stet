@@ -30,7 +30,11 @@ pub fn joined(one: Water, other: Water) -> Water {
   var edge: List<Reach> = List.filled(ray_count, neck)
   widen(edit edge, outline(one, center))
   widen(edit edge, outline(other, center))
-  Water(center, edge, one.volume + other.volume)
+  Water(center, edge, Size.of(one.volume + other.volume) else too_much_water())
+}
+
+pub fn too_much_water() -> never {
+  panic("a puddle holds over two million of the largest drops")
 }
 
 // Each of 1,024 points round the old edge lies between two rays of the new one that both reach at

@@ -30,7 +30,7 @@ pub fn Scene.add(edit self, drop: Drop) {
     center: drop.water.center.vector().to_f32(),
     radius: F32(drop.water.radius),
     farthest: F32(drop.water.farthest()),
-    first_rim: u32(@rims.size),
+    first_rim: u32.of(@rims.size) else too_many_drops(),
   })
 
   for ray, reach in drop.water.edge {
@@ -39,6 +39,8 @@ pub fn Scene.add(edit self, drop: Drop) {
     @rims.push(Rim { reach: F32(reach), lean, flash: saturate(F32(-drop.shifts[ray]) / 25) })
   }
 }
+
+pub fn too_many_drops() -> never { panic("33 million drops are wet at once") }
 
 // A speck, packed into one word so that tens of thousands reach the GPU quickly.
 pub type Dot = u64

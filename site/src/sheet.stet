@@ -54,6 +54,10 @@ pub fn Sheet.count(self, pigment: Pigment) -> Count {
   claim result.afloat == afloat_in(@drops, pigment)
     and result.dried == tally(@stain.specks, pigment)
 
+  prove every end in 0..=@drops.size {
+    0 <= afloat_in(@drops[..end], pigment) <= afloat_in(@drops, pigment)
+  }
+
   Count {
     pigment,
     in_jar: @in_jar(pigment),

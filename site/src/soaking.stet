@@ -11,6 +11,7 @@ const tugged = 45
 
 // Returns the specks that were lifted.
 pub fn soak(edit sheet: Sheet, index: Size, edit rng: Rng) -> List<Speck> {
+  require index < sheet.drops.size
   claim is_permutation(sheet.stain.specks + result, old sheet.stain.specks)
   claim floating_on(sheet) <= floating_on(old sheet) + (old sheet).room_afloat()
 

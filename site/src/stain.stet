@@ -54,6 +54,8 @@ pub fn Stain.pile_at(self, at: Point) -> Int { @piles[cell_of(at.x, at.y)] }
 // How hard the deposit holds an edge at this point. Each speck nearby adds less than the last did,
 // so that even a heavy ring lets go in the end.
 pub fn Stain.grip_at(self, at: Point) -> Int {
+  claim 0 <= result < greatest_grip
+
   var nearby = 0
   for row in -1..=1 {
     for column in -1..=1 {
@@ -61,7 +63,8 @@ pub fn Stain.grip_at(self, at: Point) -> Int {
     }
   }
 
-  greatest_grip * nearby / (nearby + half_grip_pile)
+  // This is greatest_grip * nearby / (nearby + half_grip_pile), in a form that can't overflow.
+  greatest_grip - (greatest_grip * half_grip_pile).ceil_div(nearby + half_grip_pile)
 }
 
 const greatest_grip = 90

@@ -8,7 +8,7 @@ import ./merging
 import ./pigment { Pigment }
 import ./pipette { Recipe }
 import ./point { Point, Vector }
-import ./scene { Dot, Scene, pack }
+import ./scene { Dot, Scene, pack, too_many_drops }
 import ./sheet { Count, Sheet, floating_on }
 import ./soaking
 import ./speck { Speck }
@@ -44,22 +44,40 @@ spec fn adds_up_to(patches: Patches, specks: [Speck]) -> Bool {
   }
 }
 
-export fn World.new(seed: Int) -> World { World { sheet: Sheet(), rng: random.new(seed) } }
+export fn World.new(seed: Int) -> World {
+  claim never panics
+  claim terminates
+
+  World { sheet: Sheet(), rng: random.new(seed) }
+}
 
 export fn World.drip(edit self, recipe: Recipe, at: Point) {
+  claim never panics
+  claim terminates
+
   recipe.drip(edit @sheet, at, edit @rng)
   @dripper.stand_aside()
 }
 
 // Gives the dripper its turn. `shown` is the width and height of the paper that's in view.
 export fn World.leave_alone(edit self, shown: Vector) {
+  claim never panics
+  claim terminates
+
   @dripper.step(edit @sheet, shown, edit @rng)
 }
 
-export fn World.counts(self) -> List<Count> { Pigment.all.map(pigment => @sheet.count(pigment)) }
+export fn World.counts(self) -> List<Count> {
+  claim never panics
+  claim terminates
+
+  Pigment.all.map(pigment => @sheet.count(pigment))
+}
 
 // If the picture `is_fresh`, it has only bare paper, and so it's given the whole stain.
 export fn World.next_scene(edit self, is_fresh: Bool) -> Scene {
+  claim never panics except [too_many_drops]
+  claim terminates
   claim @sent == patched(if is_fresh { Patches {} } else { old @sent }, result)
   claim adds_up_to(@sent, @sheet.stain.specks)
   claim result.afloat == @sheet.drops.flat_map(drop => drop.specks.map(pack))
@@ -77,6 +95,9 @@ export fn World.next_scene(edit self, is_fresh: Bool) -> Scene {
 }
 
 export fn World.step(edit self, air: Breeze) {
+  claim never panics except [drop.too_old, merging.too_much_water]
+  claim terminates
+
   for index in 0..@sheet.drops.size { @soak(index) }
   while @touching_drops() is some((earlier, later)) { @join(earlier, later) }
   for index in 0..@sheet.drops.size { @dry(index, air) }
@@ -84,10 +105,14 @@ export fn World.step(edit self, air: Breeze) {
 }
 
 fn World.soak(edit self, index: Size) {
+  require index < @sheet.drops.size
+
   @unseen.lifted.append(soaking.soak(edit @sheet, index, edit @rng).map(pack))
 }
 
 fn World.join(edit self, earlier: Size, later: Size) {
+  require earlier < later < @sheet.drops.size
+
   dried_before = @sheet.stain.specks.size
   @sheet.join(earlier, later)
   @unseen.settled.append(@sheet.stain.specks[dried_before..].map(pack))
@@ -110,6 +135,8 @@ fn are_ready_to_join(one: Drop, other: Drop) -> Bool {
 }
 
 fn World.dry(edit self, index: Size, air: Breeze) {
+  require index < @sheet.drops.size
+
   var loss = currents.evaporation(@sheet.drops[index].water, air)
   if @dripper.is_drawing_up(@sheet.drops[index]) {
     @sheet.draw_up(index, @sheet.drops[index].specks.size / 45 + 1)

@@ -21,6 +21,12 @@ test "a deposit grips only an edge that's beside it" {
   expect stain.grip_at(Point { x: -700, y: 500 }) == 0
 }
 
+test "a deposit grips from the next cell on every side, and from no farther" {
+  (across, down) = (each(-2..=2), each(-2..=2))
+  grip = heap_of(5).grip_at(Point { x: here.x + across * 125, y: here.y + down * 125 })
+  expect grip == if across.abs() <= 1 and down.abs() <= 1 { 45 } else { 0 }
+}
+
 test "a speck that's lifted takes its grip with it" {
   var stain = heap_of(3)
   expect stain.lift(0).at == here

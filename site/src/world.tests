@@ -1,6 +1,6 @@
 import vectors { vec2 }
 import ./breeze { calm }
-import ./speck { Speck }
+import ./measuring { retreat }
 import ./water { Water, ray_count }
 
 fn World.run(edit self, seconds: Int) {
@@ -74,7 +74,7 @@ test "warm air dries the drop under it long before its twin" {
   expect world.sheet.drops.size == 1
 }
 
-test "left alone with a crowded sheet, the dripper rinses it and refills the jars" {
+fn crowded_world_with_a_rinse() -> World {
   var world = World(1)
   heap = Pigment.all.flat_map(pigment => List.filled_by(pigment.supply / 3, k => {
     Speck { pigment, size: 9, at: Point { x: k % 1000, y: k / 100 } }
@@ -86,12 +86,27 @@ test "left alone with a crowded sheet, the dripper rinses it and refills the jar
 
   world.dripper.stand_aside()
   while world.sheet.drops.is_empty() { world.leave_alone(vec2(4000.0, 4000.0)) }
-  world.run(9)
-  expect world.sheet.drops.is_empty()
+  world
+}
+
+test "left alone with a crowded sheet, the dripper rinses it and refills the jars" {
+  set_time_limit(120s)
+  var sitting = Sitting { world: crowded_world_with_a_rinse() }
+  heap_size = sitting.world.sheet.stain.specks.size
+  sitting.expect_dry_within(9)
 
   // The heap is more than can be afloat at once, so one rinse takes just about that limit.
-  expect 78_000 < heap.size - world.sheet.stain.specks.size <= 80_000
-  expect world.counts().all(count => count.in_jar > count.pigment.supply * 3 / 4)
+  expect 78_000 < heap_size - sitting.world.sheet.stain.specks.size <= 80_000
+  expect sitting.world.counts().all(count => count.in_jar > count.pigment.supply * 3 / 4)
+}
+
+test "a rinse that the painter has dripped into is never drawn back up" {
+  set_time_limit(120s)
+  var world = crowded_world_with_a_rinse()
+  gold = world.sheet.in_jar(:gold)
+  world.drip(Recipe { pigments: [:gold], radius: 2000 }, Point { x: 0, y: 0 })
+  world.run(4)
+  expect world.sheet.in_jar(:gold) == gold - Pigment.gold.dose / 3
 }
 
 test "a flurry of the largest drops keeps to the limit on floating specks" {
@@ -129,4 +144,124 @@ test "whatever the painter does, it all dries in the end" (acts: [Act; 6]) {
   world.run(30)
   expect world.sheet.drops.is_empty()
   expect world.counts().all(count => count.in_jar + count.dried == count.pigment.supply)
+}
+
+// A world, with a picture that's patched from its scenes as the page's is. The picture says how
+// many times each speck has been drawn and not rubbed out.
+unique type Sitting {
+  world: World,
+  picture: Map<Dot, Int> = Map(),
+  joins: Int = 0,
+  lifted: Int = 0,
+}
+
+// Takes four steps to a frame, as a slow device does, and measures the joins as they come.
+fn Sitting.watch(edit self, frames: Int, air: Breeze = calm) {
+  for _ in 0..frames {
+    for _ in 0..4 {
+      @measure_next_join()
+      @world.step(air)
+      expect @world.sheet.afloat() <= 80_000
+    }
+
+    @draw(false)
+  }
+}
+
+fn Sitting.measure_next_join(edit self) {
+  (earlier, later) = @world.touching_drops() else return
+  (one, other) = (@world.sheet.drops[earlier].water, @world.sheet.drops[later].water)
+  both = merging.joined(one, other)
+  expect retreat(one, both) < 1.0 and retreat(other, both) < 1.0
+  @joins += 1
+}
+
+fn Sitting.draw(edit self, is_fresh: Bool) {
+  if is_fresh { @picture = Map() }
+  scene = @world.next_scene(is_fresh)
+  for dot in scene.settled { @picture.get_or_insert(dot, 0) += 1 }
+  for dot in scene.lifted { @picture.get_or_insert(dot, 0) -= 1 }
+  @lifted += scene.lifted.size
+}
+
+fn Sitting.shows_the_stain(self) -> Bool {
+  var extra = copy @picture
+  for speck in @world.sheet.stain.specks { extra.get_or_insert(pack(speck), 0) -= 1 }
+  extra.all((_, count) => count == 0)
+}
+
+fn Sitting.expect_dry_within(edit self, seconds: Int) {
+  @watch(seconds * steps_per_second / 4)
+  expect @world.sheet.drops.is_empty() and @shows_the_stain()
+  expect @world.counts().all(count => count.in_jar + count.dried == count.pigment.supply)
+}
+
+test "dozens of the largest drops empty a jar, run into one puddle, and dry" {
+  set_time_limit(240s)
+  var sitting = Sitting { world: World(1) }
+  for k in 0..36 {
+    at = Point { x: 6000 + k % 6 * 5000, y: k / 6 * 4000 }
+    sitting.world.drip(Recipe { pigments: [:indigo], radius: 6400 }, at)
+    sitting.watch(2)
+  }
+
+  sitting.watch(15)
+  expect sitting.world.sheet.drops.size == 1 and sitting.joins >= 30
+  sitting.expect_dry_within(240)
+
+  // An empty jar adds nothing to a mixture, and takes nothing from the rest of it.
+  sitting.world.drip(Recipe { pigments: [:gold, :indigo], radius: 2000 }, Point { x: 0, y: 0 })
+  counts = sitting.world.counts()
+  expect counts.has(Count { pigment: :indigo, in_jar: 0, afloat: 0, dried: 25_000 })
+  expect counts.has(Count { pigment: :gold, in_jar: 138_400, afloat: 1600, dried: 0 })
+}
+
+test "a sheet at the limit lifts no more of its stain than there's room for" {
+  set_time_limit(240s)
+  var sitting = Sitting { world: World(1) }
+  sitting.world.drip(Recipe { pigments: [:vermilion], radius: 3000 }, Point { x: 0, y: 0 })
+  sitting.expect_dry_within(40)
+  for k in 0..4 {
+    sitting.world.drip(Recipe { pigments: Pigment.all, radius: 6400 }, Point { x: k * 900, y: 0 })
+  }
+
+  (room, dried) = (sitting.world.sheet.room_afloat(), sitting.world.sheet.stain.specks.size)
+
+  // They join in pairs, and each pair blooms afresh before it joins the other.
+  sitting.watch(12)
+  expect sitting.world.sheet.drops.size == 1 and sitting.world.sheet.afloat() == 80_000
+  expect sitting.world.sheet.stain.specks.size == dried - room and sitting.shows_the_stain()
+}
+
+test "in a long sitting, no join loses ground, the picture keeps up, and it all dries" {
+  set_time_limit(480s)
+  seed = each(1, 2, 3)
+  var sitting = Sitting { world: World(seed) }, rng = random.new(seed)
+
+  // The last sitting hangs over the paper's corner.
+  middle = vec2(10_000.0, -10_000.0) * F64(seed)
+  for _ in 0..60 {
+    at = middle + (vec2(rng.float(), rng.float()) - 0.5) * 16_000.0
+    match rng.below(8) {
+      0..=2 => {
+        pigments = rng.sample([Pigment.viridian, :vermilion, :indigo], rng.below(3))
+        sitting.world.drip(Recipe { pigments, radius: rng.between(1200, 6400) }, Point.nearest(at))
+      }
+      3..=4 => {
+        sweep = point.direction(rng.float() * 6.0) * 400.0
+        sitting.watch(rng.below(60), air: Breeze { at, strength: 1.0, sweep })
+      }
+      5..=6 => sitting.watch(rng.below(120))
+      else => {
+        expect sitting.shows_the_stain()
+
+        // The window is resized while some changes are still to be drawn.
+        sitting.world.step(calm)
+        sitting.draw(true)
+      }
+    }
+  }
+
+  sitting.expect_dry_within(180)
+  expect sitting.joins >= 10 and sitting.lifted > 1000
 }

@@ -70,6 +70,10 @@ export fn World.leave_alone(edit self, shown: Vector) {
 export fn World.counts(self) -> List<Count> {
   claim never panics
   claim terminates
+  claim result.map(count => count.pigment) == Pigment.all
+  claim every count in result {
+    count.in_jar + count.afloat + count.dried == count.pigment.supply
+  }
 
   Pigment.all.map(pigment => @sheet.count(pigment))
 }

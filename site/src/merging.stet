@@ -75,13 +75,10 @@ fn widen(edit edge: List<Reach>, outline: [Sighting]) {
   claim every seen in outline { reaches(edge, seen) }
 
   for k, from in outline {
-    invariant every seen in outline[..k] { reaches(edge, seen) }
-
     to = outline[(k + 1) % outline.size]
     turn = (to.ray - from.ray).floor_mod(ray_count)
     first = if turn <= ray_count / 2 { from.ray } else { to.ray }
     for passed in 0..min(turn, ray_count - turn) + 2 {
-      invariant every seen in outline[..k] { reaches(edge, seen) }
       invariant every done in 0..ray_count {
         if (done - first).floor_mod(ray_count) < passed { edge[done] >= from.reach }
       }

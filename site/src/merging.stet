@@ -22,6 +22,7 @@ fn dips_into(one: Water, other: Water) -> Bool {
 // All the water of both, inside an edge that takes in both of theirs. Its neck then fills out, and
 // its ends draw in if they can, by the rules of any other edge.
 pub fn joined(one: Water, other: Water) -> Water {
+  claim never panics except [too_much_water]
   claim result.volume == one.volume + other.volume
   claim takes_in(result, one) and takes_in(result, other)
 

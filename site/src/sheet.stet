@@ -4,7 +4,7 @@ import ./breeze { Breeze }
 import ./drop { Drop, Move, is_joined_from, merge, settled_under, stranded }
 import ./edge
 import ./pigment { Pigment }
-import ./speck { Speck, tally }
+import ./speck { Speck, tallies_add_up, tally }
 import ./stain { Stain }
 import ./water { Water, ray_count }
 
@@ -40,11 +40,35 @@ pub fn Sheet.new() -> Sheet {
 
 pub fn Sheet.in_jar(self, pigment: Pigment) -> Size { @jars[Int(pigment)] }
 
-pub fn Sheet.afloat(self) -> Int { @drops.sum(drop => drop.specks.size) }
+pub fn Sheet.afloat(self) -> Int {
+  claim never panics
+
+  // The sum can't overflow, since there are only so many specks.
+  proof counts_add_up(@drops)
+  prove floating_on(self) <= Pigment.all.sum(pigment => pigment.supply)
+  prove every end in 0..=@drops.size {
+    0 <= @drops[..end].sum(drop => drop.specks.size) <= floating_on(self)
+  }
+
+  @drops.sum(drop => drop.specks.size)
+}
+
+proof fn counts_add_up(drops: [Drop]) {
+  claim drops.sum(drop => drop.specks.size) == Pigment.all.sum(pigment => afloat_in(drops, pigment))
+
+  if drops.last() is some(drop) {
+    tallies_add_up(drop.specks)
+    counts_add_up(drops[..drops.size - 1])
+  }
+}
 
 // Every floating speck costs time at each step, so no more are set afloat than this leaves room
 // for.
-pub fn Sheet.room_afloat(self) -> Int { max(80_000 - @afloat(), 0) }
+pub fn Sheet.room_afloat(self) -> Int {
+  claim never panics
+
+  max(80_000 - @afloat(), 0)
+}
 
 pub data Count { pigment: Pigment, in_jar: Int, afloat: Int, dried: Int }
 
@@ -87,6 +111,7 @@ pub fn Sheet.dry(edit self, index: Size, air: Breeze, loss: Size, moves: [Move])
   spec before = old @drops[index].water
   claim settled_under(before, old @stain, @stain)
   claim @drops.size == old @drops.size and @drops[index].water.center == before.center
+  claim @drops[index].water.volume == max(before.volume - loss, 0)
   claim floating_on(self) <= floating_on(old self)
   claim changes_only(index, old @drops, @drops) and @jars == old @jars
   claim every speck in @stain.specks[old @stain.specks.size..] {

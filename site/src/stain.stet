@@ -73,5 +73,5 @@ const half_grip_pile = 250
 fn cell_of(x: Int, y: Int) -> Int { line_of(y) * cells_across + line_of(x) }
 
 fn line_of(coordinate: Int) -> Int {
-  ((coordinate + paper_reach) / cell_width).clamp(0, cells_across - 1)
+  (coordinate.clamp(-paper_reach, paper_reach - 1) + paper_reach) / cell_width
 }

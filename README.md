@@ -22,37 +22,59 @@ stet prove
 
 ## The rules
 
-These are proved, for every call that returns. It isn't proved that nothing panics.
+These are proved.
 
 1. **The count of each pigment stays exact.** Its specks in the jar, afloat and dried always add up
-   to its supply, and so do the counts that are handed to the tray (`Sheet` and `Sheet.count`).
+   to its supply, and so do the counts that are handed to the tray (`Sheet` and `World.counts`).
 2. **A speck never settles where the water is shallower than its own size.** A floating speck is
-   always in water at least that deep, so a drop that has no depth left has no specks left. One that
-   settles was covered, at that place, by the water as it stood just before (`Drop`,
-   `Stain.settle` and `Sheet.dry`).
+   always in water at least that deep, so a drop that has no depth left has no specks left. Whether
+   it settles in drying or in a join, it settles where it was floating, and its own drop covered it
+   there just before (`Drop`, `Sheet`, `Sheet.dry` and `Sheet.join`).
 3. **As a drop dries, its edge retreats only where its pull exceeds the deposit's grip.** That holds
    on each of the 128 rays along which an edge is measured (`edge.next_reach` and `Sheet.dry`). The
-   piles from which grip is worked out are exactly the specks that lie there (`Stain`). An edge that
-   never tears free stays where it is until the water is gone.
+   piles from which grip is worked out are exactly the specks that lie there (`Stain`). Only drying
+   and joining move an edge, and a drop is forgotten only once it has no depth left (`Sheet`).
+4. **A join keeps all the water, and leaves the other drops alone.** Each of 1,024 points round
+   either old edge lies between two rays of the new one that reach at least as far, up to a ray's
+   limit of 10 cm, which is off the paper. Just those specks settle that the joined water is too
+   shallow for (`Sheet.join`).
+5. **A dried speck stays where it is until it's lifted.** A lift sets that one speck afloat where it
+   lay, and drawing up a rinse doesn't touch the stain (`Sheet`, `Sheet.lift` and `Sheet.draw_up`).
+6. **The scenes add up to the stain.** The specks that they've said to draw, less those to rub out,
+   are exactly the dried ones. Each scene also has exactly the floating ones (`World.next_scene`).
+7. **At most 80,000 specks float at once** (`World`).
+8. **Each of the page's six calls into the world ends, and doesn't panic,** short of running out of
+   memory. There are three exceptions, which no sitting could reach: a drop that's wet for 38 million
+   years, a puddle of two million of the largest drops, and 33 million drops at once.
 
-The proofs take the formulas for depth, pull and grip as they're written. These are only tested:
+The proofs take the formulas for depth, pull, grip and bearing as they're written, and they stop
+where a scene or a count is handed to the page. The page's own code and its shaders aren't proved
+not to panic. That it hands over a valid recipe and a point on the paper is checked at run time.
+
+These are only tested:
 
 - That those formulas are sensible: water is deepest in the middle and ends at its edge, thinner
-  water pulls harder, and a larger deposit grips harder.
-- That no edge retreats at the moment when two drops join.
+  water pulls harder, and a larger deposit grips harder, from any side.
+- That a join takes in the rest of each old edge, between those points, to within a micron. That's
+  tried on round, jagged and already joined drops, and on the half-dried and blown ones of long
+  sittings.
+- That the world hands the sheet the painter's air, joins the drops that touch, and packs each speck
+  so that it can be read back.
+- Long sittings, with an empty jar, a sheet at the limit, and a puddle of 36 of the largest drops.
 - That drops do dry, that edges stick and snap, that the finest specks reach farthest, and that
   spokes and spots form.
 - Soaking, the warm air, the dripper, and the controls.
 - What's shown. The page's tests run the shaders, and look for paper, tinted water, floating specks,
   a reflection, a shadow, rings, spokes, spots, warm air, the next drop's outline and a lifted rim.
-  They also read the tray's figures.
+  They also read the tray's figures. Rubbing out is compared with a fresh drawing only on one drop's
+  rim. On a very dark pile the GPU's sums round, and no test looks at that.
 
 ## What was decided
 
 - This is a painter's model, and doesn't solve the flow. The currents that make spokes and spots are
   given as patterns, and the finest specks are drawn larger than life.
-- At most 80,000 specks float at once, to limit the work in a frame. Past that, drops come out paler
-  and lift less.
+- The limit on floating specks is there to bound the work in a frame. At the limit, drops come out
+  paler and lift less.
 - The painting survives a change of window size and a lost GPU, but not a reload.
 
 ## The code

@@ -105,6 +105,20 @@ test "a clear drop is seen to lift a rim, and the painting outlives a lost GPU" 
   expect row(tab, 330, 390, 150).all(is_paper)
 }
 
+test "the spot that's left by a flurry of indigo drops is indigo all through" {
+  set_time_limit(480s)
+  tab = fresh_sheet()
+  drip(tab, ["Indigo"], 1200, 320, 150)
+  for _ in 0..15 {
+    wait(250ms)
+    tap(tab, 320, 150)
+  }
+
+  move_away(tab)
+  look_after(tab, 25s)
+  expect row(tab, 318, 322, 150).all(seen => seen.r < 100 and seen.b > seen.g + 40)
+}
+
 fn totals(tab: BrowserTab) -> Text { tab.texts(css(".totals")).join("") }
 
 fn in_jars(tab: BrowserTab) -> Text { totals(tab).cut(' ').0 }

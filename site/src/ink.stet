@@ -13,6 +13,10 @@ pub const haze_shrink = 4
 // a very dark color, so drawing a speck again with a negative strength rubs it out.
 const levels: F32 = 200
 
+// What one level is stored as. A texture's 16-bit floats can't overflow if each speck adds less
+// than 16, since near their limit so little is rounded away. A power of two keeps the sums exact.
+const level: F32 = 1.0 / 256
+
 table absorbance(pigment: Pigment) -> Rgb {
   :azure     => rgb(1.9, 0.62, 0.16)
   :rose      => rgb(0.12, 1.7, 0.7)
@@ -64,7 +68,7 @@ pub fn draw_haze(edit pass: RenderPass, grains: gpu.Buffer<Dot>, reach: F32, str
 // The share of the light that comes back through what has been drawn. Specks scatter light as well
 // as absorbing it, so a thick layer deepens to its full color, and doesn't go on to black.
 pub fn transmitted(absorbed: Rgba) -> Rgb {
-  amounts = absorbed.rgb().max(black) / levels
+  amounts = absorbed.rgb().max(black) / (levels * level)
   thickness = (amounts.r + amounts.g + amounts.b) / 7.5
   (amounts / sqrt(1 + thickness * thickness)).map(amount => exp(-amount))
 }
@@ -73,5 +77,5 @@ pub fn transmitted(absorbed: Rgba) -> Rgb {
 fn radius_of(speck: Unpacked) -> F32 { 13 + speck.size * 0.28 }
 
 fn absorbed_by(speck: Unpacked, amount: F32) -> Rgba {
-  (absorbances[min(speck.pigment, 5)] * (amount * levels)).map(round).with_alpha(0)
+  ((absorbances[min(speck.pigment, 5)] * (amount * levels)).map(round) * level).with_alpha(0)
 }

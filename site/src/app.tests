@@ -158,6 +158,26 @@ test "a tap switches the dripper off, until the painter switches it on again" {
   expect in_jars(tab) != left
 }
 
+test "switching the dripper off stops a rinse from taking the painter's specks" {
+  set_time_limit(480s)
+  tab = fresh_sheet()
+
+  // These use over a quarter of three jars, and each of the dripper's mixtures needs one of those.
+  for k in 0..12 {
+    drip(tab, ["Viridian", "Vermilion", "Indigo"], 3200, 80 + k % 4 * 160, 10 + k / 4 * 135)
+  }
+
+  wait(45s)
+  (painted, left) = (totals(tab), in_jars(tab))
+  tab.click("Auto drip")
+  wait(1s)
+  expect totals(tab) != painted and in_jars(tab) == left
+
+  tab.click("Auto drip")
+  wait(5s)
+  expect in_jars(tab) == left
+}
+
 test "with no pigment chosen, the tray says that the drop is clear" {
   tab = open_tab("/")
   tab.click("Rose")

@@ -27,12 +27,16 @@ pub type Sheet { jars: List<Size>, pub readonly drops: List<Drop>, pub readonly 
   claim every method except [dry, join, forget_dried_drops] {
     @drops.size >= old @drops.size and has_same_water(old @drops, @drops[..old @drops.size])
   }
+  // Nor does any other take from a jar, or add to one.
+  claim every method except [place, draw_up] { @jars == old @jars }
 
 spec fn afloat_in(drops: [Drop], pigment: Pigment) -> Int {
   drops.sum(drop => tally(drop.specks, pigment))
 }
 
 pub spec fn floating_on(sheet: Sheet) -> Int { sheet.drops.sum(drop => drop.specks.size) }
+
+pub spec fn has_same_jars(before: Sheet, after: Sheet) -> Bool { after.jars == before.jars }
 
 pub fn Sheet.new() -> Sheet {
   Sheet { jars: Pigment.all.map(pigment => pigment.supply), drops: [], stain: Stain() }

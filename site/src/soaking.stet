@@ -1,6 +1,6 @@
 // A new drop soaks the old stain under it, and lifts part of it back into the water.
 import random { Rng }
-import ./sheet { Sheet, floating_on }
+import ./sheet { Sheet, floating_on, has_same_jars }
 import ./speck { Speck }
 import ./water { Water }
 
@@ -14,6 +14,7 @@ pub fn soak(edit sheet: Sheet, index: Size, edit rng: Rng) -> List<Speck> {
   require index < sheet.drops.size
   claim is_permutation(sheet.stain.specks + result, old sheet.stain.specks)
   claim floating_on(sheet) <= floating_on(old sheet) + (old sheet).room_afloat()
+  claim has_same_jars(old sheet, sheet)
 
   var lifted = List<Speck>()
   if sheet.drops[index].age >= soaking_steps { return lifted }

@@ -9,7 +9,7 @@ import ./pigment { Pigment }
 import ./pipette { Recipe }
 import ./point { Point, Vector }
 import ./scene { Dot, Scene, pack, too_many_drops }
-import ./sheet { Count, Sheet, floating_on }
+import ./sheet { Count, Sheet, floating_on, has_same_jars }
 import ./soaking
 import ./speck { Speck }
 
@@ -101,6 +101,9 @@ export fn World.next_scene(edit self, is_fresh: Bool) -> Scene {
 export fn World.step(edit self, air: Breeze) {
   claim never panics except [drop.too_old, merging.too_much_water]
   claim terminates
+
+  // Time and air take no pigment off the paper. Only the dripper's turn can do that.
+  claim has_same_jars(old @sheet, @sheet)
 
   for index in 0..@sheet.drops.size { @soak(index) }
   while @touching_drops() is some((earlier, later)) { @join(earlier, later) }

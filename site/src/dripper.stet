@@ -48,13 +48,24 @@ pub fn Dripper.new() -> Dripper { Dripper { steps_to_wait: 0, opened: 0 } }
 // Skips the rest of the opening, and takes back nothing that the painter may have added to.
 pub fn Dripper.stand_aside(edit self) { self = Dripper { steps_to_wait: 0, opened: opening.size } }
 
-// Once a rinse has soaked, it's drawn back up, and what it has lifted goes back to the jars.
-pub fn Dripper.is_drawing_up(self, drop: Drop) -> Bool {
+// Once a rinse has soaked, its water goes quickly.
+pub fn Dripper.is_soaked_rinse(self, drop: Drop) -> Bool {
   drop.age >= soaking_steps and @rinses.has(drop.water.center)
+}
+
+// Returns some of what the rinses have lifted to the jars. If the dripper gets no more turns, the
+// rest dries on the paper again.
+fn Dripper.draw_up_rinses(self, edit sheet: Sheet) {
+  for index in 0..sheet.drops.size {
+    if @is_soaked_rinse(sheet.drops[index]) {
+      sheet.draw_up(index, sheet.drops[index].specks.size / 45 + 1)
+    }
+  }
 }
 
 // `shown` is the width and height of the paper that's in view.
 pub fn Dripper.step(edit self, edit sheet: Sheet, shown: Vector, edit rng: Rng) {
+  @draw_up_rinses(edit sheet)
   @steps_to_wait = max(@steps_to_wait - 1, 0)
   if @steps_to_wait > 0 { return }
 

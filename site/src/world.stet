@@ -145,11 +145,7 @@ fn World.dry(edit self, index: Size, air: Breeze) {
   require index < @sheet.drops.size
 
   var loss = currents.evaporation(@sheet.drops[index].water, air)
-  if @dripper.is_drawing_up(@sheet.drops[index]) {
-    @sheet.draw_up(index, @sheet.drops[index].specks.size / 45 + 1)
-    loss *= 9
-  }
-
+  if @dripper.is_soaked_rinse(@sheet.drops[index]) { loss *= 9 }
   moves = currents.moves(@sheet.drops[index], @sheet.stain, air, edit @rng)
   dried_before = @sheet.stain.specks.size
   @sheet.dry(index, air, loss, moves)

@@ -74,6 +74,9 @@ test "warm air dries the drop under it long before its twin" {
   expect world.sheet.drops.size == 1
 }
 
+// So little paper is in view that the dripper has no room for a second drop beside a wet one.
+const narrow_view = vec2(4000.0, 4000.0)
+
 fn crowded_world_with_a_rinse() -> World {
   var world = World(1)
   heap = Pigment.all.flat_map(pigment => List.filled_by(pigment.supply / 3, k => {
@@ -85,13 +88,13 @@ fn crowded_world_with_a_rinse() -> World {
   expect world.sheet.stain.specks.size == heap.size
 
   world.dripper.stand_aside()
-  while world.sheet.drops.is_empty() { world.leave_alone(vec2(4000.0, 4000.0)) }
+  while world.sheet.drops.is_empty() { world.leave_alone(narrow_view) }
   world
 }
 
 test "left alone with a crowded sheet, the dripper rinses it and refills the jars" {
   set_time_limit(120s)
-  var sitting = Sitting { world: crowded_world_with_a_rinse() }
+  var sitting = Sitting { world: crowded_world_with_a_rinse(), tends_rinse: true }
   heap_size = sitting.world.sheet.stain.specks.size
   sitting.expect_dry_within(9)
 
@@ -105,7 +108,11 @@ test "a rinse that the painter has dripped into is never drawn back up" {
   var world = crowded_world_with_a_rinse()
   gold = world.sheet.in_jar(:gold)
   world.drip(Recipe { pigments: [:gold], radius: 2000 }, Point { x: 0, y: 0 })
-  world.run(4)
+  for _ in 0..4 * steps_per_second {
+    world.leave_alone(narrow_view)
+    world.step(calm)
+  }
+
   expect world.sheet.in_jar(:gold) == gold - Pigment.gold.dose / 3
 }
 
@@ -147,9 +154,11 @@ test "whatever the painter does, it all dries in the end" (acts: [Act; 6]) {
 }
 
 // A world, with a picture that's patched from its scenes as the page's is. The picture says how
-// many times each speck has been drawn and not rubbed out.
+// many times each speck has been drawn and not rubbed out. With `tends_rinse`, the dripper has its
+// turns until the sheet is dry.
 unique type Sitting {
   world: World,
+  tends_rinse: Bool = false,
   picture: Map<Dot, Int> = Map(),
   joins: Int = 0,
   lifted: Int = 0,
@@ -159,6 +168,7 @@ unique type Sitting {
 fn Sitting.watch(edit self, frames: Int, air: Breeze = calm) {
   for _ in 0..frames {
     for _ in 0..4 {
+      if @tends_rinse and not @world.sheet.drops.is_empty() { @world.leave_alone(narrow_view) }
       @measure_next_join()
       @world.step(air)
       expect @world.sheet.afloat() <= 80_000

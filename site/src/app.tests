@@ -18,6 +18,18 @@ test "a tap places a drop there, and holding blows warm air instead" {
   expect air.r > 240 and air.r > air.b + 30 and air.g > air.b
 }
 
+test "a finger goes on blowing where it is, when another one brushes the paper" {
+  set_time_limit(480s)
+  tab = fresh_sheet()
+  tab.finger_down(css("canvas"), 100.0, 255.0)
+  wait(600ms)
+  tab.finger_down(css("canvas"), 550.0, 80.0, finger: 2)
+  tab.finger_up(finger: 2)
+  look_after(tab, 1s)
+  air = tint(tab, 100, 255)
+  expect air.r > 240 and air.r > air.b + 30 and is_paper(color(tab, 550, 80))
+}
+
 test "the arrow keys aim, and the space bar places a drop" {
   set_time_limit(480s)
   tab = fresh_sheet()

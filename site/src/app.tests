@@ -30,6 +30,42 @@ test "a finger goes on blowing where it is, when another one brushes the paper" 
   expect air.r > 240 and air.r > air.b + 30 and is_paper(color(tab, 550, 80))
 }
 
+type Stray = finger_tap | finger_drag | mouse_move | click | right_click | space_bar
+
+fn stray(tab: BrowserTab, kind: Stray) {
+  paper = css("canvas")
+  match kind {
+    :finger_tap | :finger_drag => {
+      tab.finger_down(paper, 550.0, 80.0, finger: 2)
+      if kind == :finger_drag { tab.finger_move(paper, 400.0, 100.0, finger: 2) }
+      tab.finger_up(finger: 2)
+    }
+    :mouse_move => tab.point_at(paper, 500.0, 60.0)
+    :click => tap(tab, 450, 60)
+    :right_click => tab.right_click(paper)
+    :space_bar => tab.press_in(paper, "space")
+  }
+}
+
+test "whatever else touches the paper, a finger's tap places one drop, and its hold none" {
+  set_time_limit(480s)
+  tab = fresh_sheet()
+
+  // A drop of this size has 225 specks.
+  tab.click("Rose")
+  tab.type("Drop size", "1500")
+  for taps, kind in Stray.all {
+    for held_for in [0ms, 600ms] {
+      tab.finger_down(css("canvas"), 100.0, 200.0)
+      stray(tab, kind)
+      wait(held_for)
+      tab.finger_up()
+      wait(300ms)
+      expect (kind, in_jars(tab)) == (kind, (655_000 - (taps + 1) * 225).with_commas())
+    }
+  }
+}
+
 test "the arrow keys aim, and the space bar places a drop" {
   set_time_limit(480s)
   tab = fresh_sheet()

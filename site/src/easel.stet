@@ -15,6 +15,10 @@ pub var is_hovering = false
 
 var taps: List<Point> = []
 
+// A press belongs to whatever began it, so that a stray finger can't move it or end it.
+type Presser = pointer(id: Int) | space_bar
+var presser: Presser? = none
+
 pub fn take_taps() -> List<Point> { replace(edit @taps, []) }
 
 pub fn step_hand() { @hand.step() }
@@ -26,6 +30,7 @@ pub fn paper_shown() -> Vector {
 }
 
 fn follow(event: PointerEvent) {
+  if @presser is some(:pointer(id)) and id != event.id { return }
   window = vec2(max(event.width, 1.0), max(event.height, 1.0))
   @hand.move_to((vec2(event.x, event.y) / window - 0.5) * paper_shown())
   @is_hovering = not event.touch
@@ -33,11 +38,23 @@ fn follow(event: PointerEvent) {
 
 fn press(event: PointerEvent) {
   follow(event)
-  if event.button == 0 { @hand.push() }
+  if event.button == 0 { push(:pointer(id: event.id)) }
 }
 
-fn release() {
-  if @hand.let_go() is some(at) { @taps.push(at) }
+fn push(by: Presser) {
+  if @presser is not none { return }
+  @presser = by
+  @hand.push()
+}
+
+fn release(by: Presser) {
+  if @presser == by and end_press() is some(at) { @taps.push(at) }
+}
+
+// Returns where a drop should fall, if the press was a tap.
+fn end_press() -> Point? {
+  @presser = none
+  @hand.let_go()
 }
 
 // The arrow keys move the hand, and the space bar is its button.
@@ -47,7 +64,7 @@ fn press_key(event: KeyEvent) {
     "ArrowRight" => nudge(1.0, 0.0)
     "ArrowUp" => nudge(0.0, -1.0)
     "ArrowDown" => nudge(0.0, 1.0)
-    " " => @hand.push()
+    " " => push(:space_bar)
     else => return
   }
 
@@ -68,11 +85,11 @@ pub view Easel() {
     on.mount={@canvas = element}
     on.pointerdown={press(event)}
     on.pointermove={follow(event)}
-    on.pointerup={release()}
-    on.pointercancel={_ = @hand.let_go()}
+    on.pointerup={release(:pointer(id: event.id))}
+    on.pointercancel={if @presser == Presser.pointer(id: event.id) { _ = end_press() }}
     on.keydown={press_key(event)}
-    on.keyup={if event.key == " " { release() }}
-    on.blur={_ = @hand.let_go()}
+    on.keyup={if event.key == " " { release(:space_bar) }}
+    on.blur={_ = end_press()}
     on.pointerleave={@is_hovering = false}
   ></canvas>
 }

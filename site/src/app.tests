@@ -78,6 +78,31 @@ test "the arrow keys aim, and the space bar places a drop" {
   expect drop.r > drop.g + 40 and is_paper(color(tab, 320, 200))
 }
 
+test "tabbing to the paper shows where the space bar will place a drop" {
+  set_time_limit(480s)
+  tab = open_page()
+  tab.focus("Auto drip")
+  tab.press("space")
+  tab.press_in("Fresh sheet", "enter")
+  tab.press_in("Azure", "shift+tab")
+  look_after(tab, 300ms)
+  expect tab.is_focused(css("canvas"))
+  expect bands(circle(tab, 320.0, 200.0, 64.0), seen => seen.r < 232) > 15
+}
+
+test "the space bar places its drop in view, after the window has been narrowed" {
+  set_time_limit(480s)
+  tab = fresh_sheet()
+  tab.resize(1280, 400)
+  tab.focus(css("canvas"))
+  for _ in 0..30 { tab.press("right") }
+  tab.resize(640, 400)
+  tab.press("space")
+  look_after(tab, 1s)
+  drop = tint(tab, 630, 200)
+  expect drop.r > drop.g + 40
+}
+
 test "the page opens on tinted drops, on cream paper" {
   set_time_limit(480s)
   tab = open_page()

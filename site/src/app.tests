@@ -103,6 +103,26 @@ test "the space bar places its drop in view, after the window has been narrowed"
   expect drop.r > drop.g + 40
 }
 
+test "the space bar's drop is in view on every side, wherever the pointer was in another window" {
+  set_time_limit(480s)
+  tab = fresh_sheet()
+  sides = [(-1, 0), (1, 0), (0, -1), (0, 1)]
+  for (x, y) in sides {
+    (width, height) = if x == 0 { (640, 1600) } else { (1280, 400) }
+    tab.resize(width, height)
+    tab.point_at(css("canvas"), F64(width / 2 + x * 630), F64(height / 2 + y * 660))
+    tab.focus(css("canvas"))
+    tab.resize(640, 400)
+    tab.press("space")
+  }
+
+  look_after(tab, 1s)
+  for (x, y) in sides {
+    drop = tint(tab, 320 + x * 310, 200 + y * 190)
+    expect drop.r > drop.g + 40
+  }
+}
+
 test "the page opens on tinted drops, on cream paper" {
   set_time_limit(480s)
   tab = open_page()

@@ -7,6 +7,9 @@ html, body { margin: 0; height: 100%; overflow: hidden; background: #f5f1e8; }
 
 canvas { position: fixed; inset: 0; width: 100%; height: 100%; touch-action: none; user-select: none; cursor: crosshair; }
 
+/* The canvas fills the window, so a focus ring outside it couldn't be seen. */
+canvas:focus-visible { outline-offset: -3px; }
+
 /* The caption lies on the paper, so drops can be placed under it. */
 .caption {
   position: fixed;

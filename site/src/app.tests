@@ -30,7 +30,7 @@ test "a finger goes on blowing where it is, when another one brushes the paper" 
   expect air.r > 240 and air.r > air.b + 30 and is_paper(color(tab, 550, 80))
 }
 
-type Stray = finger_tap | finger_drag | mouse_move | click | right_click | space_bar
+type Stray = finger_tap | finger_drag | mouse_move | click | right_click | space_bar | arrow
 
 fn stray(tab: BrowserTab, kind: Stray) {
   paper = css("canvas")
@@ -44,6 +44,7 @@ fn stray(tab: BrowserTab, kind: Stray) {
     :click => tap(tab, 450, 60)
     :right_click => tab.right_click(paper)
     :space_bar => tab.press_in(paper, "space")
+    :arrow => tab.press_in(paper, "left")
   }
 }
 

@@ -64,15 +64,28 @@ fn press_key(event: KeyEvent) {
     "ArrowRight" => nudge(1.0, 0.0)
     "ArrowUp" => nudge(0.0, -1.0)
     "ArrowDown" => nudge(0.0, 1.0)
-    " " => push(:space_bar)
+    " " => {
+      show_aim()
+      push(:space_bar)
+    }
     else => return
   }
 
-  @is_hovering = true
   event.prevent_default()
 }
 
+// A Tab that brings the focus here is let go here.
+fn lift_key(event: KeyEvent) {
+  if event.key == " " { release(:space_bar) }
+  if event.key == "Tab" { show_aim() }
+}
+
+// A drag, or a change in the window's size, may have left the hand out of view.
+fn show_aim() { nudge(0.0, 0.0) }
+
 fn nudge(x: F64, y: F64) {
+  if @presser is some(:pointer(_)) { return }
+  @is_hovering = true
   corner = paper_shown() / 2.0
   @hand.move_to((@hand.at + vec2(x, y) * key_stride).min(corner).max(corner * -1.0))
 }
@@ -88,7 +101,7 @@ pub view Easel() {
     on.pointerup={release(:pointer(id: event.id))}
     on.pointercancel={if @presser == Presser.pointer(id: event.id) { _ = end_press() }}
     on.keydown={press_key(event)}
-    on.keyup={if event.key == " " { release(:space_bar) }}
+    on.keyup={lift_key(event)}
     on.blur={_ = end_press()}
     on.pointerleave={@is_hovering = false}
   ></canvas>

@@ -236,6 +236,19 @@ test "the tray mixes the next drop, and counts its specks from jar to water to p
   expect tab.attribute("Gold", "data-tip") == "30–36 µm: 138,400 in the jar, 0 afloat, 1,600 dried"
 }
 
+test "a jar's figures keep up with its specks, while the pointer or the focus rests on it" {
+  set_time_limit(480s)
+  tab = fresh_sheet()
+  drip(tab, ["Gold"], 1500, 320, 150)
+  wait(70ms)
+  if each(true, false) { tab.hover("Gold") } else { tab.press_in("Rose", "tab") }
+  wait(1s)
+  expect tab.has_text(css(".floating-panel"), "138,800 in the jar")
+  wait(14s)
+  expect tab.texts(css(".floating-panel"))
+    == ["30–36 µm: 138,800 in the jar, 0 afloat, 1,200 dried"]
+}
+
 test "a tap switches the dripper off, until the painter switches it on again" {
   set_time_limit(480s)
   tab = open_page()

@@ -24,4 +24,7 @@ canvas:focus-visible { outline-offset: -3px; }
 .caption h1 { margin: 0; font-size: 1.45rem; font-weight: 400; font-style: italic; }
 .caption p { margin: 0; font-size: 0.8rem; }
 
+/* They can be placed under a jar's figures too. */
+.figures { --popover-width: auto; font-variant-numeric: tabular-nums; pointer-events: none; }
+
 .alert { position: fixed; inset: 40% 0 auto; width: fit-content; margin: auto; }

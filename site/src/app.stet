@@ -3,7 +3,6 @@ import browser
 import gpu
 import graphics
 import site
-import widgets/tooltips { Tooltips }
 import ./cursor { Cursor }
 import ./easel { Easel }
 import ./picture { Picture }
@@ -103,7 +102,6 @@ view Page() {
       <p>"Tap to place a drop. Hold or drag to blow warm air."</p>
     </hgroup>
     <Tray/>
-    <Tooltips/>
     if @has_gpu == false { <p class="alert">"This page needs WebGPU."</p> }
   </main>
 }

@@ -233,7 +233,9 @@ test "the tray mixes the next drop, and counts its specks from jar to water to p
 
   wait(18s)
   expect totals(tab) == "653,100 in jars + 0 afloat + 1,900 dried = 655,000 specks"
-  expect tab.attribute("Gold", "data-tip") == "30–36 µm: 138,400 in the jar, 0 afloat, 1,600 dried"
+  tab.hover("Gold")
+  wait(400ms)
+  expect tab.is_visible("30–36 µm: 138,400 in the jar, 0 afloat, 1,600 dried")
 }
 
 test "a jar's figures keep up with its specks, while the pointer or the focus rests on it" {
@@ -291,6 +293,16 @@ test "with no pigment chosen, the tray says that the drop is clear" {
   expect not tab.is_visible("Clear drop")
   tab.click("Indigo")
   expect tab.is_visible("Clear drop")
+}
+
+test "on a phone, each jar is on the screen and wide enough to tap" {
+  tab = open_tab("/")
+  tab.resize(320, 600)
+  boxes = tab.bounding_boxes(css(".jar"))
+  expect boxes.size == 6
+  expect boxes.all(box => box.width > 44.0 and box.x >= 0.0 and box.x + box.width <= 320.0)
+  tab.tap("Azure")
+  expect tab.attribute("Azure", "aria-pressed") == "true"
 }
 
 test "the page says what it is and what to do" {

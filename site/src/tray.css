@@ -17,12 +17,14 @@
 
 .jars { display: flex; gap: 0.2rem; }
 
+.jar-place { width: 3.9rem; }
+
 .jar {
   display: flex;
   flex-direction: column;
   align-items: center;
   gap: 0;
-  width: 3.9rem;
+  width: 100%;
   padding: 0.4rem 0 0.25rem;
   border-radius: 0.6rem;
   font-size: 0.72rem;
@@ -71,7 +73,8 @@
 
 @media (max-width: 39rem) {
   .tray { bottom: 0; width: auto; grid-template-columns: 100%; padding-inline: 0.5rem; border-radius: 1rem 1rem 0 0; }
-  .jar { flex: 1; width: 0; font-size: 0.66rem; }
+  .jar-place { flex: 1; width: 0; }
+  .jar { font-size: 0.66rem; }
   .controls { display: flex; flex-wrap: wrap; justify-content: space-around; font-size: 0.72rem; }
   .size input { width: 4.5rem; }
   .totals { font-size: 0.6rem; }

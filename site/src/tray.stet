@@ -1,5 +1,7 @@
 // The tray of jars and controls, where the painter mixes the next drop.
 import icons { Icon }
+import widgets/floating { Placement }
+import widgets/tooltips { HoverCard }
 import ./pigment { Pigment }
 import ./pipette { Radius, Recipe }
 import ./sheet { Count }
@@ -29,7 +31,7 @@ pub view Tray() {
   <section class="tray" aria-label="Paint box">
     <div class="jars" role="group" aria-label="Pigments in the next drop, from fine to coarse">
       for count in @counts key count.pigment {
-        <Jar count={count}/>
+        <div class="jar-place"><Jar count={count}/></div>
       }
     </div>
     <div class="controls">
@@ -57,15 +59,27 @@ pub view Tray() {
   </section>
 }
 
+// A plain tooltip wouldn't keep up with the figures, since it reads its text only as it opens.
 view Jar(count: Count) {
+  <HoverCard
+    popup_label={"Where the {count.pigment.name} is"}
+    placement={Placement { side: :top, align: :center }}
+    popup_class="figures"
+    delay={300ms}
+  >
+    view label() { <JarButton count={count}/> }
+    "{count.pigment.smallest}–{count.pigment.largest} µm: {count.in_jar.with_commas()} in the jar, "
+    "{count.afloat.with_commas()} afloat, {count.dried.with_commas()} dried"
+  </HoverCard>
+}
+
+view JarButton(count: Count) {
   live pigment = count.pigment
 
   <button
     class="plain jar jar-{@pigment.name}"
     aria-label={@pigment.label}
     aria-pressed={@chosen.has(@pigment)}
-    data-tip="{@pigment.smallest}–{@pigment.largest} µm: {count.in_jar.with_commas()} in the jar, {count.afloat.with_commas()} afloat, {count.dried.with_commas()} dried"
-    data-tip-side="top"
     on.click={toggle(@pigment)}
   >
     <span class="glass">

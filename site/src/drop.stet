@@ -58,6 +58,7 @@ pub fn Drop.give_up(edit self) -> Speck? {
 pub fn Drop.dry(edit self, edit stain: Stain, air: Breeze, loss: Size, moves: [Move]) {
   require moves.size == @specks.size
   claim keeps_count(old self, old stain, self, stain)
+  claim keeps_sizes(old self, old stain, self, stain)
   claim settled_under(old @water, old stain, stain)
   claim every speck in stain.specks[old stain.specks.size..] { (old @specks).has(speck) }
   claim @specks.size <= old @specks.size
@@ -126,6 +127,7 @@ fn Drop.reshape(edit self, edit stain: Stain, water: Water) {
 fn Drop.become(edit self, edit stain: Stain, take water: Water, moves: [Move]) {
   require moves.size == @specks.size
   claim keeps_count(old self, old stain, self, stain)
+  claim keeps_sizes(old self, old stain, self, stain)
   claim settled_under(old @water, old stain, stain)
   claim every speck in stain.specks[old stain.specks.size..] { (old @specks).has(speck) }
   claim @specks.size <= old @specks.size
@@ -155,6 +157,16 @@ spec fn keeps_count(drop: Drop, stain: Stain, drop_after: Drop, stain_after: Sta
       == tally(drop.specks, pigment) + tally(stain.specks, pigment)
   }
 }
+
+// And there are as many of each size, so no speck gets into the shallows by shrinking.
+pub spec fn keeps_sizes(drop: Drop, stain: Stain, drop_after: Drop, stain_after: Stain) -> Bool {
+  every size: Int {
+    of_size(drop_after.specks, size) + of_size(stain_after.specks, size)
+      == of_size(drop.specks, size) + of_size(stain.specks, size)
+  }
+}
+
+spec fn of_size(specks: [Speck], size: Int) -> Int { specks.count(speck => speck.size == size) }
 
 // The stain has only gained specks, and this water was at least as deep as each is large.
 pub spec fn settled_under(water: Water, before: Stain, after: Stain) -> Bool {

@@ -1,7 +1,7 @@
 // A sheet of paper, with its drops, its stain and the jars beside it. Other modules can only change
 // a Sheet through these methods, so its rules hold whatever they do.
 import ./breeze { Breeze }
-import ./drop { Drop, Move, is_joined_from, merge, settled_under, stranded }
+import ./drop { Drop, Move, is_joined_from, keeps_sizes, merge, settled_under, stranded }
 import ./edge
 import ./pigment { Pigment }
 import ./speck { Speck, tallies_add_up, tally }
@@ -114,6 +114,7 @@ pub fn Sheet.dry(edit self, index: Size, air: Breeze, loss: Size, moves: [Move])
   require index < @drops.size, moves.size == @drops[index].specks.size
   spec before = old @drops[index].water
   claim settled_under(before, old @stain, @stain)
+  claim keeps_sizes(old @drops[index], old @stain, @drops[index], @stain)
   claim @drops.size == old @drops.size and @drops[index].water.center == before.center
   claim @drops[index].water.volume == max(before.volume - loss, 0)
   claim floating_on(self) <= floating_on(old self)

@@ -56,6 +56,9 @@ pub fn Stain.pile_at(self, at: Point) -> Int { @piles[cell_of(at.x, at.y)] }
 pub fn Stain.grip_at(self, at: Point) -> Int {
   claim 0 <= result < greatest_grip
 
+  // A real deposit always has a hold, or the rule about retreating would be an empty one.
+  claim if pile_of(@specks, cell_of(at.x, at.y)) >= 250 { result >= 45 }
+
   var nearby = 0
   for row in -1..=1 {
     for column in -1..=1 {

@@ -9,16 +9,43 @@ farthest and leave rings, middling ones gather into spokes, and the coarsest clu
 - **Hold or drag** to blow warm air. That hurries the drying, drives back the nearest edge, and
   marbles the colors.
 - **Mix** the next drop from any of the six jars, or from none for clear water. Rest the pointer on
-  a jar to see where its specks are. **Fresh sheet** starts over with full jars.
+  a jar, or Tab to it, to see where its specks are. **Fresh sheet** starts over with full jars.
 - **Watch.** Until your first drop, **Auto drip** paints by itself. When the sheet gets crowded, it
-  rinses patches back into the jars, including yours if you switch it on again.
+  rinses patches back into the jars, including yours if you switch it on again. Switching it off
+  stops a rinse, which then dries where it is.
 - With the keyboard, Tab to the paper. The arrow keys aim, and Space is the button.
+- On a touch screen, the first finger down has the paper until it lifts.
 
 ```sh
 stet run      # serves it at http://127.0.0.1:8080, for a browser that has WebGPU
 stet test
 stet prove
 ```
+
+## Open questions
+
+The spec doesn't settle these, so they're for the owner.
+
+1. **Should a painting be harder to lose?** A reload loses it, and so does one click on Fresh sheet,
+   which on a phone is right beside Auto drip. While a lost GPU is away, the page says that it needs
+   WebGPU, which invites a reload. It could save the stain, and ask before clearing it.
+2. **What should a drop do when 80,000 specks are afloat?** Three of the largest azure drops reach
+   that limit. The next comes out nearly clear and lifts next to nothing, with no word of why, though
+   the spec says that new drops lift the stain. The tray could say so, or the limit could be higher.
+3. **Should coarse specks pin the first ring?** Vermilion and indigo wedge too far in to grip the
+   edge, and viridian barely does. So such a drop first snaps when clear water would, and is only
+   held as its edge passes over them. Grip could reach farther for larger specks.
+4. **Is it enough to keep the rule about grip on 128 rays?** In a puddle over about 15 mm across, a
+   small deposit can lie between two rays, and the edge then slides past it. Each ray could feel its
+   whole stretch of the edge.
+5. **Should a rinsed-out heap leave no trace?** The GPU's sums round on a dark pile. When all of an
+   ordinary drop was rubbed out, no pixel was off by more than 5 in 255. With 16 indigo drops in one
+   place, colored flecks stayed, as they do until the window is resized. Redrawing the whole stain
+   after each soak would clear them, at the cost of a slow frame.
+6. **Is a slow puddle all right?** One of 80 of the largest drops takes three and a half minutes to
+   dry in still air. Large puddles could evaporate faster.
+7. **Should the keyboard aim more finely?** An arrow key moves 0.8 mm, where a mouse can point
+   anywhere. Shift could make the steps smaller.
 
 ## The rules
 
@@ -29,17 +56,20 @@ These are proved.
 2. **A speck never settles where the water is shallower than its own size.** A floating speck is
    always in water at least that deep, so a drop that has no depth left has no specks left. Whether
    it settles in drying or in a join, it settles where it was floating, and its own drop covered it
-   there just before (`Drop`, `Sheet`, `Sheet.dry` and `Sheet.join`).
+   there just before. Drying leaves as many specks of each size as there were (`Drop`, `Sheet`,
+   `Sheet.dry` and `Sheet.join`).
 3. **As a drop dries, its edge retreats only where its pull exceeds the deposit's grip.** That holds
    on each of the 128 rays along which an edge is measured (`edge.next_reach` and `Sheet.dry`). The
-   piles from which grip is worked out are exactly the specks that lie there (`Stain`). Only drying
-   and joining move an edge, and a drop is forgotten only once it has no depth left (`Sheet`).
+   piles from which grip is worked out are exactly the specks that lie there, and a pile of 250 µm
+   under the edge has at least half the greatest grip (`Stain`). Only drying and joining move an
+   edge, and a drop is forgotten only once it has no depth left (`Sheet`).
 4. **A join keeps all the water, and leaves the other drops alone.** Each of 1,024 points round
    either old edge lies between two rays of the new one that reach at least as far, up to a ray's
    limit of 10 cm, which is off the paper. Just those specks settle that the joined water is too
    shallow for (`Sheet.join`).
 5. **A dried speck stays where it is until it's lifted.** A lift sets that one speck afloat where it
    lay, and drawing up a rinse doesn't touch the stain (`Sheet`, `Sheet.lift` and `Sheet.draw_up`).
+   Time and warm air never move a speck to or from a jar (`World.step`).
 6. **The scenes add up to the stain.** The specks that they've said to draw, less those to rub out,
    are exactly the dried ones. Each scene also has exactly the floating ones (`World.next_scene`).
 7. **At most 80,000 specks float at once** (`World`).
@@ -57,24 +87,26 @@ These are only tested:
   water pulls harder, and a larger deposit grips harder, from any side.
 - That a join takes in the rest of each old edge, between those points, to within a micron. That's
   tried on round, jagged and already joined drops, and on the half-dried and blown ones of long
-  sittings.
+  sittings. Nothing proved limits how much dry paper a join wets, and one test looks at its neck.
 - That the world hands the sheet the painter's air, joins the drops that touch, and packs each speck
   so that it can be read back.
 - Long sittings, with an empty jar, a sheet at the limit, and a puddle of 36 of the largest drops.
 - That drops do dry, that edges stick and snap, that the finest specks reach farthest, and that
   spokes and spots form.
-- Soaking, the warm air, the dripper, and the controls.
+- Soaking, the warm air, the dripper and its switch, and the controls, with a mouse, keys or two
+  fingers.
 - What's shown. The page's tests run the shaders, and look for paper, tinted water, floating specks,
   a reflection, a shadow, rings, spokes, spots, warm air, the next drop's outline and a lifted rim.
   They also read the tray's figures. Rubbing out is compared with a fresh drawing only on one drop's
-  rim. On a very dark pile the GPU's sums round, and no test looks at that.
+  rim. That a deep pile keeps its color is tested on the GPU for indigo, and on a model of its
+  16-bit sums for every pigment.
 
 ## What was decided
 
 - This is a painter's model, and doesn't solve the flow. The currents that make spokes and spots are
   given as patterns, and the finest specks are drawn larger than life.
-- The limit on floating specks is there to bound the work in a frame. At the limit, drops come out
-  paler and lift less.
+- The limit on floating specks is there to bound the work in a frame. Near the limit, drops come
+  out paler and lift less. At it, they're clear and lift nothing.
 - The painting survives a change of window size and a lost GPU, but not a reload.
 
 ## The code
@@ -90,5 +122,6 @@ It's all in site/src, and lengths are in microns. Start with world.stet, which t
 
 The specks move on the CPU, as Wasm, so the state that's proved is the state that's drawn from.
 
-The page uses Stet's look, icons and tooltips. It leaves out widgets/shortcuts, which runs a command
-for each press, because the keys here steer a pointer and have to know when Space is let go.
+The page uses Stet's look, icons and hover cards. It leaves out widgets/shortcuts, which runs a
+command for each press, because the keys here steer a pointer and have to know when Space is let go.
+It leaves out plain tooltips, which read their text only as they open.

@@ -27,7 +27,7 @@ pub type Sheet { jars: List<Size>, pub readonly drops: List<Drop>, pub readonly 
   claim every method except [dry, join, forget_dried_drops] {
     @drops.size >= old @drops.size and has_same_water(old @drops, @drops[..old @drops.size])
   }
-  // Nor does any other take from a jar, or add to one.
+  // Only placing a drop and drawing one up change what's in the jars.
   claim every method except [place, draw_up] { @jars == old @jars }
 
 spec fn afloat_in(drops: [Drop], pigment: Pigment) -> Int {

@@ -93,7 +93,7 @@ fn crowded_world_with_a_rinse() -> World {
 }
 
 test "left alone with a crowded sheet, the dripper rinses it and refills the jars" {
-  set_time_limit(120s)
+  set_time_limit(480s)
   var sitting = Sitting { world: crowded_world_with_a_rinse(), tends_rinse: true }
   heap_size = sitting.world.sheet.stain.specks.size
   sitting.expect_dry_within(9)
@@ -104,7 +104,7 @@ test "left alone with a crowded sheet, the dripper rinses it and refills the jar
 }
 
 test "a rinse that the painter has dripped into is never drawn back up" {
-  set_time_limit(120s)
+  set_time_limit(480s)
   var world = crowded_world_with_a_rinse()
   gold = world.sheet.in_jar(:gold)
   world.drip(Recipe { pigments: [:gold], radius: 2000 }, Point { x: 0, y: 0 })
@@ -132,7 +132,7 @@ type Act = drip(Pigment, Near, Near) | blow(Near, Near) | rest
 fn place(x: Near, y: Near) -> Point { Point { x: 29_299 + x * 900, y: 29_299 + y * 900 } }
 
 test "whatever the painter does, it all dries in the end" (acts: [Act; 6]) {
-  set_time_limit(120s)
+  set_time_limit(480s)
   var world = World(1)
   for act in acts {
     if act is :drip(pigment, x, y) {

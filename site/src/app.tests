@@ -287,6 +287,31 @@ test "switching the dripper off stops a rinse from taking the painter's specks" 
   expect in_jars(tab) == left
 }
 
+const too_wet = "The sheet is too wet. Let it dry, or blow on it."
+
+test "a drop that the sheet has no room for doesn't fall, and the page says why" {
+  set_time_limit(480s)
+  tab = fresh_sheet()
+  drip(tab, ["Azure"], 6400, 130, 150)
+  tap(tab, 510, 150)
+  wait(140ms)
+  expect in_jars(tab) == "593,560" and not tab.is_visible(too_wet)
+
+  tap(tab, 320, 150)
+  wait(140ms)
+  expect in_jars(tab) == "593,560"
+  expect tab.is_visible(too_wet)
+
+  drip(tab, ["Gold"], 2000, 320, 60)
+  wait(4s)
+  expect not tab.is_visible(too_wet)
+  for (jar, left) in [("Azure", "138,560"), ("Gold", "137,867")] {
+    tab.hover(jar)
+    wait(600ms)
+    expect tab.has_text(css(".floating-panel"), ": {left} in the jar")
+  }
+}
+
 test "with no pigment chosen, the tray says that the drop is clear" {
   tab = open_tab("/")
   tab.click("Rose")

@@ -4,7 +4,7 @@ import random { Rng }
 import ./pigment { Pigment }
 import ./point { Point }
 import ./sheet { Sheet, floating_on }
-import ./speck { Speck }
+import ./speck { Speck, tally }
 import ./water { Water }
 
 // About how far a drop will spread.
@@ -17,6 +17,7 @@ const middling_radius = 4000
 
 pub fn Recipe.drip(self, edit sheet: Sheet, at: Point, edit rng: Rng) {
   claim floating_on(sheet) <= floating_on(old sheet) + (old sheet).room_afloat()
+  claim identical(sheet, old sheet) or has_fallen_whole(self, old sheet, sheet)
 
   // It lands as a tall bead, which then spreads by itself.
   bead = Water.round(at, @radius * 3 / 5, @radius / 3)
@@ -37,6 +38,14 @@ pub fn Recipe.drip(self, edit sheet: Sheet, at: Point, edit rng: Rng) {
   prove specks.size * wanted <= wanted * allowed
   prove specks.size <= allowed
   sheet.place(bead, specks)
+}
+
+// There's one more drop, and it has all of each dose that the jars could supply.
+pub spec fn has_fallen_whole(recipe: Recipe, before: Sheet, after: Sheet) -> Bool {
+  after.drops.size == before.drops.size + 1 and every pigment: Pigment {
+    tally(after.drops[before.drops.size].specks, pigment)
+      == min(recipe.pigments.count_of(pigment) * recipe.dose_of(pigment), before.in_jar(pigment))
+  }
 }
 
 // Each pigment's share shrinks as more are mixed in, so that a rich mixture doesn't turn black.

@@ -5,7 +5,8 @@ shallows and pin the edge, until it snaps inward and starts another ring. Fine p
 farthest and leave rings, middling ones gather into spokes, and the coarsest clump into spots.
 
 - **Tap** to place a drop. On an old stain it lifts most of the specks and lays them down afresh.
-  If it touches another drop, the two run together.
+  If it touches another drop, the two run together. A drop that would put more than 80,000 specks
+  afloat doesn't fall, and for three seconds the page says that the sheet is too wet.
 - **Hold or drag** to blow warm air. That hurries the drying, drives back the nearest edge, and
   marbles the colors.
 - **Mix** the next drop from any of the six jars, or from none for clear water. Rest the pointer on
@@ -29,22 +30,19 @@ The spec doesn't settle these, so they're for the owner.
 1. **Should a painting be harder to lose?** A reload loses it, and so does one click on Fresh sheet,
    which on a phone is right beside Auto drip. While a lost GPU is away, the page says that it needs
    WebGPU, which invites a reload. It could save the stain, and ask before clearing it.
-2. **What should a drop do when 80,000 specks are afloat?** Three of the largest azure drops reach
-   that limit. The next comes out nearly clear and lifts next to nothing, with no word of why, though
-   the spec says that new drops lift the stain. The tray could say so, or the limit could be higher.
-3. **Should coarse specks pin the first ring?** Vermilion and indigo wedge too far in to grip the
+2. **Should coarse specks pin the first ring?** Vermilion and indigo wedge too far in to grip the
    edge, and viridian barely does. So such a drop first snaps when clear water would, and is only
    held as its edge passes over them. Grip could reach farther for larger specks.
-4. **Is it enough to keep the rule about grip on 128 rays?** In a puddle over about 15 mm across, a
+3. **Is it enough to keep the rule about grip on 128 rays?** In a puddle over about 15 mm across, a
    small deposit can lie between two rays, and the edge then slides past it. Each ray could feel its
    whole stretch of the edge.
-5. **Should a rinsed-out heap leave no trace?** The GPU's sums round on a dark pile. When all of an
+4. **Should a rinsed-out heap leave no trace?** The GPU's sums round on a dark pile. When all of an
    ordinary drop was rubbed out, no pixel was off by more than 5 in 255. With 16 indigo drops in one
    place, colored flecks stayed, as they do until the window is resized. Redrawing the whole stain
    after each soak would clear them, at the cost of a slow frame.
-6. **Is a slow puddle all right?** One of 80 of the largest drops takes three and a half minutes to
+5. **Is a slow puddle all right?** One of 80 of the largest drops takes three and a half minutes to
    dry in still air. Large puddles could evaporate faster.
-7. **Should the keyboard aim more finely?** An arrow key moves 0.8 mm, where a mouse can point
+6. **Should the keyboard aim more finely?** An arrow key moves 0.8 mm, where a mouse can point
    anywhere. Shift could make the steps smaller.
 
 ## The rules
@@ -105,8 +103,9 @@ These are only tested:
 
 - This is a painter's model, and doesn't solve the flow. The currents that make spokes and spots are
   given as patterns, and the finest specks are drawn larger than life.
-- The limit on floating specks is there to bound the work in a frame. Near the limit, drops come
-  out paler and lift less. At it, they're clear and lift nothing.
+- The limit on floating specks is there to bound the work in a frame. A drop falls at full
+  strength or not at all. A low jar counts only for what it can give, and clear water is never
+  refused. A refused tap leaves Auto drip as it was.
 - The painting survives a change of window size and a lost GPU, but not a reload.
 
 ## The code
@@ -124,4 +123,6 @@ The specks move on the CPU, as Wasm, so the state that's proved is the state tha
 
 The page uses Stet's look, icons and hover cards. It leaves out widgets/shortcuts, which runs a
 command for each press, because the keys here steer a pointer and have to know when Space is let go.
-It leaves out plain tooltips, which read their text only as they open.
+It leaves out plain tooltips, which read their text only as they open. It leaves out toasts for
+its notices, since a toast takes the taps that land on it, stays while the pointer is there, and
+can't be cleared by Fresh sheet.

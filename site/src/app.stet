@@ -32,11 +32,19 @@ task find_gpu {
   }
 }
 
+// The page shows the words for as long as this runs.
+action say_too_wet() {
+  restart if running
+
+  await sleep(3s)
+}
+
 task play {
   run while easel.canvas is some(canvas)
   restart on tray.sheets_used
 
   @picture = none
+  say_too_wet.stop()
   var world = World(Random.below(1 << 30)), last_count = -counting_gap_ms
 
   // Starting with a fraction of a step keeps the frames from wavering between no steps and two.
@@ -51,8 +59,7 @@ task play {
     if @has_gpu != true { continue }
 
     for at in taps {
-      world.drip(tray.recipe, at)
-      tray.stop_dripping()
+      if world.drip(tray.recipe, at) { tray.stop_dripping() } else { say_too_wet() }
     }
 
     while steps_due >= 1.0 {
@@ -102,6 +109,12 @@ view Page() {
       <p>"Tap to place a drop. Hold or drag to blow warm air."</p>
     </hgroup>
     <Tray/>
+    // A screen reader only hears of changes to a region that was already there.
+    <div class="notices" role="status">
+      if say_too_wet.running {
+        <p class="alert warning">"The sheet is too wet. Let it dry, or blow on it."</p>
+      }
+    </div>
     if @has_gpu == false { <p class="alert">"This page needs WebGPU."</p> }
   </main>
 }

@@ -1,4 +1,4 @@
-import test_tabs { BrowserTab, css, open_tab, wait }
+import test_tabs { BrowserTab, css, open_tab, role, wait }
 import ./viewing {
   bands, circle, color, drip, fresh_sheet, is_paper, look_after, move_away, open_page, regularity,
   row, tap, tint,
@@ -310,6 +310,60 @@ test "a drop that the sheet has no room for doesn't fall, and the page says why"
     wait(600ms)
     expect tab.has_text(css(".floating-panel"), ": {left} in the jar")
   }
+}
+
+// The drop has 47,923 specks, so there's no room for its like until a third of them have dried.
+fn sheet_with_a_rich_drop() -> BrowserTab {
+  tab = fresh_sheet()
+  drip(tab, ["Azure", "Rose", "Gold"], 6400, 130, 150)
+  tab
+}
+
+test "the words stay for three seconds after the last refusal, unless the sheet is changed" {
+  set_time_limit(480s)
+  tab = sheet_with_a_rich_drop()
+  tap(tab, 320, 150)
+  wait(2s)
+  tap(tab, 320, 150)
+  wait(2.8s)
+  expect tab.texts(role(:status)) == [too_wet]
+  wait(400ms)
+  expect tab.count(css("[role=status]:empty")) == 1
+
+  tap(tab, 320, 150)
+  wait(140ms)
+  expect tab.is_visible(too_wet)
+  tab.click("Fresh sheet")
+  wait(70ms)
+  expect not tab.is_visible(too_wet)
+}
+
+test "a refused tap doesn't switch the dripper off" {
+  set_time_limit(480s)
+  tab = open_page()
+  wait(2s)
+  left = in_jars(tab)
+  drip(tab, ["Azure", "Rose", "Gold"], 6400, 550, 80)
+  wait(300ms)
+  expect tab.is_visible(too_wet) and tab.is_checked("Auto drip") and in_jars(tab) == left
+}
+
+test "on a phone, the words are in view and clear of the rest, and a tap goes through them" {
+  set_time_limit(480s)
+  tab = sheet_with_a_rich_drop()
+  tab.resize(320, 600)
+  tap(tab, 160, 300)
+  wait(140ms)
+  words = tab.bounding_box(css(".notices p", text: too_wet))
+  expect words.x >= 0.0 and words.x + words.width <= 320.0 and words.y >= 0.0
+  expect [".caption", ".tray"].all(part => not words.overlaps(tab.bounding_box(css(part))))
+
+  // A drop of this size has 1,684 specks.
+  expect in_jars(tab) == "607,077"
+  tab.type("Drop size", "1200")
+  tap(tab, 160, (words.y + words.height / 2.0).to_int_clamped(0, 600))
+  wait(140ms)
+  expect tab.is_visible(too_wet) and in_jars(tab) == "605,393"
 }
 
 test "with no pigment chosen, the tray says that the drop is clear" {

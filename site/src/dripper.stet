@@ -71,10 +71,10 @@ pub fn Dripper.step(edit self, edit sheet: Sheet, shown: Vector, edit rng: Rng) 
 
   if opening.get(@opened) is some(next) {
     at = if shown.x >= shown.y { next.at } else { next.at.perpendicular() }
-    next.recipe.drip(edit sheet, Point.nearest(at), edit rng)
-    @opened += 1
+    if next.recipe.drip(edit sheet, Point.nearest(at), edit rng) { @opened += 1 }
   } else if sheet.afloat() < busy and plan(sheet, shown, edit rng) is some(next) {
-    next.recipe.drip(edit sheet, Point.nearest(next.at), edit rng)
+    // A sheet that isn't busy has room for any drop.
+    _ = next.recipe.drip(edit sheet, Point.nearest(next.at), edit rng)
     if next.recipe.pigments.is_empty() { @rinses.push(Point.nearest(next.at)) }
     @rinses.retain(center => sheet.drops.any(drop => drop.water.center == center))
   }

@@ -15,37 +15,41 @@ pub data Recipe { pigments: List<Pigment>, radius: Radius } where pigments.size 
 
 const middling_radius = 4000
 
-pub fn Recipe.drip(self, edit sheet: Sheet, at: Point, edit rng: Rng) {
+// Returns false, and changes nothing, if the sheet is too wet for the drop.
+pub fn Recipe.drip(self, edit sheet: Sheet, at: Point, edit rng: Rng) -> Bool {
+  claim result == fits(self, old sheet)
+  claim if result { has_fallen_whole(self, old sheet, sheet) } else { identical(sheet, old sheet) }
   claim floating_on(sheet) <= floating_on(old sheet) + (old sheet).room_afloat()
-  claim identical(sheet, old sheet) or has_fallen_whole(self, old sheet, sheet)
+
+  if Pigment.all.sum(pigment => @drawn_from(sheet, pigment)) > sheet.room_afloat() { return false }
 
   // It lands as a tall bead, which then spreads by itself.
   bead = Water.round(at, @radius * 3 / 5, @radius / 3)
-
-  // On a very wet sheet, the drop comes out paler.
-  wanted = @pigments.sum(pigment => @dose_of(pigment))
-  allowed = min(wanted, sheet.room_afloat())
   var specks = List<Speck>()
-  for index, pigment in @pigments {
-    invariant specks.size * wanted <= @pigments[..index].sum(it => @dose_of(it)) * allowed
-    invariant wanted > 0 or specks.is_empty()
-
-    for _ in 0..@dose_of(pigment) * allowed / wanted {
-      specks.push(speck_in(bead, pigment, edit rng))
-    }
+  for pigment in @pigments {
+    for _ in 0..@dose_of(pigment) { specks.push(speck_in(bead, pigment, edit rng)) }
   }
 
-  prove specks.size * wanted <= wanted * allowed
-  prove specks.size <= allowed
   sheet.place(bead, specks)
+  true
+}
+
+// A drop that takes no specks always fits.
+pub spec fn fits(recipe: Recipe, sheet: Sheet) -> Bool {
+  taken = Pigment.all.sum(pigment => recipe.drawn_from(sheet, pigment))
+  taken == 0 or floating_on(sheet) + taken <= 80_000
 }
 
 // There's one more drop, and it has all of each dose that the jars could supply.
 pub spec fn has_fallen_whole(recipe: Recipe, before: Sheet, after: Sheet) -> Bool {
   after.drops.size == before.drops.size + 1 and every pigment: Pigment {
-    tally(after.drops[before.drops.size].specks, pigment)
-      == min(recipe.pigments.count_of(pigment) * recipe.dose_of(pigment), before.in_jar(pigment))
+    tally(after.drops[before.drops.size].specks, pigment) == recipe.drawn_from(before, pigment)
   }
+}
+
+// How many specks the drop would take from this pigment's jar.
+fn Recipe.drawn_from(self, sheet: Sheet, pigment: Pigment) -> Int {
+  min(@pigments.count(mixed => mixed == pigment) * @dose_of(pigment), sheet.in_jar(pigment))
 }
 
 // Each pigment's share shrinks as more are mixed in, so that a rich mixture doesn't turn black.

@@ -6,7 +6,7 @@ import ./dripper { Dripper }
 import ./drop { Drop }
 import ./merging
 import ./pigment { Pigment }
-import ./pipette { Recipe }
+import ./pipette { Recipe, fits, has_fallen_whole }
 import ./point { Point, Vector }
 import ./scene { Dot, Scene, pack, too_many_drops }
 import ./sheet { Count, Sheet, floating_on, has_same_jars }
@@ -51,12 +51,19 @@ export fn World.new(seed: Int) -> World {
   World { sheet: Sheet(), rng: random.new(seed) }
 }
 
-export fn World.drip(edit self, recipe: Recipe, at: Point) {
+// Returns false if the sheet is too wet for the drop.
+export fn World.drip(edit self, recipe: Recipe, at: Point) -> Bool {
   claim never panics
   claim terminates
+  claim result == fits(recipe, old @sheet)
+  claim if result { has_fallen_whole(recipe, old @sheet, @sheet) }
+  claim if not result {
+    identical(@sheet, old @sheet) and identical(@dripper, old @dripper)
+  }
 
-  recipe.drip(edit @sheet, at, edit @rng)
+  if not recipe.drip(edit @sheet, at, edit @rng) { return false }
   @dripper.stand_aside()
+  true
 }
 
 // Gives the dripper its turn. `shown` is the width and height of the paper that's in view.

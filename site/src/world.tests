@@ -9,7 +9,7 @@ fn World.run(edit self, seconds: Int) {
 
 test "the scenes have each speck that settles, once" {
   var world = World(1)
-  world.drip(Recipe { pigments: [:rose], radius: 1200 }, Point { x: 0, y: 0 })
+  expect world.drip(Recipe { pigments: [:rose], radius: 1200 }, Point { x: 0, y: 0 })
   world.run(3)
   early = world.next_scene(false).settled
   world.run(20)
@@ -19,8 +19,8 @@ test "the scenes have each speck that settles, once" {
 
 test "a scene has each drop's own edge" {
   var world = World(1)
-  world.drip(Recipe { pigments: [], radius: 1500 }, Point { x: -5000, y: 100 })
-  world.drip(Recipe { pigments: [], radius: 2500 }, Point { x: 5000, y: 200 })
+  expect world.drip(Recipe { pigments: [], radius: 1500 }, Point { x: -5000, y: 100 })
+  expect world.drip(Recipe { pigments: [], radius: 2500 }, Point { x: 5000, y: 200 })
   world.run(1)
   scene = world.next_scene(each(false, true))
   expect scene.pools.map(pool => pool.center.to_f64())
@@ -34,12 +34,12 @@ test "a scene has each drop's own edge" {
 
 test "clear water lifts part of the stain under it, and lays it down somewhere else" {
   var world = World(1)
-  world.drip(Recipe { pigments: [:rose], radius: 1500 }, Point { x: 0, y: 0 })
+  expect world.drip(Recipe { pigments: [:rose], radius: 1500 }, Point { x: 0, y: 0 })
   world.run(20)
   before = copy world.sheet.stain.specks
   under = before.count(speck => speck.at.x > 900)
 
-  world.drip(Recipe { pigments: [], radius: 2000 }, Point { x: 2200, y: 0 })
+  expect world.drip(Recipe { pigments: [], radius: 2000 }, Point { x: 2200, y: 0 })
   world.run(30)
   after = world.sheet.stain.specks
   stayed = before.count(speck => speck.at.x > 900 and after.has(speck))
@@ -51,9 +51,9 @@ test "clear water lifts part of the stain under it, and lays it down somewhere e
 
 test "drops that spread into each other become one, with the specks of both" {
   var world = World(1)
-  world.drip(Recipe { pigments: [:rose], radius: 1500 }, Point { x: -1200, y: 0 })
-  world.drip(Recipe { pigments: [:gold], radius: 1500 }, Point { x: 9000, y: 0 })
-  world.drip(Recipe { pigments: [:azure], radius: 1500 }, Point { x: 1200, y: 0 })
+  expect world.drip(Recipe { pigments: [:rose], radius: 1500 }, Point { x: -1200, y: 0 })
+  expect world.drip(Recipe { pigments: [:gold], radius: 1500 }, Point { x: 9000, y: 0 })
+  expect world.drip(Recipe { pigments: [:azure], radius: 1500 }, Point { x: 1200, y: 0 })
   world.step(calm)
   expect world.sheet.drops.size == 3
 
@@ -65,7 +65,7 @@ test "drops that spread into each other become one, with the specks of both" {
 test "warm air dries the drop under it long before its twin" {
   var world = World(1)
   for x in [-5000, 5000] {
-    world.drip(Recipe { pigments: [:gold], radius: 2000 }, Point { x, y: 0 })
+    expect world.drip(Recipe { pigments: [:gold], radius: 2000 }, Point { x, y: 0 })
   }
 
   for _ in 0..5 * steps_per_second { world.step(Breeze { at: vec2(5000.0, 0.0), strength: 1.0 }) }
@@ -107,7 +107,7 @@ test "a rinse that the painter has dripped into is never drawn back up" {
   set_time_limit(480s)
   var world = crowded_world_with_a_rinse()
   gold = world.sheet.in_jar(:gold)
-  world.drip(Recipe { pigments: [:gold], radius: 2000 }, Point { x: 0, y: 0 })
+  expect world.drip(Recipe { pigments: [:gold], radius: 2000 }, Point { x: 0, y: 0 })
   for _ in 0..4 * steps_per_second {
     world.leave_alone(narrow_view)
     world.step(calm)
@@ -118,11 +118,12 @@ test "a rinse that the painter has dripped into is never drawn back up" {
 
 test "a flurry of the largest drops keeps to the limit on floating specks" {
   var world = World(1)
-  for _ in 0..6 {
-    world.drip(Recipe { pigments: Pigment.all, radius: 6400 }, Point { x: 0, y: 0 })
+  for tap in 0..6 {
+    has_fallen = world.drip(Recipe { pigments: Pigment.all, radius: 6400 }, Point { x: 0, y: 0 })
+    expect has_fallen == (tap < 2)
   }
 
-  expect 79_990 < world.sheet.afloat() <= 80_000
+  expect world.sheet.drops.map(drop => drop.specks.size) == [38_144, 38_144]
 }
 
 // These are near enough together for drops to meet, and some are at the paper's corner.
@@ -136,7 +137,7 @@ test "whatever the painter does, it all dries in the end" (acts: [Act; 6]) {
   var world = World(1)
   for act in acts {
     if act is :drip(pigment, x, y) {
-      world.drip(Recipe { pigments: [pigment], radius: 1200 }, place(x, y))
+      expect world.drip(Recipe { pigments: [pigment], radius: 1200 }, place(x, y))
     }
 
     air = if act is :blow(x, y) {
@@ -211,7 +212,7 @@ test "dozens of the largest drops empty a jar, run into one puddle, and dry" {
   var sitting = Sitting { world: World(1) }
   for k in 0..36 {
     at = Point { x: 6000 + k % 6 * 5000, y: k / 6 * 4000 }
-    sitting.world.drip(Recipe { pigments: [:indigo], radius: 6400 }, at)
+    expect sitting.world.drip(Recipe { pigments: [:indigo], radius: 6400 }, at)
     sitting.watch(2)
   }
 
@@ -220,7 +221,10 @@ test "dozens of the largest drops empty a jar, run into one puddle, and dry" {
   sitting.expect_dry_within(240)
 
   // An empty jar adds nothing to a mixture, and takes nothing from the rest of it.
-  sitting.world.drip(Recipe { pigments: [:gold, :indigo], radius: 2000 }, Point { x: 0, y: 0 })
+  expect sitting.world.drip(
+    Recipe { pigments: [:gold, :indigo], radius: 2000 },
+    Point { x: 0, y: 0 },
+  )
   counts = sitting.world.counts()
   expect counts.has(Count { pigment: :indigo, in_jar: 0, afloat: 0, dried: 25_000 })
   expect counts.has(Count { pigment: :gold, in_jar: 138_400, afloat: 1600, dried: 0 })
@@ -229,10 +233,12 @@ test "dozens of the largest drops empty a jar, run into one puddle, and dry" {
 test "a sheet at the limit lifts no more of its stain than there's room for" {
   set_time_limit(240s)
   var sitting = Sitting { world: World(1) }
-  sitting.world.drip(Recipe { pigments: [:vermilion], radius: 3000 }, Point { x: 0, y: 0 })
+  expect sitting.world.drip(Recipe { pigments: [:vermilion], radius: 3000 }, Point { x: 0, y: 0 })
   sitting.expect_dry_within(40)
-  for k in 0..4 {
-    sitting.world.drip(Recipe { pigments: Pigment.all, radius: 6400 }, Point { x: k * 900, y: 0 })
+
+  // These have 79,683 specks in all.
+  for k, radius in [6400, 5600, 3400, 1300] {
+    expect sitting.world.drip(Recipe { pigments: Pigment.all, radius }, Point { x: k * 900, y: 0 })
   }
 
   (room, dried) = (sitting.world.sheet.room_afloat(), sitting.world.sheet.stain.specks.size)
@@ -255,7 +261,10 @@ test "in a long sitting, no join loses ground, the picture keeps up, and it all 
     match rng.below(8) {
       0..=2 => {
         pigments = rng.sample([Pigment.viridian, :vermilion, :indigo], rng.below(3))
-        sitting.world.drip(Recipe { pigments, radius: rng.between(1200, 6400) }, Point.nearest(at))
+        expect sitting.world.drip(
+          Recipe { pigments, radius: rng.between(1200, 6400) },
+          Point.nearest(at),
+        )
       }
       3..=4 => {
         sweep = point.direction(rng.float() * 6.0) * 400.0

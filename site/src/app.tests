@@ -366,6 +366,26 @@ test "on a phone, the words are in view and clear of the rest, and a tap goes th
   expect tab.is_visible(too_wet) and in_jars(tab) == "605,393"
 }
 
+test "the page says so when the limit keeps a clear drop from lifting a stain, and not otherwise" {
+  set_time_limit(480s)
+  is_flooded = each(true, false)
+  tab = fresh_sheet()
+  drip(tab, ["Rose"], 2000, 540, 150)
+  wait(18s)
+  if is_flooded {
+    drip(tab, ["Azure", "Rose", "Gold"], 6400, 130, 150)
+    drip(tab, ["Azure"], 6400, 130, 150)
+    drip(tab, ["Azure"], 1300, 130, 150)
+    wait(70ms)
+    expect in_jars(tab) == "572,424"
+  }
+
+  expect not tab.is_visible(too_wet)
+  drip(tab, [], 4000, 540, 150)
+  wait(1s)
+  expect tab.is_visible(too_wet) == is_flooded
+}
+
 test "with no pigment chosen, the tray says that the drop is clear" {
   tab = open_tab("/")
   tab.click("Rose")

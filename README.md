@@ -6,7 +6,8 @@ farthest and leave rings, middling ones gather into spokes, and the coarsest clu
 
 - **Tap** to place a drop. On an old stain it lifts most of the specks and lays them down afresh.
   If it touches another drop, the two run together. A drop that would put more than 80,000 specks
-  afloat doesn't fall, and for three seconds the page says that the sheet is too wet.
+  afloat doesn't fall, and for three seconds the page says that the sheet is too wet. It says the
+  same when that limit keeps any drop from lifting the stain.
 - **Hold or drag** to blow warm air. That hurries the drying, drives back the nearest edge, and
   marbles the colors.
 - **Mix** the next drop from any of the six jars, or from none for clear water. Rest the pointer on

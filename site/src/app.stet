@@ -79,6 +79,7 @@ fn step(edit world: World) {
   easel.step_hand()
   if tray.drips_by_itself { world.leave_alone(easel.paper_shown()) }
   world.step(easel.hand.air)
+  if world.is_too_wet_to_lift() { say_too_wet() }
 }
 
 fn draw(canvas: HTMLCanvasElement, edit world: World, now: F64) {

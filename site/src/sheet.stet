@@ -139,7 +139,7 @@ pub fn Sheet.lift(edit self, dried: Size, index: Size) -> Bool {
   claim result == (@drops[index].water.depth_at(speck.at) >= speck.size)
   claim has_same_water(old @drops, @drops)
   claim changes_only(index, old @drops, @drops) and @jars == old @jars
-  claim floating_on(self) <= floating_on(old self) + 1
+  claim floating_on(self) == floating_on(old self) + if result { 1 } else { 0 }
   claim if not result { identical(self, old self) }
 
   // That one speck goes from the paper to the water, and no other is moved, made or lost.

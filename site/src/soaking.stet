@@ -9,30 +9,33 @@ pub const soaking_steps = 120
 // At each step the water tugs at one dried speck in this many, so a stain fades and doesn't vanish.
 const tugged = 45
 
-// Returns the specks that were lifted.
-pub fn soak(edit sheet: Sheet, index: Size, edit rng: Rng) -> List<Speck> {
+// `is_held_back` says that a speck came loose, and there was no room afloat for it.
+pub data Soaked { lifted: List<Speck>, is_held_back: Bool = false }
+
+pub fn soak(edit sheet: Sheet, index: Size, edit rng: Rng) -> Soaked {
   require index < sheet.drops.size
-  claim is_permutation(sheet.stain.specks + result, old sheet.stain.specks)
+  claim is_permutation(sheet.stain.specks + result.lifted, old sheet.stain.specks)
   claim floating_on(sheet) <= floating_on(old sheet) + (old sheet).room_afloat()
   claim has_same_jars(old sheet, sheet)
+  claim if result.is_held_back { floating_on(sheet) >= 80_000 }
 
   var lifted = List<Speck>()
-  if sheet.drops[index].age >= soaking_steps { return lifted }
+  if sheet.drops[index].age >= soaking_steps { return Soaked { lifted } }
 
   // Going backward, a lift never moves a speck that's still to be tried.
   (farthest, room) = (sheet.drops[index].water.farthest(), sheet.room_afloat())
   var dried = sheet.stain.specks.size - 1 - rng.below(tugged)
-  while dried >= 0 and lifted.size < room {
+  while dried >= 0 {
     speck = sheet.stain.specks[dried]
-    if is_loosened(speck, sheet.drops[index].water, farthest, edit rng)
-        and sheet.lift(dried, index) {
-      lifted.push(speck)
+    if is_loosened(speck, sheet.drops[index].water, farthest, edit rng) {
+      if lifted.size == room { return Soaked { lifted, is_held_back: true } }
+      if sheet.lift(dried, index) { lifted.push(speck) }
     }
 
     dried -= rng.between(1, 2 * tugged - 1)
   }
 
-  lifted
+  Soaked { lifted }
 }
 
 // Fine specks come up more easily than coarse ones, and those wedged at the edge stay there.

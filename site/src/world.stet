@@ -22,6 +22,7 @@ pub unique type World {
   sheet: Sheet,
   rng: Rng,
   dripper: Dripper = Dripper(),
+  was_lift_held_back: Bool = false,
   unseen: Scene = Scene {},
   sent: ProofOnly<Patches> = proof_only(Patches {}),
 }
@@ -112,16 +113,27 @@ export fn World.step(edit self, air: Breeze) {
   // Time and air take no pigment off the paper. Only the dripper's turn can do that.
   claim has_same_jars(old @sheet, @sheet)
 
+  @was_lift_held_back = false
   for index in 0..@sheet.drops.size { @soak(index) }
   while @touching_drops() is some((earlier, later)) { @join(earlier, later) }
   for index in 0..@sheet.drops.size { @dry(index, air) }
   @sheet.forget_dried_drops()
 }
 
+// Whether, in the last step, the limit on floating specks kept a drop from lifting one.
+export fn World.is_too_wet_to_lift(self) -> Bool {
+  claim never panics
+  claim terminates
+
+  @was_lift_held_back
+}
+
 fn World.soak(edit self, index: Size) {
   require index < @sheet.drops.size
 
-  @unseen.lifted.append(soaking.soak(edit @sheet, index, edit @rng).map(pack))
+  soaked = soaking.soak(edit @sheet, index, edit @rng)
+  @unseen.lifted.append(soaked.lifted.map(pack))
+  if soaked.is_held_back { @was_lift_held_back = true }
 }
 
 fn World.join(edit self, earlier: Size, later: Size) {

@@ -1,5 +1,6 @@
 import vectors { vec2 }
 import ./breeze { calm }
+import ./flooding { flood }
 import ./measuring { retreat }
 import ./water { Water, ray_count }
 
@@ -124,6 +125,28 @@ test "a flurry of the largest drops keeps to the limit on floating specks" {
   }
 
   expect world.sheet.drops.map(drop => drop.specks.size) == [38_144, 38_144]
+}
+
+test "at the limit, clear water falls, and is too wet to lift only if there's a stain under it" {
+  set_time_limit(240s)
+  (afloat, x) = each((80_000, 0), (80_000, 12_000), (0, 0))
+  var world = World(1), is_too_wet = false
+  expect world.drip(Recipe { pigments: [:rose], radius: 2000 }, Point { x: 0, y: 0 })
+  world.run(20)
+  dried = world.sheet.stain.specks.size
+  flood(edit world.sheet, :azure, afloat)
+
+  expect world.drip(Recipe { pigments: [], radius: 4000 }, Point { x, y: 0 })
+  for _ in 0..soaking.soaking_steps {
+    world.step(calm)
+    is_too_wet = is_too_wet or world.is_too_wet_to_lift()
+  }
+
+  left = world.sheet.stain.specks.size
+  expect is_too_wet == (afloat > 0 and x == 0)
+  expect if afloat > 0 { left == dried } else { left < dried / 4 }
+  world.step(calm)
+  expect not world.is_too_wet_to_lift()
 }
 
 // These are near enough together for drops to meet, and some are at the paper's corner.

@@ -63,3 +63,22 @@ test "wind drives back the edge that faces it, and not the far one" {
   expect next_reach(drop_of(400), Stain(), air, 64, false) == 4000
   expect next_reach(drop_of(400), deposit(), air, 0, false) == 4000
 }
+
+// Ten specks of 30 microns, whose grip is 49.
+fn deposit_at(at: Point) -> Stain {
+  var stain = Stain()
+  for _ in 0..10 {
+    stain.settle(Speck { pigment: :gold, size: 30, at }, Water.round(at, 900, 300))
+  }
+
+  stain
+}
+
+test "a deposit holds a wide puddle's edge, on a ray or to either side of it" {
+  puddle = Water.round(middle, 20_000, 1820)
+  at = Point.nearest(point.direction(each(0.0, 400.0, -400.0) / 20_000.0) * 20_000.0)
+  stain = deposit_at(at)
+  expect pull(puddle, calm, 0) == 40 and stain.grip_at(at) == 49
+  expect next_reach(puddle, stain, calm, 0, true) == 20_000
+  expect next_reach(puddle, stain, calm, 64, true) < 20_000
+}

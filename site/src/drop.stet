@@ -68,7 +68,7 @@ pub fn Drop.dry(edit self, edit stain: Stain, air: Breeze, loss: Size, moves: [M
   claim @water.center == old @water.center and @water.volume == max(old @water.volume - loss, 0)
   claim every ray in 0..ray_count {
     if @water.edge[ray] < (old @water).edge[ray] {
-      edge.pull(old @water, air, ray) > (old stain).grip_at((old @water).edge_point(ray))
+      edge.overcomes(edge.pull(old @water, air, ray), old stain, old @water, ray)
     }
   }
 

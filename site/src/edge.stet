@@ -2,7 +2,7 @@
 // until it tears free of the deposit, slides, and catches again.
 import shading { noise }
 import ./breeze { Breeze }
-import ./point { Point }
+import ./point { Point, is_between }
 import ./stain { Stain }
 import ./water { Ray, Reach, Water, directions, least_reach, most_reach }
 
@@ -39,12 +39,23 @@ pub fn paper_grip(at: Point, is_sliding: Bool) -> Int {
   (if is_sliding { tooth * 14 } else { 80 + tooth * 20 }).to_int_clamped(0, 100)
 }
 
+// The force exceeds the grip at every point of every piece of this ray's stretch of the edge.
+pub spec fn overcomes(force: Int, stain: Stain, water: Water, ray: Ray) -> Bool {
+  every piece in -water.pieces_beside(ray)..water.pieces_beside(ray) {
+    every at: Point {
+      if is_between(at, water.edge_beside(ray, piece), water.edge_beside(ray, piece + 1)) {
+        force > stain.grip_at(at)
+      }
+    }
+  }
+}
+
 // Where the edge is along this ray after one more step.
 pub fn next_reach(water: Water, stain: Stain, air: Breeze, ray: Ray, is_sliding: Bool) -> Reach {
   spec deposit_grip = stain.grip_at(water.edge_point(ray))
 
-  // An edge retreats only when its pull exceeds the deposit's grip.
-  claim if result < water.edge[ray] { pull(water, air, ray) > deposit_grip }
+  // An edge retreats only when its pull exceeds the grip of every deposit under it.
+  claim if result < water.edge[ray] { overcomes(pull(water, air, ray), stain, water, ray) }
 
   // It does retreat, if it has room to, once the pull is more than any paper could add to that.
   claim if pull(water, air, ray) > deposit_grip + 100 and water.edge[ray] > least_reach {

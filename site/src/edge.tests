@@ -1,3 +1,4 @@
+import math { tau }
 import vectors { vec2 }
 import ./breeze { calm }
 import ./speck { Speck }
@@ -81,4 +82,63 @@ test "a deposit holds a wide puddle's edge, on a ray or to either side of it" {
   expect pull(puddle, calm, 0) == 40 and stain.grip_at(at) == 49
   expect next_reach(puddle, stain, calm, 0, true) == 20_000
   expect next_reach(puddle, stain, calm, 64, true) < 20_000
+}
+
+type Width = Int where 300 <= it <= 60_000
+
+// How much farther each ray reaches than the last, in hundredths of this one's reach.
+type Lean = Int where -12 <= it <= 12
+type Nudge = Int where -300 <= it <= 300
+
+// A puddle whose edge runs evenly through this ray, on the paper, with a pull of about 40 there.
+fn leaning_puddle(ray: Ray, reach: Width, lean: Lean) -> Water {
+  edge: List<Reach> = List.filled_by(ray_count, other => {
+    apart = ((other - ray + 64).floor_mod(ray_count) - 64).clamp(-8, 8)
+    (reach + apart * (reach * lean / 100)).clamp(least_reach, most_reach)
+  })
+
+  center = Point.nearest(directions[ray] * (F64(reach) * -0.5))
+  mean_square = edge.sum(it => it * it) / ray_count
+  for height in reach / 25..reach {
+    water = Water(center, edge, height * mean_square)
+    if pull(water, calm, ray) <= 45 { return water }
+  }
+
+  panic("steep water has no pull")
+}
+
+// A ray's stretch of the edge as it's drawn, worked out without the pieces that next_reach uses.
+fn stretch_of(water: Water, ray: Ray) -> List<Point> {
+  List.filled_by(1001, k => {
+    aside = F64(k - 500) / 1000.0
+    neighbor = water.reach_of(if aside < 0.0 { ray - 1 } else { ray + 1 })
+    reach = F64(water.edge[ray]) + F64(neighbor - water.edge[ray]) * aside.abs()
+    way = point.direction((F64(ray) + aside) * tau / F64(ray_count))
+    Point.nearest(water.center.vector() + way * reach)
+  })
+}
+
+test "a ray is held by a deposit that grips anywhere on its stretch, and not by one well away" (
+  ray: Ray,
+  reach: Width,
+  lean: Lean,
+  across: Nudge,
+  down: Nudge,
+) {
+  set_time_limit(240s)
+  water = leaning_puddle(ray, reach, lean)
+  stretch = stretch_of(water, ray)
+  for k in 0..=10 {
+    at = Point.nearest(stretch[k * 100].vector() + vec2(F64(across), F64(down)))
+    stain = deposit_at(at)
+    is_held = next_reach(water, stain, calm, ray, true) == reach
+    if stretch.any(on => stain.grip_at(on) >= pull(water, calm, ray)) { expect is_held }
+  }
+
+  for side in [-1, 1] {
+    at = water.edge_point((ray + side).floor_mod(ray_count))
+    if stretch.all(on => (on.vector() - at.vector()).length() > 420.0) {
+      expect next_reach(water, deposit_at(at), calm, ray, true) < reach
+    }
+  }
 }

@@ -14,6 +14,13 @@ pub fn Point.nearest(to: Vector) -> Point { Point { x: on_paper(to.x), y: on_pap
 
 pub fn Point.vector(self) -> Vector { vectors.vec2(F64(@x), F64(@y)) }
 
+// Whether this is within a micron of the upright box that has these two corners. A piece of an edge
+// is so nearly straight that all of it lies between its ends in this sense.
+pub spec fn is_between(at: Point, from: Point, to: Point) -> Bool {
+  min(from.x, to.x) - 1 <= at.x <= max(from.x, to.x) + 1
+    and min(from.y, to.y) - 1 <= at.y <= max(from.y, to.y) + 1
+}
+
 pub fn direction(angle: F64) -> Vector { vectors.vec2(angle.cos(), angle.sin()) }
 
 fn on_paper(coordinate: F64) -> Coordinate {

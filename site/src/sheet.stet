@@ -125,7 +125,7 @@ pub fn Sheet.dry(edit self, index: Size, air: Breeze, loss: Size, moves: [Move])
 
   claim every ray in 0..ray_count {
     if @drops[index].water.edge[ray] < before.edge[ray] {
-      edge.pull(before, air, ray) > (old @stain).grip_at(before.edge_point(ray))
+      edge.overcomes(edge.pull(before, air, ray), old @stain, before, ray)
     }
   }
 

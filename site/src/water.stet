@@ -70,6 +70,20 @@ pub fn Water.edge_toward(self, bearing: F64) -> Vector {
 
 pub fn Water.edge_point(self, ray: Ray) -> Point { Point.nearest(@edge_at(ray)) }
 
+// A ray's stretch of the edge runs halfway to either neighbor. This many pieces on each side of
+// the ray make each one at most 100 microns long, however wide or jagged the water is.
+pub fn Water.pieces_beside(self, ray: Ray) -> Int {
+  climb = max((@reach_of(ray - 1) - @edge[ray]).abs(), (@reach_of(ray + 1) - @edge[ray]).abs()) / 2
+  ((@edge[ray] + climb) / 40 + climb) / 100 + 1
+}
+
+// Where the edge is, this many pieces round from the ray.
+pub fn Water.edge_beside(self, ray: Ray, pieces: Int) -> Point {
+  if pieces == 0 { return @edge_point(ray) }
+  bearing = F64(ray) + F64(pieces) / F64(2 * @pieces_beside(ray))
+  Point.nearest(@edge_toward(bearing.floor_mod(F64(ray_count))))
+}
+
 // The direction of (x, y), counted in rays. Every speck needs this twice at each step, so it's a
 // polynomial, which is good to a fiftieth of a ray and far quicker than atan2.
 pub fn bearing_of(x: F64, y: F64) -> F64 {

@@ -34,16 +34,13 @@ The spec doesn't settle these, so they're for the owner.
 2. **Should coarse specks pin the first ring?** Vermilion and indigo wedge too far in to grip the
    edge, and viridian barely does. So such a drop first snaps when clear water would, and is only
    held as its edge passes over them. Grip could reach farther for larger specks.
-3. **Is it enough to keep the rule about grip on 128 rays?** In a puddle over about 15 mm across, a
-   small deposit can lie between two rays, and the edge then slides past it. Each ray could feel its
-   whole stretch of the edge.
-4. **Should a rinsed-out heap leave no trace?** The GPU's sums round on a dark pile. When all of an
+3. **Should a rinsed-out heap leave no trace?** The GPU's sums round on a dark pile. When all of an
    ordinary drop was rubbed out, no pixel was off by more than 5 in 255. With 16 indigo drops in one
    place, colored flecks stayed, as they do until the window is resized. Redrawing the whole stain
    after each soak would clear them, at the cost of a slow frame.
-5. **Is a slow puddle all right?** One of 80 of the largest drops takes three and a half minutes to
+4. **Is a slow puddle all right?** One of 80 of the largest drops takes three and a half minutes to
    dry in still air. Large puddles could evaporate faster.
-6. **Should the keyboard aim more finely?** An arrow key moves 0.8 mm, where a mouse can point
+5. **Should the keyboard aim more finely?** An arrow key moves 0.8 mm, where a mouse can point
    anywhere. Shift could make the steps smaller.
 
 ## The rules
@@ -57,8 +54,10 @@ These are proved.
    it settles in drying or in a join, it settles where it was floating, and its own drop covered it
    there just before. Drying leaves as many specks of each size as there were (`Drop`, `Sheet`,
    `Sheet.dry` and `Sheet.join`).
-3. **As a drop dries, its edge retreats only where its pull exceeds the deposit's grip.** That holds
-   on each of the 128 rays along which an edge is measured (`edge.next_reach` and `Sheet.dry`). The
+3. **As a drop dries, its edge retreats only where its pull exceeds the deposit's grip.** An edge is
+   measured along 128 rays, and each answers for its stretch of the edge, halfway to either
+   neighbor. A ray retreats only when its pull exceeds the grip at every point between the ends of
+   each of the pieces that its stretch is cut into (`edge.next_reach` and `Sheet.dry`). The
    piles from which grip is worked out are exactly the specks that lie there, and a pile of 250 µm
    under the edge has at least half the greatest grip (`Stain`). Only drying and joining move an
    edge, and a drop is forgotten only once it has no depth left (`Sheet`).
@@ -84,6 +83,8 @@ These are only tested:
 
 - That those formulas are sensible: water is deepest in the middle and ends at its edge, thinner
   water pulls harder, and a larger deposit grips harder, from any side.
+- That the pieces of a stretch cover all of it, on edges of any width and shape, and that a deposit
+  well away from a stretch doesn't hold it.
 - That a join takes in the rest of each old edge, between those points, to within a micron. That's
   tried on round, jagged and already joined drops, and on the half-dried and blown ones of long
   sittings. Nothing proved limits how much dry paper a join wets, and one test looks at its neck.
@@ -107,6 +108,10 @@ These are only tested:
 - The limit on floating specks is there to bound the work in a frame. A drop falls at full
   strength or not at all. A low jar counts only for what it can give, and clear water is never
   refused. A refused tap leaves Auto drip as it was.
+- An edge runs smoothly from one ray to the next. So when a deposit holds one ray and its neighbor
+  retreats, the edge between them still tilts, and over the deposit it moves by up to half as much
+  as that neighbor. Grip is worked out in cells 125 µm wide, from the nine around a point, and an
+  edge that overhangs the paper feels what lies at the paper's nearest border.
 - The painting survives a change of window size and a lost GPU, but not a reload.
 
 ## The code

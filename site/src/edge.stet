@@ -50,23 +50,42 @@ pub spec fn overcomes(force: Int, stain: Stain, water: Water, ray: Ray) -> Bool 
   }
 }
 
+// A ray answers for its whole stretch of the edge, so it's held by the hardest grip on that.
+fn grip_on(stain: Stain, water: Water, ray: Ray) -> Int {
+  claim overcomes(result + 1, stain, water, ray)
+
+  pieces = water.pieces_beside(ray)
+  var hardest = 0, from = water.edge_beside(ray, -pieces)
+  for piece in -pieces..pieces {
+    to = water.edge_beside(ray, piece + 1)
+    hardest = max(hardest, stain.grip_between(from, to))
+    from = to
+  }
+
+  hardest
+}
+
 // Where the edge is along this ray after one more step.
 pub fn next_reach(water: Water, stain: Stain, air: Breeze, ray: Ray, is_sliding: Bool) -> Reach {
-  spec deposit_grip = stain.grip_at(water.edge_point(ray))
-
   // An edge retreats only when its pull exceeds the grip of every deposit under it.
   claim if result < water.edge[ray] { overcomes(pull(water, air, ray), stain, water, ray) }
 
   // It does retreat, if it has room to, once the pull is more than any paper could add to that.
-  claim if pull(water, air, ray) > deposit_grip + 100 and water.edge[ray] > least_reach {
+  claim if pull(water, air, ray) > grip_on(stain, water, ray) + 100
+      and water.edge[ray] > least_reach {
     result < water.edge[ray]
   }
 
   (reach, at, inward) = (water.edge[ray], water.edge_point(ray), pull(water, air, ray))
-  (excess, drag) = (inward - stain.grip_at(at), paper_grip(at, true))
+  (hold, drag) = (paper_grip(at, is_sliding), paper_grip(at, true))
 
-  // Once the edge has broken free, only the paper's drag is left to slow it, so it snaps inward.
-  if excess > paper_grip(at, is_sliding) { return max(reach - stride(excess - drag), least_reach) }
+  // Most of the time the paper alone holds the edge, and there's no need to look for deposits.
+  if inward > hold {
+    excess = inward - grip_on(stain, water, ray)
+
+    // Once it has broken free, only the paper's drag is left to slow it, so it snaps inward.
+    if excess > hold { return max(reach - stride(excess - drag), least_reach) }
+  }
 
   // Dry paper is much harder to wet than to leave, which gives each drop its uneven outline.
   outward = -inward - drag * 7

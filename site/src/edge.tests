@@ -142,3 +142,20 @@ test "a ray is held by a deposit that grips anywhere on its stretch, and not by 
     }
   }
 }
+
+test "however jagged the edge, all of a stretch lies between the ends of its short pieces" (
+  ray: Ray,
+  reaches: [Reach; 3],
+) {
+  edge: List<Reach> =
+    List.filled_by(ray_count, other => reaches[(other - ray + 1).floor_mod(128) % 3])
+  water = Water(Point.nearest(directions[ray] * (F64(reaches[1]) * -0.5)), edge, 9_000_000_000)
+  pieces = water.pieces_beside(ray)
+  for k, on in stretch_of(water, ray) {
+    piece = min(k * 2 * pieces / 1000 - pieces, pieces - 1)
+    (from, to) = (water.edge_beside(ray, piece), water.edge_beside(ray, piece + 1))
+    expect min(from.x, to.x) - 1 <= on.x <= max(from.x, to.x) + 1
+    expect min(from.y, to.y) - 1 <= on.y <= max(from.y, to.y) + 1
+    expect (to.vector() - from.vector()).length() < 103.0
+  }
+}

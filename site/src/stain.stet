@@ -1,6 +1,6 @@
 // The specks that have dried on the paper, and the grip that they have on a drop's edge.
 import ./pigment { Pigment }
-import ./point { Point, paper_reach }
+import ./point { Point, is_between, paper_reach }
 import ./speck { Speck, tally }
 import ./water { Water }
 
@@ -8,6 +8,9 @@ import ./water { Water }
 const cell_width = 125
 const cells_across = 2 * paper_reach / cell_width
 const cell_count = cells_across * cells_across
+
+// A row or a column of cells.
+type Line = Int where 0 <= it < cells_across
 
 pub type Stain { pub readonly specks: List<Speck>, piles: List<Int> } where piles.size == cell_count
   // Each pile is exactly the specks that lie in its cell, with their sizes added up.
@@ -59,10 +62,31 @@ pub fn Stain.grip_at(self, at: Point) -> Int {
   // A real deposit always has a hold, or the rule about retreating would be an empty one.
   claim if pile_of(@specks, cell_of(at.x, at.y)) >= 250 { result >= 45 }
 
+  @grip_in(line_of(at.x), line_of(at.y))
+}
+
+// The hardest that it holds an edge anywhere between these points.
+pub fn Stain.grip_between(self, from: Point, to: Point) -> Int {
+  claim 0 <= result < greatest_grip
+  claim every at: Point {
+    if is_between(at, from, to) { @grip_at(at) <= result }
+  }
+
+  var hardest = 0
+  for row in line_of(min(from.y, to.y) - 1)..=line_of(max(from.y, to.y) + 1) {
+    for column in line_of(min(from.x, to.x) - 1)..=line_of(max(from.x, to.x) + 1) {
+      hardest = max(hardest, @grip_in(column, row))
+    }
+  }
+
+  hardest
+}
+
+fn Stain.grip_in(self, column: Line, row: Line) -> Int {
   var nearby = 0
-  for row in -1..=1 {
-    for column in -1..=1 {
-      nearby += @piles[cell_of(at.x + column * cell_width, at.y + row * cell_width)]
+  for down in -1..=1 {
+    for across in -1..=1 {
+      nearby += @piles[nearest_line(row + down) * cells_across + nearest_line(column + across)]
     }
   }
 
@@ -75,6 +99,8 @@ const half_grip_pile = 250
 
 fn cell_of(x: Int, y: Int) -> Int { line_of(y) * cells_across + line_of(x) }
 
-fn line_of(coordinate: Int) -> Int {
+fn line_of(coordinate: Int) -> Line {
   (coordinate.clamp(-paper_reach, paper_reach - 1) + paper_reach) / cell_width
 }
+
+fn nearest_line(line: Int) -> Line { line.clamp(0, cells_across - 1) }

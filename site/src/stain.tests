@@ -32,3 +32,9 @@ test "a speck that's lifted takes its grip with it" {
   expect stain.lift(0).at == here
   expect stain.specks.size == 2 and stain.pile_at(here) == 100 and stain.grip_at(here) == 25
 }
+
+test "the grip between two points is the hardest there, even if it only clips a cell's corner" {
+  stain = heap_of(5)
+  expect stain.grip_between(Point { x: 700, y: -460 }, Point { x: 770, y: -530 }) == 45
+  expect stain.grip_between(Point { x: 760, y: -460 }, Point { x: 830, y: -530 }) == 0
+}

@@ -75,6 +75,18 @@ test "warm air dries the drop under it long before its twin" {
   expect world.sheet.drops.size == 1
 }
 
+test "a drop of the starting size dries in 20 to 25 seconds" {
+  set_time_limit(240s)
+  seed = each(1, 2, 3)
+  var world = World(seed)
+  at = Point { x: seed * 3100 - 6000, y: seed * 1700 }
+  expect world.drip(Recipe { pigments: [:rose, :indigo], radius: 3200 }, at)
+  world.run(20)
+  expect world.sheet.drops.size == 1
+  world.run(5)
+  expect world.sheet.drops.is_empty()
+}
+
 // So little paper is in view that the dripper has no room for a second drop beside a wet one.
 const narrow_view = vec2(4000.0, 4000.0)
 

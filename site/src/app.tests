@@ -1,7 +1,7 @@
-import test_tabs { BrowserTab, css, open_tab, role, wait }
+import test_tabs { BrowserTab, TestColor, becomes_true, css, open_tab, role, wait }
 import ./viewing {
-  bands, circle, color, drip, fresh_sheet, is_paper, look_after, move_away, open_page, regularity,
-  row, tap, tint,
+  bands, circle, color, difference, drip, fresh_sheet, is_paper, look_after, move_away, open_page,
+  regularity, row, tap, tint,
 }
 
 with test_tabs
@@ -199,8 +199,7 @@ test "a clear drop is seen to lift a rim, and the painting outlives a lost GPU" 
   expect row(tab, 330, 390, 150).all(is_paper)
 }
 
-test "the spot that's left by a flurry of indigo drops is indigo all through" {
-  set_time_limit(480s)
+fn sheet_with_an_indigo_heap() -> BrowserTab {
   tab = fresh_sheet()
   drip(tab, ["Indigo"], 1200, 320, 150)
   for _ in 0..15 {
@@ -210,7 +209,40 @@ test "the spot that's left by a flurry of indigo drops is indigo all through" {
 
   move_away(tab)
   look_after(tab, 25s)
+  tab
+}
+
+test "the spot that's left by a flurry of indigo drops is indigo all through" {
+  set_time_limit(480s)
+  tab = sheet_with_an_indigo_heap()
   expect row(tab, 318, 322, 150).all(seen => seen.r < 100 and seen.b > seen.g + 40)
+}
+
+fn heap_pixels(tab: BrowserTab) -> List<TestColor> {
+  List.filled_by(61, k => row(tab, 290, 351, 120 + k)).flatten()
+}
+
+test "a heap that has been washed three times looks as a fresh drawing of it does" {
+  set_time_limit(900s)
+  tab = sheet_with_an_indigo_heap()
+  expect totals(tab).contains(" 0 afloat")
+
+  // Every frame is drawn from here on.
+  for _ in 0..3 {
+    drip(tab, [], 3200, 320, 150)
+    tab.pointer_down()
+    wait(1s)
+    expect becomes_true(15s, () => totals(tab).contains(" 0 afloat"))
+    wait(1s)
+    tab.pointer_up()
+  }
+
+  move_away(tab)
+  wait(2s)
+  washed = heap_pixels(tab)
+  look_after(tab, 70ms)
+  fresh = heap_pixels(tab)
+  expect List.filled_by(fresh.size, k => difference(washed[k], fresh[k])).max() is some(0..=5)
 }
 
 fn totals(tab: BrowserTab) -> Text { tab.texts(css(".totals")).join("") }

@@ -46,6 +46,10 @@ pub fn tint(tab: BrowserTab, x: Int, y: Int) -> TestColor {
   }
 }
 
+pub fn difference(one: TestColor, other: TestColor) -> Int {
+  max((one.r - other.r).abs(), max((one.g - other.g).abs(), (one.b - other.b).abs()))
+}
+
 pub fn is_paper(seen: TestColor) -> Bool { seen.r > 235 and seen.g > 230 and 215 < seen.b < seen.r }
 
 pub fn tap(tab: BrowserTab, x: Int, y: Int) {

@@ -6,6 +6,7 @@ import site
 import ./cursor { Cursor }
 import ./easel { Easel }
 import ./picture { Picture }
+import ./scene { Gap, longest_gap }
 import ./tray { Tray }
 import ./world { World, steps_per_second }
 
@@ -54,6 +55,7 @@ task play {
 
     // Steps are all the same length. A hidden tab gets no frames, so the gap is limited.
     steps_due = min(steps_due + (now - last_frame) / 1000.0 * F64(steps_per_second), 4.25)
+    gap = (now - last_frame).ceil().to_int_clamped(0, longest_gap)
     last_frame = now
     taps = easel.take_taps()
     if @has_gpu != true { continue }
@@ -67,7 +69,7 @@ task play {
       steps_due -= 1.0
     }
 
-    draw(canvas, edit world, now)
+    draw(canvas, edit world, now, gap)
     if not taps.is_empty() or now - last_count >= counting_gap_ms {
       tray.show(world.counts())
       last_count = now
@@ -82,12 +84,12 @@ fn step(edit world: World) {
   if world.is_too_wet_to_lift() { say_too_wet() }
 }
 
-fn draw(canvas: HTMLCanvasElement, edit world: World, now: F64) {
+fn draw(canvas: HTMLCanvasElement, edit world: World, now: F64, gap: Gap) {
   graphics.resize_to_display(canvas)
   is_fresh = @picture?.fits(canvas) != true
   if is_fresh { @picture = Picture(canvas) }
   if @picture is some(picture) {
-    picture.draw(canvas, world.next_scene(is_fresh), cursor_at(now))
+    picture.draw(canvas, world.next_scene(is_fresh, gap), cursor_at(now))
   }
 }
 

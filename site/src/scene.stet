@@ -15,6 +15,10 @@ pub data Scene {
   rims: List<Rim> = [],
 }
 
+// The milliseconds since the last scene. A longer pause, as in a hidden tab, counts as the longest.
+pub const longest_gap = 500
+pub type Gap = Int where 0 <= it <= longest_gap
+
 // A drop's water. Its edge is in the scene's rims, one for each ray, from `first_rim` on.
 pub data Pool { center: Vec2, radius: F32, farthest: F32, first_rim: u32 }
 

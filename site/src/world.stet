@@ -8,7 +8,7 @@ import ./merging
 import ./pigment { Pigment }
 import ./pipette { Recipe, fits, has_fallen_whole }
 import ./point { Point, Vector }
-import ./scene { Dot, Scene, pack, too_many_drops }
+import ./scene { Dot, Gap, Scene, pack, too_many_drops }
 import ./sheet { Count, Sheet, floating_on, has_same_jars }
 import ./soaking
 import ./speck { Speck }
@@ -27,16 +27,23 @@ pub unique type World {
   sent: ProofOnly<Patches> = proof_only(Patches {}),
 }
   // No change to the stain goes unreported, and none is reported twice.
-  claim adds_up_to(patched(@sent, @unseen), @sheet.stain.specks)
+  claim adds_up_to(patched(@sent, @unseen, 0), @sheet.stain.specks)
   claim @unseen.afloat.is_empty()
+  // A GPU's sums round, so rubbing out may leave a trace. With one more gap, this is three seconds.
+  claim @sent.smudged_for <= 2500
   // This limits the work in a frame.
   claim floating_on(@sheet) <= 80_000
 
 // The specks that a picture has been told to draw and to rub out, since it was bare paper.
-spec data Patches { drawn: List<Dot> = [], rubbed_out: List<Dot> = [] }
+// `smudged_for` counts the milliseconds since the first was rubbed out.
+spec data Patches { drawn: List<Dot> = [], rubbed_out: List<Dot> = [], smudged_for: Int = 0 }
 
-spec fn patched(patches: Patches, scene: Scene) -> Patches {
-  Patches { drawn: patches.drawn + scene.settled, rubbed_out: patches.rubbed_out + scene.lifted }
+spec fn patched(patches: Patches, scene: Scene, gap: Int) -> Patches {
+  Patches {
+    drawn: patches.drawn + scene.settled,
+    rubbed_out: patches.rubbed_out + scene.lifted,
+    smudged_for: if patches.rubbed_out.is_empty() { 0 } else { patches.smudged_for + gap },
+  }
 }
 
 spec fn adds_up_to(patches: Patches, specks: [Speck]) -> Bool {
@@ -87,10 +94,10 @@ export fn World.counts(self) -> List<Count> {
 }
 
 // If the picture `is_fresh`, it has only bare paper, and so it's given the whole stain.
-export fn World.next_scene(edit self, is_fresh: Bool) -> Scene {
+export fn World.next_scene(edit self, is_fresh: Bool, gap: Gap) -> Scene {
   claim never panics except [too_many_drops]
   claim terminates
-  claim @sent == patched(if is_fresh { Patches {} } else { old @sent }, result)
+  claim @sent == patched(if is_fresh { Patches {} } else { old @sent }, result, gap)
   claim adds_up_to(@sent, @sheet.stain.specks)
   claim result.afloat == @sheet.drops.flat_map(drop => drop.specks.map(pack))
   claim identical(@sheet, old @sheet)
@@ -102,7 +109,7 @@ export fn World.next_scene(edit self, is_fresh: Bool) -> Scene {
 
   var scene = replace(edit @unseen, Scene {})
   for drop in @sheet.drops { scene.add(drop) }
-  @sent = proof_only(patched(@sent, scene))
+  @sent = proof_only(patched(@sent, scene, gap))
   scene
 }
 

@@ -12,10 +12,10 @@ test "the scenes have each speck that settles, once" {
   var world = World(1)
   expect world.drip(Recipe { pigments: [:rose], radius: 1200 }, Point { x: 0, y: 0 })
   world.run(3)
-  early = world.next_scene(false).settled
+  early = world.next_scene(false, 17).settled
   world.run(20)
   expect early.size > 0
-    and early + world.next_scene(false).settled == world.sheet.stain.specks.map(pack)
+    and early + world.next_scene(false, 17).settled == world.sheet.stain.specks.map(pack)
 }
 
 test "a scene has each drop's own edge" {
@@ -23,7 +23,7 @@ test "a scene has each drop's own edge" {
   expect world.drip(Recipe { pigments: [], radius: 1500 }, Point { x: -5000, y: 100 })
   expect world.drip(Recipe { pigments: [], radius: 2500 }, Point { x: 5000, y: 200 })
   world.run(1)
-  scene = world.next_scene(each(false, true))
+  scene = world.next_scene(each(false, true), 17)
   expect scene.pools.map(pool => pool.center.to_f64())
     == [vec2(-5000.0, 100.0), vec2(5000.0, 200.0)]
   for index, pool in scene.pools {
@@ -224,7 +224,7 @@ fn Sitting.measure_next_join(edit self) {
 
 fn Sitting.draw(edit self, is_fresh: Bool) {
   if is_fresh { @picture = Map() }
-  scene = @world.next_scene(is_fresh)
+  scene = @world.next_scene(is_fresh, 67)
   for dot in scene.settled { @picture.get_or_insert(dot, 0) += 1 }
   for dot in scene.lifted { @picture.get_or_insert(dot, 0) -= 1 }
   @lifted += scene.lifted.size

@@ -34,13 +34,9 @@ The spec doesn't settle these, so they're for the owner.
 2. **Should coarse specks pin the first ring?** Vermilion and indigo wedge too far in to grip the
    edge, and viridian barely does. So such a drop first snaps when clear water would, and is only
    held as its edge passes over them. Grip could reach farther for larger specks.
-3. **Should a rinsed-out heap leave no trace?** The GPU's sums round on a dark pile. When all of an
-   ordinary drop was rubbed out, no pixel was off by more than 5 in 255. With 16 indigo drops in one
-   place, colored flecks stayed, as they do until the window is resized. Redrawing the whole stain
-   after each soak would clear them, at the cost of a slow frame.
-4. **Is a slow puddle all right?** One of 80 of the largest drops takes three and a half minutes to
+3. **Is a slow puddle all right?** One of 80 of the largest drops takes three and a half minutes to
    dry in still air. Large puddles could evaporate faster.
-5. **Should the keyboard aim more finely?** An arrow key moves 0.8 mm, where a mouse can point
+4. **Should the keyboard aim more finely?** An arrow key moves 0.8 mm, where a mouse can point
    anywhere. Shift could make the steps smaller.
 
 ## The rules
@@ -70,6 +66,8 @@ These are proved.
    Time and warm air never move a speck to or from a jar (`World.step`).
 6. **The scenes add up to the stain.** The specks that they've said to draw, less those to rub out,
    are exactly the dried ones. Each scene also has exactly the floating ones (`World.next_scene`).
+   Within three seconds of a speck being rubbed out, the scenes replace the picture with one that's
+   begun from bare paper after the lift, so long as there are two frames a second (`World`).
 7. **At most 80,000 specks float at once** (`World`).
 8. **Each of the page's six calls into the world ends, and doesn't panic,** short of running out of
    memory. There are three exceptions, which no sitting could reach: a drop that's wet for 38 million
@@ -97,8 +95,8 @@ These are only tested:
   fingers.
 - What's shown. The page's tests run the shaders, and look for paper, tinted water, floating specks,
   a reflection, a shadow, rings, spokes, spots, warm air, the next drop's outline and a lifted rim.
-  They also read the tray's figures. Rubbing out is compared with a fresh drawing only on one drop's
-  rim. That a deep pile keeps its color is tested on the GPU for indigo, and on a model of its
+  They also read the tray's figures. A lifted rim and a washed heap of indigo are compared with a
+  fresh drawing. That a deep pile keeps its color is tested on the GPU for indigo, and on a model of its
   16-bit sums for every pigment.
 
 ## What was decided
@@ -112,6 +110,8 @@ These are only tested:
   retreats, the edge between them still tilts, and over the deposit it moves by up to half as much
   as that neighbor. Grip is worked out in cells 125 µm wide, from the nine around a point, and an
   edge that overhangs the paper feels what lies at the paper's nearest border.
+- A lifted speck is rubbed out at once, which can leave a fleck on a dark pile. So the whole stain
+  is then drawn again out of sight, spread over a second's frames, and swapped in.
 - The painting survives a change of window size and a lost GPU, but not a reload.
 
 ## The code
@@ -122,7 +122,7 @@ It's all in site/src, and lengths are in microns. Start with world.stet, which t
 |-|-|
 | The rules | sheet, drop, edge, stain, water, speck, pigment, point |
 | What proposes changes to the sheet | currents, eddies, breeze, soaking, merging, pipette, dripper |
-| Drawing | scene, picture, paper, ink, lens, cursor, camera |
+| Drawing | scene, drafting, picture, paper, ink, lens, cursor, camera |
 | The page | app, easel, hand, tray |
 
 The specks move on the CPU, as Wasm, so the state that's proved is the state that's drawn from.

@@ -88,7 +88,7 @@ fn draw(canvas: HTMLCanvasElement, edit world: World, now: F64, gap: Gap) {
   graphics.resize_to_display(canvas)
   is_fresh = @picture?.fits(canvas) != true
   if is_fresh { @picture = Picture(canvas) }
-  if @picture is some(picture) {
+  if edit @picture is some(picture) {
     picture.draw(canvas, world.next_scene(is_fresh, gap), cursor_at(now))
   }
 }

@@ -219,7 +219,7 @@ test "the spot that's left by a flurry of indigo drops is indigo all through" {
 }
 
 fn heap_pixels(tab: BrowserTab) -> List<TestColor> {
-  List.filled_by(61, k => row(tab, 290, 351, 120 + k)).flatten()
+  List.filled_by(101, k => row(tab, 270, 371, 100 + k)).flatten()
 }
 
 test "a heap that has been washed three times looks as a fresh drawing of it does" {
@@ -238,7 +238,7 @@ test "a heap that has been washed three times looks as a fresh drawing of it doe
   }
 
   move_away(tab)
-  wait(2s)
+  wait(1.7s)
   washed = heap_pixels(tab)
   look_after(tab, 70ms)
   fresh = heap_pixels(tab)

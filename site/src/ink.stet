@@ -10,7 +10,8 @@ import ./scene { Dot, Unpacked, unpack }
 pub const haze_shrink = 4
 
 // What a speck absorbs is rounded to a whole number of levels. A texture adds those exactly, up to
-// a very dark color, so drawing a speck again with a negative strength rubs it out.
+// a very dark color, so drawing a speck again with a negative strength rubs it out. What that
+// leaves on a darker pile is cleared by the next draft.
 const levels: F32 = 200
 
 // What one level is stored as. A texture's 16-bit floats can't overflow if each speck adds less

@@ -12,7 +12,22 @@ import ./scene { Dot, Scene }
 
 const plain = Sampler { repeats: false, mipmaps: false }
 
-pub type Picture { camera: Camera2d, paper: Texture, grains: Texture, haze: Texture }
+pub type Picture { camera: Camera2d, paper: Texture, stain: Layer, draft: Layer }
+
+// What some dried specks absorb.
+type Layer { grains: Texture, haze: Texture }
+
+fn Layer.new(width: Extent, height: Extent) -> Layer {
+  Layer {
+    grains: blank(width, height),
+    haze: blank(extent(width / haze_shrink), extent(height / haze_shrink)),
+  }
+}
+
+fn Layer.clear(self) {
+  @grains.redraw(transparent, (edit _) => {})
+  @haze.redraw(transparent, (edit _) => {})
+}
 
 pub fn Picture.new(canvas: HTMLCanvasElement) -> Picture {
   (width, height) = (extent(canvas.width), extent(canvas.height))
@@ -22,35 +37,42 @@ pub fn Picture.new(canvas: HTMLCanvasElement) -> Picture {
     pass.fill(pixel => paper.color_at(pixel.position_2d()))
   }, sampler: plain)
 
-  Picture {
-    camera: view,
-    paper: bare,
-    grains: blank(width, height),
-    haze: blank(extent(width / haze_shrink), extent(height / haze_shrink)),
-  }
+  Picture { camera: view, paper: bare, stain: Layer(width, height), draft: Layer(width, height) }
 }
 
 pub fn Picture.fits(self, canvas: HTMLCanvasElement) -> Bool {
   @paper.width == extent(canvas.width) and @paper.height == extent(canvas.height)
 }
 
-fn Picture.stain(self, specks: [Dot], strength: F32) {
+fn Picture.keep_up(edit self, scene: Scene) {
+  @add(@stain, scene.settled, 1)
+  @add(@stain, scene.lifted, -1)
+  if scene.draft == :absent { return }
+
+  @add(@draft, scene.drafted, 1)
+  @add(@draft, scene.lifted, -1)
+  if scene.draft == :finished {
+    swap(edit @stain, edit @draft)
+    @draft.clear()
+  }
+}
+
+fn Picture.add(self, layer: Layer, specks: [Dot], strength: F32) {
   if specks.is_empty() { return }
   dots = gpu.Buffer.of(specks)
-  @grains.redraw(none, (edit pass) => {
+  layer.grains.redraw(none, (edit pass) => {
     pass.camera = @camera
     ink.draw_grains(edit pass, dots, @pixel_size(), strength)
   })
 
-  @haze.redraw(none, (edit pass) => {
+  layer.haze.redraw(none, (edit pass) => {
     pass.camera = @camera
     ink.draw_haze(edit pass, dots, 220, strength * 0.2)
   })
 }
 
-pub fn Picture.draw(self, canvas: HTMLCanvasElement, scene: Scene, cursor: Cursor) {
-  @stain(scene.settled, 1)
-  @stain(scene.lifted, -1)
+pub fn Picture.draw(edit self, canvas: HTMLCanvasElement, scene: Scene, cursor: Cursor) {
+  @keep_up(scene)
 
   var frame = Frame.new(canvas)
   afloat = gpu.Buffer.of(scene.afloat)
@@ -59,7 +81,8 @@ pub fn Picture.draw(self, canvas: HTMLCanvasElement, scene: Scene, cursor: Curso
     ink.draw_grains(edit pass, afloat, @pixel_size(), 0.6)
   })
 
-  wet_haze = frame.render_to_texture(@haze.width, @haze.height, transparent, (edit pass) => {
+  (width, height) = (@stain.haze.width, @stain.haze.height)
+  wet_haze = frame.render_to_texture(width, height, transparent, (edit pass) => {
     pass.camera = @camera
     ink.draw_haze(edit pass, afloat, 520, 0.8)
   })
@@ -92,7 +115,8 @@ fn Picture.draw_cursor(self, edit pass: RenderPass, cursor: Cursor) {
 
 // The paper's color under its stain, and under whatever floats above that.
 fn Picture.painted(self, uv: Vec2, afloat: Rgba) -> Rgb {
-  @paper.sample(uv).rgb() * ink.transmitted(@grains.sample(uv) + @haze.sample(uv) + afloat)
+  dried = @stain.grains.sample(uv) + @stain.haze.sample(uv)
+  @paper.sample(uv).rgb() * ink.transmitted(dried + afloat)
 }
 
 fn Picture.pixel_size(self) -> F32 { @camera.size.y / F32(@paper.height) }

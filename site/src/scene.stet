@@ -7,13 +7,18 @@ import ./speck { Speck }
 import ./water { ray_count }
 
 // `settled` and `lifted` have the specks that the stain has gained and lost since the last scene.
+// If there's a draft, it gains `drafted` and loses `lifted`. A finished one replaces the picture.
 pub data Scene {
   settled: List<Dot> = [],
   lifted: List<Dot> = [],
+  draft: Draft = :absent,
+  drafted: List<Dot> = [],
   afloat: List<Dot> = [],
   pools: List<Pool> = [],
   rims: List<Rim> = [],
 }
+
+pub type Draft = absent | under_way | finished
 
 // The milliseconds since the last scene. A longer pause, as in a hidden tab, counts as the longest.
 pub const longest_gap = 500

@@ -2,6 +2,7 @@
 import random { Rng }
 import ./breeze { Breeze }
 import ./currents
+import ./drafting { Drafter, drafting_time }
 import ./dripper { Dripper }
 import ./drop { Drop }
 import ./merging
@@ -24,32 +25,65 @@ pub unique type World {
   dripper: Dripper = Dripper(),
   was_lift_held_back: Bool = false,
   unseen: Scene = Scene {},
-  sent: ProofOnly<Patches> = proof_only(Patches {}),
+  drafter: Drafter = Drafter(),
+  sent: ProofOnly<Layers> = proof_only(Layers {}),
 }
   // No change to the stain goes unreported, and none is reported twice.
-  claim adds_up_to(patched(@sent, @unseen, 0), @sheet.stain.specks)
-  claim @unseen.afloat.is_empty()
+  claim adds_up_to(patched(@sent.shown, @unseen.settled, @unseen.lifted, 0), @sheet.stain.specks)
+  claim @unseen.afloat.is_empty() and @unseen.draft == :absent
   // A GPU's sums round, so rubbing out may leave a trace. With one more gap, this is three seconds.
-  claim @sent.smudged_for <= 2500
+  claim @sent.shown.smudged_for <= 2500
+  claim is_on_course(@drafter, @sent)
   // This limits the work in a frame.
   claim floating_on(@sheet) <= 80_000
 
-// The specks that a picture has been told to draw and to rub out, since it was bare paper.
+// The stain as it's shown, and the hidden draft that's to replace it.
+spec data Layers { shown: Patches = Patches {}, draft: Patches = Patches {} }
+
+// The specks that a layer has been told to draw and to rub out, since it was bare paper.
 // `smudged_for` counts the milliseconds since the first was rubbed out.
 spec data Patches { drawn: List<Dot> = [], rubbed_out: List<Dot> = [], smudged_for: Int = 0 }
 
-spec fn patched(patches: Patches, scene: Scene, gap: Int) -> Patches {
+// What a picture does with a scene.
+spec fn after_scene(layers: Layers, scene: Scene, gap: Int) -> Layers {
+  shown = patched(layers.shown, scene.settled, scene.lifted, gap)
+  draft = patched(layers.draft, scene.drafted, scene.lifted, gap)
+  match scene.draft {
+    :absent => Layers { shown, draft: layers.draft }
+    :under_way => Layers { shown, draft }
+    :finished => Layers { shown: draft }
+  }
+}
+
+spec fn patched(patches: Patches, drawn: [Dot], rubbed_out: [Dot], gap: Int) -> Patches {
   Patches {
-    drawn: patches.drawn + scene.settled,
-    rubbed_out: patches.rubbed_out + scene.lifted,
+    drawn: patches.drawn + drawn,
+    rubbed_out: patches.rubbed_out + rubbed_out,
     smudged_for: if patches.rubbed_out.is_empty() { 0 } else { patches.smudged_for + gap },
   }
 }
 
-spec fn adds_up_to(patches: Patches, specks: [Speck]) -> Bool {
-  every dot: Dot {
-    patches.drawn.count_of(dot) - patches.rubbed_out.count_of(dot) == specks.map(pack).count_of(dot)
+// A smudged picture has a draft under way, which will match it and be finished in time.
+spec fn is_on_course(drafter: Drafter, sent: Layers) -> Bool {
+  (shown, draft) = (sent.shown, sent.draft)
+  if drafter.time_left == 0 {
+    return shown.rubbed_out.is_empty() and draft == Patches {} and not drafter.is_smudged
   }
+
+  drafter.is_smudged == not draft.rubbed_out.is_empty()
+    and 0 <= draft.smudged_for <= drafting_time - drafter.time_left
+    and 0 <= shown.smudged_for <= 2500 - drafter.time_left
+    and every dot: Dot {
+      showing(draft, dot) + drafter.to_draw.count_of(dot) == showing(shown, dot)
+    }
+}
+
+spec fn showing(patches: Patches, dot: Dot) -> Int {
+  patches.drawn.count_of(dot) - patches.rubbed_out.count_of(dot)
+}
+
+spec fn adds_up_to(patches: Patches, specks: [Speck]) -> Bool {
+  every dot: Dot { showing(patches, dot) == specks.map(pack).count_of(dot) }
 }
 
 export fn World.new(seed: Int) -> World {
@@ -97,19 +131,21 @@ export fn World.counts(self) -> List<Count> {
 export fn World.next_scene(edit self, is_fresh: Bool, gap: Gap) -> Scene {
   claim never panics except [too_many_drops]
   claim terminates
-  claim @sent == patched(if is_fresh { Patches {} } else { old @sent }, result, gap)
-  claim adds_up_to(@sent, @sheet.stain.specks)
+  claim @sent == after_scene(if is_fresh { Layers {} } else { old @sent }, result, gap)
+  claim adds_up_to(@sent.shown, @sheet.stain.specks)
   claim result.afloat == @sheet.drops.flat_map(drop => drop.specks.map(pack))
   claim identical(@sheet, old @sheet)
 
   if is_fresh {
-    @sent = proof_only(Patches {})
+    @sent = proof_only(Layers {})
+    @drafter = Drafter()
     @unseen = Scene { settled: @sheet.stain.specks.map(pack) }
   }
 
   var scene = replace(edit @unseen, Scene {})
   for drop in @sheet.drops { scene.add(drop) }
-  @sent = proof_only(patched(@sent, scene, gap))
+  @drafter.advance(edit scene, @sheet.stain.specks, gap)
+  @sent = proof_only(after_scene(@sent, scene, gap))
   scene
 }
 

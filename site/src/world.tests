@@ -1,6 +1,6 @@
 import vectors { vec2 }
 import ./breeze { calm }
-import ./flooding { flood }
+import ./flooding { drain, flood }
 import ./measuring { retreat }
 import ./water { Water, ray_count }
 
@@ -189,13 +189,24 @@ test "whatever the painter does, it all dries in the end" (acts: [Act; 6]) {
   expect world.counts().all(count => count.in_jar + count.dried == count.pigment.supply)
 }
 
-// A world, with a picture that's patched from its scenes as the page's is. The picture says how
-// many times each speck has been drawn and not rubbed out. With `tends_rinse`, the dripper has its
-// turns until the sheet is dry.
+// This says how many times each speck has been drawn and not rubbed out. `smudged_at` is when the
+// first was rubbed out, in milliseconds.
+type Layer { counts: Map<Dot, Int> = Map(), smudged_at: Int? = none }
+
+fn Layer.patch(edit self, drawn: [Dot], rubbed_out: [Dot], now: Int) {
+  for dot in drawn { @counts.get_or_insert(dot, 0) += 1 }
+  for dot in rubbed_out { @counts.get_or_insert(dot, 0) -= 1 }
+  if @smudged_at is none and not rubbed_out.is_empty() { @smudged_at = now }
+}
+
+// A world, with a picture that's patched from its scenes as the page's is. With `tends_rinse`, the
+// dripper has its turns until the sheet is dry.
 unique type Sitting {
   world: World,
   tends_rinse: Bool = false,
-  picture: Map<Dot, Int> = Map(),
+  picture: Layer = Layer {},
+  draft: Layer = Layer {},
+  now: Int = 0,
   joins: Int = 0,
   lifted: Int = 0,
 }
@@ -223,15 +234,18 @@ fn Sitting.measure_next_join(edit self) {
 }
 
 fn Sitting.draw(edit self, is_fresh: Bool) {
-  if is_fresh { @picture = Map() }
+  @now += 67
+  expect @now - (@picture.smudged_at else @now) <= 3000
+  if is_fresh { (@picture, @draft) = (Layer {}, Layer {}) }
   scene = @world.next_scene(is_fresh, 67)
-  for dot in scene.settled { @picture.get_or_insert(dot, 0) += 1 }
-  for dot in scene.lifted { @picture.get_or_insert(dot, 0) -= 1 }
+  @picture.patch(scene.settled, scene.lifted, @now)
+  if scene.draft != :absent { @draft.patch(scene.drafted, scene.lifted, @now) }
+  if scene.draft == :finished { @picture = replace(edit @draft, Layer {}) }
   @lifted += scene.lifted.size
 }
 
 fn Sitting.shows_the_stain(self) -> Bool {
-  var extra = copy @picture
+  var extra = copy @picture.counts
   for speck in @world.sheet.stain.specks { extra.get_or_insert(pack(speck), 0) -= 1 }
   extra.all((_, count) => count == 0)
 }
@@ -318,4 +332,40 @@ test "in a long sitting, no join loses ground, the picture keeps up, and it all 
 
   sitting.expect_dry_within(180)
   expect sitting.joins >= 10 and sitting.lifted > 1000
+}
+
+test "a painter who never stops washing doesn't keep a smudged picture from being replaced" {
+  set_time_limit(240s)
+  var sitting = Sitting { world: World(1) }
+  expect sitting.world.drip(Recipe { pigments: [:rose], radius: 3000 }, Point { x: 0, y: 0 })
+  sitting.expect_dry_within(30)
+  for _ in 0..12 {
+    expect sitting.world.drip(Recipe { pigments: [], radius: 2400 }, Point { x: 0, y: 0 })
+    sitting.watch(10)
+    expect sitting.shows_the_stain()
+  }
+
+  expect sitting.lifted > 5000
+}
+
+test "even a stain of every speck is drawn afresh in order, and a little at a time" {
+  set_time_limit(240s)
+  var world = World(1), drafts = List<List<Dot>>(), draft = List<Dot>()
+  for pigment in Pigment.all { drain(edit world.sheet, pigment, 1000) }
+  expect world.drip(Recipe { pigments: [:rose], radius: 1200 }, Point { x: 0, y: 0 })
+  world.run(15)
+  expect world.next_scene(true, 17).settled.size == 649_960
+
+  expect world.drip(Recipe { pigments: [], radius: 2000 }, Point { x: 0, y: 0 })
+  for frame in 0..5 * steps_per_second {
+    world.step(calm)
+    scene = world.next_scene(false, 17)
+    expect scene.drafted.size < 15_000
+    if frame > soaking.soaking_steps + 2 * steps_per_second { expect scene.draft == :absent }
+    draft.extend(scene.drafted)
+    if scene.draft == :finished { drafts.push(replace(edit draft, [])) }
+  }
+
+  last = drafts.last() else panic("a lift begins a draft")
+  expect last.size > 649_000 and world.sheet.stain.specks.map(pack).starts_with(last)
 }

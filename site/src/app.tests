@@ -441,6 +441,24 @@ test "the page says what it is and what to do" {
     == ["What the Drop Leaves", "Tap to place a drop. Hold or drag to blow warm air."]
 }
 
-test "a browser without WebGPU is told so" {
-  expect open_tab("/").is_visible("This page needs WebGPU.")
+const needs_gpu = "This page needs WebGPU."
+const waiting = "Waiting for the graphics to come back. Keep this page open."
+
+test "a browser without WebGPU is told so" { expect open_tab("/").is_visible(needs_gpu) }
+
+test "while its GPU is away, the page asks to be kept open, and then shows the same stain" {
+  set_time_limit(480s)
+  tab = fresh_sheet()
+  drip(tab, ["Rose"], 2000, 320, 150)
+  move_away(tab)
+  look_after(tab, 18s)
+  before = row(tab, 270, 370, 150)
+  expect not before.all(is_paper)
+
+  tab.lose_gpu(missing_for: 10s)
+  wait(5s)
+  expect tab.is_visible(waiting) and not tab.is_visible(needs_gpu)
+  wait(7.2s)
+  expect not tab.is_visible(waiting) and not tab.is_visible(needs_gpu)
+  expect row(tab, 270, 370, 150) == before
 }

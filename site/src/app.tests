@@ -462,3 +462,24 @@ test "while its GPU is away, the page asks to be kept open, and then shows the s
   expect not tab.is_visible(waiting) and not tab.is_visible(needs_gpu)
   expect row(tab, 270, 370, 150) == before
 }
+
+test "through outages of any length, a page that has had a GPU only ever says that it's waiting" {
+  set_time_limit(480s)
+  tab = fresh_sheet()
+  always(
+    () => not tab.is_visible(needs_gpu),
+    () => {
+      for seconds in [1, 3, 20, 2] {
+        expect tab.texts(role(:status)).all(words => words.is_empty())
+        tab.lose_gpu(missing_for: 1s * seconds)
+        for half in 0..seconds * 2 {
+          wait(450ms)
+          expect tab.texts(role(:status)) == [waiting]
+          if half == 9 { tab.click("Fresh sheet") }
+        }
+
+        expect becomes_true(5s, () => not tab.is_visible(waiting))
+      }
+    },
+  )
+}

@@ -29,8 +29,7 @@ stet prove
 The spec doesn't settle these, so they're for the owner.
 
 1. **Should a painting be harder to lose?** A reload loses it, and so does one click on Fresh sheet,
-   which on a phone is right beside Auto drip. While a lost GPU is away, the page says that it needs
-   WebGPU, which invites a reload. It could save the stain, and ask before clearing it.
+   which on a phone is right beside Auto drip. It could save the stain, and ask before clearing it.
 2. **Should coarse specks pin the first ring?** Vermilion and indigo wedge too far in to grip the
    edge, and viridian barely does. So such a drop first snaps when clear water would, and is only
    held as its edge passes over them. Grip could reach farther for larger specks.
@@ -112,7 +111,9 @@ These are only tested:
   edge that overhangs the paper feels what lies at the paper's nearest border.
 - A lifted speck is rubbed out at once, which can leave a fleck on a dark pile. So the whole stain
   is then drawn again out of sight, spread over a second's frames, and swapped in.
-- The painting survives a change of window size and a lost GPU, but not a reload.
+- The painting survives a change of window size and a lost GPU, but not a reload. While the GPU is
+  away, nothing dries, taps place no drops, and the page asks to be kept open. Only a browser that
+  never had one is told that the page needs WebGPU.
 
 ## The code
 

@@ -30,5 +30,3 @@ canvas:focus-visible { outline-offset: -3px; }
 /* And under a notice. */
 .notices { position: fixed; inset: 5.5rem 1rem auto; display: grid; gap: 0.5rem; justify-items: center; pointer-events: none; }
 .notices .alert { margin: 0; font-size: 1rem; box-shadow: 0 4px 18px #3a2c1833; }
-
-main > .alert { position: fixed; inset: 40% 0 auto; width: fit-content; margin: auto; }

@@ -13,7 +13,10 @@ import ./world { World, steps_per_second }
 // Tens of thousands of specks move at every step, which Wasm does several times as quickly.
 const config = site.Config { wasm: ["site/src/world"] }
 
-var has_gpu: Bool? = none
+// A GPU that's `away` has been here before, and one that's `missing` never has.
+type GpuState = starting | ready | away | missing
+
+var gpu_state = GpuState.starting
 var picture: Picture? = none
 
 // Counting every speck takes a while, and nobody could read the figures any faster than this.
@@ -22,11 +25,13 @@ const counting_gap_ms = 250.0
 // A browser may take its GPU away, as after a long sleep, and then have none for a while.
 task find_gpu {
   loop {
-    @has_gpu = await gpu.start()
-    if @has_gpu == true {
+    if await gpu.start() {
+      @gpu_state = :ready
       await gpu.lost()
-      @has_gpu = none
+      @gpu_state = :away
       @picture = none
+    } else if @gpu_state == :starting {
+      @gpu_state = :missing
     }
 
     await sleep(2s)
@@ -57,8 +62,11 @@ task play {
     steps_due = min(steps_due + (now - last_frame) / 1000.0 * F64(steps_per_second), 4.25)
     gap = (now - last_frame).ceil().to_int_clamped(0, longest_gap)
     last_frame = now
+
+    // An early tap is kept, since the page can't yet say why it wouldn't fall.
+    if @gpu_state == :starting { continue }
     taps = easel.take_taps()
-    if @has_gpu != true { continue }
+    if @gpu_state != :ready { continue }
 
     for at in taps {
       if world.drip(tray.recipe, at) { tray.stop_dripping() } else { say_too_wet() }
@@ -114,10 +122,13 @@ view Page() {
     <Tray/>
     // A screen reader only hears of changes to a region that was already there.
     <div class="notices" role="status">
+      if @gpu_state == :missing { <p class="alert">"This page needs WebGPU."</p> }
+      if @gpu_state == :away {
+        <p class="alert">"Waiting for the graphics to come back. Keep this page open."</p>
+      }
       if say_too_wet.running {
         <p class="alert warning">"The sheet is too wet. Let it dry, or blow on it."</p>
       }
     </div>
-    if @has_gpu == false { <p class="alert">"This page needs WebGPU."</p> }
   </main>
 }

@@ -84,7 +84,10 @@ These are only tested:
   well away from a stretch doesn't hold it.
 - That a join takes in the rest of each old edge, between those points, to within a micron. That's
   tried on round, jagged and already joined drops, and on the half-dried and blown ones of long
-  sittings. Nothing proved limits how much dry paper a join wets, and one test looks at its neck.
+  sittings.
+- That a join of two round drops wets at most a tenth more paper than they covered. Every pair of
+  sizes on the slider is tried barely touching, which wets the most, and others at any overlap.
+  Nothing limits how much a join of other shapes wets.
 - That the world hands the sheet the painter's air, joins the drops that touch, and packs each speck
   so that it can be read back.
 - Long sittings, with an empty jar, a sheet at the limit, and a puddle of 36 of the largest drops.

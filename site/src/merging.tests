@@ -1,4 +1,6 @@
-import ./measuring { retreat }
+import ./pipette
+import ./point
+import ./measuring { area, area_of_both, retreat }
 
 type Radius = Int where 200 <= it <= 7000
 type Offset = Int where -7000 <= it <= 7000
@@ -60,4 +62,39 @@ test "two drops side by side join into a long shape with a narrow neck" {
   expect both.center == Point { x: 0, y: 0 }
   expect both.edge[0] == 3950 and both.edge[ray_count / 2] == 3950
   expect both.edge[ray_count / 4] < 700
+}
+
+// How many times as much paper two round drops wet once they've joined.
+fn spread_by_join(first: Reach, second: Reach, offset: Vector) -> F64 {
+  at = Point.nearest(offset)
+  both = joined(drop_at(0, 0, first), drop_at(at.x, at.y, second))
+  area(both) / area_of_both(F64(first), F64(second), at.vector().length())
+}
+
+test "the largest drop and the smallest wet little more paper when they join" {
+  expect spread_by_join(6400, 1200, point.direction(0.0) * 7500.0) <= 1.1
+}
+
+// The most is wetted when drops barely touch, since the neck is then all new.
+test "a join of any two sizes on the slider wets at most a tenth more paper" {
+  set_time_limit(240s)
+  for first in 1200..=6400 by 100 {
+    for second in 1200..=6400 by 100 {
+      offset = point.direction(F64(first + 7 * second)) * F64(first + second - 10)
+      expect (first, second, spread_by_join(first, second, offset) <= 1.1) == (first, second, true)
+    }
+  }
+}
+
+type Percent = Int where 0 <= it <= 100
+type Degrees = Int where 0 <= it < 360
+
+test "so does one at any overlap, from any side" (
+  first: pipette.Radius,
+  second: pipette.Radius,
+  apart: Percent,
+  side: Degrees,
+) {
+  offset = point.direction(F64(side).to_radians()) * F64((first + second) * apart / 100)
+  expect 0.999 < spread_by_join(first, second, offset) <= 1.1
 }

@@ -26,17 +26,9 @@ stet prove
 
 ## Open questions
 
-The spec doesn't settle these, so they're for the owner.
-
-1. **Should a painting be harder to lose?** A reload loses it, and so does one click on Fresh sheet,
-   which on a phone is right beside Auto drip. It could save the stain, and ask before clearing it.
-2. **Should coarse specks pin the first ring?** Vermilion and indigo wedge too far in to grip the
-   edge, and viridian barely does. So such a drop first snaps when clear water would, and is only
-   held as its edge passes over them. Grip could reach farther for larger specks.
-3. **Is a slow puddle all right?** One of 80 of the largest drops takes three and a half minutes to
-   dry in still air. Large puddles could evaporate faster.
-4. **Should the keyboard aim more finely?** An arrow key moves 0.8 mm, where a mouse can point
-   anywhere. Shift could make the steps smaller.
+**Should a painting be harder to lose?** A reload loses it, and so does one click on Fresh sheet,
+which on a phone is right beside Auto drip. The page could save the stain, and ask before clearing
+it. The owner has left this for a later ticket.
 
 ## The rules
 
@@ -114,6 +106,10 @@ These are only tested:
   edge that overhangs the paper feels what lies at the paper's nearest border.
 - A lifted speck is rubbed out at once, which can leave a fleck on a dark pile. So the whole stain
   is then drawn again out of sight, spread over a second's frames, and swapped in.
+- Coarse specks needn't pin the first ring. Vermilion and indigo wedge too far in to grip the edge,
+  and viridian barely does, so such a drop first snaps when clear water would.
+- A huge puddle may dry slowly. One of 80 of the largest drops takes about three and a half minutes.
+- An arrow key moves the aim 0.8 mm.
 - The painting survives a change of window size and a lost GPU, but not a reload. While the GPU is
   away, nothing dries, taps place no drops, and the page asks to be kept open. Only a browser that
   never had one is told that the page needs WebGPU.

@@ -3,7 +3,7 @@
 import shading { noise }
 import ./breeze { Breeze }
 import ./point { Point, is_between }
-import ./stain { Stain }
+import ./stain { Stain, greatest_grip }
 import ./water { Ray, Reach, Water, directions, least_reach, most_reach }
 
 // Forces are measured as the water's slope is, in parts of 2000. At this slope there's no pull.
@@ -52,7 +52,7 @@ pub spec fn overcomes(force: Int, stain: Stain, water: Water, ray: Ray) -> Bool 
 
 // A ray answers for its whole stretch of the edge, so it's held by the hardest grip on that.
 fn grip_on(stain: Stain, water: Water, ray: Ray) -> Int {
-  claim overcomes(result + 1, stain, water, ray)
+  claim 0 <= result < greatest_grip and overcomes(result + 1, stain, water, ray)
 
   pieces = water.pieces_beside(ray)
   var hardest = 0, from = water.edge_beside(ray, -pieces)

@@ -4,7 +4,7 @@ import random { Rng }
 import ./pigment { Pigment }
 import ./point { Point }
 import ./sheet { Sheet, floating_on }
-import ./speck { Speck, tally }
+import ./speck { Speck, tallies_add_up, tally }
 import ./water { Water }
 
 // About how far a drop will spread.
@@ -26,11 +26,29 @@ pub fn Recipe.drip(self, edit sheet: Sheet, at: Point, edit rng: Rng) -> Bool {
   // It lands as a tall bead, which then spreads by itself.
   bead = Water.round(at, @radius * 3 / 5, @radius / 3)
   var specks = List<Speck>()
-  for pigment in @pigments {
-    for _ in 0..@dose_of(pigment) { specks.push(speck_in(bead, pigment, edit rng)) }
+  for index, pigment in @pigments {
+    invariant every other: Pigment {
+      tally(specks, other) == @pigments[..index].count(mixed => mixed == other) * @dose_of(other)
+    }
+
+    for made in 0..@dose_of(pigment) {
+      invariant every other: Pigment {
+        tally(specks, other)
+          == @pigments[..index].count(mixed => mixed == other) * @dose_of(other)
+            + if other == pigment { made } else { 0 }
+      }
+
+      specks.push(speck_in(bead, pigment, edit rng))
+    }
+  }
+
+  prove every speck in specks { bead.depth_at(speck.at) >= speck.size }
+  prove every pigment: Pigment {
+    min(tally(specks, pigment), sheet.in_jar(pigment)) == @drawn_from(sheet, pigment)
   }
 
   sheet.place(bead, specks)
+  proof tallies_add_up(sheet.drops[sheet.drops.size - 1].specks)
   true
 }
 
@@ -60,11 +78,16 @@ fn Recipe.dose_of(self, pigment: Pigment) -> Int {
 }
 
 fn speck_in(bead: Water, pigment: Pigment, edit rng: Rng) -> Speck {
+  proved require 200 <= bead.height <= 1_000_000
+  claim result.pigment == pigment and bead.depth_at(result.at) >= result.size
+
   size = pigment.smallest + rng.below(pigment.largest - pigment.smallest + 1)
 
   // It starts well inside the part of the bead that's deep enough for it.
   deep_share = 1.0 - F64(size) / F64(bead.height)
   distance = (rng.float() * deep_share).sqrt() * bead.radius * 0.95
   at = Point.nearest(bead.center.vector() + point.direction(rng.float() * tau) * distance)
-  Speck { pigment, size, at }
+
+  // The sheet would leave a speck in its jar, if rounding ever took it into the shallows.
+  Speck { pigment, size, at: if bead.depth_at(at) >= size { at } else { bead.center } }
 }

@@ -100,6 +100,14 @@ pub fn Sheet.place(edit self, take water: Water, wanted: [Speck]) {
   claim identical(@stain, old @stain)
   claim identical(@drops[old @drops.size].water, water)
   claim floating_on(self) <= floating_on(old self) + wanted.size
+  claim floating_on(self) == floating_on(old self) + @drops[old @drops.size].specks.size
+  spec covers_all = every speck in wanted { (old water).depth_at(speck.at) >= speck.size }
+  claim every pigment: Pigment {
+    if covers_all {
+      tally(@drops[old @drops.size].specks, pigment)
+        == min(tally(wanted, pigment), (old self).in_jar(pigment))
+    }
+  }
 
   var drop = Drop(water)
   for speck in wanted {

@@ -72,9 +72,21 @@ pub fn Stain.grip_between(self, from: Point, to: Point) -> Int {
     if is_between(at, from, to) { @grip_at(at) <= result }
   }
 
+  (left, right) = (line_of(min(from.x, to.x) - 1), line_of(max(from.x, to.x) + 1))
+  (top, bottom) = (line_of(min(from.y, to.y) - 1), line_of(max(from.y, to.y) + 1))
   var hardest = 0
-  for row in line_of(min(from.y, to.y) - 1)..=line_of(max(from.y, to.y) + 1) {
-    for column in line_of(min(from.x, to.x) - 1)..=line_of(max(from.x, to.x) + 1) {
+  for row in top..=bottom {
+    invariant every y in top..row {
+      every x in left..=right { @grip_in(x, y) <= hardest }
+    }
+
+    for column in left..=right {
+      invariant every y in top..row {
+        every x in left..=right { @grip_in(x, y) <= hardest }
+      }
+
+      invariant every x in left..column { @grip_in(x, row) <= hardest }
+
       hardest = max(hardest, @grip_in(column, row))
     }
   }
@@ -83,6 +95,9 @@ pub fn Stain.grip_between(self, from: Point, to: Point) -> Int {
 }
 
 fn Stain.grip_in(self, column: Line, row: Line) -> Int {
+  claim 0 <= result < greatest_grip
+  claim if @piles[row * cells_across + column] >= 250 { result >= 45 }
+
   var nearby = 0
   for down in -1..=1 {
     for across in -1..=1 {
@@ -94,7 +109,7 @@ fn Stain.grip_in(self, column: Line, row: Line) -> Int {
   greatest_grip - (greatest_grip * half_grip_pile).ceil_div(nearby + half_grip_pile)
 }
 
-const greatest_grip = 90
+pub const greatest_grip = 90
 const half_grip_pile = 250
 
 fn cell_of(x: Int, y: Int) -> Int { line_of(y) * cells_across + line_of(x) }

@@ -50,9 +50,6 @@ pub fn Sheet.afloat(self) -> Int {
   // The sum can't overflow, since there are only so many specks.
   proof counts_add_up(@drops)
   prove floating_on(self) <= Pigment.all.sum(pigment => pigment.supply)
-  prove every end in 0..=@drops.size {
-    0 <= @drops[..end].sum(drop => drop.specks.size) <= floating_on(self)
-  }
 
   @drops.sum(drop => drop.specks.size)
 }

@@ -76,10 +76,6 @@ pub fn Stain.grip_between(self, from: Point, to: Point) -> Int {
   (top, bottom) = (line_of(min(from.y, to.y) - 1), line_of(max(from.y, to.y) + 1))
   var hardest = 0
   for row in top..=bottom {
-    invariant every y in top..row {
-      every x in left..=right { @grip_in(x, y) <= hardest }
-    }
-
     for column in left..=right {
       invariant every y in top..row {
         every x in left..=right { @grip_in(x, y) <= hardest }

@@ -24,7 +24,7 @@ stet test
 stet prove
 ```
 
-## Open questions
+## Open question
 
 **Should a painting be harder to lose?** A reload loses it, and so does one click on Fresh sheet,
 which on a phone is right beside Auto drip. The page could save the stain, and ask before clearing
@@ -59,14 +59,19 @@ These are proved.
    are exactly the dried ones. Each scene also has exactly the floating ones (`World.next_scene`).
    Within three seconds of a speck being rubbed out, the scenes replace the picture with one that's
    begun from bare paper after the lift, so long as there are two frames a second (`World`).
-7. **At most 80,000 specks float at once** (`World`).
-8. **Each of the page's six calls into the world ends, and doesn't panic,** short of running out of
-   memory. There are three exceptions, which no sitting could reach: a drop that's wet for 38 million
-   years, a puddle of two million of the largest drops, and 33 million drops at once.
+7. **At most 80,000 specks float at once** (`World`). A soak reports being held back only at that
+   limit (`soaking.soak`).
+8. **A drop falls whole, or changes nothing.** It falls just when it takes no specks, or those that
+   the jars can give it keep within the limit. It then has each pigment's full dose, or all that was
+   in that jar. Otherwise the sheet and the dripper are as they were (`World.drip`).
+9. **Each of the page's seven calls into the world ends, and doesn't panic,** short of running out
+   of memory. There are three exceptions, which no sitting could reach: a drop that's wet for 38
+   million years, a puddle of two million of the largest drops, and 33 million drops at once.
 
-The proofs take the formulas for depth, pull, grip and bearing as they're written, and they stop
-where a scene or a count is handed to the page. The page's own code and its shaders aren't proved
-not to panic. That it hands over a valid recipe and a point on the paper is checked at run time.
+The proofs take the formulas for depth, pull, grip, bearing and a dose as they're written, and they
+stop where a scene or a count is handed to the page. The page's own code and its shaders aren't
+proved not to panic. That it hands over a valid recipe and a point on the paper is checked at run
+time.
 
 These are only tested:
 
@@ -83,15 +88,19 @@ These are only tested:
 - That the world hands the sheet the painter's air, joins the drops that touch, and packs each speck
   so that it can be read back.
 - Long sittings, with an empty jar, a sheet at the limit, and a puddle of 36 of the largest drops.
-- That drops do dry, that edges stick and snap, that the finest specks reach farthest, and that
-  spokes and spots form.
+- That drops do dry, one of the starting size in 20 to 25 seconds, that edges stick and snap, that
+  the finest specks reach farthest, and that spokes and spots form.
+- That the page says when a drop is refused, when the limit holds back a lift, and when the GPU is
+  away.
+- That the page draws and swaps a draft as the scenes say, and that no frame gets much of it: under
+  15,000 specks at 60 frames a second, with nearly every speck dried.
 - Soaking, the warm air, the dripper and its switch, and the controls, with a mouse, keys or two
   fingers.
 - What's shown. The page's tests run the shaders, and look for paper, tinted water, floating specks,
   a reflection, a shadow, rings, spokes, spots, warm air, the next drop's outline and a lifted rim.
   They also read the tray's figures. A lifted rim and a washed heap of indigo are compared with a
-  fresh drawing. That a deep pile keeps its color is tested on the GPU for indigo, and on a model of its
-  16-bit sums for every pigment.
+  fresh drawing. That a deep pile keeps its color is tested on the GPU for indigo, and on a model of
+  its 16-bit sums for every pigment.
 
 ## What was decided
 
@@ -108,7 +117,7 @@ These are only tested:
   is then drawn again out of sight, spread over a second's frames, and swapped in.
 - Coarse specks needn't pin the first ring. Vermilion and indigo wedge too far in to grip the edge,
   and viridian barely does, so such a drop first snaps when clear water would.
-- A huge puddle may dry slowly. One of 80 of the largest drops takes about three and a half minutes.
+- A huge puddle may dry slowly. One of 80 of the largest drops takes about four minutes.
 - An arrow key moves the aim 0.8 mm.
 - The painting survives a change of window size and a lost GPU, but not a reload. While the GPU is
   away, nothing dries, taps place no drops, and the page asks to be kept open. Only a browser that

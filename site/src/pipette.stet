@@ -21,6 +21,7 @@ pub fn Recipe.drip(self, edit sheet: Sheet, at: Point, edit rng: Rng) -> Bool {
   claim if result { has_fallen_whole(self, old sheet, sheet) } else { identical(sheet, old sheet) }
   claim floating_on(sheet) <= floating_on(old sheet) + (old sheet).room_afloat()
 
+  prove every pigment: Pigment { @drawn_from(sheet, pigment) == owed(self, sheet, pigment) }
   if Pigment.all.sum(pigment => @drawn_from(sheet, pigment)) > sheet.room_afloat() { return false }
 
   // It lands as a tall bead, which then spreads by itself.
@@ -54,15 +55,19 @@ pub fn Recipe.drip(self, edit sheet: Sheet, at: Point, edit rng: Rng) -> Bool {
 
 // A drop that takes no specks always fits.
 pub spec fn fits(recipe: Recipe, sheet: Sheet) -> Bool {
-  taken = Pigment.all.sum(pigment => recipe.drawn_from(sheet, pigment))
+  taken = Pigment.all.sum(pigment => owed(recipe, sheet, pigment))
   taken == 0 or floating_on(sheet) + taken <= 80_000
 }
 
 // There's one more drop, and it has all of each dose that the jars could supply.
 pub spec fn has_fallen_whole(recipe: Recipe, before: Sheet, after: Sheet) -> Bool {
   after.drops.size == before.drops.size + 1 and every pigment: Pigment {
-    tally(after.drops[before.drops.size].specks, pigment) == recipe.drawn_from(before, pigment)
+    tally(after.drops[before.drops.size].specks, pigment) == owed(recipe, before, pigment)
   }
+}
+
+spec fn owed(recipe: Recipe, sheet: Sheet, pigment: Pigment) -> Int {
+  min(recipe.pigments.count_of(pigment) * recipe.dose_of(pigment), sheet.in_jar(pigment))
 }
 
 // How many specks the drop would take from this pigment's jar.

@@ -42,11 +42,14 @@ pub fn Water.depth_at(self, at: Point) -> Int {
 
   (x, y) = (at.x - @center.x, at.y - @center.y)
   reach = @reach_at(bearing_of(F64(x), F64(y)))
+
+  // These steps take the prover through the floats at the very center.
   prove if at == @center { identical(F64(x), 0.0) and identical(F64(y), 0.0) }
   prove identical(bearing_of(0.0, 0.0), 16.0)
   prove 39.0 <= @reach_at(16.0) <= 100_001.0
   prove if at == @center { identical(reach, @reach_at(16.0)) }
   prove if at == @center { (F64(x * x + y * y) / (reach * reach)).abs() <= 1e-9 }
+
   (F64(@height) * (1.0 - F64(x * x + y * y) / (reach * reach))).to_int_clamped(0, @height)
 }
 

@@ -15,6 +15,14 @@ farthest and leave rings, middling ones gather into spokes, and the coarsest clu
 - **Watch.** Until your first drop, **Auto drip** paints by itself. When the sheet gets crowded, it
   rinses patches back into the jars, including yours if you switch it on again. Switching it off
   stops a rinse, which then dries where it is.
+- **Undo** brings back the sheet as it was just before your latest step, up to 20 steps back, and
+  **Redo** brings back the one that you undid. Their keys are Ctrl+Z and Ctrl+Shift+Z, or Cmd on a
+  Mac. A step is a drop of yours that falls, a press that starts to blow on a wet sheet, Fresh
+  sheet, or switching Auto drip on. Both switch Auto drip off, stop any rinse and end any press.
+- **Come back.** Once you've taken a step in a tab, the browser keeps its sheet, mix and size. They
+  come back with Auto drip off and nothing to undo. A tab that you only watch keeps nothing. The
+  page says so if it can't keep the painting, or can't read the one that it kept.
+- **Save picture** downloads the paper that's in view as a PNG, 2,400 pixels on its longer side.
 - With the keyboard, Tab to the paper. The arrow keys aim, and Space is the button.
 - On a touch screen, the first finger down has the paper until it lifts.
 
@@ -26,9 +34,10 @@ stet prove
 
 ## Open question
 
-**Should a painting be harder to lose?** A reload loses it, and so does one click on Fresh sheet,
-which on a phone is right beside Auto drip. The page could save the stain, and ask before clearing
-it. The owner has left this for a later ticket.
+**Should Auto drip's work be kept, once you've taken a step?** The ticket says that nothing merely
+watched replaces a kept painting, and also that a reload brings back the last five seconds of a tab
+where a step was taken. Switching Auto drip on is a step, so its drops and rinses are kept from then
+on. Undo takes them all back, but not after a reload.
 
 ## The rules
 
@@ -119,9 +128,11 @@ These are only tested:
   and viridian barely does, so such a drop first snaps when clear water would.
 - A huge puddle may dry slowly. One of 80 of the largest drops takes about four minutes.
 - An arrow key moves the aim 0.8 mm.
-- The painting survives a change of window size and a lost GPU, but not a reload. While the GPU is
-  away, nothing dries, taps place no drops, and the page asks to be kept open. Only a browser that
-  never had one is told that the page needs WebGPU.
+- The painting survives a change of window size and a lost GPU. While the GPU is away, nothing
+  dries, taps place no drops, no picture can be saved, and the page asks to be kept open. Undo, Redo
+  and keeping still work. Only a browser that never had one is told that the page needs WebGPU.
+- If a painting was kept, whatever is tapped or clicked before it's back is ignored.
+- A bare sheet has no dried speck and no drop, even of clear water. Its mix and size don't come back.
 
 ## The code
 

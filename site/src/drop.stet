@@ -2,6 +2,7 @@
 import ./breeze { Breeze }
 import ./edge
 import ./merging
+import ./packing { Packed, holds }
 import ./pigment { Pigment }
 import ./point { Point }
 import ./speck { Speck, tally }
@@ -33,6 +34,53 @@ pub fn Drop.new(take water: Water) -> Drop {
   claim result.specks.is_empty()
 
   Drop { water, specks: [], shifts: List.filled(ray_count, 0) }
+}
+
+// All of a drop, in less room.
+pub data PackedDrop {
+  center: Point,
+  edge: List<Reach>,
+  volume: Size,
+  specks: Packed,
+  shifts: List<Shift>,
+  age: Size,
+  snapping_for: Size,
+} where edge.size == ray_count and shifts.size == ray_count
+
+pub fn Drop.packed(self) -> PackedDrop {
+  claim holds_drop(result, self)
+
+  PackedDrop {
+    center: @water.center,
+    edge: @water.edge,
+    volume: @water.volume,
+    specks: Packed.of(@specks),
+    shifts: @shifts,
+    age: @age,
+    snapping_for: @snapping_for,
+  }
+}
+
+// Returns none if the water is too shallow for one of the specks.
+pub fn Drop.of(packed: PackedDrop) -> Drop? {
+  claim if result is some(drop) { holds_drop(packed, drop) }
+  claim every drop: Drop {
+    if holds_drop(packed, drop) { result is some(unpacked) and identical(unpacked, drop) }
+  }
+
+  (water, specks) = (Water(packed.center, packed.edge, packed.volume), packed.specks.specks())
+  if not specks.all(speck => water.covers(speck)) { return none }
+  Drop { water, specks, shifts: packed.shifts, age: packed.age, snapping_for: packed.snapping_for }
+}
+
+pub spec fn holds_drop(packed: PackedDrop, drop: Drop) -> Bool {
+  packed.center == drop.water.center
+    and packed.edge == drop.water.edge
+    and packed.volume == drop.water.volume
+    and holds(packed.specks, drop.specks)
+    and packed.shifts == drop.shifts
+    and packed.age == drop.age
+    and packed.snapping_for == drop.snapping_for
 }
 
 // Sets a speck afloat, unless the water there is too shallow for it.

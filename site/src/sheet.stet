@@ -1,8 +1,11 @@
 // A sheet of paper, with its drops, its stain and the jars beside it. Other modules can only change
 // a Sheet through these methods, so its rules hold whatever they do.
 import ./breeze { Breeze }
-import ./drop { Drop, Move, is_joined_from, keeps_sizes, merge, settled_under, stranded }
+import ./drop {
+  Drop, Move, PackedDrop, holds_drop, is_joined_from, keeps_sizes, merge, settled_under, stranded,
+}
 import ./edge
+import ./packing { Packed, holds }
 import ./pigment { Pigment }
 import ./speck { Speck, tallies_add_up, tally }
 import ./stain { Stain }
@@ -40,6 +43,56 @@ pub spec fn has_same_jars(before: Sheet, after: Sheet) -> Bool { after.jars == b
 
 pub fn Sheet.new() -> Sheet {
   Sheet { jars: Pigment.all.map(pigment => pigment.supply), drops: [], stain: Stain() }
+}
+
+// All of a sheet, in less room. One that was read from a file may break any rule.
+pub data Snapshot { jars: List<Size>, drops: List<PackedDrop>, dried: Packed }
+  where jars.size == Pigment.all.size
+
+pub fn Sheet.snapshot(self) -> Snapshot {
+  claim holds_sheet(result, self)
+
+  Snapshot {
+    jars: @jars,
+    drops: @drops.map(drop => drop.packed()),
+    dried: Packed.of(@stain.specks),
+  }
+}
+
+// Returns none if the snapshot breaks a rule of the sheet, or has too many specks afloat.
+pub fn Sheet.of(snapshot: Snapshot) -> Sheet? {
+  claim if result is some(sheet) {
+    holds_sheet(snapshot, sheet) and floating_on(sheet) <= 80_000
+  }
+
+  claim every sheet: Sheet {
+    if holds_sheet(snapshot, sheet) and floating_on(sheet) <= 80_000 {
+      result is some(unpacked) and identical(unpacked, sheet)
+    }
+  }
+
+  var drops = List<Drop>(), afloat = 0
+  for packed in snapshot.drops {
+    drop = try Drop.of(packed)
+    afloat += drop.specks.size
+    if afloat > 80_000 { return none }
+    drops.push(drop)
+  }
+
+  stain = Stain.of(snapshot.dried.specks())
+  for pigment in Pigment.all {
+    in_use = count_afloat(drops, pigment) + stain.specks.count(speck => speck.pigment == pigment)
+    if snapshot.jars[Int(pigment)] + in_use != pigment.supply { return none }
+  }
+
+  Sheet { jars: snapshot.jars, drops, stain }
+}
+
+pub spec fn holds_sheet(snapshot: Snapshot, sheet: Sheet) -> Bool {
+  snapshot.jars == sheet.jars
+    and holds(snapshot.dried, sheet.stain.specks)
+    and snapshot.drops.size == sheet.drops.size
+    and every index in 0..sheet.drops.size { holds_drop(snapshot.drops[index], sheet.drops[index]) }
 }
 
 pub fn Sheet.in_jar(self, pigment: Pigment) -> Size { @jars[Int(pigment)] }
@@ -86,9 +139,13 @@ pub fn Sheet.count(self, pigment: Pigment) -> Count {
   Count {
     pigment,
     in_jar: @in_jar(pigment),
-    afloat: @drops.sum(drop => drop.specks.count(speck => speck.pigment == pigment)),
+    afloat: count_afloat(@drops, pigment),
     dried: @stain.specks.count(speck => speck.pigment == pigment),
   }
+}
+
+fn count_afloat(drops: [Drop], pigment: Pigment) -> Int {
+  drops.sum(drop => drop.specks.count(speck => speck.pigment == pigment))
 }
 
 // Places a drop, with as many of these specks as the jars have and the water covers.

@@ -1,4 +1,5 @@
 import ./breeze { calm }
+import ./flooding { flood }
 import ./point { Point }
 
 const middle = Point { x: 0, y: 0 }
@@ -58,4 +59,50 @@ test "a lifted speck floats where it lay, and drawing it up returns it to its ja
 
   sheet.draw_up(1, 5)
   expect sheet.in_jar(:indigo) == Pigment.indigo.supply - 1 and sheet.stain.specks == [far]
+}
+
+// It has a stain, and a drop whose edge has begun to move.
+fn used_sheet() -> Sheet {
+  var sheet = Sheet()
+  aside = Point { x: -700, y: 300 }
+  sheet.place(Water.round(middle, 4000, 300), [
+    indigo,
+    Speck { pigment: :rose, size: 20, at: aside },
+  ])
+  for _ in 0..3 {
+    sheet.dry(0, calm, 1000, [Move { to: middle }, Move { to: aside }])
+  }
+
+  sheet.dry(0, calm, 1000, [Move { to: middle }, Move { to: aside, settles: true }])
+  expect sheet.stain.specks.size == 1 and sheet.drops[0].shifts.any(shift => shift < 0)
+  sheet
+}
+
+test "a snapshot gives back the sheet that it was taken of" {
+  sheet = each(Sheet(), used_sheet())
+  expect Sheet.of(sheet.snapshot()) == sheet
+}
+
+type Flaw = extra_dried | extra_in_jar | lost_drop | other_pigment | stranded
+
+test "a snapshot that breaks a rule gives no sheet" {
+  sheet = used_sheet()
+  var snapshot = sheet.snapshot()
+  match each(Flaw.all) {
+    :extra_dried => snapshot.dried = Packed.of(sheet.stain.specks + sheet.stain.specks)
+    :extra_in_jar => snapshot.jars[0] += 1
+    :lost_drop => snapshot.drops.clear()
+    :other_pigment => snapshot.dried = Packed.of([indigo])
+    :stranded => snapshot.drops[0].volume /= 4
+  }
+
+  expect Sheet.of(snapshot) is none
+}
+
+test "a snapshot may have 80,000 specks afloat, and no more" {
+  extra = each(0, 1)
+  var sheet = Sheet()
+  flood(edit sheet, :azure, 50_000)
+  flood(edit sheet, :rose, 30_000 + extra)
+  expect (Sheet.of(sheet.snapshot()) is none) == (extra == 1)
 }

@@ -26,6 +26,15 @@ pub fn Stain.new() -> Stain {
   Stain { specks: [], piles: List.filled(cell_count, 0) }
 }
 
+// Brings back a stain whose specks had already dried.
+pub fn Stain.of(take specks: List<Speck>) -> Stain {
+  claim result.specks == old specks
+
+  var piles = List.filled(cell_count, 0)
+  for speck in specks { piles[cell_of(speck.at.x, speck.at.y)] += speck.size }
+  Stain { specks, piles }
+}
+
 // This is the only way for a speck to dry, so every caller has to show that the water it leaves is
 // at least as deep as the speck is large.
 pub fn Stain.settle(edit self, speck: Speck, water: Water) {

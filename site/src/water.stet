@@ -24,6 +24,15 @@ pub type Water {
   pub readonly radius: F64,
   pub readonly height: Size,
 } where edge.size == ray_count
+  // So the first three fields are all that has to be kept.
+  claim is_measured(@edge, @volume, @radius, @height)
+
+spec fn is_measured(edge: [Reach], volume: Int, radius: F64, height: Int) -> Bool {
+  opaque
+
+  mean_square = max(edge.sum(reach => reach * reach) / ray_count, 1)
+  identical(radius, F64(mean_square).sqrt()) and height == volume / mean_square
+}
 
 pub fn Water.new(center: Point, take edge: List<Reach>, volume: Size) -> Water {
   require edge.size == ray_count

@@ -45,6 +45,11 @@ pub fn Picture.fits(self, canvas: HTMLCanvasElement) -> Bool {
 }
 
 fn Picture.keep_up(edit self, scene: Scene) {
+  if scene.starts_bare {
+    @stain.clear()
+    @draft.clear()
+  }
+
   @add(@stain, scene.settled, 1)
   @add(@stain, scene.lifted, -1)
   if scene.draft == :absent { return }

@@ -21,8 +21,7 @@ pub fn Recipe.drip(self, edit sheet: Sheet, at: Point, edit rng: Rng) -> Bool {
   claim if result { has_fallen_whole(self, old sheet, sheet) } else { identical(sheet, old sheet) }
   claim floating_on(sheet) <= floating_on(old sheet) + (old sheet).room_afloat()
 
-  prove every pigment: Pigment { @drawn_from(sheet, pigment) == owed(self, sheet, pigment) }
-  if Pigment.all.sum(pigment => @drawn_from(sheet, pigment)) > sheet.room_afloat() { return false }
+  if not @has_room_on(sheet) { return false }
 
   // It lands as a tall bead, which then spreads by itself.
   bead = Water.round(at, @radius * 3 / 5, @radius / 3)
@@ -51,6 +50,13 @@ pub fn Recipe.drip(self, edit sheet: Sheet, at: Point, edit rng: Rng) -> Bool {
   sheet.place(bead, specks)
   proof tallies_add_up(sheet.drops[sheet.drops.size - 1].specks)
   true
+}
+
+pub fn Recipe.has_room_on(self, sheet: Sheet) -> Bool {
+  claim result == fits(self, sheet)
+
+  prove every pigment: Pigment { @drawn_from(sheet, pigment) == owed(self, sheet, pigment) }
+  Pigment.all.sum(pigment => @drawn_from(sheet, pigment)) <= sheet.room_afloat()
 }
 
 // A drop that takes no specks always fits.

@@ -8,7 +8,9 @@ import ./water { ray_count }
 
 // `settled` and `lifted` have the specks that the stain has gained and lost since the last scene.
 // If there's a draft, it gains `drafted` and loses `lifted`. A finished one replaces the picture.
+// If it `starts_bare`, the picture and the draft are both wiped first.
 pub data Scene {
+  starts_bare: Bool = false,
   settled: List<Dot> = [],
   lifted: List<Dot> = [],
   draft: Draft = :absent,

@@ -5,6 +5,7 @@ import ./currents
 import ./drafting { Drafter, drafting_time }
 import ./dripper { Dripper }
 import ./drop { Drop }
+import ./history { History }
 import ./merging
 import ./pigment { Pigment }
 import ./pipette { Recipe, fits, has_fallen_whole }
@@ -22,6 +23,7 @@ const blooming_steps = 22
 pub unique type World {
   sheet: Sheet,
   rng: Rng,
+  history: History = History(),
   dripper: Dripper = Dripper(),
   was_lift_held_back: Bool = false,
   unseen: Scene = Scene {},
@@ -29,7 +31,8 @@ pub unique type World {
   sent: ProofOnly<Layers> = proof_only(Layers {}),
 }
   // No change to the stain goes unreported, and none is reported twice.
-  claim adds_up_to(patched(@sent.shown, @unseen.settled, @unseen.lifted, 0), @sheet.stain.specks)
+  claim @unseen.starts_bare
+    or adds_up_to(patched(@sent.shown, @unseen.settled, @unseen.lifted, 0), @sheet.stain.specks)
   claim @unseen.afloat.is_empty() and @unseen.draft == :absent
   // A GPU's sums round, so rubbing out may leave a trace. With one more gap, this is three seconds.
   claim @sent.shown.smudged_for <= 2500
@@ -45,7 +48,8 @@ spec data Layers { shown: Patches = Patches {}, draft: Patches = Patches {} }
 spec data Patches { drawn: List<Dot> = [], rubbed_out: List<Dot> = [], smudged_for: Int = 0 }
 
 // What a picture does with a scene.
-spec fn after_scene(layers: Layers, scene: Scene, gap: Int) -> Layers {
+spec fn after_scene(before: Layers, scene: Scene, gap: Int) -> Layers {
+  layers = if scene.starts_bare { Layers {} } else { before }
   shown = patched(layers.shown, scene.settled, scene.lifted, gap)
   draft = patched(layers.draft, scene.drafted, scene.lifted, gap)
   match scene.draft {
@@ -103,9 +107,64 @@ export fn World.drip(edit self, recipe: Recipe, at: Point) -> Bool {
     identical(@sheet, old @sheet) and identical(@dripper, old @dripper)
   }
 
-  if not recipe.drip(edit @sheet, at, edit @rng) { return false }
+  if not recipe.has_room_on(@sheet) { return false }
+  @history.record(@sheet)
   @dripper.stand_aside()
+  recipe.drip(edit @sheet, at, edit @rng)
+}
+
+// Takes a fresh sheet, with full jars.
+export fn World.start_over(edit self, seed: Int) {
+  claim never panics
+  claim terminates
+
+  @history.record(@sheet)
+  (@sheet, @rng, @dripper) = (Sheet(), random.new(seed), Dripper())
+  @unseen = Scene { starts_bare: true }
+}
+
+// Call this as the painter switches the dripper on.
+export fn World.begin_dripping(edit self) {
+  claim never panics
+  claim terminates
+
+  @history.record(@sheet)
+}
+
+// Call this before a press blows its first air. That does nothing to a dry sheet, so it's no step.
+export fn World.begin_blowing(edit self) {
+  claim never panics
+  claim terminates
+
+  if not @sheet.drops.is_empty() { @history.record(@sheet) }
+}
+
+// These two return false, and change nothing, if there's nothing to do.
+export fn World.undo(edit self) -> Bool {
+  claim never panics
+  claim terminates
+
+  if not @history.undo(edit @sheet) { return false }
+  @dripper.stand_aside()
+  @unseen = Scene { starts_bare: true }
   true
+}
+
+export fn World.redo(edit self) -> Bool {
+  claim never panics
+  claim terminates
+
+  if not @history.redo(edit @sheet) { return false }
+  @dripper.stand_aside()
+  @unseen = Scene { starts_bare: true }
+  true
+}
+
+export fn World.can_undo_and_redo(self) -> (Bool, Bool) {
+  claim never panics
+  claim terminates
+
+  (@history.can_undo(), @history.can_redo())
 }
 
 // Gives the dripper its turn. `shown` is the width and height of the paper that's in view.
@@ -127,7 +186,8 @@ export fn World.counts(self) -> List<Count> {
   Pigment.all.map(pigment => @sheet.count(pigment))
 }
 
-// If the picture `is_fresh`, it has only bare paper, and so it's given the whole stain.
+// If the picture `is_fresh`, it has only bare paper, and so it's given the whole stain. So is one
+// that shows another sheet.
 export fn World.next_scene(edit self, is_fresh: Bool, gap: Gap) -> Scene {
   claim never panics except [too_many_drops]
   claim terminates
@@ -136,10 +196,10 @@ export fn World.next_scene(edit self, is_fresh: Bool, gap: Gap) -> Scene {
   claim result.afloat == @sheet.drops.flat_map(drop => drop.specks.map(pack))
   claim identical(@sheet, old @sheet)
 
-  if is_fresh {
+  if is_fresh or @unseen.starts_bare {
     @sent = proof_only(Layers {})
     @drafter = Drafter()
-    @unseen = Scene { settled: @sheet.stain.specks.map(pack) }
+    @unseen = Scene { starts_bare: true, settled: @sheet.stain.specks.map(pack) }
   }
 
   var scene = replace(edit @unseen, Scene {})

@@ -236,8 +236,8 @@ fn Sitting.measure_next_join(edit self) {
 fn Sitting.draw(edit self, is_fresh: Bool) {
   @now += 67
   expect @now - (@picture.smudged_at else @now) <= 3000
-  if is_fresh { (@picture, @draft) = (Layer {}, Layer {}) }
   scene = @world.next_scene(is_fresh, 67)
+  if is_fresh or scene.starts_bare { (@picture, @draft) = (Layer {}, Layer {}) }
   @picture.patch(scene.settled, scene.lifted, @now)
   if scene.draft != :absent { @draft.patch(scene.drafted, scene.lifted, @now) }
   if scene.draft == :finished { @picture = replace(edit @draft, Layer {}) }
@@ -368,4 +368,127 @@ test "even a stain of every speck is drawn afresh in order, and a little at a ti
 
   last = drafts.last() else panic("a lift begins a draft")
   expect last.size > 649_000 and world.sheet.stain.specks.map(pack).starts_with(last)
+}
+
+const rose_drop = Recipe { pigments: [:rose], radius: 2000 }
+
+fn world_with_a_rose_stain() -> World {
+  var world = World(1)
+  expect world.drip(rose_drop, Point { x: 0, y: 0 })
+  world.run(18)
+  expect world.sheet.drops.is_empty() and world.sheet.stain.specks.size == 2666
+  world
+}
+
+test "Undo puts every speck of a lifted stain back, and Redo every speck of the new one" {
+  set_time_limit(240s)
+  var world = world_with_a_rose_stain()
+  first = copy world.sheet
+  expect world.drip(Recipe { pigments: [:gold], radius: 2000 }, Point { x: 1500, y: 0 })
+  world.run(18)
+  second = copy world.sheet
+  expect second.stain.specks.size == 4799
+    and not second.stain.specks.starts_with(first.stain.specks)
+
+  expect world.undo() and world.sheet == first and world.sheet.in_jar(:gold) == 140_000
+  expect world.redo() and world.sheet == second
+  expect not world.redo() and world.sheet == second
+}
+
+test "a refused drop is no step, and a drop that Undo brings back goes on drying" {
+  set_time_limit(240s)
+  var world = World(1)
+  azure = Recipe { pigments: [:azure], radius: 6400 }
+  expect world.drip(azure, Point { x: -16_000, y: 0 })
+  for _ in 0..15 { world.step(calm) }
+  before = copy world.sheet
+  expect world.drip(azure, Point { x: 0, y: 0 })
+  for _ in 0..15 { world.step(calm) }
+  expect not world.drip(azure, Point { x: 16_000, y: 0 })
+
+  expect world.undo() and world.sheet == before and world.sheet.in_jar(:azure) == 169_280
+  world.run(60)
+  expect world.sheet.drops.is_empty() and world.sheet.stain.specks.size == 30_720
+}
+
+test "Undo and Redo stop a rinse, which then dries where it is" {
+  set_time_limit(480s)
+  var world = crowded_world_with_a_rinse()
+  world.begin_blowing()
+  world.begin_dripping()
+  expect world.undo()
+  if each(false, true) { expect world.redo() }
+
+  // The drop is still there, and the dripper no longer takes anything from it.
+  jars = world.counts().map(count => count.in_jar)
+  for _ in 0..soaking.soaking_steps + 5 {
+    world.step(calm)
+    expect not world.dripper.is_soaked_rinse(world.sheet.drops[0])
+  }
+
+  expect world.counts().map(count => count.in_jar) == jars
+}
+
+// The ticket's rules for Undo and Redo, with whole copies of the sheet.
+type PlainHistory { earlier: List<Sheet> = [], later: List<Sheet> = [] }
+
+fn PlainHistory.step_from(edit self, take sheet: Sheet) {
+  @earlier.push(sheet)
+  if @earlier.size > 20 { _ = @earlier.remove(0) }
+  @later.clear()
+}
+
+test "in a long sitting, Undo and Redo agree with plain copies, and the picture follows" {
+  set_time_limit(480s)
+  seed = each(1, 2, 3)
+  var sitting = Sitting { world: World(seed) }, plain = PlainHistory {}, rng = random.new(seed)
+  var deepest = 0, redone = 0
+  for turn in 0..240 {
+    edit world = sitting.world
+    before = copy world.sheet
+
+    // It has spells of painting, and spells of going back and forth.
+    match if turn % 80 < 45 { rng.below(9) } else { rng.between(6, 19) } {
+      0..=3 => {
+        at = Point { x: rng.between(-3000, 3000), y: rng.between(-3000, 3000) }
+        expect world.drip(Recipe { pigments: [:vermilion], radius: 1200 }, at)
+        plain.step_from(before)
+      }
+      4 => {
+        world.start_over(turn)
+        expect world.sheet == Sheet()
+        plain.step_from(before)
+      }
+      5 => {
+        world.begin_dripping()
+        plain.step_from(before)
+      }
+      6 => {
+        world.begin_blowing()
+        if before.drops.size > 0 { plain.step_from(before) }
+      }
+      7 => for _ in 0..200 { world.step(calm) }
+      8..=16 => {
+        expect world.undo() == (plain.earlier.size > 0)
+        if plain.earlier.size > 0 { plain.later.push(before) }
+        expect world.sheet == (plain.earlier.pop() else before)
+      }
+      else => {
+        expect world.redo() == (plain.later.size > 0)
+        if plain.later.size > 0 {
+          plain.earlier.push(before)
+          redone += 1
+        }
+
+        expect world.sheet == (plain.later.pop() else before)
+      }
+    }
+
+    expect world.can_undo_and_redo() == (plain.earlier.size > 0, plain.later.size > 0)
+    deepest = max(deepest, plain.earlier.size)
+    sitting.watch(rng.between(1, 6))
+    expect sitting.shows_the_stain()
+  }
+
+  expect deepest == 20 and redone > 5 and sitting.lifted > 0
 }

@@ -1,0 +1,58 @@
+// The sheets that Undo and Redo bring back.
+import extra/undo
+import ./sheet { Sheet, Snapshot, floating_on, holds_sheet }
+
+const most_steps = 20
+
+// A snapshot that was taken of this very sheet. Nothing else can get into a history.
+type Version { snapshot: Snapshot, sheet: ProofOnly<Sheet> }
+  claim holds_sheet(@snapshot, @sheet) and floating_on(@sheet) <= 80_000
+
+fn Version.of(sheet: Sheet) -> Version {
+  proved require floating_on(sheet) <= 80_000
+  claim identical(result.sheet, sheet)
+
+  Version { snapshot: sheet.snapshot(), sheet: proof_only(sheet) }
+}
+
+fn Version.restored(self) -> Sheet {
+  claim identical(result, @sheet)
+
+  Sheet.of(@snapshot) else panic("a real sheet keeps the rules")
+}
+
+pub type History { versions: undo.History<Version> }
+
+pub fn History.new() -> History { History { versions: undo.History<Version>.new(most_steps) } }
+
+pub fn History.can_undo(self) -> Bool { @versions.can_undo() }
+
+pub fn History.can_redo(self) -> Bool { @versions.can_redo() }
+
+// Call this just before a step changes the sheet.
+pub fn History.record(edit self, sheet: Sheet) {
+  proved require floating_on(sheet) <= 80_000
+
+  @versions.record(Version.of(sheet))
+}
+
+// These two return false, and change nothing, if there's nothing to do.
+pub fn History.undo(edit self, edit sheet: Sheet) -> Bool {
+  proved require floating_on(sheet) <= 80_000
+
+  if not @can_undo() { return false }
+  var version = Version.of(sheet)
+  @versions.undo(edit version)
+  sheet = version.restored()
+  true
+}
+
+pub fn History.redo(edit self, edit sheet: Sheet) -> Bool {
+  proved require floating_on(sheet) <= 80_000
+
+  if not @can_redo() { return false }
+  var version = Version.of(sheet)
+  @versions.redo(edit version)
+  sheet = version.restored()
+  true
+}

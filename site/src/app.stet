@@ -3,9 +3,11 @@ import browser
 import gpu
 import graphics
 import site
+import widgets/shortcuts { Command }
 import ./cursor { Cursor }
 import ./easel { Easel }
 import ./picture { Picture }
+import ./requests { Request }
 import ./scene { Gap, longest_gap }
 import ./tray { Tray }
 import ./world { World, steps_per_second }
@@ -47,30 +49,24 @@ action say_too_wet() {
 
 task play {
   run while easel.canvas is some(canvas)
-  restart on tray.sheets_used
 
-  @picture = none
-  say_too_wet.stop()
-  var world = World(Random.below(1 << 30)), last_count = -counting_gap_ms
+  var world = World(new_seed()), last_count = -counting_gap_ms
+
+  // An early tap is kept, since the page can't yet say why it wouldn't fall.
+  await until @gpu_state != :starting
 
   // Starting with a fraction of a step keeps the frames from wavering between no steps and two.
   var last_frame = await Window.next_frame(), steps_due = 0.25
   loop {
-    now = await Window.next_frame()
+    frame = await next_frame_or_request()
+    for request in requests.take_all() { carry_out(edit world, request) }
+    now = frame else continue
 
     // Steps are all the same length. A hidden tab gets no frames, so the gap is limited.
     steps_due = min(steps_due + (now - last_frame) / 1000.0 * F64(steps_per_second), 4.25)
     gap = (now - last_frame).ceil().to_int_clamped(0, longest_gap)
     last_frame = now
-
-    // An early tap is kept, since the page can't yet say why it wouldn't fall.
-    if @gpu_state == :starting { continue }
-    taps = easel.take_taps()
     if @gpu_state != :ready { continue }
-
-    for at in taps {
-      if world.drip(tray.recipe, at) { tray.stop_dripping() } else { say_too_wet() }
-    }
 
     while steps_due >= 1.0 {
       step(edit world)
@@ -78,15 +74,64 @@ task play {
     }
 
     draw(canvas, edit world, now, gap)
-    if not taps.is_empty() or now - last_count >= counting_gap_ms {
-      tray.show(world.counts())
+    if now - last_count >= counting_gap_ms {
+      update_tray(world)
       last_count = now
     }
   }
 }
 
+fn new_seed() -> Int { Random.below(1 << 30) }
+
+// Returns the frame's time. A request doesn't wait for one, so that a press which Undo ends can't
+// place a drop in between.
+fn next_frame_or_request() -> F64? {
+  await race(
+    () => some(await Window.next_frame()),
+    () => {
+      await until requests.are_waiting
+      none
+    },
+  )
+}
+
+fn carry_out(edit world: World, request: Request) {
+  match request {
+    :drop(at) => {
+      if @gpu_state != :ready { return }
+      if world.drip(tray.recipe, at) { tray.stop_dripping() } else { say_too_wet() }
+    }
+    :fresh_sheet => {
+      world.start_over(new_seed())
+      say_too_wet.stop()
+    }
+    :auto_drip => world.begin_dripping()
+    :undo => if world.undo() { stop_everything() }
+    :redo => if world.redo() { stop_everything() }
+  }
+
+  update_tray(world)
+}
+
+// Nothing that was under way may disturb a sheet that has come back.
+fn stop_everything() {
+  tray.stop_dripping()
+  easel.stop_hand()
+  say_too_wet.stop()
+}
+
+fn update_tray(world: World) {
+  (can_undo, can_redo) = world.can_undo_and_redo()
+  tray.show(world.counts())
+  tray.offer(can_undo, can_redo)
+}
+
 fn step(edit world: World) {
-  easel.step_hand()
+  if easel.step_hand() {
+    world.begin_blowing()
+    update_tray(world)
+  }
+
   if tray.drips_by_itself { world.leave_alone(easel.paper_shown()) }
   world.step(easel.hand.air)
   if world.is_too_wet_to_lift() { say_too_wet() }
@@ -112,8 +157,18 @@ fn cursor_at(now: F64) -> Cursor {
   }
 }
 
+const commands = [
+  Command { id: Request.undo, label: "Undo", keys: "mod+z" },
+  Command { id: Request.redo, label: "Redo", keys: "mod+shift+z" },
+]
+
 view Page() {
-  <main class="light">
+  var listener = shortcuts.Listener()
+
+  <main
+    class="light"
+    on.keydown={if @listener.press(event, commands) is some(request) { requests.add(request) }}
+  >
     <Easel/>
     <hgroup class="caption">
       <h1>"What the Drop Leaves"</h1>

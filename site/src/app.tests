@@ -1,7 +1,7 @@
 import test_tabs { BrowserTab, TestColor, becomes_true, css, open_tab, role, wait }
 import ./viewing {
-  bands, circle, color, difference, drip, fresh_sheet, is_paper, look_after, move_away, open_page,
-  regularity, row, tap, tint,
+  bands, circle, color, difference, drip, fresh_sheet, in_jars, is_paper, look_after, move_away, open_page,
+  regularity, row, tap, tint, totals,
 }
 
 with test_tabs
@@ -245,10 +245,6 @@ test "a heap that has been washed three times looks as a fresh drawing of it doe
   expect List.filled_by(fresh.size, k => difference(washed[k], fresh[k])).max() is some(0..=5)
 }
 
-fn totals(tab: BrowserTab) -> Text { tab.texts(css(".totals")).join("") }
-
-fn in_jars(tab: BrowserTab) -> Text { totals(tab).cut(' ').0 }
-
 test "the tray mixes the next drop, and counts its specks from jar to water to paper" {
   set_time_limit(480s)
   tab = fresh_sheet()
@@ -305,7 +301,7 @@ test "switching the dripper off stops a rinse from taking the painter's specks" 
 
   // These use over a quarter of three jars, and each of the dripper's mixtures needs one of those.
   for k in 0..12 {
-    drip(tab, ["Viridian", "Vermilion", "Indigo"], 3200, 80 + k % 4 * 160, 10 + k / 4 * 135)
+    drip(tab, ["Viridian", "Vermilion", "Indigo"], 3200, 80 + k % 4 * 160, 1 + k / 4 * 135)
   }
 
   wait(45s)

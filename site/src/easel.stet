@@ -4,6 +4,7 @@ import vectors { vec2 }
 import ./camera
 import ./hand { Hand }
 import ./point { Point, Vector }
+import ./requests
 
 const key_stride = 800.0
 
@@ -13,15 +14,18 @@ pub var hand = Hand()
 // A finger doesn't hover, so it has no use for the outline of the next drop.
 pub var is_hovering = false
 
-var taps: List<Point> = []
-
 // A press belongs to whatever began it, so that a stray finger can't move it or end it.
 type Presser = pointer(id: Int) | space_bar
 var presser: Presser? = none
 
-pub fn take_taps() -> List<Point> { replace(edit @taps, []) }
+// Returns true if a press has just begun to blow.
+pub fn step_hand() -> Bool { @hand.step() }
 
-pub fn step_hand() { @hand.step() }
+// Ends any press, and places no drop.
+pub fn stop_hand() {
+  @presser = none
+  @hand.stop()
+}
 
 // The width and height of the paper that's in view. The canvas fills the window.
 pub fn paper_shown() -> Vector {
@@ -48,7 +52,7 @@ fn push(by: Presser) {
 }
 
 fn release(by: Presser) {
-  if @presser == by and end_press() is some(at) { @taps.push(at) }
+  if @presser == by and end_press() is some(at) { requests.add(:drop(at: at)) }
 }
 
 // Returns where a drop should fall, if the press was a tap.
@@ -66,7 +70,9 @@ fn press_key(event: KeyEvent) {
     "ArrowDown" => nudge(0.0, 1.0)
     " " => {
       show_aim()
-      push(:space_bar)
+
+      // A key that's still held after its press was ended doesn't begin another.
+      if not event.repeat { push(:space_bar) }
     }
     else => return
   }

@@ -29,3 +29,23 @@ test "a drag blows at once, and sweeps the air along no faster than its limit" {
   expect hand.air.strength > 0.0 and hand.air.sweep.x.is_near(400.0, 0.01)
   expect hand.let_go() is none
 }
+
+test "a hold or a drag begins to blow just once, as its air first moves" {
+  var hand = pressed_for(0), beginnings = 0
+  if each(false, true) { hand.move_to(vec2(9000.0, 0.0)) }
+  for _ in 0..60 {
+    was_calm = hand.air.strength == 0.0
+    has_begun = hand.step()
+    expect has_begun == (was_calm and hand.air.strength > 0.0)
+    if has_begun { beginnings += 1 }
+  }
+
+  expect beginnings == 1
+}
+
+test "a press that's stopped leaves no air and asks for no drop" {
+  var hand = pressed_for(each(0, 40))
+  hand.stop()
+  expect hand.air.strength == 0.0 and not hand.step() and hand.air.strength == 0.0
+  expect hand.let_go() is none
+}

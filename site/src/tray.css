@@ -69,7 +69,12 @@
 .size span { min-width: 5.2em; }
 .size input { width: 6.5rem; }
 
-.totals { grid-column: 1 / -1; margin: 0; text-align: center; font-size: 0.68rem; font-variant-numeric: tabular-nums; }
+.foot { grid-column: 1 / -1; display: flex; align-items: center; justify-content: space-between; }
+
+.keeping { display: flex; gap: 0.2rem; }
+.keeping button { padding-inline: 0.4rem; font: inherit; }
+
+.totals { margin: 0; text-align: center; font-size: 0.68rem; font-variant-numeric: tabular-nums; }
 
 @media (max-width: 39rem) {
   .tray { bottom: 0; width: auto; grid-template-columns: 100%; padding-inline: 0.5rem; border-radius: 1rem 1rem 0 0; }
@@ -77,5 +82,7 @@
   .jar { font-size: 0.66rem; }
   .controls { display: flex; flex-wrap: wrap; justify-content: space-around; font-size: 0.72rem; }
   .size input { width: 4.5rem; }
+  .foot { flex-direction: column-reverse; align-items: stretch; gap: 0.2rem; }
+  .keeping { justify-content: space-around; font-size: 0.72rem; }
   .totals { font-size: 0.6rem; }
 }

@@ -4,6 +4,7 @@ import widgets/floating { Placement }
 import widgets/tooltips { HoverCard }
 import ./pigment { Pigment }
 import ./pipette { Radius, Recipe }
+import ./requests
 import ./sheet { Count }
 
 var chosen: List<Pigment> = [:rose, :indigo]
@@ -15,13 +16,20 @@ var counts: List<Count> =
 
 pub var drips_by_itself = true
 
-// The world starts over whenever this changes.
-pub var sheets_used = 0
+var can_undo = false
+var can_redo = false
 
 pub fn show(latest: List<Count>) { @counts = latest }
 
+pub fn offer(undo: Bool, redo: Bool) { (@can_undo, @can_redo) = (undo, redo) }
+
 // The painter's first drop calls this, so that their work is never rinsed away unasked.
 pub fn stop_dripping() { @drips_by_itself = false }
+
+fn switch_dripping(is_on: Bool) {
+  @drips_by_itself = is_on
+  if is_on { requests.add(:auto_drip) }
+}
 
 fn toggle(pigment: Pigment) {
   @chosen = Pigment.all.filter(other => @chosen.has(other) != (other == pigment))
@@ -49,14 +57,34 @@ pub view Tray() {
         />
       </label>
       <label>
-        <input type="checkbox" role="switch" checked={edit @drips_by_itself}/>"Auto drip"
+        <input
+          type="checkbox"
+          role="switch"
+          checked={@drips_by_itself}
+          on.change={switch_dripping(checked)}
+        />
+        "Auto drip"
       </label>
-      <button class="ghost small" on.click={@sheets_used += 1}>
+      <button class="ghost small" on.click={requests.add(:fresh_sheet)}>
         <Icon name={icons.rotate_ccw}/>"Fresh sheet"
       </button>
     </div>
-    <Totals/>
+    <div class="foot">
+      <Totals/>
+      <Keeping/>
+    </div>
   </section>
+}
+
+view Keeping() {
+  <div class="keeping">
+    <button class="ghost small" disabled={not @can_undo} on.click={requests.add(:undo)}>
+      <Icon name={icons.undo_2}/>"Undo"
+    </button>
+    <button class="ghost small" disabled={not @can_redo} on.click={requests.add(:redo)}>
+      <Icon name={icons.redo_2}/>"Redo"
+    </button>
+  </div>
 }
 
 // A plain tooltip wouldn't keep up with the figures, since it reads its text only as it opens.

@@ -68,6 +68,21 @@ pub fn drip(tab: BrowserTab, pigments: List<Text>, radius: Int, x: Int, y: Int) 
   tap(tab, x, y)
 }
 
+pub fn totals(tab: BrowserTab) -> Text { tab.texts(css(".totals")).join("") }
+
+pub fn in_jars(tab: BrowserTab) -> Text { totals(tab).cut(' ').0 }
+
+pub const rose_totals = "652,334 in jars + 0 afloat + 2,666 dried = 655,000 specks"
+
+pub fn sheet_with_a_rose_stain() -> BrowserTab {
+  tab = fresh_sheet()
+  drip(tab, ["Rose"], 2000, 320, 150)
+  move_away(tab)
+  wait(18s)
+  expect totals(tab) == rose_totals
+  tab
+}
+
 // Takes the pointer off the paper, so that it draws no outline there.
 pub fn move_away(tab: BrowserTab) { tab.hover("Fresh sheet") }
 

@@ -29,6 +29,9 @@ pub fn History.can_undo(self) -> Bool { @versions.can_undo() }
 
 pub fn History.can_redo(self) -> Bool { @versions.can_redo() }
 
+// Once a step has been taken, there's always one to undo or to redo.
+pub fn History.has_steps(self) -> Bool { @can_undo() or @can_redo() }
+
 // Call this just before a step changes the sheet.
 pub fn History.record(edit self, sheet: Sheet) {
   proved require floating_on(sheet) <= 80_000

@@ -7,6 +7,7 @@ import ./dripper { Dripper }
 import ./drop { Drop }
 import ./history { History }
 import ./merging
+import ./painting { Painting }
 import ./pigment { Pigment }
 import ./pipette { Recipe, fits, has_fallen_whole }
 import ./point { Point, Vector }
@@ -19,11 +20,12 @@ pub const steps_per_second = 60
 const blooming_steps = 22
 
 // `unseen` collects the changes to the stain, for the next scene. `sent` is what the scenes so
-// far add up to.
+// far add up to. `kept_with` is the mix that the sheet was last kept with, unless it has changed.
 pub unique type World {
   sheet: Sheet,
   rng: Rng,
   history: History = History(),
+  kept_with: Recipe? = none,
   dripper: Dripper = Dripper(),
   was_lift_held_back: Bool = false,
   unseen: Scene = Scene {},
@@ -108,7 +110,7 @@ export fn World.drip(edit self, recipe: Recipe, at: Point) -> Bool {
   }
 
   if not recipe.has_room_on(@sheet) { return false }
-  @history.record(@sheet)
+  @begin_step()
   @dripper.stand_aside()
   recipe.drip(edit @sheet, at, edit @rng)
 }
@@ -118,7 +120,7 @@ export fn World.start_over(edit self, seed: Int) {
   claim never panics
   claim terminates
 
-  @history.record(@sheet)
+  @begin_step()
   (@sheet, @rng, @dripper) = (Sheet(), random.new(seed), Dripper())
   @unseen = Scene { starts_bare: true }
 }
@@ -128,7 +130,7 @@ export fn World.begin_dripping(edit self) {
   claim never panics
   claim terminates
 
-  @history.record(@sheet)
+  @begin_step()
 }
 
 // Call this before a press blows its first air. That does nothing to a dry sheet, so it's no step.
@@ -136,7 +138,12 @@ export fn World.begin_blowing(edit self) {
   claim never panics
   claim terminates
 
-  if not @sheet.drops.is_empty() { @history.record(@sheet) }
+  if not @sheet.drops.is_empty() { @begin_step() }
+}
+
+fn World.begin_step(edit self) {
+  @history.record(@sheet)
+  @kept_with = none
 }
 
 // These two return false, and change nothing, if there's nothing to do.
@@ -145,8 +152,7 @@ export fn World.undo(edit self) -> Bool {
   claim terminates
 
   if not @history.undo(edit @sheet) { return false }
-  @dripper.stand_aside()
-  @unseen = Scene { starts_bare: true }
+  @take_up_sheet()
   true
 }
 
@@ -155,9 +161,14 @@ export fn World.redo(edit self) -> Bool {
   claim terminates
 
   if not @history.redo(edit @sheet) { return false }
-  @dripper.stand_aside()
-  @unseen = Scene { starts_bare: true }
+  @take_up_sheet()
   true
+}
+
+// Forgets what was planned for the last sheet, once another has come back in its place.
+fn World.take_up_sheet(edit self) {
+  @dripper.stand_aside()
+  (@unseen, @kept_with) = (Scene { starts_bare: true }, none)
 }
 
 export fn World.can_undo_and_redo(self) -> (Bool, Bool) {
@@ -167,12 +178,39 @@ export fn World.can_undo_and_redo(self) -> (Bool, Bool) {
   (@history.can_undo(), @history.can_redo())
 }
 
+// Returns none if the painter has only watched, or if there's nothing new to keep. If the last file
+// `was_lost`, it's made again.
+export fn World.file_to_keep(edit self, recipe: Recipe, was_lost: Bool) -> List<u8>? {
+  claim never panics
+  claim terminates
+
+  if not @history.has_steps() or (@kept_with == recipe and not was_lost) { return none }
+  @kept_with = recipe
+  Painting { sheet: @sheet.snapshot(), recipe }.file()
+}
+
+pub type Opened = painted(recipe: Recipe) | bare | unreadable
+
+// Brings back a kept painting. The world is left as it was unless the result is `painted`.
+export fn World.open(edit self, file: [u8]) -> Opened {
+  claim never panics
+  claim terminates
+
+  kept = Painting.read(file) else return :unreadable
+  sheet = Sheet.of(kept.sheet) else return :unreadable
+  if sheet.drops.is_empty() and sheet.stain.specks.is_empty() { return :bare }
+  @sheet = sheet
+  @take_up_sheet()
+  :painted(recipe: kept.recipe)
+}
+
 // Gives the dripper its turn. `shown` is the width and height of the paper that's in view.
 export fn World.leave_alone(edit self, shown: Vector) {
   claim never panics
   claim terminates
 
   @dripper.step(edit @sheet, shown, edit @rng)
+  @kept_with = none
 }
 
 export fn World.counts(self) -> List<Count> {
@@ -217,6 +255,8 @@ export fn World.step(edit self, air: Breeze) {
   claim has_same_jars(old @sheet, @sheet)
 
   @was_lift_held_back = false
+  if @sheet.drops.is_empty() { return }
+  @kept_with = none
   for index in 0..@sheet.drops.size { @soak(index) }
   while @touching_drops() is some((earlier, later)) { @join(earlier, later) }
   for index in 0..@sheet.drops.size { @dry(index, air) }

@@ -6,11 +6,14 @@ import site
 import widgets/shortcuts { Command }
 import ./cursor { Cursor }
 import ./easel { Easel }
+import ./keeping { BrowserDrawer, Drawer, Found }
 import ./picture { Picture }
 import ./requests { Request }
 import ./scene { Gap, longest_gap }
 import ./tray { Tray }
-import ./world { World, steps_per_second }
+import ./world { Opened, World, steps_per_second }
+
+with Drawer = BrowserDrawer {}
 
 // Tens of thousands of specks move at every step, which Wasm does several times as quickly.
 const config = site.Config { wasm: ["site/src/world"] }
@@ -23,6 +26,9 @@ var picture: Picture? = none
 
 // Counting every speck takes a while, and nobody could read the figures any faster than this.
 const counting_gap_ms = 250.0
+
+// This leaves a slow disk three seconds, of the five that a reload may lose.
+const keeping_gap_ms = 2000.0
 
 // A browser may take its GPU away, as after a long sleep, and then have none for a while.
 task find_gpu {
@@ -40,20 +46,28 @@ task find_gpu {
   }
 }
 
-// The page shows the words for as long as this runs.
+// The page shows the words for as long as each of these runs.
 action say_too_wet() {
   restart if running
 
   await sleep(3s)
 }
 
+action say_unreadable() {
+  restart if running
+
+  await sleep(5s)
+}
+
 task play {
   run while easel.canvas is some(canvas)
 
-  var world = World(new_seed()), last_count = -counting_gap_ms
+  var world = World(new_seed()), last_count = -counting_gap_ms, last_kept = -keeping_gap_ms
 
-  // An early tap is kept, since the page can't yet say why it wouldn't fall.
+  // Requests wait meanwhile, since the page can't yet say what a tap would fall on, or if it would.
+  found = await keeping.fetch()
   await until @gpu_state != :starting
+  open(edit world, found)
 
   // Starting with a fraction of a step keeps the frames from wavering between no steps and two.
   var last_frame = await Window.next_frame(), steps_due = 0.25
@@ -61,6 +75,9 @@ task play {
     frame = await next_frame_or_request()
     for request in requests.take_all() { carry_out(edit world, request) }
     now = frame else continue
+    if now - last_kept >= keeping_gap_ms and not keeping.store.running and keep(edit world) {
+      last_kept = now
+    }
 
     // Steps are all the same length. A hidden tab gets no frames, so the gap is limited.
     steps_due = min(steps_due + (now - last_frame) / 1000.0 * F64(steps_per_second), 4.25)
@@ -82,6 +99,34 @@ task play {
 }
 
 fn new_seed() -> Int { Random.below(1 << 30) }
+
+fn open(edit world: World, found: Found) {
+  opened: Opened = match found {
+    :file(bytes) => world.open(bytes)
+    :nothing => :bare
+    :unreadable => :unreadable
+  }
+
+  match opened {
+    :bare => return
+    :unreadable => say_unreadable()
+    :painted(recipe) => {
+      tray.mix(recipe)
+      tray.stop_dripping()
+    }
+  }
+
+  // The painter hadn't seen what was kept, so nothing that they've done so far may replace it.
+  _ = requests.take_all()
+  easel.stop_hand()
+  update_tray(world)
+}
+
+// Returns false if there's nothing to keep.
+fn keep(edit world: World) -> Bool {
+  keeping.store(world.file_to_keep(tray.recipe, keeping.has_failed) else return false)
+  true
+}
 
 // Returns the frame's time. A request doesn't wait for one, so that a press which Undo ends can't
 // place a drop in between.
@@ -108,6 +153,7 @@ fn carry_out(edit world: World, request: Request) {
     :auto_drip => world.begin_dripping()
     :undo => if world.undo() { stop_everything() }
     :redo => if world.redo() { stop_everything() }
+    :keep => _ = keep(edit world)
   }
 
   update_tray(world)
@@ -180,6 +226,12 @@ view Page() {
       if @gpu_state == :missing { <p class="alert">"This page needs WebGPU."</p> }
       if @gpu_state == :away {
         <p class="alert">"Waiting for the graphics to come back. Keep this page open."</p>
+      }
+      if say_unreadable.running {
+        <p class="alert warning">"Your last painting couldn't be read."</p>
+      }
+      if keeping.has_failed {
+        <p class="alert warning">"This browser can't keep your painting. Save a picture of it."</p>
       }
       if say_too_wet.running {
         <p class="alert warning">"The sheet is too wet. Let it dry, or blow on it."</p>

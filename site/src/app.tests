@@ -1,7 +1,7 @@
 import test_tabs { BrowserTab, TestColor, becomes_true, css, open_tab, role, wait }
 import ./viewing {
-  bands, circle, color, difference, drip, fresh_sheet, in_jars, is_paper, look_after, move_away, open_page,
-  regularity, row, tap, tint, totals,
+  bands, circle, color, difference, drip, fresh_sheet, in_jars, is_paper, look_after, move_away,
+  open_page, regularity, row, tap, tint, totals,
 }
 
 with test_tabs

@@ -1,4 +1,3 @@
-import ./pigment { Pigment }
 import ./point { Point }
 import ./sheet { Sheet }
 import ./speck { Speck }

@@ -21,6 +21,8 @@ var can_redo = false
 
 pub fn show(latest: List<Count>) { @counts = latest }
 
+pub fn mix(kept: Recipe) { (@chosen, @radius) = (kept.pigments, kept.radius) }
+
 pub fn offer(undo: Bool, redo: Bool) { (@can_undo, @can_redo) = (undo, redo) }
 
 // The painter's first drop calls this, so that their work is never rinsed away unasked.

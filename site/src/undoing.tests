@@ -1,13 +1,11 @@
 // Undo and Redo, on the page. world.tests compares the sheets speck for speck.
 import test_tabs { BrowserTab, TestColor, css, wait }
 import ./viewing {
-  drip, fresh_sheet, in_jars, is_paper, move_away, open_page, rose_totals, row,
-  sheet_with_a_rose_stain, tap, totals,
+  bare_totals, drip, fresh_sheet, in_jars, is_paper, look_after, move_away, open_page, rose_totals,
+  row, sheet_with_a_rose_stain, tap, totals,
 }
 
 with test_tabs
-
-const bare_totals = "655,000 in jars + 0 afloat + 0 dried = 655,000 specks"
 
 // Takes a step and draws what follows, in the picture that the page already has.
 fn seen_after(tab: BrowserTab, button: Str) -> List<TestColor> {
@@ -27,12 +25,12 @@ fn jar_has(tab: BrowserTab, jar: Str, left: Str) -> Bool {
 test "Undo and Redo bring back the figures and the picture, and leave the mix alone" {
   set_time_limit(480s)
   tab = sheet_with_a_rose_stain()
-  viewing.look_after(tab, 70ms)
+  look_after(tab, 70ms)
   rose = row(tab, 270, 400, 150)
   tab.set_gpu_drawing(false)
   drip(tab, ["Gold"], 2000, 350, 150)
   move_away(tab)
-  viewing.look_after(tab, 18s)
+  look_after(tab, 18s)
   both = row(tab, 270, 400, 150)
   both_totals = "650,201 in jars + 0 afloat + 4,799 dried = 655,000 specks"
   expect totals(tab) == both_totals and both != rose and tab.is_disabled("Redo")

@@ -72,6 +72,7 @@ pub fn totals(tab: BrowserTab) -> Text { tab.texts(css(".totals")).join("") }
 
 pub fn in_jars(tab: BrowserTab) -> Text { totals(tab).cut(' ').0 }
 
+pub const bare_totals = "655,000 in jars + 0 afloat + 0 dried = 655,000 specks"
 pub const rose_totals = "652,334 in jars + 0 afloat + 2,666 dried = 655,000 specks"
 
 pub fn sheet_with_a_rose_stain() -> BrowserTab {

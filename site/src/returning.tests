@@ -1,0 +1,167 @@
+// Coming back to a painting, on the page.
+import test_tabs { BrowserTab, becomes_true, css, wait }
+import ./packing { Packed }
+import ./painting { Painting }
+import ./viewing {
+  bare_totals, drip, fresh_sheet, in_jars, look_after, move_away, open_page, rose_totals, row,
+  sheet_with_a_rose_stain, tap, totals,
+}
+
+with test_tabs
+
+const cant_keep = "This browser can't keep your painting. Save a picture of it."
+const cant_read = "Your last painting couldn't be read."
+
+// The tray's figures take a quarter of a second to show the dripper's first drop.
+fn reload(tab: BrowserTab) {
+  tab.reload()
+  tab.set_gpu_drawing(false)
+  wait(300ms)
+}
+
+fn notices(tab: BrowserTab) -> List<Text> { tab.texts(css(".notices p")) }
+
+fn kept_file(tab: BrowserTab) -> List<u8> {
+  (tab.stored_file("painting") else panic("a painting has been kept")).body
+}
+
+fn kept_painting(tab: BrowserTab) -> Painting {
+  Painting.read(kept_file(tab)) else panic("the page keeps a sound file")
+}
+
+fn has_opened_afresh(tab: BrowserTab) -> Bool {
+  tab.is_checked("Auto drip")
+    and tab.texts(css(".jar[aria-pressed=true]")) == ["Rose rings", "Indigo spots"]
+    and totals(tab) == "635,734 in jars + 19,266 afloat + 0 dried = 655,000 specks"
+}
+
+test "a reload brings back the stain, the wet drop and the mix, and the drop goes on drying" {
+  set_time_limit(900s)
+  tab = sheet_with_a_rose_stain()
+  look_after(tab, 70ms)
+  rose = row(tab, 270, 370, 150)
+  tab.set_gpu_drawing(false)
+  drip(tab, ["Azure"], 6400, 90, 150)
+  wait(6s)
+  reload(tab)
+  expect in_jars(tab) == "621,614" and not totals(tab).contains(" 0 afloat")
+  expect tab.texts(css(".jar[aria-pressed=true]")) == ["Azure rings"]
+  expect tab.value("Drop size") == "6400" and not tab.is_checked("Auto drip")
+  expect tab.is_disabled("Undo") and tab.is_disabled("Redo") and notices(tab).is_empty()
+
+  // Watching it dry is no step, so it's not kept.
+  file = kept_file(tab)
+  expect becomes_true(60s, () => totals(tab).contains(" 0 afloat"))
+  expect totals(tab) == "621,614 in jars + 0 afloat + 33,386 dried = 655,000 specks"
+  look_after(tab, 70ms)
+  expect row(tab, 270, 370, 150) == rose and kept_file(tab) == file
+}
+
+test "a page that's only watched keeps nothing, and opens afresh" {
+  set_time_limit(900s)
+  tab = open_page()
+  tab.click("Gold")
+  wait(60s)
+  tab.hide()
+  tab.show()
+  reload(tab)
+  expect has_opened_afresh(tab) and tab.stored_file("painting") is none
+}
+
+test "what's kept is never five seconds old, and has the latest mix" {
+  set_time_limit(480s)
+  tab = fresh_sheet()
+  drip(tab, ["Indigo"], 3000, 320, 150)
+  for second in 1..=12 {
+    wait(1s)
+    if second >= 5 {
+      expect kept_painting(tab).sheet.drops[0].age > (second - 3) * 60
+    }
+  }
+
+  tab.click("Undo")
+  wait(3s)
+  tab.type("Drop size", "1700")
+  wait(3s)
+  expect kept_painting(tab).recipe.radius == 1700
+
+  // That sheet is bare.
+  reload(tab)
+  expect has_opened_afresh(tab) and notices(tab).is_empty()
+}
+
+test "a step is kept as the tab is hidden, and while the GPU is away" {
+  set_time_limit(480s)
+  tab = fresh_sheet()
+  drip(tab, ["Indigo"], 1200, 320, 150)
+  tab.hide()
+  wait(100ms)
+  expect kept_painting(tab).sheet.drops.size == 1
+
+  tab.show()
+  tab.lose_gpu(missing_for: 20s)
+  tab.click("Undo")
+  wait(3s)
+  expect kept_painting(tab).sheet.drops.is_empty()
+}
+
+test "when the storage is full, the page says so until it has room, and the last painting stays" {
+  set_time_limit(480s)
+  gets_room = each(false, true)
+  tab = sheet_with_a_rose_stain()
+  wait(6s)
+  tab.set_storage_full(true)
+  expect notices(tab).is_empty()
+  drip(tab, ["Gold"], 2000, 120, 150)
+  expect in_jars(tab) == "650,201" and becomes_true(5s, () => notices(tab) == [cant_keep])
+
+  // It goes on trying, though the sheet has stopped changing.
+  wait(20s)
+  expect notices(tab) == [cant_keep]
+  if gets_room {
+    tab.set_storage_full(false)
+    expect becomes_true(5s, () => notices(tab).is_empty())
+  }
+
+  reload(tab)
+  with_gold = "650,201 in jars + 0 afloat + 4,799 dried = 655,000 specks"
+  expect totals(tab) == if gets_room { with_gold } else { rose_totals }
+}
+
+test "a file that's cut short or has a speck too many isn't used, and the page says so" {
+  set_time_limit(480s)
+  tab = sheet_with_a_rose_stain()
+  wait(6s)
+  var forged = kept_painting(tab)
+  specks = forged.sheet.dried.specks()
+  forged.sheet.dried = Packed.of(specks + specks[..1])
+  for file in [kept_file(tab)[..9000].list(), forged.file()] {
+    tab.store_file("painting", file)
+    reload(tab)
+    expect notices(tab) == [cant_read] and has_opened_afresh(tab)
+    wait(4.4s)
+    expect notices(tab) == [cant_read]
+    wait(500ms)
+    expect notices(tab).is_empty() and kept_file(tab) == file
+  }
+}
+
+test "of two tabs, one that's watched overwrites nothing, and one that's painted in is kept whole" {
+  set_time_limit(480s)
+  (watched, one, other) = (open_page(), fresh_sheet(), fresh_sheet())
+  drip(one, ["Indigo"], 1200, 320, 150)
+  drip(other, ["Viridian"], 1200, 320, 150)
+  wait(2s)
+  for _ in 0..8 {
+    wait(500ms)
+    jars = kept_painting(watched).sheet.jars
+    expect jars.sum() == 655_000 - 144 or jars.sum() == 655_000 - 336
+    expect (kept_painting(watched).recipe.pigments == [:indigo]) == (jars.sum() == 655_000 - 144)
+  }
+
+  one.close()
+  other.close()
+  file = kept_file(watched)
+  wait(5s)
+  expect kept_file(watched) == file and totals(watched) != bare_totals
+}

@@ -9,6 +9,7 @@ import ./easel { Easel }
 import ./keeping { BrowserDrawer, Drawer, Found }
 import ./picture { Picture }
 import ./requests { Request }
+import ./saving
 import ./scene { Gap, longest_gap }
 import ./tray { Tray }
 import ./world { Opened, World, steps_per_second }
@@ -153,6 +154,7 @@ fn carry_out(edit world: World, request: Request) {
     :auto_drip => world.begin_dripping()
     :undo => if world.undo() { stop_everything() }
     :redo => if world.redo() { stop_everything() }
+    :save_picture => if @gpu_state == :ready { saving.save(world.whole_scene()) }
     :keep => _ = keep(edit world)
   }
 
@@ -186,7 +188,7 @@ fn step(edit world: World) {
 fn draw(canvas: HTMLCanvasElement, edit world: World, now: F64, gap: Gap) {
   graphics.resize_to_display(canvas)
   is_fresh = @picture?.fits(canvas) != true
-  if is_fresh { @picture = Picture(canvas) }
+  if is_fresh { @picture = Picture(canvas.width, canvas.height) }
   if edit @picture is some(picture) {
     picture.draw(canvas, world.next_scene(is_fresh, gap), cursor_at(now))
   }
@@ -220,7 +222,7 @@ view Page() {
       <h1>"What the Drop Leaves"</h1>
       <p>"Tap to place a drop. Hold or drag to blow warm air."</p>
     </hgroup>
-    <Tray/>
+    <Tray can_save={@gpu_state == :ready}/>
     // A screen reader only hears of changes to a region that was already there.
     <div class="notices" role="status">
       if @gpu_state == :missing { <p class="alert">"This page needs WebGPU."</p> }

@@ -4,7 +4,7 @@ import gpu
 import graphics { Extent, Frame, RenderPass, Sampler, Texture, create_texture_by_drawing }
 import shading { Camera2d, Rgb, Rgba, Vec2, transparent, white }
 import ./camera
-import ./cursor { Cursor }
+import ./cursor { Cursor, no_cursor }
 import ./ink { haze_shrink }
 import ./lens
 import ./paper
@@ -14,7 +14,7 @@ const plain = Sampler { repeats: false, mipmaps: false }
 
 pub type Picture { camera: Camera2d, paper: Texture, stain: Layer, draft: Layer }
 
-// What some dried specks absorb.
+// What some specks absorb.
 type Layer { grains: Texture, haze: Texture }
 
 fn Layer.new(width: Extent, height: Extent) -> Layer {
@@ -29,8 +29,8 @@ fn Layer.clear(self) {
   @haze.redraw(transparent, (edit _) => {})
 }
 
-pub fn Picture.new(canvas: HTMLCanvasElement) -> Picture {
-  (width, height) = (extent(canvas.width), extent(canvas.height))
+pub fn Picture.new(across: Int, down: Int) -> Picture {
+  (width, height) = (extent(across), extent(down))
   view = camera.for_window(F32(width) / F32(height))
   bare = create_texture_by_drawing(width, height, transparent, (edit pass) => {
     pass.camera = view
@@ -81,29 +81,55 @@ pub fn Picture.draw(edit self, canvas: HTMLCanvasElement, scene: Scene, cursor: 
 
   var frame = Frame.new(canvas)
   afloat = gpu.Buffer.of(scene.afloat)
-  wet_grains = frame.render_to_texture(frame.width, frame.height, transparent, (edit pass) => {
-    pass.camera = @camera
-    ink.draw_grains(edit pass, afloat, @pixel_size(), 0.6)
-  })
-
   (width, height) = (@stain.haze.width, @stain.haze.height)
-  wet_haze = frame.render_to_texture(width, height, transparent, (edit pass) => {
-    pass.camera = @camera
-    ink.draw_haze(edit pass, afloat, 520, 0.8)
-  })
+  wet = Layer {
+    grains: frame.render_to_texture(frame.width, frame.height, transparent, (edit pass) => {
+      @draw_wet_grains(edit pass, afloat)
+    }),
+    haze: frame.render_to_texture(width, height, transparent, (edit pass) => {
+      @draw_wet_haze(edit pass, afloat)
+    }),
+  }
 
-  (pools, rims) = (gpu.Buffer.of(scene.pools), gpu.Buffer.of(scene.rims))
   frame.render_to_screen(white, (edit pass) => {
-    pass.camera = @camera
-    pass.fill(pixel => @painted(pixel.uv, transparent))
-    pass.draw_quads(pools, :premultiplied, lens.quad, (pixel, pool) => {
-      surface = lens.surface(pool, rims, pixel.position_2d(), cursor.ripple(pixel.position_2d()))
-      uv = (pixel.position_2d() - @camera.top_left) / @camera.size
-      afloat_here = wet_grains.sample(uv) + wet_haze.sample(uv) * surface.tinting()
-      surface.color(@painted(uv, afloat_here), @pixel_size())
-    })
-
+    @draw_sheet(edit pass, scene, wet, cursor)
     @draw_cursor(edit pass, cursor)
+  })
+}
+
+// The same with no cursor, on a texture that can be read back. The scene has the whole stain.
+pub fn draw_still(across: Int, down: Int, scene: Scene) -> Texture {
+  var picture = Picture(across, down)
+  picture.keep_up(scene)
+
+  // No draft will be needed, so its layer can take what's afloat.
+  (wet, afloat) = (picture.draft, gpu.Buffer.of(scene.afloat))
+  wet.grains.redraw(none, (edit pass) => picture.draw_wet_grains(edit pass, afloat))
+  wet.haze.redraw(none, (edit pass) => picture.draw_wet_haze(edit pass, afloat))
+  create_texture_by_drawing(extent(across), extent(down), transparent, (edit pass) => {
+    picture.draw_sheet(edit pass, scene, wet, no_cursor)
+  }, sampler: plain)
+}
+
+fn Picture.draw_wet_grains(self, edit pass: RenderPass, afloat: gpu.Buffer<Dot>) {
+  pass.camera = @camera
+  ink.draw_grains(edit pass, afloat, @pixel_size(), 0.6)
+}
+
+fn Picture.draw_wet_haze(self, edit pass: RenderPass, afloat: gpu.Buffer<Dot>) {
+  pass.camera = @camera
+  ink.draw_haze(edit pass, afloat, 520, 0.8)
+}
+
+fn Picture.draw_sheet(self, edit pass: RenderPass, scene: Scene, wet: Layer, cursor: Cursor) {
+  (pools, rims) = (gpu.Buffer.of(scene.pools), gpu.Buffer.of(scene.rims))
+  pass.camera = @camera
+  pass.fill(pixel => @painted(pixel.uv, transparent))
+  pass.draw_quads(pools, :premultiplied, lens.quad, (pixel, pool) => {
+    surface = lens.surface(pool, rims, pixel.position_2d(), cursor.ripple(pixel.position_2d()))
+    uv = (pixel.position_2d() - @camera.top_left) / @camera.size
+    afloat_here = wet.grains.sample(uv) + wet.haze.sample(uv) * surface.tinting()
+    surface.color(@painted(uv, afloat_here), @pixel_size())
   })
 }
 

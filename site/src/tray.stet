@@ -37,7 +37,7 @@ fn toggle(pigment: Pigment) {
   @chosen = Pigment.all.filter(other => @chosen.has(other) != (other == pigment))
 }
 
-pub view Tray() {
+pub view Tray(can_save: Bool) {
   <section class="tray" aria-label="Paint box">
     <div class="jars" role="group" aria-label="Pigments in the next drop, from fine to coarse">
       for count in @counts key count.pigment {
@@ -73,18 +73,21 @@ pub view Tray() {
     </div>
     <div class="foot">
       <Totals/>
-      <Keeping/>
+      <Keeping can_save={can_save}/>
     </div>
   </section>
 }
 
-view Keeping() {
+view Keeping(can_save: Bool) {
   <div class="keeping">
     <button class="ghost small" disabled={not @can_undo} on.click={requests.add(:undo)}>
       <Icon name={icons.undo_2}/>"Undo"
     </button>
     <button class="ghost small" disabled={not @can_redo} on.click={requests.add(:redo)}>
       <Icon name={icons.redo_2}/>"Redo"
+    </button>
+    <button class="ghost small" disabled={not can_save} on.click={requests.add(:save_picture)}>
+      <Icon name={icons.download}/>"Save picture"
     </button>
   </div>
 }

@@ -247,6 +247,18 @@ export fn World.next_scene(edit self, is_fresh: Bool, gap: Gap) -> Scene {
   scene
 }
 
+// All that's on the sheet, for a picture of its own.
+export fn World.whole_scene(self) -> Scene {
+  claim never panics except [too_many_drops]
+  claim terminates
+  claim result.settled == @sheet.stain.specks.map(pack) and result.lifted.is_empty()
+  claim result.afloat == @sheet.drops.flat_map(drop => drop.specks.map(pack))
+
+  var scene = Scene { settled: @sheet.stain.specks.map(pack) }
+  for drop in @sheet.drops { scene.add(drop) }
+  scene
+}
+
 export fn World.step(edit self, air: Breeze) {
   claim never panics except [drop.too_old, merging.too_much_water]
   claim terminates

@@ -25,7 +25,7 @@ type GpuState = starting | ready | away | missing
 var gpu_state = GpuState.starting
 var picture: Picture? = none
 
-// Counting every speck takes a while, and nobody could read the figures any faster than this.
+// Counting every floating speck takes a while, and nobody could read the figures any faster than this.
 const counting_gap_ms = 250.0
 
 // This leaves a slow disk three seconds, of the five that a reload may lose.

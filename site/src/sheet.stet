@@ -81,7 +81,7 @@ pub fn Sheet.of(snapshot: Snapshot) -> Sheet? {
 
   stain = Stain.of(snapshot.dried.specks())
   for pigment in Pigment.all {
-    in_use = count_afloat(drops, pigment) + stain.specks.count(speck => speck.pigment == pigment)
+    in_use = count_afloat(drops, pigment) + stain.count(pigment)
     if snapshot.jars[Int(pigment)] + in_use != pigment.supply { return none }
   }
 
@@ -126,7 +126,6 @@ pub fn Sheet.room_afloat(self) -> Int {
 
 pub data Count { pigment: Pigment, in_jar: Int, afloat: Int, dried: Int }
 
-// Counts a pigment's specks one by one.
 pub fn Sheet.count(self, pigment: Pigment) -> Count {
   claim result.in_jar + result.afloat + result.dried == pigment.supply
   claim result.afloat == afloat_in(@drops, pigment)
@@ -140,7 +139,7 @@ pub fn Sheet.count(self, pigment: Pigment) -> Count {
     pigment,
     in_jar: @in_jar(pigment),
     afloat: count_afloat(@drops, pigment),
-    dried: @stain.specks.count(speck => speck.pigment == pigment),
+    dried: @stain.count(pigment),
   }
 }
 

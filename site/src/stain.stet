@@ -12,9 +12,11 @@ const cell_count = cells_across * cells_across
 // A row or a column of cells.
 type Line = Int where 0 <= it < cells_across
 
-pub type Stain { pub readonly specks: List<Speck>, piles: List<Int> } where piles.size == cell_count
+pub type Stain { pub readonly specks: List<Speck>, piles: List<Int>, tallies: List<Int> }
+  where piles.size == cell_count and tallies.size == Pigment.all.size
   // Each pile is exactly the specks that lie in its cell, with their sizes added up.
   claim every cell in 0..cell_count { @piles[cell] == pile_of(@specks, cell) }
+  claim every pigment: Pigment { @tallies[Int(pigment)] == tally(@specks, pigment) }
 
 spec fn pile_of(specks: [Speck], cell: Int) -> Int {
   specks.sum(speck => if cell_of(speck.at.x, speck.at.y) == cell { speck.size } else { 0 })
@@ -23,16 +25,20 @@ spec fn pile_of(specks: [Speck], cell: Int) -> Int {
 pub fn Stain.new() -> Stain {
   claim result.specks.is_empty()
 
-  Stain { specks: [], piles: List.filled(cell_count, 0) }
+  Stain { specks: [], piles: List.filled(cell_count, 0), tallies: List.filled(Pigment.all.size, 0) }
 }
 
 // Brings back a stain whose specks had already dried.
 pub fn Stain.of(take specks: List<Speck>) -> Stain {
   claim result.specks == old specks
 
-  var piles = List.filled(cell_count, 0)
-  for speck in specks { piles[cell_of(speck.at.x, speck.at.y)] += speck.size }
-  Stain { specks, piles }
+  var piles = List.filled(cell_count, 0), tallies = List.filled(Pigment.all.size, 0)
+  for speck in specks {
+    piles[cell_of(speck.at.x, speck.at.y)] += speck.size
+    tallies[Int(speck.pigment)] += 1
+  }
+
+  Stain { specks, piles, tallies }
 }
 
 // This is the only way for a speck to dry, so every caller has to show that the water it leaves is
@@ -43,6 +49,7 @@ pub fn Stain.settle(edit self, speck: Speck, water: Water) {
 
   @specks.push(speck)
   @piles[cell_of(speck.at.x, speck.at.y)] += speck.size
+  @tallies[Int(speck.pigment)] += 1
 }
 
 // Takes a speck off the paper. The last speck takes its place in the list.
@@ -57,7 +64,14 @@ pub fn Stain.lift(edit self, index: Size) -> Speck {
 
   speck = @specks.swap_remove(index)
   @piles[cell_of(speck.at.x, speck.at.y)] -= speck.size
+  @tallies[Int(speck.pigment)] -= 1
   speck
+}
+
+pub fn Stain.count(self, pigment: Pigment) -> Int {
+  claim result == tally(@specks, pigment)
+
+  @tallies[Int(pigment)]
 }
 
 // The sizes of the specks in this point's cell, added up.

@@ -14,6 +14,9 @@ import ./scene { Gap, longest_gap }
 import ./tray { Tray }
 import ./world { Opened, World, steps_per_second }
 
+// What's kept is only ever replaced by `keep`.
+claim never uses Storage.set except [keep]
+
 with Drawer = BrowserDrawer {}
 
 // Tens of thousands of specks move at every step, which Wasm does several times as quickly.
@@ -25,7 +28,8 @@ type GpuState = starting | ready | away | missing
 var gpu_state = GpuState.starting
 var picture: Picture? = none
 
-// Counting every floating speck takes a while, and nobody could read the figures any faster than this.
+// Counting every floating speck takes a while, and nobody could read the figures any faster than
+// this.
 const counting_gap_ms = 250.0
 
 // This leaves a slow disk three seconds, of the five that a reload may lose.
@@ -125,6 +129,8 @@ fn open(edit world: World, found: Found) {
 
 // Returns false if there's nothing to keep.
 fn keep(edit world: World) -> Bool {
+  claim before keeping.store(file) { last World.file_to_keep returned offered and offered == file }
+
   keeping.store(world.file_to_keep(tray.recipe, keeping.has_failed) else return false)
   true
 }

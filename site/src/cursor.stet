@@ -9,7 +9,13 @@ const pencil: Rgb = rgb(0.08, 0.07, 0.07)
 // `drop_radius` is 0 if no outline is wanted. `time` is in seconds.
 pub data Cursor { at: Vec2, drop_radius: F32, air_at: Vec2, air_strength: F32, time: F32 }
 
-pub const no_cursor = Cursor { at: Vec2.zero(), drop_radius: 0, air_at: Vec2.zero(), air_strength: 0, time: 0 }
+pub const no_cursor = Cursor {
+  at: Vec2.zero(),
+  drop_radius: 0,
+  air_at: Vec2.zero(),
+  air_strength: 0,
+  time: 0,
+}
 
 pub fn Cursor.outline_quad(self) -> Quad { Quad.square(@at, @drop_radius * 1.2) }
 

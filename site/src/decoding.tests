@@ -1,6 +1,6 @@
 // A helper that reads the pixels of a PNG, as a browser writes one.
-import cursor/low_bits { Reader }
 import test_tabs { TestColor }
+import cursor/low_bits { Reader }
 
 pub type Png { pub readonly width: Int, pub readonly height: Int, channels: Int, rows: List<u8> }
 

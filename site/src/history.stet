@@ -22,8 +22,34 @@ fn Version.restored(self) -> Sheet {
 }
 
 pub type History { versions: undo.History<Version> }
+  claim @versions.max_steps == 20
 
-pub fn History.new() -> History { History { versions: undo.History<Version>.new(most_steps) } }
+// The next Undo would bring back this sheet, whatever is on the paper by then.
+pub spec fn undoes_to(history: History, sheet: Sheet) -> Bool {
+  history.can_undo() and every now: Version { identical(undone(history, now).sheet, sheet) }
+}
+
+pub spec fn redoes_to(history: History, sheet: Sheet) -> Bool {
+  history.can_redo() and every now: Version { identical(redone(history, now).sheet, sheet) }
+}
+
+spec fn undone(history: History, now: Version) -> Version {
+  var versions = history.versions, version = now
+  versions.undo(edit version)
+  version
+}
+
+spec fn redone(history: History, now: Version) -> Version {
+  var versions = history.versions, version = now
+  versions.redo(edit version)
+  version
+}
+
+pub fn History.new() -> History {
+  claim not result.has_steps()
+
+  History { versions: undo.History<Version>.new(most_steps) }
+}
 
 pub fn History.can_undo(self) -> Bool { @versions.can_undo() }
 
@@ -35,6 +61,7 @@ pub fn History.has_steps(self) -> Bool { @can_undo() or @can_redo() }
 // Call this just before a step changes the sheet.
 pub fn History.record(edit self, sheet: Sheet) {
   proved require floating_on(sheet) <= 80_000
+  claim undoes_to(self, sheet) and not @can_redo()
 
   @versions.record(Version.of(sheet))
 }
@@ -42,6 +69,9 @@ pub fn History.record(edit self, sheet: Sheet) {
 // These two return false, and change nothing, if there's nothing to do.
 pub fn History.undo(edit self, edit sheet: Sheet) -> Bool {
   proved require floating_on(sheet) <= 80_000
+  claim result == old @can_undo() and floating_on(sheet) <= 80_000
+  claim if result { undoes_to(old self, sheet) and redoes_to(self, old sheet) }
+  claim if not result { identical(self, old self) and identical(sheet, old sheet) }
 
   if not @can_undo() { return false }
   var version = Version.of(sheet)
@@ -52,6 +82,9 @@ pub fn History.undo(edit self, edit sheet: Sheet) -> Bool {
 
 pub fn History.redo(edit self, edit sheet: Sheet) -> Bool {
   proved require floating_on(sheet) <= 80_000
+  claim result == old @can_redo() and floating_on(sheet) <= 80_000
+  claim if result { redoes_to(old self, sheet) and undoes_to(self, old sheet) }
+  claim if not result { identical(self, old self) and identical(sheet, old sheet) }
 
   if not @can_redo() { return false }
   var version = Version.of(sheet)

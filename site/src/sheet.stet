@@ -72,13 +72,28 @@ pub fn Sheet.of(snapshot: Snapshot) -> Sheet? {
   }
 
   var drops = List<Drop>(), afloat = 0
-  for packed in snapshot.drops {
+  for at, packed in snapshot.drops {
+    invariant drops.size == at
+      and afloat == drops.sum(drop => drop.specks.size)
+      and afloat <= 80_000
+    invariant every index in 0..at { holds_drop(snapshot.drops[index], drops[index]) }
+    invariant every sheet: Sheet {
+      if holds_sheet(snapshot, sheet) { identical(drops[..], sheet.drops[..at]) }
+    }
+
     drop = try Drop.of(packed)
     afloat += drop.specks.size
+    prove every sheet: Sheet {
+      if holds_sheet(snapshot, sheet) {
+        afloat == sheet.drops[..at + 1].sum(it => it.specks.size) and afloat <= floating_on(sheet)
+      }
+    }
+
     if afloat > 80_000 { return none }
     drops.push(drop)
   }
 
+  proof counts_add_up(drops)
   stain = Stain.of(snapshot.dried.specks())
   for pigment in Pigment.all {
     in_use = count_afloat(drops, pigment) + stain.count(pigment)
@@ -131,10 +146,6 @@ pub fn Sheet.count(self, pigment: Pigment) -> Count {
   claim result.afloat == afloat_in(@drops, pigment)
     and result.dried == tally(@stain.specks, pigment)
 
-  prove every end in 0..=@drops.size {
-    0 <= afloat_in(@drops[..end], pigment) <= afloat_in(@drops, pigment)
-  }
-
   Count {
     pigment,
     in_jar: @in_jar(pigment),
@@ -144,6 +155,14 @@ pub fn Sheet.count(self, pigment: Pigment) -> Count {
 }
 
 fn count_afloat(drops: [Drop], pigment: Pigment) -> Int {
+  proved require afloat_in(drops, pigment) <= 1_000_000
+  claim result == afloat_in(drops, pigment)
+  claim never panics
+
+  prove every end in 0..=drops.size {
+    0 <= afloat_in(drops[..end], pigment) <= afloat_in(drops, pigment)
+  }
+
   drops.sum(drop => drop.specks.count(speck => speck.pigment == pigment))
 }
 

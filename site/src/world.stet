@@ -5,14 +5,14 @@ import ./currents
 import ./drafting { Drafter, drafting_time }
 import ./dripper { Dripper }
 import ./drop { Drop }
-import ./history { History }
+import ./history { History, redoes_to, undoes_to }
 import ./merging
 import ./painting { Painting }
 import ./pigment { Pigment }
 import ./pipette { Recipe, fits, has_fallen_whole }
 import ./point { Point, Vector }
 import ./scene { Dot, Gap, Scene, pack, too_many_drops }
-import ./sheet { Count, Sheet, floating_on, has_same_jars }
+import ./sheet { Count, Sheet, floating_on, has_same_jars, holds_sheet }
 import ./soaking
 import ./speck { Speck }
 
@@ -41,6 +41,29 @@ pub unique type World {
   claim is_on_course(@drafter, @sent)
   // This limits the work in a frame.
   claim floating_on(@sheet) <= 80_000
+  // Nothing else is a step, or disturbs the ones that were taken. So watching never is.
+  claim every method except [
+    drip,
+    start_over,
+    begin_dripping,
+    begin_blowing,
+    begin_step,
+    undo,
+    redo,
+  ] { identical(@history, old @history) }
+  // No change to the sheet is taken to have been kept.
+  claim every method except [file_to_keep, soak, join, dry] {
+    @kept_with is none or (@kept_with == old @kept_with and identical(@sheet, old @sheet))
+  }
+
+// Undo would now bring back this sheet, and there's nothing to redo.
+spec fn is_step_from(sheet: Sheet, history: History) -> Bool {
+  undoes_to(history, sheet) and not history.can_redo()
+}
+
+spec fn is_file_of(file: [u8], sheet: Sheet, recipe: Recipe) -> Bool {
+  Painting.read(file) is some(kept) and holds_sheet(kept.sheet, sheet) and kept.recipe == recipe
+}
 
 // The stain as it's shown, and the hidden draft that's to replace it.
 spec data Layers { shown: Patches = Patches {}, draft: Patches = Patches {} }
@@ -95,6 +118,7 @@ spec fn adds_up_to(patches: Patches, specks: [Speck]) -> Bool {
 export fn World.new(seed: Int) -> World {
   claim never panics
   claim terminates
+  claim not result.history.has_steps()
 
   World { sheet: Sheet(), rng: random.new(seed) }
 }
@@ -105,9 +129,8 @@ export fn World.drip(edit self, recipe: Recipe, at: Point) -> Bool {
   claim terminates
   claim result == fits(recipe, old @sheet)
   claim if result { has_fallen_whole(recipe, old @sheet, @sheet) }
-  claim if not result {
-    identical(@sheet, old @sheet) and identical(@dripper, old @dripper)
-  }
+  claim if result { is_step_from(old @sheet, @history) }
+  claim if not result { identical(self, old self) }
 
   if not recipe.has_room_on(@sheet) { return false }
   @begin_step()
@@ -119,6 +142,7 @@ export fn World.drip(edit self, recipe: Recipe, at: Point) -> Bool {
 export fn World.start_over(edit self, seed: Int) {
   claim never panics
   claim terminates
+  claim is_step_from(old @sheet, @history)
 
   @begin_step()
   (@sheet, @rng, @dripper) = (Sheet(), random.new(seed), Dripper())
@@ -129,6 +153,7 @@ export fn World.start_over(edit self, seed: Int) {
 export fn World.begin_dripping(edit self) {
   claim never panics
   claim terminates
+  claim is_step_from(@sheet, @history) and identical(@sheet, old @sheet)
 
   @begin_step()
 }
@@ -137,11 +162,19 @@ export fn World.begin_dripping(edit self) {
 export fn World.begin_blowing(edit self) {
   claim never panics
   claim terminates
+  claim identical(@sheet, old @sheet)
+  claim if @sheet.drops.is_empty() {
+    identical(self, old self)
+  } else {
+    is_step_from(@sheet, @history)
+  }
 
   if not @sheet.drops.is_empty() { @begin_step() }
 }
 
 fn World.begin_step(edit self) {
+  claim is_step_from(@sheet, @history) and identical(@sheet, old @sheet) and @kept_with is none
+
   @history.record(@sheet)
   @kept_with = none
 }
@@ -150,23 +183,37 @@ fn World.begin_step(edit self) {
 export fn World.undo(edit self) -> Bool {
   claim never panics
   claim terminates
+  claim result == old @history.can_undo()
+  claim if result {
+    undoes_to(old @history, @sheet) and redoes_to(@history, old @sheet)
+  }
 
-  if not @history.undo(edit @sheet) { return false }
-  @take_up_sheet()
-  true
+  claim if not result { identical(self, old self) }
+
+  if not @history.can_undo() { return false }
+  @make_way()
+  @history.undo(edit @sheet)
 }
 
 export fn World.redo(edit self) -> Bool {
   claim never panics
   claim terminates
+  claim result == old @history.can_redo()
+  claim if result {
+    redoes_to(old @history, @sheet) and undoes_to(@history, old @sheet)
+  }
 
-  if not @history.redo(edit @sheet) { return false }
-  @take_up_sheet()
-  true
+  claim if not result { identical(self, old self) }
+
+  if not @history.can_redo() { return false }
+  @make_way()
+  @history.redo(edit @sheet)
 }
 
-// Forgets what was planned for the last sheet, once another has come back in its place.
-fn World.take_up_sheet(edit self) {
+// Forgets what was planned for this sheet, since another is about to come back in its place.
+fn World.make_way(edit self) {
+  claim identical(@sheet, old @sheet) and @unseen.starts_bare and @kept_with is none
+
   @dripper.stand_aside()
   (@unseen, @kept_with) = (Scene { starts_bare: true }, none)
 }
@@ -183,6 +230,9 @@ export fn World.can_undo_and_redo(self) -> (Bool, Bool) {
 export fn World.file_to_keep(edit self, recipe: Recipe, was_lost: Bool) -> List<u8>? {
   claim never panics
   claim terminates
+  claim if result is some(file) { @history.has_steps() and is_file_of(file, @sheet, recipe) }
+  claim if @history.has_steps() and (was_lost or old @kept_with != recipe) { result is not none }
+  claim identical(@sheet, old @sheet)
 
   if not @history.has_steps() or (@kept_with == recipe and not was_lost) { return none }
   @kept_with = recipe
@@ -195,12 +245,30 @@ pub type Opened = painted(recipe: Recipe) | bare | unreadable
 export fn World.open(edit self, file: [u8]) -> Opened {
   claim never panics
   claim terminates
+  claim if result is :painted(recipe) {
+    is_file_of(file, @sheet, recipe)
+  } else {
+    identical(self, old self)
+  }
+
+  // Whatever a world could have kept comes back, speck for speck, unless it's bare.
+  claim every sheet: Sheet {
+    every recipe: Recipe {
+      if is_file_of(file, sheet, recipe) and floating_on(sheet) <= 80_000 {
+        if sheet.drops.size + sheet.stain.specks.size == 0 {
+          result == :bare
+        } else {
+          result == Opened.painted(recipe: recipe) and identical(@sheet, sheet)
+        }
+      }
+    }
+  }
 
   kept = Painting.read(file) else return :unreadable
   sheet = Sheet.of(kept.sheet) else return :unreadable
   if sheet.drops.is_empty() and sheet.stain.specks.is_empty() { return :bare }
+  @make_way()
   @sheet = sheet
-  @take_up_sheet()
   :painted(recipe: kept.recipe)
 }
 

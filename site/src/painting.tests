@@ -1,3 +1,4 @@
+import codec
 import ./point { Point }
 import ./sheet { Sheet }
 import ./speck { Speck }
@@ -26,4 +27,16 @@ test "a file that's cut short anywhere, or has any one bit changed, isn't read" 
   }
 
   expect Painting.read(concat([file, "\n"])) is none
+}
+
+// People have these in their browsers, so later versions have to go on reading them.
+test "a file from the first version still has its speck" {
+  file = codec.from_hex(
+    "82641cb17b831942f386019dea06400d030020bf0200df22020060ea000050c30000a8610000"
+      + "60822c2fddfbea0188cc0a87e901e800820941f1ad19340861c0b8f50ab64a92"
+  ) else panic("it's hex")
+  kept = Painting.read(file) else panic("the file is sound")
+  sheet = Sheet.of(kept.sheet) else panic("its sheet keeps the rules")
+  expect sheet.stain.specks == [Speck { pigment: :gold, size: 33, at: Point { x: -120, y: 3400 } }]
+  expect kept.recipe == Recipe { pigments: [:azure], radius: 2100 }
 }

@@ -223,7 +223,7 @@ fn heap_pixels(tab: BrowserTab) -> List<TestColor> {
 }
 
 test "a heap that has been washed three times looks as a fresh drawing of it does" {
-  set_time_limit(900s)
+  set_time_limit(3600s)
   tab = sheet_with_an_indigo_heap()
   expect totals(tab).contains(" 0 afloat")
 

@@ -37,11 +37,12 @@ stet prove
 **Should Auto drip's work be kept, once you've taken a step?** The ticket says that nothing merely
 watched replaces a kept painting, and also that a reload brings back the last five seconds of a tab
 where a step was taken. Switching Auto drip on is a step, so its drops and rinses are kept from then
-on. Undo takes them all back, but not after a reload.
+on, even over what another tab has kept. Undo takes them all back, but not after a reload.
 
 ## The rules
 
-These are proved.
+These are proved. Fresh sheet, Undo, Redo and a reload put a whole sheet in another's place, so what
+they say about how a sheet changes holds between those.
 
 1. **The count of each pigment stays exact.** Its specks in the jar, afloat and dried always add up
    to its supply, and so do the counts that are handed to the tray (`Sheet` and `World.counts`).
@@ -72,10 +73,22 @@ These are proved.
    limit (`soaking.soak`).
 8. **A drop falls whole, or changes nothing.** It falls just when it takes no specks, or those that
    the jars can give it keep within the limit. It then has each pigment's full dose, or all that was
-   in that jar. Otherwise the sheet and the dripper are as they were (`World.drip`).
-9. **Each of the page's seven calls into the world ends, and doesn't panic,** short of running out
-   of memory. There are three exceptions, which no sitting could reach: a drop that's wet for 38
-   million years, a puddle of two million of the largest drops, and 33 million drops at once.
+   in that jar. Otherwise the world is as it was (`World.drip`).
+9. **Undo and Redo bring back a sheet that you had, speck for speck.** After a step, Undo brings
+   back the sheet from just before it, and there's nothing to redo. After an Undo, Redo brings back
+   the sheet that was undone, and after a Redo, Undo brings back the one that it replaced. Time, a
+   refused drop, the dripper and saving neither add a step nor disturb one (`History` and `World`).
+10. **A kept file holds the very sheet and mix that it was made from,** and opens as just those,
+    unless the sheet was bare. Whatever the file, the sheet that opens is the one in it, with exact
+    counts, every floating speck under water, and at most 80,000 afloat. Otherwise none of it is
+    used (`World.file_to_keep`, `World.open` and `Sheet.of`).
+11. **A tab in which no step was taken keeps nothing.** The page only stores a file that the world
+    has offered, and the world offers none before a step. After one, it offers a file whenever it's
+    asked and the sheet or the mix has changed (`keep` and `World.file_to_keep`).
+12. **Each of the page's calls into the world ends, and doesn't panic,** short of running out of
+    memory. There are three exceptions, which no sitting could reach, though a file that was forged
+    with its checksum could: a drop that's wet for 38 million years, a puddle of two million of the
+    largest drops, and 33 million drops at once.
 
 The proofs take the formulas for depth, pull, grip, bearing and a dose as they're written, and they
 stop where a scene or a count is handed to the page. The page's own code and its shaders aren't
@@ -103,6 +116,15 @@ These are only tested:
   away.
 - That the page draws and swaps a draft as the scenes say, and that no frame gets much of it: under
   15,000 specks at 60 frames a second, with nearly every speck dried.
+- That steps further back come in the right order, up to 20, against plain copies of the sheet. That
+  the page tells the world of each step and of nothing else, and that Undo and Redo stop the dripper,
+  a rinse and a press.
+- That the page keeps the sheet in time, with a full storage, two tabs, a hidden tab or no GPU, and
+  that nothing done while it loads touches the painting.
+- That damage is noticed. A file has a CRC-32, and a small one is tried cut at every byte and with
+  each bit changed.
+- What's in a saved picture. The tests decode the PNG, and look for the ring, a wet drop, sharp
+  specks, and bare paper everywhere else.
 - Soaking, the warm air, the dripper and its switch, and the controls, with a mouse, keys or two
   fingers.
 - What's shown. The page's tests run the shaders, and look for paper, tinted water, floating specks,
@@ -131,8 +153,34 @@ These are only tested:
 - The painting survives a change of window size and a lost GPU. While the GPU is away, nothing
   dries, taps place no drops, no picture can be saved, and the page asks to be kept open. Undo, Redo
   and keeping still work. Only a browser that never had one is told that the page needs WebGPU.
-- If a painting was kept, whatever is tapped or clicked before it's back is ignored.
+- If a painting was kept, even one that can't be read, whatever is tapped or clicked while the page
+  loads is ignored. A read that fails is tried four times, and one that gets no answer is given ten
+  seconds. The page then says that it couldn't be read. It stays in the browser until your next step.
+- A sheet that has changed is kept every two seconds, and as its tab is hidden. Of two tabs that
+  have taken steps, the one that changed last is kept.
+- A sheet that came back by a reload isn't kept again until you take a step. So if you only watch
+  its drops dry, they're wet again after the next reload.
+- Undo and Redo clear the words about a sheet that's too wet, as Fresh sheet does. With nothing to
+  do, their keys change nothing.
+- If the GPU is lost while a picture is being saved, no file is downloaded.
 - A bare sheet has no dried speck and no drop, even of clear water. Its mix and size don't come back.
+
+## Memory and storage
+
+A full sheet has all 655,000 specks on the paper. These figures are from Chromium.
+
+| | |
+|-|-|
+| Storage, in one file | 4 MB, at six bytes a speck, and under 1 KB more for each wet drop |
+| Memory, with no steps | about 55 MB |
+| Each step that's remembered | 4 MB, so 80 MB for 20 |
+| Memory, at most, while going back and forth through 20 steps | about 200 MB |
+
+Those leave out the GPU's memory. Saving a picture takes about 130 MB more of that for a moment, or
+210 MB for a square window.
+
+On a full sheet, a step takes about 15 ms, keeping it about 20 ms, and an Undo about 30 ms and then
+a fresh drawing of the stain.
 
 ## The code
 
@@ -142,13 +190,15 @@ It's all in site/src, and lengths are in microns. Start with world.stet, which t
 |-|-|
 | The rules | sheet, drop, edge, stain, water, speck, pigment, point |
 | What proposes changes to the sheet | currents, eddies, breeze, soaking, merging, pipette, dripper |
+| Sheets that come back | packing, history, painting |
 | Drawing | scene, drafting, picture, paper, ink, lens, cursor, camera |
-| The page | app, easel, hand, tray |
+| The page | app, easel, hand, tray, requests, keeping, saving |
 
 The specks move on the CPU, as Wasm, so the state that's proved is the state that's drawn from.
 
-The page uses Stet's look, icons and hover cards. It leaves out widgets/shortcuts, which runs a
-command for each press, because the keys here steer a pointer and have to know when Space is let go.
+The page uses Stet's look, icons, hover cards, extra/undo, and widgets/shortcuts for Undo and Redo.
+The paper's own keys don't use that, since they steer a pointer and have to know when Space is let
+go. It leaves out storage.slot, which keeps text and follows other tabs, for a file of megabytes.
 It leaves out plain tooltips, which read their text only as they open. It leaves out toasts for
 its notices, since a toast takes the taps that land on it, stays while the pointer is there, and
 can't be cleared by Fresh sheet.

@@ -117,8 +117,8 @@ These are only tested:
 - That the page draws and swaps a draft as the scenes say, and that no frame gets much of it: under
   15,000 specks at 60 frames a second, with nearly every speck dried.
 - That steps further back come in the right order, up to 20, against plain copies of the sheet. That
-  the page tells the world of each step and of nothing else, and that Undo and Redo stop the dripper,
-  a rinse and a press.
+  the page tells the world of each step and of nothing else, and that Undo and Redo stop the
+  dripper, a rinse and a press.
 - That the page keeps the sheet in time, with a full storage, two tabs, a hidden tab or no GPU, and
   that nothing done while it loads touches the painting.
 - That damage is noticed. A file has a CRC-32, and a small one is tried cut at every byte and with
@@ -155,7 +155,8 @@ These are only tested:
   and keeping still work. Only a browser that never had one is told that the page needs WebGPU.
 - If a painting was kept, even one that can't be read, whatever is tapped or clicked while the page
   loads is ignored. A read that fails is tried four times, and one that gets no answer is given ten
-  seconds. The page then says that it couldn't be read. It stays in the browser until your next step.
+  seconds. The page then says that it couldn't be read. It stays in the browser until your next
+  step.
 - A sheet that has changed is kept every two seconds, and as its tab is hidden. Of two tabs that
   have taken steps, the one that changed last is kept.
 - A sheet that came back by a reload isn't kept again until you take a step. So if you only watch
@@ -163,7 +164,8 @@ These are only tested:
 - Undo and Redo clear the words about a sheet that's too wet, as Fresh sheet does. With nothing to
   do, their keys change nothing.
 - If the GPU is lost while a picture is being saved, no file is downloaded.
-- A bare sheet has no dried speck and no drop, even of clear water. Its mix and size don't come back.
+- A bare sheet has no dried speck and no drop, even of clear water. Its mix and size don't come
+  back.
 
 ## Memory and storage
 
@@ -171,13 +173,13 @@ A full sheet has all 655,000 specks on the paper. These figures are from Chromiu
 
 | | |
 |-|-|
-| Storage, in one file | 4 MB, at six bytes a speck, and under 1 KB more for each wet drop |
+| Storage, in one file | 4 MB, at six bytes a speck, and up to 1 KB more for each wet drop |
 | Memory, with no steps | about 55 MB |
 | Each step that's remembered | 4 MB, so 80 MB for 20 |
 | Memory, at most, while going back and forth through 20 steps | about 200 MB |
 
-Those leave out the GPU's memory. Saving a picture takes about 130 MB more of that for a moment, or
-210 MB for a square window.
+Those leave out the GPU's memory. By the size of its textures, saving a picture takes about 150 MB
+more of that for a moment, or 240 MB for a square window.
 
 On a full sheet, a step takes about 15 ms, keeping it about 20 ms, and an Undo about 30 ms and then
 a fresh drawing of the stain.

@@ -8,17 +8,23 @@ farthest and leave rings, middling ones gather into spokes, and the coarsest clu
   If it touches another drop, the two run together. A drop that would put more than 80,000 specks
   afloat doesn't fall, and for three seconds the page says that the sheet is too wet. It says the
   same when that limit keeps any drop from lifting the stain.
+- **Pinch** changes a drop's color part way through. While that switch is on, a tap on a wet drop
+  scatters dry specks of your mix evenly within 1 mm, inside the pointer's outline, and places no
+  drop. It takes up to as many from each jar as a drop of size 1200 would, whatever Drop size says.
+  A tap anywhere else changes nothing, and for three seconds the page says that a pinch needs a wet
+  drop. The switch is off when the page opens, and only you switch it.
 - **Hold or drag** to blow warm air. That hurries the drying, drives back the nearest edge, and
   marbles the colors.
 - **Mix** the next drop from any of the six jars, or from none for clear water. Rest the pointer on
   a jar, or Tab to it, to see where its specks are. **Fresh sheet** starts over with full jars.
-- **Watch.** Until your first drop, **Auto drip** paints by itself. When the sheet gets crowded, it
-  rinses patches back into the jars, including yours if you switch it on again. Switching it off
-  stops a rinse, which then dries where it is.
+- **Watch.** Until your first drop or pinch, **Auto drip** paints by itself. When the sheet gets
+  crowded, it rinses patches back into the jars, including yours if you switch it on again.
+  Switching it off stops a rinse, which then dries where it is.
 - **Undo** brings back the sheet as it was just before your latest step, up to 20 steps back, and
   **Redo** brings back the one that you undid. Their keys are Ctrl+Z and Ctrl+Shift+Z, or Cmd on a
-  Mac. A step is a drop of yours that falls, a press that starts to blow on a wet sheet, Fresh
-  sheet, or switching Auto drip on. Both switch Auto drip off, stop any rinse and end any press.
+  Mac. A step is a drop of yours that falls, a pinch that takes any speck, a press that starts to
+  blow on a wet sheet, Fresh sheet, or switching Auto drip on. Both switch Auto drip off, stop any
+  rinse and end any press.
 - **Come back.** Once you've taken a step in a tab, the browser keeps its sheet, mix and size. They
   come back with Auto drip off and nothing to undo. A tab that you only watch keeps nothing. The
   page says so if it can't keep the painting, or can't read the one that it kept.
@@ -31,13 +37,6 @@ stet run      # serves it at http://127.0.0.1:8080, for a browser that has WebGP
 stet test
 stet prove
 ```
-
-## Open question
-
-**Should Auto drip's work be kept, once you've taken a step?** The ticket says that nothing merely
-watched replaces a kept painting, and also that a reload brings back the last five seconds of a tab
-where a step was taken. Switching Auto drip on is a step, so its drops and rinses are kept from then
-on, even over what another tab has kept. Undo takes them all back, but not after a reload.
 
 ## The rules
 
@@ -140,6 +139,13 @@ These are only tested:
 - The limit on floating specks is there to bound the work in a frame. A drop falls at full
   strength or not at all. A low jar counts only for what it can give, and clear water is never
   refused. A refused tap leaves Auto drip as it was.
+- A speck of a pinch that would land on bare paper, or in water that's shallower than its own size,
+  stays in its jar. So a pinch near an edge or on a thin drop takes fewer, or none. Where two drops
+  lie under the tap, the one that's deeper there takes it.
+- A pinch keeps to the limit on floating specks. If a drop of size 1200 would be refused, so is the
+  pinch, and the page says that the sheet is too wet.
+- A pinch that takes any speck stops a rinse, as a drop does. One that takes none leaves Auto drip
+  as it was.
 - An edge runs smoothly from one ray to the next. So when a deposit holds one ray and its neighbor
   retreats, the edge between them still tilts, and over the deposit it moves by up to half as much
   as that neighbor. Grip is worked out in cells 125 µm wide, from the nine around a point, and an
@@ -150,15 +156,19 @@ These are only tested:
   and viridian barely does, so such a drop first snaps when clear water would.
 - A huge puddle may dry slowly. One of 80 of the largest drops takes about four minutes.
 - An arrow key moves the aim 0.8 mm.
+- Controls that share a row of the tray are at least 8 pixels apart, jars aside.
 - The painting survives a change of window size and a lost GPU. While the GPU is away, nothing
-  dries, taps place no drops, no picture can be saved, and the page asks to be kept open. Undo, Redo
-  and keeping still work. Only a browser that never had one is told that the page needs WebGPU.
+  dries, taps place no drops or pinches, no picture can be saved, and the page asks to be kept open.
+  Undo, Redo and keeping still work. Only a browser that never had one is told that the page needs
+  WebGPU.
 - If a painting was kept, even one that can't be read, whatever is tapped or clicked while the page
   loads is ignored. A read that fails is tried four times, and one that gets no answer is given ten
   seconds. The page then says that it couldn't be read. It stays in the browser until your next
   step.
 - A sheet that has changed is kept every two seconds, and as its tab is hidden. Of two tabs that
   have taken steps, the one that changed last is kept.
+- Once you've taken a step, what Auto drip paints or rinses is kept, even over what another tab has
+  kept. Switching it on is a step, so Undo takes all that back, but not after a reload.
 - A sheet that came back by a reload isn't kept again until you take a step. So if you only watch
   its drops dry, they're wet again after the next reload.
 - Undo and Redo clear the words about a sheet that's too wet, as Fresh sheet does. With nothing to

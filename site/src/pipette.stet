@@ -1,10 +1,10 @@
-// Mixes a drop, and lets it fall on the sheet.
+// Mixes a drop, and lets it fall on the sheet. A pinch is measured out here too.
 import math { tau }
 import random { Rng }
 import ./pigment { Pigment }
 import ./point { Point }
 import ./sheet { Sheet, floating_on }
-import ./speck { Speck, tallies_add_up, tally }
+import ./speck { Speck, SpeckSize, tallies_add_up, tally }
 import ./water { Water }
 
 // About how far a drop will spread.
@@ -14,6 +14,9 @@ pub type Radius = Int where 1200 <= it <= 6400
 pub data Recipe { pigments: List<Pigment>, radius: Radius } where pigments.size <= Pigment.all.size
 
 const middling_radius = 4000
+
+// A pinch is scattered up to this far from the tap.
+pub const pinch_reach = 1000
 
 // Returns false, and changes nothing, if the sheet is too wet for the drop.
 pub fn Recipe.drip(self, edit sheet: Sheet, at: Point, edit rng: Rng) -> Bool {
@@ -92,7 +95,7 @@ fn speck_in(bead: Water, pigment: Pigment, edit rng: Rng) -> Speck {
   proved require 200 <= bead.height <= 1_000_000
   claim result.pigment == pigment and bead.depth_at(result.at) >= result.size
 
-  size = pigment.smallest + rng.below(pigment.largest - pigment.smallest + 1)
+  size = random_size(pigment, edit rng)
 
   // It starts well inside the part of the bead that's deep enough for it.
   deep_share = 1.0 - F64(size) / F64(bead.height)
@@ -101,4 +104,28 @@ fn speck_in(bead: Water, pigment: Pigment, edit rng: Rng) -> Speck {
 
   // The sheet would leave a speck in its jar, if rounding ever took it into the shallows.
   Speck { pigment, size, at: if bead.depth_at(at) >= size { at } else { bead.center } }
+}
+
+// A pinch is measured out as the smallest drop of the same mix is.
+pub fn Recipe.for_pinch(self) -> Recipe { Recipe { pigments: @pigments, radius: 1200 } }
+
+// Where the specks that the jars can give would land, if they were scattered dry round this point.
+pub fn Recipe.scatter(self, sheet: Sheet, at: Point, edit rng: Rng) -> List<Speck> {
+  var specks = List<Speck>()
+  for pigment in Pigment.all {
+    for _ in 0..@drawn_from(sheet, pigment) { specks.push(speck_near(at, pigment, edit rng)) }
+  }
+
+  specks
+}
+
+fn speck_near(center: Point, pigment: Pigment, edit rng: Rng) -> Speck {
+  // The square root spreads them evenly, and the last micron is left for rounding.
+  distance = rng.float().sqrt() * F64(pinch_reach - 1)
+  at = Point.nearest(center.vector() + point.direction(rng.float() * tau) * distance)
+  Speck { pigment, size: random_size(pigment, edit rng), at }
+}
+
+fn random_size(pigment: Pigment, edit rng: Rng) -> SpeckSize {
+  pigment.smallest + rng.below(pigment.largest - pigment.smallest + 1)
 }

@@ -7,6 +7,7 @@ import ./drop {
 import ./edge
 import ./packing { Packed, holds }
 import ./pigment { Pigment }
+import ./point { Point }
 import ./speck { Speck, tallies_add_up, tally }
 import ./stain { Stain }
 import ./water { Water, ray_count }
@@ -30,8 +31,8 @@ pub type Sheet { jars: List<Size>, pub readonly drops: List<Drop>, pub readonly 
   claim every method except [dry, join, forget_dried_drops] {
     @drops.size >= old @drops.size and has_same_water(old @drops, @drops[..old @drops.size])
   }
-  // Only placing a drop and drawing one up change what's in the jars.
-  claim every method except [place, draw_up] { @jars == old @jars }
+  // Only placing a drop, sprinkling on one and drawing one up change what's in the jars.
+  claim every method except [place, sprinkle, draw_up] { @jars == old @jars }
 
 spec fn afloat_in(drops: [Drop], pigment: Pigment) -> Int {
   drops.sum(drop => tally(drop.specks, pigment))
@@ -187,6 +188,28 @@ pub fn Sheet.place(edit self, take water: Water, wanted: [Speck]) {
   }
 
   @drops.push(drop)
+}
+
+// Sets afloat in a drop as many of these specks as the jars have and its water covers.
+pub fn Sheet.sprinkle(edit self, index: Size, wanted: [Speck]) {
+  require index < @drops.size
+
+  for speck in wanted {
+    if @jars[Int(speck.pigment)] > 0 and @drops[index].take_in(speck) {
+      @jars[Int(speck.pigment)] -= 1
+    }
+  }
+}
+
+// The drop whose water is deepest here, unless the paper here is dry.
+pub fn Sheet.drop_at(self, at: Point) -> Size? {
+  var found: Size? = none, deepest = 0
+  for index, drop in @drops {
+    depth = drop.water.depth_at(at)
+    if depth > deepest { (found, deepest) = (index, depth) }
+  }
+
+  found
 }
 
 // Dries one drop by one step.

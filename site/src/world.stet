@@ -44,6 +44,7 @@ pub unique type World {
   // Nothing else is a step, or disturbs the ones that were taken. So watching never is.
   claim every method except [
     drip,
+    pinch,
     start_over,
     begin_dripping,
     begin_blowing,
@@ -136,6 +137,30 @@ export fn World.drip(edit self, recipe: Recipe, at: Point) -> Bool {
   @begin_step()
   @dripper.stand_aside()
   recipe.drip(edit @sheet, at, edit @rng)
+}
+
+// A pinch takes `nothing` if the jars give no speck that lands in deep enough water.
+pub type Pinched = taken | nothing | no_drop | too_wet
+
+// Adds dry pigment to a drop. The world is left as it was unless the result is `taken`.
+export fn World.pinch(edit self, mix: Recipe, at: Point) -> Pinched {
+  claim never panics
+  claim terminates
+
+  index = @sheet.drop_at(at) else return :no_drop
+  recipe = mix.for_pinch()
+  if not recipe.has_room_on(@sheet) { return :too_wet }
+
+  var rng = @rng
+  scattered = recipe.scatter(@sheet, at, edit rng)
+  specks = scattered.filter(speck => @sheet.drops[index].water.covers(speck))
+  if specks.is_empty() { return :nothing }
+
+  @begin_step()
+  @dripper.stand_aside()
+  @sheet.sprinkle(index, specks)
+  @rng = rng
+  :taken
 }
 
 // Takes a fresh sheet, with full jars.

@@ -92,13 +92,18 @@ const narrow_view = vec2(4000.0, 4000.0)
 
 fn crowded_world_with_a_rinse() -> World {
   var world = World(1)
-  heap = Pigment.all.flat_map(pigment => List.filled_by(pigment.supply / 3, k => {
-    Speck { pigment, size: 9, at: Point { x: k % 1000, y: k / 100 } }
-  }))
 
-  world.sheet.place(Water.round(Point { x: 0, y: 0 }, 8000, 10), heap)
-  world.run(1)
-  expect world.sheet.stain.specks.size == heap.size
+  // The heap dries a jar at a time, since a world never has all of it afloat.
+  for pigment in Pigment.all {
+    heap = List.filled_by(pigment.supply / 3, k => {
+      Speck { pigment, size: 9, at: Point { x: k % 1000, y: k / 100 } }
+    })
+
+    world.sheet.place(Water.round(Point { x: 0, y: 0 }, 8000, 10), heap)
+    world.run(1)
+  }
+
+  expect world.sheet.stain.specks.size == Pigment.all.sum(pigment => pigment.supply / 3)
 
   world.dripper.stand_aside()
   while world.sheet.drops.is_empty() { world.leave_alone(narrow_view) }
@@ -442,13 +447,20 @@ test "in a long sitting, Undo and Redo agree with plain copies, and the picture 
   set_time_limit(480s)
   seed = each(1, 2, 3)
   var sitting = Sitting { world: World(seed) }, plain = PlainHistory {}, rng = random.new(seed)
-  var deepest = 0, redone = 0
+  var deepest = 0, redone = 0, pinches = 0
   for turn in 0..240 {
     edit world = sitting.world
     before = copy world.sheet
 
     // It has spells of painting, and spells of going back and forth.
-    match if turn % 80 < 45 { rng.below(9) } else { rng.between(6, 19) } {
+    match if turn % 80 < 45 { rng.between(-2, 8) } else { rng.between(6, 19) } {
+      -2..=-1 => {
+        at = before.drops.last()?.water.center else Point { x: 0, y: 0 }
+        if world.pinch(Recipe { pigments: [:indigo], radius: 1200 }, at) == :taken {
+          plain.step_from(before)
+          pinches += 1
+        }
+      }
       0..=3 => {
         at = Point { x: rng.between(-3000, 3000), y: rng.between(-3000, 3000) }
         expect world.drip(Recipe { pigments: [:vermilion], radius: 1200 }, at)
@@ -490,7 +502,7 @@ test "in a long sitting, Undo and Redo agree with plain copies, and the picture 
     expect sitting.shows_the_stain()
   }
 
-  expect deepest == 20 and redone > 5 and sitting.lifted > 0
+  expect deepest == 20 and redone > 5 and pinches > 5 and sitting.lifted > 0
 }
 
 fn World.kept(edit self) -> List<u8> {
@@ -569,4 +581,159 @@ test "the fullest sheet is kept in four megabytes, and comes back" {
   file = world.kept()
   expect file.size < 4_000_000
   expect other.open(file) is :painted(_) and other.sheet == world.sheet
+}
+
+const origin = Point { x: 0, y: 0 }
+
+// The size is far from a pinch's own, which it mustn't affect.
+fn mix(pigments: List<Pigment>) -> Recipe { Recipe { pigments, radius: 6400 } }
+
+fn world_with_a_wet_drop(pigments: List<Pigment>, radius: Int) -> World {
+  var world = World(1)
+  expect world.drip(Recipe { pigments, radius }, origin)
+  world.run(2)
+  world
+}
+
+fn distance(from: Point, to: Point) -> F64 { (to.vector() - from.vector()).length() }
+
+fn World.in_jars(self) -> Int { @counts().sum(count => count.in_jar) }
+
+// Whether a pinch ends this way, and leaves the sheet, the steps and what's to come as they were.
+fn World.refuses_pinch(edit self, pigments: List<Pigment>, at: Point, why: Pinched) -> Bool {
+  @begin_dripping()
+  expect @undo() and @kept().size > 0
+  (before, rng) = (copy @sheet, @rng.stand_in())
+  @pinch(mix(pigments), at) == why
+    and @sheet == before
+    and @rng.stand_in() == rng
+    and @history.can_redo()
+    and @file_to_keep(rose_drop, false) is none
+}
+
+test "a pinch adds specks within 1 mm and nothing else, and they dry with the drop's own" {
+  set_time_limit(240s)
+  var world = world_with_a_wet_drop([:rose], 3200)
+  before = copy world.sheet
+  expect world.pinch(mix([:gold]), origin) == :taken
+  expect world.sheet.in_jar(:gold) == 139_232 and world.in_jars() == 647_406
+  expect world.sheet.drops.size == 1 and world.sheet.stain == before.stain
+
+  (drop, earlier) = (world.sheet.drops[0], before.drops[0])
+  expect drop.water == earlier.water and drop.age == earlier.age
+  expect drop.specks.starts_with(earlier.specks) and drop.specks.size == earlier.specks.size + 768
+  expect drop.specks[earlier.specks.size..].all(
+    speck => speck.pigment == :gold
+      and 30 <= speck.size <= 36
+      and distance(origin, speck.at) <= 1000.0
+  )
+
+  world.run(25)
+  expect world.sheet.drops.is_empty() and world.sheet.stain.specks.size == 7594
+
+  // The current is gentle in the middle of a drop, but it carries some out of their circle.
+  gold = world.sheet.stain.specks.filter(speck => speck.pigment == :gold)
+  expect gold.count(speck => distance(origin, speck.at) > 1000.0) > 50
+}
+
+test "a pinch shares out a mix as the smallest drop does, and covers its circle evenly" {
+  var world = world_with_a_wet_drop([], 6400)
+  at = Point { x: 2000, y: 0 }
+  expect world.pinch(mix([:rose, :indigo]), at) == :taken
+  expect world.counts().map(count => count.afloat) == [0, 720, 0, 0, 0, 108]
+  expect world.in_jars() == 654_172
+  for _ in 0..2 { expect world.pinch(mix([:rose, :indigo]), at) == :taken }
+  expect world.in_jars() == 652_516
+
+  // Each pinch is scattered afresh. These are the quarters of two rings of the same area.
+  specks = world.sheet.drops[0].specks
+  expect Set.of(specks).size > 2480
+  var parts = Map<(Bool, Bool, Bool), Int>()
+  for speck in specks {
+    parts.get_or_insert((speck.at.x < at.x, speck.at.y < 0, distance(at, speck.at) < 707.0), 0) += 1
+  }
+
+  expect parts.size == 8 and parts.all((_, count) => 250 < count < 370)
+  expect specks.any(speck => distance(at, speck.at) > 990.0)
+}
+
+test "Undo takes a pinch back exactly, and Redo and a kept file have it" {
+  var world = world_with_a_wet_drop([:rose], 3200), other = World(2)
+  before = copy world.sheet
+  _ = world.kept()
+  expect world.pinch(mix([:gold]), origin) == :taken
+  pinched = copy world.sheet
+  expect other.open(world.kept()) is :painted(_) and other.sheet == pinched
+  expect world.undo() and world.sheet == before
+  expect world.redo() and world.sheet == pinched
+}
+
+test "a pinch takes what's left in a low jar, and then it's no step" {
+  var world = world_with_a_wet_drop([], 6400)
+  drain(edit world.sheet, :indigo, 424)
+  for left in [280, 136, 0] {
+    expect world.pinch(mix([:indigo]), origin) == :taken and world.sheet.in_jar(:indigo) == left
+  }
+
+  expect world.refuses_pinch([:indigo], origin, :nothing)
+  expect world.pinch(mix([:gold, :indigo]), origin) == :taken
+  expect world.sheet.in_jar(:gold) == 140_000 - 576
+}
+
+test "a pinch needs a wet drop under the tap itself, and a jar" {
+  set_time_limit(240s)
+  var world = world_with_a_wet_drop([:rose], 2000)
+  beside = Point { x: world.sheet.drops[0].water.edge[0] + 50, y: 0 }
+  expect world.refuses_pinch([:gold], beside, :no_drop)
+  expect world.refuses_pinch([], beside, :no_drop)
+  expect world.refuses_pinch([], origin, :nothing)
+  world.run(18)
+  expect world.refuses_pinch([:gold], origin, :no_drop)
+}
+
+test "specks that would land beyond the edge or in the shallows stay in their jars" {
+  var world = World(1)
+  world.sheet.place(Water.round(origin, 6000, 600), [])
+  expect world.pinch(mix([:gold]), Point { x: 5830, y: 0 }) == :taken
+  drop = world.sheet.drops[0]
+  expect 300 < drop.specks.size < 450 and world.sheet.in_jar(:gold) == 140_000 - drop.specks.size
+  expect drop.specks.all(speck => distance(origin, speck.at) < 5860.0)
+
+  // This water is deep enough for azure, and not for indigo.
+  thin = Point { x: 20_000, y: 0 }
+  world.sheet.place(Water.round(thin, 6000, 50), [])
+  expect world.refuses_pinch([:indigo], thin, :nothing)
+  expect world.pinch(mix([:azure, :indigo]), thin) == :taken
+  expect world.sheet.drops[1].specks.size == 810 and world.sheet.in_jar(:indigo) == 25_000
+}
+
+test "of two drops under the tap, the deeper takes the pinch" {
+  (first, second) = each((20, 400), (400, 20))
+  var world = World(1)
+  for height in [first, second] { world.sheet.place(Water.round(origin, 4000, height), []) }
+  expect world.pinch(mix([:gold]), origin) == :taken
+  expect world.sheet.drops.map(drop => drop.specks.size)
+    == if first > second { [768, 0] } else { [0, 768] }
+}
+
+test "a pinch may make exactly 80,000 afloat, and is refused whole if it would make more" {
+  extra = each(0, 1)
+  var world = world_with_a_wet_drop([], 4000)
+  flood(edit world.sheet, :azure, 80_000 - 768 + extra)
+  if extra == 0 {
+    expect world.pinch(mix([:gold]), origin) == :taken and world.sheet.afloat() == 80_000
+  } else {
+    expect world.refuses_pinch([:gold], origin, :too_wet)
+    expect world.refuses_pinch([:gold], Point { x: 9000, y: 0 }, :no_drop)
+  }
+}
+
+test "a pinch stops a rinse, unless it takes nothing" {
+  set_time_limit(480s)
+  var world = crowded_world_with_a_rinse()
+  center = world.sheet.drops[0].water.center
+  pigments: List<Pigment> = each([], [:gold])
+  expect (world.pinch(mix(pigments), center) == :taken) == (pigments.size > 0)
+  world.run(2)
+  expect world.dripper.is_soaked_rinse(world.sheet.drops[0]) == pigments.is_empty()
 }

@@ -8,6 +8,7 @@ import ./cursor { Cursor }
 import ./easel { Easel }
 import ./keeping { BrowserDrawer, Drawer, Found }
 import ./picture { Picture }
+import ./pipette { pinch_reach }
 import ./requests { Request }
 import ./saving
 import ./scene { Gap, longest_gap }
@@ -53,6 +54,12 @@ task find_gpu {
 
 // The page shows the words for as long as each of these runs.
 action say_too_wet() {
+  restart if running
+
+  await sleep(3s)
+}
+
+action say_no_drop() {
   restart if running
 
   await sleep(3s)
@@ -153,6 +160,15 @@ fn carry_out(edit world: World, request: Request) {
       if @gpu_state != :ready { return }
       if world.drip(tray.recipe, at) { tray.stop_dripping() } else { say_too_wet() }
     }
+    :pinch(at) => {
+      if @gpu_state != :ready { return }
+      match world.pinch(tray.recipe, at) {
+        :taken => tray.stop_dripping()
+        :nothing => {}
+        :no_drop => say_no_drop()
+        :too_wet => say_too_wet()
+      }
+    }
     :fresh_sheet => {
       world.start_over(new_seed())
       say_too_wet.stop()
@@ -201,9 +217,10 @@ fn draw(canvas: HTMLCanvasElement, edit world: World, now: F64, gap: Gap) {
 }
 
 fn cursor_at(now: F64) -> Cursor {
+  radius: Int = if tray.is_pinching { pinch_reach } else { tray.recipe.radius }
   Cursor {
     at: easel.hand.at.to_f32(),
-    drop_radius: if easel.is_hovering { F32(tray.recipe.radius) } else { 0 },
+    drop_radius: if easel.is_hovering { F32(radius) } else { 0 },
     air_at: easel.hand.air.at.to_f32(),
     air_strength: F32(easel.hand.air.strength),
     // An F32 would grow too coarse for a clock that was never set back.
@@ -226,7 +243,7 @@ view Page() {
     <Easel/>
     <hgroup class="caption">
       <h1>"What the Drop Leaves"</h1>
-      <p>"Tap to place a drop. Hold or drag to blow warm air."</p>
+      <p>"Tap to {tray.tap_effect}. Hold or drag to blow warm air."</p>
     </hgroup>
     <Tray can_save={@gpu_state == :ready}/>
     // A screen reader only hears of changes to a region that was already there.
@@ -241,6 +258,7 @@ view Page() {
       if keeping.has_failed {
         <p class="alert warning">"This browser can't keep your painting. Save a picture of it."</p>
       }
+      if say_no_drop.running { <p class="alert warning">"A pinch needs a wet drop."</p> }
       if say_too_wet.running {
         <p class="alert warning">"The sheet is too wet. Let it dry, or blow on it."</p>
       }

@@ -1,4 +1,4 @@
-// What's drawn at the pointer: the outline of the next drop, or the warm air as it blows.
+// What's drawn at the pointer: the outline of the next drop or pinch, or the warm air as it blows.
 import math { tau }
 import shading { Quad, Rgb, Rgba, Vec2, noise, rgb, sin, smoothstep, vec2 }
 import ./breeze { range }

@@ -5,6 +5,7 @@ import ./camera
 import ./hand { Hand }
 import ./point { Point, Vector }
 import ./requests
+import ./tray
 
 const key_stride = 800.0
 
@@ -52,10 +53,12 @@ fn push(by: Presser) {
 }
 
 fn release(by: Presser) {
-  if @presser == by and end_press() is some(at) { requests.add(:drop(at: at)) }
+  if @presser == by and end_press() is some(at) {
+    requests.add(if tray.is_pinching { :pinch(at: at) } else { :drop(at: at) })
+  }
 }
 
-// Returns where a drop should fall, if the press was a tap.
+// Returns where a drop or a pinch should fall, if the press was a tap.
 fn end_press() -> Point? {
   @presser = none
   @hand.let_go()
@@ -100,7 +103,7 @@ pub view Easel() {
   <canvas
     role="application"
     tabindex="0"
-    aria-label="Drops of tinted water, drying on paper into rings, spokes and spots. The arrow keys aim. Tap Space to place a drop, or hold it to blow."
+    aria-label="Drops of tinted water, drying on paper into rings, spokes and spots. The arrow keys aim. Tap Space to {tray.tap_effect}, or hold it to blow."
     on.mount={@canvas = element}
     on.pointerdown={press(event)}
     on.pointermove={follow(event)}

@@ -3,7 +3,7 @@ import test_tabs { BrowserTab, becomes_true, css, wait }
 import ./packing { Packed }
 import ./painting { Painting }
 import ./viewing {
-  bare_totals, drip, fresh_sheet, in_jars, look_after, move_away, open_page, rose_totals, row,
+  bare_totals, drip, fresh_sheet, in_jars, look_after, move_away, notices, open_page, rose_totals, row,
   sheet_with_a_rose_stain, tap, totals,
 }
 
@@ -18,8 +18,6 @@ fn reload(tab: BrowserTab) {
   tab.set_gpu_drawing(false)
   wait(300ms)
 }
-
-fn notices(tab: BrowserTab) -> List<Text> { tab.texts(css(".notices p")) }
 
 fn kept_file(tab: BrowserTab) -> List<u8> {
   (tab.stored_file("painting") else panic("a painting has been kept")).body

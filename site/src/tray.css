@@ -66,6 +66,7 @@
 .controls { display: grid; gap: 0.15rem; justify-items: start; }
 .controls label { display: flex; align-items: center; gap: 0.5rem; font: inherit; white-space: nowrap; }
 .controls button { margin-inline: -0.4rem; padding-inline: 0.4rem; font: inherit; }
+.switches { display: flex; gap: 0.6rem; }
 .size span { min-width: 5.2em; }
 .size input { width: 6.5rem; }
 

@@ -16,6 +16,9 @@ var counts: List<Count> =
 
 pub var drips_by_itself = true
 
+pub var is_pinching = false
+pub live tap_effect = if @is_pinching { "add a pinch" } else { "place a drop" }
+
 var can_undo = false
 var can_redo = false
 
@@ -25,7 +28,7 @@ pub fn mix(kept: Recipe) { (@chosen, @radius) = (kept.pigments, kept.radius) }
 
 pub fn offer(undo: Bool, redo: Bool) { (@can_undo, @can_redo) = (undo, redo) }
 
-// The painter's first drop calls this, so that their work is never rinsed away unasked.
+// The painter's first drop or pinch calls this, so that their work is never rinsed away unasked.
 pub fn stop_dripping() { @drips_by_itself = false }
 
 fn switch_dripping(is_on: Bool) {
@@ -58,15 +61,18 @@ pub view Tray(can_save: Bool) {
           value={edit @radius}
         />
       </label>
-      <label>
-        <input
-          type="checkbox"
-          role="switch"
-          checked={@drips_by_itself}
-          on.change={switch_dripping(checked)}
-        />
-        "Auto drip"
-      </label>
+      <div class="switches">
+        <label>
+          <input
+            type="checkbox"
+            role="switch"
+            checked={@drips_by_itself}
+            on.change={switch_dripping(checked)}
+          />
+          "Auto drip"
+        </label>
+        <label><input type="checkbox" role="switch" checked={edit @is_pinching}/>"Pinch"</label>
+      </div>
       <button class="ghost small" on.click={requests.add(:fresh_sheet)}>
         <Icon name={icons.rotate_ccw}/>"Fresh sheet"
       </button>

@@ -1,7 +1,7 @@
 // Undo and Redo, on the page. world.tests compares the sheets speck for speck.
 import test_tabs { BrowserTab, TestColor, css, wait }
 import ./viewing {
-  bare_totals, drip, fresh_sheet, in_jars, is_paper, look_after, move_away, open_page, rose_totals,
+  bare_totals, drip, fresh_sheet, in_jars, is_paper, jar_has, look_after, move_away, open_page, rose_totals,
   row, sheet_with_a_rose_stain, tap, totals,
 }
 
@@ -14,12 +14,6 @@ fn seen_after(tab: BrowserTab, button: Str) -> List<TestColor> {
   wait(70ms)
   tab.set_gpu_drawing(false)
   row(tab, 270, 400, 150)
-}
-
-fn jar_has(tab: BrowserTab, jar: Str, left: Str) -> Bool {
-  tab.hover(jar)
-  wait(600ms)
-  tab.has_text(css(".floating-panel"), ": {left} in the jar")
 }
 
 test "Undo and Redo bring back the figures and the picture, and leave the mix alone" {

@@ -58,12 +58,15 @@ pub fn tap(tab: BrowserTab, x: Int, y: Int) {
   tab.pointer_up()
 }
 
-// Places a drop of just these pigments.
-pub fn drip(tab: BrowserTab, pigments: List<Text>, radius: Int, x: Int, y: Int) {
+// Mixes just these pigments.
+pub fn choose(tab: BrowserTab, pigments: List<Text>) {
   for label in ["Azure", "Rose", "Gold", "Viridian", "Vermilion", "Indigo"] {
     if (tab.attribute(label, "aria-pressed") == "true") != pigments.has(label) { tab.click(label) }
   }
+}
 
+pub fn drip(tab: BrowserTab, pigments: List<Text>, radius: Int, x: Int, y: Int) {
+  choose(tab, pigments)
   tab.type("Drop size", "{radius}")
   tap(tab, x, y)
 }
@@ -71,6 +74,14 @@ pub fn drip(tab: BrowserTab, pigments: List<Text>, radius: Int, x: Int, y: Int) 
 pub fn totals(tab: BrowserTab) -> Text { tab.texts(css(".totals")).join("") }
 
 pub fn in_jars(tab: BrowserTab) -> Text { totals(tab).cut(' ').0 }
+
+pub fn jar_has(tab: BrowserTab, jar: Str, left: Str) -> Bool {
+  tab.hover(jar)
+  wait(600ms)
+  tab.has_text(css(".floating-panel"), ": {left} in the jar")
+}
+
+pub fn notices(tab: BrowserTab) -> List<Text> { tab.texts(css(".notices p")) }
 
 pub const bare_totals = "655,000 in jars + 0 afloat + 0 dried = 655,000 specks"
 pub const rose_totals = "652,334 in jars + 0 afloat + 2,666 dried = 655,000 specks"

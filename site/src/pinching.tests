@@ -1,0 +1,177 @@
+// Pinches, on the page. world.tests looks at where their specks land.
+import test_tabs { BrowserTab, css, wait }
+import ./viewing {
+  bands, bare_totals, choose, circle, drip, fresh_sheet, in_jars, is_paper, jar_has, look_after,
+  move_away, notices, open_page, rose_totals, sheet_with_a_rose_stain, tap, tint, totals,
+}
+
+with test_tabs
+
+const needs_drop = "A pinch needs a wet drop."
+
+fn sheet_with_a_wet_drop(pigments: List<Text>, radius: Int) -> BrowserTab {
+  tab = fresh_sheet()
+  drip(tab, pigments, radius, 320, 150)
+  wait(2s)
+  tab
+}
+
+fn switch_to_pinch(tab: BrowserTab, pigments: List<Text>) {
+  choose(tab, pigments)
+  tab.click("Pinch")
+}
+
+test "a pinch of gold dries in the middle of a rose drop, inside its rose rim" {
+  set_time_limit(480s)
+  tab = sheet_with_a_wet_drop(["Rose"], 3200)
+  switch_to_pinch(tab, ["Gold"])
+  tap(tab, 320, 150)
+  expect in_jars(tab) == "647,406" and jar_has(tab, "Gold", "139,232") and notices(tab).is_empty()
+
+  move_away(tab)
+  look_after(tab, 25s)
+  expect totals(tab) == "647,406 in jars + 0 afloat + 7,594 dried = 655,000 specks"
+  (middle, rim) = (circle(tab, 320.0, 150.0, 10.0), circle(tab, 320.0, 150.0, 63.0))
+  expect middle.count(seen => seen.g > seen.b + 30) > 48
+  expect rim.any(seen => seen.r > seen.g + 60) and rim.all(seen => seen.g < seen.b + 30)
+}
+
+test "a pinch of a mix takes the same, whatever Drop size says" {
+  set_time_limit(480s)
+  tab = sheet_with_a_wet_drop([], 6400)
+  switch_to_pinch(tab, ["Rose", "Indigo"])
+  tap(tab, 360, 150)
+  expect in_jars(tab) == "654,172"
+  expect jar_has(tab, "Rose", "179,280") and jar_has(tab, "Indigo", "24,892")
+  for _ in 0..2 { tap(tab, 360, 150) }
+  expect in_jars(tab) == "652,516" and tab.value("Drop size") == "6400"
+}
+
+test "a pinch is undone, redone and kept, and its switch stays on until a reload" {
+  set_time_limit(480s)
+  tab = sheet_with_a_wet_drop(["Rose"], 3200)
+  switch_to_pinch(tab, ["Gold"])
+  tap(tab, 320, 150)
+  tab.click("Undo")
+  expect in_jars(tab) == "648,174" and jar_has(tab, "Gold", "140,000") and tab.is_checked("Pinch")
+
+  tab.click("Redo")
+  wait(6s)
+  expect tab.is_checked("Pinch")
+  tab.reload()
+  tab.set_gpu_drawing(false)
+  wait(300ms)
+  expect in_jars(tab) == "647,406" and not tab.is_checked("Pinch")
+}
+
+test "a tap on dry paper is no step, and for three seconds the page says what a pinch needs" {
+  set_time_limit(480s)
+  tab = sheet_with_a_rose_stain()
+  switch_to_pinch(tab, ["Gold"])
+  for x in [480, 320] {
+    tap(tab, x, 150)
+    wait(2.8s)
+    expect notices(tab) == [needs_drop] and totals(tab) == rose_totals
+  }
+
+  wait(400ms)
+  expect notices(tab).is_empty()
+  tab.click("Undo")
+  expect totals(tab) == bare_totals
+}
+
+test "pinches empty a jar, and the one that then takes nothing is no step" {
+  set_time_limit(480s)
+  tab = fresh_sheet()
+  for _ in 0..6 { drip(tab, ["Indigo"], 6400, 320, 150) }
+  wait(2s)
+  expect jar_has(tab, "Indigo", "424")
+  tab.click("Pinch")
+  for left in ["280", "136", "0", "0"] {
+    tap(tab, 320, 150)
+    expect jar_has(tab, "Indigo", left) and notices(tab).is_empty()
+  }
+
+  tab.click("Undo")
+  expect jar_has(tab, "Indigo", "136")
+}
+
+test "with Pinch on no clear drop falls and holding blows, and with it off drops fall again" {
+  set_time_limit(480s)
+  tab = sheet_with_a_wet_drop(["Rose"], 3200)
+  switch_to_pinch(tab, [])
+  tap(tab, 320, 150)
+  expect in_jars(tab) == "648,174" and notices(tab).is_empty()
+
+  // The rose drop is still the latest step.
+  tab.click("Undo")
+  expect totals(tab) == bare_totals
+  tab.click("Redo")
+
+  choose(tab, ["Gold"])
+  tab.point_at(css("canvas"), 320.0, 150.0)
+  tab.pointer_down()
+  wait(1s)
+  tab.pointer_up()
+  expect jar_has(tab, "Gold", "140,000")
+
+  // Now the blowing is.
+  tab.click("Undo")
+  expect in_jars(tab) == "648,174"
+
+  tab.click("Pinch")
+  tap(tab, 550, 80)
+  expect jar_has(tab, "Gold", "134,539")
+}
+
+test "Space pinches one of Auto drip's drops, which is a step and switches that off" {
+  set_time_limit(480s)
+  tab = open_page()
+  wait(3s)
+  expect not tab.is_checked("Pinch")
+
+  // Neither the switch nor a pinch that takes nothing is a step.
+  switch_to_pinch(tab, [])
+  tap(tab, 60, 60)
+  tap(tab, 320, 200)
+  expect tab.is_checked("Auto drip") and tab.is_disabled("Undo")
+
+  // Auto drip's opening took 4,900 and 1,156.
+  choose(tab, ["Gold"])
+  expect jar_has(tab, "Gold", "133,944")
+  move_away(tab)
+  tab.press_in("Azure", "shift+tab")
+  tab.press("space")
+  expect not tab.is_checked("Auto drip") and tab.is_enabled("Undo")
+  expect jar_has(tab, "Gold", "133,176")
+}
+
+test "while Pinch is on, the outline and the words are a pinch's, even on a fresh sheet" {
+  set_time_limit(480s)
+  tab = fresh_sheet()
+  tab.click("Pinch")
+  tab.click("Fresh sheet")
+  tab.point_at(css("canvas"), 450.0, 150.0)
+  look_after(tab, 70ms)
+  expect bands(circle(tab, 450.0, 150.0, 20.0), seen => seen.r < 232) > 15
+  expect circle(tab, 450.0, 150.0, 64.0).all(is_paper)
+  expect tab.texts(css(".caption p")) == ["Tap to add a pinch. Hold or drag to blow warm air."]
+  expect tab.name_of(css("canvas")).contains("Tap Space to add a pinch, or hold it to blow.")
+}
+
+test "a pinch takes nothing if the sheet is too wet, or while the GPU is away" {
+  set_time_limit(480s)
+  tab = fresh_sheet()
+  drip(tab, ["Azure", "Rose", "Gold"], 6400, 130, 150)
+  drip(tab, ["Azure"], 6400, 510, 150)
+  tab.click("Pinch")
+  for _ in 0..2 { tap(tab, 130, 150) }
+  expect in_jars(tab) == "575,277"
+  expect notices(tab) == ["The sheet is too wet. Let it dry, or blow on it."]
+
+  tab.click("Undo")
+  tab.lose_gpu(missing_for: 3s)
+  wait(500ms)
+  tap(tab, 130, 150)
+  expect in_jars(tab) == "576,357"
+}

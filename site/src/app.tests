@@ -1,4 +1,4 @@
-import test_tabs { BrowserTab, TestColor, becomes_true, css, open_tab, role, wait }
+import test_tabs { BoundingBox, BrowserTab, TestColor, becomes_true, css, open_tab, role, wait }
 import ./viewing {
   bands, circle, color, difference, drip, fresh_sheet, in_jars, is_paper, look_after, move_away,
   open_page, regularity, row, tap, tint, totals,
@@ -430,6 +430,29 @@ test "on a phone, each jar is on the screen and wide enough to tap" {
   expect boxes.all(box => box.width > 44.0 and box.x >= 0.0 and box.x + box.width <= 320.0)
   tab.tap("Azure")
   expect tab.attribute("Azure", "aria-pressed") == "true"
+}
+
+test "every control is in view, and at least 8 pixels from any other in its row" {
+  set_time_limit(240s)
+  tab = open_tab("/")
+  tab.type("Drop size", "6400")
+
+  // Some of these are on either side of a width at which the tray is rearranged.
+  for width in [320, 340, 360, 390, 448, 449, 500, 624, 625, 1280] {
+    tab.resize(width, 568)
+
+    // A label takes in its slider or switch, and a slider takes in its knob.
+    boxes = tab.bounding_boxes(css(".tray label, .controls button, .keeping button"))
+    expect boxes.size == 7 and not tab.overflows_horizontally(css(".controls"))
+    for index, box in boxes {
+      expect 0.0 <= box.x <= F64(width) - box.width and 0.0 <= box.y <= 568.0 - box.height
+      widened = BoundingBox { ..box, x: box.x - 7.99, width: box.width + 15.98 }
+      expect (width, index, boxes.count(other => other.overlaps(widened))) == (width, index, 1)
+    }
+
+    // It was 160 pixels high on a phone before Pinch, and a row is 30.
+    expect tab.bounding_box(css(".tray")).height <= 190.0
+  }
 }
 
 test "the page says what it is and what to do" {

@@ -66,13 +66,13 @@
 .controls { display: grid; gap: 0.15rem; justify-items: start; }
 .controls label { display: flex; align-items: center; gap: 0.5rem; font: inherit; white-space: nowrap; }
 .controls button { margin-inline: -0.4rem; padding-inline: 0.4rem; font: inherit; }
-.switches { display: flex; gap: 0.6rem; }
+.switches { display: flex; gap: 14px; }
 .size span { min-width: 5.2em; }
 .size input { width: 6.5rem; }
 
 .foot { grid-column: 1 / -1; display: flex; align-items: center; justify-content: space-between; }
 
-.keeping { display: flex; gap: 0.2rem; }
+.keeping { display: flex; gap: 8px; }
 .keeping button { padding-inline: 0.4rem; font: inherit; }
 
 .totals { margin: 0; text-align: center; font-size: 0.68rem; font-variant-numeric: tabular-nums; }
@@ -81,9 +81,17 @@
   .tray { bottom: 0; width: auto; grid-template-columns: 100%; padding-inline: 0.5rem; border-radius: 1rem 1rem 0 0; }
   .jar-place { flex: 1; width: 0; }
   .jar { font-size: 0.66rem; }
-  .controls { display: flex; flex-wrap: wrap; justify-content: space-around; font-size: 0.72rem; }
+  .controls { display: flex; flex-wrap: wrap; column-gap: 14px; justify-content: space-around; font-size: 0.72rem; }
+  .controls button { margin-inline: 0; }
+  .switches { gap: 22px; }
   .size input { width: 4.5rem; }
   .foot { flex-direction: column-reverse; align-items: stretch; gap: 0.2rem; }
   .keeping { justify-content: space-around; font-size: 0.72rem; }
   .totals { font-size: 0.6rem; }
+}
+
+/* Here the slider has a row to itself. */
+@media (max-width: 28rem) {
+  .size { width: 100%; padding-inline: 0.5rem; }
+  .size input { flex: 1; }
 }

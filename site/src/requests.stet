@@ -2,7 +2,15 @@
 // it, in order.
 import ./point { Point }
 
-pub type Request = drop(at: Point) | pinch(at: Point) | fresh_sheet | auto_drip | undo | redo | keep | save_picture
+pub type Request =
+  | drop(at: Point)
+  | pinch(at: Point)
+  | fresh_sheet
+  | auto_drip
+  | undo
+  | redo
+  | keep
+  | save_picture
 
 var waiting: List<Request> = []
 pub live are_waiting = not @waiting.is_empty()

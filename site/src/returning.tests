@@ -3,8 +3,8 @@ import test_tabs { BrowserTab, becomes_true, css, wait }
 import ./packing { Packed }
 import ./painting { Painting }
 import ./viewing {
-  bare_totals, drip, fresh_sheet, in_jars, look_after, move_away, notices, open_page, rose_totals, row,
-  sheet_with_a_rose_stain, tap, totals,
+  bare_totals, drip, fresh_sheet, in_jars, look_after, move_away, notices, open_page, rose_totals,
+  row, sheet_with_a_rose_stain, tap, totals,
 }
 
 with test_tabs

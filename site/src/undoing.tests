@@ -1,8 +1,8 @@
 // Undo and Redo, on the page. world.tests compares the sheets speck for speck.
 import test_tabs { BrowserTab, TestColor, css, wait }
 import ./viewing {
-  bare_totals, drip, fresh_sheet, in_jars, is_paper, jar_has, look_after, move_away, open_page, rose_totals,
-  row, sheet_with_a_rose_stain, tap, totals,
+  bare_totals, drip, fresh_sheet, in_jars, is_paper, jar_has, look_after, move_away, open_page,
+  rose_totals, row, sheet_with_a_rose_stain, tap, totals,
 }
 
 with test_tabs

@@ -3,7 +3,7 @@ import math { tau }
 import random { Rng }
 import ./pigment { Pigment }
 import ./point { Point }
-import ./sheet { Sheet, floating_on }
+import ./sheet { Sheet, floating_on, only_adds_specks }
 import ./speck { Speck, SpeckSize, tallies_add_up, tally }
 import ./water { Water }
 
@@ -109,21 +109,86 @@ fn speck_in(bead: Water, pigment: Pigment, edit rng: Rng) -> Speck {
 // A pinch is measured out as the smallest drop of the same mix is.
 pub fn Recipe.for_pinch(self) -> Recipe { Recipe { pigments: @pigments, radius: 1200 } }
 
+// One drop that's under the tap has gained specks within 1 mm of it. It has no more of a pigment
+// than the recipe is owed, and just that many if all of the circle is deep enough for any speck.
+pub spec fn has_been_pinched(recipe: Recipe, at: Point, before: Sheet, after: Sheet) -> Bool {
+  any index in 0..before.drops.size {
+    drop = before.drops[index]
+    drop.water.depth_at(at) > 0
+      and only_adds_specks(index, before, after)
+      and after.drops[index].specks.size > drop.specks.size
+      and is_pinch(after.drops[index].specks[drop.specks.size..], recipe, at, before, drop.water)
+  }
+}
+
+pub spec fn is_pinch(
+  added: [Speck],
+  recipe: Recipe,
+  at: Point,
+  sheet: Sheet,
+  water: Water,
+) -> Bool {
+  (every speck in added { is_within_1_mm(speck.at, at) }) and every pigment: Pigment {
+    if is_deep_around(at, water) {
+      tally(added, pigment) == owed(recipe, sheet, pigment)
+    } else {
+      tally(added, pigment) <= owed(recipe, sheet, pigment)
+    }
+  }
+}
+
+// The jars have nothing for it, or there's a drop under the tap that's shallow within 1 mm of it.
+pub spec fn may_take_nothing(recipe: Recipe, at: Point, sheet: Sheet) -> Bool {
+  (every pigment: Pigment { owed(recipe, sheet, pigment) == 0 }) or any drop in sheet.drops {
+    drop.water.depth_at(at) > 0 and not is_deep_around(at, drop.water)
+  }
+}
+
+spec fn is_deep_around(at: Point, water: Water) -> Bool {
+  every near: Point {
+    if is_within_1_mm(near, at) { water.depth_at(near) >= 100 }
+  }
+}
+
+spec fn is_within_1_mm(one: Point, other: Point) -> Bool {
+  (one.x - other.x) * (one.x - other.x) + (one.y - other.y) * (one.y - other.y) <= 1000 * 1000
+}
+
 // Where the specks that the jars can give would land, if they were scattered dry round this point.
 pub fn Recipe.scatter(self, sheet: Sheet, at: Point, edit rng: Rng) -> List<Speck> {
+  claim every speck in result { is_within_1_mm(speck.at, at) }
+  claim every pigment: Pigment { tally(result, pigment) == owed(self, sheet, pigment) }
+  claim if fits(self, sheet) { result.size <= sheet.room_afloat() }
+
   var specks = List<Speck>()
-  for pigment in Pigment.all {
-    for _ in 0..@drawn_from(sheet, pigment) { specks.push(speck_near(at, pigment, edit rng)) }
+  for index, pigment in Pigment.all {
+    invariant every other: Pigment {
+      tally(specks, other) == if Int(other) < index { @drawn_from(sheet, other) } else { 0 }
+    }
+
+    spec earlier = specks
+    for made in 0..@drawn_from(sheet, pigment) {
+      invariant every other: Pigment {
+        tally(specks, other) == tally(earlier, other) + if other == pigment { made } else { 0 }
+      }
+
+      specks.push(speck_near(at, pigment, edit rng))
+    }
   }
 
+  proof tallies_add_up(specks)
   specks
 }
 
 fn speck_near(center: Point, pigment: Pigment, edit rng: Rng) -> Speck {
+  claim result.pigment == pigment and is_within_1_mm(result.at, center)
+
   // The square root spreads them evenly, and the last micron is left for rounding.
   distance = rng.float().sqrt() * F64(pinch_reach - 1)
   at = Point.nearest(center.vector() + point.direction(rng.float() * tau) * distance)
-  Speck { pigment, size: random_size(pigment, edit rng), at }
+  (x, y) = (at.x - center.x, at.y - center.y)
+  is_in_reach = x * x + y * y <= pinch_reach * pinch_reach
+  Speck { pigment, size: random_size(pigment, edit rng), at: if is_in_reach { at } else { center } }
 }
 
 fn random_size(pigment: Pigment, edit rng: Rng) -> SpeckSize {

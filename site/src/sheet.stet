@@ -193,8 +193,21 @@ pub fn Sheet.place(edit self, take water: Water, wanted: [Speck]) {
 // Sets afloat in a drop as many of these specks as the jars have and its water covers.
 pub fn Sheet.sprinkle(edit self, index: Size, wanted: [Speck]) {
   require index < @drops.size
+  spec before = old @drops[index]
+  claim only_adds_specks(index, old self, self)
+  claim floating_on(self) <= floating_on(old self) + wanted.size
+  spec covers_all = every speck in wanted { before.water.depth_at(speck.at) >= speck.size }
+  spec has_all = every pigment: Pigment { tally(wanted, pigment) <= (old self).in_jar(pigment) }
+  claim if covers_all and has_all { @drops[index].specks == before.specks + wanted }
 
-  for speck in wanted {
+  for done, speck in wanted {
+    invariant if covers_all and has_all {
+      @drops[index].specks == before.specks + wanted[..done] and every pigment: Pigment {
+        @in_jar(pigment) == (old self).in_jar(pigment) - tally(wanted[..done], pigment)
+      }
+    }
+
+    prove tally(wanted[..done], speck.pigment) < tally(wanted, speck.pigment)
     if @jars[Int(speck.pigment)] > 0 and @drops[index].take_in(speck) {
       @jars[Int(speck.pigment)] -= 1
     }
@@ -203,8 +216,16 @@ pub fn Sheet.sprinkle(edit self, index: Size, wanted: [Speck]) {
 
 // The drop whose water is deepest here, unless the paper here is dry.
 pub fn Sheet.drop_at(self, at: Point) -> Size? {
+  claim (result is not none) == is_wet_at(self, at)
+  claim if result is some(index) { index < @drops.size and @drops[index].water.depth_at(at) > 0 }
+
   var found: Size? = none, deepest = 0
   for index, drop in @drops {
+    invariant (found is none) == (deepest == 0) and deepest >= 0
+    invariant if found is none {
+      every earlier in @drops[..index] { earlier.water.depth_at(at) == 0 }
+    }
+
     depth = drop.water.depth_at(at)
     if depth > deepest { (found, deepest) = (index, depth) }
   }
@@ -312,6 +333,18 @@ pub fn Sheet.forget_dried_drops(edit self) {
   claim floating_on(self) <= floating_on(old self)
 
   @drops.retain(drop => drop.water.height > 0)
+}
+
+pub spec fn is_wet_at(sheet: Sheet, at: Point) -> Bool {
+  any drop in sheet.drops { drop.water.depth_at(at) > 0 }
+}
+
+// This drop may have more specks. No water is added, and no edge or earlier speck has moved.
+pub spec fn only_adds_specks(index: Int, before: Sheet, after: Sheet) -> Bool {
+  identical(after.stain, before.stain)
+    and has_same_water(before.drops, after.drops)
+    and changes_only(index, before.drops, after.drops)
+    and before.drops[index].specks.is_prefix_of(after.drops[index].specks)
 }
 
 spec fn has_same_water(before: [Drop], after: [Drop]) -> Bool {

@@ -9,10 +9,10 @@ import ./history { History, redoes_to, undoes_to }
 import ./merging
 import ./painting { Painting }
 import ./pigment { Pigment }
-import ./pipette { Recipe, fits, has_fallen_whole }
+import ./pipette { Recipe, fits, has_been_pinched, has_fallen_whole, is_pinch, may_take_nothing }
 import ./point { Point, Vector }
 import ./scene { Dot, Gap, Scene, pack, too_many_drops }
-import ./sheet { Count, Sheet, floating_on, has_same_jars, holds_sheet }
+import ./sheet { Count, Sheet, floating_on, has_same_jars, holds_sheet, is_wet_at }
 import ./soaking
 import ./speck { Speck }
 
@@ -146,6 +146,13 @@ pub type Pinched = taken | nothing | no_drop | too_wet
 export fn World.pinch(edit self, mix: Recipe, at: Point) -> Pinched {
   claim never panics
   claim terminates
+  spec smallest = Recipe { pigments: mix.pigments, radius: 1200 }
+  claim (result == :no_drop) == not is_wet_at(old @sheet, at)
+  claim (result == :too_wet) == (is_wet_at(old @sheet, at) and not fits(smallest, old @sheet))
+  claim if result == :nothing { may_take_nothing(smallest, at, old @sheet) }
+  claim if result == :taken { has_been_pinched(smallest, at, old @sheet, @sheet) }
+  claim if result == :taken { is_step_from(old @sheet, @history) }
+  claim if result != :taken { identical(self, old self) }
 
   index = @sheet.drop_at(at) else return :no_drop
   recipe = mix.for_pinch()
@@ -156,9 +163,11 @@ export fn World.pinch(edit self, mix: Recipe, at: Point) -> Pinched {
   specks = scattered.filter(speck => @sheet.drops[index].water.covers(speck))
   if specks.is_empty() { return :nothing }
 
+  prove is_pinch(specks, smallest, at, @sheet, @sheet.drops[index].water)
   @begin_step()
   @dripper.stand_aside()
   @sheet.sprinkle(index, specks)
+  prove @sheet.drops[index].specks[(old @sheet).drops[index].specks.size..] == specks
   @rng = rng
   :taken
 }

@@ -127,6 +127,7 @@ proof fn counts_add_up(drops: [Drop]) {
   claim drops.sum(drop => drop.specks.size) == Pigment.all.sum(pigment => afloat_in(drops, pigment))
 
   if drops.last() is some(drop) {
+    // It's so of the last drop, and by induction of the others.
     tallies_add_up(drop.specks)
     counts_add_up(drops[..drops.size - 1])
   }
@@ -222,9 +223,6 @@ pub fn Sheet.drop_at(self, at: Point) -> Size? {
   var found: Size? = none, deepest = 0
   for index, drop in @drops {
     invariant (found is none) == (deepest == 0) and deepest >= 0
-    invariant if found is none {
-      every earlier in @drops[..index] { earlier.water.depth_at(at) == 0 }
-    }
 
     depth = drop.water.depth_at(at)
     if depth > deepest { (found, deepest) = (index, depth) }

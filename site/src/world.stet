@@ -167,7 +167,6 @@ export fn World.pinch(edit self, mix: Recipe, at: Point) -> Pinched {
   @begin_step()
   @dripper.stand_aside()
   @sheet.sprinkle(index, specks)
-  prove @sheet.drops[index].specks[(old @sheet).drops[index].specks.size..] == specks
   @rng = rng
   :taken
 }

@@ -1,3 +1,4 @@
+import codec
 import vectors { vec2 }
 import ./breeze { calm }
 import ./flooding { drain, flood }
@@ -736,4 +737,37 @@ test "a pinch stops a rinse, unless it takes nothing" {
   expect (world.pinch(mix(pigments), center) == :taken) == (pigments.size > 0)
   world.run(2)
   expect world.dripper.is_soaked_rinse(world.sheet.drops[0]) == pigments.is_empty()
+}
+
+test "a painting that was kept before there were pinches opens, and its wet drop takes one" {
+  file = codec.from_hex(
+    "82641cb17b831942f386019dea06400d03001fbf0200e022020060ea000050c30000a8610000a10708416f47dd65"
+      + "ca8e69c4a6c831cb828badf8b2387719480d1b008c864700e91880"
+      + "d007".repeat(128)
+      + "822c2fddfbea0188cc0a8741775880"
+      + "00".repeat(129)
+      + "822c2fddfb4040820941f1ad19d00761c04408df099d06"
+  ) else panic("it's hex")
+  var world = World(1)
+  at = Point { x: -120, y: 3400 }
+  expect world.open(file) == Opened.painted(recipe: rose_drop)
+  expect world.sheet.drops[0].water == Water.round(at, 2000, 300)
+  expect world.sheet.drops[0].specks == [Speck { pigment: :rose, size: 20, at }]
+  expect world.pinch(mix([:gold]), at) == :taken and world.in_jars() == 655_000 - 1 - 768
+}
+
+test "on the fullest sheet, a pinch takes the last specks in the jars, and Undo returns them" {
+  set_time_limit(240s)
+  var world = World(1)
+  for pigment in Pigment.all {
+    drain(edit world.sheet, pigment, if pigment == :azure { 79_500 } else { 100 })
+  }
+
+  flood(edit world.sheet, :azure, 79_400)
+  before = copy world.sheet
+  expect world.pinch(mix(Pigment.all), before.drops[0].water.center) == :taken
+
+  // An even share of indigo is only 54.
+  expect world.counts().map(count => count.in_jar) == [0, 0, 0, 0, 0, 46]
+  expect world.undo() and world.sheet == before
 }

@@ -73,18 +73,24 @@ they say about how a sheet changes holds between those.
 8. **A drop falls whole, or changes nothing.** It falls just when it takes no specks, or those that
    the jars can give it keep within the limit. It then has each pigment's full dose, or all that was
    in that jar. Otherwise the world is as it was (`World.drip`).
-9. **Undo and Redo bring back a sheet that you had, speck for speck.** After a step, Undo brings
-   back the sheet from just before it, and there's nothing to redo. After an Undo, Redo brings back
-   the sheet that was undone, and after a Redo, Undo brings back the one that it replaced. Time, a
-   refused drop, the dripper and saving neither add a step nor disturb one (`History` and `World`).
-10. **A kept file holds the very sheet and mix that it was made from,** and opens as just those,
+9. **A pinch only adds specks, or changes nothing.** It adds no water, and moves no edge and no
+   speck that was already on the sheet. Its specks join one drop that's under the tap, within 1 mm
+   of the tap, and no jar gives more than it would to a drop of size 1200. Each gives just that many
+   if the water under the tap is at least 0.1 mm deep all over that circle, and such a drop would
+   fit. A pinch that takes any speck is a step. After any other, the world is as it was
+   (`World.pinch`).
+10. **Undo and Redo bring back a sheet that you had, speck for speck.** After a step, Undo brings
+    back the sheet from just before it, and there's nothing to redo. After an Undo, Redo brings back
+    the sheet that was undone, and after a Redo, Undo brings back the one that it replaced. Time, a
+    refused drop, the dripper and saving neither add a step nor disturb one (`History` and `World`).
+11. **A kept file holds the very sheet and mix that it was made from,** and opens as just those,
     unless the sheet was bare. Whatever the file, the sheet that opens is the one in it, with exact
     counts, every floating speck under water, and at most 80,000 afloat. Otherwise none of it is
     used (`World.file_to_keep`, `World.open` and `Sheet.of`).
-11. **A tab in which no step was taken keeps nothing.** The page only stores a file that the world
+12. **A tab in which no step was taken keeps nothing.** The page only stores a file that the world
     has offered, and the world offers none before a step. After one, it offers a file whenever it's
     asked and the sheet or the mix has changed (`keep` and `World.file_to_keep`).
-12. **Each of the page's calls into the world ends, and doesn't panic,** short of running out of
+13. **Each of the page's calls into the world ends, and doesn't panic,** short of running out of
     memory. There are three exceptions, which no sitting could reach, though a file that was forged
     with its checksum could: a drop that's wet for 38 million years, a puddle of two million of the
     largest drops, and 33 million drops at once.
@@ -108,6 +114,10 @@ These are only tested:
   Nothing limits how much a join of other shapes wets.
 - That the world hands the sheet the painter's air, joins the drops that touch, and packs each speck
   so that it can be read back.
+- That a pinch is scattered evenly, takes its share near an edge or in thin water, goes to the
+  deeper of two drops, and stops the dripper and a rinse. Its switch, outline and words.
+- That paintings which earlier versions kept still open, on one with a dried speck and one with a
+  wet drop.
 - Long sittings, with an empty jar, a sheet at the limit, and a puddle of 36 of the largest drops.
 - That drops do dry, one of the starting size in 20 to 25 seconds, that edges stick and snap, that
   the finest specks reach farthest, and that spokes and spots form.
@@ -125,7 +135,7 @@ These are only tested:
 - What's in a saved picture. The tests decode the PNG, and look for the ring, a wet drop, sharp
   specks, and bare paper everywhere else.
 - Soaking, the warm air, the dripper and its switch, and the controls, with a mouse, keys or two
-  fingers.
+  fingers. The room between controls is measured at ten widths, from 320 pixels to 1,280.
 - What's shown. The page's tests run the shaders, and look for paper, tinted water, floating specks,
   a reflection, a shadow, rings, spokes, spots, warm air, the next drop's outline and a lifted rim.
   They also read the tray's figures. A lifted rim and a washed heap of indigo are compared with a
@@ -146,6 +156,8 @@ These are only tested:
   pinch, and the page says that the sheet is too wet.
 - A pinch that takes any speck stops a rinse, as a drop does. One that takes none leaves Auto drip
   as it was.
+- While Pinch is on, the caption says that a tap adds a pinch. The words about needing a wet drop
+  stay for their three seconds, even through Undo or Fresh sheet.
 - An edge runs smoothly from one ray to the next. So when a deposit holds one ray and its neighbor
   retreats, the edge between them still tilts, and over the deposit it moves by up to half as much
   as that neighbor. Grip is worked out in cells 125 µm wide, from the nine around a point, and an
@@ -162,9 +174,9 @@ These are only tested:
   Undo, Redo and keeping still work. Only a browser that never had one is told that the page needs
   WebGPU.
 - If a painting was kept, even one that can't be read, whatever is tapped or clicked while the page
-  loads is ignored. A read that fails is tried four times, and one that gets no answer is given ten
-  seconds. The page then says that it couldn't be read. It stays in the browser until your next
-  step.
+  loads is ignored, apart from the Pinch switch. A read that fails is tried four times, and one that
+  gets no answer is given ten seconds. The page then says that it couldn't be read. It stays in the
+  browser until your next step.
 - A sheet that has changed is kept every two seconds, and as its tab is hidden. Of two tabs that
   have taken steps, the one that changed last is kept.
 - Once you've taken a step, what Auto drip paints or rinses is kept, even over what another tab has

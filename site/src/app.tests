@@ -450,8 +450,8 @@ test "every control is in view, and at least 8 pixels from any other in its row"
       expect (width, index, boxes.count(other => other.overlaps(widened))) == (width, index, 1)
     }
 
-    // It was 160 pixels high on a phone before Pinch, and a row is 30.
-    expect tab.bounding_box(css(".tray")).height <= 190.0
+    // It was 159 pixels high on a phone before Pinch, and a row is 30.
+    expect tab.bounding_box(css(".tray")).height <= 189.0
   }
 }
 

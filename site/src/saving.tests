@@ -108,9 +108,10 @@ test "Save picture is disabled while the graphics are away" {
   expect becomes_true(5s, () => tab.is_enabled("Save picture"))
 }
 
-// Before it had these buttons, the tray was 130 pixels high on a phone and 106 elsewhere.
+// On a phone, the tray was 159 pixels high before it had Pinch. Elsewhere that takes no row, and it
+// was 106 before it had these buttons.
 test "the tray has grown by one row at most, and all of it is in the window" {
-  (width, height_before) = each((320, 130.0), (390, 130.0), (626, 106.0), (1280, 106.0))
+  (width, height_before) = each((320, 159.0), (390, 159.0), (626, 106.0), (1280, 106.0))
   tab = open_tab("/")
   tab.resize(width, 600)
   tray = tab.bounding_box(css(".tray"))

@@ -40,75 +40,76 @@ stet prove
 
 ## The rules
 
-These are proved. Fresh sheet, Undo, Redo and a reload put a whole sheet in another's place, so what
-they say about how a sheet changes holds between those.
+These are proved, with the limits that follow the list. Fresh sheet, Undo, Redo and a reload replace
+the whole sheet, so the rules about how a sheet changes don't apply to those four.
 
 1. **The count of each pigment stays exact.** Its specks in the jar, afloat and dried always add up
-   to its supply, and so do the counts that are handed to the tray (`Sheet` and `World.counts`).
+   to its supply, and so do the three figures that the tray is given (`Sheet` and `World.counts`).
 2. **A speck never settles where the water is shallower than its own size.** A floating speck is
-   always in water at least that deep, so a drop that has no depth left has no specks left. Whether
-   it settles in drying or in a join, it settles where it was floating, and its own drop covered it
-   there just before. Drying leaves as many specks of each size as there were (`Drop`, `Sheet`,
-   `Sheet.dry` and `Sheet.join`).
-3. **As a drop dries, its edge retreats only where its pull exceeds the deposit's grip.** An edge is
-   measured along 128 rays, and each answers for its stretch of the edge, halfway to either
-   neighbor. A ray retreats only when its pull exceeds the grip at every point between the ends of
-   each of the pieces that its stretch is cut into (`edge.next_reach` and `Sheet.dry`). The
-   piles from which grip is worked out are exactly the specks that lie there, and a pile of 250 µm
-   under the edge has at least half the greatest grip (`Stain`). Only drying and joining move an
-   edge, and a drop is forgotten only once it has no depth left (`Sheet`).
-4. **A join keeps all the water, and leaves the other drops alone.** Each of 1,024 points round
-   either old edge lies between two rays of the new one that reach at least as far, up to a ray's
-   limit of 10 cm, which is off the paper. Just those specks settle that the joined water is too
-   shallow for (`Sheet.join`).
+   always in water at least that deep, and it settles right where it was floating, whether its drop
+   is drying or joining another. Drying leaves as many specks of each size as there were, and a drop
+   that has no depth left has no specks left (`Drop`, `Sheet`, `Sheet.dry` and `Sheet.join`).
+3. **As a drop dries, its edge retreats only where its pull exceeds the deposit's grip.** This is
+   proved of the 128 rays along which an edge is measured. A ray shortens only when its pull exceeds
+   the grip on every piece of its stretch of the edge, which runs halfway to either neighbor.
+   Between two rays, the edge can still slip over a deposit when just one of them shortens. Grip
+   comes from exactly the specks that have dried there, and a pile of 250 µm has at least half the
+   greatest grip. Only drying and joining move an edge, and a drop disappears only once it has no
+   depth left (`edge.next_reach`, `Sheet.dry`, `Stain` and `Sheet`).
+4. **When two drops join, they keep all their water, and the other drops are left alone.** The new
+   edge takes in 1,024 points round each old one, unless they're off the paper. A speck settles in
+   a join only if the new water is too shallow for it (`Sheet.join`).
 5. **A dried speck stays where it is until it's lifted.** A lift sets that one speck afloat where it
-   lay, and drawing up a rinse doesn't touch the stain (`Sheet`, `Sheet.lift` and `Sheet.draw_up`).
-   Time and warm air never move a speck to or from a jar (`World.step`).
-6. **The scenes add up to the stain.** The specks that they've said to draw, less those to rub out,
-   are exactly the dried ones. Each scene also has exactly the floating ones (`World.next_scene`).
-   Within three seconds of a speck being rubbed out, the scenes replace the picture with one that's
-   begun from bare paper after the lift, so long as there are two frames a second (`World`).
-7. **At most 80,000 specks float at once** (`World`). A soak reports being held back only at that
-   limit (`soaking.soak`).
-8. **A drop falls whole, or changes nothing.** It falls just when it takes no specks, or those that
-   the jars can give it keep within the limit. It then has each pigment's full dose, or all that was
-   in that jar. Otherwise the world is as it was (`World.drip`).
+   lay. A rinse can return a speck to its jar only once it's afloat, and time and warm air never
+   move a speck to or from a jar (`Sheet`, `Sheet.lift`, `Sheet.draw_up` and `World.step`).
+6. **The page is told to draw exactly the specks that are on the sheet,** both dried and floating.
+   Rubbing out a lifted speck can leave a fleck, so within three seconds the page is also told to
+   swap in a fresh drawing, so long as there are two frames a second (`World.next_scene` and
+   `World`).
+7. **At most 80,000 specks float at once.** A drop that's soaking a stain never reports that it's
+   out of room below that limit (`World` and `soaking.soak`).
+8. **A drop falls whole, or changes nothing.** It's refused just when its specks would put more than
+   80,000 afloat. Otherwise it has each pigment's full dose, or all that was left in that jar
+   (`World.drip`).
 9. **A pinch only adds specks, or changes nothing.** It adds no water, and moves no edge and no
-   speck that was already on the sheet. Its specks join one drop that's under the tap, within 1 mm
-   of the tap, and no jar gives more than it would to a drop of size 1200. Each gives just that many
-   if the water under the tap is at least 0.1 mm deep all over that circle, and such a drop would
-   fit. A pinch that takes any speck is a step. After any other, the world is as it was
-   (`World.pinch`).
-10. **Undo and Redo bring back a sheet that you had, speck for speck.** After a step, Undo brings
-    back the sheet from just before it, and there's nothing to redo. After an Undo, Redo brings back
-    the sheet that was undone, and after a Redo, Undo brings back the one that it replaced. Time, a
-    refused drop, the dripper and saving neither add a step nor disturb one (`History` and `World`).
-11. **A kept file holds the very sheet and mix that it was made from,** and opens as just those,
-    unless the sheet was bare. Whatever the file, the sheet that opens is the one in it, with exact
-    counts, every floating speck under water, and at most 80,000 afloat. Otherwise none of it is
-    used (`World.file_to_keep`, `World.open` and `Sheet.of`).
-12. **A tab in which no step was taken keeps nothing.** The page only stores a file that the world
-    has offered, and the world offers none before a step. After one, it offers a file whenever it's
-    asked and the sheet or the mix has changed (`keep` and `World.file_to_keep`).
+   speck that was already on the sheet. Its specks land within 1 mm of the tap, in one drop that's
+   under the tap. No jar gives more than it would to a drop of size 1200. Each gives just that many
+   if there's room afloat, and the drop that takes the pinch is at least 0.1 mm deep all over that
+   circle. A pinch is a step if it takes any speck, and otherwise changes nothing (`World.pinch`).
+10. **Undo and Redo bring back a sheet that you had, speck for speck.** This is proved for one step
+    back or forward, and going further is only tested. After a step, Undo brings back the sheet from
+    just before it, and there's nothing to redo. Redo exactly reverses an Undo, and Undo a Redo.
+    Time, a refused drop, Auto drip's painting and saving neither add a step nor disturb one
+    (`History` and `World`).
+11. **A kept file opens as the very sheet and mix that it was made from,** unless the sheet was
+    bare. Any file opens whole or not at all. It opens only if its counts are exact, every floating
+    speck is under water, and at most 80,000 are afloat (`World.file_to_keep`, `World.open` and
+    `Sheet.of`).
+12. **A tab in which no step was taken has no file to keep.** After a step, the page is given a new
+    file whenever it asks and the sheet or the mix has changed. It passes on no other file to be
+    stored (`World.file_to_keep` and `keep`).
 13. **Each of the page's calls into the world ends, and doesn't panic,** short of running out of
-    memory. There are three exceptions, which no sitting could reach, though a file that was forged
-    with its checksum could: a drop that's wet for 38 million years, a puddle of two million of the
-    largest drops, and 33 million drops at once.
+    memory. There are three exceptions, which only a forged file could reach: a drop that's wet for
+    38 million years, a puddle of two million of the largest drops, and 33 million drops at once.
 
-The proofs take the formulas for depth, pull, grip, bearing and a dose as they're written, and they
-stop where a scene or a count is handed to the page. The page's own code and its shaders aren't
-proved not to panic. That it hands over a valid recipe and a point on the paper is checked at run
-time.
+The proofs have these limits:
+
+- They cover the world, which holds the sheet and its history, and not the page around it. Telling a
+  tap from a hold, drawing, showing the figures, and reading and writing the browser's storage are
+  only tested. The page and its shaders aren't proved not to panic. That it gives the world a valid
+  mix and a point on the paper is checked on every call.
+- They're about one tab. Another tab in which you've taken a step can replace the painting that
+  this one kept, without a word, even if you only watch its drops dry or change its mix.
+- They take the formulas for depth, pull, grip, direction and a dose as they're written.
 
 These are only tested:
 
 - That those formulas are sensible: water is deepest in the middle and ends at its edge, thinner
   water pulls harder, and a larger deposit grips harder, from any side.
-- That the pieces of a stretch cover all of it, on edges of any width and shape, and that a deposit
-  well away from a stretch doesn't hold it.
-- That a join takes in the rest of each old edge, between those points, to within a micron. That's
-  tried on round, jagged and already joined drops, and on the half-dried and blown ones of long
-  sittings.
+- That the pieces of a ray's stretch cover it all, on edges of any width and shape, and that a
+  deposit well away from a stretch doesn't hold it.
+- That a join takes in each old edge between its 1,024 points too, to within a micron. That's tried
+  on round, jagged and already joined drops, and on the half-dried and blown ones of long sittings.
 - That a join of two round drops wets at most a tenth more paper than they covered. Every pair of
   sizes on the slider is tried barely touching, which wets the most, and others at any overlap.
   Nothing limits how much a join of other shapes wets.
@@ -123,8 +124,8 @@ These are only tested:
   the finest specks reach farthest, and that spokes and spots form.
 - That the page says when a drop is refused, when the limit holds back a lift, and when the GPU is
   away.
-- That the page draws and swaps a draft as the scenes say, and that no frame gets much of it: under
-  15,000 specks at 60 frames a second, with nearly every speck dried.
+- That the page makes rule 6's fresh drawing and swaps it in, and that no frame gets much of it:
+  under 15,000 specks at 60 frames a second, with nearly every speck dried.
 - That steps further back come in the right order, up to 20, against plain copies of the sheet. That
   the page tells the world of each step and of nothing else, and that Undo and Redo stop the
   dripper, a rinse and a press.

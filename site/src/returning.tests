@@ -1,9 +1,8 @@
 // Coming back to a painting, on the page.
 import test_tabs { BrowserTab, becomes_true, css, wait }
 import ./packing { Packed }
-import ./painting { Painting }
 import ./viewing {
-  bare_totals, drip, fresh_sheet, in_jars, look_after, move_away, notices, open_page, rose_totals,
+  bare_totals, drip, fresh_sheet, in_jars, kept_file, kept_painting, look_after, move_away, notices, open_page, reload, rose_totals,
   row, sheet_with_a_rose_stain, tap, totals,
 }
 
@@ -11,21 +10,6 @@ with test_tabs
 
 const cant_keep = "This browser can't keep your painting. Save a picture of it."
 const cant_read = "Your last painting couldn't be read."
-
-// The tray's figures take a quarter of a second to show the dripper's first drop.
-fn reload(tab: BrowserTab) {
-  tab.reload()
-  tab.set_gpu_drawing(false)
-  wait(300ms)
-}
-
-fn kept_file(tab: BrowserTab) -> List<u8> {
-  (tab.stored_file("painting") else panic("a painting has been kept")).body
-}
-
-fn kept_painting(tab: BrowserTab) -> Painting {
-  Painting.read(kept_file(tab)) else panic("the page keeps a sound file")
-}
 
 fn has_opened_afresh(tab: BrowserTab) -> Bool {
   tab.is_checked("Auto drip")

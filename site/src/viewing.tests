@@ -1,5 +1,6 @@
 // Helpers for the tests that open the page on a GPU, and look at it.
 import test_tabs { BrowserTab, TestColor, css, open_blank_tab, wait }
+import ./painting { Painting }
 
 // In this window a pixel is 50 microns, and the middle of the paper is at (320, 200). Drawing is
 // slow in a test, so it's off until the test looks.
@@ -20,6 +21,21 @@ pub fn fresh_sheet() -> BrowserTab {
   tab.click("Fresh sheet")
   wait(400ms)
   tab
+}
+
+// The tray's figures take a quarter of a second to show the dripper's first drop.
+pub fn reload(tab: BrowserTab) {
+  tab.reload()
+  tab.set_gpu_drawing(false)
+  wait(300ms)
+}
+
+pub fn kept_file(tab: BrowserTab) -> List<u8> {
+  (tab.stored_file("painting") else panic("a painting has been kept")).body
+}
+
+pub fn kept_painting(tab: BrowserTab) -> Painting {
+  Painting.read(kept_file(tab)) else panic("the page keeps a sound file")
 }
 
 // Lets time pass unseen, and then draws. The change of size has the page draw everything afresh.

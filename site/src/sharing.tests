@@ -1,0 +1,71 @@
+// Several tabs, and the one painting that the browser keeps for them.
+import test_tabs { BrowserTab, css, wait }
+import ./viewing { drip, fresh_sheet, in_jars, kept_file, notices, open_page, reload, totals }
+
+with test_tabs
+
+const newer_totals = "649,801 in jars + 0 afloat + 5,199 dried = 655,000 specks"
+
+// Both tabs end up hidden. The old one's drop is still wet, and the newer one has added two.
+fn old_and_newer_tabs(is_old_dripping: Bool = false) -> (BrowserTab, BrowserTab) {
+  old_tab = fresh_sheet()
+  drip(old_tab, ["Indigo"], 2000, 320, 150)
+  wait(3s)
+  if is_old_dripping { old_tab.click("Auto drip") }
+  old_tab.hide()
+  wait(100ms)
+
+  newer = open_page()
+  wait(300ms)
+  expect in_jars(newer) == "654,600"
+  drip(newer, ["Rose"], 2000, 120, 150)
+  drip(newer, ["Gold"], 2000, 520, 150)
+  wait(21s)
+  expect totals(newer) == newer_totals
+  newer.hide()
+  (old_tab, newer)
+}
+
+test "a glance at an old tab, and choosing a jar there, leave the newer painting" {
+  set_time_limit(900s)
+  is_closed_first = each(false, true)
+  (old_tab, newer) = old_and_newer_tabs()
+  if is_closed_first { newer.close() }
+  old_tab.show()
+  wait(10s)
+  old_tab.click("Azure")
+  wait(3s)
+  expect notices(old_tab).is_empty()
+  old_tab.close()
+
+  last = if is_closed_first { open_page() } else { newer }
+  last.show()
+  reload(last)
+  expect totals(last) == newer_totals
+  expect last.texts(css(".jar[aria-pressed=true]")) == ["Gold rings"]
+}
+
+test "a step in the old tab makes its painting the kept one, even once it's closed" {
+  set_time_limit(900s)
+  (old_tab, newer) = old_and_newer_tabs()
+  old_tab.show()
+  drip(old_tab, ["Indigo"], 1200, 120, 150)
+  wait(1s)
+  old_tab.close()
+
+  newer.show()
+  newer.click("Azure")
+  wait(10s)
+  reload(newer)
+  expect in_jars(newer) == "654,456"
+}
+
+test "an old tab's Auto drip leaves the newer painting" {
+  set_time_limit(900s)
+  (old_tab, newer) = old_and_newer_tabs(is_old_dripping: true)
+  file = kept_file(newer)
+  old_tab.show()
+  wait(60s)
+  expect in_jars(old_tab) != "654,600" and notices(old_tab).is_empty()
+  expect kept_file(newer) == file
+}

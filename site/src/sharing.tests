@@ -1,6 +1,9 @@
 // Several tabs, and the one painting that the browser keeps for them.
+import random
 import test_tabs { BrowserTab, css, wait }
-import ./viewing { drip, fresh_sheet, in_jars, kept_file, notices, open_page, reload, totals }
+import ./viewing {
+  drip, fresh_sheet, in_jars, kept_file, kept_painting, notices, open_page, reload, tap, totals,
+}
 
 with test_tabs
 
@@ -68,4 +71,83 @@ test "an old tab's Auto drip leaves the newer painting" {
   wait(60s)
   expect in_jars(old_tab) != "654,600" and notices(old_tab).is_empty()
   expect kept_file(newer) == file
+}
+
+type Deed = drop | dry_pinch | fresh_sheet | switch_dripping | undo | redo | mix | hide | reload
+
+// Returns true if it was a step, an Undo or a Redo.
+fn perform(tab: BrowserTab, deed: Deed) -> Bool {
+  match deed {
+    :drop => {
+      tap(tab, 320, 150)
+      true
+    }
+    :dry_pinch => {
+      tab.click("Pinch")
+      tap(tab, 638, 2)
+      tab.click("Pinch")
+      false
+    }
+    :fresh_sheet => {
+      tab.click("Fresh sheet")
+      true
+    }
+    :switch_dripping => {
+      tab.click("Auto drip")
+      tab.is_checked("Auto drip")
+    }
+    :undo | :redo => {
+      (button, keys) = if deed == :undo { ("Undo", "ctrl+z") } else { ("Redo", "ctrl+shift+z") }
+      can = tab.is_enabled(button)
+      tab.press(keys)
+      can
+    }
+    :mix => {
+      tab.click("Gold")
+      false
+    }
+    :hide => {
+      tab.hide()
+      wait(100ms)
+      tab.show()
+      false
+    }
+    :reload => {
+      reload(tab)
+      false
+    }
+  }
+}
+
+test "whatever is done in three tabs, what's kept is from the last with a step, Undo or Redo" {
+  set_time_limit(1200s)
+  var rng = random.new(each(1, 2))
+
+  // A kept file's size of drop says which tab it came from.
+  (tabs, sizes) = (List.filled_by(3, _ => fresh_sheet()), [1200, 1300, 1400])
+  for index, tab in tabs {
+    tab.type("Drop size", "{sizes[index]}")
+    tap(tab, 320, 150)
+    wait(2.5s)
+  }
+
+  var keeper = 2, is_keeper_open = true, deeds = Deed.all[..] + Deed.all
+  rng.shuffle(edit deeds)
+  for deed in deeds {
+    index = rng.below(3)
+    (tab, file) = (tabs[index], kept_file(tabs[index]))
+    if perform(tab, deed) { (keeper, is_keeper_open) = (index, true) }
+    if deed == :reload {
+      tab.type("Drop size", "{sizes[index]}")
+      if index == keeper { is_keeper_open = false }
+    }
+
+    for _ in 0..2 {
+      wait(2.2s)
+      expect (deed, kept_painting(tab).recipe.radius) == (deed, sizes[keeper])
+    }
+
+    if not is_keeper_open and deed != :reload { expect kept_file(tab) == file }
+    expect tabs.all(other => notices(other).all(words => not words.contains("keep")))
+  }
 }

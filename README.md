@@ -26,8 +26,10 @@ farthest and leave rings, middling ones gather into spokes, and the coarsest clu
   blow on a wet sheet, Fresh sheet, or switching Auto drip on. Both switch Auto drip off, stop any
   rinse and end any press.
 - **Come back.** Once you've taken a step in a tab, the browser keeps its sheet, mix and size. They
-  come back with Auto drip off and nothing to undo. A tab that you only watch keeps nothing. The
-  page says so if it can't keep the painting, or can't read the one that it kept.
+  come back with Auto drip off and nothing to undo. What's kept belongs to the tab in which you last
+  took a step, undid or redid, even once it's closed. Other tabs replace nothing, and say nothing,
+  until you do one of those there. The page says so if it can't keep the painting, or can't read
+  the one that it kept.
 - **Save picture** downloads the paper that's in view as a PNG, 2,400 pixels on its longer side.
 - With the keyboard, Tab to the paper. The arrow keys aim, and Space is the button.
 - On a touch screen, the first finger down has the paper until it lifts.
@@ -87,7 +89,8 @@ the whole sheet, so the rules about how a sheet changes don't apply to those fou
     `Sheet.of`).
 12. **A tab in which no step was taken has no file to keep.** After a step, the page is given a new
     file whenever it asks and the sheet or the mix has changed. It passes on no other file to be
-    stored (`World.file_to_keep` and `keep`).
+    stored. A tab takes over what's kept only after a step, an Undo or a Redo of its own, and asks
+    whether it still has it before each write (`World`, `keep`, `follow_up` and `keeping.store`).
 13. **Each of the page's calls into the world ends, and doesn't panic,** short of running out of
     memory. There are three exceptions, which only a forged file could reach: a drop that's wet for
     38 million years, a puddle of two million of the largest drops, and 33 million drops at once.
@@ -98,8 +101,7 @@ The proofs have these limits:
   tap from a hold, drawing, showing the figures, and reading and writing the browser's storage are
   only tested. The page and its shaders aren't proved not to panic. That it gives the world a valid
   mix and a point on the paper is checked on every call.
-- They're about one tab. Another tab in which you've taken a step can replace the painting that
-  this one kept, without a word, even if you only watch its drops dry or change its mix.
+- They're about one tab. How a tab finds out that another has taken over is only tested.
 - They take the formulas for depth, pull, grip, direction and a dose as they're written.
 
 These are only tested:
@@ -129,8 +131,10 @@ These are only tested:
 - That steps further back come in the right order, up to 20, against plain copies of the sheet. That
   the page tells the world of each step and of nothing else, and that Undo and Redo stop the
   dripper, a rinse and a press.
-- That the page keeps the sheet in time, with a full storage, two tabs, a hidden tab or no GPU, and
-  that nothing done while it loads touches the painting.
+- That the page keeps the sheet in time, with a full storage, a hidden tab or no GPU, and that
+  nothing done while it loads touches the painting.
+- That of up to three tabs, the one with the latest step, Undo or Redo is kept, whatever is watched,
+  mixed, hidden or reloaded in the others.
 - That damage is noticed. A file has a CRC-32, and a small one is tried cut at every byte and with
   each bit changed.
 - What's in a saved picture. The tests decode the PNG, and look for the ring, a wet drop, sharp
@@ -178,10 +182,12 @@ These are only tested:
   loads is ignored, apart from the Pinch switch. A read that fails is tried four times, and one that
   gets no answer is given ten seconds. The page then says that it couldn't be read. It stays in the
   browser until your next step.
-- A sheet that has changed is kept every two seconds, and as its tab is hidden. Of two tabs that
-  have taken steps, the one that changed last is kept.
-- Once you've taken a step, what Auto drip paints or rinses is kept, even over what another tab has
-  kept. Switching it on is a step, so Undo takes all that back, but not after a reload.
+- A sheet that has changed is kept every two seconds, and as its tab is hidden.
+- If you act in two tabs within a second, either may be kept, whole. The time of the latest step,
+  Undo or Redo is noted in the browser's local storage. If it refuses that note, the page says that
+  it can't keep the painting, since an older tab could write over it.
+- What Auto drip paints or rinses is kept, in the tab that what's kept belongs to. Switching it on
+  is a step, so Undo takes all that back, but not after a reload.
 - A sheet that came back by a reload isn't kept again until you take a step. So if you only watch
   its drops dry, they're wet again after the next reload.
 - Undo and Redo clear the words about a sheet that's too wet, as Fresh sheet does. With nothing to

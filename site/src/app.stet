@@ -15,8 +15,8 @@ import ./scene { Gap, longest_gap }
 import ./tray { Tray }
 import ./world { Opened, World, steps_per_second }
 
-// What's kept is only ever replaced by `keep`.
-claim never uses Storage.set except [keep]
+// What's kept is only ever replaced by `keep`, and only `follow_up` makes it this tab's to replace.
+claim never uses Storage.set except [keep, follow_up]
 
 with Drawer = BrowserDrawer {}
 
@@ -137,7 +137,9 @@ fn open(edit world: World, found: Found) {
 // Returns false if there's nothing to keep.
 fn keep(edit world: World) -> Bool {
   claim before keeping.store(file) { last World.file_to_keep returned offered and offered == file }
+  claim keeping.take_over never called
 
+  if not keeping.is_keeper() { return false }
   keeping.store(world.file_to_keep(tray.recipe, keeping.has_failed) else return false)
   true
 }
@@ -180,6 +182,15 @@ fn carry_out(edit world: World, request: Request) {
     :keep => _ = keep(edit world)
   }
 
+  follow_up(edit world)
+}
+
+// Call this after anything that may have been a step, an Undo or a Redo.
+fn follow_up(edit world: World) {
+  claim before keeping.take_over() { last World.report_act returned true }
+  claim after World.report_act returned true { keeping.take_over called }
+
+  if world.report_act() { keeping.take_over() }
   update_tray(world)
 }
 
@@ -199,7 +210,7 @@ fn update_tray(world: World) {
 fn step(edit world: World) {
   if easel.step_hand() {
     world.begin_blowing()
-    update_tray(world)
+    follow_up(edit world)
   }
 
   if tray.drips_by_itself { world.leave_alone(easel.paper_shown()) }

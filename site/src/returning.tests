@@ -2,8 +2,8 @@
 import test_tabs { BrowserTab, becomes_true, css, wait }
 import ./packing { Packed }
 import ./viewing {
-  bare_totals, drip, fresh_sheet, in_jars, kept_file, kept_painting, look_after, move_away, notices, open_page, reload, rose_totals,
-  row, sheet_with_a_rose_stain, tap, totals,
+  bare_totals, drip, fresh_sheet, in_jars, kept_file, kept_painting, look_after, move_away, notices,
+  open_page, reload, rose_totals, row, sheet_with_a_rose_stain, tap, totals,
 }
 
 with test_tabs

@@ -126,28 +126,61 @@ test "whatever is done in three tabs, what's kept is from the last with a step, 
   // A kept file's size of drop says which tab it came from.
   (tabs, sizes) = (List.filled_by(3, _ => fresh_sheet()), [1200, 1300, 1400])
   for index, tab in tabs {
+    tab.set_frame_rate(4)
     tab.type("Drop size", "{sizes[index]}")
     tap(tab, 320, 150)
     wait(2.5s)
   }
 
-  var keeper = 2, is_keeper_open = true, deeds = Deed.all[..] + Deed.all
+  var keeper = 2, deeds = Deed.all[..] + Deed.all
   rng.shuffle(edit deeds)
   for deed in deeds {
     index = rng.below(3)
-    (tab, file) = (tabs[index], kept_file(tabs[index]))
-    if perform(tab, deed) { (keeper, is_keeper_open) = (index, true) }
-    if deed == :reload {
-      tab.type("Drop size", "{sizes[index]}")
-      if index == keeper { is_keeper_open = false }
-    }
-
+    tab = tabs[index]
+    if perform(tab, deed) { keeper = index }
+    if deed == :reload { tab.type("Drop size", "{sizes[index]}") }
     for _ in 0..2 {
       wait(2.2s)
       expect (deed, kept_painting(tab).recipe.radius) == (deed, sizes[keeper])
     }
 
-    if not is_keeper_open and deed != :reload { expect kept_file(tab) == file }
     expect tabs.all(other => notices(other).all(words => not words.contains("keep")))
   }
+
+  // It's still that tab's once it has gone.
+  reload(tabs[keeper])
+  file = kept_file(tabs[keeper])
+  for tab in tabs { tab.click("Azure") }
+  wait(3s)
+  expect kept_file(tabs[keeper]) == file
+}
+
+test "a step that a full storage held up is kept later, unless another tab has had one since" {
+  set_time_limit(900s)
+  is_overtaken = each(false, true)
+  (one, other) = (fresh_sheet(), fresh_sheet())
+  drip(other, ["Rose"], 2000, 320, 150)
+  wait(3s)
+  one.set_storage_full(true)
+  drip(one, ["Indigo"], 1200, 320, 150)
+  wait(3s)
+  expect notices(one) == ["This browser can't keep your painting. Save a picture of it."]
+
+  one.set_storage_full(false)
+  if is_overtaken { tap(other, 120, 150) }
+  wait(3s)
+  for _ in 0..4 {
+    expect kept_painting(one).recipe.radius == if is_overtaken { 2000 } else { 1200 }
+    expect notices(one).is_empty() and notices(other).is_empty()
+    wait(700ms)
+  }
+}
+
+test "a step takes over from one that was dated by a clock that has since been set back" {
+  set_time_limit(480s)
+  tab = fresh_sheet()
+  tab.store(:device, "latest-act", each("9999999999999", "nonsense", "9223372036854775807"))
+  drip(tab, ["Indigo"], 1200, 320, 150)
+  wait(3s)
+  expect kept_painting(tab).sheet.drops.size == 1 and notices(tab).is_empty()
 }

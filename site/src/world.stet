@@ -21,11 +21,13 @@ const blooming_steps = 22
 
 // `unseen` collects the changes to the stain, for the next scene. `sent` is what the scenes so
 // far add up to. `kept_with` is the mix that the sheet was last kept with, unless it has changed.
+// `has_acted` says that there's been a step, an Undo or a Redo since the page last asked.
 pub unique type World {
   sheet: Sheet,
   rng: Rng,
   history: History = History(),
   kept_with: Recipe? = none,
+  has_acted: Bool = false,
   dripper: Dripper = Dripper(),
   was_lift_held_back: Bool = false,
   unseen: Scene = Scene {},
@@ -51,7 +53,11 @@ pub unique type World {
     begin_step,
     undo,
     redo,
-  ] { identical(@history, old @history) }
+  ] { identical(@history, old @history) and (old @has_acted or not @has_acted) }
+  // Each of those is reported, unless it did nothing.
+  claim every method except [report_act] {
+    @has_acted or (not old @has_acted and identical(@history, old @history))
+  }
   // No change to the sheet is taken to have been kept.
   claim every method except [file_to_keep, soak, join, dry] {
     @kept_with is none or (@kept_with == old @kept_with and identical(@sheet, old @sheet))
@@ -119,7 +125,7 @@ spec fn adds_up_to(patches: Patches, specks: [Speck]) -> Bool {
 export fn World.new(seed: Int) -> World {
   claim never panics
   claim terminates
-  claim not result.history.has_steps()
+  claim not result.history.has_steps() and not result.has_acted
 
   World { sheet: Sheet(), rng: random.new(seed) }
 }
@@ -209,7 +215,7 @@ fn World.begin_step(edit self) {
   claim is_step_from(@sheet, @history) and identical(@sheet, old @sheet) and @kept_with is none
 
   @history.record(@sheet)
-  @kept_with = none
+  (@kept_with, @has_acted) = (none, true)
 }
 
 // These two return false, and change nothing, if there's nothing to do.
@@ -225,6 +231,7 @@ export fn World.undo(edit self) -> Bool {
 
   if not @history.can_undo() { return false }
   @make_way()
+  @has_acted = true
   @history.undo(edit @sheet)
 }
 
@@ -240,6 +247,7 @@ export fn World.redo(edit self) -> Bool {
 
   if not @history.can_redo() { return false }
   @make_way()
+  @has_acted = true
   @history.redo(edit @sheet)
 }
 
@@ -249,6 +257,15 @@ fn World.make_way(edit self) {
 
   @dripper.stand_aside()
   (@unseen, @kept_with) = (Scene { starts_bare: true }, none)
+}
+
+// Whether there's been a step, an Undo or a Redo since this was last called.
+export fn World.report_act(edit self) -> Bool {
+  claim never panics
+  claim terminates
+  claim result == old @has_acted and not @has_acted
+
+  replace(edit @has_acted, false)
 }
 
 export fn World.can_undo_and_redo(self) -> (Bool, Bool) {

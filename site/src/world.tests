@@ -538,7 +538,7 @@ test "a world that's only watched has nothing to keep" {
     Recipe { pigments: [:azure, :rose, :gold], radius: 6400 },
     Point { x: 0, y: 0 },
   )
-  expect not world.undo() and not world.redo()
+  expect not world.undo() and not world.redo() and not world.report_act()
   expect world.file_to_keep(rose_drop, each(false, true)) is none
 }
 

@@ -64,6 +64,24 @@ test "a pinch is undone, redone and kept, and its switch stays on until a reload
   expect in_jars(tab) == "647,406" and not tab.is_checked("Pinch")
 }
 
+test "a pinch that was undone and redone can be undone again, to try another color" {
+  set_time_limit(480s)
+  tab = sheet_with_a_wet_drop(["Rose"], 3200)
+  switch_to_pinch(tab, ["Gold"])
+  tap(tab, 320, 150)
+  tab.click("Undo")
+  undone = totals(tab)
+  wait(30s)
+  tab.click("Redo")
+  expect in_jars(tab) == "647,406" and not totals(tab).contains(" 0 afloat")
+
+  tab.click("Undo")
+  expect totals(tab) == undone and in_jars(tab) == "648,174"
+  choose(tab, ["Azure"])
+  tap(tab, 320, 150)
+  expect in_jars(tab) == "647,094"
+}
+
 test "a tap on dry paper is no step, and for three seconds the page says what a pinch needs" {
   set_time_limit(480s)
   tab = sheet_with_a_rose_stain()

@@ -73,6 +73,26 @@ test "Fresh sheet is a step, blowing on a dry sheet isn't, and a new step forget
   expect tab.is_disabled("Redo") and in_jars(tab) == "654,856"
 }
 
+test "Redo gives each sheet as it was at its Undo, and Undo the one from just before the step" {
+  set_time_limit(480s)
+  tab = fresh_sheet()
+  drip(tab, ["Rose"], 2000, 200, 150)
+  wait(2s)
+  drip(tab, ["Gold"], 2000, 440, 150)
+  both_wet = totals(tab)
+  tab.click("Undo")
+  rose_wet = totals(tab)
+  expect in_jars(tab) == "652,334" and rose_wet != rose_totals
+  wait(20s)
+  tab.click("Undo")
+  expect totals(tab) == bare_totals
+
+  for (button, expected) in [("Redo", rose_totals), ("Redo", both_wet), ("Undo", rose_wet)] {
+    tab.click(button)
+    expect totals(tab) == expected
+  }
+}
+
 test "Undo goes back 20 steps, and Redo comes forward as many" {
   set_time_limit(480s)
   tab = fresh_sheet()

@@ -53,7 +53,9 @@ pub unique type World {
     begin_step,
     undo,
     redo,
-  ] { identical(@history, old @history) and (old @has_acted or not @has_acted) }
+  ] {
+    identical(@history, old @history) and (old @has_acted or not @has_acted)
+  }
   // Each of those is reported, unless it did nothing.
   claim every method except [report_act] {
     @has_acted or (not old @has_acted and identical(@history, old @history))

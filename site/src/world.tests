@@ -669,6 +669,19 @@ test "Undo takes a pinch back exactly, and Redo and a kept file have it" {
   expect world.redo() and world.sheet == pinched
 }
 
+test "Undo brings back the wet drop from before a pinch, though it dried before the Redo" {
+  set_time_limit(240s)
+  var world = world_with_a_wet_drop([:rose], 3200)
+  before = copy world.sheet
+  expect world.pinch(mix([:gold]), origin) == :taken
+  pinched = copy world.sheet
+  expect world.undo()
+  world.run(30)
+  expect world.sheet.drops.is_empty() and world.redo() and world.sheet == pinched
+  expect world.undo() and world.sheet.drops.size == 1
+  expect world.sheet == before
+}
+
 test "a pinch takes what's left in a low jar, and then it's no step" {
   var world = world_with_a_wet_drop([], 6400)
   drain(edit world.sheet, :indigo, 424)

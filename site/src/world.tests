@@ -435,12 +435,16 @@ test "Undo and Redo stop a rinse, which then dries where it is" {
   expect world.counts().map(count => count.in_jar) == jars
 }
 
-// The ticket's rules for Undo and Redo, with whole copies of the sheet.
-type PlainHistory { earlier: List<Sheet> = [], later: List<Sheet> = [] }
+// The rules for Undo and Redo, with whole copies of the sheet. Only a step changes `starts`, which
+// has the sheet from just before each one. `later` has the sheet at each Undo that can be reversed.
+type PlainHistory { starts: List<Sheet> = [], later: List<Sheet> = [] }
+
+fn PlainHistory.done(self) -> Int { @starts.size - @later.size }
 
 fn PlainHistory.step_from(edit self, take sheet: Sheet) {
-  @earlier.push(sheet)
-  if @earlier.size > 20 { _ = @earlier.remove(0) }
+  @starts.truncate(@done())
+  @starts.push(sheet)
+  if @starts.size > 20 { _ = @starts.remove(0) }
   @later.clear()
 }
 
@@ -482,23 +486,19 @@ test "in a long sitting, Undo and Redo agree with plain copies, and the picture 
       }
       7 => for _ in 0..200 { world.step(calm) }
       8..=16 => {
-        expect world.undo() == (plain.earlier.size > 0)
-        if plain.earlier.size > 0 { plain.later.push(before) }
-        expect world.sheet == (plain.earlier.pop() else before)
+        expect world.undo() == (plain.done() > 0)
+        expect world.sheet == (plain.starts.get(plain.done() - 1) else before)
+        if plain.done() > 0 { plain.later.push(before) }
       }
       else => {
         expect world.redo() == (plain.later.size > 0)
-        if plain.later.size > 0 {
-          plain.earlier.push(before)
-          redone += 1
-        }
-
+        if plain.later.size > 0 { redone += 1 }
         expect world.sheet == (plain.later.pop() else before)
       }
     }
 
-    expect world.can_undo_and_redo() == (plain.earlier.size > 0, plain.later.size > 0)
-    deepest = max(deepest, plain.earlier.size)
+    expect world.can_undo_and_redo() == (plain.done() > 0, plain.later.size > 0)
+    deepest = max(deepest, plain.done())
     sitting.watch(rng.between(1, 6))
     expect sitting.shows_the_stain()
   }

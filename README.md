@@ -21,7 +21,7 @@ farthest and leave rings, middling ones gather into spokes, and the coarsest clu
   crowded, it rinses patches back into the jars, including yours if you switch it on again.
   Switching it off stops a rinse, which then dries where it is.
 - **Undo** brings back the sheet as it was just before your latest step, up to 20 steps back, and
-  **Redo** brings back the one that you undid. Their keys are Ctrl+Z and Ctrl+Shift+Z, or Cmd on a
+  **Redo** brings it back as it was at that Undo. Their keys are Ctrl+Z and Ctrl+Shift+Z, or Cmd on a
   Mac. A step is a drop of yours that falls, a pinch that takes any speck, a press that starts to
   blow on a wet sheet, Fresh sheet, or switching Auto drip on. Both switch Auto drip off, stop any
   rinse and end any press.
@@ -78,11 +78,11 @@ the whole sheet, so the rules about how a sheet changes don't apply to those fou
    under the tap. No jar gives more than it would to a drop of size 1200. Each gives just that many
    if there's room afloat, and the drop that takes the pinch is at least 0.1 mm deep all over that
    circle. A pinch is a step if it takes any speck, and otherwise changes nothing (`World.pinch`).
-10. **Undo and Redo bring back a sheet that you had, speck for speck.** This is proved for one step
-    back or forward, and going further is only tested. After a step, Undo brings back the sheet from
-    just before it, and there's nothing to redo. Redo exactly reverses an Undo, and Undo a Redo.
-    Time, a refused drop, Auto drip's painting and saving neither add a step nor disturb one
-    (`History` and `World`).
+10. **Undo and Redo bring back a sheet that you had, speck for speck.** Undo brings back the one
+    from just before the step, for each of the last 20, however often it was undone and redone. Redo
+    brings back the one that you had at the Undo that it reverses, and after a step there's nothing
+    to redo. Time, a refused drop, Auto drip's painting and saving neither add a step nor disturb
+    one (`History` and `World`).
 11. **A kept file opens as the very sheet and mix that it was made from,** unless the sheet was
     bare. Any file opens whole or not at all. It opens only if its counts are exact, every floating
     speck is under water, and at most 80,000 are afloat (`World.file_to_keep`, `World.open` and
@@ -128,8 +128,7 @@ These are only tested:
   away.
 - That the page makes rule 6's fresh drawing and swaps it in, and that no frame gets much of it:
   under 15,000 specks at 60 frames a second, with nearly every speck dried.
-- That steps further back come in the right order, up to 20, against plain copies of the sheet. That
-  the page tells the world of each step and of nothing else, and that Undo and Redo stop the
+- That the page tells the world of each step and of nothing else, and that Undo and Redo stop the
   dripper, a rinse and a press.
 - That the page keeps the sheet in time, with a full storage, a hidden tab or no GPU, and that
   nothing done while it loads touches the painting.
@@ -221,15 +220,16 @@ It's all in site/src, and lengths are in microns. Start with world.stet, which t
 |-|-|
 | The rules | sheet, drop, edge, stain, water, speck, pigment, point |
 | What proposes changes to the sheet | currents, eddies, breeze, soaking, merging, pipette, dripper |
-| Sheets that come back | packing, history, painting |
+| Sheets that come back | packing, pile, history, painting |
 | Drawing | scene, drafting, picture, paper, ink, lens, cursor, camera |
 | The page | app, easel, hand, tray, requests, keeping, saving |
 
 The specks move on the CPU, as Wasm, so the state that's proved is the state that's drawn from.
 
-The page uses Stet's look, icons, hover cards, extra/undo, and widgets/shortcuts for Undo and Redo.
-The paper's own keys don't use that, since they steer a pointer and have to know when Space is let
-go. It leaves out storage.slot, which keeps text and follows other tabs, for a file of megabytes.
+The page uses Stet's look, icons, hover cards, and widgets/shortcuts for Undo and Redo. The paper's
+own keys don't use that, since they steer a pointer and have to know when Space is let go.
+It leaves out extra/undo, whose Redo replaces the sheet from before the step with the present one.
+It leaves out storage.slot, which keeps text and follows other tabs, for a file of megabytes.
 It leaves out plain tooltips, which read their text only as they open. It leaves out toasts for
 its notices, since a toast takes the taps that land on it, stays while the pointer is there, and
 can't be cleared by Fresh sheet.

@@ -1,59 +1,62 @@
 // The sheets that Undo and Redo bring back.
-import extra/undo
-import ./sheet { Sheet, Snapshot, floating_on, holds_sheet }
+import ./pile { Pile, sheets_in }
+import ./sheet { Sheet, floating_on }
 
 const most_steps = 20
 
-// A snapshot that was taken of this very sheet. Nothing else can get into a history.
-type Version { snapshot: Snapshot, sheet: ProofOnly<Sheet> }
-  claim holds_sheet(@snapshot, @sheet) and floating_on(@sheet) <= 80_000
+// The sheet from just before each step is in `done` or in `undone`, and only ever moves between
+// them. `left` has the sheet as it was at each Undo that can be reversed.
+pub type History { done: Pile, undone: Pile, left: Pile }
+  claim @undone.size() == @left.size() and @done.size() + @undone.size() <= 20
 
-fn Version.of(sheet: Sheet) -> Version {
-  proved require floating_on(sheet) <= 80_000
-  claim identical(result.sheet, sheet)
-
-  Version { snapshot: sheet.snapshot(), sheet: proof_only(sheet) }
+// The sheet from just before each step that's remembered, undone or not, with the oldest first.
+pub spec fn starts(history: History) -> [Sheet] {
+  sheets_in(history.done) + sheets_in(history.undone).reversed()
 }
 
-fn Version.restored(self) -> Sheet {
-  claim identical(result, @sheet)
+// The sheets that Redo would bring back, with the next one last.
+pub spec fn redoable(history: History) -> [Sheet] { sheets_in(history.left) }
 
-  Sheet.of(@snapshot) else panic("a real sheet keeps the rules")
+// How many of the steps haven't been undone.
+spec fn steps_done(history: History) -> Int { starts(history).size - redoable(history).size }
+
+// A step was taken from this sheet. Those that were undone are forgotten, and so is a 21st.
+pub spec fn is_step_from(sheet: Sheet, before: History, after: History) -> Bool {
+  done = steps_done(before)
+  identical(starts(after), starts(before)[max(done - 19, 0)..done] + [sheet])
+    and redoable(after).is_empty()
 }
 
-pub type History { versions: undo.History<Version> }
-  claim @versions.max_steps == 20
-
-// The next Undo would bring back this sheet, whatever is on the paper by then.
-pub spec fn undoes_to(history: History, sheet: Sheet) -> Bool {
-  history.can_undo() and every now: Version { identical(undone(history, now).sheet, sheet) }
+// The sheet `to` is the one from just before the latest step that wasn't yet undone.
+pub spec fn is_undo(from: Sheet, to: Sheet, before: History, after: History) -> Bool {
+  steps_done(before) > 0
+    and identical(to, starts(before)[steps_done(before) - 1])
+    and identical(starts(after), starts(before))
+    and identical(redoable(after), redoable(before) + [from])
 }
 
-pub spec fn redoes_to(history: History, sheet: Sheet) -> Bool {
-  history.can_redo() and every now: Version { identical(redone(history, now).sheet, sheet) }
-}
-
-spec fn undone(history: History, now: Version) -> Version {
-  var versions = history.versions, version = now
-  versions.undo(edit version)
-  version
-}
-
-spec fn redone(history: History, now: Version) -> Version {
-  var versions = history.versions, version = now
-  versions.redo(edit version)
-  version
+// The sheet `to` is the one that the Undo left, and no step's start is disturbed.
+pub spec fn is_redo(to: Sheet, before: History, after: History) -> Bool {
+  identical(redoable(after) + [to], redoable(before)) and identical(starts(after), starts(before))
 }
 
 pub fn History.new() -> History {
   claim not result.has_steps()
 
-  History { versions: undo.History<Version>.new(most_steps) }
+  History { done: Pile(), undone: Pile(), left: Pile() }
 }
 
-pub fn History.can_undo(self) -> Bool { @versions.can_undo() }
+pub fn History.can_undo(self) -> Bool {
+  claim result == (steps_done(self) > 0)
 
-pub fn History.can_redo(self) -> Bool { @versions.can_redo() }
+  @done.size() > 0
+}
+
+pub fn History.can_redo(self) -> Bool {
+  claim result == not redoable(self).is_empty()
+
+  @undone.size() > 0
+}
 
 // Once a step has been taken, there's always one to undo or to redo.
 pub fn History.has_steps(self) -> Bool { @can_undo() or @can_redo() }
@@ -61,34 +64,27 @@ pub fn History.has_steps(self) -> Bool { @can_undo() or @can_redo() }
 // Call this just before a step changes the sheet.
 pub fn History.record(edit self, sheet: Sheet) {
   proved require floating_on(sheet) <= 80_000
-  claim undoes_to(self, sheet) and not @can_redo()
+  claim is_step_from(sheet, old self, self)
 
-  @versions.record(Version.of(sheet))
+  (@undone, @left) = (Pile(), Pile())
+  if @done.size() == most_steps { @done.forget_bottom() }
+  @done.put(sheet)
 }
 
-// These two return false, and change nothing, if there's nothing to do.
-pub fn History.undo(edit self, edit sheet: Sheet) -> Bool {
-  proved require floating_on(sheet) <= 80_000
-  claim result == old @can_undo() and floating_on(sheet) <= 80_000
-  claim if result { undoes_to(old self, sheet) and redoes_to(self, old sheet) }
-  claim if not result { identical(self, old self) and identical(sheet, old sheet) }
+pub fn History.undo(edit self, edit sheet: Sheet) {
+  proved require @can_undo() and floating_on(sheet) <= 80_000
+  claim is_undo(old sheet, sheet, old self, self) and floating_on(sheet) <= 80_000
 
-  if not @can_undo() { return false }
-  var version = Version.of(sheet)
-  @versions.undo(edit version)
-  sheet = version.restored()
-  true
+  @left.put(sheet)
+  sheet = @done.top()
+  @done.move_top_to(edit @undone)
 }
 
-pub fn History.redo(edit self, edit sheet: Sheet) -> Bool {
-  proved require floating_on(sheet) <= 80_000
-  claim result == old @can_redo() and floating_on(sheet) <= 80_000
-  claim if result { redoes_to(old self, sheet) and undoes_to(self, old sheet) }
-  claim if not result { identical(self, old self) and identical(sheet, old sheet) }
+pub fn History.redo(edit self, edit sheet: Sheet) {
+  proved require @can_redo()
+  claim is_redo(sheet, old self, self) and floating_on(sheet) <= 80_000
 
-  if not @can_redo() { return false }
-  var version = Version.of(sheet)
-  @versions.redo(edit version)
-  sheet = version.restored()
-  true
+  sheet = @left.top()
+  @left.forget_top()
+  @undone.move_top_to(edit @done)
 }

@@ -5,7 +5,7 @@ import ./currents
 import ./drafting { Drafter, drafting_time }
 import ./dripper { Dripper }
 import ./drop { Drop }
-import ./history { History, redoes_to, undoes_to }
+import ./history { History, is_redo, is_step_from, is_undo }
 import ./merging
 import ./painting { Painting }
 import ./pigment { Pigment }
@@ -64,11 +64,6 @@ pub unique type World {
   claim every method except [file_to_keep, soak, join, dry] {
     @kept_with is none or (@kept_with == old @kept_with and identical(@sheet, old @sheet))
   }
-
-// Undo would now bring back this sheet, and there's nothing to redo.
-spec fn is_step_from(sheet: Sheet, history: History) -> Bool {
-  undoes_to(history, sheet) and not history.can_redo()
-}
 
 spec fn is_file_of(file: [u8], sheet: Sheet, recipe: Recipe) -> Bool {
   Painting.read(file) is some(kept) and holds_sheet(kept.sheet, sheet) and kept.recipe == recipe
@@ -138,7 +133,7 @@ export fn World.drip(edit self, recipe: Recipe, at: Point) -> Bool {
   claim terminates
   claim result == fits(recipe, old @sheet)
   claim if result { has_fallen_whole(recipe, old @sheet, @sheet) }
-  claim if result { is_step_from(old @sheet, @history) }
+  claim if result { is_step_from(old @sheet, old @history, @history) }
   claim if not result { identical(self, old self) }
 
   if not recipe.has_room_on(@sheet) { return false }
@@ -159,7 +154,7 @@ export fn World.pinch(edit self, mix: Recipe, at: Point) -> Pinched {
   claim (result == :too_wet) == (is_wet_at(old @sheet, at) and not fits(smallest, old @sheet))
   claim if result == :nothing { may_take_nothing(smallest, at, old @sheet) }
   claim if result == :taken { has_been_pinched(smallest, at, old @sheet, @sheet) }
-  claim if result == :taken { is_step_from(old @sheet, @history) }
+  claim if result == :taken { is_step_from(old @sheet, old @history, @history) }
   claim if result != :taken { identical(self, old self) }
 
   index = @sheet.drop_at(at) else return :no_drop
@@ -183,7 +178,7 @@ export fn World.pinch(edit self, mix: Recipe, at: Point) -> Pinched {
 export fn World.start_over(edit self, seed: Int) {
   claim never panics
   claim terminates
-  claim is_step_from(old @sheet, @history)
+  claim is_step_from(old @sheet, old @history, @history)
 
   @begin_step()
   (@sheet, @rng, @dripper) = (Sheet(), random.new(seed), Dripper())
@@ -194,7 +189,7 @@ export fn World.start_over(edit self, seed: Int) {
 export fn World.begin_dripping(edit self) {
   claim never panics
   claim terminates
-  claim is_step_from(@sheet, @history) and identical(@sheet, old @sheet)
+  claim is_step_from(@sheet, old @history, @history) and identical(@sheet, old @sheet)
 
   @begin_step()
 }
@@ -207,14 +202,16 @@ export fn World.begin_blowing(edit self) {
   claim if @sheet.drops.is_empty() {
     identical(self, old self)
   } else {
-    is_step_from(@sheet, @history)
+    is_step_from(@sheet, old @history, @history)
   }
 
   if not @sheet.drops.is_empty() { @begin_step() }
 }
 
 fn World.begin_step(edit self) {
-  claim is_step_from(@sheet, @history) and identical(@sheet, old @sheet) and @kept_with is none
+  claim is_step_from(@sheet, old @history, @history)
+    and identical(@sheet, old @sheet)
+    and @kept_with is none
 
   @history.record(@sheet)
   (@kept_with, @has_acted) = (none, true)
@@ -225,32 +222,28 @@ export fn World.undo(edit self) -> Bool {
   claim never panics
   claim terminates
   claim result == old @history.can_undo()
-  claim if result {
-    undoes_to(old @history, @sheet) and redoes_to(@history, old @sheet)
-  }
-
+  claim if result { is_undo(old @sheet, @sheet, old @history, @history) }
   claim if not result { identical(self, old self) }
 
   if not @history.can_undo() { return false }
   @make_way()
   @has_acted = true
   @history.undo(edit @sheet)
+  true
 }
 
 export fn World.redo(edit self) -> Bool {
   claim never panics
   claim terminates
   claim result == old @history.can_redo()
-  claim if result {
-    redoes_to(old @history, @sheet) and undoes_to(@history, old @sheet)
-  }
-
+  claim if result { is_redo(@sheet, old @history, @history) }
   claim if not result { identical(self, old self) }
 
   if not @history.can_redo() { return false }
   @make_way()
   @has_acted = true
   @history.redo(edit @sheet)
+  true
 }
 
 // Forgets what was planned for this sheet, since another is about to come back in its place.

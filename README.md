@@ -203,10 +203,11 @@ A full sheet has all 655,000 specks on the paper. These figures are from Chromiu
 |-|-|
 | Storage, in one file | 4 MB, at six bytes a speck, and up to 1 KB more for each wet drop |
 | Memory, with no steps | about 55 MB |
-| Each step that's remembered | 4 MB, so 80 MB for 20 |
+| Each step that's remembered, undone or not | up to about 4 MB, so 80 MB for 20 |
 | Memory, at most, while going back and forth through 20 steps | about 200 MB |
 
-Those leave out the GPU's memory. By the size of its textures, saving a picture takes about 150 MB
+Most steps take far less, since a sheet that's put by holds only how its stain differs from the next.
+The figures leave out the GPU's memory. By the size of its textures, saving a picture takes about 150 MB
 more of that for a moment, or 240 MB for a square window.
 
 On a full sheet, a step takes about 15 ms, keeping it about 20 ms, and an Undo about 30 ms and then
@@ -220,7 +221,7 @@ It's all in site/src, and lengths are in microns. Start with world.stet, which t
 |-|-|
 | The rules | sheet, drop, edge, stain, water, speck, pigment, point |
 | What proposes changes to the sheet | currents, eddies, breeze, soaking, merging, pipette, dripper |
-| Sheets that come back | packing, pile, history, painting |
+| Sheets that come back | packing, patch, pile, history, painting |
 | Drawing | scene, drafting, picture, paper, ink, lens, cursor, camera |
 | The page | app, easel, hand, tray, requests, keeping, saving |
 

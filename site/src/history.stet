@@ -1,5 +1,5 @@
 // The sheets that Undo and Redo bring back.
-import ./pile { Pile, sheets_in }
+import ./pile { Pile, Version, sheets_in }
 import ./sheet { Sheet, floating_on }
 
 const most_steps = 20
@@ -68,23 +68,23 @@ pub fn History.record(edit self, sheet: Sheet) {
 
   (@undone, @left) = (Pile(), Pile())
   if @done.size() == most_steps { @done.forget_bottom() }
-  @done.put(sheet)
+  @done.put(Version.of(sheet))
 }
 
 pub fn History.undo(edit self, edit sheet: Sheet) {
   proved require @can_undo() and floating_on(sheet) <= 80_000
   claim is_undo(old sheet, sheet, old self, self) and floating_on(sheet) <= 80_000
 
-  @left.put(sheet)
-  sheet = @done.top()
-  @done.move_top_to(edit @undone)
+  @left.put(Version.of(sheet))
+  start = @done.take_top()
+  sheet = start.restored()
+  @undone.put(start)
 }
 
 pub fn History.redo(edit self, edit sheet: Sheet) {
   proved require @can_redo()
   claim is_redo(sheet, old self, self) and floating_on(sheet) <= 80_000
 
-  sheet = @left.top()
-  @left.forget_top()
-  @undone.move_top_to(edit @done)
+  @done.put(@undone.take_top())
+  sheet = @left.take_top().restored()
 }

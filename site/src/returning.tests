@@ -72,6 +72,27 @@ test "what's kept is never five seconds old, and has the latest mix" {
   expect has_opened_afresh(tab) and notices(tab).is_empty()
 }
 
+test "a reload half a second after an Undo or a drop has what that left" {
+  set_time_limit(480s)
+  tab = sheet_with_a_rose_stain()
+  wait(3s)
+  tab.click("Fresh sheet")
+  wait(500ms)
+  tab.click("Undo")
+  wait(500ms)
+
+  // A real reload doesn't wait for a write that begins as the page goes, and a test's may.
+  expect kept_painting(tab).sheet.dried.places.size == 2666
+  reload(tab)
+  expect totals(tab) == rose_totals
+
+  drip(tab, ["Gold"], 2000, 120, 150)
+  wait(500ms)
+  expect kept_painting(tab).sheet.jars.sum() == 650_201
+  reload(tab)
+  expect in_jars(tab) == "650,201"
+}
+
 test "a step is kept as the tab is hidden, and while the GPU is away" {
   set_time_limit(480s)
   tab = fresh_sheet()

@@ -1,9 +1,10 @@
 // Coming back to a painting, on the page.
+import random
 import test_tabs { BrowserTab, becomes_true, css, wait }
 import ./packing { Packed }
 import ./viewing {
-  bare_totals, drip, fresh_sheet, in_jars, kept_file, kept_painting, look_after, move_away, notices,
-  open_page, reload, rose_totals, row, sheet_with_a_rose_stain, tap, totals,
+  bare_totals, choose, drip, fresh_sheet, in_jars, kept_file, kept_painting, look_after, move_away,
+  notices, open_page, reload, rose_totals, row, sheet_with_a_rose_stain, tap, totals,
 }
 
 with test_tabs
@@ -91,6 +92,56 @@ test "a reload half a second after an Undo or a drop has what that left" {
   expect kept_painting(tab).sheet.jars.sum() == 650_201
   reload(tab)
   expect in_jars(tab) == "650,201"
+}
+
+type Act = drop | pinch | blow | auto_drip | fresh_sheet | undo | redo
+
+// Returns once the act has been carried out. A pinch and a blow need a wet drop in the middle.
+fn carry_out(tab: BrowserTab, act: Act, frame: Duration) {
+  match act {
+    :drop => tap(tab, 320, 150)
+    :pinch => {
+      tab.click("Pinch")
+      tap(tab, 320, 150)
+      tab.click("Pinch")
+    }
+    :blow => {
+      tab.point_at(css("canvas"), 300.0, 150.0)
+      tab.pointer_down()
+      tab.point_at(css("canvas"), 340.0, 150.0)
+      wait(frame)
+      tab.pointer_up()
+    }
+    :auto_drip => for _ in 0..2 { tab.click("Auto drip") }
+    :fresh_sheet => tab.click("Fresh sheet")
+    :undo => tab.click("Undo")
+    :redo => tab.click("Redo")
+  }
+}
+
+test "half a second after any step, Undo or Redo, what's kept is from after it" {
+  set_time_limit(900s)
+  rate = each(1, 20)
+  tab = fresh_sheet()
+  tab.set_frame_rate(rate)
+  choose(tab, ["Indigo"])
+
+  // Each act has a size of drop to itself, which dates a file. Some come in quick bursts.
+  var rng = random.new(rate), deadlines = List<(Int, Int)>(), now = 0
+  for count, act in Act.all[..] + Act.all + Act.all {
+    size = 1200 + count * 100
+    tab.type("Drop size", "{size}")
+    carry_out(tab, act, 1s / rate)
+    if act == :blow { now += 1000 / rate }
+    deadlines.push((now + 500, size))
+
+    for _ in 0..if act == :redo { 10 } else { rng.between(1, 14) } {
+      wait(50ms)
+      now += 50
+      (_, least) = deadlines.last_where(((due, _)) => due <= now) else continue
+      expect kept_painting(tab).recipe.radius >= least
+    }
+  }
 }
 
 test "a step is kept as the tab is hidden, and while the GPU is away" {

@@ -130,8 +130,8 @@ These are only tested:
   under 15,000 specks at 60 frames a second, with nearly every speck dried.
 - That the page tells the world of each step and of nothing else, and that Undo and Redo stop the
   dripper, a rinse and a press.
-- That the page keeps the sheet in time, with a full storage, a hidden tab or no GPU, and that
-  nothing done while it loads touches the painting.
+- That the page keeps the sheet in time, after each kind of step, at one frame a second, and with a
+  full storage, a hidden tab or no GPU. That nothing done while it loads touches the painting.
 - That of up to three tabs, the one with the latest step, Undo or Redo is kept, whatever is watched,
   mixed, hidden or reloaded in the others.
 - That damage is noticed. A file has a CRC-32, and a small one is tried cut at every byte and with
@@ -181,7 +181,10 @@ These are only tested:
   loads is ignored, apart from the Pinch switch. A read that fails is tried four times, and one that
   gets no answer is given ten seconds. The page then says that it couldn't be read. It stays in the
   browser until your next step.
-- A sheet that has changed is kept every two seconds, and as its tab is hidden.
+- Half a second after a step, Undo or Redo, what's kept is from after it, so long as the browser
+  takes no more than 0.2 seconds over a write. A slower one makes that up to twice the write's time,
+  and a tenth of a second more. A page that's too busy to keep up its frames slows its writes too.
+  Other changes are kept every two seconds, and as the tab is hidden.
 - If you act in two tabs within a second, either may be kept, whole. The time of the latest step,
   Undo or Redo is noted in the browser's local storage. If it refuses that note, the page says that
   it can't keep the painting, since an older tab could write over it.

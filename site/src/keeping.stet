@@ -10,6 +10,8 @@ const act_key = "latest-act"
 // The time of this tab's latest act, until another tab is found to have had a later one.
 var acted_at: Moment? = none
 
+var has_unkept_act = false
+
 // This is true from a write that fails until one that works, or until another tab takes over.
 pub var has_failed = false
 
@@ -55,6 +57,7 @@ pub fn fetch() -> Found {
 pub fn take_over() {
   now = Clock.now()
   @acted_at = if noted_act() is some(noted) and noted >= now { noted + 1ms } else { now }
+  @has_unkept_act = true
   _ = note_act()
 }
 
@@ -88,7 +91,23 @@ pub action store(bytes: List<u8>) {
   @has_failed = not (note_act() and await Storage.set_file(key, file))
 }
 
-// A hidden tab gets no frames, and may be closed without another word.
+// Asks for the sheet to be kept every two seconds, and sooner after an act. A burst of acts is kept
+// four times a second, which leaves a write the rest of their half second. Frames may be slower
+// than that, so this doesn't wait for one.
+task keep_in_time {
+  loop {
+    await race(() => await until @has_unkept_act, () => await sleep(1750ms))
+
+    // The frame that shows an act has enough to do.
+    await sleep(20ms)
+    await until not store.running
+    @has_unkept_act = false
+    requests.add(:keep)
+    await sleep(230ms)
+  }
+}
+
+// A hidden tab may be closed without another word.
 task keep_on_leaving {
   loop {
     await Window.wait_for(["visibilitychange"])

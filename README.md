@@ -213,7 +213,7 @@ Most steps take far less, since a sheet that's put by holds only how its stain d
 The figures leave out the GPU's memory. By the size of its textures, saving a picture takes about 150 MB
 more of that for a moment, or 240 MB for a square window.
 
-On a full sheet, a step takes about 15 ms, keeping it about 20 ms, and an Undo about 30 ms and then
+On a full sheet, a step takes about 5 ms, keeping it about 10 ms, and an Undo about 30 ms and then
 a fresh drawing of the stain.
 
 ## The code

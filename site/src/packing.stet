@@ -12,9 +12,25 @@ type Kind = u16 where it < sizes * Pigment.all.size
 pub data Packed { places: List<Place>, kinds: List<Kind> } where places.size == kinds.size
 
 pub fn Packed.of(specks: [Speck]) -> Packed {
-  claim holds(result, specks)
+  claim holds(result, specks) and is_packed_from(result, specks)
 
   Packed { places: specks.map(place_of), kinds: specks.map(kind_of) }
+}
+
+pub fn Packed.push(edit self, speck: Speck) {
+  @places.push(place_of(speck))
+  @kinds.push(kind_of(speck))
+}
+
+pub fn Packed.swap_remove(edit self, index: Size) {
+  require index < @places.size
+
+  _ = @places.swap_remove(index)
+  _ = @kinds.swap_remove(index)
+}
+
+pub spec fn is_packed_from(packed: Packed, specks: [Speck]) -> Bool {
+  packed.places == specks.map(place_of) and packed.kinds == specks.map(kind_of)
 }
 
 pub fn Packed.specks(self) -> List<Speck> {

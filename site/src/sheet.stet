@@ -53,11 +53,7 @@ pub data Snapshot { jars: List<Size>, drops: List<PackedDrop>, dried: Packed }
 pub fn Sheet.snapshot(self) -> Snapshot {
   claim holds_sheet(result, self)
 
-  Snapshot {
-    jars: @jars,
-    drops: @drops.map(drop => drop.packed()),
-    dried: Packed.of(@stain.specks),
-  }
+  Snapshot { jars: @jars, drops: @drops.map(drop => drop.packed()), dried: @stain.packed }
 }
 
 // Returns none if the snapshot breaks a rule of the sheet, or has too many specks afloat.

@@ -1,4 +1,5 @@
 // The specks that have dried on the paper, and the grip that they have on a drop's edge.
+import ./packing { Packed, is_packed_from }
 import ./pigment { Pigment }
 import ./point { Point, is_between, paper_reach }
 import ./speck { Speck, tally }
@@ -12,11 +13,18 @@ const cell_count = cells_across * cells_across
 // A row or a column of cells.
 type Line = Int where 0 <= it < cells_across
 
-pub type Stain { pub readonly specks: List<Speck>, piles: List<Int>, tallies: List<Int> }
-  where piles.size == cell_count and tallies.size == Pigment.all.size
+// `packed` is always ready, since packing a full stain at each step and each keep would drop
+// frames.
+pub type Stain {
+  pub readonly specks: List<Speck>,
+  pub readonly packed: Packed,
+  piles: List<Int>,
+  tallies: List<Int>,
+} where piles.size == cell_count and tallies.size == Pigment.all.size
   // Each pile is exactly the specks that lie in its cell, with their sizes added up.
   claim every cell in 0..cell_count { @piles[cell] == pile_of(@specks, cell) }
   claim every pigment: Pigment { @tallies[Int(pigment)] == tally(@specks, pigment) }
+  claim is_packed_from(@packed, @specks)
 
 spec fn pile_of(specks: [Speck], cell: Int) -> Int {
   specks.sum(speck => if cell_of(speck.at.x, speck.at.y) == cell { speck.size } else { 0 })
@@ -25,7 +33,12 @@ spec fn pile_of(specks: [Speck], cell: Int) -> Int {
 pub fn Stain.new() -> Stain {
   claim result.specks.is_empty()
 
-  Stain { specks: [], piles: List.filled(cell_count, 0), tallies: List.filled(Pigment.all.size, 0) }
+  Stain {
+    specks: [],
+    packed: Packed.of([]),
+    piles: List.filled(cell_count, 0),
+    tallies: List.filled(Pigment.all.size, 0),
+  }
 }
 
 // Brings back a stain whose specks had already dried.
@@ -38,7 +51,7 @@ pub fn Stain.of(take specks: List<Speck>) -> Stain {
     tallies[Int(speck.pigment)] += 1
   }
 
-  Stain { specks, piles, tallies }
+  Stain { packed: Packed.of(specks), specks, piles, tallies }
 }
 
 // This is the only way for a speck to dry, so every caller has to show that the water it leaves is
@@ -48,6 +61,7 @@ pub fn Stain.settle(edit self, speck: Speck, water: Water) {
   claim @specks == old @specks + [speck]
 
   @specks.push(speck)
+  @packed.push(speck)
   @piles[cell_of(speck.at.x, speck.at.y)] += speck.size
   @tallies[Int(speck.pigment)] += 1
 }
@@ -63,6 +77,7 @@ pub fn Stain.lift(edit self, index: Size) -> Speck {
   }
 
   speck = @specks.swap_remove(index)
+  @packed.swap_remove(index)
   @piles[cell_of(speck.at.x, speck.at.y)] -= speck.size
   @tallies[Int(speck.pigment)] -= 1
   speck

@@ -1,4 +1,5 @@
 // Telling a tap from a hold on the page, however slow its frames are.
+import random
 import test_tabs { BrowserTab, css, wait }
 import ./viewing { bare_totals, choose, drip, fresh_sheet, in_jars, totals }
 
@@ -71,4 +72,41 @@ test "at two frames a second, a hold of a second blows, and is one step" {
   expect in_jars(tab) == "648,174"
   tab.click("Undo")
   expect totals(tab) == bare_totals
+}
+
+test "a still press is a tap up to 0.25 seconds and a hold from 0.35, whatever presses, and when" {
+  set_time_limit(900s)
+  presser = each(Presser.mouse, :finger, :space_bar)
+  tab = fresh_sheet()
+  drip(tab, ["Indigo"], 6400, 320, 150)
+  tab.type("Drop size", "1200")
+  var rng = random.new(Int(presser))
+  for rate in [1, rng.between(2, 14), rng.between(15, 144)] {
+    tab.set_frame_rate(rate)
+    blows_by = 350 + 1000.ceil_div(rate)
+    for length in [rng.below(250), 250, 350, rng.between(350, 900), blows_by] {
+      // Any step will now forget what can be redone.
+      tab.click("Fresh sheet")
+      tab.click("Undo")
+      wait(1ms * rng.below(1000 / rate))
+      push(tab, presser)
+      wait(1ms * length)
+      if length <= 250 { expect tab.is_enabled("Redo") }
+      if length >= blows_by { expect tab.is_disabled("Redo") }
+
+      let_go(tab, presser)
+      expect (rate, length, in_jars(tab))
+        == (rate, length, if length <= 250 { "650,760" } else { "650,904" })
+      if length <= 250 { tab.click("Undo") }
+    }
+  }
+}
+
+test "a hold adds no paint if it began while the GPU was away" {
+  set_time_limit(480s)
+  tab = fresh_sheet()
+  tab.lose_gpu(missing_for: 1s)
+  wait(100ms)
+  press_for(tab, 2.05s)
+  expect totals(tab) == bare_totals and tab.is_enabled("Save picture")
 }

@@ -14,7 +14,8 @@ farthest and leave rings, middling ones gather into spokes, and the coarsest clu
   A tap anywhere else changes nothing, and for three seconds the page says that a pinch needs a wet
   drop. The switch is off when the page opens, and only you switch it.
 - **Hold or drag** to blow warm air. That hurries the drying, drives back the nearest edge, and
-  marbles the colors.
+  marbles the colors. At any frame rate, a still press of up to 0.3 seconds is a tap. A longer one
+  adds no paint, and blows from the next frame for as long as it's held.
 - **Mix** the next drop from any of the six jars, or from none for clear water. Rest the pointer on
   a jar, or Tab to it, to see where its specks are. **Fresh sheet** starts over with full jars.
 - **Watch.** Until your first drop or pinch, **Auto drip** paints by itself. When the sheet gets
@@ -91,15 +92,19 @@ the whole sheet, so the rules about how a sheet changes don't apply to those fou
     file whenever it asks and the sheet or the mix has changed. It passes on no other file to be
     stored. A tab takes over what's kept only after a step, an Undo or a Redo of its own, and asks
     whether it still has it before each write (`World`, `keep`, `follow_up` and `keeping.store`).
-13. **Each of the page's calls into the world ends, and doesn't panic,** short of running out of
+13. **A still press of up to 0.25 seconds is a tap, and one of 0.35 or more never is.** The second
+    blows in any frame that comes that late, and the first doesn't begin to in a frame within its
+    0.25 seconds. A press that strays is no tap (`Hand.let_go` and `Hand.step`).
+14. **Each of the page's calls into the world ends, and doesn't panic,** short of running out of
     memory. There are three exceptions, which only a forged file could reach: a drop that's wet for
     38 million years, a puddle of two million of the largest drops, and 33 million drops at once.
 
 The proofs have these limits:
 
-- They cover the world, which holds the sheet and its history, and not the page around it. Telling a
-  tap from a hold, drawing, showing the figures, and reading and writing the browser's storage are
-  only tested. The page and its shaders aren't proved not to panic. That it gives the world a valid
+- They cover the world, which holds the sheet and its history, and little of the page around it.
+  Timing a press by its events, drawing, showing the figures, and reading and writing the browser's
+  storage are only tested.
+  The page and its shaders aren't proved not to panic. That it gives the world a valid
   mix and a point on the paper is checked on every call.
 - They're about one tab. How a tab finds out that another has taken over is only tested.
 - They take the formulas for depth, pull, grip, direction and a dose as they're written.
@@ -171,6 +176,8 @@ These are only tested:
 - Coarse specks needn't pin the first ring. Vermilion and indigo wedge too far in to grip the edge,
   and viridian barely does, so such a drop first snaps when clear water would.
 - A huge puddle may dry slowly. One of 80 of the largest drops takes about four minutes.
+- If a browser reports the end of a tap only after a frame that's over 0.3 seconds from its start,
+  the tap still adds its paint. That frame's puff of air is then a step too, on a wet sheet.
 - An arrow key moves the aim 0.8 mm.
 - Controls that share a row of the tray are at least 8 pixels apart, jars aside.
 - The painting survives a change of window size and a lost GPU. While the GPU is away, nothing

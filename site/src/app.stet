@@ -92,7 +92,7 @@ task play {
     if @gpu_state != :ready { continue }
 
     while steps_due >= 1.0 {
-      step(edit world)
+      step(edit world, now)
       steps_due -= 1.0
     }
 
@@ -202,8 +202,8 @@ fn update_tray(world: World) {
   tray.offer(can_undo, can_redo)
 }
 
-fn step(edit world: World) {
-  if easel.step_hand() {
+fn step(edit world: World, now: F64) {
+  if easel.step_hand(now) {
     world.begin_blowing()
     follow_up(edit world)
   }

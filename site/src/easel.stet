@@ -20,7 +20,7 @@ type Presser = pointer(id: Int) | space_bar
 var presser: Presser? = none
 
 // Returns true if a press has just begun to blow.
-pub fn step_hand() -> Bool { @hand.step() }
+pub fn step_hand(now: F64) -> Bool { @hand.step(now) }
 
 // Ends any press, and places no drop.
 pub fn stop_hand() {
@@ -43,25 +43,27 @@ fn follow(event: PointerEvent) {
 
 fn press(event: PointerEvent) {
   follow(event)
-  if event.button == 0 { push(:pointer(id: event.id)) }
+  if event.button == 0 { push(:pointer(id: event.id), event.time_stamp) }
 }
 
-fn push(by: Presser) {
+// A press is timed by its own events, since frames may be far apart and handlers may run late.
+fn push(by: Presser, time: F64) {
   if @presser is not none { return }
   @presser = by
-  @hand.push()
+  @hand.push(time)
 }
 
-fn release(by: Presser) {
-  if @presser == by and end_press() is some(at) {
+fn release(by: Presser, time: F64) {
+  if @presser != by { return }
+  @presser = none
+  if @hand.let_go(time) is some(at) {
     requests.add(if tray.is_pinching { :pinch(at: at) } else { :drop(at: at) })
   }
 }
 
-// Returns where a drop or a pinch should fall, if the press was a tap.
-fn end_press() -> Point? {
+fn cancel_press() {
   @presser = none
-  @hand.let_go()
+  @hand.cancel()
 }
 
 // The arrow keys move the hand, and the space bar is its button.
@@ -75,7 +77,7 @@ fn press_key(event: KeyEvent) {
       show_aim()
 
       // A key that's still held after its press was ended doesn't begin another.
-      if not event.repeat { push(:space_bar) }
+      if not event.repeat { push(:space_bar, event.time_stamp) }
     }
     else => return
   }
@@ -85,7 +87,7 @@ fn press_key(event: KeyEvent) {
 
 // A Tab that brings the focus here is let go here.
 fn lift_key(event: KeyEvent) {
-  if event.key == " " { release(:space_bar) }
+  if event.key == " " { release(:space_bar, event.time_stamp) }
   if event.key == "Tab" { show_aim() }
 }
 
@@ -107,11 +109,11 @@ pub view Easel() {
     on.mount={@canvas = element}
     on.pointerdown={press(event)}
     on.pointermove={follow(event)}
-    on.pointerup={release(:pointer(id: event.id))}
-    on.pointercancel={if @presser == Presser.pointer(id: event.id) { _ = end_press() }}
+    on.pointerup={release(:pointer(id: event.id), event.time_stamp)}
+    on.pointercancel={if @presser == Presser.pointer(id: event.id) { cancel_press() }}
     on.keydown={press_key(event)}
     on.keyup={lift_key(event)}
-    on.blur={_ = end_press()}
+    on.blur={cancel_press()}
     on.pointerleave={@is_hovering = false}
   ></canvas>
 }

@@ -1,41 +1,51 @@
+// The time of a step, at 60 frames a second.
+fn time_of(step: Int) -> F64 { F64(step) * 1000.0 / 60.0 }
+
 fn pressed_for(steps: Int) -> Hand {
   var hand = Hand()
   hand.move_to(vec2(3000.0, -200.0))
-  hand.push()
-  for _ in 0..steps { hand.step() }
+  hand.push(0.0)
+  for step in 1..=steps { hand.step(time_of(step)) }
   hand
 }
 
 test "a tap asks for one drop where it began, even if it wobbles, and blows no air" {
-  var hand = pressed_for(each(0, 15))
+  steps = each(0, 15)
+  var hand = pressed_for(steps)
   hand.move_to(vec2(3200.0, -200.0))
   expect hand.air.strength == 0.0
-  expect hand.let_go() == Point { x: 3000, y: -200 }
-  expect hand.let_go() is none
+  expect hand.let_go(time_of(steps)) == Point { x: 3000, y: -200 }
+  expect hand.let_go(time_of(steps)) is none
+}
+
+test "a tap asks for its drop, even if a later frame came before its end was heard of" {
+  var hand = pressed_for(0)
+  hand.step(600.0)
+  expect hand.let_go(200.0) == Point { x: 3000, y: -200 }
 }
 
 test "holding blows air until it's let go, and asks for no drop" {
   var hand = pressed_for(40)
   expect hand.air == Breeze { at: vec2(3000.0, -200.0), strength: 1.0 }
-  expect hand.let_go() is none
-  for _ in 0..20 { hand.step() }
+  expect hand.let_go(time_of(40)) is none
+  for step in 41..=60 { hand.step(time_of(step)) }
   expect hand.air.strength == 0.0
 }
 
 test "a drag blows at once, and sweeps the air along no faster than its limit" {
   var hand = pressed_for(0)
   hand.move_to(vec2(23_000.0, -200.0))
-  hand.step()
+  hand.step(time_of(1))
   expect hand.air.strength > 0.0 and hand.air.sweep.x.is_near(400.0, 0.01)
-  expect hand.let_go() is none
+  expect hand.let_go(time_of(1)) is none
 }
 
 test "a hold or a drag begins to blow just once, as its air first moves" {
   var hand = pressed_for(0), beginnings = 0
   if each(false, true) { hand.move_to(vec2(9000.0, 0.0)) }
-  for _ in 0..60 {
+  for step in 1..=60 {
     was_calm = hand.air.strength == 0.0
-    has_begun = hand.step()
+    has_begun = hand.step(time_of(step))
     expect has_begun == (was_calm and hand.air.strength > 0.0)
     if has_begun { beginnings += 1 }
   }
@@ -44,8 +54,9 @@ test "a hold or a drag begins to blow just once, as its air first moves" {
 }
 
 test "a press that's stopped leaves no air and asks for no drop" {
-  var hand = pressed_for(each(0, 40))
+  steps = each(0, 40)
+  var hand = pressed_for(steps)
   hand.stop()
-  expect hand.air.strength == 0.0 and not hand.step() and hand.air.strength == 0.0
-  expect hand.let_go() is none
+  expect hand.air.strength == 0.0 and not hand.step(time_of(steps + 1)) and hand.air.strength == 0.0
+  expect hand.let_go(time_of(steps + 1)) is none
 }

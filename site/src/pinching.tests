@@ -1,8 +1,9 @@
 // Pinches, on the page. world.tests looks at where their specks land.
 import test_tabs { BrowserTab, css, wait }
 import ./viewing {
-  bands, bare_totals, choose, circle, drip, fresh_sheet, in_jars, is_paper, jar_has, look_after,
-  move_away, notices, open_page, rose_totals, sheet_with_a_rose_stain, tap, tint, totals,
+  bands, bare_totals, choose, circle, drip, fresh_sheet, in_jars, is_paper, jar_has, kept_painting,
+  look_after, move_away, notices, open_page, rose_totals, sheet_with_a_rose_stain, tap, tint,
+  totals,
 }
 
 with test_tabs
@@ -112,6 +113,28 @@ test "pinches empty a jar, and the one that then takes nothing is no step" {
 
   tab.click("Undo")
   expect jar_has(tab, "Indigo", "136")
+}
+
+test "a pinch at the paper's border takes fewer specks, and lines none up on it" {
+  set_time_limit(480s)
+  tab = fresh_sheet()
+  tab.resize(1280, 160)
+  drip(tab, [], 3200, 1260, 80)
+  wait(2s)
+  switch_to_pinch(tab, ["Gold"])
+  tap(tab, 1270, 80)
+
+  // Hiding the tab keeps the sheet before another frame moves its specks.
+  tab.hide()
+  wait(100ms)
+  specks = kept_painting(tab).sheet.drops[0].specks.specks()
+  expect specks.count(speck => speck.at.x >= 31_998) <= 5
+  expect 570 <= specks.size <= 665 and in_jars(tab) == (655_000 - specks.size).with_commas()
+
+  tab.show()
+  tab.click("Undo")
+  tap(tab, 1250, 80)
+  expect in_jars(tab) == "654,232"
 }
 
 test "with Pinch on no clear drop falls and holding blows, and with it off drops fall again" {

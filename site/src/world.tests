@@ -721,6 +721,39 @@ test "specks that would land beyond the edge or in the shallows stay in their ja
   expect world.sheet.drops[1].specks.size == 810 and world.sheet.in_jar(:indigo) == 25_000
 }
 
+// How far a tap is from the nearest border.
+type Inset = Int where 0 <= it <= 1100
+
+fn pinched_at(at: Point, seed: Int) -> List<Speck> {
+  var world = World(seed)
+  world.sheet.place(Water.round(at, 3200, 600), [])
+  expect world.pinch(mix([:viridian, :indigo]), at) == :taken
+  expect world.in_jars() == 655_000 - world.sheet.drops[0].specks.size
+  world.sheet.drops[0].specks
+}
+
+test "by any border or corner, a pinch is the part of one in the middle that lands on the paper" (
+  across: Inset?,
+  down: Inset?,
+  is_left: Bool,
+  is_top: Bool,
+  seed: u8,
+) {
+  set_time_limit(240s)
+  at = Point {
+    x: across.map(inset => if is_left { inset - 32_000 } else { 31_999 - inset }) else 0,
+    y: down.map(inset => if is_top { inset - 32_000 } else { 31_999 - inset }) else 0,
+  }
+
+  landed = pinched_at(origin, seed)
+    .map(speck => (speck.pigment, speck.size, at.x + speck.at.x, at.y + speck.at.y))
+    .filter(((_, _, x, y)) => -32_000 <= x < 32_000 and -32_000 <= y < 32_000)
+  specks = pinched_at(at, seed)
+  expect specks.size == landed.size
+  expect specks.map(speck => (speck.pigment, speck.size, Int(speck.at.x), Int(speck.at.y)))
+    == landed
+}
+
 test "of two drops under the tap, the deeper takes the pinch" {
   (first, second) = each((20, 400), (400, 20))
   var world = World(1)

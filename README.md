@@ -77,8 +77,9 @@ the whole sheet, so the rules about how a sheet changes don't apply to those fou
 9. **A pinch only adds specks, or changes nothing.** It adds no water, and moves no edge and no
    speck that was already on the sheet. Its specks land within 1 mm of the tap, in one drop that's
    under the tap. No jar gives more than it would to a drop of size 1200. Each gives just that many
-   if there's room afloat, and the drop that takes the pinch is at least 0.1 mm deep all over that
-   circle. A pinch is a step if it takes any speck, and otherwise changes nothing (`World.pinch`).
+   if there's room afloat, that circle is all on the paper, and the drop that takes the pinch is at
+   least 0.1 mm deep all over it.
+   A pinch is a step if it takes any speck, and otherwise changes nothing (`World.pinch`).
 10. **Undo and Redo bring back a sheet that you had, speck for speck.** Undo brings back the one
     from just before the step, for each of the last 20, however often it was undone and redone. Redo
     brings back the one that you had at the Undo that it reverses, and after a step there's nothing
@@ -122,7 +123,7 @@ These are only tested:
   Nothing limits how much a join of other shapes wets.
 - That the world hands the sheet the painter's air, joins the drops that touch, and packs each speck
   so that it can be read back.
-- That a pinch is scattered evenly, takes its share near an edge or in thin water, goes to the
+- That a pinch is scattered evenly, takes its share near a border, an edge or in thin water, goes to the
   deeper of two drops, and stops the dripper and a rinse. Its switch, outline and words.
 - That paintings which earlier versions kept still open, on one with a dried speck and one with a
   wet drop.
@@ -158,9 +159,11 @@ These are only tested:
 - The limit on floating specks is there to bound the work in a frame. A drop falls at full
   strength or not at all. A low jar counts only for what it can give, and clear water is never
   refused. A refused tap leaves Auto drip as it was.
-- A speck of a pinch that would land on bare paper, or in water that's shallower than its own size,
-  stays in its jar. So a pinch near an edge or on a thin drop takes fewer, or none. Where two drops
-  lie under the tap, the one that's deeper there takes it.
+- A speck of a pinch that would land beyond the paper, on bare paper, or in water that's shallower
+  than its own size, stays in its jar. So a pinch near a border or an edge, or on a thin drop, takes
+  fewer, or none. Where two drops lie under the tap, the one that's deeper there takes it.
+- A drop that overhangs the paper still has its whole dose, and the specks that would lie beyond
+  the border lie on it.
 - A pinch keeps to the limit on floating specks. If a drop of size 1200 would be refused, so is the
   pinch, and the page says that the sheet is too wet.
 - A pinch that takes any speck stops a rinse, as a drop does. One that takes none leaves Auto drip

@@ -2,7 +2,7 @@
 import math { tau }
 import random { Rng }
 import ./pigment { Pigment }
-import ./point { Point }
+import ./point { Coordinate, Point }
 import ./sheet { Sheet, floating_on, only_adds_specks }
 import ./speck { Speck, SpeckSize, tallies_add_up, tally }
 import ./water { Water }
@@ -110,7 +110,7 @@ fn speck_in(bead: Water, pigment: Pigment, edit rng: Rng) -> Speck {
 pub fn Recipe.for_pinch(self) -> Recipe { Recipe { pigments: @pigments, radius: 1200 } }
 
 // One drop that's under the tap has gained specks within 1 mm of it. It has no more of a pigment
-// than the recipe is owed, and just that many if all of the circle is deep enough for any speck.
+// than the recipe is owed, and just that many if any speck could land all over the circle.
 pub spec fn has_been_pinched(recipe: Recipe, at: Point, before: Sheet, after: Sheet) -> Bool {
   any index in 0..before.drops.size {
     drop = before.drops[index]
@@ -129,7 +129,7 @@ pub spec fn is_pinch(
   water: Water,
 ) -> Bool {
   (every speck in added { is_within_1_mm(speck.at, at) }) and every pigment: Pigment {
-    if is_deep_around(at, water) {
+    if is_clear_of_border(at) and is_deep_around(at, water) {
       tally(added, pigment) == owed(recipe, sheet, pigment)
     } else {
       tally(added, pigment) <= owed(recipe, sheet, pigment)
@@ -137,11 +137,15 @@ pub spec fn is_pinch(
   }
 }
 
-// The jars have nothing for it, or there's a drop under the tap that's shallow within 1 mm of it.
+// The jars have nothing for it, or within 1 mm of the tap the paper ends or a drop there is shallow.
 pub spec fn may_take_nothing(recipe: Recipe, at: Point, sheet: Sheet) -> Bool {
-  (every pigment: Pigment { owed(recipe, sheet, pigment) == 0 }) or any drop in sheet.drops {
-    drop.water.depth_at(at) > 0 and not is_deep_around(at, drop.water)
-  }
+  (every pigment: Pigment { owed(recipe, sheet, pigment) == 0 })
+    or not is_clear_of_border(at)
+    or any drop in sheet.drops { drop.water.depth_at(at) > 0 and not is_deep_around(at, drop.water) }
+}
+
+spec fn is_clear_of_border(at: Point) -> Bool {
+  -31_000 <= at.x < 31_000 and -31_000 <= at.y < 31_000
 }
 
 spec fn is_deep_around(at: Point, water: Water) -> Bool {
@@ -155,24 +159,25 @@ spec fn is_within_1_mm(one: Point, other: Point) -> Bool {
 }
 
 // Where the specks that the jars can give would land, if they were scattered dry round this point.
+// It leaves out those that would land beyond the paper.
 pub fn Recipe.scatter(self, sheet: Sheet, at: Point, edit rng: Rng) -> List<Speck> {
   claim every speck in result { is_within_1_mm(speck.at, at) }
-  claim every pigment: Pigment { tally(result, pigment) == owed(self, sheet, pigment) }
+  claim every pigment: Pigment { is_share(tally(result, pigment), owed(self, sheet, pigment), at) }
   claim if fits(self, sheet) { result.size <= sheet.room_afloat() }
 
   var specks = List<Speck>()
   for index, pigment in Pigment.all {
     invariant every other: Pigment {
-      tally(specks, other) == if Int(other) < index { @drawn_from(sheet, other) } else { 0 }
+      is_share(tally(specks, other), if Int(other) < index { @drawn_from(sheet, other) } else { 0 }, at)
     }
 
     spec earlier = specks
     for made in 0..@drawn_from(sheet, pigment) {
       invariant every other: Pigment {
-        tally(specks, other) == tally(earlier, other) + if other == pigment { made } else { 0 }
+        is_share(tally(specks, other) - tally(earlier, other), if other == pigment { made } else { 0 }, at)
       }
 
-      specks.push(speck_near(at, pigment, edit rng))
+      if speck_near(at, pigment, edit rng) is some(speck) { specks.push(speck) }
     }
   }
 
@@ -180,15 +185,26 @@ pub fn Recipe.scatter(self, sheet: Sheet, at: Point, edit rng: Rng) -> List<Spec
   specks
 }
 
-fn speck_near(center: Point, pigment: Pigment, edit rng: Rng) -> Speck {
-  claim result.pigment == pigment and is_within_1_mm(result.at, center)
+// Only the border keeps any that were scattered from landing.
+spec fn is_share(landed: Int, scattered: Int, at: Point) -> Bool {
+  if is_clear_of_border(at) { landed == scattered } else { landed <= scattered }
+}
+
+// Returns none if it would land beyond the paper.
+fn speck_near(center: Point, pigment: Pigment, edit rng: Rng) -> Speck? {
+  claim if result is some(speck) {
+    speck.pigment == pigment and is_within_1_mm(speck.at, center)
+  } else {
+    not is_clear_of_border(center)
+  }
 
   // The square root spreads them evenly, and the last micron is left for rounding.
   distance = rng.float().sqrt() * F64(pinch_reach - 1)
-  at = Point.nearest(center.vector() + point.direction(rng.float() * tau) * distance)
-  (x, y) = (at.x - center.x, at.y - center.y)
-  is_in_reach = x * x + y * y <= pinch_reach * pinch_reach
-  Speck { pigment, size: random_size(pigment, edit rng), at: if is_in_reach { at } else { center } }
+  offset = Point.nearest(point.direction(rng.float() * tau) * distance)
+  is_in_reach = offset.x * offset.x + offset.y * offset.y <= pinch_reach * pinch_reach
+  (x, y) = if is_in_reach { (center.x + offset.x, center.y + offset.y) } else { (center.x, center.y) }
+  size = random_size(pigment, edit rng)
+  Speck { pigment, size, at: Point { x: try Coordinate.of(x), y: try Coordinate.of(y) } }
 }
 
 fn random_size(pigment: Pigment, edit rng: Rng) -> SpeckSize {

@@ -142,7 +142,7 @@ export fn World.drip(edit self, recipe: Recipe, at: Point) -> Bool {
   recipe.drip(edit @sheet, at, edit @rng)
 }
 
-// A pinch takes `nothing` if the jars give no speck that lands in deep enough water.
+// A pinch takes `nothing` if the jars give no speck that lands on the paper, in deep enough water.
 pub type Pinched = taken | nothing | no_drop | too_wet
 
 // Adds dry pigment to a drop. The world is left as it was unless the result is `taken`.

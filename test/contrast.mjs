@@ -86,23 +86,52 @@ await withPage(async ({ send, run }) => {
       >= jar.side.length / 5
   }
 
+  // The page's own tests cover which jars it says are chosen, and how high it says their powder is.
+  async function arrange(chosen, percent) {
+    await run((chosen, percent) => {
+      for (const jar of document.querySelectorAll('.jar')) {
+        if (String(chosen.includes(jar.ariaLabel)) !== jar.ariaPressed) jar.click()
+        jar.querySelector('.powder').style.height = `${percent}%`
+      }
+    }, chosen, percent)
+  }
+
+  await send('DOM.enable')
+  await send('CSS.enable')
+  const { root } = await send('DOM.getDocument')
+  const { nodeIds } = await send('DOM.querySelectorAll', { nodeId: root.nodeId, selector: '.jar' })
+  async function setStates(forcedPseudoClasses) {
+    for (const nodeId of nodeIds) await send('CSS.forcePseudoState', { nodeId, forcedPseudoClasses })
+  }
+
+  function check(name, jar, ordinary, percent) {
+    for (const colors of jar.words) {
+      const behind = commonest(colors)
+      expect(colors.some(color => contrast(color, behind) >= 4.5), `${name}: it can't be read`)
+    }
+
+    for (const [part, hasPowder] of [['top', percent === 100], ['bottom', percent > 0]]) {
+      const offBy = difference(jar[part], ordinary[part])
+      expect(hasPowder ? offBy < 25 : offBy > 75, `${name}: its ${part} looks wrong`)
+    }
+  }
+
   const ordinary = await look()
   for (const scheme of ['light', 'dark']) {
     await setTheme('active', scheme)
-    const jars = await look()
-    for (const [index, jar] of jars.entries()) {
-      const name = `${scheme} ${pigments[index]}`
-      for (const colors of jar.words) {
-        const behind = commonest(colors)
-        expect(colors.some(color => contrast(color, behind) >= 4.5), `${name} can't be read`)
+    for (const states of [[], ['hover'], ['focus', 'focus-visible'], ['hover', 'active']]) {
+      await setStates(states)
+      await arrange([], 100)
+      const plain = await look()
+      for (const [chosen, percent] of [[['Rose', 'Indigo'], 100], [pigments, 100], [[], 50], [pigments, 0]]) {
+        await arrange(chosen, percent)
+        for (const [index, jar] of (await look()).entries()) {
+          const isChosen = chosen.includes(pigments[index])
+          const name = [scheme, ...states, isChosen ? 'chosen' : 'plain', pigments[index], percent].join(' ')
+          check(name, jar, ordinary[index], percent)
+          expect(isMarked(jar, plain[index]) === isChosen, `${name}: it isn't marked as it should be`)
+        }
       }
-
-      for (const part of ['top', 'bottom']) {
-        expect(difference(jar[part], ordinary[index][part]) < 25, `${name}'s ${part} looks wrong`)
-      }
-
-      const isChosen = ['Rose', 'Indigo'].includes(pigments[index])
-      expect(isMarked(jar, jars[0]) === isChosen, `${name} isn't marked as it should be`)
     }
   }
 })

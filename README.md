@@ -33,11 +33,12 @@ farthest and leave rings, middling ones gather into spokes, and the coarsest clu
   the one that it kept.
 - **Save picture** downloads the paper that's in view as a PNG, 2,400 pixels on its longer side.
 - With the keyboard, Tab to the paper. The arrow keys aim, and Space is the button.
+- In a contrast theme, the jars keep their colors and their levels, and the chosen ones are filled in.
 - On a touch screen, the first finger down has the paper until it lifts.
 
 ```sh
 stet run      # serves it at http://127.0.0.1:8080, for a browser that has WebGPU
-stet test
+stet test --scripts
 stet prove
 ```
 
@@ -146,6 +147,8 @@ These are only tested:
   specks, and bare paper everywhere else.
 - Soaking, the warm air, the dripper and its switch, and the controls, with a mouse, keys or two
   fingers. The room between controls is measured at ten widths, from 320 pixels to 1,280.
+- That in Chromium's light and dark contrast themes, each jar's words have a contrast of 4.5 to 1,
+  its powder has its color and level, and a chosen one differs in lightness (test/contrast.mjs).
 - What's shown. The page's tests run the shaders, and look for paper, tinted water, floating specks,
   a reflection, a shadow, rings, spokes, spots, warm air, the next drop's outline and a lifted rim.
   They also read the tray's figures. A lifted rim and a washed heap of indigo are compared with a

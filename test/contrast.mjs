@@ -5,6 +5,9 @@ import { withPage } from './support/chromium.mjs'
 const density = 3
 const pigments = ['Azure', 'Rose', 'Gold', 'Viridian', 'Vermilion', 'Indigo']
 
+// Which jars are chosen, and how full they all are.
+const trays = [[['Rose', 'Indigo'], 100], [pigments, 100], [[], 50], [pigments, 0]]
+
 function luminance(color) {
   const [red, green, blue] = color.map(part => part / 255)
     .map(part => part <= 0.04045 ? part / 12.92 : ((part + 0.055) / 1.055) ** 2.4)
@@ -28,7 +31,7 @@ function difference(one, other) {
   return Math.max(...one.map((part, index) => Math.abs(part - other[index])))
 }
 
-// This runs in the page. It gives the colors in each part of each jar, from a picture of the window.
+// This runs in the page. It picks each jar's parts out of a picture of the window.
 async function partsOfJars(png, density) {
   const bytes = Uint8Array.from(atob(png), letter => letter.charCodeAt(0))
   const image = await createImageBitmap(new Blob([bytes]))
@@ -48,7 +51,8 @@ async function partsOfJars(png, density) {
   }
 
   return [...document.querySelectorAll('.jar')].map(jar => {
-    const box = jar.getBoundingClientRect(), glass = jar.querySelector('.glass').getBoundingClientRect()
+    const box = jar.getBoundingClientRect()
+    const glass = jar.querySelector('.glass').getBoundingClientRect()
     return {
       words: [...jar.querySelectorAll(':scope > :not(.glass)')].map(words),
       top: mean(colorsIn(glass.x + 4, glass.y + 8, glass.width - 8, 6)),
@@ -86,7 +90,7 @@ await withPage(async ({ send, run }) => {
       >= jar.side.length / 5
   }
 
-  // The page's own tests cover which jars it says are chosen, and how high it says their powder is.
+  // There's no GPU here to paint with, so the powder's height is set by hand.
   async function arrange(chosen, percent) {
     await run((chosen, percent) => {
       for (const jar of document.querySelectorAll('.jar')) {
@@ -101,7 +105,9 @@ await withPage(async ({ send, run }) => {
   const { root } = await send('DOM.getDocument')
   const { nodeIds } = await send('DOM.querySelectorAll', { nodeId: root.nodeId, selector: '.jar' })
   async function setStates(forcedPseudoClasses) {
-    for (const nodeId of nodeIds) await send('CSS.forcePseudoState', { nodeId, forcedPseudoClasses })
+    for (const nodeId of nodeIds) {
+      await send('CSS.forcePseudoState', { nodeId, forcedPseudoClasses })
+    }
   }
 
   function check(name, jar, ordinary, percent) {
@@ -123,13 +129,14 @@ await withPage(async ({ send, run }) => {
       await setStates(states)
       await arrange([], 100)
       const plain = await look()
-      for (const [chosen, percent] of [[['Rose', 'Indigo'], 100], [pigments, 100], [[], 50], [pigments, 0]]) {
+      for (const [chosen, percent] of trays) {
         await arrange(chosen, percent)
         for (const [index, jar] of (await look()).entries()) {
           const isChosen = chosen.includes(pigments[index])
-          const name = [scheme, ...states, isChosen ? 'chosen' : 'plain', pigments[index], percent].join(' ')
+          const name = [scheme, ...states, isChosen ? 'chosen' : 'plain', pigments[index], percent]
+            .join(' ')
           check(name, jar, ordinary[index], percent)
-          expect(isMarked(jar, plain[index]) === isChosen, `${name}: it isn't marked as it should be`)
+          expect(isMarked(jar, plain[index]) === isChosen, `${name}: it's marked wrongly`)
         }
       }
     }

@@ -95,3 +95,17 @@
   .size { width: 100%; padding-inline: 0.5rem; }
   .size input { flex: 1; }
 }
+
+/* A contrast theme would take the powder away, so the jars use its colors by hand. */
+@media (forced-colors: active) {
+  .jar, .jar:hover {
+    forced-color-adjust: none;
+    color: ButtonText;
+    background: ButtonFace;
+    outline-color: CanvasText;
+  }
+  .jar[aria-pressed="true"] { color: HighlightText; background: Highlight; box-shadow: none; }
+  .jar small { color: inherit; }
+  /* The lid gives an empty jar its color. */
+  .glass { background: Canvas; border-color: var(--pigment) currentColor currentColor; }
+}

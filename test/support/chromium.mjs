@@ -6,6 +6,7 @@ import http from 'node:http'
 import os from 'node:os'
 import path from 'node:path'
 
+const timeout = 600_000
 const types = { '.html': 'text/html', '.js': 'text/javascript', '.css': 'text/css' }
 
 function findChromium() {
@@ -38,7 +39,7 @@ function connect(browser) {
   })
 
   return (method, params, sessionId) => new Promise((resolve, reject) => {
-    waiting.set(++sent, ({ error, result }) => error ? reject(Error(error.message)) : resolve(result))
+    waiting.set(++sent, reply => reply.error ? reject(reply.error) : resolve(reply.result))
     browser.stdio[3].write(JSON.stringify({ id: sent, method, params, sessionId }) + '\0')
   })
 }
@@ -47,9 +48,9 @@ function connect(browser) {
 export async function withPage(work) {
   const chromium = findChromium(), server = await serve(process.env.SITE)
   const profile = fs.mkdtempSync(path.join(os.tmpdir(), 'chromium-'))
-  const flags = ['--headless', '--no-sandbox', '--remote-debugging-pipe', `--user-data-dir=${profile}`]
+  const flags = ['--headless', '--no-sandbox', '--remote-debugging-pipe']
   const stdio = ['ignore', 'ignore', 'ignore', 'pipe', 'pipe']
-  const browser = spawn(chromium, flags, { stdio, timeout: 600_000 })
+  const browser = spawn(chromium, [...flags, `--user-data-dir=${profile}`], { stdio, timeout })
   const ended = once(browser, 'exit'), ask = connect(browser)
 
   async function openAndWork() {
@@ -73,7 +74,7 @@ export async function withPage(work) {
   }
 
   try {
-    await Promise.race([openAndWork(), ended.then(() => { throw new Error('Chromium ended early.') })])
+    await Promise.race([openAndWork(), ended.then(() => Promise.reject('Chromium ended early.'))])
   } finally {
     ask('Browser.close').catch(() => {})
     await ended

@@ -137,11 +137,14 @@ pub spec fn is_pinch(
   }
 }
 
-// The jars have nothing for it, or within 1 mm of the tap the paper ends or a drop there is shallow.
+// The jars have nothing for it, or within 1 mm of the tap the paper ends or a drop there is
+// shallow.
 pub spec fn may_take_nothing(recipe: Recipe, at: Point, sheet: Sheet) -> Bool {
   (every pigment: Pigment { owed(recipe, sheet, pigment) == 0 })
     or not is_clear_of_border(at)
-    or any drop in sheet.drops { drop.water.depth_at(at) > 0 and not is_deep_around(at, drop.water) }
+    or any drop in sheet.drops {
+      drop.water.depth_at(at) > 0 and not is_deep_around(at, drop.water)
+    }
 }
 
 spec fn is_clear_of_border(at: Point) -> Bool {
@@ -162,19 +165,30 @@ spec fn is_within_1_mm(one: Point, other: Point) -> Bool {
 // It leaves out those that would land beyond the paper.
 pub fn Recipe.scatter(self, sheet: Sheet, at: Point, edit rng: Rng) -> List<Speck> {
   claim every speck in result { is_within_1_mm(speck.at, at) }
-  claim every pigment: Pigment { is_share(tally(result, pigment), owed(self, sheet, pigment), at) }
+  claim every pigment: Pigment {
+    is_share(tally(result, pigment), owed(self, sheet, pigment), at)
+  }
+
   claim if fits(self, sheet) { result.size <= sheet.room_afloat() }
 
   var specks = List<Speck>()
   for index, pigment in Pigment.all {
     invariant every other: Pigment {
-      is_share(tally(specks, other), if Int(other) < index { @drawn_from(sheet, other) } else { 0 }, at)
+      is_share(
+        tally(specks, other),
+        if Int(other) < index { @drawn_from(sheet, other) } else { 0 },
+        at,
+      )
     }
 
     spec earlier = specks
     for made in 0..@drawn_from(sheet, pigment) {
       invariant every other: Pigment {
-        is_share(tally(specks, other) - tally(earlier, other), if other == pigment { made } else { 0 }, at)
+        is_share(
+          tally(specks, other) - tally(earlier, other),
+          if other == pigment { made } else { 0 },
+          at,
+        )
       }
 
       if speck_near(at, pigment, edit rng) is some(speck) { specks.push(speck) }
@@ -202,7 +216,12 @@ fn speck_near(center: Point, pigment: Pigment, edit rng: Rng) -> Speck? {
   distance = rng.float().sqrt() * F64(pinch_reach - 1)
   offset = Point.nearest(point.direction(rng.float() * tau) * distance)
   is_in_reach = offset.x * offset.x + offset.y * offset.y <= pinch_reach * pinch_reach
-  (x, y) = if is_in_reach { (center.x + offset.x, center.y + offset.y) } else { (center.x, center.y) }
+  (x, y) = if is_in_reach {
+    (center.x + offset.x, center.y + offset.y)
+  } else {
+    (center.x, center.y)
+  }
+
   size = random_size(pigment, edit rng)
   Speck { pigment, size, at: Point { x: try Coordinate.of(x), y: try Coordinate.of(y) } }
 }

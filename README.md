@@ -4,8 +4,8 @@ Drops of tinted water dry on paper, drawn by WebGPU. Their specks ride outward, 
 shallows and pin the edge, until it snaps inward and starts another ring. Fine pigments reach
 farthest and leave rings, middling ones gather into spokes, and the coarsest clump into spots.
 
-- **Tap** to place a drop. On an old stain it lifts most of the specks and lays them down afresh.
-  If it touches another drop, the two run together. A drop that would put more than 80,000 specks
+- **Tap** to place a drop. On an old stain it lifts some of the specks and lays them down afresh. If
+  it spreads into another drop, the two run together. A drop that would put more than 80,000 specks
   afloat doesn't fall, and for three seconds the page says that the sheet is too wet. It says the
   same when that limit keeps any drop from lifting the stain.
 - **Pinch** changes a drop's color part way through. While that switch is on, a tap on a wet drop
@@ -22,8 +22,8 @@ farthest and leave rings, middling ones gather into spokes, and the coarsest clu
   crowded, it rinses patches back into the jars, including yours if you switch it on again.
   Switching it off stops a rinse, which then dries where it is.
 - **Undo** brings back the sheet as it was just before your latest step, up to 20 steps back, and
-  **Redo** brings it back as it was at that Undo. Their keys are Ctrl+Z and Ctrl+Shift+Z, or Cmd on a
-  Mac. A step is a drop of yours that falls, a pinch that takes any speck, a press that starts to
+  **Redo** brings it back as it was at that Undo. Their keys are Ctrl+Z and Ctrl+Shift+Z, or Cmd on
+  a Mac. A step is a drop of yours that falls, a pinch that takes any speck, a press that starts to
   blow on a wet sheet, Fresh sheet, or switching Auto drip on. Both switch Auto drip off, stop any
   rinse and end any press.
 - **Come back.** Once you've taken a step in a tab, the browser keeps its sheet, mix and size. They
@@ -33,7 +33,8 @@ farthest and leave rings, middling ones gather into spokes, and the coarsest clu
   the one that it kept.
 - **Save picture** downloads the paper that's in view as a PNG, 2,400 pixels on its longer side.
 - With the keyboard, Tab to the paper. The arrow keys aim, and Space is the button.
-- In a contrast theme, the jars keep their colors and their levels, and the chosen ones are filled in.
+- In a contrast theme, the jars keep their colors and their levels, and the chosen ones are filled
+  in.
 - On a touch screen, the first finger down has the paper until it lifts.
 
 ```sh
@@ -79,8 +80,8 @@ the whole sheet, so the rules about how a sheet changes don't apply to those fou
    speck that was already on the sheet. Its specks land within 1 mm of the tap, in one drop that's
    under the tap. No jar gives more than it would to a drop of size 1200. Each gives just that many
    if there's room afloat, that circle is all on the paper, and the drop that takes the pinch is at
-   least 0.1 mm deep all over it.
-   A pinch is a step if it takes any speck, and otherwise changes nothing (`World.pinch`).
+   least 0.1 mm deep all over it. A pinch is a step if it takes any speck, and otherwise changes
+   nothing (`World.pinch`).
 10. **Undo and Redo bring back a sheet that you had, speck for speck.** Undo brings back the one
     from just before the step, for each of the last 20, however often it was undone and redone. Redo
     brings back the one that you had at the Undo that it reverses, and after a step there's nothing
@@ -104,10 +105,10 @@ the whole sheet, so the rules about how a sheet changes don't apply to those fou
 The proofs have these limits:
 
 - They cover the world, which holds the sheet and its history, and little of the page around it.
-  Timing a press by its events, drawing, showing the figures, and reading and writing the browser's
-  storage are only tested.
-  The page and its shaders aren't proved not to panic. That it gives the world a valid
-  mix and a point on the paper is checked on every call.
+  Noting when a press begins and ends, and whether it strays, is only tested. So are drawing,
+  showing the figures, and reading and writing the browser's storage. The page and its shaders
+  aren't proved not to panic. That it gives the world a valid mix and a point on the paper is
+  checked on every call.
 - They're about one tab. How a tab finds out that another has taken over is only tested.
 - They take the formulas for depth, pull, grip, direction and a dose as they're written.
 
@@ -121,11 +122,11 @@ These are only tested:
   on round, jagged and already joined drops, and on the half-dried and blown ones of long sittings.
 - That a join of two round drops wets at most a tenth more paper than they covered. Every pair of
   sizes on the slider is tried barely touching, which wets the most, and others at any overlap.
-  Nothing limits how much a join of other shapes wets.
+  Nothing limits how much a join of other shapes wets, and 18% more has been seen.
 - That the world hands the sheet the painter's air, joins the drops that touch, and packs each speck
   so that it can be read back.
-- That a pinch is scattered evenly, takes its share near a border, an edge or in thin water, goes to the
-  deeper of two drops, and stops the dripper and a rinse. Its switch, outline and words.
+- That a pinch is scattered evenly, takes its share near a border, an edge or in thin water, goes to
+  the deeper of two drops, and stops the dripper and a rinse. Its switch, outline and words.
 - That paintings which earlier versions kept still open, on one with a dried speck and one with a
   wet drop.
 - Long sittings, with an empty jar, a sheet at the limit, and a puddle of 36 of the largest drops.
@@ -164,7 +165,10 @@ These are only tested:
   refused. A refused tap leaves Auto drip as it was.
 - A speck of a pinch that would land beyond the paper, on bare paper, or in water that's shallower
   than its own size, stays in its jar. So a pinch near a border or an edge, or on a thin drop, takes
-  fewer, or none. Where two drops lie under the tap, the one that's deeper there takes it.
+  fewer, or none, and the page says nothing. A rose drop of size 3200 takes next to no indigo in its
+  last five seconds.
+- Where two drops lie under the tap, the one that's deeper there takes the pinch. That may be a
+  small one that has just fallen into a puddle, and then only what lands in the small one counts.
 - A drop that overhangs the paper still has its whole dose, and the specks that would lie beyond
   the border lie on it.
 - A pinch keeps to the limit on floating specks. If a drop of size 1200 would be refused, so is the
@@ -181,19 +185,34 @@ These are only tested:
   is then drawn again out of sight, spread over a second's frames, and swapped in.
 - Coarse specks needn't pin the first ring. Vermilion and indigo wedge too far in to grip the edge,
   and viridian barely does, so such a drop first snaps when clear water would.
+- A clear drop on a stain of its own size lifts from about a third of it to over four fifths.
+- Drops that join can run over a stain that none of them was placed on, and lift most of it. Six
+  clear drops in an arc may cross its middle. Undo takes that back.
+- Two like drops that fall on one spot, with no time at all between them, dry without joining. A
+  double click is slow enough for them to join.
+- Auto drip aims at the paper that's in view, but its specks may end up outside it. After two hours
+  of it, two thirds of the dried ones were out of view.
 - A huge puddle may dry slowly. One of 80 of the largest drops takes about four minutes.
 - If a browser reports the end of a tap only after a frame that's over 0.3 seconds from its start,
   the tap still adds its paint. That frame's puff of air is then a step too, on a wet sheet.
 - An arrow key moves the aim 0.8 mm.
+- On a phone that's on its side, the tray covers over half of the paper, including its middle, where
+  Auto drip begins. At 568 by 320, that's the lower 179 pixels. Neither the tray nor the caption can
+  be put away.
 - Controls that share a row of the tray are at least 8 pixels apart, jars aside.
 - The painting survives a change of window size and a lost GPU. While the GPU is away, nothing
   dries, taps place no drops or pinches, no picture can be saved, and the page asks to be kept open.
   Undo, Redo and keeping still work. Only a browser that never had one is told that the page needs
   WebGPU.
-- If a painting was kept, even one that can't be read, whatever is tapped or clicked while the page
-  loads is ignored, apart from the Pinch switch. A read that fails is tried four times, and one that
-  gets no answer is given ten seconds. The page then says that it couldn't be read. It stays in the
-  browser until your next step.
+- If a painting was kept, whatever is tapped or clicked while the page loads is ignored, apart from
+  the Pinch switch. If it can't be read, the mix, the size and the Auto drip switch also stay as you
+  set them meanwhile.
+- A read that fails is tried four times, and one that gets no answer is given ten seconds. The page
+  then says that the painting couldn't be read, and not that it may still be there. It stays in the
+  browser until your next step, which replaces it for good, even if it was sound. One hold on Auto
+  drip's wet drops is such a step.
+- A browser that blocks site data is told that its last painting couldn't be read, even on a first
+  visit. After a step, it's told that it can't keep the painting.
 - Half a second after a step, Undo or Redo, what's kept is from after it, so long as the browser
   takes no more than 0.2 seconds over a write. A slower one makes that up to twice the write's time,
   and a tenth of a second more. A page that's too busy to keep up its frames slows its writes too.
@@ -222,9 +241,9 @@ A full sheet has all 655,000 specks on the paper. These figures are from Chromiu
 | Each step that's remembered, undone or not | up to about 4 MB, so 80 MB for 20 |
 | Memory, at most, while going back and forth through 20 steps | about 200 MB |
 
-Most steps take far less, since a sheet that's put by holds only how its stain differs from the next.
-The figures leave out the GPU's memory. By the size of its textures, saving a picture takes about 150 MB
-more of that for a moment, or 240 MB for a square window.
+Most steps take far less, since a sheet that's put by holds only how its stain differs from the
+next. The figures leave out the GPU's memory. By the size of its textures, saving a picture takes
+about 150 MB more of that for a moment, or 240 MB for a square window.
 
 On a full sheet, a step takes about 5 ms, keeping it about 10 ms, and an Undo about 30 ms and then
 a fresh drawing of the stain.
@@ -244,9 +263,9 @@ It's all in site/src, and lengths are in microns. Start with world.stet, which t
 The specks move on the CPU, as Wasm, so the state that's proved is the state that's drawn from.
 
 The page uses Stet's look, icons, hover cards, and widgets/shortcuts for Undo and Redo. The paper's
-own keys don't use that, since they steer a pointer and have to know when Space is let go.
-It leaves out extra/undo, whose Redo replaces the sheet from before the step with the present one.
-It leaves out storage.slot, which keeps text and follows other tabs, for a file of megabytes.
-It leaves out plain tooltips, which read their text only as they open. It leaves out toasts for
-its notices, since a toast takes the taps that land on it, stays while the pointer is there, and
-can't be cleared by Fresh sheet.
+own keys don't use that, since they steer a pointer and have to know when Space is let go. It leaves
+out extra/undo, whose Redo replaces the sheet from before the step with the present one. It leaves
+out storage.slot, which keeps text and follows other tabs, for a file of megabytes. It leaves out
+plain tooltips, which read their text only as they open. It leaves out toasts for its notices, since
+a toast takes the taps that land on it, stays while the pointer is there, and can't be cleared by
+Fresh sheet.

@@ -33,6 +33,9 @@ var picture: Picture? = none
 // this.
 const counting_gap_ms = 250.0
 
+// A sheet that changes by itself, or by its mix, is kept this often.
+const keeping_gap_ms = 2000.0
+
 // A browser may take its GPU away, as after a long sleep, and then have none for a while.
 task find_gpu {
   loop {
@@ -71,7 +74,7 @@ action say_unreadable() {
 task play {
   run while easel.canvas is some(canvas)
 
-  var world = World(new_seed()), last_count = -counting_gap_ms
+  var world = World(new_seed()), last_count = -counting_gap_ms, last_kept = -keeping_gap_ms
 
   // Requests wait meanwhile, since the page can't yet say what a tap would fall on, or if it would.
   found = await keeping.fetch()
@@ -84,6 +87,9 @@ task play {
     frame = await next_frame_or_request()
     for request in requests.take_all() { carry_out(edit world, request) }
     now = frame else continue
+    if now - last_kept >= keeping_gap_ms and not keeping.store.running and keep(edit world) {
+      last_kept = now
+    }
 
     // Steps are all the same length. A hidden tab gets no frames, so the gap is limited.
     steps_due = min(steps_due + (now - last_frame) / 1000.0 * F64(steps_per_second), 4.25)
@@ -128,12 +134,14 @@ fn open(edit world: World, found: Found) {
   update_tray(world)
 }
 
-fn keep(edit world: World) {
+// Returns false if there's nothing to keep.
+fn keep(edit world: World) -> Bool {
   claim before keeping.store(file) { last World.file_to_keep returned offered and offered == file }
   claim keeping.take_over never called
 
-  if not keeping.is_keeper() { return }
-  keeping.store(world.file_to_keep(tray.recipe, keeping.has_failed) else return)
+  if not keeping.is_keeper() { return false }
+  keeping.store(world.file_to_keep(tray.recipe, keeping.has_failed) else return false)
+  true
 }
 
 // Returns the frame's time. A request doesn't wait for one, so that a press which Undo ends can't
@@ -172,7 +180,7 @@ fn carry_out(edit world: World, request: Request) {
     :redo => if world.redo() { stop_everything() }
     :save_picture => if @gpu_state == :ready { saving.save(world.whole_scene()) }
     :keep => {
-      keep(edit world)
+      _ = keep(edit world)
       return
     }
   }

@@ -91,12 +91,11 @@ pub action store(bytes: List<u8>) {
   @has_failed = not (note_act() and await Storage.set_file(key, file))
 }
 
-// Asks for the sheet to be kept every two seconds, and sooner after an act. A burst of acts is kept
-// four times a second, which leaves a write the rest of their half second. Frames may be slower
-// than that, so this doesn't wait for one.
-task keep_in_time {
+// An act has to be kept within half a second, and frames may be slower than that. A burst of acts
+// is kept four times a second, which leaves the rest of that time for the write.
+task keep_acts {
   loop {
-    await race(() => await until @has_unkept_act, () => await sleep(1750ms))
+    await until @has_unkept_act
 
     // The frame that shows an act has enough to do.
     await sleep(20ms)
@@ -107,7 +106,7 @@ task keep_in_time {
   }
 }
 
-// A hidden tab may be closed without another word.
+// A hidden tab gets no frames, and may be closed without another word.
 task keep_on_leaving {
   loop {
     await Window.wait_for(["visibilitychange"])

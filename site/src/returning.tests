@@ -144,6 +144,17 @@ test "half a second after any step, Undo or Redo, what's kept is from after it" 
   }
 }
 
+test "a new mix is kept at once, if nothing else has been for two seconds" {
+  set_time_limit(480s)
+  tab = fresh_sheet()
+  for size in [1300, 1400, 1500] {
+    wait(2.4s)
+    tab.type("Drop size", "{size}")
+    wait(150ms)
+    expect kept_painting(tab).recipe.radius == size
+  }
+}
+
 test "a step is kept as the tab is hidden, and while the GPU is away" {
   set_time_limit(480s)
   tab = fresh_sheet()

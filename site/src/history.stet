@@ -77,7 +77,7 @@ pub fn History.undo(edit self, edit sheet: Sheet) {
 
   @left.put(Version.of(sheet))
   start = @done.take_top()
-  sheet = start.restored()
+  start.restore(edit sheet)
   @undone.put(start)
 }
 
@@ -86,5 +86,5 @@ pub fn History.redo(edit self, edit sheet: Sheet) {
   claim is_redo(sheet, old self, self) and floating_on(sheet) <= 80_000
 
   @done.put(@undone.take_top())
-  sheet = @left.take_top().restored()
+  @left.take_top().restore(edit sheet)
 }

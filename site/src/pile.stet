@@ -16,10 +16,12 @@ pub fn Version.of(sheet: Sheet) -> Version {
   Version { snapshot: sheet.snapshot(), sheet: proof_only(sheet) }
 }
 
-pub fn Version.restored(self) -> Sheet {
-  claim identical(result, @sheet)
+pub fn Version.restore(self, edit sheet: Sheet) {
+  claim identical(sheet, @sheet)
 
-  Sheet.of(@snapshot) else panic("a real sheet keeps the rules")
+  // The old sheet goes first, so that the new one can have its memory.
+  sheet = Sheet()
+  sheet = Sheet.of(@snapshot) else panic("a real sheet keeps the rules")
 }
 
 // A version without its stain. `down` turns that stain into the one of the layer below.

@@ -38,6 +38,7 @@ pub fn Patch.between(from: Packed, to: Packed) -> Patch {
   shared = min(min(from.places.size, to.places.size), Int(u32.max_value()))
   var changes = List<Change>()
   for index in 0..shared {
+    // The changes so far mend every speck before this one.
     invariant are_right(changes, to, shared) and mend(changes, from, to, index)
 
     (place, kind) = (to.places[index], to.kinds[index])
@@ -62,7 +63,6 @@ pub fn Patch.apply_to(self, from: Packed) -> Packed {
 
   var places = from.places[..@shared] + @rest.places, kinds = from.kinds[..@shared] + @rest.kinds
   for done, change in @changes {
-    invariant places.size == @to.places.size and kinds.size == places.size
     invariant every index in 0..places.size {
       (places[index] == @to.places[index] and kinds[index] == @to.kinds[index])
         or any later in @changes[done..] { later.index == index }

@@ -132,9 +132,16 @@ fn Stain.grip_in(self, column: Line, row: Line) -> Int {
   claim 0 <= result < greatest_grip
   claim if @piles[row * cells_across + column] >= 250 { result >= 45 }
 
+  // No pile is negative, so the sum is at least the cell's own once that has been added.
+  prove every cell in 0..cell_count { @piles[cell] >= 0 }
+  spec own = @piles[row * cells_across + column]
   var nearby = 0
   for down in -1..=1 {
+    invariant nearby >= if down > 0 { own } else { 0 }
+
     for across in -1..=1 {
+      invariant nearby >= if down > 0 or (down == 0 and across > 0) { own } else { 0 }
+
       nearby += @piles[nearest_line(row + down) * cells_across + nearest_line(column + across)]
     }
   }

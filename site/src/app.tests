@@ -1,7 +1,7 @@
 import test_tabs { BoundingBox, BrowserTab, TestColor, becomes_true, css, open_tab, role, wait }
 import ./viewing {
-  bands, circle, color, difference, drip, fresh_sheet, in_jars, is_paper, look_after, move_away,
-  open_page, regularity, row, tap, tint, totals,
+  bands, bare_totals, circle, color, difference, drip, fresh_sheet, in_jars, is_paper, look_after,
+  move_away, notices, open_page, regularity, rose_totals, row, tap, tint, totals,
 }
 
 with test_tabs
@@ -501,4 +501,70 @@ test "through outages of any length, a page that has had a GPU only ever says th
       }
     },
   )
+}
+
+test "the words about a pinch stand above those about a wet sheet, and outlast Fresh sheet" {
+  set_time_limit(480s)
+  needs_drop = "A pinch needs a wet drop."
+  tab = sheet_with_a_rich_drop()
+  tap(tab, 320, 150)
+  tab.click("Pinch")
+  tap(tab, 560, 60)
+  wait(1s)
+  expect in_jars(tab) == "607,077" and notices(tab) == [needs_drop, too_wet]
+  boxes = tab.bounding_boxes(css(".notices p"))
+  expect boxes[0].y + boxes[0].height <= boxes[1].y
+
+  tab.click("Fresh sheet")
+  wait(1.7s)
+  expect notices(tab) == [needs_drop]
+  wait(600ms)
+  expect notices(tab).is_empty()
+}
+
+test "a refused drop leaves Redo as it was, and Redo clears the words about a wet sheet" {
+  set_time_limit(480s)
+  tab = sheet_with_a_rich_drop()
+  drip(tab, ["Indigo"], 1200, 560, 60)
+  tab.click("Undo")
+  drip(tab, ["Azure", "Rose", "Gold"], 6400, 320, 150)
+  expect notices(tab) == [too_wet] and in_jars(tab) == "607,077" and tab.is_enabled("Redo")
+  tab.click("Redo")
+  expect in_jars(tab) == "606,933" and notices(tab).is_empty()
+}
+
+test "a jar says that it's empty, until Undo gives it some back" {
+  set_time_limit(480s)
+  tab = fresh_sheet()
+  for _ in 0..7 { drip(tab, ["Indigo"], 6400, 320, 150) }
+  expect in_jars(tab) == "630,000" and tab.texts(css(".jar-indigo")) == ["Indigo empty"]
+  tab.click("Undo")
+  expect in_jars(tab) == "630,424" and tab.texts(css(".jar-indigo")) == ["Indigo spots"]
+}
+
+test "while the GPU is away nothing dries and a tap is no step, and then drying goes on" {
+  set_time_limit(480s)
+  tab = fresh_sheet()
+  drip(tab, ["Rose"], 2000, 320, 150)
+  wait(1s)
+  tab.lose_gpu(missing_for: 30s)
+  wait(1s)
+  tap(tab, 520, 150)
+  paused = totals(tab)
+  expect in_jars(tab) == "652,334" and paused != rose_totals
+  wait(25s)
+  expect totals(tab) == paused
+
+  expect becomes_true(30s, () => totals(tab) == rose_totals)
+  tab.click("Undo")
+  expect totals(tab) == bare_totals
+}
+
+test "a drop that overhangs the paper still has its whole dose" {
+  set_time_limit(480s)
+  tab = fresh_sheet()
+  tab.resize(1280, 160)
+  drip(tab, ["Gold"], 2000, 1278, 80)
+  wait(20s)
+  expect totals(tab) == "652,867 in jars + 0 afloat + 2,133 dried = 655,000 specks"
 }

@@ -110,3 +110,17 @@ test "a hold adds no paint if it began while the GPU was away" {
   press_for(tab, 2.05s)
   expect totals(tab) == bare_totals and tab.is_enabled("Save picture")
 }
+
+test "a quick press is a tap unless it strays over half a millimeter, which is 10 pixels" {
+  set_time_limit(480s)
+  (strays_by, left) = each((8.0, "652,867"), (12.0, "655,000"))
+  tab = fresh_sheet()
+  choose(tab, ["Gold"])
+  tab.type("Drop size", "2000")
+  push(tab, :mouse)
+  tab.point_at(css("canvas"), 320.0 + strays_by, 150.0)
+  tab.point_at(css("canvas"), 320.0, 150.0)
+  wait(100ms)
+  let_go(tab, :mouse)
+  expect in_jars(tab) == left
+}

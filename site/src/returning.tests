@@ -230,3 +230,27 @@ test "of two tabs, one that's watched overwrites nothing, and one that's painted
   wait(5s)
   expect kept_file(watched) == file and totals(watched) != bare_totals
 }
+
+test "what Auto drip paints once it's been switched on is kept, and comes back with it off" {
+  set_time_limit(480s)
+  tab = fresh_sheet()
+  tab.click("Auto drip")
+  wait(4s)
+  reload(tab)
+  expect in_jars(tab) == "616,808" and not tab.is_checked("Auto drip") and tab.is_disabled("Undo")
+}
+
+test "a drop of clear water comes back, with its mix and size" {
+  set_time_limit(480s)
+  tab = fresh_sheet()
+  drip(tab, [], 6400, 320, 150)
+  wait(2s)
+  reload(tab)
+  expect in_jars(tab) == "655,000" and not tab.is_checked("Auto drip")
+  expect tab.is_visible("Clear drop") and tab.value("Drop size") == "6400"
+
+  choose(tab, ["Gold"])
+  tab.click("Pinch")
+  tap(tab, 320, 150)
+  expect in_jars(tab) == "654,232"
+}

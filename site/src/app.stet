@@ -6,7 +6,9 @@ import site
 import widgets/shortcuts { Command }
 import ./cursor { Cursor }
 import ./easel { Easel }
-import ./keeping { BrowserDrawer, Drawer, Found }
+import ./keeping
+import ./loading { BrowserDrawer, Drawer, Found }
+import ./ownership
 import ./picture { Picture }
 import ./pipette { pinch_reach }
 import ./requests { Request }
@@ -15,8 +17,11 @@ import ./scene { Gap, longest_gap }
 import ./tray { Tray }
 import ./world { Opened, World, steps_per_second }
 
-// What's kept is only ever replaced by `keep`, and only `follow_up` makes it this tab's to replace.
-claim never uses Storage.set except [keep, follow_up]
+// Only `keep` stores a file. All else that's stored is the note of which tab it belongs to, and
+// only `follow_up` makes that this one.
+claim never uses Storage.set_file except [keeping.keep]
+claim never uses Storage.set except [keeping.keep, ownership.take_over]
+claim never uses ownership.take_over except [follow_up]
 
 with Drawer = BrowserDrawer {}
 
@@ -32,9 +37,6 @@ var picture: Picture? = none
 // Counting every floating speck takes a while, and nobody could read the figures any faster than
 // this.
 const counting_gap_ms = 250.0
-
-// A sheet that changes by itself, or by its mix, is kept this often.
-const keeping_gap_ms = 2000.0
 
 // A browser may take its GPU away, as after a long sleep, and then have none for a while.
 task find_gpu {
@@ -74,22 +76,21 @@ action say_unreadable() {
 task play {
   run while easel.canvas is some(canvas)
 
-  var world = World(new_seed()), last_count = -counting_gap_ms, last_kept = -keeping_gap_ms
+  var world = World(new_seed()), last_count = -counting_gap_ms
 
   // Requests wait meanwhile, since the page can't yet say what a tap would fall on, or if it would.
-  found = await keeping.fetch()
+  found = await loading.fetch()
   await until @gpu_state != :starting
   open(edit world, found)
 
   // Starting with a fraction of a step keeps the frames from wavering between no steps and two.
   var last_frame = await Window.next_frame(), steps_due = 0.25
   loop {
-    frame = await next_frame_or_request()
+    frame = await next_frame_or_work()
     for request in requests.take_all() { carry_out(edit world, request) }
+    keeping.keep_if_due(edit world)
     now = frame else continue
-    if now - last_kept >= keeping_gap_ms and not keeping.store.running and keep(edit world) {
-      last_kept = now
-    }
+    keeping.keep_at_frame(edit world, now)
 
     // Steps are all the same length. A hidden tab gets no frames, so the gap is limited.
     steps_due = min(steps_due + (now - last_frame) / 1000.0 * F64(steps_per_second), 4.25)
@@ -134,23 +135,13 @@ fn open(edit world: World, found: Found) {
   update_tray(world)
 }
 
-// Returns false if there's nothing to keep.
-fn keep(edit world: World) -> Bool {
-  claim before keeping.store(file) { last World.file_to_keep returned offered and offered == file }
-  claim keeping.take_over never called
-
-  if not keeping.is_keeper() { return false }
-  keeping.store(world.file_to_keep(tray.recipe, keeping.has_failed) else return false)
-  true
-}
-
-// Returns the frame's time. A request doesn't wait for one, so that a press which Undo ends can't
-// place a drop in between.
-fn next_frame_or_request() -> F64? {
+// Returns the frame's time, or none if there's work that doesn't wait for a frame. A request
+// doesn't, so that a press which Undo ends can't place a drop in between.
+fn next_frame_or_work() -> F64? {
   await race(
     () => some(await Window.next_frame()),
     () => {
-      await until requests.are_waiting
+      await until requests.are_waiting or keeping.is_due
       none
     },
   )
@@ -179,10 +170,6 @@ fn carry_out(edit world: World, request: Request) {
     :undo => if world.undo() { stop_everything() }
     :redo => if world.redo() { stop_everything() }
     :save_picture => if @gpu_state == :ready { saving.save(world.whole_scene()) }
-    :keep => {
-      _ = keep(edit world)
-      return
-    }
   }
 
   follow_up(edit world)

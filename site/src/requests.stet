@@ -9,7 +9,6 @@ pub type Request =
   | auto_drip
   | undo
   | redo
-  | keep
   | save_picture
 
 var waiting: List<Request> = []

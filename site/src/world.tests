@@ -3,6 +3,8 @@ import vectors { vec2 }
 import ./breeze { calm }
 import ./flooding { drain, flood }
 import ./measuring { retreat }
+import ./scene { Dot }
+import ./speck { Speck }
 import ./water { Water, ray_count }
 
 fn World.run(edit self, seconds: Int) {

@@ -25,6 +25,9 @@ const mixtures: List<List<Pigment>> = [
 
 const rinse = Recipe { pigments: [], radius: 4600 }
 
+// Once a rinse has soaked, it has done its job, so its water goes this many times as fast.
+const rinse_drying_speed = 9
+
 data Planned { recipe: Recipe, at: Vector }
 
 // The first drops, as they're placed in a wide window.
@@ -48,7 +51,11 @@ pub fn Dripper.new() -> Dripper { Dripper { steps_to_wait: 0, opened: 0 } }
 // Skips the rest of the opening, and takes back nothing that the painter may have added to.
 pub fn Dripper.stand_aside(edit self) { self = Dripper { steps_to_wait: 0, opened: opening.size } }
 
-// Once a rinse has soaked, its water goes quickly.
+// How many times as fast as usual this drop's water goes.
+pub fn Dripper.drying_speed(self, drop: Drop) -> Int {
+  if @is_soaked_rinse(drop) { rinse_drying_speed } else { 1 }
+}
+
 pub fn Dripper.is_soaked_rinse(self, drop: Drop) -> Bool {
   drop.age >= soaking_steps and @rinses.has(drop.water.center)
 }

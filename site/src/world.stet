@@ -53,6 +53,7 @@ pub unique type World {
     begin_step,
     undo,
     redo,
+    retrace,
   ] {
     identical(@history, old @history) and (old @has_acted or not @has_acted)
   }
@@ -61,7 +62,7 @@ pub unique type World {
     @has_acted or (not old @has_acted and identical(@history, old @history))
   }
   // No change to the sheet is taken to have been kept.
-  claim every method except [file_to_keep, soak, join, dry] {
+  claim every method except [file_to_keep, soak, join_and_dry] {
     @kept_with is none or (@kept_with == old @kept_with and identical(@sheet, old @sheet))
   }
 

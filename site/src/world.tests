@@ -234,7 +234,7 @@ fn Sitting.watch(edit self, frames: Int, air: Breeze = calm) {
 }
 
 fn Sitting.measure_next_join(edit self) {
-  (earlier, later) = @world.touching_drops() else return
+  (earlier, later) = touching_drops(@world.sheet) else return
   (one, other) = (@world.sheet.drops[earlier].water, @world.sheet.drops[later].water)
   both = merging.joined(one, other)
   expect retreat(one, both) < 1.0 and retreat(other, both) < 1.0

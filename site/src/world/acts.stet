@@ -99,11 +99,7 @@ export fn World.undo(edit self) -> Bool {
   claim if result { is_undo(old @sheet, @sheet, old @history, @history) }
   claim if not result { identical(self, old self) }
 
-  if not @history.can_undo() { return false }
-  @make_way()
-  @has_acted = true
-  @history.undo(edit @sheet)
-  true
+  @retrace(:back)
 }
 
 export fn World.redo(edit self) -> Bool {
@@ -113,10 +109,17 @@ export fn World.redo(edit self) -> Bool {
   claim if result { is_redo(@sheet, old @history, @history) }
   claim if not result { identical(self, old self) }
 
-  if not @history.can_redo() { return false }
+  @retrace(:forward)
+}
+
+type Direction = back | forward
+
+fn World.retrace(edit self, direction: Direction) -> Bool {
+  is_possible = if direction == :back { @history.can_undo() } else { @history.can_redo() }
+  if not is_possible { return false }
   @make_way()
   @has_acted = true
-  @history.redo(edit @sheet)
+  if direction == :back { @history.undo(edit @sheet) } else { @history.redo(edit @sheet) }
   true
 }
 

@@ -15,9 +15,7 @@ export fn World.step(edit self, air: Breeze) {
   if @sheet.drops.is_empty() { return }
   @kept_with = none
   for index in 0..@sheet.drops.size { @soak(index) }
-  while @touching_drops() is some((earlier, later)) { @join(earlier, later) }
-  for index in 0..@sheet.drops.size { @dry(index, air) }
-  @sheet.forget_dried_drops()
+  @join_and_dry(air)
 }
 
 // Whether, in the last step, the limit on floating specks kept a drop from lifting one.
@@ -45,18 +43,26 @@ fn World.soak(edit self, index: Size) {
   if soaked.is_held_back { @was_lift_held_back = true }
 }
 
-fn World.join(edit self, earlier: Size, later: Size) {
-  require earlier < later < @sheet.drops.size
-
+// Both only add to the end of the stain, so the next scene is told of their specks together.
+fn World.join_and_dry(edit self, air: Breeze) {
   dried_before = @sheet.stain.specks.size
-  @sheet.join(earlier, later)
-  @unseen.settled.append(@sheet.stain.specks[dried_before..].map(pack))
+  join_touching_drops(edit @sheet)
+  dry_drops(edit @sheet, @dripper, air, edit @rng)
+  settled = @sheet.stain.specks[dried_before..]
+  prove @sheet.stain.specks == old @sheet.stain.specks + settled
+  @unseen.settled.append(settled.map(pack))
 }
 
-fn World.touching_drops(self) -> (Size, Size)? {
-  for later, drop in @sheet.drops {
+fn join_touching_drops(edit sheet: Sheet) {
+  claim only_settles(old sheet, sheet)
+
+  while touching_drops(sheet) is some((earlier, later)) { sheet.join(earlier, later) }
+}
+
+fn touching_drops(sheet: Sheet) -> (Size, Size)? {
+  for later, drop in sheet.drops {
     for earlier in 0..later {
-      if are_ready_to_join(@sheet.drops[earlier], drop) { return (earlier, later) }
+      if are_ready_to_join(sheet.drops[earlier], drop) { return (earlier, later) }
     }
   }
 
@@ -69,13 +75,22 @@ fn are_ready_to_join(one: Drop, other: Drop) -> Bool {
   smaller_age >= blooming_steps and merging.are_touching(one.water, other.water)
 }
 
-fn World.dry(edit self, index: Size, air: Breeze) {
-  require index < @sheet.drops.size
+fn dry_drops(edit sheet: Sheet, dripper: Dripper, air: Breeze, edit rng: Rng) {
+  claim only_settles(old sheet, sheet)
 
-  var loss = currents.evaporation(@sheet.drops[index].water, air)
-  if @dripper.is_soaked_rinse(@sheet.drops[index]) { loss *= 9 }
-  moves = currents.moves(@sheet.drops[index], @sheet.stain, air, edit @rng)
-  dried_before = @sheet.stain.specks.size
-  @sheet.dry(index, air, loss, moves)
-  @unseen.settled.append(@sheet.stain.specks[dried_before..].map(pack))
+  for index in 0..sheet.drops.size {
+    drop = sheet.drops[index]
+    loss = currents.evaporation(drop.water, air) * dripper.drying_speed(drop)
+    moves = currents.moves(drop, sheet.stain, air, edit rng)
+    sheet.dry(index, air, loss, moves)
+  }
+
+  sheet.forget_dried_drops()
+}
+
+// No speck has been lifted or set afloat, and the jars are as they were.
+spec fn only_settles(before: Sheet, after: Sheet) -> Bool {
+  before.stain.specks.is_prefix_of(after.stain.specks)
+    and floating_on(after) <= floating_on(before)
+    and has_same_jars(before, after)
 }

@@ -66,7 +66,7 @@ the whole sheet, so the rules about how a sheet changes don't apply to those fou
    a join only if the new water is too shallow for it (`Sheet.join`).
 5. **A dried speck stays where it is until it's lifted.** A lift sets that one speck afloat where it
    lay. A rinse can return a speck to its jar only once it's afloat, and time and warm air never
-   move a speck to or from a jar (`Sheet`, `Sheet.lift`, `Sheet.draw_up` and `World.step`).
+   move a speck to or from a jar (`Sheet`, `Sheet.lift`, `Sheet.draw_up` and `World.tick`).
 6. **The page is told to draw exactly the specks that are on the sheet,** both dried and floating.
    Rubbing out a lifted speck can leave a fleck, so within three seconds the page is also told to
    swap in a fresh drawing, so long as there are two frames a second (`World.next_scene` and
@@ -97,7 +97,7 @@ the whole sheet, so the rules about how a sheet changes don't apply to those fou
     whether it still has it before each write (`World`, `keep`, `follow_up` and `keeping.store`).
 13. **A still press of up to 0.25 seconds is a tap, and one of 0.35 or more never is.** The second
     blows in any frame that comes that late, and the first doesn't begin to in a frame within its
-    0.25 seconds. A press that strays is no tap (`Hand.let_go` and `Hand.step`).
+    0.25 seconds. A press that strays is no tap (`Hand.let_go` and `Hand.tick`).
 14. **Each of the page's calls into the world ends, and doesn't panic,** short of running out of
     memory. There are three exceptions, which only a forged file could reach: a drop that's wet for
     38 million years, a puddle of two million of the largest drops, and 33 million drops at once.
@@ -250,7 +250,7 @@ a fresh drawing of the stain.
 
 ## The code
 
-It's all in site/src, and lengths are in microns. Start with world.stet, which takes one step.
+It's all in site/src, and lengths are in microns. Start with world.stet, which takes one tick.
 
 | Part | Files |
 |-|-|

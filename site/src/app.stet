@@ -1,4 +1,4 @@
-// The page: it steps the world 60 times a second, and draws it on each frame.
+// The page: it ticks the world 60 times a second, and draws it on each frame.
 import browser
 import gpu
 import graphics
@@ -15,7 +15,7 @@ import ./requests { Request }
 import ./saving
 import ./scene { Gap, longest_gap }
 import ./tray { Tray }
-import ./world { Opened, World, steps_per_second }
+import ./world { Opened, World, ticks_per_second }
 
 // Only `keep` stores a file. All else that's stored is the note of which tab it belongs to, and
 // only `follow_up` makes that this one.
@@ -25,7 +25,7 @@ claim never uses ownership.take_over except [follow_up]
 
 with Drawer = BrowserDrawer {}
 
-// Tens of thousands of specks move at every step, which Wasm does several times as quickly.
+// Tens of thousands of specks move at every tick, which Wasm does several times as quickly.
 const config = site.Config { wasm: ["site/src/world"] }
 
 // A GPU that's `away` has been here before, and one that's `missing` never has.
@@ -83,8 +83,8 @@ task play {
   await until @gpu_state != :starting
   open(edit world, found)
 
-  // Starting with a fraction of a step keeps the frames from wavering between no steps and two.
-  var last_frame = await Window.next_frame(), steps_due = 0.25
+  // Starting with a fraction of a tick keeps the frames from wavering between no ticks and two.
+  var last_frame = await Window.next_frame(), ticks_due = 0.25
   loop {
     frame = await next_frame_or_work()
     for request in requests.take_all() { carry_out(edit world, request) }
@@ -92,15 +92,15 @@ task play {
     now = frame else continue
     keeping.keep_at_frame(edit world, now)
 
-    // Steps are all the same length. A hidden tab gets no frames, so the gap is limited.
-    steps_due = min(steps_due + (now - last_frame) / 1000.0 * F64(steps_per_second), 4.25)
+    // Ticks are all the same length. A hidden tab gets no frames, so the gap is limited.
+    ticks_due = min(ticks_due + (now - last_frame) / 1000.0 * F64(ticks_per_second), 4.25)
     gap = (now - last_frame).ceil().to_int_clamped(0, longest_gap)
     last_frame = now
     if @gpu_state != :ready { continue }
 
-    while steps_due >= 1.0 {
-      step(edit world, now)
-      steps_due -= 1.0
+    while ticks_due >= 1.0 {
+      tick(edit world, now)
+      ticks_due -= 1.0
     }
 
     draw(canvas, edit world, now, gap)
@@ -197,14 +197,14 @@ fn update_tray(world: World) {
   tray.offer(can_undo, can_redo)
 }
 
-fn step(edit world: World, now: F64) {
-  if easel.step_hand(now) {
+fn tick(edit world: World, now: F64) {
+  if easel.tick_hand(now) {
     world.begin_blowing()
     follow_up(edit world)
   }
 
   if tray.drips_by_itself { world.leave_alone(easel.paper_shown()) }
-  world.step(easel.hand.air)
+  world.tick(easel.hand.air)
   if world.is_too_wet_to_lift() { say_too_wet() }
 }
 

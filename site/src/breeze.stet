@@ -5,7 +5,7 @@ import ./point { Vector }
 // The air isn't felt any farther away than this.
 pub const range = 6000.0
 
-// `strength` runs from 0 to 1, and `sweep` is how far the nozzle moves in a step.
+// `strength` runs from 0 to 1, and `sweep` is how far the nozzle moves in a tick.
 pub data Breeze { at: Vector, strength: F64, sweep: Vector = vec2(0.0, 0.0) }
 
 pub const calm = Breeze { at: vec2(0.0, 0.0), strength: 0.0 }
@@ -21,7 +21,7 @@ pub fn Breeze.wind_at(self, place: Vector) -> Vector {
   away * (@warmth_at(place) / (away.length() + 300.0))
 }
 
-// How far the surface of the water is dragged in one step. It follows a moving nozzle and curls
+// How far the surface of the water is dragged in one tick. It follows a moving nozzle and curls
 // back on either side, so specks are marbled without being bunched up.
 pub fn Breeze.drag_at(self, place: Vector) -> Vector {
   away = (place - @at) / range

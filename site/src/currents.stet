@@ -11,23 +11,23 @@ import ./speck { Speck }
 import ./stain { Stain }
 import ./water { Water, bearing_of, directions, ray_before }
 
-// How many microns a drop would sink at each step, if its edge stayed put.
+// How many microns a drop would sink at each tick, if its edge stayed put.
 const thinning = 0.5
 
 // Right under the warm air, water evaporates this many times as fast again.
 const warm_boost = 4.0
 
 // A new drop swirls for this long, and is too stirred up for anything to sink.
-const stirred_steps = 200
+const stirred_ticks = 200
 
-// The chance that a speck drops to the paper in one step.
+// The chance that a speck drops to the paper in one tick.
 table sinking(habit: Habit) -> F64 {
   :rings  => 0.00015
   :spokes => 0.0009
   :spots  => 0.0016
 }
 
-// The volume that evaporates in one step.
+// The volume that evaporates in one tick.
 pub fn evaporation(water: Water, air: Breeze) -> Size {
   center = water.center.vector()
   warmth =
@@ -35,11 +35,11 @@ pub fn evaporation(water: Water, air: Breeze) -> Size {
   (thinning * (1.0 + warmth * warm_boost) * water.radius.powi(2)).to_int_clamped(1, 1 << 50)
 }
 
-// What all of a drop's specks feel in one step. `stirring` fades from 1 to 0 as a new drop calms.
+// What all of a drop's specks feel in one tick. `stirring` fades from 1 to 0 as a new drop calms.
 type Currents { drop: read Drop, stain: read Stain, air: Breeze, pattern: Eddies, stirring: F64 }
 
 pub fn moves(drop: Drop, stain: Stain, air: Breeze, edit rng: Rng) -> List<Move> {
-  stirring = (F64(max(stirred_steps - drop.age, 0)) / F64(stirred_steps)).powi(2)
+  stirring = (F64(max(stirred_ticks - drop.age, 0)) / F64(stirred_ticks)).powi(2)
   currents = Currents { drop, stain, air, pattern: Eddies.of(drop.water), stirring }
   drop.specks.map(speck => currents.carry(speck, edit rng))
 }

@@ -5,15 +5,15 @@ import ./sheet { Sheet }
 
 const radius = 2000
 
-// The stain of one drop in the middle of the paper, after this many steps or once it has dried.
-fn stain_of(pigments: List<Pigment>, steps: Int) -> Sheet {
+// The stain of one drop in the middle of the paper, after this many ticks or once it has dried.
+fn stain_of(pigments: List<Pigment>, ticks: Int) -> Sheet {
   var sheet = Sheet(), rng = random.new(1)
   expect Recipe { pigments, radius }.drip(edit sheet, Point { x: 0, y: 0 }, edit rng)
-  for _ in 0..steps { step(edit sheet, edit rng) }
+  for _ in 0..ticks { tick(edit sheet, edit rng) }
   sheet
 }
 
-fn step(edit sheet: Sheet, edit rng: Rng) {
+fn tick(edit sheet: Sheet, edit rng: Rng) {
   drop = sheet.drops.first() else return
   (loss, proposed) = (evaporation(drop.water, calm), moves(drop, sheet.stain, calm, edit rng))
   sheet.dry(0, calm, loss, proposed)
@@ -48,7 +48,7 @@ test "the edge sticks and snaps, so a drop leaves separate rings" {
   while not sheet.drops.is_empty() {
     still_for = if sheet.drops[0].shifts.all(shift => shift == 0) { still_for + 1 } else { 0 }
     if still_for == 60 { pauses += 1 }
-    step(edit sheet, edit rng)
+    tick(edit sheet, edit rng)
   }
 
   expect 3 <= pauses <= 8

@@ -6,10 +6,10 @@ import ./pigment { Pigment }
 import ./pipette { Radius, Recipe }
 import ./point { Point, Vector }
 import ./sheet { Sheet }
-import ./soaking { soaking_steps }
+import ./soaking { soaking_ticks }
 import ./water { directions }
 
-// These are in steps.
+// These are in ticks.
 const opening_gap = 20
 const usual_gap = 260
 
@@ -44,12 +44,12 @@ fn planned(pigments: List<Pigment>, radius: Radius, x: F64, y: F64) -> Planned {
 }
 
 // `rinses` has the centers of the clear drops that it means to take back.
-pub type Dripper { steps_to_wait: Size, opened: Size, rinses: List<Point> = [] }
+pub type Dripper { ticks_to_wait: Size, opened: Size, rinses: List<Point> = [] }
 
-pub fn Dripper.new() -> Dripper { Dripper { steps_to_wait: 0, opened: 0 } }
+pub fn Dripper.new() -> Dripper { Dripper { ticks_to_wait: 0, opened: 0 } }
 
 // Skips the rest of the opening, and takes back nothing that the painter may have added to.
-pub fn Dripper.stand_aside(edit self) { self = Dripper { steps_to_wait: 0, opened: opening.size } }
+pub fn Dripper.stand_aside(edit self) { self = Dripper { ticks_to_wait: 0, opened: opening.size } }
 
 // How many times as fast as usual this drop's water goes.
 pub fn Dripper.drying_speed(self, drop: Drop) -> Int {
@@ -57,7 +57,7 @@ pub fn Dripper.drying_speed(self, drop: Drop) -> Int {
 }
 
 pub fn Dripper.is_soaked_rinse(self, drop: Drop) -> Bool {
-  drop.age >= soaking_steps and @rinses.has(drop.water.center)
+  drop.age >= soaking_ticks and @rinses.has(drop.water.center)
 }
 
 // Returns some of what the rinses have lifted to the jars. If the dripper gets no more turns, the
@@ -71,10 +71,10 @@ fn Dripper.draw_up_rinses(self, edit sheet: Sheet) {
 }
 
 // `shown` is the width and height of the paper that's in view.
-pub fn Dripper.step(edit self, edit sheet: Sheet, shown: Vector, edit rng: Rng) {
+pub fn Dripper.tick(edit self, edit sheet: Sheet, shown: Vector, edit rng: Rng) {
   @draw_up_rinses(edit sheet)
-  @steps_to_wait = max(@steps_to_wait - 1, 0)
-  if @steps_to_wait > 0 { return }
+  @ticks_to_wait = max(@ticks_to_wait - 1, 0)
+  if @ticks_to_wait > 0 { return }
 
   if opening.get(@opened) is some(next) {
     at = if shown.x >= shown.y { next.at } else { next.at.perpendicular() }
@@ -86,7 +86,7 @@ pub fn Dripper.step(edit self, edit sheet: Sheet, shown: Vector, edit rng: Rng) 
     @rinses.retain(center => sheet.drops.any(drop => drop.water.center == center))
   }
 
-  @steps_to_wait = if @opened < opening.size { opening_gap } else { usual_gap }
+  @ticks_to_wait = if @opened < opening.size { opening_gap } else { usual_gap }
 }
 
 // Most of each jar is left for the painter. When the dripper has used its share, it rinses the most

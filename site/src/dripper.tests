@@ -3,9 +3,9 @@ import ./water { Water }
 
 const wide = vec2(32_000.0, 20_000.0)
 
-fn run(edit dripper: Dripper, edit sheet: Sheet, steps: Int, shown: Vector = wide) {
+fn run(edit dripper: Dripper, edit sheet: Sheet, ticks: Int, shown: Vector = wide) {
   var rng = random.new(1)
-  for _ in 0..steps { dripper.step(edit sheet, shown, edit rng) }
+  for _ in 0..ticks { dripper.tick(edit sheet, shown, edit rng) }
 }
 
 test "the opening drops fall in view, in a wide window or a tall one" {

@@ -9,14 +9,14 @@ import ./speck { Speck, tally }
 import ./stain { Stain }
 import ./water { Reach, Water, most_reach, ray_count }
 
-// An edge that moves no more microns than this in a step is only creeping.
+// An edge that moves no more microns than this in a tick is only creeping.
 const creep = 5
 const longest_slide = 75
 
 pub type Shift = Int where -most_reach <= it <= most_reach
 
-// `shifts` says how far outward each part of the edge moved at the last step. `age` and
-// `snapping_for` count steps.
+// `shifts` says how far outward each part of the edge moved at the last tick. `age` and
+// `snapping_for` count ticks.
 pub type Drop {
   pub readonly water: Water,
   pub readonly specks: List<Speck>,
@@ -102,7 +102,7 @@ pub fn Drop.give_up(edit self) -> Speck? {
   @specks.pop()
 }
 
-// One step of drying: `loss` of the water evaporates, the edge moves, and so does each speck.
+// One tick of drying: `loss` of the water evaporates, the edge moves, and so does each speck.
 pub fn Drop.dry(edit self, edit stain: Stain, air: Breeze, loss: Size, moves: [Move]) {
   require moves.size == @specks.size
   claim keeps_count(old self, old stain, self, stain)
@@ -123,7 +123,7 @@ pub fn Drop.dry(edit self, edit stain: Stain, air: Breeze, loss: Size, moves: [M
   // A snap anywhere shakes the whole edge loose for a moment. Then it catches on the paper again,
   // and the next ring starts there.
   @snapping_for = if @shifts.any(shift => shift < -creep) {
-    one_step_more(@snapping_for)
+    one_tick_more(@snapping_for)
   } else {
     0
   }
@@ -132,11 +132,11 @@ pub fn Drop.dry(edit self, edit stain: Stain, air: Breeze, loss: Size, moves: [M
   reaches: List<Reach> =
     List.filled_by(ray_count, ray => edge.next_reach(@water, stain, air, ray, is_sliding))
   @shifts = List.filled_by(ray_count, ray => reaches[ray] - @water.edge[ray])
-  @age = one_step_more(@age)
+  @age = one_tick_more(@age)
   @become(edit stain, Water(@water.center, reaches, max(@water.volume - loss, 0)), moves)
 }
 
-fn one_step_more(steps: Size) -> Size { Size.of(steps + 1) else too_old() }
+fn one_tick_more(ticks: Size) -> Size { Size.of(ticks + 1) else too_old() }
 
 pub fn too_old() -> never { panic("a drop has been wet for 38 million years") }
 

@@ -20,7 +20,7 @@ type Presser = pointer(id: Int) | space_bar
 var presser: Presser? = none
 
 // Returns true if a press has just begun to blow.
-pub fn step_hand(now: F64) -> Bool { @hand.step(now) }
+pub fn tick_hand(now: F64) -> Bool { @hand.tick(now) }
 
 // Ends any press, and places no drop.
 pub fn stop_hand() {

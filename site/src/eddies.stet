@@ -18,7 +18,7 @@ pub fn Eddies.of(water: Water) -> Eddies {
   }
 }
 
-// How far round a fine speck is carried in one step, at this share of the way out to the edge.
+// How far round a fine speck is carried in one tick, at this share of the way out to the edge.
 pub fn Eddies.swirl(self, out: F64) -> F64 {
   out * max(1.0 - out * out * out, 0.0) * 3.5.copysign(@twist)
 }

@@ -65,7 +65,7 @@ fn grip_on(stain: Stain, water: Water, ray: Ray) -> Int {
   hardest
 }
 
-// Where the edge is along this ray after one more step.
+// Where the edge is along this ray after one more tick.
 pub fn next_reach(water: Water, stain: Stain, air: Breeze, ray: Ray, is_sliding: Bool) -> Reach {
   // An edge retreats only when its pull exceeds the grip of every deposit under it.
   claim if result < water.edge[ray] { overcomes(pull(water, air, ray), stain, water, ray) }
@@ -92,5 +92,5 @@ pub fn next_reach(water: Water, stain: Stain, air: Breeze, ray: Ray, is_sliding:
   if outward > 0 { min(reach + stride(outward), most_reach) } else { reach }
 }
 
-// How far a force moves the edge in one step.
+// How far a force moves the edge in one tick.
 fn stride(force: Int) -> Int { (force * 2 / 5).clamp(1, 90) }

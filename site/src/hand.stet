@@ -69,8 +69,8 @@ pub fn Hand.stop(edit self) {
 }
 
 // The air swells and dies away smoothly, and trails a little behind the hand. Returns true at the
-// one step of a press when it begins to blow. `now` is the time of the frame.
-pub fn Hand.step(edit self, now: F64) -> ignorable Bool {
+// one tick of a press when it begins to blow. `now` is the time of the frame.
+pub fn Hand.tick(edit self, now: F64) -> ignorable Bool {
   claim result == (old @press != :blowing and @press == :blowing)
   claim if old @press != :released and @still_since is some(start) {
     (if now - start.time <= 250.0 { not result })

@@ -74,7 +74,7 @@ test "a saved picture has all of a ring that the tray half hides, and saving cha
 
   // It's drawn at this size, and not enlarged, so a speck can end within two pixels.
   across = ray(png, 550.0, 1005.0, 0, 400)
-  expect List.filled_by(398, k => (across[k].g - across[k + 2].g).abs()).any(step => step > 90)
+  expect List.filled_by(398, k => (across[k].g - across[k + 2].g).abs()).any(jump => jump > 90)
 
   tab.set_gpu_drawing(true)
   wait(70ms)

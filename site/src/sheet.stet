@@ -129,7 +129,7 @@ proof fn counts_add_up(drops: [Drop]) {
   }
 }
 
-// Every floating speck costs time at each step, so no more are set afloat than this leaves room
+// Every floating speck costs time at each tick, so no more are set afloat than this leaves room
 // for.
 pub fn Sheet.room_afloat(self) -> Int {
   claim never panics
@@ -227,7 +227,7 @@ pub fn Sheet.drop_at(self, at: Point) -> Size? {
   found
 }
 
-// Dries one drop by one step.
+// Dries one drop by one tick.
 pub fn Sheet.dry(edit self, index: Size, air: Breeze, loss: Size, moves: [Move]) {
   require index < @drops.size, moves.size == @drops[index].specks.size
   spec before = old @drops[index].water

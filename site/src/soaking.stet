@@ -4,9 +4,9 @@ import ./sheet { Sheet, floating_on, has_same_jars }
 import ./speck { Speck }
 import ./water { Water }
 
-pub const soaking_steps = 120
+pub const soaking_ticks = 120
 
-// At each step the water tugs at one dried speck in this many, so a stain fades and doesn't vanish.
+// At each tick the water tugs at one dried speck in this many, so a stain fades and doesn't vanish.
 const tugged = 45
 
 // `is_held_back` says that a speck came loose, and there was no room afloat for it.
@@ -20,7 +20,7 @@ pub fn soak(edit sheet: Sheet, index: Size, edit rng: Rng) -> Soaked {
   claim if result.is_held_back { floating_on(sheet) >= 80_000 }
 
   var lifted = List<Speck>()
-  if sheet.drops[index].age >= soaking_steps { return Soaked { lifted } }
+  if sheet.drops[index].age >= soaking_ticks { return Soaked { lifted } }
 
   // Going backward, a lift never moves a speck that's still to be tried.
   (farthest, room) = (sheet.drops[index].water.farthest(), sheet.room_afloat())

@@ -102,7 +102,7 @@ pub fn Water.edge_beside(self, ray: Ray, pieces: Int) -> Point {
   Point.nearest(@edge_toward(bearing.floor_mod(F64(ray_count))))
 }
 
-// The direction of (x, y), counted in rays. Every speck needs this twice at each step, so it's a
+// The direction of (x, y), counted in rays. Every speck needs this twice at each tick, so it's a
 // polynomial, which is good to a fiftieth of a ray and far quicker than atan2.
 pub fn bearing_of(x: F64, y: F64) -> F64 {
   quarter = F64(ray_count / 4)

@@ -8,7 +8,7 @@ import ./speck { Speck }
 import ./water { Water, ray_count }
 
 fn World.run(edit self, seconds: Int) {
-  for _ in 0..seconds * steps_per_second { @step(calm) }
+  for _ in 0..seconds * ticks_per_second { @tick(calm) }
 }
 
 test "the scenes have each speck that settles, once" {
@@ -58,7 +58,7 @@ test "drops that spread into each other become one, with the specks of both" {
   expect world.drip(Recipe { pigments: [:rose], radius: 1500 }, Point { x: -1200, y: 0 })
   expect world.drip(Recipe { pigments: [:gold], radius: 1500 }, Point { x: 9000, y: 0 })
   expect world.drip(Recipe { pigments: [:azure], radius: 1500 }, Point { x: 1200, y: 0 })
-  world.step(calm)
+  world.tick(calm)
   expect world.sheet.drops.size == 3
 
   world.run(1)
@@ -72,7 +72,7 @@ test "warm air dries the drop under it long before its twin" {
     expect world.drip(Recipe { pigments: [:gold], radius: 2000 }, Point { x, y: 0 })
   }
 
-  for _ in 0..5 * steps_per_second { world.step(Breeze { at: vec2(5000.0, 0.0), strength: 1.0 }) }
+  for _ in 0..5 * ticks_per_second { world.tick(Breeze { at: vec2(5000.0, 0.0), strength: 1.0 }) }
   expect world.sheet.drops.map(drop => drop.water.center.x) == [-5000]
   world.run(5)
   expect world.sheet.drops.size == 1
@@ -129,9 +129,9 @@ test "a rinse that the painter has dripped into is never drawn back up" {
   var world = crowded_world_with_a_rinse()
   gold = world.sheet.in_jar(:gold)
   expect world.drip(Recipe { pigments: [:gold], radius: 2000 }, Point { x: 0, y: 0 })
-  for _ in 0..4 * steps_per_second {
+  for _ in 0..4 * ticks_per_second {
     world.leave_alone(narrow_view)
-    world.step(calm)
+    world.tick(calm)
   }
 
   expect world.sheet.in_jar(:gold) == gold - Pigment.gold.dose / 3
@@ -157,15 +157,15 @@ test "at the limit, clear water falls, and is too wet to lift only if there's a 
   flood(edit world.sheet, :azure, afloat)
 
   expect world.drip(Recipe { pigments: [], radius: 4000 }, Point { x, y: 0 })
-  for _ in 0..soaking.soaking_steps {
-    world.step(calm)
+  for _ in 0..soaking.soaking_ticks {
+    world.tick(calm)
     is_too_wet = is_too_wet or world.is_too_wet_to_lift()
   }
 
   left = world.sheet.stain.specks.size
   expect is_too_wet == (afloat > 0 and x == 0)
   expect if afloat > 0 { left == dried } else { left < dried / 4 }
-  world.step(calm)
+  world.tick(calm)
   expect not world.is_too_wet_to_lift()
 }
 
@@ -189,7 +189,7 @@ test "whatever the painter does, it all dries in the end" (acts: [Act; 6]) {
       calm
     }
 
-    for _ in 0..25 { world.step(air) }
+    for _ in 0..25 { world.tick(air) }
   }
 
   world.run(30)
@@ -219,13 +219,13 @@ unique type Sitting {
   lifted: Int = 0,
 }
 
-// Takes four steps to a frame, as a slow device does, and measures the joins as they come.
+// Takes four ticks to a frame, as a slow device does, and measures the joins as they come.
 fn Sitting.watch(edit self, frames: Int, air: Breeze = calm) {
   for _ in 0..frames {
     for _ in 0..4 {
       if @tends_rinse and not @world.sheet.drops.is_empty() { @world.leave_alone(narrow_view) }
       @measure_next_join()
-      @world.step(air)
+      @world.tick(air)
       expect @world.sheet.afloat() <= 80_000
     }
 
@@ -259,7 +259,7 @@ fn Sitting.shows_the_stain(self) -> Bool {
 }
 
 fn Sitting.expect_dry_within(edit self, seconds: Int) {
-  @watch(seconds * steps_per_second / 4)
+  @watch(seconds * ticks_per_second / 4)
   expect @world.sheet.drops.is_empty() and @shows_the_stain()
   expect @world.counts().all(count => count.in_jar + count.dried == count.pigment.supply)
 }
@@ -332,7 +332,7 @@ test "in a long sitting, no join loses ground, the picture keeps up, and it all 
         expect sitting.shows_the_stain()
 
         // The window is resized while some changes are still to be drawn.
-        sitting.world.step(calm)
+        sitting.world.tick(calm)
         sitting.draw(true)
       }
     }
@@ -365,11 +365,11 @@ test "even a stain of every speck is drawn afresh in order, and a little at a ti
   expect world.next_scene(true, 17).settled.size == 649_960
 
   expect world.drip(Recipe { pigments: [], radius: 2000 }, Point { x: 0, y: 0 })
-  for frame in 0..5 * steps_per_second {
-    world.step(calm)
+  for frame in 0..5 * ticks_per_second {
+    world.tick(calm)
     scene = world.next_scene(false, 17)
     expect scene.drafted.size < 15_000
-    if frame > soaking.soaking_steps + 2 * steps_per_second { expect scene.draft == :absent }
+    if frame > soaking.soaking_ticks + 2 * ticks_per_second { expect scene.draft == :absent }
     draft.extend(scene.drafted)
     if scene.draft == :finished { drafts.push(replace(edit draft, [])) }
   }
@@ -408,10 +408,10 @@ test "a refused drop is no step, and a drop that Undo brings back goes on drying
   var world = World(1)
   azure = Recipe { pigments: [:azure], radius: 6400 }
   expect world.drip(azure, Point { x: -16_000, y: 0 })
-  for _ in 0..15 { world.step(calm) }
+  for _ in 0..15 { world.tick(calm) }
   before = copy world.sheet
   expect world.drip(azure, Point { x: 0, y: 0 })
-  for _ in 0..15 { world.step(calm) }
+  for _ in 0..15 { world.tick(calm) }
   expect not world.drip(azure, Point { x: 16_000, y: 0 })
 
   expect world.undo() and world.sheet == before and world.sheet.in_jar(:azure) == 169_280
@@ -429,8 +429,8 @@ test "Undo and Redo stop a rinse, which then dries where it is" {
 
   // The drop is still there, and the dripper no longer takes anything from it.
   jars = world.counts().map(count => count.in_jar)
-  for _ in 0..soaking.soaking_steps + 5 {
-    world.step(calm)
+  for _ in 0..soaking.soaking_ticks + 5 {
+    world.tick(calm)
     expect not world.dripper.is_soaked_rinse(world.sheet.drops[0])
   }
 
@@ -486,7 +486,7 @@ test "in a long sitting, Undo and Redo agree with plain copies, and the picture 
         world.begin_blowing()
         if before.drops.size > 0 { plain.step_from(before) }
       }
-      7 => for _ in 0..200 { world.step(calm) }
+      7 => for _ in 0..200 { world.tick(calm) }
       8..=16 => {
         expect world.undo() == (plain.done() > 0)
         expect world.sheet == (plain.starts.get(plain.done() - 1) else before)
@@ -533,7 +533,7 @@ test "a world that's only watched has nothing to keep" {
   world.begin_blowing()
   for _ in 0..100 {
     world.leave_alone(vec2(32_000.0, 20_000.0))
-    world.step(calm)
+    world.tick(calm)
   }
 
   expect not world.drip(

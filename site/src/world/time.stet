@@ -1,10 +1,12 @@
 // Time passes: drops soak the stain, run together and dry, and Auto drip takes its turns.
 part of world
 
-pub const steps_per_second = 60
-const blooming_steps = 22
+// Time passes in ticks, which are all the same length. A step is something else, which Undo takes
+// back.
+pub const ticks_per_second = 60
+const blooming_ticks = 22
 
-export fn World.step(edit self, air: Breeze) {
+export fn World.tick(edit self, air: Breeze) {
   claim never panics except [drop.too_old, merging.too_much_water]
   claim terminates
 
@@ -18,7 +20,7 @@ export fn World.step(edit self, air: Breeze) {
   @join_and_dry(air)
 }
 
-// Whether, in the last step, the limit on floating specks kept a drop from lifting one.
+// Whether, in the last tick, the limit on floating specks kept a drop from lifting one.
 export fn World.is_too_wet_to_lift(self) -> Bool {
   claim never panics
   claim terminates
@@ -31,7 +33,7 @@ export fn World.leave_alone(edit self, shown: Vector) {
   claim never panics
   claim terminates
 
-  @dripper.step(edit @sheet, shown, edit @rng)
+  @dripper.tick(edit @sheet, shown, edit @rng)
   @kept_with = none
 }
 
@@ -72,7 +74,7 @@ fn touching_drops(sheet: Sheet) -> (Size, Size)? {
 // A drop that falls into another spreads through it first, so that its color blooms.
 fn are_ready_to_join(one: Drop, other: Drop) -> Bool {
   smaller_age = if one.water.radius < other.water.radius { one.age } else { other.age }
-  smaller_age >= blooming_steps and merging.are_touching(one.water, other.water)
+  smaller_age >= blooming_ticks and merging.are_touching(one.water, other.water)
 }
 
 fn dry_drops(edit sheet: Sheet, dripper: Dripper, air: Breeze, edit rng: Rng) {

@@ -256,7 +256,7 @@ It's all in site/src, and lengths are in microns. Start with world.stet, which t
 |-|-|
 | The rules | sheet, drop, edge, stain, water, speck, pigment, point |
 | What proposes changes to the sheet | currents, eddies, breeze, soaking, merging, pipette, dripper |
-| Sheets that come back | packing, patch, pile, history, painting |
+| Sheets that come back | packing, patch, stack, history, painting |
 | Drawing | scene, drafting, picture, paper, ink, lens, cursor, camera |
 | The page | app, easel, hand, tray, requests, keeping, saving |
 

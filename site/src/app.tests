@@ -187,12 +187,12 @@ test "a clear drop is seen to lift a rim, and the painting outlives a lost GPU" 
   move_away(tab)
   wait(400ms)
   expect totals(tab).contains(" 0 afloat")
-  patched = row(tab, 330, 390, 150)
-  expect rim < 130 and patched[27..34].sum(seen => seen.g) / 7 > rim + 50
+  lifted = row(tab, 330, 390, 150)
+  expect rim < 130 and lifted[27..34].sum(seen => seen.g) / 7 > rim + 50
 
   tab.lose_gpu(missing_for: 1s)
   wait(2.2s)
-  for k, redrawn in row(tab, 330, 390, 150) { expect (redrawn.g - patched[k].g).abs() <= 2 }
+  for k, redrawn in row(tab, 330, 390, 150) { expect (redrawn.g - lifted[k].g).abs() <= 2 }
 
   tab.click("Fresh sheet")
   wait(300ms)
@@ -442,7 +442,7 @@ test "every control is in view, and at least 8 pixels from any other in its row"
     tab.resize(width, 568)
 
     // A label takes in its slider or switch, and a slider takes in its knob.
-    boxes = tab.bounding_boxes(css(".tray label, .controls button, .keeping button"))
+    boxes = tab.bounding_boxes(css(".tray label, .controls button, .undo-and-save button"))
     expect boxes.size == 7 and not tab.overflows_horizontally(css(".controls"))
     for index, box in boxes {
       expect 0.0 <= box.x <= F64(width) - box.width and 0.0 <= box.y <= 568.0 - box.height

@@ -1,7 +1,7 @@
 // A GPU's sums round on a dark pile, so rubbing a speck out may leave a trace. After each lift, the
 // stain is therefore drawn afresh on a hidden draft, which then takes the picture's place. It's
 // drawn a little in each scene, so that no frame is slow.
-import ./scene { Dot, Gap, Scene, pack }
+import ./scene { Dot, Gap, Scene, to_dot }
 import ./speck { Speck }
 
 // In milliseconds. A speck that's lifted just after a draft is begun has to wait for the next one.
@@ -31,6 +31,6 @@ pub fn Drafter.advance(edit self, edit scene: Scene, stain: [Speck], gap: Gap) {
   }
 
   if @time_left == 0 and @is_smudged {
-    self = Drafter { to_draw: stain.map(pack), time_left: drafting_time, is_smudged: false }
+    self = Drafter { to_draw: stain.map(to_dot), time_left: drafting_time, is_smudged: false }
   }
 }

@@ -1,12 +1,12 @@
 // The sheets that Undo and Redo bring back.
-import ./pile { Pile, Version, sheets_in }
+import ./stack { Stack, Version, sheets_in }
 import ./sheet { Sheet, floating_on }
 
 const most_steps = 20
 
 // The sheet from just before each step is in `done` or in `undone`, and only ever moves between
 // them. `left` has the sheet as it was at each Undo that can be reversed.
-pub type History { done: Pile, undone: Pile, left: Pile }
+pub type History { done: Stack, undone: Stack, left: Stack }
   claim @undone.size() == @left.size() and @done.size() + @undone.size() <= 20
 
 // The sheet from just before each step that's remembered, undone or not, with the oldest first.
@@ -43,7 +43,7 @@ pub spec fn is_redo(to: Sheet, before: History, after: History) -> Bool {
 pub fn History.new() -> History {
   claim not result.has_steps()
 
-  History { done: Pile(), undone: Pile(), left: Pile() }
+  History { done: Stack(), undone: Stack(), left: Stack() }
 }
 
 pub fn History.can_undo(self) -> Bool {
@@ -66,7 +66,7 @@ pub fn History.record(edit self, sheet: Sheet) {
   proved require floating_on(sheet) <= 80_000
   claim is_step_from(sheet, old self, self)
 
-  (@undone, @left) = (Pile(), Pile())
+  (@undone, @left) = (Stack(), Stack())
   if @done.size() == most_steps { @done.forget_bottom() }
   @done.put(Version.of(sheet))
 }

@@ -3,7 +3,7 @@ import gpu
 import graphics { RenderPass }
 import shading { Quad, Rgb, Rgba, Vec2, black, exp, noise, round, rgb, smoothstep, sqrt, vec2 }
 import ./pigment { Pigment }
-import ./scene { Dot, Unpacked, unpack }
+import ./scene { Dot, DrawnSpeck, from_dot }
 
 // Each speck is drawn twice: as a sharp grain, and as a faint haze that tints what's around it.
 // The haze is so soft that it needs only one pixel for every few across.
@@ -34,9 +34,9 @@ pub fn draw_grains(edit pass: RenderPass, grains: gpu.Buffer<Dot>, pixel_size: F
   pass.draw_quads(
     grains,
     :sum,
-    dot => Quad.square(unpack(dot).at, radius_of(unpack(dot)) * 1.3 + pixel_size * 1.5),
+    dot => Quad.square(from_dot(dot).at, radius_of(from_dot(dot)) * 1.3 + pixel_size * 1.5),
     (pixel, dot) => {
-      speck = unpack(dot)
+      speck = from_dot(dot)
       offset = pixel.position_2d() - speck.at
       radius = max(radius_of(speck), pixel_size * 0.7)
       outline = radius * (0.75 + noise(offset / speck.size * 1.8 + speck.at) * 0.5)
@@ -54,9 +54,9 @@ pub fn draw_haze(edit pass: RenderPass, grains: gpu.Buffer<Dot>, reach: F32, str
   pass.draw_quads(
     grains,
     :sum,
-    dot => Quad.square(unpack(dot).at, reach),
+    dot => Quad.square(from_dot(dot).at, reach),
     (pixel, dot) => {
-      speck = unpack(dot)
+      speck = from_dot(dot)
       nearness = smoothstep(reach, 0, (pixel.position_2d() - speck.at).length())
 
       // Fine specks tint the water, while coarse ones are seen one by one.
@@ -75,8 +75,8 @@ pub fn transmitted(absorbed: Rgba) -> Rgb {
 }
 
 // The finest specks are drawn larger than life, or they couldn't be seen at all.
-fn radius_of(speck: Unpacked) -> F32 { 13 + speck.size * 0.28 }
+fn radius_of(speck: DrawnSpeck) -> F32 { 13 + speck.size * 0.28 }
 
-fn absorbed_by(speck: Unpacked, amount: F32) -> Rgba {
+fn absorbed_by(speck: DrawnSpeck, amount: F32) -> Rgba {
   ((absorbances[min(speck.pigment, 5)] * (amount * levels)).map(round) * level).with_alpha(0)
 }

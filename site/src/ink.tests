@@ -11,7 +11,7 @@ fn piled_up(each_adds: F32, count: Int) -> F32 {
 }
 
 fn one_speck(pigment: Pigment, amount: F32) -> Rgb {
-  speck = Unpacked { at: vec2(0, 0), size: F32(pigment.largest), pigment: u32(Int(pigment)) }
+  speck = DrawnSpeck { at: vec2(0, 0), size: F32(pigment.largest), pigment: u32(Int(pigment)) }
   absorbed_by(speck, amount).rgb()
 }
 

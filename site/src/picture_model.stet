@@ -1,41 +1,41 @@
 // What a picture shows, given the scenes that it was sent. The world's claims about its scenes are
 // in these terms. None of this runs, and it shares no code with picture.stet.
 import ./drafting { Drafter, drafting_time }
-import ./scene { Dot, Scene, pack }
+import ./scene { Dot, Scene, to_dot }
 import ./speck { Speck }
 
 // The stain as it's shown, and the hidden draft that's to replace it.
-pub spec data Layers { shown: Patches = Patches {}, draft: Patches = Patches {} }
+pub spec data Drawings { shown: Drawing = Drawing {}, draft: Drawing = Drawing {} }
 
-// The specks that a layer has been told to draw and to rub out, since it was bare paper.
+// The specks that one drawing has been told to draw and to rub out, since it was bare paper.
 // `smudged_for` counts the milliseconds since the first was rubbed out.
-pub spec data Patches { drawn: List<Dot> = [], rubbed_out: List<Dot> = [], smudged_for: Int = 0 }
+pub spec data Drawing { drawn: List<Dot> = [], rubbed_out: List<Dot> = [], smudged_for: Int = 0 }
 
 // What a picture does with a scene.
-pub spec fn after_scene(before: Layers, scene: Scene, gap: Int) -> Layers {
-  layers = if scene.starts_bare { Layers {} } else { before }
-  shown = patched(layers.shown, scene.settled, scene.lifted, gap)
-  draft = patched(layers.draft, scene.drafted, scene.lifted, gap)
+pub spec fn after_scene(before: Drawings, scene: Scene, gap: Int) -> Drawings {
+  start = if scene.starts_bare { Drawings {} } else { before }
+  shown = drawn_on(start.shown, scene.settled, scene.lifted, gap)
+  draft = drawn_on(start.draft, scene.drafted, scene.lifted, gap)
   match scene.draft {
-    :absent => Layers { shown, draft: layers.draft }
-    :under_way => Layers { shown, draft }
-    :finished => Layers { shown: draft }
+    :absent => Drawings { shown, draft: start.draft }
+    :under_way => Drawings { shown, draft }
+    :finished => Drawings { shown: draft }
   }
 }
 
-pub spec fn patched(patches: Patches, drawn: [Dot], rubbed_out: [Dot], gap: Int) -> Patches {
-  Patches {
-    drawn: patches.drawn + drawn,
-    rubbed_out: patches.rubbed_out + rubbed_out,
-    smudged_for: if patches.rubbed_out.is_empty() { 0 } else { patches.smudged_for + gap },
+pub spec fn drawn_on(drawing: Drawing, drawn: [Dot], rubbed_out: [Dot], gap: Int) -> Drawing {
+  Drawing {
+    drawn: drawing.drawn + drawn,
+    rubbed_out: drawing.rubbed_out + rubbed_out,
+    smudged_for: if drawing.rubbed_out.is_empty() { 0 } else { drawing.smudged_for + gap },
   }
 }
 
 // A smudged picture has a draft under way, which will match it and be finished in time.
-pub spec fn is_on_course(drafter: Drafter, sent: Layers) -> Bool {
+pub spec fn is_on_course(drafter: Drafter, sent: Drawings) -> Bool {
   (shown, draft) = (sent.shown, sent.draft)
   if drafter.time_left == 0 {
-    return shown.rubbed_out.is_empty() and draft == Patches {} and not drafter.is_smudged
+    return shown.rubbed_out.is_empty() and draft == Drawing {} and not drafter.is_smudged
   }
 
   drafter.is_smudged == not draft.rubbed_out.is_empty()
@@ -46,10 +46,10 @@ pub spec fn is_on_course(drafter: Drafter, sent: Layers) -> Bool {
     }
 }
 
-spec fn showing(patches: Patches, dot: Dot) -> Int {
-  patches.drawn.count_of(dot) - patches.rubbed_out.count_of(dot)
+spec fn showing(drawing: Drawing, dot: Dot) -> Int {
+  drawing.drawn.count_of(dot) - drawing.rubbed_out.count_of(dot)
 }
 
-pub spec fn adds_up_to(patches: Patches, specks: [Speck]) -> Bool {
-  every dot: Dot { showing(patches, dot) == specks.map(pack).count_of(dot) }
+pub spec fn adds_up_to(drawing: Drawing, specks: [Speck]) -> Bool {
+  every dot: Dot { showing(drawing, dot) == specks.map(to_dot).count_of(dot) }
 }

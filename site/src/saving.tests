@@ -117,7 +117,7 @@ test "the tray has grown by one row at most, and all of it is in the window" {
   tray = tab.bounding_box(css(".tray"))
   expect tray.x >= 0.0 and tray.x + tray.width <= F64(width)
   expect not tab.overflows_horizontally(css(".tray"))
-  buttons = tab.bounding_boxes(css(".keeping button"))
+  buttons = tab.bounding_boxes(css(".undo-and-save button"))
   expect buttons.size == 3 and buttons.all(box => box.y == buttons[0].y and box.height >= 24.0)
   expect tray.height <= height_before + buttons[0].height + 4.0
 }

@@ -34,9 +34,9 @@ pub data Rim { reach: F32, lean: F32, flash: F32 }
 pub Rim is vector
 
 pub fn Scene.add(edit self, drop: Drop) {
-  claim @afloat == old @afloat + drop.specks.map(pack)
+  claim @afloat == old @afloat + drop.specks.map(to_dot)
 
-  for speck in drop.specks { @afloat.push(pack(speck)) }
+  for speck in drop.specks { @afloat.push(to_dot(speck)) }
   @pools.push(Pool {
     center: drop.water.center.vector().to_f32(),
     radius: F32(drop.water.radius),
@@ -53,26 +53,27 @@ pub fn Scene.add(edit self, drop: Drop) {
 
 pub fn too_many_drops() -> never { panic("33 million drops are wet at once") }
 
-// A speck, packed into one word so that tens of thousands reach the GPU quickly.
+// A speck as one word, so that tens of thousands reach the GPU quickly.
 pub type Dot = u64
 
-pub data Unpacked { at: Vec2, size: F32, pigment: u32 }
+// A speck as a shader reads it from its dot.
+pub data DrawnSpeck { at: Vec2, size: F32, pigment: u32 }
 
-pub fn pack(speck: Speck) -> Dot {
+pub fn to_dot(speck: Speck) -> Dot {
   place = u64(speck.at.x + paper_reach) | (u64(speck.at.y + paper_reach) << 16)
   place | (u64(speck.size) << 32) | (u64(Int(speck.pigment)) << 48)
 }
 
-pub fn unpack(dot: Dot) -> Unpacked {
+pub fn from_dot(dot: Dot) -> DrawnSpeck {
   (place, kind) = (u32.wrap(dot), u32.wrap(dot >> 32))
-  Unpacked {
+  DrawnSpeck {
     at: vec2(F32(place & 0xffff), F32(place >> 16)) - F32(paper_reach),
     size: F32(kind & 0xffff),
     pigment: kind >> 16,
   }
 }
 
-test "a speck is unpacked as it was packed" (speck: Speck) {
+test "a speck is read back from its dot" (speck: Speck) {
   (at, size) = (speck.at.vector().to_f32(), F32(speck.size))
-  expect unpack(pack(speck)) == Unpacked { at, size, pigment: u32(Int(speck.pigment)) }
+  expect from_dot(to_dot(speck)) == DrawnSpeck { at, size, pigment: u32(Int(speck.pigment)) }
 }

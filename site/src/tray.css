@@ -72,8 +72,8 @@
 
 .foot { grid-column: 1 / -1; display: flex; align-items: center; justify-content: space-between; }
 
-.keeping { display: flex; gap: 8px; }
-.keeping button { padding-inline: 0.4rem; font: inherit; }
+.undo-and-save { display: flex; gap: 8px; }
+.undo-and-save button { padding-inline: 0.4rem; font: inherit; }
 
 .totals { margin: 0; text-align: center; font-size: 0.68rem; font-variant-numeric: tabular-nums; }
 
@@ -86,7 +86,7 @@
   .switches { gap: 22px; }
   .size input { width: 4.5rem; }
   .foot { flex-direction: column-reverse; align-items: stretch; gap: 0.2rem; }
-  .keeping { justify-content: space-around; font-size: 0.72rem; }
+  .undo-and-save { justify-content: space-around; font-size: 0.72rem; }
   .totals { font-size: 0.6rem; }
 }
 

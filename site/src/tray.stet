@@ -79,13 +79,13 @@ pub view Tray(can_save: Bool) {
     </div>
     <div class="foot">
       <Totals/>
-      <Keeping can_save={can_save}/>
+      <UndoAndSave can_save={can_save}/>
     </div>
   </section>
 }
 
-view Keeping(can_save: Bool) {
-  <div class="keeping">
+view UndoAndSave(can_save: Bool) {
+  <div class="undo-and-save">
     <button class="ghost small" disabled={not @can_undo} on.click={requests.add(:undo)}>
       <Icon name={icons.undo_2}/>"Undo"
     </button>

@@ -9,11 +9,11 @@ import ./drop { Drop }
 import ./history { History, is_redo, is_step_from, is_undo }
 import ./merging
 import ./painting { Painting }
-import ./picture_model { Layers, adds_up_to, after_scene, is_on_course, patched }
+import ./picture_model { Drawings, adds_up_to, after_scene, is_on_course, drawn_on }
 import ./pigment { Pigment }
 import ./pipette { Recipe, fits, has_been_pinched, has_fallen_whole, is_pinch, may_take_nothing }
 import ./point { Point, Vector }
-import ./scene { Gap, Scene, pack, too_many_drops }
+import ./scene { Gap, Scene, to_dot, too_many_drops }
 import ./sheet { Count, Sheet, floating_on, has_same_jars, holds_sheet, is_wet_at }
 import ./soaking
 
@@ -32,11 +32,11 @@ pub unique type World {
   was_lift_held_back: Bool = false,
   unseen: Scene = Scene {},
   drafter: Drafter = Drafter(),
-  sent: ProofOnly<Layers> = proof_only(Layers {}),
+  sent: ProofOnly<Drawings> = proof_only(Drawings {}),
 }
   // No change to the stain goes unreported, and none is reported twice.
   claim @unseen.starts_bare
-    or adds_up_to(patched(@sent.shown, @unseen.settled, @unseen.lifted, 0), @sheet.stain.specks)
+    or adds_up_to(drawn_on(@sent.shown, @unseen.settled, @unseen.lifted, 0), @sheet.stain.specks)
   claim @unseen.afloat.is_empty() and @unseen.draft == :absent
   // A GPU's sums round, so rubbing out may leave a trace. With one more gap, this is three seconds.
   claim @sent.shown.smudged_for <= 2500

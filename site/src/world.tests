@@ -18,7 +18,7 @@ test "the scenes have each speck that settles, once" {
   early = world.next_scene(false, 17).settled
   world.run(20)
   expect early.size > 0
-    and early + world.next_scene(false, 17).settled == world.sheet.stain.specks.map(pack)
+    and early + world.next_scene(false, 17).settled == world.sheet.stain.specks.map(to_dot)
 }
 
 test "a scene has each drop's own edge" {
@@ -199,21 +199,21 @@ test "whatever the painter does, it all dries in the end" (acts: [Act; 6]) {
 
 // This says how many times each speck has been drawn and not rubbed out. `smudged_at` is when the
 // first was rubbed out, in milliseconds.
-type Layer { counts: Map<Dot, Int> = Map(), smudged_at: Int? = none }
+type PlainPicture { counts: Map<Dot, Int> = Map(), smudged_at: Int? = none }
 
-fn Layer.patch(edit self, drawn: [Dot], rubbed_out: [Dot], now: Int) {
+fn PlainPicture.update(edit self, drawn: [Dot], rubbed_out: [Dot], now: Int) {
   for dot in drawn { @counts.get_or_insert(dot, 0) += 1 }
   for dot in rubbed_out { @counts.get_or_insert(dot, 0) -= 1 }
   if @smudged_at is none and not rubbed_out.is_empty() { @smudged_at = now }
 }
 
-// A world, with a picture that's patched from its scenes as the page's is. With `tends_rinse`, the
+// A world, with a picture that follows its scenes as the page's is. With `tends_rinse`, the
 // dripper has its turns until the sheet is dry.
 unique type Sitting {
   world: World,
   tends_rinse: Bool = false,
-  picture: Layer = Layer {},
-  draft: Layer = Layer {},
+  picture: PlainPicture = PlainPicture {},
+  draft: PlainPicture = PlainPicture {},
   now: Int = 0,
   joins: Int = 0,
   lifted: Int = 0,
@@ -245,16 +245,16 @@ fn Sitting.draw(edit self, is_fresh: Bool) {
   @now += 67
   expect @now - (@picture.smudged_at else @now) <= 3000
   scene = @world.next_scene(is_fresh, 67)
-  if is_fresh or scene.starts_bare { (@picture, @draft) = (Layer {}, Layer {}) }
-  @picture.patch(scene.settled, scene.lifted, @now)
-  if scene.draft != :absent { @draft.patch(scene.drafted, scene.lifted, @now) }
-  if scene.draft == :finished { @picture = replace(edit @draft, Layer {}) }
+  if is_fresh or scene.starts_bare { (@picture, @draft) = (PlainPicture {}, PlainPicture {}) }
+  @picture.update(scene.settled, scene.lifted, @now)
+  if scene.draft != :absent { @draft.update(scene.drafted, scene.lifted, @now) }
+  if scene.draft == :finished { @picture = replace(edit @draft, PlainPicture {}) }
   @lifted += scene.lifted.size
 }
 
 fn Sitting.shows_the_stain(self) -> Bool {
   var extra = copy @picture.counts
-  for speck in @world.sheet.stain.specks { extra.get_or_insert(pack(speck), 0) -= 1 }
+  for speck in @world.sheet.stain.specks { extra.get_or_insert(to_dot(speck), 0) -= 1 }
   extra.all((_, count) => count == 0)
 }
 
@@ -375,7 +375,7 @@ test "even a stain of every speck is drawn afresh in order, and a little at a ti
   }
 
   last = drafts.last() else panic("a lift begins a draft")
-  expect last.size > 649_000 and world.sheet.stain.specks.map(pack).starts_with(last)
+  expect last.size > 649_000 and world.sheet.stain.specks.map(to_dot).starts_with(last)
 }
 
 const rose_drop = Recipe { pigments: [:rose], radius: 2000 }

@@ -6,15 +6,15 @@ part of world
 export fn World.next_scene(edit self, is_fresh: Bool, gap: Gap) -> Scene {
   claim never panics except [too_many_drops]
   claim terminates
-  claim @sent == after_scene(if is_fresh { Layers {} } else { old @sent }, result, gap)
+  claim @sent == after_scene(if is_fresh { Drawings {} } else { old @sent }, result, gap)
   claim adds_up_to(@sent.shown, @sheet.stain.specks)
-  claim result.afloat == @sheet.drops.flat_map(drop => drop.specks.map(pack))
+  claim result.afloat == @sheet.drops.flat_map(drop => drop.specks.map(to_dot))
   claim identical(@sheet, old @sheet)
 
   if is_fresh or @unseen.starts_bare {
-    @sent = proof_only(Layers {})
+    @sent = proof_only(Drawings {})
     @drafter = Drafter()
-    @unseen = Scene { starts_bare: true, settled: @sheet.stain.specks.map(pack) }
+    @unseen = Scene { starts_bare: true, settled: @sheet.stain.specks.map(to_dot) }
   }
 
   var scene = replace(edit @unseen, Scene {})
@@ -28,10 +28,10 @@ export fn World.next_scene(edit self, is_fresh: Bool, gap: Gap) -> Scene {
 export fn World.whole_scene(self) -> Scene {
   claim never panics except [too_many_drops]
   claim terminates
-  claim result.settled == @sheet.stain.specks.map(pack) and result.lifted.is_empty()
-  claim result.afloat == @sheet.drops.flat_map(drop => drop.specks.map(pack))
+  claim result.settled == @sheet.stain.specks.map(to_dot) and result.lifted.is_empty()
+  claim result.afloat == @sheet.drops.flat_map(drop => drop.specks.map(to_dot))
 
-  var scene = Scene { settled: @sheet.stain.specks.map(pack) }
+  var scene = Scene { settled: @sheet.stain.specks.map(to_dot) }
   for drop in @sheet.drops { scene.add(drop) }
   scene
 }

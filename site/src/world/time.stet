@@ -41,7 +41,7 @@ fn World.soak(edit self, index: Size) {
   require index < @sheet.drops.size
 
   soaked = soaking.soak(edit @sheet, index, edit @rng)
-  @unseen.lifted.append(soaked.lifted.map(pack))
+  @unseen.lifted.append(soaked.lifted.map(to_dot))
   if soaked.is_held_back { @was_lift_held_back = true }
 }
 
@@ -52,7 +52,7 @@ fn World.join_and_dry(edit self, air: Breeze) {
   dry_drops(edit @sheet, @dripper, air, edit @rng)
   settled = @sheet.stain.specks[dried_before..]
   prove @sheet.stain.specks == old @sheet.stain.specks + settled
-  @unseen.settled.append(settled.map(pack))
+  @unseen.settled.append(settled.map(to_dot))
 }
 
 fn join_touching_drops(edit sheet: Sheet) {

@@ -75,7 +75,7 @@ the whole sheet, so the rules about how a sheet changes don't apply to those fou
    out of room below that limit (`World` and `soaking.soak`).
 8. **A drop falls whole, or changes nothing.** It's refused just when its specks would put more than
    80,000 afloat. Otherwise it has each pigment's full dose, or all that was left in that jar
-   (`World.drip`).
+   (`World.place_drop`).
 9. **A pinch only adds specks, or changes nothing.** It adds no water, and moves no edge and no
    speck that was already on the sheet. Its specks land within 1 mm of the tap, in one drop that's
    under the tap. No jar gives more than it would to a drop of size 1200. Each gives just that many

@@ -125,7 +125,7 @@ fn open(edit world: World, found: Found) {
     :unreadable => say_unreadable()
     :painted(recipe) => {
       tray.mix(recipe)
-      tray.stop_dripping()
+      tray.stop_auto_drip()
     }
   }
 
@@ -151,12 +151,12 @@ fn carry_out(edit world: World, request: Request) {
   match request {
     :drop(at) => {
       if @gpu_state != :ready { return }
-      if world.drip(tray.recipe, at) { tray.stop_dripping() } else { say_too_wet() }
+      if world.place_drop(tray.recipe, at) { tray.stop_auto_drip() } else { say_too_wet() }
     }
     :pinch(at) => {
       if @gpu_state != :ready { return }
       match world.pinch(tray.recipe, at) {
-        :taken => tray.stop_dripping()
+        :taken => tray.stop_auto_drip()
         :nothing => {}
         :no_drop => say_no_drop()
         :too_wet => say_too_wet()
@@ -166,7 +166,7 @@ fn carry_out(edit world: World, request: Request) {
       world.start_over(new_seed())
       say_too_wet.stop()
     }
-    :auto_drip => world.begin_dripping()
+    :auto_drip => world.begin_auto_drip()
     :undo => if world.undo() { stop_everything() }
     :redo => if world.redo() { stop_everything() }
     :save_picture => if @gpu_state == :ready { saving.save(world.whole_scene()) }
@@ -186,7 +186,7 @@ fn follow_up(edit world: World) {
 
 // Nothing that was under way may disturb a sheet that has come back.
 fn stop_everything() {
-  tray.stop_dripping()
+  tray.stop_auto_drip()
   easel.stop_hand()
   say_too_wet.stop()
 }
@@ -203,7 +203,7 @@ fn tick(edit world: World, now: F64) {
     follow_up(edit world)
   }
 
-  if tray.drips_by_itself { world.leave_alone(easel.paper_shown()) }
+  if tray.is_auto_drip_on { world.tick_auto_drip(easel.paper_shown()) }
   world.tick(easel.hand.air)
   if world.is_too_wet_to_lift() { say_too_wet() }
 }

@@ -1,7 +1,7 @@
 import test_tabs { BoundingBox, BrowserTab, TestColor, becomes_true, css, open_tab, role, wait }
 import ./viewing {
-  bands, bare_totals, circle, color, difference, drip, fresh_sheet, in_jars, is_paper, look_after,
-  move_away, notices, open_page, regularity, rose_totals, row, tap, tint, totals,
+  bands, bare_totals, circle, color, difference, place_drop, fresh_sheet, in_jars, is_paper,
+  look_after, move_away, notices, open_page, regularity, rose_totals, row, tap, tint, totals,
 }
 
 with test_tabs
@@ -136,7 +136,7 @@ test "the page opens on tinted drops, on cream paper" {
 test "the next drop is outlined, and a wet one has a reflection, a shadow and floating specks" {
   set_time_limit(480s)
   tab = fresh_sheet()
-  drip(tab, ["Rose", "Indigo"], 3000, 200, 150)
+  place_drop(tab, ["Rose", "Indigo"], 3000, 200, 150)
   tab.point_at(css("canvas"), 450.0, 150.0)
   look_after(tab, 1s)
   expect tint(tab, 175, 116).g > tint(tab, 225, 116).g + 20
@@ -150,9 +150,9 @@ test "the next drop is outlined, and a wet one has a reflection, a shadow and fl
 test "drops dry as rings, spokes and spots" {
   set_time_limit(480s)
   tab = fresh_sheet()
-  drip(tab, ["Azure"], 4000, 110, 160)
-  drip(tab, ["Vermilion"], 3000, 320, 160)
-  drip(tab, ["Rose", "Indigo"], 3000, 520, 160)
+  place_drop(tab, ["Azure"], 4000, 110, 160)
+  place_drop(tab, ["Vermilion"], 3000, 320, 160)
+  place_drop(tab, ["Rose", "Indigo"], 3000, 520, 160)
   move_away(tab)
   look_after(tab, 36s)
 
@@ -173,13 +173,13 @@ test "drops dry as rings, spokes and spots" {
 test "a clear drop is seen to lift a rim, and the painting outlives a lost GPU" {
   set_time_limit(480s)
   tab = fresh_sheet()
-  drip(tab, ["Rose"], 2000, 320, 150)
+  place_drop(tab, ["Rose"], 2000, 320, 150)
   move_away(tab)
   look_after(tab, 18s)
   rim = row(tab, 355, 367, 150).map(seen => seen.g).min() else 0
 
   // Every frame is drawn from here on, so the stain changes a few specks at a time.
-  drip(tab, [], 1200, 361, 150)
+  place_drop(tab, [], 1200, 361, 150)
   wait(2s)
   tab.pointer_down()
   wait(2.5s)
@@ -201,7 +201,7 @@ test "a clear drop is seen to lift a rim, and the painting outlives a lost GPU" 
 
 fn sheet_with_an_indigo_heap() -> BrowserTab {
   tab = fresh_sheet()
-  drip(tab, ["Indigo"], 1200, 320, 150)
+  place_drop(tab, ["Indigo"], 1200, 320, 150)
   for _ in 0..15 {
     wait(250ms)
     tap(tab, 320, 150)
@@ -229,7 +229,7 @@ test "a heap that has been washed three times looks as a fresh drawing of it doe
 
   // Every frame is drawn from here on.
   for _ in 0..3 {
-    drip(tab, [], 3200, 320, 150)
+    place_drop(tab, [], 3200, 320, 150)
     tab.pointer_down()
     wait(1s)
     expect becomes_true(15s, () => totals(tab).contains(" 0 afloat"))
@@ -269,7 +269,7 @@ test "the tray mixes the next drop, and counts its specks from jar to water to p
 test "a jar's figures keep up with its specks, while the pointer or the focus rests on it" {
   set_time_limit(480s)
   tab = fresh_sheet()
-  drip(tab, ["Gold"], 1500, 320, 150)
+  place_drop(tab, ["Gold"], 1500, 320, 150)
   wait(70ms)
   if each(true, false) { tab.hover("Gold") } else { tab.press_in("Rose", "tab") }
   wait(1s)
@@ -301,7 +301,7 @@ test "switching the dripper off stops a rinse from taking the painter's specks" 
 
   // These use over a quarter of three jars, and each of the dripper's mixtures needs one of those.
   for k in 0..12 {
-    drip(tab, ["Viridian", "Vermilion", "Indigo"], 3200, 80 + k % 4 * 160, 1 + k / 4 * 135)
+    place_drop(tab, ["Viridian", "Vermilion", "Indigo"], 3200, 80 + k % 4 * 160, 1 + k / 4 * 135)
   }
 
   wait(45s)
@@ -320,7 +320,7 @@ const too_wet = "The sheet is too wet. Let it dry, or blow on it."
 test "a drop that the sheet has no room for doesn't fall, and the page says why" {
   set_time_limit(480s)
   tab = fresh_sheet()
-  drip(tab, ["Azure"], 6400, 130, 150)
+  place_drop(tab, ["Azure"], 6400, 130, 150)
   tap(tab, 510, 150)
   wait(140ms)
   expect in_jars(tab) == "593,560" and not tab.is_visible(too_wet)
@@ -330,7 +330,7 @@ test "a drop that the sheet has no room for doesn't fall, and the page says why"
   expect in_jars(tab) == "593,560"
   expect tab.is_visible(too_wet)
 
-  drip(tab, ["Gold"], 2000, 320, 60)
+  place_drop(tab, ["Gold"], 2000, 320, 60)
   wait(4s)
   expect not tab.is_visible(too_wet)
   for (jar, left) in [("Azure", "138,560"), ("Gold", "137,867")] {
@@ -343,7 +343,7 @@ test "a drop that the sheet has no room for doesn't fall, and the page says why"
 // The drop has 47,923 specks, so there's no room for its like until a third of them have dried.
 fn sheet_with_a_rich_drop() -> BrowserTab {
   tab = fresh_sheet()
-  drip(tab, ["Azure", "Rose", "Gold"], 6400, 130, 150)
+  place_drop(tab, ["Azure", "Rose", "Gold"], 6400, 130, 150)
   tab
 }
 
@@ -371,7 +371,7 @@ test "a refused tap doesn't switch the dripper off" {
   tab = open_page()
   wait(2s)
   left = in_jars(tab)
-  drip(tab, ["Azure", "Rose", "Gold"], 6400, 550, 80)
+  place_drop(tab, ["Azure", "Rose", "Gold"], 6400, 550, 80)
   wait(300ms)
   expect tab.is_visible(too_wet) and tab.is_checked("Auto drip") and in_jars(tab) == left
 }
@@ -398,18 +398,18 @@ test "the page says so when the limit keeps a clear drop from lifting a stain, a
   set_time_limit(480s)
   is_flooded = each(true, false)
   tab = fresh_sheet()
-  drip(tab, ["Rose"], 2000, 540, 150)
+  place_drop(tab, ["Rose"], 2000, 540, 150)
   wait(18s)
   if is_flooded {
-    drip(tab, ["Azure", "Rose", "Gold"], 6400, 130, 150)
-    drip(tab, ["Azure"], 6400, 130, 150)
-    drip(tab, ["Azure"], 1300, 130, 150)
+    place_drop(tab, ["Azure", "Rose", "Gold"], 6400, 130, 150)
+    place_drop(tab, ["Azure"], 6400, 130, 150)
+    place_drop(tab, ["Azure"], 1300, 130, 150)
     wait(70ms)
     expect in_jars(tab) == "572,424"
   }
 
   expect not tab.is_visible(too_wet)
-  drip(tab, [], 4000, 540, 150)
+  place_drop(tab, [], 4000, 540, 150)
   wait(1s)
   expect tab.is_visible(too_wet) == is_flooded
 }
@@ -468,7 +468,7 @@ test "a browser without WebGPU is told so" { expect open_tab("/").is_visible(nee
 test "while its GPU is away, the page asks to be kept open, and then shows the same stain" {
   set_time_limit(480s)
   tab = fresh_sheet()
-  drip(tab, ["Rose"], 2000, 320, 150)
+  place_drop(tab, ["Rose"], 2000, 320, 150)
   move_away(tab)
   look_after(tab, 18s)
   before = row(tab, 270, 370, 150)
@@ -525,9 +525,9 @@ test "the words about a pinch stand above those about a wet sheet, and outlast F
 test "a refused drop leaves Redo as it was, and Redo clears the words about a wet sheet" {
   set_time_limit(480s)
   tab = sheet_with_a_rich_drop()
-  drip(tab, ["Indigo"], 1200, 560, 60)
+  place_drop(tab, ["Indigo"], 1200, 560, 60)
   tab.click("Undo")
-  drip(tab, ["Azure", "Rose", "Gold"], 6400, 320, 150)
+  place_drop(tab, ["Azure", "Rose", "Gold"], 6400, 320, 150)
   expect notices(tab) == [too_wet] and in_jars(tab) == "607,077" and tab.is_enabled("Redo")
   tab.click("Redo")
   expect in_jars(tab) == "606,933" and notices(tab).is_empty()
@@ -536,7 +536,7 @@ test "a refused drop leaves Redo as it was, and Redo clears the words about a we
 test "a jar says that it's empty, until Undo gives it some back" {
   set_time_limit(480s)
   tab = fresh_sheet()
-  for _ in 0..7 { drip(tab, ["Indigo"], 6400, 320, 150) }
+  for _ in 0..7 { place_drop(tab, ["Indigo"], 6400, 320, 150) }
   expect in_jars(tab) == "630,000" and tab.texts(css(".jar-indigo")) == ["Indigo empty"]
   tab.click("Undo")
   expect in_jars(tab) == "630,424" and tab.texts(css(".jar-indigo")) == ["Indigo spots"]
@@ -545,7 +545,7 @@ test "a jar says that it's empty, until Undo gives it some back" {
 test "while the GPU is away nothing dries and a tap is no step, and then drying goes on" {
   set_time_limit(480s)
   tab = fresh_sheet()
-  drip(tab, ["Rose"], 2000, 320, 150)
+  place_drop(tab, ["Rose"], 2000, 320, 150)
   wait(1s)
   tab.lose_gpu(missing_for: 30s)
   wait(1s)
@@ -564,7 +564,7 @@ test "a drop that overhangs the paper still has its whole dose" {
   set_time_limit(480s)
   tab = fresh_sheet()
   tab.resize(1280, 160)
-  drip(tab, ["Gold"], 2000, 1278, 80)
+  place_drop(tab, ["Gold"], 2000, 1278, 80)
   wait(20s)
   expect totals(tab) == "652,867 in jars + 0 afloat + 2,133 dried = 655,000 specks"
 }

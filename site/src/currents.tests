@@ -8,7 +8,7 @@ const radius = 2000
 // The stain of one drop in the middle of the paper, after this many ticks or once it has dried.
 fn stain_of(pigments: List<Pigment>, ticks: Int) -> Sheet {
   var sheet = Sheet(), rng = random.new(1)
-  expect Recipe { pigments, radius }.drip(edit sheet, Point { x: 0, y: 0 }, edit rng)
+  expect Recipe { pigments, radius }.let_fall(edit sheet, Point { x: 0, y: 0 }, edit rng)
   for _ in 0..ticks { tick(edit sheet, edit rng) }
   sheet
 }
@@ -44,7 +44,11 @@ test "the finest specks reach farthest out" {
 
 test "the edge sticks and snaps, so a drop leaves separate rings" {
   var sheet = Sheet(), rng = random.new(1), pauses = 0, still_for = 0
-  expect Recipe { pigments: [:rose], radius: 3000 }.drip(edit sheet, Point { x: 0, y: 0 }, edit rng)
+  expect Recipe { pigments: [:rose], radius: 3000 }.let_fall(
+    edit sheet,
+    Point { x: 0, y: 0 },
+    edit rng,
+  )
   while not sheet.drops.is_empty() {
     still_for = if sheet.drops[0].shifts.all(shift => shift == 0) { still_for + 1 } else { 0 }
     if still_for == 60 { pauses += 1 }

@@ -1,4 +1,4 @@
-// Lets drops fall by themselves while the painter is only watching.
+// Auto drip: lets drops fall by themselves while the painter is only watching.
 import random { Rng }
 import vectors { vec2 }
 import ./drop { Drop }
@@ -78,10 +78,10 @@ pub fn Dripper.tick(edit self, edit sheet: Sheet, shown: Vector, edit rng: Rng) 
 
   if opening.get(@opened) is some(next) {
     at = if shown.x >= shown.y { next.at } else { next.at.perpendicular() }
-    if next.recipe.drip(edit sheet, Point.nearest(at), edit rng) { @opened += 1 }
+    if next.recipe.let_fall(edit sheet, Point.nearest(at), edit rng) { @opened += 1 }
   } else if sheet.afloat() < busy and plan(sheet, shown, edit rng) is some(next) {
     // A sheet that isn't busy has room for any drop.
-    _ = next.recipe.drip(edit sheet, Point.nearest(next.at), edit rng)
+    _ = next.recipe.let_fall(edit sheet, Point.nearest(next.at), edit rng)
     if next.recipe.pigments.is_empty() { @rinses.push(Point.nearest(next.at)) }
     @rinses.retain(center => sheet.drops.any(drop => drop.water.center == center))
   }

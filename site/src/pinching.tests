@@ -1,9 +1,9 @@
 // Pinches, on the page. world.tests looks at where their specks land.
 import test_tabs { BrowserTab, css, wait }
 import ./viewing {
-  bands, bare_totals, choose, circle, drip, fresh_sheet, in_jars, is_paper, jar_has, kept_painting,
-  look_after, move_away, notices, open_page, rose_totals, sheet_with_a_rose_stain, tap, tint,
-  totals,
+  bands, bare_totals, choose, circle, place_drop, fresh_sheet, in_jars, is_paper, jar_has,
+  kept_painting, look_after, move_away, notices, open_page, rose_totals, sheet_with_a_rose_stain,
+  tap, tint, totals,
 }
 
 with test_tabs
@@ -12,7 +12,7 @@ const needs_drop = "A pinch needs a wet drop."
 
 fn sheet_with_a_wet_drop(pigments: List<Text>, radius: Int) -> BrowserTab {
   tab = fresh_sheet()
-  drip(tab, pigments, radius, 320, 150)
+  place_drop(tab, pigments, radius, 320, 150)
   wait(2s)
   tab
 }
@@ -102,7 +102,7 @@ test "a tap on dry paper is no step, and for three seconds the page says what a 
 test "pinches empty a jar, and the one that then takes nothing is no step" {
   set_time_limit(480s)
   tab = fresh_sheet()
-  for _ in 0..6 { drip(tab, ["Indigo"], 6400, 320, 150) }
+  for _ in 0..6 { place_drop(tab, ["Indigo"], 6400, 320, 150) }
   wait(2s)
   expect jar_has(tab, "Indigo", "424")
   tab.click("Pinch")
@@ -119,7 +119,7 @@ test "a pinch at the paper's border takes fewer specks, and lines none up on it"
   set_time_limit(480s)
   tab = fresh_sheet()
   tab.resize(1280, 160)
-  drip(tab, [], 3200, 1260, 80)
+  place_drop(tab, [], 3200, 1260, 80)
   wait(2s)
   switch_to_pinch(tab, ["Gold"])
   tap(tab, 1270, 80)
@@ -203,8 +203,8 @@ test "while Pinch is on, the outline and the words are a pinch's, even on a fres
 test "a pinch takes nothing if the sheet is too wet, or while the GPU is away" {
   set_time_limit(480s)
   tab = fresh_sheet()
-  drip(tab, ["Azure", "Rose", "Gold"], 6400, 130, 150)
-  drip(tab, ["Azure"], 6400, 510, 150)
+  place_drop(tab, ["Azure", "Rose", "Gold"], 6400, 130, 150)
+  place_drop(tab, ["Azure"], 6400, 510, 150)
   tab.click("Pinch")
   for _ in 0..2 { tap(tab, 130, 150) }
   expect in_jars(tab) == "575,277"

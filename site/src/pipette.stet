@@ -19,7 +19,7 @@ const middling_radius = 4000
 pub const pinch_reach = 1000
 
 // Returns false, and changes nothing, if the sheet is too wet for the drop.
-pub fn Recipe.drip(self, edit sheet: Sheet, at: Point, edit rng: Rng) -> Bool {
+pub fn Recipe.let_fall(self, edit sheet: Sheet, at: Point, edit rng: Rng) -> Bool {
   claim result == fits(self, old sheet)
   claim if result { has_fallen_whole(self, old sheet, sheet) } else { identical(sheet, old sheet) }
   claim floating_on(sheet) <= floating_on(old sheet) + (old sheet).room_afloat()

@@ -23,7 +23,7 @@ test "a drop falls whole if what the jars can give it fits, and otherwise change
   drain(edit sheet, :indigo, indigo_left)
   flood(edit sheet, :rose, 80_000 - whole.sum() - spare)
   before = copy sheet
-  has_fallen = recipe.drip(edit sheet, at, edit rng)
+  has_fallen = recipe.let_fall(edit sheet, at, edit rng)
   expect has_fallen == (spare >= 0 or whole.sum() == 0)
   if has_fallen {
     given = Pigment.all.map(pigment => sheet.drops[1].specks.count(it => it.pigment == pigment))
@@ -40,7 +40,7 @@ test "a drop that makes exactly 80,000 falls, and one that would make more doesn
   var sheet = Sheet(), rng = random.new(1)
   flood(edit sheet, :rose, afloat)
   before = copy sheet
-  expect Recipe { pigments: [:azure], radius: 1200 }.drip(edit sheet, middle, edit rng) == falls
+  expect Recipe { pigments: [:azure], radius: 1200 }.let_fall(edit sheet, middle, edit rng) == falls
   if falls {
     expect sheet.drops[1].specks.size == 1080 and sheet.afloat() == 80_000
   } else {
@@ -52,6 +52,6 @@ test "a low jar counts only for what it can give" {
   var sheet = Sheet(), rng = random.new(1)
   drain(edit sheet, :azure, 500)
   flood(edit sheet, :rose, 79_500)
-  expect Recipe { pigments: [:azure], radius: 6400 }.drip(edit sheet, middle, edit rng)
+  expect Recipe { pigments: [:azure], radius: 6400 }.let_fall(edit sheet, middle, edit rng)
   expect sheet.drops[1].specks.size == 500 and sheet.in_jar(:azure) == 0
 }

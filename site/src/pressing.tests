@@ -1,7 +1,7 @@
 // Telling a tap from a hold on the page, however slow its frames are.
 import random
 import test_tabs { BrowserTab, css, wait }
-import ./viewing { bare_totals, choose, drip, fresh_sheet, in_jars, totals }
+import ./viewing { bare_totals, choose, place_drop, fresh_sheet, in_jars, totals }
 
 with test_tabs
 
@@ -41,7 +41,7 @@ test "at any frame rate, a hold on a drop adds no paint, and a short press is a 
   tab = fresh_sheet()
   for rate in [10, 5, 3, 2, 60] {
     tab.set_frame_rate(15)
-    drip(tab, ["Rose"], 3200, 320, 150)
+    place_drop(tab, ["Rose"], 3200, 320, 150)
     wait(2s)
     choose(tab, ["Gold"])
     tab.set_frame_rate(rate)
@@ -64,7 +64,7 @@ test "at any frame rate, a hold on a drop adds no paint, and a short press is a 
 test "at two frames a second, a hold of a second blows, and is one step" {
   set_time_limit(480s)
   tab = fresh_sheet()
-  drip(tab, ["Rose"], 3200, 320, 150)
+  place_drop(tab, ["Rose"], 3200, 320, 150)
   tab.set_frame_rate(2)
   press_for(tab, 1s)
   expect in_jars(tab) == "648,174"
@@ -78,7 +78,7 @@ test "a still press is a tap up to 0.25 seconds and a hold from 0.35, whatever p
   set_time_limit(900s)
   presser = each(Presser.mouse, :finger, :space_bar)
   tab = fresh_sheet()
-  drip(tab, ["Indigo"], 6400, 320, 150)
+  place_drop(tab, ["Indigo"], 6400, 320, 150)
   tab.type("Drop size", "1200")
   var rng = random.new(Int(presser))
   for rate in [1, rng.between(2, 14), rng.between(15, 144)] {

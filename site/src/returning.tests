@@ -3,8 +3,8 @@ import random
 import test_tabs { BrowserTab, becomes_true, css, wait }
 import ./packing { Packed }
 import ./viewing {
-  bare_totals, choose, drip, fresh_sheet, in_jars, kept_file, kept_painting, look_after, move_away,
-  notices, open_page, reload, rose_totals, row, sheet_with_a_rose_stain, tap, totals,
+  bare_totals, choose, place_drop, fresh_sheet, in_jars, kept_file, kept_painting, look_after,
+  move_away, notices, open_page, reload, rose_totals, row, sheet_with_a_rose_stain, tap, totals,
 }
 
 with test_tabs
@@ -24,7 +24,7 @@ test "a reload brings back the stain, the wet drop and the mix, and the drop goe
   look_after(tab, 70ms)
   rose = row(tab, 270, 370, 150)
   tab.set_gpu_drawing(false)
-  drip(tab, ["Azure"], 6400, 90, 150)
+  place_drop(tab, ["Azure"], 6400, 90, 150)
   wait(6s)
   reload(tab)
   expect in_jars(tab) == "621,614" and not totals(tab).contains(" 0 afloat")
@@ -54,7 +54,7 @@ test "a page that's only watched keeps nothing, and opens afresh" {
 test "what's kept is never five seconds old, and has the latest mix" {
   set_time_limit(480s)
   tab = fresh_sheet()
-  drip(tab, ["Indigo"], 3000, 320, 150)
+  place_drop(tab, ["Indigo"], 3000, 320, 150)
   for second in 1..=12 {
     wait(1s)
     if second >= 5 {
@@ -87,7 +87,7 @@ test "a reload half a second after an Undo or a drop has what that left" {
   reload(tab)
   expect totals(tab) == rose_totals
 
-  drip(tab, ["Gold"], 2000, 120, 150)
+  place_drop(tab, ["Gold"], 2000, 120, 150)
   wait(500ms)
   expect kept_painting(tab).sheet.jars.sum() == 650_201
   reload(tab)
@@ -158,7 +158,7 @@ test "a new mix is kept at once, if nothing else has been for two seconds" {
 test "a step is kept as the tab is hidden, and while the GPU is away" {
   set_time_limit(480s)
   tab = fresh_sheet()
-  drip(tab, ["Indigo"], 1200, 320, 150)
+  place_drop(tab, ["Indigo"], 1200, 320, 150)
   tab.hide()
   wait(100ms)
   expect kept_painting(tab).sheet.drops.size == 1
@@ -177,7 +177,7 @@ test "when the storage is full, the page says so until it has room, and the last
   wait(6s)
   tab.set_storage_full(true)
   expect notices(tab).is_empty()
-  drip(tab, ["Gold"], 2000, 120, 150)
+  place_drop(tab, ["Gold"], 2000, 120, 150)
   expect in_jars(tab) == "650,201" and becomes_true(5s, () => notices(tab) == [cant_keep])
 
   // It goes on trying, though the sheet has stopped changing.
@@ -214,8 +214,8 @@ test "a file that's cut short or has a speck too many isn't used, and the page s
 test "of two tabs, one that's watched overwrites nothing, and one that's painted in is kept whole" {
   set_time_limit(480s)
   (watched, one, other) = (open_page(), fresh_sheet(), fresh_sheet())
-  drip(one, ["Indigo"], 1200, 320, 150)
-  drip(other, ["Viridian"], 1200, 320, 150)
+  place_drop(one, ["Indigo"], 1200, 320, 150)
+  place_drop(other, ["Viridian"], 1200, 320, 150)
   wait(2s)
   for _ in 0..8 {
     wait(500ms)
@@ -243,7 +243,7 @@ test "what Auto drip paints once it's been switched on is kept, and comes back w
 test "a drop of clear water comes back, with its mix and size" {
   set_time_limit(480s)
   tab = fresh_sheet()
-  drip(tab, [], 6400, 320, 150)
+  place_drop(tab, [], 6400, 320, 150)
   wait(2s)
   reload(tab)
   expect in_jars(tab) == "655,000" and not tab.is_checked("Auto drip")

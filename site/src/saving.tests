@@ -1,7 +1,8 @@
 import test_tabs { BrowserTab, TestColor, becomes_true, css, open_tab, wait }
 import ./decoding { Png }
 import ./viewing {
-  bands, bare_totals, drip, fresh_sheet, is_paper, look_after, move_away, rose_totals, row, totals,
+  bands, bare_totals, place_drop, fresh_sheet, is_paper, look_after, move_away, rose_totals, row,
+  totals,
 }
 
 with test_tabs
@@ -48,7 +49,7 @@ fn is_bare_around(png: Png, x: F64, y: F64, radius: F64) -> Bool {
 test "a saved picture has all of a ring that the tray half hides, and saving changes nothing" {
   set_time_limit(900s)
   tab = fresh_sheet()
-  drip(tab, ["Rose"], 2000, 200, 268)
+  place_drop(tab, ["Rose"], 2000, 200, 268)
   expect tab.bounding_box(css(".tray")).y < 275.0
   move_away(tab)
   look_after(tab, 18s)
@@ -88,7 +89,7 @@ test "a tall window's picture is tall, and has a wet drop but no warm air" {
   set_time_limit(900s)
   tab = fresh_sheet()
   tab.resize(400, 640)
-  drip(tab, ["Rose"], 2000, 100, 40)
+  place_drop(tab, ["Rose"], 2000, 100, 40)
   wait(1s)
   tab.point_at(css("canvas"), 280.0, 350.0)
   tab.pointer_down()

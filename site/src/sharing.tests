@@ -2,7 +2,8 @@
 import random
 import test_tabs { BrowserTab, css, wait }
 import ./viewing {
-  drip, fresh_sheet, in_jars, kept_file, kept_painting, notices, open_page, reload, tap, totals,
+  place_drop, fresh_sheet, in_jars, kept_file, kept_painting, notices, open_page, reload, tap,
+  totals,
 }
 
 with test_tabs
@@ -12,7 +13,7 @@ const newer_totals = "649,801 in jars + 0 afloat + 5,199 dried = 655,000 specks"
 // Both tabs end up hidden. The old one's drop is still wet, and the newer one has added two.
 fn old_and_newer_tabs(is_old_dripping: Bool = false) -> (BrowserTab, BrowserTab) {
   old_tab = fresh_sheet()
-  drip(old_tab, ["Indigo"], 2000, 320, 150)
+  place_drop(old_tab, ["Indigo"], 2000, 320, 150)
   wait(3s)
   if is_old_dripping { old_tab.click("Auto drip") }
   old_tab.hide()
@@ -21,8 +22,8 @@ fn old_and_newer_tabs(is_old_dripping: Bool = false) -> (BrowserTab, BrowserTab)
   newer = open_page()
   wait(300ms)
   expect in_jars(newer) == "654,600"
-  drip(newer, ["Rose"], 2000, 120, 150)
-  drip(newer, ["Gold"], 2000, 520, 150)
+  place_drop(newer, ["Rose"], 2000, 120, 150)
+  place_drop(newer, ["Gold"], 2000, 520, 150)
   wait(21s)
   expect totals(newer) == newer_totals
   newer.hide()
@@ -52,7 +53,7 @@ test "a step in the old tab makes its painting the kept one, even once it's clos
   set_time_limit(900s)
   (old_tab, newer) = old_and_newer_tabs()
   old_tab.show()
-  drip(old_tab, ["Indigo"], 1200, 120, 150)
+  place_drop(old_tab, ["Indigo"], 1200, 120, 150)
   wait(1s)
   old_tab.close()
 
@@ -73,7 +74,7 @@ test "an old tab's Auto drip leaves the newer painting" {
   expect kept_file(newer) == file
 }
 
-type Deed = drop | dry_pinch | fresh_sheet | switch_dripping | undo | redo | mix | hide | reload
+type Deed = drop | dry_pinch | fresh_sheet | switch_auto_drip | undo | redo | mix | hide | reload
 
 // Returns true if it was a step, an Undo or a Redo.
 fn perform(tab: BrowserTab, deed: Deed) -> Bool {
@@ -92,7 +93,7 @@ fn perform(tab: BrowserTab, deed: Deed) -> Bool {
       tab.click("Fresh sheet")
       true
     }
-    :switch_dripping => {
+    :switch_auto_drip => {
       tab.click("Auto drip")
       tab.is_checked("Auto drip")
     }
@@ -159,10 +160,10 @@ test "a step that a full storage held up is kept later, unless another tab has h
   set_time_limit(900s)
   is_overtaken = each(false, true)
   (one, other) = (fresh_sheet(), fresh_sheet())
-  drip(other, ["Rose"], 2000, 320, 150)
+  place_drop(other, ["Rose"], 2000, 320, 150)
   wait(3s)
   one.set_storage_full(true)
-  drip(one, ["Indigo"], 1200, 320, 150)
+  place_drop(one, ["Indigo"], 1200, 320, 150)
   wait(3s)
   expect notices(one) == ["This browser can't keep your painting. Save a picture of it."]
 
@@ -180,7 +181,7 @@ test "a step takes over from one that was dated by a clock that has since been s
   set_time_limit(480s)
   tab = fresh_sheet()
   tab.store(:device, "latest-act", each("9999999999999", "nonsense", "9223372036854775807"))
-  drip(tab, ["Indigo"], 1200, 320, 150)
+  place_drop(tab, ["Indigo"], 1200, 320, 150)
   wait(3s)
   expect kept_painting(tab).sheet.drops.size == 1 and notices(tab).is_empty()
 }

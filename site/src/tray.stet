@@ -14,7 +14,7 @@ pub live recipe = Recipe { pigments: @chosen, radius: @radius }
 var counts: List<Count> =
   Pigment.all.map(pigment => Count { pigment, in_jar: pigment.supply, afloat: 0, dried: 0 })
 
-pub var drips_by_itself = true
+pub var is_auto_drip_on = true
 
 pub var is_pinching = false
 pub live tap_effect = if @is_pinching { "add a pinch" } else { "place a drop" }
@@ -29,10 +29,10 @@ pub fn mix(kept: Recipe) { (@chosen, @radius) = (kept.pigments, kept.radius) }
 pub fn offer(undo: Bool, redo: Bool) { (@can_undo, @can_redo) = (undo, redo) }
 
 // The painter's first drop or pinch calls this, so that their work is never rinsed away unasked.
-pub fn stop_dripping() { @drips_by_itself = false }
+pub fn stop_auto_drip() { @is_auto_drip_on = false }
 
-fn switch_dripping(is_on: Bool) {
-  @drips_by_itself = is_on
+fn switch_auto_drip(is_on: Bool) {
+  @is_auto_drip_on = is_on
   if is_on { requests.add(:auto_drip) }
 }
 
@@ -66,8 +66,8 @@ pub view Tray(can_save: Bool) {
           <input
             type="checkbox"
             role="switch"
-            checked={@drips_by_itself}
-            on.change={switch_dripping(checked)}
+            checked={@is_auto_drip_on}
+            on.change={switch_auto_drip(checked)}
           />
           "Auto drip"
         </label>

@@ -1,8 +1,8 @@
 // Undo and Redo, on the page. world.tests compares the sheets speck for speck.
 import test_tabs { BrowserTab, TestColor, css, wait }
 import ./viewing {
-  bare_totals, drip, fresh_sheet, in_jars, is_paper, jar_has, look_after, move_away, open_page,
-  rose_totals, row, sheet_with_a_rose_stain, tap, totals,
+  bare_totals, place_drop, fresh_sheet, in_jars, is_paper, jar_has, look_after, move_away,
+  open_page, rose_totals, row, sheet_with_a_rose_stain, tap, totals,
 }
 
 with test_tabs
@@ -22,7 +22,7 @@ test "Undo and Redo bring back the figures and the picture, and leave the mix al
   look_after(tab, 70ms)
   rose = row(tab, 270, 400, 150)
   tab.set_gpu_drawing(false)
-  drip(tab, ["Gold"], 2000, 350, 150)
+  place_drop(tab, ["Gold"], 2000, 350, 150)
   move_away(tab)
   look_after(tab, 18s)
   both = row(tab, 270, 400, 150)
@@ -40,7 +40,7 @@ test "Undo and Redo bring back the figures and the picture, and leave the mix al
 test "Undo takes back the last drop that fell, and not one that was refused" {
   set_time_limit(480s)
   tab = fresh_sheet()
-  drip(tab, ["Azure"], 6400, 10, 150)
+  place_drop(tab, ["Azure"], 6400, 10, 150)
   tap(tab, 630, 150)
   tap(tab, 320, 150)
   expect tab.texts(css(".notices p")).size == 1
@@ -69,16 +69,16 @@ test "Fresh sheet is a step, blowing on a dry sheet isn't, and a new step forget
   tab.press("ctrl+z")
   expect tab.is_enabled("Redo")
 
-  drip(tab, ["Indigo"], 1200, 320, 150)
+  place_drop(tab, ["Indigo"], 1200, 320, 150)
   expect tab.is_disabled("Redo") and in_jars(tab) == "654,856"
 }
 
 test "Redo gives each sheet as it was at its Undo, and Undo the one from just before the step" {
   set_time_limit(480s)
   tab = fresh_sheet()
-  drip(tab, ["Rose"], 2000, 200, 150)
+  place_drop(tab, ["Rose"], 2000, 200, 150)
   wait(2s)
-  drip(tab, ["Gold"], 2000, 440, 150)
+  place_drop(tab, ["Gold"], 2000, 440, 150)
   both_wet = totals(tab)
   tab.click("Undo")
   rose_wet = totals(tab)
@@ -96,7 +96,7 @@ test "Redo gives each sheet as it was at its Undo, and Undo the one from just be
 test "Undo goes back 20 steps, and Redo comes forward as many" {
   set_time_limit(480s)
   tab = fresh_sheet()
-  drip(tab, ["Indigo"], 1200, 30, 100)
+  place_drop(tab, ["Indigo"], 1200, 30, 100)
   for k in 1..22 { tap(tab, 30 + k % 11 * 58, 100 + k / 11 * 80) }
   for _ in 0..20 { tab.click("Undo") }
   expect tab.is_disabled("Undo") and in_jars(tab) == "654,712"
@@ -145,7 +145,7 @@ test "watching, mixing and switching Auto drip off are no steps, and Redo switch
 test "a press that blows on a wet sheet is one step, and Undo ends it" {
   set_time_limit(480s)
   tab = fresh_sheet()
-  drip(tab, ["Rose"], 2000, 320, 150)
+  place_drop(tab, ["Rose"], 2000, 320, 150)
   tab.pointer_down()
   wait(6s)
   expect totals(tab) == rose_totals

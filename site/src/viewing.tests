@@ -81,7 +81,7 @@ pub fn choose(tab: BrowserTab, pigments: List<Text>) {
   }
 }
 
-pub fn drip(tab: BrowserTab, pigments: List<Text>, radius: Int, x: Int, y: Int) {
+pub fn place_drop(tab: BrowserTab, pigments: List<Text>, radius: Int, x: Int, y: Int) {
   choose(tab, pigments)
   tab.type("Drop size", "{radius}")
   tap(tab, x, y)
@@ -104,7 +104,7 @@ pub const rose_totals = "652,334 in jars + 0 afloat + 2,666 dried = 655,000 spec
 
 pub fn sheet_with_a_rose_stain() -> BrowserTab {
   tab = fresh_sheet()
-  drip(tab, ["Rose"], 2000, 320, 150)
+  place_drop(tab, ["Rose"], 2000, 320, 150)
   move_away(tab)
   wait(18s)
   expect totals(tab) == rose_totals

@@ -45,10 +45,10 @@ pub unique type World {
   claim floating_on(@sheet) <= 80_000
   // Nothing else is a step, or disturbs the ones that were taken. So watching never is.
   claim every method except [
-    drip,
+    place_drop,
     pinch,
     start_over,
-    begin_dripping,
+    begin_auto_drip,
     begin_blowing,
     begin_step,
     undo,

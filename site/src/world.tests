@@ -13,7 +13,7 @@ fn World.run(edit self, seconds: Int) {
 
 test "the scenes have each speck that settles, once" {
   var world = World(1)
-  expect world.drip(Recipe { pigments: [:rose], radius: 1200 }, Point { x: 0, y: 0 })
+  expect world.place_drop(Recipe { pigments: [:rose], radius: 1200 }, Point { x: 0, y: 0 })
   world.run(3)
   early = world.next_scene(false, 17).settled
   world.run(20)
@@ -23,8 +23,8 @@ test "the scenes have each speck that settles, once" {
 
 test "a scene has each drop's own edge" {
   var world = World(1)
-  expect world.drip(Recipe { pigments: [], radius: 1500 }, Point { x: -5000, y: 100 })
-  expect world.drip(Recipe { pigments: [], radius: 2500 }, Point { x: 5000, y: 200 })
+  expect world.place_drop(Recipe { pigments: [], radius: 1500 }, Point { x: -5000, y: 100 })
+  expect world.place_drop(Recipe { pigments: [], radius: 2500 }, Point { x: 5000, y: 200 })
   world.run(1)
   scene = world.next_scene(each(false, true), 17)
   expect scene.pools.map(pool => pool.center.to_f64())
@@ -38,12 +38,12 @@ test "a scene has each drop's own edge" {
 
 test "clear water lifts part of the stain under it, and lays it down somewhere else" {
   var world = World(1)
-  expect world.drip(Recipe { pigments: [:rose], radius: 1500 }, Point { x: 0, y: 0 })
+  expect world.place_drop(Recipe { pigments: [:rose], radius: 1500 }, Point { x: 0, y: 0 })
   world.run(20)
   before = copy world.sheet.stain.specks
   under = before.count(speck => speck.at.x > 900)
 
-  expect world.drip(Recipe { pigments: [], radius: 2000 }, Point { x: 2200, y: 0 })
+  expect world.place_drop(Recipe { pigments: [], radius: 2000 }, Point { x: 2200, y: 0 })
   world.run(30)
   after = world.sheet.stain.specks
   stayed = before.count(speck => speck.at.x > 900 and after.has(speck))
@@ -55,9 +55,9 @@ test "clear water lifts part of the stain under it, and lays it down somewhere e
 
 test "drops that spread into each other become one, with the specks of both" {
   var world = World(1)
-  expect world.drip(Recipe { pigments: [:rose], radius: 1500 }, Point { x: -1200, y: 0 })
-  expect world.drip(Recipe { pigments: [:gold], radius: 1500 }, Point { x: 9000, y: 0 })
-  expect world.drip(Recipe { pigments: [:azure], radius: 1500 }, Point { x: 1200, y: 0 })
+  expect world.place_drop(Recipe { pigments: [:rose], radius: 1500 }, Point { x: -1200, y: 0 })
+  expect world.place_drop(Recipe { pigments: [:gold], radius: 1500 }, Point { x: 9000, y: 0 })
+  expect world.place_drop(Recipe { pigments: [:azure], radius: 1500 }, Point { x: 1200, y: 0 })
   world.tick(calm)
   expect world.sheet.drops.size == 3
 
@@ -69,7 +69,7 @@ test "drops that spread into each other become one, with the specks of both" {
 test "warm air dries the drop under it long before its twin" {
   var world = World(1)
   for x in [-5000, 5000] {
-    expect world.drip(Recipe { pigments: [:gold], radius: 2000 }, Point { x, y: 0 })
+    expect world.place_drop(Recipe { pigments: [:gold], radius: 2000 }, Point { x, y: 0 })
   }
 
   for _ in 0..5 * ticks_per_second { world.tick(Breeze { at: vec2(5000.0, 0.0), strength: 1.0 }) }
@@ -83,7 +83,7 @@ test "a drop of the starting size dries in 20 to 25 seconds" {
   seed = each(1, 2, 3)
   var world = World(seed)
   at = Point { x: seed * 3100 - 6000, y: seed * 1700 }
-  expect world.drip(Recipe { pigments: [:rose, :indigo], radius: 3200 }, at)
+  expect world.place_drop(Recipe { pigments: [:rose, :indigo], radius: 3200 }, at)
   world.run(20)
   expect world.sheet.drops.size == 1
   world.run(5)
@@ -109,7 +109,7 @@ fn crowded_world_with_a_rinse() -> World {
   expect world.sheet.stain.specks.size == Pigment.all.sum(pigment => pigment.supply / 3)
 
   world.dripper.stand_aside()
-  while world.sheet.drops.is_empty() { world.leave_alone(narrow_view) }
+  while world.sheet.drops.is_empty() { world.tick_auto_drip(narrow_view) }
   world
 }
 
@@ -124,13 +124,13 @@ test "left alone with a crowded sheet, the dripper rinses it and refills the jar
   expect sitting.world.counts().all(count => count.in_jar > count.pigment.supply * 3 / 4)
 }
 
-test "a rinse that the painter has dripped into is never drawn back up" {
+test "a rinse that the painter has placed a drop in is never drawn back up" {
   set_time_limit(480s)
   var world = crowded_world_with_a_rinse()
   gold = world.sheet.in_jar(:gold)
-  expect world.drip(Recipe { pigments: [:gold], radius: 2000 }, Point { x: 0, y: 0 })
+  expect world.place_drop(Recipe { pigments: [:gold], radius: 2000 }, Point { x: 0, y: 0 })
   for _ in 0..4 * ticks_per_second {
-    world.leave_alone(narrow_view)
+    world.tick_auto_drip(narrow_view)
     world.tick(calm)
   }
 
@@ -140,7 +140,8 @@ test "a rinse that the painter has dripped into is never drawn back up" {
 test "a flurry of the largest drops keeps to the limit on floating specks" {
   var world = World(1)
   for tap in 0..6 {
-    has_fallen = world.drip(Recipe { pigments: Pigment.all, radius: 6400 }, Point { x: 0, y: 0 })
+    has_fallen =
+      world.place_drop(Recipe { pigments: Pigment.all, radius: 6400 }, Point { x: 0, y: 0 })
     expect has_fallen == (tap < 2)
   }
 
@@ -151,12 +152,12 @@ test "at the limit, clear water falls, and is too wet to lift only if there's a 
   set_time_limit(240s)
   (afloat, x) = each((80_000, 0), (80_000, 12_000), (0, 0))
   var world = World(1), is_too_wet = false
-  expect world.drip(Recipe { pigments: [:rose], radius: 2000 }, Point { x: 0, y: 0 })
+  expect world.place_drop(Recipe { pigments: [:rose], radius: 2000 }, Point { x: 0, y: 0 })
   world.run(20)
   dried = world.sheet.stain.specks.size
   flood(edit world.sheet, :azure, afloat)
 
-  expect world.drip(Recipe { pigments: [], radius: 4000 }, Point { x, y: 0 })
+  expect world.place_drop(Recipe { pigments: [], radius: 4000 }, Point { x, y: 0 })
   for _ in 0..soaking.soaking_ticks {
     world.tick(calm)
     is_too_wet = is_too_wet or world.is_too_wet_to_lift()
@@ -171,7 +172,7 @@ test "at the limit, clear water falls, and is too wet to lift only if there's a 
 
 // These are near enough together for drops to meet, and some are at the paper's corner.
 type Near = Int where -3 <= it <= 3
-type Act = drip(Pigment, Near, Near) | blow(Near, Near) | rest
+type Act = drop(Pigment, Near, Near) | blow(Near, Near) | rest
 
 fn place(x: Near, y: Near) -> Point { Point { x: 29_299 + x * 900, y: 29_299 + y * 900 } }
 
@@ -179,8 +180,8 @@ test "whatever the painter does, it all dries in the end" (acts: [Act; 6]) {
   set_time_limit(480s)
   var world = World(1)
   for act in acts {
-    if act is :drip(pigment, x, y) {
-      expect world.drip(Recipe { pigments: [pigment], radius: 1200 }, place(x, y))
+    if act is :drop(pigment, x, y) {
+      expect world.place_drop(Recipe { pigments: [pigment], radius: 1200 }, place(x, y))
     }
 
     air = if act is :blow(x, y) {
@@ -223,7 +224,7 @@ unique type Sitting {
 fn Sitting.watch(edit self, frames: Int, air: Breeze = calm) {
   for _ in 0..frames {
     for _ in 0..4 {
-      if @tends_rinse and not @world.sheet.drops.is_empty() { @world.leave_alone(narrow_view) }
+      if @tends_rinse and not @world.sheet.drops.is_empty() { @world.tick_auto_drip(narrow_view) }
       @measure_next_join()
       @world.tick(air)
       expect @world.sheet.afloat() <= 80_000
@@ -269,7 +270,7 @@ test "dozens of the largest drops empty a jar, run into one puddle, and dry" {
   var sitting = Sitting { world: World(1) }
   for k in 0..36 {
     at = Point { x: 6000 + k % 6 * 5000, y: k / 6 * 4000 }
-    expect sitting.world.drip(Recipe { pigments: [:indigo], radius: 6400 }, at)
+    expect sitting.world.place_drop(Recipe { pigments: [:indigo], radius: 6400 }, at)
     sitting.watch(2)
   }
 
@@ -278,7 +279,7 @@ test "dozens of the largest drops empty a jar, run into one puddle, and dry" {
   sitting.expect_dry_within(240)
 
   // An empty jar adds nothing to a mixture, and takes nothing from the rest of it.
-  expect sitting.world.drip(
+  expect sitting.world.place_drop(
     Recipe { pigments: [:gold, :indigo], radius: 2000 },
     Point { x: 0, y: 0 },
   )
@@ -290,12 +291,18 @@ test "dozens of the largest drops empty a jar, run into one puddle, and dry" {
 test "a sheet at the limit lifts no more of its stain than there's room for" {
   set_time_limit(240s)
   var sitting = Sitting { world: World(1) }
-  expect sitting.world.drip(Recipe { pigments: [:vermilion], radius: 3000 }, Point { x: 0, y: 0 })
+  expect sitting.world.place_drop(
+    Recipe { pigments: [:vermilion], radius: 3000 },
+    Point { x: 0, y: 0 },
+  )
   sitting.expect_dry_within(40)
 
   // These have 79,683 specks in all.
   for k, radius in [6400, 5600, 3400, 1300] {
-    expect sitting.world.drip(Recipe { pigments: Pigment.all, radius }, Point { x: k * 900, y: 0 })
+    expect sitting.world.place_drop(
+      Recipe { pigments: Pigment.all, radius },
+      Point { x: k * 900, y: 0 },
+    )
   }
 
   (room, dried) = (sitting.world.sheet.room_afloat(), sitting.world.sheet.stain.specks.size)
@@ -318,7 +325,7 @@ test "in a long sitting, no join loses ground, the picture keeps up, and it all 
     match rng.below(8) {
       0..=2 => {
         pigments = rng.sample([Pigment.viridian, :vermilion, :indigo], rng.below(3))
-        expect sitting.world.drip(
+        expect sitting.world.place_drop(
           Recipe { pigments, radius: rng.between(1200, 6400) },
           Point.nearest(at),
         )
@@ -345,10 +352,10 @@ test "in a long sitting, no join loses ground, the picture keeps up, and it all 
 test "a painter who never stops washing doesn't keep a smudged picture from being replaced" {
   set_time_limit(240s)
   var sitting = Sitting { world: World(1) }
-  expect sitting.world.drip(Recipe { pigments: [:rose], radius: 3000 }, Point { x: 0, y: 0 })
+  expect sitting.world.place_drop(Recipe { pigments: [:rose], radius: 3000 }, Point { x: 0, y: 0 })
   sitting.expect_dry_within(30)
   for _ in 0..12 {
-    expect sitting.world.drip(Recipe { pigments: [], radius: 2400 }, Point { x: 0, y: 0 })
+    expect sitting.world.place_drop(Recipe { pigments: [], radius: 2400 }, Point { x: 0, y: 0 })
     sitting.watch(10)
     expect sitting.shows_the_stain()
   }
@@ -360,11 +367,11 @@ test "even a stain of every speck is drawn afresh in order, and a little at a ti
   set_time_limit(240s)
   var world = World(1), drafts = List<List<Dot>>(), draft = List<Dot>()
   for pigment in Pigment.all { drain(edit world.sheet, pigment, 1000) }
-  expect world.drip(Recipe { pigments: [:rose], radius: 1200 }, Point { x: 0, y: 0 })
+  expect world.place_drop(Recipe { pigments: [:rose], radius: 1200 }, Point { x: 0, y: 0 })
   world.run(15)
   expect world.next_scene(true, 17).settled.size == 649_960
 
-  expect world.drip(Recipe { pigments: [], radius: 2000 }, Point { x: 0, y: 0 })
+  expect world.place_drop(Recipe { pigments: [], radius: 2000 }, Point { x: 0, y: 0 })
   for frame in 0..5 * ticks_per_second {
     world.tick(calm)
     scene = world.next_scene(false, 17)
@@ -382,7 +389,7 @@ const rose_drop = Recipe { pigments: [:rose], radius: 2000 }
 
 fn world_with_a_rose_stain() -> World {
   var world = World(1)
-  expect world.drip(rose_drop, Point { x: 0, y: 0 })
+  expect world.place_drop(rose_drop, Point { x: 0, y: 0 })
   world.run(18)
   expect world.sheet.drops.is_empty() and world.sheet.stain.specks.size == 2666
   world
@@ -392,7 +399,7 @@ test "Undo puts every speck of a lifted stain back, and Redo every speck of the 
   set_time_limit(240s)
   var world = world_with_a_rose_stain()
   first = copy world.sheet
-  expect world.drip(Recipe { pigments: [:gold], radius: 2000 }, Point { x: 1500, y: 0 })
+  expect world.place_drop(Recipe { pigments: [:gold], radius: 2000 }, Point { x: 1500, y: 0 })
   world.run(18)
   second = copy world.sheet
   expect second.stain.specks.size == 4799
@@ -407,12 +414,12 @@ test "a refused drop is no step, and a drop that Undo brings back goes on drying
   set_time_limit(240s)
   var world = World(1)
   azure = Recipe { pigments: [:azure], radius: 6400 }
-  expect world.drip(azure, Point { x: -16_000, y: 0 })
+  expect world.place_drop(azure, Point { x: -16_000, y: 0 })
   for _ in 0..15 { world.tick(calm) }
   before = copy world.sheet
-  expect world.drip(azure, Point { x: 0, y: 0 })
+  expect world.place_drop(azure, Point { x: 0, y: 0 })
   for _ in 0..15 { world.tick(calm) }
-  expect not world.drip(azure, Point { x: 16_000, y: 0 })
+  expect not world.place_drop(azure, Point { x: 16_000, y: 0 })
 
   expect world.undo() and world.sheet == before and world.sheet.in_jar(:azure) == 169_280
   world.run(60)
@@ -423,7 +430,7 @@ test "Undo and Redo stop a rinse, which then dries where it is" {
   set_time_limit(480s)
   var world = crowded_world_with_a_rinse()
   world.begin_blowing()
-  world.begin_dripping()
+  world.begin_auto_drip()
   expect world.undo()
   if each(false, true) { expect world.redo() }
 
@@ -470,7 +477,7 @@ test "in a long sitting, Undo and Redo agree with plain copies, and the picture 
       }
       0..=3 => {
         at = Point { x: rng.between(-3000, 3000), y: rng.between(-3000, 3000) }
-        expect world.drip(Recipe { pigments: [:vermilion], radius: 1200 }, at)
+        expect world.place_drop(Recipe { pigments: [:vermilion], radius: 1200 }, at)
         plain.step_from(before)
       }
       4 => {
@@ -479,7 +486,7 @@ test "in a long sitting, Undo and Redo agree with plain copies, and the picture 
         plain.step_from(before)
       }
       5 => {
-        world.begin_dripping()
+        world.begin_auto_drip()
         plain.step_from(before)
       }
       6 => {
@@ -515,7 +522,7 @@ fn World.kept(edit self) -> List<u8> {
 test "a kept sheet comes back speck for speck, with no steps, and dries as the first one does" {
   set_time_limit(240s)
   var world = world_with_a_rose_stain(), sitting = Sitting { world: World(2) }
-  expect world.drip(Recipe { pigments: [:gold], radius: 2000 }, Point { x: 1500, y: 0 })
+  expect world.place_drop(Recipe { pigments: [:gold], radius: 2000 }, Point { x: 1500, y: 0 })
   world.run(each(0, 1, 9))
   sitting.draw(true)
   expect sitting.world.open(world.kept()) == Opened.painted(recipe: rose_drop)
@@ -532,11 +539,11 @@ test "a world that's only watched has nothing to keep" {
   var world = World(1)
   world.begin_blowing()
   for _ in 0..100 {
-    world.leave_alone(vec2(32_000.0, 20_000.0))
+    world.tick_auto_drip(vec2(32_000.0, 20_000.0))
     world.tick(calm)
   }
 
-  expect not world.drip(
+  expect not world.place_drop(
     Recipe { pigments: [:azure, :rose, :gold], radius: 6400 },
     Point { x: 0, y: 0 },
   )
@@ -560,7 +567,7 @@ test "a dry sheet is kept again only if it or the mix has changed, or the last f
 
 test "a drop of clear water isn't a bare sheet" {
   var world = World(1)
-  expect world.drip(Recipe { pigments: [], radius: 2000 }, Point { x: 0, y: 0 })
+  expect world.place_drop(Recipe { pigments: [], radius: 2000 }, Point { x: 0, y: 0 })
   expect World(2).open(world.kept()) is :painted(_)
 }
 
@@ -593,7 +600,7 @@ fn mix(pigments: List<Pigment>) -> Recipe { Recipe { pigments, radius: 6400 } }
 
 fn world_with_a_wet_drop(pigments: List<Pigment>, radius: Int) -> World {
   var world = World(1)
-  expect world.drip(Recipe { pigments, radius }, origin)
+  expect world.place_drop(Recipe { pigments, radius }, origin)
   world.run(2)
   world
 }
@@ -604,7 +611,7 @@ fn World.in_jars(self) -> Int { @counts().sum(count => count.in_jar) }
 
 // Whether a pinch ends this way, and leaves the sheet, the steps and what's to come as they were.
 fn World.refuses_pinch(edit self, pigments: List<Pigment>, at: Point, why: Pinched) -> Bool {
-  @begin_dripping()
+  @begin_auto_drip()
   expect @undo() and @kept().size > 0
   (before, rng) = (copy @sheet, @rng.stand_in())
   @pinch(mix(pigments), at) == why

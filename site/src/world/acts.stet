@@ -2,7 +2,7 @@
 part of world
 
 // Returns false if the sheet is too wet for the drop.
-export fn World.drip(edit self, recipe: Recipe, at: Point) -> Bool {
+export fn World.place_drop(edit self, recipe: Recipe, at: Point) -> Bool {
   claim never panics
   claim terminates
   claim result == fits(recipe, old @sheet)
@@ -13,7 +13,7 @@ export fn World.drip(edit self, recipe: Recipe, at: Point) -> Bool {
   if not recipe.has_room_on(@sheet) { return false }
   @begin_step()
   @dripper.stand_aside()
-  recipe.drip(edit @sheet, at, edit @rng)
+  recipe.let_fall(edit @sheet, at, edit @rng)
 }
 
 // A pinch takes `nothing` if the jars give no speck that lands on the paper, in deep enough water.
@@ -60,7 +60,7 @@ export fn World.start_over(edit self, seed: Int) {
 }
 
 // Call this as the painter switches the dripper on.
-export fn World.begin_dripping(edit self) {
+export fn World.begin_auto_drip(edit self) {
   claim never panics
   claim terminates
   claim is_step_from(@sheet, old @history, @history) and identical(@sheet, old @sheet)

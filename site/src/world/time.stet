@@ -29,7 +29,7 @@ export fn World.is_too_wet_to_lift(self) -> Bool {
 }
 
 // Gives the dripper its turn. `shown` is the width and height of the paper that's in view.
-export fn World.leave_alone(edit self, shown: Vector) {
+export fn World.tick_auto_drip(edit self, shown: Vector) {
   claim never panics
   claim terminates
 

@@ -17,7 +17,7 @@ import ./scene { Gap, Scene, to_dot, too_many_drops }
 import ./sheet { Count, Sheet, floating_on, has_same_jars, holds_sheet, is_wet_at }
 import ./soaking
 
-part world/time, world/acts, world/files, world/scenes
+part world/time, world/acts, world/pinches, world/files, world/scenes
 
 // `unseen` collects the changes to the stain, for the next scene. `sent` is what the scenes so
 // far add up to. `kept_with` is the mix that the sheet was last kept with, unless it has changed.

@@ -1,7 +1,14 @@
-import test_tabs { BoundingBox, BrowserTab, TestColor, becomes_true, css, open_tab, role, wait }
-import ./viewing {
-  bands, bare_totals, circle, color, difference, place_drop, fresh_sheet, in_jars, is_paper,
-  look_after, move_away, notices, open_page, regularity, rose_totals, row, tap, tint, totals,
+import test_tabs { BoundingBox, BrowserTab, TestColor, becomes_true, css, open_tab, wait }
+import ./helpers/driving {
+  fresh_sheet, let_go, move_away, open_page, place_drop, press_for, push, sheet_with_a_rich_drop,
+  tap,
+}
+import ./helpers/reading {
+  bare_totals, chosen_jars, in_jars, needs_drop, needs_gpu, notices, rose_totals, too_wet, totals,
+  waiting_for_gpu,
+}
+import ./helpers/viewing {
+  bands, circle, color, difference, is_paper, look_after, regularity, row, tint,
 }
 
 with test_tabs
@@ -10,8 +17,7 @@ test "a tap places a drop there, and holding blows warm air instead" {
   set_time_limit(480s)
   tab = fresh_sheet()
   tap(tab, 550, 80)
-  tab.point_at(css("canvas"), 100.0, 255.0)
-  tab.pointer_down()
+  push(tab, 100, 255)
   look_after(tab, 1s)
   (drop, air) = (tint(tab, 550, 80), tint(tab, 100, 255))
   expect drop.r > drop.g + 40 and drop.b > drop.g
@@ -181,9 +187,7 @@ test "a clear drop is seen to lift a rim, and the painting outlives a lost GPU" 
   // Every frame is drawn from here on, so the stain changes a few specks at a time.
   place_drop(tab, [], 1200, 361, 150)
   wait(2s)
-  tab.pointer_down()
-  wait(2.5s)
-  tab.pointer_up()
+  press_for(tab, 361, 150, 2.5s)
   move_away(tab)
   wait(400ms)
   expect totals(tab).contains(" 0 afloat")
@@ -230,11 +234,11 @@ test "a heap that has been washed three times looks as a fresh drawing of it doe
   // Every frame is drawn from here on.
   for _ in 0..3 {
     place_drop(tab, [], 3200, 320, 150)
-    tab.pointer_down()
+    push(tab, 320, 150)
     wait(1s)
     expect becomes_true(15s, () => totals(tab).contains(" 0 afloat"))
     wait(1s)
-    tab.pointer_up()
+    let_go(tab)
   }
 
   move_away(tab)
@@ -254,7 +258,7 @@ test "the tray mixes the next drop, and counts its specks from jar to water to p
   tab.click("Rose")
   tab.click("Gold")
   tab.type("Drop size", "2000")
-  expect tab.texts(css(".jar[aria-pressed=true]")) == ["Gold rings", "Indigo spots"]
+  expect chosen_jars(tab) == ["Gold rings", "Indigo spots"]
   tap(tab, 320, 150)
   wait(70ms)
   expect totals(tab) == "653,100 in jars + 1,900 afloat + 0 dried = 655,000 specks"
@@ -315,36 +319,27 @@ test "switching the dripper off stops a rinse from taking the painter's specks" 
   expect in_jars(tab) == left
 }
 
-const too_wet = "The sheet is too wet. Let it dry, or blow on it."
-
 test "a drop that the sheet has no room for doesn't fall, and the page says why" {
   set_time_limit(480s)
   tab = fresh_sheet()
   place_drop(tab, ["Azure"], 6400, 130, 150)
   tap(tab, 510, 150)
   wait(140ms)
-  expect in_jars(tab) == "593,560" and not tab.is_visible(too_wet)
+  expect in_jars(tab) == "593,560" and notices(tab).is_empty()
 
   tap(tab, 320, 150)
   wait(140ms)
   expect in_jars(tab) == "593,560"
-  expect tab.is_visible(too_wet)
+  expect notices(tab) == [too_wet]
 
   place_drop(tab, ["Gold"], 2000, 320, 60)
   wait(4s)
-  expect not tab.is_visible(too_wet)
+  expect notices(tab).is_empty()
   for (jar, left) in [("Azure", "138,560"), ("Gold", "137,867")] {
     tab.hover(jar)
     wait(600ms)
     expect tab.has_text(css(".floating-panel"), ": {left} in the jar")
   }
-}
-
-// The drop has 47,923 specks, so there's no room for its like until a third of them have dried.
-fn sheet_with_a_rich_drop() -> BrowserTab {
-  tab = fresh_sheet()
-  place_drop(tab, ["Azure", "Rose", "Gold"], 6400, 130, 150)
-  tab
 }
 
 test "the words stay for three seconds after the last refusal, unless the sheet is changed" {
@@ -354,16 +349,16 @@ test "the words stay for three seconds after the last refusal, unless the sheet 
   wait(2s)
   tap(tab, 320, 150)
   wait(2.8s)
-  expect tab.texts(role(:status)) == [too_wet]
+  expect notices(tab) == [too_wet]
   wait(400ms)
   expect tab.count(css("[role=status]:empty")) == 1
 
   tap(tab, 320, 150)
   wait(140ms)
-  expect tab.is_visible(too_wet)
+  expect notices(tab) == [too_wet]
   tab.click("Fresh sheet")
   wait(70ms)
-  expect not tab.is_visible(too_wet)
+  expect notices(tab).is_empty()
 }
 
 test "a refused tap doesn't switch the dripper off" {
@@ -373,7 +368,7 @@ test "a refused tap doesn't switch the dripper off" {
   left = in_jars(tab)
   place_drop(tab, ["Azure", "Rose", "Gold"], 6400, 550, 80)
   wait(300ms)
-  expect tab.is_visible(too_wet) and tab.is_checked("Auto drip") and in_jars(tab) == left
+  expect notices(tab) == [too_wet] and tab.is_checked("Auto drip") and in_jars(tab) == left
 }
 
 test "on a phone, the words are in view and clear of the rest, and a tap goes through them" {
@@ -391,7 +386,7 @@ test "on a phone, the words are in view and clear of the rest, and a tap goes th
   tab.type("Drop size", "1200")
   tap(tab, 160, (words.y + words.height / 2.0).to_int_clamped(0, 600))
   wait(140ms)
-  expect tab.is_visible(too_wet) and in_jars(tab) == "605,393"
+  expect notices(tab) == [too_wet] and in_jars(tab) == "605,393"
 }
 
 test "the page says so when the limit keeps a clear drop from lifting a stain, and not otherwise" {
@@ -408,10 +403,10 @@ test "the page says so when the limit keeps a clear drop from lifting a stain, a
     expect in_jars(tab) == "572,424"
   }
 
-  expect not tab.is_visible(too_wet)
+  expect notices(tab).is_empty()
   place_drop(tab, [], 4000, 540, 150)
   wait(1s)
-  expect tab.is_visible(too_wet) == is_flooded
+  expect notices(tab).has(too_wet) == is_flooded
 }
 
 test "with no pigment chosen, the tray says that the drop is clear" {
@@ -460,10 +455,7 @@ test "the page says what it is and what to do" {
     == ["What the Drop Leaves", "Tap to place a drop. Hold or drag to blow warm air."]
 }
 
-const needs_gpu = "This page needs WebGPU."
-const waiting = "Waiting for the graphics to come back. Keep this page open."
-
-test "a browser without WebGPU is told so" { expect open_tab("/").is_visible(needs_gpu) }
+test "a browser without WebGPU is told so" { expect notices(open_tab("/")) == [needs_gpu] }
 
 test "while its GPU is away, the page asks to be kept open, and then shows the same stain" {
   set_time_limit(480s)
@@ -476,9 +468,9 @@ test "while its GPU is away, the page asks to be kept open, and then shows the s
 
   tab.lose_gpu(missing_for: 10s)
   wait(5s)
-  expect tab.is_visible(waiting) and not tab.is_visible(needs_gpu)
+  expect notices(tab) == [waiting_for_gpu]
   wait(7.2s)
-  expect not tab.is_visible(waiting) and not tab.is_visible(needs_gpu)
+  expect notices(tab).is_empty()
   expect row(tab, 270, 370, 150) == before
 }
 
@@ -486,18 +478,18 @@ test "through outages of any length, a page that has had a GPU only ever says th
   set_time_limit(480s)
   tab = fresh_sheet()
   always(
-    () => not tab.is_visible(needs_gpu),
+    () => not notices(tab).has(needs_gpu),
     () => {
       for seconds in [1, 3, 20, 2] {
-        expect tab.texts(role(:status)).all(words => words.is_empty())
+        expect notices(tab).is_empty()
         tab.lose_gpu(missing_for: 1s * seconds)
         for half in 0..seconds * 2 {
           wait(450ms)
-          expect tab.texts(role(:status)) == [waiting]
+          expect notices(tab) == [waiting_for_gpu]
           if half == 9 { tab.click("Fresh sheet") }
         }
 
-        expect becomes_true(5s, () => not tab.is_visible(waiting))
+        expect becomes_true(5s, () => notices(tab).is_empty())
       }
     },
   )
@@ -505,7 +497,6 @@ test "through outages of any length, a page that has had a GPU only ever says th
 
 test "the words about a pinch stand above those about a wet sheet, and outlast Fresh sheet" {
   set_time_limit(480s)
-  needs_drop = "A pinch needs a wet drop."
   tab = sheet_with_a_rich_drop()
   tap(tab, 320, 150)
   tab.click("Pinch")

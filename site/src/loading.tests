@@ -1,9 +1,10 @@
-import test_tabs { BrowserTab, becomes_true, css, wait }
-import ./flooding { drain }
+import test_tabs { BrowserTab, becomes_true, wait }
+import ./helpers/driving { let_go, open_page, push, tap }
+import ./helpers/flooding { drain }
+import ./helpers/reading { bare_totals, cant_read, in_jars, notices, rose_totals, totals }
 import ./painting { Painting }
 import ./pipette { Recipe }
 import ./sheet { Sheet }
-import ./viewing { bare_totals, in_jars, open_page, rose_totals, tap, totals }
 
 // It's stuck at the first few looks, so the page takes most of a second to load.
 shared type SlowDrawer { is_silent: Bool = false, is_empty: Bool = false, stuck_for: Int = 3 }
@@ -27,8 +28,8 @@ fn meddle_while_loading() -> BrowserTab {
   tab = open_page()
   tab.click("Fresh sheet")
   tap(tab, 320, 150)
-  tab.pointer_down()
-  expect totals(tab) == bare_totals and tab.texts(css(".notices p")).is_empty()
+  push(tab, 320, 150)
+  expect totals(tab) == bare_totals and notices(tab).is_empty()
   tab
 }
 
@@ -37,18 +38,18 @@ test "nothing that's done while a kept painting loads touches it"
   set_time_limit(480s)
   tab = meddle_while_loading()
   expect becomes_true(5s, () => totals(tab) == rose_totals)
-  tab.pointer_up()
+  let_go(tab)
   wait(3s)
   expect totals(tab) == rose_totals and tab.is_disabled("Undo")
-  expect tab.stored_file("painting") is none and tab.texts(css(".notices p")).is_empty()
+  expect tab.stored_file("painting") is none and notices(tab).is_empty()
 }
 
 test "nor does it replace a painting that the browser won't hand over"
     with test_tabs, Drawer = SlowDrawer { is_silent: each(false, true), stuck_for: 9 } {
   set_time_limit(480s)
   tab = meddle_while_loading()
-  expect becomes_true(11s, () => tab.is_visible("Your last painting couldn't be read."))
-  tab.pointer_up()
+  expect becomes_true(11s, () => notices(tab) == [cant_read])
+  let_go(tab)
   wait(3s)
   expect tab.is_checked("Auto drip") and tab.stored_file("painting") is none
 }

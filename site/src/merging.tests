@@ -1,6 +1,6 @@
 import ./pipette
 import ./point
-import ./measuring { area, area_of_both, retreat }
+import ./helpers/measuring { area, area_of_both, retreat }
 
 type Radius = Int where 200 <= it <= 7000
 type Offset = Int where -7000 <= it <= 7000

@@ -1,14 +1,15 @@
 // Pinches, on the page. world.tests looks at where their specks land.
 import test_tabs { BrowserTab, css, wait }
-import ./viewing {
-  bands, bare_totals, choose, circle, place_drop, fresh_sheet, in_jars, is_paper, jar_has,
-  kept_painting, look_after, move_away, notices, open_page, rose_totals, sheet_with_a_rose_stain,
-  tap, tint, totals,
+import ./helpers/driving {
+  choose, fresh_sheet, move_away, open_page, place_drop, press_for, reload, sheet_with_a_rose_stain,
+  tap,
 }
+import ./helpers/reading {
+  bare_totals, in_jars, jar_has, kept_painting, needs_drop, notices, rose_totals, too_wet, totals,
+}
+import ./helpers/viewing { bands, circle, is_paper, look_after }
 
 with test_tabs
-
-const needs_drop = "A pinch needs a wet drop."
 
 fn sheet_with_a_wet_drop(pigments: List<Text>, radius: Int) -> BrowserTab {
   tab = fresh_sheet()
@@ -59,9 +60,7 @@ test "a pinch is undone, redone and kept, and its switch stays on until a reload
   tab.click("Redo")
   wait(6s)
   expect tab.is_checked("Pinch")
-  tab.reload()
-  tab.set_gpu_drawing(false)
-  wait(300ms)
+  reload(tab)
   expect in_jars(tab) == "647,406" and not tab.is_checked("Pinch")
 }
 
@@ -150,10 +149,7 @@ test "with Pinch on no clear drop falls and holding blows, and with it off drops
   tab.click("Redo")
 
   choose(tab, ["Gold"])
-  tab.point_at(css("canvas"), 320.0, 150.0)
-  tab.pointer_down()
-  wait(1s)
-  tab.pointer_up()
+  press_for(tab, 320, 150, 1s)
   expect jar_has(tab, "Gold", "140,000")
 
   // Now the blowing is.
@@ -208,7 +204,7 @@ test "a pinch takes nothing if the sheet is too wet, or while the GPU is away" {
   tab.click("Pinch")
   for _ in 0..2 { tap(tab, 130, 150) }
   expect in_jars(tab) == "575,277"
-  expect notices(tab) == ["The sheet is too wet. Let it dry, or blow on it."]
+  expect notices(tab) == [too_wet]
 
   tab.click("Undo")
   tab.lose_gpu(missing_for: 3s)

@@ -1,4 +1,4 @@
-import ./flooding { drain, flood }
+import ./helpers/flooding { drain, flood }
 
 type IndigoLeft = Int where 0 <= it <= 2000
 

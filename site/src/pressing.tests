@@ -1,40 +1,10 @@
 // Telling a tap from a hold on the page, however slow its frames are.
 import random
-import test_tabs { BrowserTab, css, wait }
-import ./viewing { bare_totals, choose, place_drop, fresh_sheet, in_jars, totals }
+import test_tabs { css, wait }
+import ./helpers/driving { Presser, choose, fresh_sheet, let_go, place_drop, press_for, push }
+import ./helpers/reading { bare_totals, in_jars, totals }
 
 with test_tabs
-
-type Presser = mouse | finger | space_bar
-
-// They all press where the pointer last was, which is at (320, 150).
-fn push(tab: BrowserTab, presser: Presser) {
-  match presser {
-    :mouse => {
-      tab.point_at(css("canvas"), 320.0, 150.0)
-      tab.pointer_down()
-    }
-    :finger => tab.finger_down(css("canvas"), 320.0, 150.0)
-    :space_bar => {
-      tab.focus(css("canvas"))
-      tab.key_down("space")
-    }
-  }
-}
-
-fn let_go(tab: BrowserTab, presser: Presser) {
-  match presser {
-    :mouse => tab.pointer_up()
-    :finger => tab.finger_up()
-    :space_bar => tab.key_up("space")
-  }
-}
-
-fn press_for(tab: BrowserTab, time: Duration) {
-  push(tab, :mouse)
-  wait(time)
-  let_go(tab, :mouse)
-}
 
 test "at any frame rate, a hold on a drop adds no paint, and a short press is a pinch" {
   set_time_limit(900s)
@@ -47,14 +17,14 @@ test "at any frame rate, a hold on a drop adds no paint, and a short press is a 
     tab.set_frame_rate(rate)
     for _ in 0..2 {
       tab.click("Pinch")
-      press_for(tab, 400ms)
+      press_for(tab, 320, 150, 400ms)
       expect (rate, in_jars(tab)) == (rate, "648,174")
-      press_for(tab, 1s)
+      press_for(tab, 320, 150, 1s)
       expect (rate, in_jars(tab)) == (rate, "648,174")
     }
 
     tab.click("Pinch")
-    press_for(tab, 200ms)
+    press_for(tab, 320, 150, 200ms)
     expect (rate, in_jars(tab)) == (rate, "647,406")
     tab.click("Pinch")
     tab.click("Fresh sheet")
@@ -66,7 +36,7 @@ test "at two frames a second, a hold of a second blows, and is one step" {
   tab = fresh_sheet()
   place_drop(tab, ["Rose"], 3200, 320, 150)
   tab.set_frame_rate(2)
-  press_for(tab, 1s)
+  press_for(tab, 320, 150, 1s)
   expect in_jars(tab) == "648,174"
   tab.click("Undo")
   expect in_jars(tab) == "648,174"
@@ -89,12 +59,12 @@ test "a still press is a tap up to 0.25 seconds and a hold from 0.35, whatever p
       tab.click("Fresh sheet")
       tab.click("Undo")
       wait(1ms * rng.below(1000 / rate))
-      push(tab, presser)
+      push(tab, 320, 150, presser: presser)
       wait(1ms * length)
       if length <= 250 { expect tab.is_enabled("Redo") }
       if length >= blows_by { expect tab.is_disabled("Redo") }
 
-      let_go(tab, presser)
+      let_go(tab, presser: presser)
       expect (rate, length, in_jars(tab))
         == (rate, length, if length <= 250 { "650,760" } else { "650,904" })
       if length <= 250 { tab.click("Undo") }
@@ -107,7 +77,7 @@ test "a hold adds no paint if it began while the GPU was away" {
   tab = fresh_sheet()
   tab.lose_gpu(missing_for: 1s)
   wait(100ms)
-  press_for(tab, 2.05s)
+  press_for(tab, 320, 150, 2.05s)
   expect totals(tab) == bare_totals and tab.is_enabled("Save picture")
 }
 
@@ -117,10 +87,10 @@ test "a quick press is a tap unless it strays over half a millimeter, which is 1
   tab = fresh_sheet()
   choose(tab, ["Gold"])
   tab.type("Drop size", "2000")
-  push(tab, :mouse)
+  push(tab, 320, 150)
   tab.point_at(css("canvas"), 320.0 + strays_by, 150.0)
   tab.point_at(css("canvas"), 320.0, 150.0)
   wait(100ms)
-  let_go(tab, :mouse)
+  let_go(tab)
   expect in_jars(tab) == left
 }

@@ -1,20 +1,21 @@
 // Coming back to a painting, on the page.
 import random
 import test_tabs { BrowserTab, becomes_true, css, wait }
-import ./packing { Packed }
-import ./viewing {
-  bare_totals, choose, place_drop, fresh_sheet, in_jars, kept_file, kept_painting, look_after,
-  move_away, notices, open_page, reload, rose_totals, row, sheet_with_a_rose_stain, tap, totals,
+import ./helpers/driving {
+  choose, fresh_sheet, let_go, open_page, place_drop, push, reload, sheet_with_a_rose_stain, tap,
 }
+import ./helpers/reading {
+  bare_totals, cant_keep, cant_read, chosen_jars, in_jars, kept_file, kept_painting, notices,
+  rose_totals, totals,
+}
+import ./helpers/viewing { look_after, row }
+import ./packing { Packed }
 
 with test_tabs
 
-const cant_keep = "This browser can't keep your painting. Save a picture of it."
-const cant_read = "Your last painting couldn't be read."
-
 fn has_opened_afresh(tab: BrowserTab) -> Bool {
   tab.is_checked("Auto drip")
-    and tab.texts(css(".jar[aria-pressed=true]")) == ["Rose rings", "Indigo spots"]
+    and chosen_jars(tab) == ["Rose rings", "Indigo spots"]
     and totals(tab) == "635,734 in jars + 19,266 afloat + 0 dried = 655,000 specks"
 }
 
@@ -28,7 +29,7 @@ test "a reload brings back the stain, the wet drop and the mix, and the drop goe
   wait(6s)
   reload(tab)
   expect in_jars(tab) == "621,614" and not totals(tab).contains(" 0 afloat")
-  expect tab.texts(css(".jar[aria-pressed=true]")) == ["Azure rings"]
+  expect chosen_jars(tab) == ["Azure rings"]
   expect tab.value("Drop size") == "6400" and not tab.is_checked("Auto drip")
   expect tab.is_disabled("Undo") and tab.is_disabled("Redo") and notices(tab).is_empty()
 
@@ -106,11 +107,10 @@ fn carry_out(tab: BrowserTab, act: Act, frame: Duration) {
       tab.click("Pinch")
     }
     :blow => {
-      tab.point_at(css("canvas"), 300.0, 150.0)
-      tab.pointer_down()
+      push(tab, 300, 150)
       tab.point_at(css("canvas"), 340.0, 150.0)
       wait(frame)
-      tab.pointer_up()
+      let_go(tab)
     }
     :auto_drip => for _ in 0..2 { tab.click("Auto drip") }
     :fresh_sheet => tab.click("Fresh sheet")

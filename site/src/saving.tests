@@ -1,9 +1,8 @@
 import test_tabs { BrowserTab, TestColor, becomes_true, css, open_tab, wait }
-import ./decoding { Png }
-import ./viewing {
-  bands, bare_totals, place_drop, fresh_sheet, is_paper, look_after, move_away, rose_totals, row,
-  totals,
-}
+import ./helpers/decoding { Png }
+import ./helpers/driving { fresh_sheet, move_away, place_drop, push }
+import ./helpers/reading { bare_totals, rose_totals, totals }
+import ./helpers/viewing { bands, is_paper, look_after, row }
 
 with test_tabs
 
@@ -91,8 +90,7 @@ test "a tall window's picture is tall, and has a wet drop but no warm air" {
   tab.resize(400, 640)
   place_drop(tab, ["Rose"], 2000, 100, 40)
   wait(1s)
-  tab.point_at(css("canvas"), 280.0, 350.0)
-  tab.pointer_down()
+  push(tab, 280, 350)
   wait(1s)
   png = saved(tab)
   expect (png.width, png.height) == (1500, 2400)

@@ -1,9 +1,9 @@
 // Several tabs, and the one painting that the browser keeps for them.
 import random
-import test_tabs { BrowserTab, css, wait }
-import ./viewing {
-  place_drop, fresh_sheet, in_jars, kept_file, kept_painting, notices, open_page, reload, tap,
-  totals,
+import test_tabs { BrowserTab, wait }
+import ./helpers/driving { fresh_sheet, open_page, place_drop, reload, tap }
+import ./helpers/reading {
+  cant_keep, chosen_jars, in_jars, kept_file, kept_painting, notices, totals,
 }
 
 with test_tabs
@@ -46,7 +46,7 @@ test "a glance at an old tab, and choosing a jar there, leave the newer painting
   last.show()
   reload(last)
   expect totals(last) == newer_totals
-  expect last.texts(css(".jar[aria-pressed=true]")) == ["Gold rings"]
+  expect chosen_jars(last) == ["Gold rings"]
 }
 
 test "a step in the old tab makes its painting the kept one, even once it's closed" {
@@ -145,7 +145,7 @@ test "whatever is done in three tabs, what's kept is from the last with a step, 
       expect (deed, kept_painting(tab).recipe.radius) == (deed, sizes[keeper])
     }
 
-    expect tabs.all(other => notices(other).all(words => not words.contains("keep")))
+    expect tabs.all(other => not notices(other).has(cant_keep))
   }
 
   // It's still that tab's once it has gone.
@@ -165,7 +165,7 @@ test "a step that a full storage held up is kept later, unless another tab has h
   one.set_storage_full(true)
   place_drop(one, ["Indigo"], 1200, 320, 150)
   wait(3s)
-  expect notices(one) == ["This browser can't keep your painting. Save a picture of it."]
+  expect notices(one) == [cant_keep]
 
   one.set_storage_full(false)
   if is_overtaken { tap(other, 120, 150) }

@@ -1,5 +1,5 @@
 import ./breeze { calm }
-import ./flooding { flood }
+import ./helpers/flooding { flood }
 import ./point { Point }
 
 const middle = Point { x: 0, y: 0 }

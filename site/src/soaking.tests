@@ -1,6 +1,6 @@
 import ./breeze { calm }
 import ./drop { Move }
-import ./flooding { flood }
+import ./helpers/flooding { flood }
 import ./point { Point }
 
 const middle = Point { x: 0, y: 0 }

@@ -1,9 +1,13 @@
 // Undo and Redo, on the page. world.tests compares the sheets speck for speck.
 import test_tabs { BrowserTab, TestColor, css, wait }
-import ./viewing {
-  bare_totals, place_drop, fresh_sheet, in_jars, is_paper, jar_has, look_after, move_away,
-  open_page, rose_totals, row, sheet_with_a_rose_stain, tap, totals,
+import ./helpers/driving {
+  fresh_sheet, let_go, move_away, open_page, place_drop, press_for, push, sheet_with_a_rose_stain,
+  tap,
 }
+import ./helpers/reading {
+  bare_totals, chosen_jars, in_jars, jar_has, notices, rose_totals, too_wet, totals,
+}
+import ./helpers/viewing { is_paper, look_after, row }
 
 with test_tabs
 
@@ -31,7 +35,7 @@ test "Undo and Redo bring back the figures and the picture, and leave the mix al
 
   expect seen_after(tab, "Undo") == rose and totals(tab) == rose_totals
   expect jar_has(tab, "Gold", "140,000")
-  expect tab.texts(css(".jar[aria-pressed=true]")) == ["Gold rings"]
+  expect chosen_jars(tab) == ["Gold rings"]
   expect seen_after(tab, "Redo") == both and totals(tab) == both_totals
   expect tab.is_disabled("Redo")
   expect seen_after(tab, "Fresh sheet").all(is_paper)
@@ -43,10 +47,10 @@ test "Undo takes back the last drop that fell, and not one that was refused" {
   place_drop(tab, ["Azure"], 6400, 10, 150)
   tap(tab, 630, 150)
   tap(tab, 320, 150)
-  expect tab.texts(css(".notices p")).size == 1
+  expect notices(tab) == [too_wet]
   tab.click("Undo")
   expect totals(tab) == "624,280 in jars + 30,720 afloat + 0 dried = 655,000 specks"
-  expect tab.texts(css(".notices p")).is_empty() and jar_has(tab, "Azure", "169,280")
+  expect notices(tab).is_empty() and jar_has(tab, "Azure", "169,280")
   wait(60s)
   expect totals(tab) == "624,280 in jars + 0 afloat + 30,720 dried = 655,000 specks"
 }
@@ -54,10 +58,7 @@ test "Undo takes back the last drop that fell, and not one that was refused" {
 test "Fresh sheet is a step, blowing on a dry sheet isn't, and a new step forgets Redo" {
   set_time_limit(480s)
   tab = sheet_with_a_rose_stain()
-  tab.point_at(css("canvas"), 320.0, 150.0)
-  tab.pointer_down()
-  wait(1s)
-  tab.pointer_up()
+  press_for(tab, 320, 150, 1s)
   tab.click("Fresh sheet")
   expect totals(tab) == bare_totals
   tab.press("ctrl+z")
@@ -146,7 +147,7 @@ test "a press that blows on a wet sheet is one step, and Undo ends it" {
   set_time_limit(480s)
   tab = fresh_sheet()
   place_drop(tab, ["Rose"], 2000, 320, 150)
-  tab.pointer_down()
+  push(tab, 320, 150)
   wait(6s)
   expect totals(tab) == rose_totals
 
@@ -155,7 +156,7 @@ test "a press that blows on a wet sheet is one step, and Undo ends it" {
   expect totals(tab) == "652,334 in jars + 2,666 afloat + 0 dried = 655,000 specks"
   wait(6s)
   expect totals(tab) != rose_totals and tab.is_enabled("Redo")
-  tab.pointer_up()
+  let_go(tab)
   tab.press("ctrl+z")
   expect totals(tab) == bare_totals
 }
@@ -163,10 +164,9 @@ test "a press that blows on a wet sheet is one step, and Undo ends it" {
 test "a tap that Undo or Redo interrupts places no drop" {
   set_time_limit(480s)
   tab = fresh_sheet()
-  tab.point_at(css("canvas"), 320.0, 150.0)
-  tab.pointer_down()
+  push(tab, 320, 150)
   tab.press("ctrl+z")
-  tab.pointer_up()
+  let_go(tab)
   expect tab.is_enabled("Redo")
 
   tab.focus(css("canvas"))

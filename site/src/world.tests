@@ -1,7 +1,7 @@
 // What the world's tests share. The tests themselves are in world/, beside the part that they try.
 import vectors { vec2 }
 import ./breeze { calm }
-import ./measuring { retreat }
+import ./helpers/measuring { retreat }
 import ./scene { Dot }
 import ./speck { Speck }
 import ./water { Water }

@@ -1,7 +1,7 @@
 import codec
 import vectors { vec2 }
 import ../breeze { calm }
-import ../flooding { drain, flood }
+import ../helpers/flooding { drain, flood }
 import ../speck { Speck }
 import ../water { Water }
 

@@ -1,4 +1,4 @@
-import ../flooding { drain, flood }
+import ../helpers/flooding { drain, flood }
 import ../speck { Speck }
 import ../water { Water }
 

@@ -1,6 +1,6 @@
 import vectors { vec2 }
 import ../breeze { calm }
-import ../flooding { drain }
+import ../helpers/flooding { drain }
 import ../scene { Dot }
 import ../water { ray_count }
 

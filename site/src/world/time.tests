@@ -1,6 +1,6 @@
 import vectors { vec2 }
 import ../breeze { calm }
-import ../flooding { flood }
+import ../helpers/flooding { flood }
 
 test "a drop of the starting size dries in 20 to 25 seconds" {
   set_time_limit(240s)

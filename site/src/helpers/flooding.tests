@@ -1,11 +1,11 @@
 // Helpers for the tests that need a wet sheet or a low jar. They use a corner of the paper.
-import ./breeze { calm }
-import ./drop { Move }
-import ./pigment { Pigment }
-import ./point { Point }
-import ./sheet { Sheet }
-import ./speck { Speck }
-import ./water { Water }
+import ../breeze { calm }
+import ../drop { Move }
+import ../pigment { Pigment }
+import ../point { Point }
+import ../sheet { Sheet }
+import ../speck { Speck }
+import ../water { Water }
 
 const corner = Point { x: -24_000, y: 24_000 }
 

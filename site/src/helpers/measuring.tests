@@ -1,7 +1,7 @@
 // Helpers for the tests that measure a join. They share no code with merging.stet.
 import math { pi, tau }
-import ./point
-import ./water { Water, bearing_of, ray_count }
+import ../point
+import ../water { Water, bearing_of, ray_count }
 
 // This is prime, so most of these places lie between those that a joined edge is fitted to.
 const places_per_ray = 23

@@ -35,3 +35,10 @@ pub fn kept_file(tab: BrowserTab) -> List<u8> {
 pub fn kept_painting(tab: BrowserTab) -> Painting {
   Painting.read(kept_file(tab)) else panic("the page keeps a sound file")
 }
+
+// It has the starting mix, and Auto drip's first drop has just fallen.
+pub fn has_opened_afresh(tab: BrowserTab) -> Bool {
+  tab.is_checked("Auto drip")
+    and chosen_jars(tab) == ["Rose rings", "Indigo spots"]
+    and totals(tab) == "635,734 in jars + 19,266 afloat + 0 dried = 655,000 specks"
+}

@@ -1,9 +1,9 @@
 // Several tabs, and the one painting that the browser keeps for them.
 import random
 import test_tabs { BrowserTab, wait }
-import ./helpers/driving { fresh_sheet, open_page, place_drop, reload, tap }
-import ./helpers/reading {
-  cant_keep, chosen_jars, in_jars, kept_file, kept_painting, notices, totals,
+import ../helpers/driving { fresh_sheet, open_page, place_drop, reload, tap }
+import ../helpers/reading {
+  bare_totals, cant_keep, chosen_jars, in_jars, kept_file, kept_painting, notices, totals,
 }
 
 with test_tabs
@@ -28,6 +28,26 @@ fn old_and_newer_tabs(is_old_dripping: Bool = false) -> (BrowserTab, BrowserTab)
   expect totals(newer) == newer_totals
   newer.hide()
   (old_tab, newer)
+}
+
+test "of two tabs, one that's watched overwrites nothing, and one that's painted in is kept whole" {
+  set_time_limit(480s)
+  (watched, one, other) = (open_page(), fresh_sheet(), fresh_sheet())
+  place_drop(one, ["Indigo"], 1200, 320, 150)
+  place_drop(other, ["Viridian"], 1200, 320, 150)
+  wait(2s)
+  for _ in 0..8 {
+    wait(500ms)
+    jars = kept_painting(watched).sheet.jars
+    expect jars.sum() == 655_000 - 144 or jars.sum() == 655_000 - 336
+    expect (kept_painting(watched).recipe.pigments == [:indigo]) == (jars.sum() == 655_000 - 144)
+  }
+
+  one.close()
+  other.close()
+  file = kept_file(watched)
+  wait(5s)
+  expect kept_file(watched) == file and totals(watched) != bare_totals
 }
 
 test "a glance at an old tab, and choosing a jar there, leave the newer painting" {

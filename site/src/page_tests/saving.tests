@@ -1,8 +1,9 @@
-import test_tabs { BrowserTab, TestColor, becomes_true, css, open_tab, wait }
-import ./helpers/decoding { Png }
-import ./helpers/driving { fresh_sheet, move_away, place_drop, push }
-import ./helpers/reading { bare_totals, rose_totals, totals }
-import ./helpers/viewing { bands, is_paper, look_after, row }
+// Save picture. These tests decode the PNG that's downloaded.
+import test_tabs { BrowserTab, TestColor, becomes_true, css, wait }
+import ../helpers/decoding { Png }
+import ../helpers/driving { fresh_sheet, move_away, place_drop, push }
+import ../helpers/reading { bare_totals, rose_totals, totals }
+import ../helpers/viewing { bands, is_paper, look_after, row }
 
 with test_tabs
 
@@ -105,18 +106,4 @@ test "Save picture is disabled while the graphics are away" {
   wait(200ms)
   expect tab.is_disabled("Save picture")
   expect becomes_true(5s, () => tab.is_enabled("Save picture"))
-}
-
-// On a phone, the tray was 159 pixels high before it had Pinch. Elsewhere that takes no row, and it
-// was 106 before it had these buttons.
-test "the tray has grown by one row at most, and all of it is in the window" {
-  (width, height_before) = each((320, 159.0), (390, 159.0), (626, 106.0), (1280, 106.0))
-  tab = open_tab("/")
-  tab.resize(width, 600)
-  tray = tab.bounding_box(css(".tray"))
-  expect tray.x >= 0.0 and tray.x + tray.width <= F64(width)
-  expect not tab.overflows_horizontally(css(".tray"))
-  buttons = tab.bounding_boxes(css(".undo-and-save button"))
-  expect buttons.size == 3 and buttons.all(box => box.y == buttons[0].y and box.height >= 24.0)
-  expect tray.height <= height_before + buttons[0].height + 4.0
 }

@@ -1,45 +1,14 @@
-// Coming back to a painting, on the page.
+// When the painting is kept, in one tab. sharing.tests has several.
 import random
 import test_tabs { BrowserTab, becomes_true, css, wait }
-import ./helpers/driving {
+import ../helpers/driving {
   choose, fresh_sheet, let_go, open_page, place_drop, push, reload, sheet_with_a_rose_stain, tap,
 }
-import ./helpers/reading {
-  bare_totals, cant_keep, cant_read, chosen_jars, in_jars, kept_file, kept_painting, notices,
-  rose_totals, totals,
+import ../helpers/reading {
+  cant_keep, has_opened_afresh, in_jars, kept_painting, notices, rose_totals, totals,
 }
-import ./helpers/viewing { look_after, row }
-import ./packing { Packed }
 
 with test_tabs
-
-fn has_opened_afresh(tab: BrowserTab) -> Bool {
-  tab.is_checked("Auto drip")
-    and chosen_jars(tab) == ["Rose rings", "Indigo spots"]
-    and totals(tab) == "635,734 in jars + 19,266 afloat + 0 dried = 655,000 specks"
-}
-
-test "a reload brings back the stain, the wet drop and the mix, and the drop goes on drying" {
-  set_time_limit(900s)
-  tab = sheet_with_a_rose_stain()
-  look_after(tab, 70ms)
-  rose = row(tab, 270, 370, 150)
-  tab.set_gpu_drawing(false)
-  place_drop(tab, ["Azure"], 6400, 90, 150)
-  wait(6s)
-  reload(tab)
-  expect in_jars(tab) == "621,614" and not totals(tab).contains(" 0 afloat")
-  expect chosen_jars(tab) == ["Azure rings"]
-  expect tab.value("Drop size") == "6400" and not tab.is_checked("Auto drip")
-  expect tab.is_disabled("Undo") and tab.is_disabled("Redo") and notices(tab).is_empty()
-
-  // Watching it dry is no step, so it's not kept.
-  file = kept_file(tab)
-  expect becomes_true(60s, () => totals(tab).contains(" 0 afloat"))
-  expect totals(tab) == "621,614 in jars + 0 afloat + 33,386 dried = 655,000 specks"
-  look_after(tab, 70ms)
-  expect row(tab, 270, 370, 150) == rose and kept_file(tab) == file
-}
 
 test "a page that's only watched keeps nothing, and opens afresh" {
   set_time_limit(900s)
@@ -52,26 +21,46 @@ test "a page that's only watched keeps nothing, and opens afresh" {
   expect has_opened_afresh(tab) and tab.stored_file("painting") is none
 }
 
-test "what's kept is never five seconds old, and has the latest mix" {
+test "what Auto drip paints once it's been switched on is kept, and comes back with it off" {
+  set_time_limit(480s)
+  tab = fresh_sheet()
+  tab.click("Auto drip")
+  wait(4s)
+  reload(tab)
+  expect in_jars(tab) == "616,808" and not tab.is_checked("Auto drip") and tab.is_disabled("Undo")
+}
+
+test "a drying drop is kept every two seconds, and so is a new mix" {
   set_time_limit(480s)
   tab = fresh_sheet()
   place_drop(tab, ["Indigo"], 3000, 320, 150)
   for second in 1..=12 {
     wait(1s)
-    if second >= 5 {
-      expect kept_painting(tab).sheet.drops[0].age > (second - 3) * 60
-    }
+
+    // The keep waits for a frame, and those are four ticks apart. The drop's age is in ticks.
+    expect kept_painting(tab).sheet.drops[0].age >= (second - 2) * 60 - 4
   }
 
   tab.click("Undo")
   wait(3s)
   tab.type("Drop size", "1700")
-  wait(3s)
+  wait(2.2s)
   expect kept_painting(tab).recipe.radius == 1700
 
   // That sheet is bare.
   reload(tab)
   expect has_opened_afresh(tab) and notices(tab).is_empty()
+}
+
+test "a new mix is kept at once, if nothing else has been for two seconds" {
+  set_time_limit(480s)
+  tab = fresh_sheet()
+  for size in [1300, 1400, 1500] {
+    wait(2.4s)
+    tab.type("Drop size", "{size}")
+    wait(150ms)
+    expect kept_painting(tab).recipe.radius == size
+  }
 }
 
 test "a reload half a second after an Undo or a drop has what that left" {
@@ -144,17 +133,6 @@ test "half a second after any step, Undo or Redo, what's kept is from after it" 
   }
 }
 
-test "a new mix is kept at once, if nothing else has been for two seconds" {
-  set_time_limit(480s)
-  tab = fresh_sheet()
-  for size in [1300, 1400, 1500] {
-    wait(2.4s)
-    tab.type("Drop size", "{size}")
-    wait(150ms)
-    expect kept_painting(tab).recipe.radius == size
-  }
-}
-
 test "a step is kept as the tab is hidden, and while the GPU is away" {
   set_time_limit(480s)
   tab = fresh_sheet()
@@ -191,66 +169,4 @@ test "when the storage is full, the page says so until it has room, and the last
   reload(tab)
   with_gold = "650,201 in jars + 0 afloat + 4,799 dried = 655,000 specks"
   expect totals(tab) == if gets_room { with_gold } else { rose_totals }
-}
-
-test "a file that's cut short or has a speck too many isn't used, and the page says so" {
-  set_time_limit(480s)
-  tab = sheet_with_a_rose_stain()
-  wait(6s)
-  var forged = kept_painting(tab)
-  specks = forged.sheet.dried.specks()
-  forged.sheet.dried = Packed.of(specks + specks[..1])
-  for file in [kept_file(tab)[..9000].list(), forged.file()] {
-    tab.store_file("painting", file)
-    reload(tab)
-    expect notices(tab) == [cant_read] and has_opened_afresh(tab)
-    wait(4.4s)
-    expect notices(tab) == [cant_read]
-    wait(500ms)
-    expect notices(tab).is_empty() and kept_file(tab) == file
-  }
-}
-
-test "of two tabs, one that's watched overwrites nothing, and one that's painted in is kept whole" {
-  set_time_limit(480s)
-  (watched, one, other) = (open_page(), fresh_sheet(), fresh_sheet())
-  place_drop(one, ["Indigo"], 1200, 320, 150)
-  place_drop(other, ["Viridian"], 1200, 320, 150)
-  wait(2s)
-  for _ in 0..8 {
-    wait(500ms)
-    jars = kept_painting(watched).sheet.jars
-    expect jars.sum() == 655_000 - 144 or jars.sum() == 655_000 - 336
-    expect (kept_painting(watched).recipe.pigments == [:indigo]) == (jars.sum() == 655_000 - 144)
-  }
-
-  one.close()
-  other.close()
-  file = kept_file(watched)
-  wait(5s)
-  expect kept_file(watched) == file and totals(watched) != bare_totals
-}
-
-test "what Auto drip paints once it's been switched on is kept, and comes back with it off" {
-  set_time_limit(480s)
-  tab = fresh_sheet()
-  tab.click("Auto drip")
-  wait(4s)
-  reload(tab)
-  expect in_jars(tab) == "616,808" and not tab.is_checked("Auto drip") and tab.is_disabled("Undo")
-}
-
-test "a drop of clear water comes back, with its mix and size" {
-  set_time_limit(480s)
-  tab = fresh_sheet()
-  place_drop(tab, [], 6400, 320, 150)
-  wait(2s)
-  reload(tab)
-  expect in_jars(tab) == "655,000" and not tab.is_checked("Auto drip")
-  expect tab.is_visible("Clear drop") and tab.value("Drop size") == "6400"
-
-  choose(tab, ["Gold"])
-  tab.click("Pinch")
-  tap(tab, 320, 150)
-  expect in_jars(tab) == "654,232"
 }

@@ -1,8 +1,8 @@
 // Telling a tap from a hold on the page, however slow its frames are.
 import random
 import test_tabs { css, wait }
-import ./helpers/driving { Presser, choose, fresh_sheet, let_go, place_drop, press_for, push }
-import ./helpers/reading { bare_totals, in_jars, totals }
+import ../helpers/driving { Presser, choose, fresh_sheet, let_go, place_drop, press_for, push }
+import ../helpers/reading { bare_totals, in_jars, totals }
 
 with test_tabs
 

@@ -1,13 +1,13 @@
-// Undo and Redo, on the page. world.tests compares the sheets speck for speck.
+// Undo and Redo, on the page. world/acts.tests compares the sheets speck for speck.
 import test_tabs { BrowserTab, TestColor, css, wait }
-import ./helpers/driving {
+import ../helpers/driving {
   fresh_sheet, let_go, move_away, open_page, place_drop, press_for, push, sheet_with_a_rose_stain,
   tap,
 }
-import ./helpers/reading {
+import ../helpers/reading {
   bare_totals, chosen_jars, in_jars, jar_has, notices, rose_totals, too_wet, totals,
 }
-import ./helpers/viewing { is_paper, look_after, row }
+import ../helpers/viewing { is_paper, look_after, row }
 
 with test_tabs
 

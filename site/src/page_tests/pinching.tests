@@ -1,13 +1,13 @@
-// Pinches, on the page. world.tests looks at where their specks land.
+// Pinches, on the page. world/pinches.tests looks at where their specks land.
 import test_tabs { BrowserTab, css, wait }
-import ./helpers/driving {
+import ../helpers/driving {
   choose, fresh_sheet, move_away, open_page, place_drop, press_for, reload, sheet_with_a_rose_stain,
   tap,
 }
-import ./helpers/reading {
+import ../helpers/reading {
   bare_totals, in_jars, jar_has, kept_painting, needs_drop, notices, rose_totals, too_wet, totals,
 }
-import ./helpers/viewing { bands, circle, is_paper, look_after }
+import ../helpers/viewing { bands, circle, is_paper, look_after }
 
 with test_tabs
 

@@ -1,19 +1,15 @@
 // The page: it ticks the world 60 times a second, and draws it on each frame.
-import browser
-import gpu
-import graphics
 import site
 import widgets/shortcuts { Command }
-import ./cursor { Cursor }
+import ./display
 import ./easel { Easel }
 import ./keeping
 import ./loading { BrowserDrawer, Drawer, Found }
+import ./notices { Notices }
 import ./ownership
-import ./picture { Picture }
-import ./pipette { pinch_reach }
 import ./requests { Request }
 import ./saving
-import ./scene { Gap, longest_gap }
+import ./scene { longest_gap }
 import ./tray { Tray }
 import ./world { Opened, World, ticks_per_second }
 
@@ -28,50 +24,9 @@ with Drawer = BrowserDrawer {}
 // Tens of thousands of specks move at every tick, which Wasm does several times as quickly.
 const config = site.Config { wasm: ["site/src/world"] }
 
-// A GPU that's `away` has been here before, and one that's `missing` never has.
-type GpuState = starting | ready | away | missing
-
-var gpu_state = GpuState.starting
-var picture: Picture? = none
-
 // Counting every floating speck takes a while, and nobody could read the figures any faster than
 // this.
 const counting_gap_ms = 250.0
-
-// A browser may take its GPU away, as after a long sleep, and then have none for a while.
-task find_gpu {
-  loop {
-    if await gpu.start() {
-      @gpu_state = :ready
-      await gpu.lost()
-      @gpu_state = :away
-      @picture = none
-    } else if @gpu_state == :starting {
-      @gpu_state = :missing
-    }
-
-    await sleep(2s)
-  }
-}
-
-// The page shows the words for as long as each of these runs.
-action say_too_wet() {
-  restart if running
-
-  await sleep(3s)
-}
-
-action say_no_drop() {
-  restart if running
-
-  await sleep(3s)
-}
-
-action say_unreadable() {
-  restart if running
-
-  await sleep(5s)
-}
 
 task play {
   run while easel.canvas is some(canvas)
@@ -80,7 +35,7 @@ task play {
 
   // Requests wait meanwhile, since the page can't yet say what a tap would fall on, or if it would.
   found = await loading.fetch()
-  await until @gpu_state != :starting
+  await until display.gpu_state != :starting
   open(edit world, found)
 
   // Starting with a fraction of a tick keeps the frames from wavering between no ticks and two.
@@ -96,14 +51,14 @@ task play {
     ticks_due = min(ticks_due + (now - last_frame) / 1000.0 * F64(ticks_per_second), 4.25)
     gap = (now - last_frame).ceil().to_int_clamped(0, longest_gap)
     last_frame = now
-    if @gpu_state != :ready { continue }
+    if not display.is_ready { continue }
 
     while ticks_due >= 1.0 {
       tick(edit world, now)
       ticks_due -= 1.0
     }
 
-    draw(canvas, edit world, now, gap)
+    display.draw(canvas, edit world, now, gap)
     if now - last_count >= counting_gap_ms {
       update_tray(world)
       last_count = now
@@ -122,7 +77,7 @@ fn open(edit world: World, found: Found) {
 
   match opened {
     :bare => return
-    :unreadable => say_unreadable()
+    :unreadable => notices.say(:unreadable)
     :painted(recipe) => {
       tray.mix(recipe)
       tray.stop_auto_drip()
@@ -150,26 +105,26 @@ fn next_frame_or_work() -> F64? {
 fn carry_out(edit world: World, request: Request) {
   match request {
     :drop(at) => {
-      if @gpu_state != :ready { return }
-      if world.place_drop(tray.recipe, at) { tray.stop_auto_drip() } else { say_too_wet() }
+      if not display.is_ready { return }
+      if world.place_drop(tray.recipe, at) { tray.stop_auto_drip() } else { notices.say(:too_wet) }
     }
     :pinch(at) => {
-      if @gpu_state != :ready { return }
+      if not display.is_ready { return }
       match world.pinch(tray.recipe, at) {
         :taken => tray.stop_auto_drip()
         :nothing => {}
-        :no_drop => say_no_drop()
-        :too_wet => say_too_wet()
+        :no_drop => notices.say(:no_drop)
+        :too_wet => notices.say(:too_wet)
       }
     }
     :fresh_sheet => {
       world.start_over(new_seed())
-      say_too_wet.stop()
+      notices.clear(:too_wet)
     }
     :auto_drip => world.begin_auto_drip()
     :undo => if world.undo() { stop_everything() }
     :redo => if world.redo() { stop_everything() }
-    :save_picture => if @gpu_state == :ready { saving.save(world.whole_scene()) }
+    :save_picture => if display.is_ready { saving.save(world.whole_scene()) }
   }
 
   follow_up(edit world)
@@ -188,7 +143,7 @@ fn follow_up(edit world: World) {
 fn stop_everything() {
   tray.stop_auto_drip()
   easel.stop_hand()
-  say_too_wet.stop()
+  notices.clear(:too_wet)
 }
 
 fn update_tray(world: World) {
@@ -205,28 +160,7 @@ fn tick(edit world: World, now: F64) {
 
   if tray.is_auto_drip_on { world.tick_auto_drip(easel.paper_shown()) }
   world.tick(easel.hand.air)
-  if world.is_too_wet_to_lift() { say_too_wet() }
-}
-
-fn draw(canvas: HTMLCanvasElement, edit world: World, now: F64, gap: Gap) {
-  graphics.resize_to_display(canvas)
-  is_fresh = @picture?.fits(canvas) != true
-  if is_fresh { @picture = Picture(canvas.width, canvas.height) }
-  if edit @picture is some(picture) {
-    picture.draw(canvas, world.next_scene(is_fresh, gap), cursor_at(now))
-  }
-}
-
-fn cursor_at(now: F64) -> Cursor {
-  radius: Int = if tray.is_pinching { pinch_reach } else { tray.recipe.radius }
-  Cursor {
-    at: easel.hand.at.to_f32(),
-    drop_radius: if easel.is_hovering { F32(radius) } else { 0 },
-    air_at: easel.hand.air.at.to_f32(),
-    air_strength: F32(easel.hand.air.strength),
-    // An F32 would grow too coarse for a clock that was never set back.
-    time: F32((now / 1000.0).floor_mod(100.0)),
-  }
+  if world.is_too_wet_to_lift() { notices.say(:too_wet) }
 }
 
 const commands = [
@@ -246,23 +180,7 @@ view Page() {
       <h1>"What the Drop Leaves"</h1>
       <p>"Tap to {tray.tap_effect}. Hold or drag to blow warm air."</p>
     </hgroup>
-    <Tray can_save={@gpu_state == :ready}/>
-    // A screen reader only hears of changes to a region that was already there.
-    <div class="notices" role="status">
-      if @gpu_state == :missing { <p class="alert">"This page needs WebGPU."</p> }
-      if @gpu_state == :away {
-        <p class="alert">"Waiting for the graphics to come back. Keep this page open."</p>
-      }
-      if say_unreadable.running {
-        <p class="alert warning">"Your last painting couldn't be read."</p>
-      }
-      if keeping.has_failed {
-        <p class="alert warning">"This browser can't keep your painting. Save a picture of it."</p>
-      }
-      if say_no_drop.running { <p class="alert warning">"A pinch needs a wet drop."</p> }
-      if say_too_wet.running {
-        <p class="alert warning">"The sheet is too wet. Let it dry, or blow on it."</p>
-      }
-    </div>
+    <Tray can_save={display.is_ready}/>
+    <Notices/>
   </main>
 }

@@ -1,93 +1,52 @@
-// The page: it ticks the world 60 times a second, and draws it on each frame.
+// The page: its markup, and the loop that runs the world and draws it.
 import site
 import widgets/shortcuts { Command }
+import ./acting
+import ./clock { FrameClock }
 import ./display
 import ./easel { Easel }
 import ./keeping
-import ./loading { BrowserDrawer, Drawer, Found }
+import ./loading { BrowserDrawer, Drawer }
 import ./notices { Notices }
 import ./ownership
 import ./requests { Request }
-import ./saving
-import ./scene { longest_gap }
 import ./tray { Tray }
-import ./world { Opened, World, ticks_per_second }
+import ./world { World }
 
-// Only `keep` stores a file. All else that's stored is the note of which tab it belongs to, and
-// only `follow_up` makes that this one.
+// Only `keep` stores a file, and all else that writes to storage is this tab's taking over.
 claim never uses Storage.set_file except [keeping.keep]
 claim never uses Storage.set except [keeping.keep, ownership.take_over]
-claim never uses ownership.take_over except [follow_up]
+
+// Only `follow_up` takes over, and it can't do so without the act's being kept.
+claim never uses keeping.take_over except [acting.follow_up]
+claim never uses ownership.take_over except [keeping.take_over]
 
 with Drawer = BrowserDrawer {}
 
 // Tens of thousands of specks move at every tick, which Wasm does several times as quickly.
 const config = site.Config { wasm: ["site/src/world"] }
 
-// Counting every floating speck takes a while, and nobody could read the figures any faster than
-// this.
-const counting_gap_ms = 250.0
-
+// This task alone holds the world. The rest of the page leaves requests for it.
 task play {
   run while easel.canvas is some(canvas)
 
-  var world = World(new_seed()), last_count = -counting_gap_ms
+  var world = World(acting.new_seed())
+  await loading.load(edit world)
 
-  // Requests wait meanwhile, since the page can't yet say what a tap would fall on, or if it would.
-  found = await loading.fetch()
-  await until display.gpu_state != :starting
-  open(edit world, found)
-
-  // Starting with a fraction of a tick keeps the frames from wavering between no ticks and two.
-  var last_frame = await Window.next_frame(), ticks_due = 0.25
+  var clock = FrameClock(await Window.next_frame())
   loop {
     frame = await next_frame_or_work()
-    for request in requests.take_all() { carry_out(edit world, request) }
+    for request in requests.take_all() { acting.carry_out(edit world, request) }
     keeping.keep_if_due(edit world)
     now = frame else continue
     keeping.keep_at_frame(edit world, now)
 
-    // Ticks are all the same length. A hidden tab gets no frames, so the gap is limited.
-    ticks_due = min(ticks_due + (now - last_frame) / 1000.0 * F64(ticks_per_second), 4.25)
-    gap = (now - last_frame).ceil().to_int_clamped(0, longest_gap)
-    last_frame = now
+    gap = clock.advance(now)
     if not display.is_ready { continue }
-
-    while ticks_due >= 1.0 {
-      tick(edit world, now)
-      ticks_due -= 1.0
-    }
-
+    while clock.take_tick() { acting.tick(edit world, now) }
     display.draw(canvas, edit world, now, gap)
-    if now - last_count >= counting_gap_ms {
-      update_tray(world)
-      last_count = now
-    }
+    tray.update_at_frame(world, now)
   }
-}
-
-fn new_seed() -> Int { Random.below(1 << 30) }
-
-fn open(edit world: World, found: Found) {
-  opened: Opened = match found {
-    :file(bytes) => world.open(bytes)
-    :nothing => :bare
-    :unreadable => :unreadable
-  }
-
-  match opened {
-    :bare => return
-    :unreadable => notices.say(:unreadable)
-    :painted(recipe) => {
-      tray.mix(recipe)
-      tray.stop_auto_drip()
-    }
-  }
-
-  // The painter hadn't seen what was kept, so nothing that they've done so far may replace it.
-  _ = requests.take_all()
-  easel.stop_hand()
-  update_tray(world)
 }
 
 // Returns the frame's time, or none if there's work that doesn't wait for a frame. A request
@@ -100,67 +59,6 @@ fn next_frame_or_work() -> F64? {
       none
     },
   )
-}
-
-fn carry_out(edit world: World, request: Request) {
-  match request {
-    :drop(at) => {
-      if not display.is_ready { return }
-      if world.place_drop(tray.recipe, at) { tray.stop_auto_drip() } else { notices.say(:too_wet) }
-    }
-    :pinch(at) => {
-      if not display.is_ready { return }
-      match world.pinch(tray.recipe, at) {
-        :taken => tray.stop_auto_drip()
-        :nothing => {}
-        :no_drop => notices.say(:no_drop)
-        :too_wet => notices.say(:too_wet)
-      }
-    }
-    :fresh_sheet => {
-      world.start_over(new_seed())
-      notices.clear(:too_wet)
-    }
-    :auto_drip => world.begin_auto_drip()
-    :undo => if world.undo() { stop_everything() }
-    :redo => if world.redo() { stop_everything() }
-    :save_picture => if display.is_ready { saving.save(world.whole_scene()) }
-  }
-
-  follow_up(edit world)
-}
-
-// Call this after anything that may have been a step, an Undo or a Redo.
-fn follow_up(edit world: World) {
-  claim before keeping.take_over() { last World.report_act returned true }
-  claim after World.report_act returned true { keeping.take_over called }
-
-  if world.report_act() { keeping.take_over() }
-  update_tray(world)
-}
-
-// Nothing that was under way may disturb a sheet that has come back.
-fn stop_everything() {
-  tray.stop_auto_drip()
-  easel.stop_hand()
-  notices.clear(:too_wet)
-}
-
-fn update_tray(world: World) {
-  (can_undo, can_redo) = world.can_undo_and_redo()
-  tray.show(world.counts())
-  tray.offer(can_undo, can_redo)
-}
-
-fn tick(edit world: World, now: F64) {
-  if easel.tick_hand(now) {
-    world.begin_blowing()
-    follow_up(edit world)
-  }
-
-  if tray.is_auto_drip_on { world.tick_auto_drip(easel.paper_shown()) }
-  world.tick(easel.hand.air)
-  if world.is_too_wet_to_lift() { notices.say(:too_wet) }
 }
 
 const commands = [

@@ -1,5 +1,11 @@
-// Reads the kept painting as the page opens.
+// Brings back the kept painting as the page opens.
+import ./display
+import ./easel
 import ./keeping
+import ./notices
+import ./requests
+import ./tray
+import ./world { Opened, World }
 
 // Reading is behind a port so that a test can make it fail. The page waits for it
 // before it opens, so a browser that never answers is given up on.
@@ -23,10 +29,17 @@ pub BrowserDrawer is Drawer {
   }
 }
 
-pub type Found = file(List<u8>) | nothing | unreadable
+// Requests wait meanwhile, since the page can't yet say what a tap would fall on, or if it would.
+pub fn load(edit world: World) {
+  found = await fetch()
+  await until display.gpu_state != :starting
+  open(edit world, found)
+}
+
+type Found = file(List<u8>) | nothing | unreadable
 
 // A browser may fail to read a file that's there, and then read it at the next try.
-pub fn fetch() -> Found {
+fn fetch() -> Found {
   for _ in 0..4 {
     match await Drawer.look() {
       :file(bytes) => return :file(bytes)
@@ -37,4 +50,26 @@ pub fn fetch() -> Found {
   }
 
   :unreadable
+}
+
+fn open(edit world: World, found: Found) {
+  opened: Opened = match found {
+    :file(bytes) => world.open(bytes)
+    :nothing => :bare
+    :unreadable => :unreadable
+  }
+
+  match opened {
+    :bare => return
+    :unreadable => notices.say(:unreadable)
+    :painted(recipe) => {
+      tray.mix(recipe)
+      tray.stop_auto_drip()
+    }
+  }
+
+  // The painter hadn't seen what was kept, so nothing that they've done so far may replace it.
+  _ = requests.take_all()
+  easel.stop_hand()
+  tray.update(world)
 }

@@ -6,6 +6,11 @@ import ./pigment { Pigment }
 import ./pipette { Radius, Recipe }
 import ./requests
 import ./sheet { Count }
+import ./world { World }
+
+// Counting every floating speck takes a while, and nobody could read the figures any faster than
+// this.
+const counting_gap_ms = 250.0
 
 var chosen: List<Pigment> = [:rose, :indigo]
 var radius: Radius = 3200
@@ -13,6 +18,8 @@ pub live recipe = Recipe { pigments: @chosen, radius: @radius }
 
 var counts: List<Count> =
   Pigment.all.map(pigment => Count { pigment, in_jar: pigment.supply, afloat: 0, dried: 0 })
+
+var counted_at_frame = -counting_gap_ms
 
 pub var is_auto_drip_on = true
 
@@ -22,11 +29,19 @@ pub live tap_effect = if @is_pinching { "add a pinch" } else { "place a drop" }
 var can_undo = false
 var can_redo = false
 
-pub fn show(latest: List<Count>) { @counts = latest }
+pub fn update(world: World) {
+  @counts = world.counts()
+  (@can_undo, @can_redo) = world.can_undo_and_redo()
+}
+
+pub fn update_at_frame(world: World, now: F64) {
+  if now - @counted_at_frame >= counting_gap_ms {
+    update(world)
+    @counted_at_frame = now
+  }
+}
 
 pub fn mix(kept: Recipe) { (@chosen, @radius) = (kept.pigments, kept.radius) }
-
-pub fn offer(undo: Bool, redo: Bool) { (@can_undo, @can_redo) = (undo, redo) }
 
 // The painter's first drop or pinch calls this, so that their work is never rinsed away unasked.
 pub fn stop_auto_drip() { @is_auto_drip_on = false }

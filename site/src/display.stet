@@ -5,7 +5,7 @@ import graphics
 import ./cursor { Cursor }
 import ./easel
 import ./picture { Picture }
-import ./pipette { pinch_reach }
+import ./pinch { pinch_reach }
 import ./scene { Gap }
 import ./tray
 import ./world { World }

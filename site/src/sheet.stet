@@ -12,6 +12,9 @@ import ./speck { Speck, tallies_add_up, tally }
 import ./stain { Stain }
 import ./water { Water, ray_count }
 
+// Every floating speck costs time at each tick, so no more than this are set afloat.
+const most_afloat = 80_000
+
 pub type Sheet { jars: List<Size>, pub readonly drops: List<Drop>, pub readonly stain: Stain }
   where jars.size == Pigment.all.size
   // No speck is ever made or lost. Each is in its jar, afloat or dried.
@@ -86,7 +89,7 @@ pub fn Sheet.of(snapshot: Snapshot) -> Sheet? {
       }
     }
 
-    if afloat > 80_000 { return none }
+    if afloat > most_afloat { return none }
     drops.push(drop)
   }
 
@@ -129,12 +132,11 @@ proof fn counts_add_up(drops: [Drop]) {
   }
 }
 
-// Every floating speck costs time at each tick, so no more are set afloat than this leaves room
-// for.
+// How many more specks may be set afloat.
 pub fn Sheet.room_afloat(self) -> Int {
   claim never panics
 
-  max(80_000 - @afloat(), 0)
+  max(most_afloat - @afloat(), 0)
 }
 
 pub data Count { pigment: Pigment, in_jar: Int, afloat: Int, dried: Int }

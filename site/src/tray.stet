@@ -3,7 +3,7 @@ import icons { Icon }
 import widgets/floating { Placement }
 import widgets/tooltips { HoverCard }
 import ./pigment { Pigment }
-import ./pipette { Radius, Recipe }
+import ./pipette { Radius, Recipe, largest_radius, smallest_radius }
 import ./requests
 import ./sheet { Count }
 import ./world { World }
@@ -70,8 +70,8 @@ pub view Tray(can_save: Bool) {
         <input
           type="range"
           aria-label="Drop size"
-          min="1200"
-          max="6400"
+          min={smallest_radius}
+          max={largest_radius}
           step="100"
           value={edit @radius}
         />

@@ -11,7 +11,8 @@ import ./merging
 import ./painting { Painting }
 import ./picture_model { Drawings, adds_up_to, after_scene, is_on_course, drawn_on }
 import ./pigment { Pigment }
-import ./pipette { Recipe, fits, has_been_pinched, has_fallen_whole, is_pinch, may_take_nothing }
+import ./pinch { has_been_pinched, is_pinch, may_take_nothing }
+import ./pipette { Recipe, fits, has_fallen_whole }
 import ./point { Point, Vector }
 import ./scene { Gap, Scene, to_dot, too_many_drops }
 import ./sheet { Count, Sheet, floating_on, has_same_jars, holds_sheet, is_wet_at }

@@ -17,11 +17,11 @@ export fn World.pinch(edit self, mix: Recipe, at: Point) -> Pinched {
   claim if result != :taken { identical(self, old self) }
 
   index = @sheet.drop_at(at) else return :no_drop
-  recipe = mix.for_pinch()
+  recipe = pinch.measure(mix)
   if not recipe.has_room_on(@sheet) { return :too_wet }
 
   var rng = @rng
-  scattered = recipe.scatter(@sheet, at, edit rng)
+  scattered = pinch.scatter(recipe, @sheet, at, edit rng)
   specks = scattered.filter(speck => @sheet.drops[index].water.covers(speck))
   if specks.is_empty() { return :nothing }
 

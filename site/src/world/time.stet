@@ -1,8 +1,7 @@
 // Time passes: drops soak the stain, run together and dry, and Auto drip takes its turns.
 part of world
 
-// Time passes in ticks, which are all the same length. A step is something else, which Undo takes
-// back.
+// Ticks are all the same length, however quickly the page's frames come.
 pub const ticks_per_second = 60
 const blooming_ticks = 22
 

@@ -98,7 +98,7 @@ depth, pull, grip, direction and a dose as they're written.
 
 ## What is only tested
 
-`stet test --scripts` tries these. It takes about 20 minutes, and needs node and Chromium.
+`stet test --scripts` tries these. It takes about 15 minutes, and needs node and Chromium.
 
 - **Formulas.** Water is deepest in the middle and ends at its edge, thinner water pulls harder, and
   a larger deposit grips harder. The pieces of a ray's stretch cover it all, and a deposit well away
